@@ -1,0 +1,40 @@
+# Notes
+
+## Open questions
+The brief doesn't settle these. Each says what the app does until the owner decides otherwise.
+
+- **What is a ride worth?** A light ride is 1 effort point, a moderate one 2, and a hard one 3.
+- **Can a horse be ridden twice in a day?** No. A day belongs to the owner or to one rider.
+- **Can a rider send a proposal that doesn't fit?** Yes, since the owner may want to make room for it. It's flagged, and can't be accepted until it fits.
+- **Is there a notice period?** No. An arrangement starts when it's accepted, and stops when it's ended.
+- **Who may join?** Anyone with an email address. A stable that wants invitations only can say so in share/joining.stet.
+- **Which currency?** Dollars. The app adds up what's owed each week, but takes no payments.
+
+## Rules that must always hold
+About the horse:
+- A horse's accepted week, with its owner's rides, never exceeds its effort limit.
+- A horse never has hard rides on two days in a row. Sunday and Monday are neighbors.
+- No day of a horse's week is given to two people.
+- A horse's week has exactly the rides of its accepted arrangements, besides its owner's.
+- Each acceptance is checked against the week as it is at that moment, whatever the screen showed.
+
+About who may do what:
+- Any member may list horses of their own, and propose days on other people's.
+- Only its owner changes a horse's listing, price, limit or own rides.
+- Only the owner accepts or declines a proposal. Staff can't do it for them.
+- Only the rider makes a proposal, changes its days or withdraws it.
+- Either side can end an arrangement at any time, and nobody else can.
+- Nobody is held to days or a price that they didn't see. A proposal's price never changes, and its days don't once it has been answered.
+- A proposal that was declined, withdrawn or ended never comes back.
+
+About who may see what:
+- A visitor who isn't signed in sees nothing of the stable.
+- Members see the horses on the board, with their owners' names and how hard they work each day.
+- Only the rider and the owner see a proposal and its messages, or who has a shared day. Staff don't.
+- Only staff see email addresses.
+
+## Other rules
+- A price is from $0 to $1,000 for a riding day, and a limit is from 1 to 21 points.
+- An owner can't lower the limit or move their own rides in a way that breaks the week. They have to end an arrangement first.
+- A waiting proposal holds no days, so several riders can ask for the same one.
+- A rider has at most one waiting proposal for each horse. Once it's accepted, they can propose more days.
