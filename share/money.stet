@@ -1,0 +1,4 @@
+pub type Dollars = Decimal(2)
+
+// What a rider pays for one riding day.
+pub type Price = Dollars where 0 <= it <= 1_000, "Enter a price from $0 to $1,000."
