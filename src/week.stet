@@ -1,0 +1,84 @@
+// A horse's accepted week: who has each day, and how hard they ride.
+import ../share/rides { Day, Effort, Rides }
+import ../share/workload { Limit, Problem, Workload }
+
+// A rider's days are held under the id of the proposal that was accepted.
+pub type Holder = owner | arrangement(id: Text)
+
+pub data Booking { holder: Holder, effort: Effort }
+
+// Each day has room for one booking, so no day can be given to two people.
+pub data Week { days: [Booking?; 7] = [none; 7], limit: Limit }
+
+pub data DoesNotFit { problems: List<Problem> }
+
+pub fn Week.rides(self) -> Rides {
+  claim every day in 0..7 { result.efforts[day] == @days[day]?.effort }
+
+  var all = Rides {}
+  for day in 0..7 { all.efforts[day] = @days[day]?.effort }
+  all
+}
+
+pub fn Week.rides_of(self, holder: Holder) -> Rides {
+  claim every day in 0..7 { result.efforts[day] == @effort_of(holder, day) }
+
+  var held = Rides {}
+  for day in 0..7 { held.efforts[day] = @effort_of(holder, day) }
+  held
+}
+
+fn Week.effort_of(self, holder: Holder, day: Int) -> Effort? {
+  if @days[day] is some(booking) and booking.holder == holder { booking.effort } else { none }
+}
+
+pub fn Week.workload(self) -> Workload { Workload { rides: @rides(), limit: @limit } }
+
+// Whether the week is within its limit, with no hard days in a row.
+pub fn Week.is_safe(self) -> Bool { Workload { rides: Rides {}, limit: @limit }.fits(@rides()) }
+
+// Adds rides for a holder, if they fit.
+pub fn Week.book(edit self, holder: Holder, wanted: Rides) {
+  claim succeeds == (old self).workload().fits(wanted)
+  claim if succeeds { @is_safe() }
+  claim @limit == old @limit
+  claim every day in 0..7 {
+    if succeeds and wanted.efforts[day] is some(effort) {
+      @days[day] == Booking { holder, effort }
+    } else {
+      @days[day] == (old @days)[day]
+    }
+  }
+
+  // Nobody loses a day to someone else's booking.
+  claim every day in 0..7 { (old @days)[day] is none or @days[day] == (old @days)[day] }
+
+  problems = @workload().problems(wanted)
+  if not problems.is_empty() { fail DoesNotFit { problems } }
+  for day in 0..7 {
+    if wanted.efforts[day] is some(effort) { @days[day] = Booking { holder, effort } }
+  }
+}
+
+// Frees a holder's days, and nobody else's.
+pub fn Week.release(edit self, holder: Holder) {
+  claim if (old self).is_safe() { @is_safe() }
+  claim @limit == old @limit
+  claim every day in 0..7 {
+    @days[day] == if (old @days)[day]?.holder == holder { none } else { (old @days)[day] }
+  }
+
+  for day in 0..7 {
+    if @days[day]?.holder == holder { @days[day] = none }
+  }
+}
+
+test "ending one arrangement leaves the others' rides" {
+  var week = Week { limit: 6 }
+  week.book(:owner, Rides.of([(:monday, :hard)]))
+  week.book(:arrangement("bo"), Rides.of([(:tuesday, :light)]))
+  week.book(:arrangement("cy"), Rides.of([(:friday, :moderate)]))
+  expect week.book(:arrangement("di"), Rides.of([(:sunday, :light)])) fails DoesNotFit { .. }
+  week.release(:arrangement("bo"))
+  expect week.rides().summary() == "Mon hard, Fri moderate"
+}
