@@ -2,6 +2,7 @@ import server/access_test { Customer }
 import server/scenarios { anonymous }
 import server/two_worlds
 import ./account { joined, signed_in }
+import ./horses { list_juniper }
 import ./main { play }
 import ./people { invited }
 
@@ -13,7 +14,7 @@ test "each route keeps users apart" with scenarios {
   access_test.run(play, set_up_users, [
     :shared("/_calls/account/join"),
     :shared("/_calls/reset/*"),
-    :shared("/_calls/horses/board"),
+    :shared("/_calls/horses/board /_calls/horses/one"),
   ])
 }
 
@@ -46,6 +47,7 @@ fn set_up_users(name: Str) -> Customer {
   expect signed_out.post("/_calls/sign_out", "").status() == 204
   ((clerk, _), (leaver, leaver_id)) =
     (invited("clerk-{name}", :staff), invited("left-{name}", :staff))
+  _ = list_juniper(user)
   Customer {
     people: [user],
     staff: [copy admin, copy clerk],  // They may see every user's data.

@@ -1,23 +1,116 @@
-// The board of horses.
+// The board of horses, and what owners do to their listings.
+import calls { Edit }
+import text_search
 import server/backend { Tx, User }
 import ../share/money { Price }
 import ../share/profile { Profile }
+import ../share/rides { Rides }
+import ../share/workload { Limit, Workload }
 import ./access
 import ./account
 import ./state { State }
+import ./week { Holder, Week }
+
+// All that an owner enters for a horse.
+pub data Listing { profile: Profile, price: Price, limit: Limit = 10, own_rides: Rides = Rides {} }
 
 // A horse, as one member may see it.
-pub data Horse { key id: Text, profile: Profile, owner: Text, price: Price }
+pub data Horse {
+  key id: Text,
+  profile: Profile,
+  owner: Text,
+  price: Price,
+  load: Workload,
+  riders: List<Text>,  // who has each day from Monday on, or "" if it's free
+  is_mine: Bool,
+  is_listed: Bool,
+}
 
-export query board(user: User, db: State) -> List<Horse> {
-  access.horses(db, user).map((id, saved) => Horse {
+// What the form for editing a horse needs. The owner's rides have to fit round `shared_rides`.
+pub data OwnHorse { listing: Listing, shared_rides: Rides, riders: List<Text> }
+
+pub fn shown(db: State, user: User, id: Str, saved: state.Horse) -> Horse {
+  Horse {
     id,
     profile: saved.profile,
     owner: account.name_of(db, saved.owner_id),
     price: saved.price,
+    load: saved.week.workload(),
+    riders: riders(user, saved),
+    is_mine: access.owns(user, saved),
+    is_listed: saved.is_listed,
+  }
+}
+
+fn riders(user: User, saved: state.Horse) -> List<Text> {
+  saved.week.days.map(day => if day is some(booking) {
+    rider(user, saved, booking.holder)
+  } else {
+    ""
   })
 }
 
-export mutation add(user: User, edit db: State, edit tx: Tx, profile: Profile, price: Price) {
-  db.horses.insert(tx.new_id(), state.Horse { owner_id: user.id, profile, price })
+fn rider(user: User, saved: state.Horse, holder: Holder) -> Text {
+  match holder {
+    :owner => if access.owns(user, saved) { "You" } else { "Owner" }
+    :arrangement(_) => "Sharer"
+  }
+}
+
+fn listing_of(saved: state.Horse) -> Listing {
+  own_rides = saved.week.rides_of(:owner)
+  Listing { profile: saved.profile, price: saved.price, limit: saved.week.limit, own_rides }
+}
+
+export query board(user: User, db: State) -> List<Horse> {
+  all = access.horses(db, user).map((id, saved) => shown(db, user, id, saved))
+  all.sorted_by(horse => text_search.fold(horse.profile.name))
+}
+
+export query one(user: User, db: State, id: Text) -> Horse {
+  shown(db, user, id, access.horse(db, user, id))
+}
+
+export query to_edit(user: User, db: State, id: Text) -> OwnHorse {
+  saved = access.own_horse(db, user, id)
+  var shared = copy saved.week
+  shared.release(:owner)
+  OwnHorse { listing: listing_of(saved), shared_rides: shared.rides(), riders: riders(user, saved) }
+}
+
+export mutation add(user: User, edit db: State, edit tx: Tx, listing: Listing) -> Text {
+  var horse = state.Horse {
+    owner_id: user.id,
+    profile: listing.profile,
+    price: listing.price,
+    week: Week { limit: listing.limit },
+  }
+
+  plan_week(edit horse.week, listing)
+  id = tx.new_id()
+  db.horses.insert(id, horse)
+  id
+}
+
+export mutation update(user: User, edit db: State, id: Text, change: Edit<Listing>) -> Listing {
+  var horse = access.own_horse(db, user, id)
+  listing = change.over(listing_of(horse))
+  horse.profile = listing.profile
+  horse.price = listing.price
+  plan_week(edit horse.week, listing)
+  db.horses.put(id, horse)
+  listing
+}
+
+// An owner's rides are checked just as anyone else's are.
+fn plan_week(edit planned: Week, listing: Listing) {
+  planned.release(:owner)
+  planned.limit = listing.limit
+  planned.book(:owner, listing.own_rides) catch refusal {
+    fail calls.invalid("That week doesn't work. {refusal.reasons()}")
+  }
+}
+
+export mutation set_listed(user: User, edit db: State, id: Text, is_listed: Bool) {
+  db.horses.put(id, state.Horse { ..access.own_horse(db, user, id), is_listed })
 }

@@ -6,12 +6,19 @@ import server/store
 import ../share/money { Price }
 import ../share/profile { Profile }
 import ./roles { Role }
+import ./week { Week }
 
 // A form shows the message that follows each `where`.
 pub type UserName = Text
   where not it.is_blank() and it.char_count() <= 100, "Enter a name of up to 100 characters."
 
-pub data Horse { owner_id: Text, profile: Profile, price: Price }
+pub data Horse {
+  owner_id: Text,
+  profile: Profile,
+  price: Price,
+  week: Week,
+  is_listed: Bool = true,
+}
 
 pub type State {
   // By user id. Show these to others, and not email addresses.
@@ -53,6 +60,20 @@ pub State is saved_state.Stored {
 
     only_own_horses = horses.all_old_rows(before.horses, horse => horse.owner_id == tx.user_id)
       and horses.all_new_values(before.horses, horse => horse.owner_id, id => id == tx.user_id)
-    tx.guard_rule("only its owner lists or changes a horse", only_own_horses)
+    kept_only_own_horses = tx.keeps_rule("only its owner lists or changes a horse", only_own_horses)
+    proved require kept_only_own_horses
+  }
+
+  // These also run on all the saved rows when a new release starts, with an empty `before`.
+  fn invariants(before: State, after: State, edit checks: saved_state.Checks) {
+    // A proof starts from any rows at all, so this leaves out a week that was unsafe already. None
+    // can be, since every horse is new once.
+    weeks_are_safe = after.horses.all_changes(before.horses, (_, old_horse, new_horse) => {
+      new_horse?.week.is_safe() != false or old_horse?.week.is_safe() == false
+    })
+
+    kept_weeks_are_safe =
+      checks.keeps_rule("a week is within its limit, with no hard days in a row", weeks_are_safe)
+    proved require kept_weeks_are_safe
   }
 }

@@ -12,6 +12,8 @@ pub data Week { days: [Booking?; 7] = [none; 7], limit: Limit }
 
 pub data DoesNotFit { problems: List<Problem> }
 
+pub fn DoesNotFit.reasons(self) -> Text { @problems.map(problem => problem.sentence()).join(" ") }
+
 pub fn Week.rides(self) -> Rides {
   claim every day in 0..7 { result.efforts[day] == @days[day]?.effort }
 
