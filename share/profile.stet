@@ -36,3 +36,9 @@ pub data Profile {
   level: Level = :confident,
   about: About = "",
 }
+
+// As in "Gray Connemara · Beginners welcome".
+pub fn Profile.description(self) -> Text {
+  looks: Text = "{@coat.label} {@breed}"
+  "{looks.trim()} · {@level.label}"
+}

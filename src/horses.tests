@@ -1,5 +1,5 @@
 import test_tabs { css }
-import server/scenarios { TestClient, anonymous }
+import server/scenarios { TestClient, anonymous, wait }
 import ./account { joined, signed_in }
 import ./main { play }
 
@@ -19,14 +19,6 @@ pub fn list_juniper(owner: TestClient) -> Text { owner.send(Server.horses.add(ju
 
 pub fn week_of(member: TestClient, id: Str) -> Text {
   member.send(Server.horses.one(id)).load.rides.summary()
-}
-
-test "a listed horse is on everyone's board" with test_tabs {
-  play(() => {
-    _ = list_juniper(joined("ann"))
-    tab = joined("bo").open_tab("/")
-    expect tab.texts(css("main li")) == ["Juniper, owned by ann"]
-  })
 }
 
 test "an owner's own rides have to fit, when they list a horse and when they edit it" {
@@ -81,5 +73,50 @@ test "an edit from a form that's out of date doesn't undo a newer one" {
     _ = ann.send(Server.horses.update(id, Edit.of(juniper(), Listing { ..juniper(), limit: 6 })))
     late = Edit.of(juniper(), Listing { ..juniper(), price: 30 })
     expect ann.send(Server.horses.update(id, late)) fails e and e.code == "changed_elsewhere"
+  })
+}
+
+// ## Through the page
+
+// His one ride uses up his limit.
+pub fn biscuit() -> Listing {
+  profile = Profile { name: "Biscuit", coat: :palomino, marking: :blaze, level: :beginner }
+  Listing { profile, price: 17.50, limit: 2, own_rides: Rides.of([(:sunday, :moderate)]) }
+}
+
+test "the board has each horse's price, week and points, in order of name" with test_tabs {
+  play(() => {
+    (ann, bo) = (joined("ann"), joined("bo"))
+    tab = bo.open_tab("/")
+    expect tab.is_visible("No horses are on the board yet. Yours could be the first.")
+    _ = (list_juniper(ann), bo.send(Server.horses.add(biscuit())))
+    wait(15s)
+    expect tab.texts(css(".horse-card h2")) == ["Biscuit", "Juniper"]
+    expect tab.texts(css(".price")) == ["$17.50 a day", "$25 a day"]
+    expect tab.texts(css(".effort-meter b")) == ["2 of 2 points", "4 of 10 points"]
+    expect tab.texts(css(".effort-meter .muted")) == ["0 to spare", "6 to spare"]
+    expect tab.count(css(".cells span")) == 12 and tab.count(css(".cells .used")) == 6
+    expect tab.count(css(".bar")) == 3
+    expect tab.count(css(".week-bars > :first-child .effort-hard")) == 1
+    expect tab.count(css(".week-bars > :last-child .effort-moderate")) == 1
+    tab.click("Juniper")
+    expect tab.is_visible("Bay Connemara · Confident riders · Owned by ann")
+  })
+}
+
+test "the board finds horses by a word, or by a day with room for a ride" with test_tabs {
+  play(() => {
+    ann = joined("ann")
+    _ = (list_juniper(ann), ann.send(Server.horses.add(biscuit())))
+    tab = joined("bo").open_tab("/")
+    tab.type("Search", "conne")
+    expect tab.texts(css(".horse-card h2")) == ["Juniper"]
+    tab.type("Search", "")
+    tab.click("Free on Tuesday")
+    expect tab.texts(css(".horse-card h2")) == ["Juniper"]
+    tab.click("Free on Monday")
+    expect tab.is_visible("No horse matches. Try another day or name.")
+    tab.click("Free on Monday")
+    expect tab.count(css(".horse-card")) == 2
   })
 }
