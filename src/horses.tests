@@ -120,3 +120,43 @@ test "the board finds horses by a word, or by a day with room for a ride" with t
     expect tab.count(css(".horse-card")) == 2
   })
 }
+
+test "an owner lists a horse, and is warned about their own rides first" with test_tabs {
+  play(() => {
+    tab = joined("ann").open_tab("/")
+    tab.click("List a horse")
+    tab.type("Name", "Juniper")
+    tab.type("Coat", "Gray")
+    tab.type("Dollars per riding day", "-5")
+    for ride in ["Sunday hard", "Monday hard"] { tab.click(ride) }
+    expect tab.texts(css(".flagged .day-name")) == ["Mon", "Sun"]
+    tab.click("Put on the board")
+    expect tab.is_visible("Enter a price from $0 to $1,000.")
+    tab.type("Dollars per riding day", "22.50")
+    tab.click("Put on the board")
+    expect tab.is_visible("That week doesn't work. Sunday and Monday are hard days in a row.")
+
+    tab.click("Sunday light")
+    tab.click("Put on the board")
+    expect tab.is_visible("$22.50 a riding day") and tab.count(css(".coat-gray")) == 1
+    expect tab.texts(css("#monday .ride, #sunday .ride")) == ["You Hard", "You Light"]
+    expect tab.is_visible("4 of 10 points")
+  })
+}
+
+test "an owner changes a horse's rides and limit, and takes it off the board" with test_tabs {
+  play(() => {
+    ann = joined("ann")
+    id = list_juniper(ann)
+    expect not joined("bo").open_tab("/horses/{id}").is_visible("Edit")
+    tab = ann.open_tab("/horses/{id}")
+    tab.click("Edit")
+    tab.type("Weekly limit in effort points", "3")
+    expect tab.texts(css(".problem")) == ["Too much work: 1 point over the limit."]
+    tab.click("Thursday light")
+    tab.click("Save")
+    expect week_of(ann, id) == "Mon hard" and tab.is_visible("3 of 3 points")
+    tab.click("Take off the board")
+    expect tab.is_visible("Juniper is off the board, and isn't taking new proposals.")
+  })
+}

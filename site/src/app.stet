@@ -6,6 +6,7 @@ import ./layout { Narrow }
 import ./account_screen
 import ./board_screen
 import ./horse_screen
+import ./listing_screens
 import ./people_screen
 import ./reset_screens
 import ./sign_in { SignInForm }

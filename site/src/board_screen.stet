@@ -1,4 +1,5 @@
 // The first screen, which has every horse that's on offer.
+import icons { Icon }
 import text_search
 import ../../share/rides { Day, Effort, Rides }
 import ../../src/horses { Horse }
@@ -17,6 +18,7 @@ view BoardScreen(edit search: Text = "", edit free: Day? = none) at "/" in Shell
       <h1>"The board"</h1>
       <p>"Find a horse with room in its week, and propose your regular days."</p>
     </hgroup>
+    <a class="button primary" href="/list-a-horse"><Icon name={icons.plus}/>"List a horse"</a>
   </header>
   if @board.is_empty() {
     <p class="empty">"No horses are on the board yet. Yours could be the first."</p>

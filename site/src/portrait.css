@@ -16,3 +16,11 @@
 .marking { fill: #fffdf8 }
 .eye { fill: #15100e }
 .lines { fill: none; stroke: #15100e; stroke-width: 1.8; stroke-linecap: round; opacity: 0.6 }
+
+.beside-portrait { display: grid; grid-template-columns: 17rem minmax(0, 1fr); align-items: start; gap: 1.25rem 2rem }
+.frame { aspect-ratio: 3 / 2; overflow: hidden; border-radius: 14px }
+
+@media (max-width: 44rem) {
+  .beside-portrait { grid-template-columns: minmax(0, 1fr) }
+  .frame { aspect-ratio: 9 / 4 }
+}

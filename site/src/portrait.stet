@@ -48,3 +48,11 @@ pub view Portrait(coat: Coat, marking: Marking) {
     <path class="lines" d="M68 108Q69 103 73 104M69 120Q76 119 81 114"/>
   </svg>
 }
+
+// A large portrait, with something beside it.
+pub view BesidePortrait(coat: Coat, marking: Marking, children: view()) {
+  <div class="beside-portrait">
+    <div class="frame"><Portrait coat={coat} marking={marking}/></div>
+    <div class="stack">children()</div>
+  </div>
+}
