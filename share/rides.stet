@@ -23,17 +23,22 @@ pub data Rides { efforts: [Effort?; 7] = [none; 7] }
 
 pub fn Rides.of(rides: [(Day, Effort)]) -> Rides {
   var all = Rides {}
-  for (day, effort) in rides { all.set(day, effort) }
+  for (day, effort) in rides { all = all.changed(day, effort) }
   all
 }
 
 pub fn Rides.on(self, day: Day) -> Effort? { @efforts[Int(day)] }
-pub fn Rides.set(edit self, day: Day, effort: Effort?) { @efforts[Int(day)] = effort }
 pub fn Rides.has(self, day: Day) -> Bool { @on(day) is not none }
 pub fn Rides.is_hard(self, day: Day) -> Bool { @on(day) is some(:hard) }
 pub fn Rides.count(self) -> Int { Day.all.count(day => @has(day)) }
 pub fn Rides.is_empty(self) -> Bool { self == Rides {} }
 pub fn Rides.points(self) -> Int { @efforts.sum(effort => effort?.points else 0) }
+
+pub fn Rides.changed(self, day: Day, effort: Effort?) -> Rides {
+  var all = self
+  all.efforts[Int(day)] = effort
+  all
+}
 
 // As in "Tue light, Sat hard".
 pub fn Rides.summary(self) -> Text {

@@ -74,9 +74,7 @@ pub view WeekPicker(
   on.change: Rides,
 ) {
   fn toggle(day: Day, effort: Effort) {
-    var changed = copy wanted
-    changed.set(day, if wanted.on(day) == effort { none } else { effort })
-    on.change(changed)
+    on.change(wanted.changed(day, if wanted.on(day) == effort { none } else { effort }))
   }
 
   <ul class="efforts">
