@@ -2,13 +2,11 @@
 // test the user themselves.
 import calls
 import server/backend { User }
-import ./state { Horse, State }
+import ./state { Horse, Proposal, State, Status }
 
 // ## Horses
 
 pub fn owns(user: User, saved: Horse) -> Bool { saved.owner_id == user.id }
-
-fn may_see(user: User, saved: Horse) -> Bool { saved.is_listed or owns(user, saved) }
 
 // The horses on the user's board, by id. Their own are there even when they're hidden from others.
 pub fn horses(db: State, user: User) -> Map<Text, Horse> {
@@ -17,8 +15,13 @@ pub fn horses(db: State, user: User) -> Map<Text, Horse> {
   found
 }
 
+// Someone who has made a proposal still sees the horse after it's taken off the board.
 pub fn horse(db: State, user: User, id: Str) -> Horse {
-  if db.horses.get(id) is some(saved) and may_see(user, saved) { return saved }
+  if db.horses.get(id) is some(saved)
+      and (saved.is_listed or owns(user, saved) or not proposals_made(db, user, id).is_empty()) {
+    return saved
+  }
+
   fail calls.not_found("That horse isn't on the board.")
 }
 
@@ -26,4 +29,85 @@ pub fn own_horse(db: State, user: User, id: Str) -> Horse {
   saved = horse(db, user, id)
   if not owns(user, saved) { fail calls.forbidden("Only its owner can change a horse.") }
   saved
+}
+
+pub fn horse_to_propose_on(db: State, user: User, id: Str) -> Horse {
+  saved = horse(db, user, id)
+  name = saved.profile.name
+  if owns(user, saved) {
+    fail calls.forbidden("{name} is yours, so edit your own rides instead.")
+  }
+
+  if not saved.is_listed { fail calls.forbidden("{name} isn't taking new proposals.") }
+  if proposals_made(db, user, id).any(made => made.status is :waiting) {
+    fail calls.forbidden("You already have a proposal waiting for {name}.")
+  }
+
+  saved
+}
+
+// ## Proposals
+
+pub type Side = owner | rider
+pub type Action = accept | decline | withdraw | end
+
+// Says why one side can't do something, or none if it can. The first row that matches wins.
+table refusal(action: Action, side: Side, status: Status) -> Str? {
+  :accept or :decline | :rider | _          => "Only the horse's owner can answer a proposal."
+  :withdraw           | :owner | _          => "Only the rider can change or withdraw their proposal."
+  _                   | _      | :declined  => "This proposal has been declined."
+  _                   | _      | :withdrawn => "This proposal has been withdrawn."
+  _                   | _      | :ended     => "This arrangement has already ended."
+  :end                | _      | :waiting   => "This proposal hasn't been accepted, so there's nothing to end."
+  :end                | _      | :accepted  => none
+  _                   | _      | :accepted  => "This proposal has already been accepted."
+  _                   | _      | :waiting   => none
+}
+
+// Nobody is stuck in an arrangement.
+claim every side: Side { refusal(:end, side, :accepted) is none }
+
+pub fn side_of(db: State, user: User, saved: Proposal) -> Side? {
+  if owns(user, db.horse_of(saved)) { return :owner }
+  if saved.rider_id == user.id { :rider } else { none }
+}
+
+// The page offers just these.
+pub fn allowed(db: State, user: User, saved: Proposal) -> List<Action> {
+  side = side_of(db, user, saved) else return []
+  Action.all.filter(action => refusal(action, side, saved.status) is none)
+}
+
+// Returns none unless the user is the proposal's rider, or its horse's owner.
+pub fn find_proposal(db: State, user: User, id: Str) -> Proposal? {
+  saved = try db.proposals.get(id)
+  if side_of(db, user, saved) is none { none } else { saved }
+}
+
+pub fn proposal(db: State, user: User, id: Str) -> Proposal {
+  find_proposal(db, user, id) else fail calls.not_found("You have no such proposal.")
+}
+
+pub fn proposal_to(db: State, user: User, id: Str, action: Action) -> Proposal {
+  saved = proposal(db, user, id)
+  side = side_of(db, user, saved) else panic("only its two sides can get a proposal")
+  if refusal(action, side, saved.status) is some(reason) { fail calls.forbidden(reason) }
+  saved
+}
+
+// The proposals that the user has made, and those for their horses, by id.
+pub fn proposals(db: State, user: User) -> Map<Text, Proposal> {
+  var found = db.proposals.all_with_key(it => it.rider, user.id).to_map()
+  for horse_id in db.horses.all_with_key(it => it.owner, user.id).keys() {
+    for row in db.proposals.all_with_key(it => it.horse, horse_id) {
+      found[row.key()] = row.value()
+    }
+  }
+
+  found
+}
+
+fn proposals_made(db: State, user: User, horse_id: Str) -> List<Proposal> {
+  made = db.proposals.all_with_key(it => it.rider, user.id).values()
+  made.filter(saved => saved.horse_id == horse_id)
 }

@@ -1,10 +1,11 @@
 import server/access_test { Customer }
-import server/scenarios { anonymous }
+import server/scenarios { TestClient, anonymous }
 import server/two_worlds
 import ./account { joined, signed_in }
 import ./horses { list_juniper }
 import ./main { play }
 import ./people { invited }
+import ./proposals { arrange, ask, seen_by }
 
 // This fails if a user can see or change what's another's, or use what's only for staff. It finds
 // each export by itself, so keep it when you replace the example. If the app is meant to share
@@ -15,6 +16,7 @@ test "each route keeps users apart" with scenarios {
     :shared("/_calls/account/join"),
     :shared("/_calls/reset/*"),
     :shared("/_calls/horses/board /_calls/horses/one"),
+    :shared_input("/_calls/proposals/propose", "horse_id"),
   ])
 }
 
@@ -47,12 +49,25 @@ fn set_up_users(name: Str) -> Customer {
   expect signed_out.post("/_calls/sign_out", "").status() == 204
   ((clerk, _), (leaver, leaver_id)) =
     (invited("clerk-{name}", :staff), invited("left-{name}", :staff))
-  _ = list_juniper(user)
+  rider = joined("rider-{name}")
+  share_a_horse(user, rider)
   Customer {
-    people: [user],
+    people: [user, rider],
     staff: [copy admin, copy clerk],  // They may see every user's data.
     staff_only: ["/_calls/people/*"],
     refused: [(signed_out, "/_calls/account/my_name"), (clerk, only_for_admins)],
     leavers: [(leaver, admin.new_call(Server.people.set_disabled(leaver_id, true)))],
   }
+}
+
+// Leaves a proposal with each status.
+fn share_a_horse(owner: TestClient, rider: TestClient) {
+  horse = list_juniper(owner)
+  owner.send(Server.proposals.decline(seen_by(owner, ask(rider, horse, [(:friday, :light)]))))
+  rider.send(Server.proposals.withdraw(seen_by(rider, ask(rider, horse, [(:friday, :light)]))))
+  owner.send(Server.proposals.end(seen_by(owner, arrange(owner, rider, horse, [
+    (:friday, :light),
+  ]))))
+  _ = arrange(owner, rider, horse, [(:friday, :light)])
+  _ = ask(rider, horse, [(:saturday, :light)])
 }

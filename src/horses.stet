@@ -36,25 +36,24 @@ pub fn shown(db: State, user: User, id: Str, saved: state.Horse) -> Horse {
     owner: account.name_of(db, saved.owner_id),
     price: saved.price,
     load: saved.week.workload(),
-    riders: riders(user, saved),
+    riders: riders(db, user, saved),
     is_mine: access.owns(user, saved),
     is_listed: saved.is_listed,
   }
 }
 
-fn riders(user: User, saved: state.Horse) -> List<Text> {
-  saved.week.days.map(day => if day is some(booking) {
-    rider(user, saved, booking.holder)
-  } else {
-    ""
+fn riders(db: State, user: User, saved: state.Horse) -> List<Text> {
+  saved.week.days.map(booking => match booking?.holder {
+    none => ""
+    some(:owner) => if access.owns(user, saved) { "You" } else { "Owner" }
+    some(:arrangement(id)) => sharer(db, user, id)
   })
 }
 
-fn rider(user: User, saved: state.Horse, holder: Holder) -> Text {
-  match holder {
-    :owner => if access.owns(user, saved) { "You" } else { "Owner" }
-    :arrangement(_) => "Sharer"
-  }
+// Anyone can join, so the board doesn't say which sharer is at the stable on which day.
+fn sharer(db: State, user: User, proposal_id: Str) -> Text {
+  proposal = access.find_proposal(db, user, proposal_id) else return "Sharer"
+  if proposal.rider_id == user.id { "You" } else { account.name_of(db, proposal.rider_id) }
 }
 
 fn listing_of(saved: state.Horse) -> Listing {
@@ -75,7 +74,11 @@ export query to_edit(user: User, db: State, id: Text) -> OwnHorse {
   saved = access.own_horse(db, user, id)
   var shared = copy saved.week
   shared.release(:owner)
-  OwnHorse { listing: listing_of(saved), shared_rides: shared.rides(), riders: riders(user, saved) }
+  OwnHorse {
+    listing: listing_of(saved),
+    shared_rides: shared.rides(),
+    riders: riders(db, user, saved),
+  }
 }
 
 export mutation add(user: User, edit db: State, edit tx: Tx, listing: Listing) -> Text {

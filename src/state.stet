@@ -5,6 +5,8 @@ import server/saved_state
 import server/store
 import ../share/money { Price }
 import ../share/profile { Profile }
+import ../share/rides { Rides }
+import ./rules
 import ./roles { Role }
 import ./week { Week }
 
@@ -20,13 +22,44 @@ pub data Horse {
   is_listed: Bool = true,
 }
 
+pub data HorseIndexes { owner: store.Index<Text> }
+
+pub HorseIndexes is store.Indexes<Text, Horse> {
+  fn add_keys(edit self, _id: Text, horse: Horse) { @owner.add(horse.owner_id) }
+}
+
+pub type Status = waiting | accepted | declined | withdrawn | ended
+
+pub data Proposal {
+  horse_id: Text,
+  rider_id: Text,
+  rides: Rides,
+  price: Price,  // the horse's, when this was proposed
+  status: Status = :waiting,
+  changed_at: Moment,
+}
+
+pub data ProposalIndexes { horse: store.Index<Text>, rider: store.Index<Text> }
+
+pub ProposalIndexes is store.Indexes<Text, Proposal> {
+  fn add_keys(edit self, _id: Text, proposal: Proposal) {
+    @horse.add(proposal.horse_id)
+    @rider.add(proposal.rider_id)
+  }
+}
+
 pub type State {
   // By user id. Show these to others, and not email addresses.
   pub names: store.Table<Text, UserName> = store.Table(),
-  pub horses: store.Table<Text, Horse> = store.Table(),  // by id
+  pub horses: store.Table<Text, Horse, store.InMemory, HorseIndexes> = store.Table(),
+  pub proposals: store.Table<Text, Proposal, store.InMemory, ProposalIndexes> = store.Table(),
 }
 
 pub State is store.Tables
+
+pub fn State.horse_of(self, proposal: Proposal) -> Horse {
+  @horses.get(proposal.horse_id) else panic("a horse is never removed")
+}
 
 pub const database = saved_state.Database<State>.new()
 
@@ -46,11 +79,10 @@ pub State is saved_state.Stored {
   keeps_jobs = true
   staff_role = Role.staff.rank()  // The lowest rank for an export that takes `Staff`.
 
-  // This runs after every change, whichever mutation, job or sign-up made it. If a rule is broken,
-  // nothing is saved. To add a rule, copy one of these, and test it in state.tests.
+  // These run after every change, and `stet prove` shows that no mutation breaks a kept one.
   fn rules(before: State, after: State, edit tx: saved_state.Tx) {
-    // A new table won't compile until it's listed here. Give it a rule, or write `name: _`.
-    State { names, horses } = after
+    // A new table won't compile until it's listed here.
+    State { names, horses, proposals } = after
 
     only_own_name = names.all_changes(before.names, (member_id, _, _) => member_id == tx.user_id)
     tx.guard_rule(
@@ -58,22 +90,61 @@ pub State is saved_state.Stored {
       only_own_name or tx.role >= Role.staff.rank(),
     )
 
-    only_own_horses = horses.all_old_rows(before.horses, horse => horse.owner_id == tx.user_id)
-      and horses.all_new_values(before.horses, horse => horse.owner_id, id => id == tx.user_id)
-    kept_only_own_horses = tx.keeps_rule("only its owner lists or changes a horse", only_own_horses)
-    proved require kept_only_own_horses
+    kept_listings = tx.keeps_rule(
+      "only its owner lists or changes a horse",
+      horses.all_changes(
+        before.horses,
+        (_, was, now) => rules.may_change_horse(tx.user_id, was, now),
+      ),
+    )
+    proved require kept_listings
+
+    kept_steps = tx.keeps_rule(
+      "each step of a proposal is taken by the right side",
+      proposals.all_changes(
+        before.proposals,
+        (_, was, now) => rules.may_take_step(before, tx.user_id, was, now),
+      ),
+    )
+    proved require kept_steps
+
+    kept_terms = tx.keeps_rule(
+      "only a waiting proposal's days can change, and only by its rider",
+      proposals.all_changes(
+        before.proposals,
+        (_, was, now) => rules.keeps_terms(tx.user_id, was, now),
+      ),
+    )
+    proved require kept_terms
   }
 
   // These also run on all the saved rows when a new release starts, with an empty `before`.
   fn invariants(before: State, after: State, edit checks: saved_state.Checks) {
-    // A proof starts from any rows at all, so this leaves out a week that was unsafe already. None
-    // can be, since every horse is new once.
-    weeks_are_safe = after.horses.all_changes(before.horses, (_, old_horse, new_horse) => {
-      new_horse?.week.is_safe() != false or old_horse?.week.is_safe() == false
-    })
+    State { horses, proposals, .. } = after
 
-    kept_weeks_are_safe =
-      checks.keeps_rule("a week is within its limit, with no hard days in a row", weeks_are_safe)
-    proved require kept_weeks_are_safe
+    kept_safe = checks.keeps_rule(
+      "a week is within its limit, with no hard days in a row",
+      horses.all_changes(before.horses, (_, was, now) => rules.stays_safe(was, now)),
+    )
+    proved require kept_safe
+
+    // A week and its arrangements can be made to disagree from either side, so each has a rule.
+    kept_booked = checks.keeps_rule(
+      "a proposal's rides are in the week just while it's accepted",
+      proposals.all_changes(
+        before.proposals,
+        (id, was, now) => rules.week_follows(after, id, was, now),
+      ),
+    )
+    proved require kept_booked
+
+    kept_agreed = checks.keeps_rule(
+      "a rider's day only changes with their arrangement",
+      horses.all_changes(
+        before.horses,
+        (id, was, now) => rules.arrangements_follow(after, id, was, now),
+      ),
+    )
+    proved require kept_agreed
   }
 }

@@ -4,11 +4,15 @@
 import ../share/rides { Day, Effort }
 import ./week { Booking }
 
-// Returns whether the rules let `user_id` make this edit, starting from a State in which Ann has
-// one horse.
+// Returns whether the rules let `user_id` make this edit. Ann has one horse, on which Bo has an
+// arrangement for Fridays, a waiting proposal for Saturdays, and a declined one.
 fn is_allowed(user_id: Str, role: Int = 0, make_edit: fn(edit State)) -> Bool {
   var before = State {}
   before.horses.insert("juniper", horse_of("ann"))
+  before.proposals.insert("accepted", from_bo(:friday, :accepted))
+  before.proposals.insert("waiting", from_bo(:saturday, :waiting))
+  before.proposals.insert("declined", from_bo(:sunday, :declined))
+  give_day(edit before, :friday, "accepted")
   var after = copy before, tx = saved_state.fake_tx(user_id, Moment.epoch(), role)
   make_edit(edit after)
   saved_state.run_rules(before, after, edit tx)
@@ -29,6 +33,10 @@ test "only its owner lists or changes a horse" {
   expect is_allowed("ann", current => current.horses.put("other", horse_of("ann")))
   expect not is_allowed("bo", current => current.horses.put("other", horse_of("ann")))
   expect not is_allowed("bo", current => current.horses.put("juniper", horse_of("bo")))
+  expect not is_allowed("bo", current => _ =
+    current.horses.update("juniper", it => { it.price = 1 }))
+  expect not is_allowed("bo", current => _ =
+    current.horses.update("juniper", it => { it.week.limit = 9 }))
 }
 
 // Returns whether the rules let Ann have these rides, written in with none of `Week.book`'s checks.
@@ -38,8 +46,10 @@ fn may_ride(rides: [(Day, Effort)]) -> Bool {
     horse.week.days[Int(day)] = Booking { holder: :owner, effort }
   }
 
-  is_allowed("ann", current => current.horses.put("juniper", horse))
-    or is_allowed("ann", current => current.horses.put("new", horse))
+  is_allowed("ann", current => {
+    set_status(edit current, "accepted", :ended)
+    current.horses.put("juniper", horse)
+  }) or is_allowed("ann", current => current.horses.put("new", horse))
 }
 
 test "a week is within its limit, with no hard days in a row" {
@@ -47,4 +57,69 @@ test "a week is within its limit, with no hard days in a row" {
   expect not may_ride([(:monday, :hard), (:wednesday, :hard), (:friday, :light)])
   expect not may_ride([(:monday, :hard), (:tuesday, :hard)])
   expect not may_ride([(:monday, :hard), (:sunday, :hard)])
+}
+
+fn from_bo(day: Day, status: Status) -> Proposal {
+  rides = Rides.of([(day, :light)])
+  Proposal {
+    horse_id: "juniper",
+    rider_id: "bo",
+    rides,
+    price: 25,
+    status,
+    changed_at: Moment.epoch(),
+  }
+}
+
+fn set_status(edit current: State, id: Str, status: Status) {
+  _ = current.proposals.update(id, proposal => { proposal.status = status })
+}
+
+// Books a light ride under a proposal's id, or frees the day.
+fn give_day(edit current: State, day: Day, proposal_id: Text?) {
+  booking = proposal_id.map(id => Booking { holder: :arrangement(id), effort: :light })
+  _ = current.horses.update("juniper", horse => { horse.week.days[Int(day)] = booking })
+}
+
+// Cy is an admin, which gives no say in a proposal.
+fn who_may(make_edit: fn(edit State)) -> List<Text> {
+  everyone: List<Text> = ["ann", "bo", "cy"]
+  everyone.filter(id => is_allowed(id, if id == "cy" { Role.admin.rank() } else { 0 }, make_edit))
+}
+
+test "each step of a proposal is taken by the right side" {
+  expect who_may(current => current.proposals.put("new", from_bo(:monday, :waiting))) == ["bo"]
+  expect who_may(current => set_status(edit current, "waiting", :declined)) == ["ann"]
+  expect who_may(current => set_status(edit current, "waiting", :withdrawn)) == ["bo"]
+  expect who_may(current => set_status(edit current, "declined", :waiting)).is_empty()
+
+  may_accept = who_may(current => {
+    set_status(edit current, "waiting", :accepted)
+    give_day(edit current, :saturday, "waiting")
+  })
+
+  expect may_accept == ["ann"]
+
+  may_end = who_may(current => {
+    set_status(edit current, "accepted", :ended)
+    give_day(edit current, :friday, none)
+  })
+
+  expect may_end == ["ann", "bo"]
+}
+
+test "only a waiting proposal's days can change, and only by its rider" {
+  expect who_may(current => current.proposals.put("waiting", from_bo(:monday, :waiting))) == ["bo"]
+  expect who_may(current => current.proposals.put("declined", from_bo(:monday, :declined)))
+    .is_empty()
+  dearer = Proposal { ..from_bo(:saturday, :waiting), price: 30 }
+  expect who_may(current => current.proposals.put("waiting", dearer)).is_empty()
+}
+
+test "a week and its arrangements can't be made to disagree" {
+  expect who_may(current => set_status(edit current, "waiting", :accepted)).is_empty()
+  expect who_may(current => set_status(edit current, "accepted", :ended)).is_empty()
+  expect who_may(current => give_day(edit current, :saturday, "waiting")).is_empty()
+  expect who_may(current => give_day(edit current, :monday, "accepted")).is_empty()
+  expect who_may(current => give_day(edit current, :friday, none)).is_empty()
 }

@@ -14,6 +14,8 @@ pub data DoesNotFit { problems: List<Problem> }
 
 pub fn DoesNotFit.reasons(self) -> Text { @problems.map(problem => problem.sentence()).join(" ") }
 
+pub fn Week.on(self, day: Day) -> Booking? { @days[Int(day)] }
+
 pub fn Week.rides(self) -> Rides {
   claim every day in 0..7 { result.efforts[day] == @days[day]?.effort }
 

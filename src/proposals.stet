@@ -1,0 +1,123 @@
+// Proposing days, and what becomes of a proposal. One that has been accepted is an arrangement.
+import calls { Seen }
+import server/backend { Tx, User }
+import ../share/money { Price }
+import ../share/rides { Rides }
+import ./access
+import ./access { Action }
+import ./account
+import ./horses
+import ./horses { Horse }
+import ./state { State, Status }
+import ./week { Holder }
+
+// All that a decision depends on. The page sends back the terms that it showed, and the decision is
+// refused if they've changed since.
+pub data Terms { id: Text, rides: Rides, price: Price, status: Status }
+
+// A proposal, as one of its two sides sees it.
+pub data Proposal {
+  terms: Terms,
+  horse: Horse,
+  rider: Text,
+  changed_at: Moment,
+  allowed: List<Action>,
+}
+
+fn terms_of(id: Str, saved: state.Proposal) -> Terms {
+  Terms { id, rides: saved.rides, price: saved.price, status: saved.status }
+}
+
+fn shown(db: State, user: User, id: Str, saved: state.Proposal) -> Proposal {
+  Proposal {
+    terms: terms_of(id, saved),
+    horse: horses.shown(db, user, saved.horse_id, access.horse(db, user, saved.horse_id)),
+    rider: account.name_of(db, saved.rider_id),
+    changed_at: saved.changed_at,
+    allowed: access.allowed(db, user, saved),
+  }
+}
+
+// The proposals that the user has made or been sent, with the latest to change first.
+export query mine(user: User, db: State) -> List<Proposal> {
+  all = access.proposals(db, user).map((id, saved) => shown(db, user, id, saved))
+  all.sorted_by(proposal => proposal.changed_at).reversed()
+}
+
+export query one(user: User, db: State, id: Text) -> Proposal {
+  shown(db, user, id, access.proposal(db, user, id))
+}
+
+// The rides needn't fit, since the owner may want to make room for them.
+export mutation propose(
+  user: User,
+  edit db: State,
+  edit tx: Tx,
+  horse_id: Text,
+  price: Seen<Price>,
+  rides: Rides,
+) -> Text {
+  horse = access.horse_to_propose_on(db, user, horse_id)
+  price.check_unchanged(
+    horse.price,
+    message: "The price has just changed. Check it, and try again.",
+  )
+  check_not_empty(rides)
+  id = tx.new_id()
+  db.proposals.insert(id, state.Proposal {
+    horse_id,
+    rider_id: user.id,
+    rides,
+    price: horse.price,
+    changed_at: tx.now,
+  })
+
+  id
+}
+
+// The screen may have shown that the rides fit, but it's the saved week that decides.
+export mutation accept(user: User, edit db: State, edit tx: Tx, seen: Seen<Terms>) {
+  proposal = decide_on(db, user, seen, :accept)
+  var horse = db.horse_of(proposal)
+  holder = Holder.arrangement(seen.value.id)
+  if not horse.week.rides_of(holder).is_empty() { panic("a waiting proposal holds no days") }
+  horse.week.book(holder, proposal.rides) catch refusal {
+    fail calls.invalid("That doesn't fit {horse.profile.name}'s week now. {refusal.reasons()}")
+  }
+
+  db.horses.put(proposal.horse_id, horse)
+  save(edit db, edit tx, seen.value.id, state.Proposal { ..proposal, status: :accepted })
+}
+
+export mutation decline(user: User, edit db: State, edit tx: Tx, seen: Seen<Terms>) {
+  proposal = decide_on(db, user, seen, :decline)
+  save(edit db, edit tx, seen.value.id, state.Proposal { ..proposal, status: :declined })
+}
+
+export mutation withdraw(user: User, edit db: State, edit tx: Tx, seen: Seen<Terms>) {
+  proposal = decide_on(db, user, seen, :withdraw)
+  save(edit db, edit tx, seen.value.id, state.Proposal { ..proposal, status: :withdrawn })
+}
+
+export mutation end(user: User, edit db: State, edit tx: Tx, seen: Seen<Terms>) {
+  proposal = decide_on(db, user, seen, :end)
+  var horse = db.horse_of(proposal)
+  horse.week.release(:arrangement(seen.value.id))
+  db.horses.put(proposal.horse_id, horse)
+  save(edit db, edit tx, seen.value.id, state.Proposal { ..proposal, status: :ended })
+}
+
+// Returns the saved proposal, if the user may do this to it, and it's still as they saw it.
+fn decide_on(db: State, user: User, seen: Seen<Terms>, action: Action) -> state.Proposal {
+  saved = access.proposal_to(db, user, seen.value.id, action)
+  seen.check_unchanged(terms_of(seen.value.id, saved))
+  saved
+}
+
+fn save(edit db: State, edit tx: Tx, id: Str, proposal: state.Proposal) {
+  db.proposals.put(id, state.Proposal { ..proposal, changed_at: tx.now })
+}
+
+fn check_not_empty(rides: Rides) {
+  if rides.is_empty() { fail calls.invalid("Choose at least one day.") }
+}

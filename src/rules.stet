@@ -1,0 +1,79 @@
+// The tests that state.stet makes of each row that a change touches. `was` is none for a row that's
+// added, and `now` is none for one that's removed. The mutations don't use these, but make their
+// own checks, so that a slip in either is caught by the other.
+import ../share/rides { Day, Rides }
+import ./state { Horse, Proposal, State }
+import ./week { Booking }
+
+pub fn stays_safe(was: Horse?, now: Horse?) -> Bool {
+  // A proof starts from any rows at all, so this lets off a week that was unsafe already. None can
+  // be, since every horse is tested when it's new.
+  now?.week.is_safe() != false or was?.week.is_safe() == false
+}
+
+// A rider who ends an arrangement changes the horse's row too, but none of what its owner entered.
+pub fn may_change_horse(user_id: Str, was: Horse?, now: Horse?) -> Bool {
+  horse = now else return false
+  earlier = was else return horse.owner_id == user_id
+  if horse.owner_id != earlier.owner_id { return false }
+  horse.owner_id == user_id
+    or (has_same_listing(earlier, horse) and horse.is_listed == earlier.is_listed)
+}
+
+fn has_same_listing(a: Horse, b: Horse) -> Bool {
+  a.profile == b.profile
+    and a.price == b.price
+    and a.week.limit == b.week.limit
+    and a.week.rides_of(:owner) == b.week.rides_of(:owner)
+}
+
+pub fn may_take_step(db: State, user_id: Str, was: Proposal?, now: Proposal?) -> Bool {
+  proposal = now else return false
+  horse = db.horses.get(proposal.horse_id) else return false
+  (is_owner, is_rider) = (horse.owner_id == user_id, proposal.rider_id == user_id)
+  match (was?.status, proposal.status) {
+    (none, :waiting) => is_rider and not is_owner and proposal.price == horse.price
+    (some(:waiting), :accepted | :declined) => is_owner
+    (some(:waiting), :withdrawn) => is_rider
+    (some(:accepted), :ended) => is_owner or is_rider
+    (earlier, status) => earlier == status and (is_owner or is_rider)
+  }
+}
+
+pub fn keeps_terms(user_id: Str, was: Proposal?, now: Proposal?) -> Bool {
+  (some(earlier), some(proposal)) = (was, now) else return true
+  proposal.horse_id == earlier.horse_id
+    and proposal.rider_id == earlier.rider_id
+    and proposal.price == earlier.price
+    and (proposal.rides == earlier.rides
+      or (proposal.status is :waiting and proposal.rider_id == user_id))
+}
+
+pub fn week_follows(db: State, id: Str, was: Proposal?, now: Proposal?) -> Bool {
+  agreed_rides(was) == agreed_rides(now)
+    or (now is some(proposal) and is_in_step(db, proposal.horse_id, id))
+}
+
+pub fn arrangements_follow(db: State, horse_id: Str, was: Horse?, now: Horse?) -> Bool {
+  Day.all.all(day => {
+    (earlier, booking) = (was?.week.on(day), now?.week.on(day))
+    earlier == booking
+      or (is_accounted_for(db, horse_id, earlier) and is_accounted_for(db, horse_id, booking))
+  })
+}
+
+fn is_accounted_for(db: State, horse_id: Str, booking: Booking?) -> Bool {
+  if booking?.holder is some(:arrangement(id)) { is_in_step(db, horse_id, id) } else { true }
+}
+
+// Whether the horse's week holds just the rides that are agreed under this proposal.
+fn is_in_step(db: State, horse_id: Str, proposal_id: Str) -> Bool {
+  horse = db.horses.get(horse_id) else return false
+  proposal = db.proposals.get(proposal_id)
+  proposal?.horse_id == horse_id
+    and horse.week.rides_of(:arrangement(proposal_id)) == agreed_rides(proposal)
+}
+
+fn agreed_rides(proposal: Proposal?) -> Rides {
+  if proposal is some(agreed) and agreed.status is :accepted { agreed.rides } else { Rides {} }
+}
