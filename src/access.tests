@@ -36,6 +36,22 @@ test "only staff can tell what a member's email address is" with scenarios {
   })
 }
 
+test "other members can't tell who shares a horse" with scenarios {
+  set_time_limit(5m)
+  two_worlds.run(play, worlds => {
+    (ann, bo, cy, di) = (joined("ann"), joined("bo"), joined("cy"), joined("di"))
+    horse = list_juniper(ann)
+    from_bo = seen_by(ann, ask(bo, horse, [(:friday, :light)]))
+    from_cy = seen_by(ann, ask(cy, horse, [(:friday, :light)]))
+    _ = worlds.secretly_either(
+      owner: ann,
+      outsiders: [di, anonymous()],
+      () => ann.post_call(Server.proposals.accept(from_bo)),
+      () => ann.post_call(Server.proposals.accept(from_cy)),
+    )
+  })
+}
+
 // List what a lower role may use after `except`, so that a route that's added later is refused too.
 const only_for_admins = """
   /_calls/people/* except /_calls/people/list /_calls/people/invite /_calls/people/withdraw
