@@ -20,6 +20,7 @@ h1 { font-size: 2rem }
 h2 { font-size: 1.3rem }
 h1, h2, h3 { font-family: var(--font-heading); overflow-wrap: anywhere }
 .brand { font-family: var(--font-heading); font-size: 1.15rem }
+.shell form { max-width: none }
 .written { white-space: pre-line; overflow-wrap: anywhere }
 
 .sign-in { width: 100%; max-width: 24rem; margin-inline: auto }

@@ -31,18 +31,18 @@ pub fn own_horse(db: State, user: User, id: Str) -> Horse {
   saved
 }
 
+// Says why the user can't propose days on this horse, or none if they can.
+pub fn proposing_refusal(db: State, user: User, id: Str, saved: Horse) -> Text? {
+  name = saved.profile.name
+  if owns(user, saved) { return "{name} is yours, so edit your own rides instead." }
+  if not saved.is_listed { return "{name} isn't taking new proposals." }
+  is_waiting = proposals_made(db, user, id).any(made => made.status is :waiting)
+  if is_waiting { "You already have a proposal waiting for {name}." } else { none }
+}
+
 pub fn horse_to_propose_on(db: State, user: User, id: Str) -> Horse {
   saved = horse(db, user, id)
-  name = saved.profile.name
-  if owns(user, saved) {
-    fail calls.forbidden("{name} is yours, so edit your own rides instead.")
-  }
-
-  if not saved.is_listed { fail calls.forbidden("{name} isn't taking new proposals.") }
-  if proposals_made(db, user, id).any(made => made.status is :waiting) {
-    fail calls.forbidden("You already have a proposal waiting for {name}.")
-  }
-
+  if proposing_refusal(db, user, id, saved) is some(reason) { fail calls.forbidden(reason) }
   saved
 }
 

@@ -24,6 +24,7 @@ pub data Horse {
   riders: List<Text>,  // who has each day from Monday on, or "" if it's free
   is_mine: Bool,
   is_listed: Bool,
+  may_propose: Bool,
 }
 
 // What the form for editing a horse needs. The owner's rides have to fit round `shared_rides`.
@@ -39,6 +40,7 @@ pub fn shown(db: State, user: User, id: Str, saved: state.Horse) -> Horse {
     riders: riders(db, user, saved),
     is_mine: access.owns(user, saved),
     is_listed: saved.is_listed,
+    may_propose: access.proposing_refusal(db, user, id, saved) is none,
   }
 }
 

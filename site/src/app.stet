@@ -8,6 +8,7 @@ import ./board_screen
 import ./horse_screen
 import ./listing_screens
 import ./people_screen
+import ./proposal_screen
 import ./reset_screens
 import ./sign_in { SignInForm }
 

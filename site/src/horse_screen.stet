@@ -1,9 +1,14 @@
-// One horse, with its week.
+// One horse, with its week, and the form for proposing days.
+import calls
+import router
+import ../../share/rides { Rides }
 import ../../src/horses { Horse }
 import ./layout { Shell }
+import ./planner { Planner }
 import ./portrait { BesidePortrait }
 import ./week_overlay { WeekOverlay }
 import ./words { dollars }
+import ../../src/proposals
 
 view HorseScreen(id: Text) at "/horses/{id}" in Shell {
   live horse = await Server.horses.one(id)
@@ -14,9 +19,39 @@ view HorseScreen(id: Text) at "/horses/{id}" in Shell {
     <p class="alert">"{@horse.profile.name} is off the board, and isn't taking new proposals."</p>
   }
   <section>
-    <h2>"{@horse.profile.name}'s week"</h2>
-    <WeekOverlay load={@horse.load} riders={@horse.riders}/>
+    if @horse.may_propose {
+      <ProposalForm horse={@horse}/>
+    } else {
+      <h2>"{@horse.profile.name}'s week"</h2>
+      <WeekOverlay load={@horse.load} riders={@horse.riders}/>
+    }
   </section>
+}
+
+view ProposalForm(horse: Horse) {
+  var wanted = Rides {}
+  live price = calls.deciding_on(horse.price)
+
+  <form
+    on.submit={
+      id = await Server.proposals.propose(horse.id, @price.seen, @wanted)
+      router.push("/proposals/{id}")
+    }
+  >
+    <hgroup>
+      <h2>"Propose your days"</h2>
+      <p>"Choose the days that you'd ride every week, and how hard each ride would be."</p>
+    </hgroup>
+    <Planner horse={horse} price={horse.price} wanted={edit @wanted}/>
+    <footer>
+      <button class="primary" disabled={@wanted.is_empty()}>"Send proposal"</button>
+      if not horse.load.fits(@wanted) {
+        <small class="muted">
+          "You can send this, but {horse.owner} would have to make room before accepting it."
+        </small>
+      }
+    </footer>
+  </form>
 }
 
 view Introduction(horse: Horse) {

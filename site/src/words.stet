@@ -1,5 +1,6 @@
 // Figures, as the screens write them.
-import ../../share/money { Dollars }
+import ../../share/money { Dollars, Price, weekly_cost }
+import ../../share/rides { Rides }
 
 // Whole dollars are written without cents.
 pub fn dollars(amount: Dollars) -> Text {
@@ -10,3 +11,8 @@ pub fn dollars(amount: Dollars) -> Text {
 expect dollars(1_250) == "$1,250" and dollars(22.05) == "$22.05"
 
 pub fn points(count: Int) -> Text { count.with_noun("point", "points") }
+
+// As in "2 days × $25 = $50 a week".
+pub fn cost_sum(price: Price, days: Rides) -> Text {
+  "{days.count().with_noun("day", "days")} × {dollars(price)} = {dollars(weekly_cost(price, days))} a week"
+}

@@ -1,0 +1,62 @@
+// Choosing rides to propose, with help when they don't fit.
+import ../../share/alternatives
+import ../../share/money { Price, weekly_cost }
+import ../../share/rides { Rides }
+import ../../share/workload { Workload }
+import ../../src/horses { Horse }
+import ./week_charts { WeekBars }
+import ./week_overlay { WeekPicker }
+import ./words { cost_sum, dollars, points }
+
+pub view Planner(horse: Horse, price: Price, edit wanted: Rides, rider: Str = "You") {
+  <WeekPicker
+    load={horse.load}
+    riders={horse.riders}
+    wanted={@wanted}
+    rider={rider}
+    on.change={@wanted = value}
+  />
+  <Alternatives load={horse.load} wanted={@wanted} price={price}>
+    view choice(plan) {
+      <button type="button" aria-label="Use {plan.summary()}" on.click={@wanted = plan}>
+        "Use these days"
+      </button>
+    }
+  </Alternatives>
+  if not @wanted.is_empty() { <p class="cost">{cost_sum(price, @wanted)}</p> }
+}
+
+// This draws nothing if the wanted rides fit. Each alternative ends with `choice`.
+pub view Alternatives(
+  load: Workload,
+  wanted: Rides,
+  price: Price,
+  choice: view(Rides) = view(_plan) {},
+) {
+  live found = alternatives.find(load, wanted)
+  live plans = @found.other_days + @found.less_work
+
+  if load.fits(wanted) { return }
+  if @plans.is_empty() {
+    <p class="alert">"No other days would fit either, since this week is full."</p>
+    return
+  }
+  <h3>"What would fit instead"</h3>
+  <ul class="alternatives">
+    for plan in @plans key plan.summary() {
+      <li class="card">
+        <small class="kind">
+          if plan.points() == wanted.points() { "Other days" } else { "Less work" }
+        </small>
+        <WeekBars rides={plan}/>
+        <div>
+          <b>{plan.summary()}</b>
+          <small class="muted">
+            "{points(plan.points())} · {dollars(weekly_cost(price, plan))} a week"
+          </small>
+        </div>
+        choice(plan)
+      </li>
+    }
+  </ul>
+}

@@ -1,0 +1,119 @@
+// One proposal or arrangement, laid over the horse's week as it is now.
+import calls
+import widgets/dialog
+import ../../src/proposals { Proposal }
+import ./layout { Shell }
+import ./planner { Alternatives }
+import ./portrait { BesidePortrait }
+import ./standing { Standing, StandingBadge }
+import ./week_overlay { WeekOverlay }
+import ./words { cost_sum, dollars }
+
+view ProposalScreen(id: Text) at "/proposals/{id}" in Shell {
+  live proposal = await Server.proposals.one(id)
+  live horse = @proposal.horse
+
+  <Summary proposal={@proposal}/>
+  match @proposal.terms.status {
+    :waiting => <WaitingWeek proposal={@proposal}/>
+    :accepted => <section>
+      <h2>"{@horse.profile.name}'s week"</h2>
+      <WeekOverlay load={@horse.load} riders={@horse.riders}/>
+    </section>
+    else => {}
+  }
+}
+
+view Summary(proposal: Proposal) {
+  (horse, terms) = (proposal.horse, proposal.terms)
+
+  <title>"{proposal.rider} and {horse.profile.name}"</title>
+  <BesidePortrait coat={horse.profile.coat} marking={horse.profile.marking}>
+    <hgroup>
+      <h1>"{proposal.rider} and " <a href="/horses/{horse.id}">{horse.profile.name}</a></h1>
+      <p class="row"><StandingBadge standing={Standing.of(proposal)}/>"Owned by {horse.owner}"</p>
+    </hgroup>
+    <p class="terms">
+      <b>{terms.rides.summary()}</b><br/><span>{cost_sum(terms.price, terms.rides)}</span>
+    </p>
+    if terms.price != horse.price and terms.status is :waiting | :accepted {
+      <p class="muted">
+        "That's the price when this was proposed. The board now says {dollars(horse.price)} a day."
+      </p>
+    }
+    <Decisions proposal={proposal}/>
+  </BesidePortrait>
+}
+
+view Decisions(proposal: Proposal) {
+  live decision = calls.deciding_on(proposal.terms)
+
+  fn is_sure(verb: Str, detail: Str) -> Bool {
+    await dialog.confirm(
+      "Are you sure?",
+      detail: detail,
+      accept: "Yes, {verb} it",
+      decline: "Keep it",
+      is_destructive: true,
+    )
+  }
+
+  <div class="row decisions">
+    if proposal.allowed.has(:accept) {
+      <button
+        class="primary"
+        disabled={not proposal.horse.load.fits(proposal.terms.rides)}
+        on.click={await Server.proposals.accept(@decision.seen)}
+      >
+        "Accept"
+      </button>
+    }
+    if proposal.allowed.has(:decline) {
+      <button
+        on.click={
+          if await is_sure("decline", "{proposal.rider} would have to make a new proposal.") {
+            await Server.proposals.decline(@decision.seen)
+          }
+        }
+      >
+        "Decline"
+      </button>
+    }
+    if proposal.allowed.has(:withdraw) {
+      <button
+        on.click={
+          if await is_sure(
+            "withdraw",
+            "{proposal.horse.owner} will no longer be able to accept this.",
+          ) {
+            await Server.proposals.withdraw(@decision.seen)
+          }
+        }
+      >
+        "Withdraw"
+      </button>
+    }
+    if proposal.allowed.has(:end) {
+      <button
+        on.click={
+          if await is_sure("end", "These rides stop now, and their days are open to others.") {
+            await Server.proposals.end(@decision.seen)
+          }
+        }
+      >
+        "End arrangement"
+      </button>
+    }
+  </div>
+}
+
+view WaitingWeek(proposal: Proposal) {
+  (horse, terms) = (proposal.horse, proposal.terms)
+  rider = if horse.is_mine { proposal.rider } else { "You" }
+
+  <section>
+    <h2>"{horse.profile.name}'s week with these rides"</h2>
+    <WeekOverlay load={horse.load} riders={horse.riders} wanted={terms.rides} rider={rider}/>
+    <Alternatives load={horse.load} wanted={terms.rides} price={terms.price}/>
+  </section>
+}

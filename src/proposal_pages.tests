@@ -1,0 +1,117 @@
+// Proposing and answering, through the page.
+import test_tabs { css }
+import server/scenarios { wait }
+import ./account { joined }
+import ./horses { biscuit, list_juniper, week_of }
+import ./main { play }
+import ./proposals { arrange, ask, seen_by }
+
+with scenarios, test_tabs
+
+test "a rider is warned of hard days in a row, takes other days, and sends them" {
+  play(() => {
+    tab = joined("bo").open_tab("/horses/{list_juniper(joined("ann"))}")
+    expect tab.is_disabled("Send proposal")
+    for ride in ["Sunday hard", "Tuesday light"] { tab.click(ride) }
+    expect tab.texts(css(".verdict li")) == ["Sunday and Monday are hard days in a row."]
+    expect tab.texts(css(".flagged .day-name")) == ["Mon", "Sun"]
+    expect tab.texts(css(".alternatives b")) == [
+      "Tue light, Sat hard",
+      "Tue light, Fri hard",
+      "Tue light, Wed hard",
+      "Tue light, Sun moderate",
+    ]
+    expect tab.texts(css(".kind")) == ["Other days", "Other days", "Other days", "Less work"]
+    expect tab.texts(css(".alternatives .muted")).last() == "3 points · $50 a week"
+
+    tab.click("Use Tue light, Sat hard")
+    expect tab.texts(css(".verdict li")) == ["These rides fit the week."]
+    expect tab.count(css(".flagged, .alternatives")) == 0 and tab.is_visible("8 of 10 points")
+    expect tab.is_visible("2 days × $25 = $50 a week")
+    tab.click("Send proposal")
+    expect tab.texts(css(".badge")) == ["Waiting"]
+    expect tab.texts(css(".ride")) == ["Owner Hard", "You Light", "Owner Light", "You Hard"]
+    expect tab.texts(css(".decisions button")) == ["Withdraw"]
+  })
+}
+
+test "a full week flags too much work, and says that nothing else would fit" {
+  play(() => {
+    tab = joined("bo").open_tab("/horses/{joined("ann").send(Server.horses.add(biscuit()))}")
+    tab.click("Sunday hard")
+    expect tab.texts(css(".verdict li"))
+      == ["Too much work: 3 points over the limit.", "Sunday already has a ride."]
+    expect tab.texts(css(".effort-meter b")) == ["5 of 2 points", "3 over"]
+    expect tab.count(css(".cells .added.over")) == 3
+      and tab.texts(css("#sunday .flag")) == ["Already taken"]
+    expect tab.is_visible("No other days would fit either, since this week is full.")
+  })
+}
+
+test "a proposal is sent once, whatever the network does" {
+  play(() => {
+    ann = joined("ann")
+    tab = joined("bo").open_tab("/horses/{list_juniper(ann)}")
+    tab.click("Friday light")
+    tab.set_network(each(:lost_request(1), :lost_reply(1), :repeat(5s)))
+    tab.click("Send proposal")
+    wait(45s)
+    expect ann.send(Server.proposals.mine()).size == 1
+    expect tab.address().starts_with("/proposals/")
+  })
+}
+
+test "an owner accepts, the rider sees it at once, and later ends it" {
+  play(() => {
+    (ann, bo) = (joined("ann"), joined("bo"))
+    horse = list_juniper(ann)
+    address: Text = "/proposals/{ask(bo, horse, [(:friday, :moderate)])}"
+    (owner, rider) = (ann.open_tab(address), bo.open_tab(address))
+    expect owner.texts(css(".decisions button")) == ["Accept", "Decline"]
+    owner.click("Accept")
+    wait(15s)
+    expect owner.texts(css("#friday .ride")) == ["bo Moderate"]
+      and owner.is_visible("6 of 10 points")
+    expect rider.texts(css("#friday .ride")) == ["You Moderate"] and rider.is_visible("Accepted")
+
+    rider.click("End arrangement")
+    rider.click("Keep it")
+    expect week_of(ann, horse) == "Mon hard, Thu light, Fri moderate"
+    rider.click("End arrangement")
+    rider.click("Yes, end it")
+    expect rider.is_visible("Ended") and week_of(ann, horse) == "Mon hard, Thu light"
+  })
+}
+
+test "an owner declines one proposal, and the rider withdraws another" {
+  play(() => {
+    (ann, bo) = (joined("ann"), joined("bo"))
+    horse = list_juniper(ann)
+    owner = ann.open_tab("/proposals/{ask(bo, horse, [(:friday, :light)])}")
+    owner.click("Decline")
+    owner.click("Yes, decline it")
+    expect owner.is_visible("Declined") and owner.count(css(".decisions button")) == 0
+    rider = bo.open_tab("/proposals/{ask(bo, horse, [(:sunday, :light)])}")
+    rider.click("Withdraw")
+    rider.click("Yes, withdraw it")
+    expect rider.is_visible("Withdrawn")
+  })
+}
+
+test "an Accept that's overtaken by another is refused, and the screen shows what would fit" {
+  play(() => {
+    ann = joined("ann")
+    horse = list_juniper(ann)
+    tab = ann.open_tab("/proposals/{ask(joined("bo"), horse, [(:friday, :hard)])}")
+    from_cy = seen_by(ann, ask(joined("cy"), horse, [(:saturday, :hard)]))
+    tab.set_network(:late_request(2s))
+    tab.click("Accept")
+    ann.send(Server.proposals.accept(from_cy))
+    wait(15s)
+    expect tab.is_visible(
+      "That doesn't fit Juniper's week now. Friday and Saturday are hard days in a row."
+    )
+    expect tab.is_disabled("Accept") and tab.is_visible("Waiting, doesn't fit")
+    expect tab.texts(css(".alternatives b")) == ["Wed hard", "Fri moderate"]
+  })
+}
