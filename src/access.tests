@@ -6,6 +6,7 @@ import ./horses { list_juniper }
 import ./main { play }
 import ./people { invited }
 import ./proposals { arrange, ask, seen_by }
+import ../share/rides
 
 // This fails if a user can see or change what's another's, or use what's only for staff. It finds
 // each export by itself, so keep it when you replace the example. If the app is meant to share
@@ -85,5 +86,7 @@ fn share_a_horse(owner: TestClient, rider: TestClient) {
     (:friday, :light),
   ]))))
   _ = arrange(owner, rider, horse, [(:friday, :light)])
-  _ = ask(rider, horse, [(:saturday, :light)])
+  waiting = seen_by(rider, ask(rider, horse, [(:saturday, :light)]))
+  owner.send(Server.proposals.suggest(waiting, rides.Rides.of([(:sunday, :light)])))
+  rider.send(Server.proposals.revise(waiting, rides.Rides.of([(:sunday, :light)])))
 }

@@ -115,3 +115,43 @@ test "an Accept that's overtaken by another is refused, and the screen shows wha
     expect tab.texts(css(".alternatives b")) == ["Wed hard", "Fri moderate"]
   })
 }
+
+test "an owner suggests days that fit, the rider takes them, and the owner accepts" {
+  play(() => {
+    (ann, bo) = (joined("ann"), joined("bo"))
+    horse = list_juniper(ann)
+    address: Text = "/proposals/{ask(bo, horse, [(:tuesday, :hard)])}"
+    owner = ann.open_tab(address)
+    owner.click("Suggest Wed hard")
+    rider = bo.open_tab(address)
+    expect rider.texts(css(".suggestion p"))
+      == ["ann suggested Wed hard. 1 day × $25 = $25 a week."]
+    rider.click("Take these days")
+    expect rider.count(css(".suggestion")) == 0
+    owner.reload()
+    owner.click("Accept")
+    expect week_of(ann, horse) == "Mon hard, Wed hard, Thu light"
+  })
+}
+
+test "each side can choose other days by hand, and a suggestion has to fit" {
+  play(() => {
+    (ann, bo) = (joined("ann"), joined("bo"))
+    horse = list_juniper(ann)
+    address: Text = "/proposals/{ask(bo, horse, [(:tuesday, :hard)])}"
+    owner = ann.open_tab(address)
+    for button in ["Suggest other days", "Suggest these days"] { owner.click(button) }
+    expect owner.is_visible("Suggest days that fit. Monday and Tuesday are hard days in a row.")
+    for button in ["Tuesday light", "Suggest these days"] { owner.click(button) }
+
+    _ = arrange(ann, joined("cy"), horse, [(:tuesday, :light)])
+    rider = bo.open_tab(address)
+    expect rider.has_text(css(".suggestion"), "That no longer fits.")
+      and not rider.is_visible("Take these days")
+    for button in ["Propose other days", "Tuesday hard", "Sunday light", "Propose these days"] {
+      rider.click(button)
+    }
+
+    expect rider.texts(css(".terms b")) == ["Sun light"]
+  })
+}

@@ -20,6 +20,7 @@ pub data Proposal {
   terms: Terms,
   horse: Horse,
   rider: Text,
+  suggestion: Rides?,
   changed_at: Moment,
   allowed: List<Action>,
 }
@@ -33,6 +34,7 @@ fn shown(db: State, user: User, id: Str, saved: state.Proposal) -> Proposal {
     terms: terms_of(id, saved),
     horse: horses.shown(db, user, saved.horse_id, access.horse(db, user, saved.horse_id)),
     rider: account.name_of(db, saved.rider_id),
+    suggestion: saved.suggestion,
     changed_at: saved.changed_at,
     allowed: access.allowed(db, user, saved),
   }
@@ -73,6 +75,29 @@ export mutation propose(
   })
 
   id
+}
+
+export mutation revise(user: User, edit db: State, edit tx: Tx, seen: Seen<Terms>, rides: Rides) {
+  proposal = decide_on(db, user, seen, :revise)
+  check_not_empty(rides)
+  if rides == proposal.rides { return }
+  save(edit db, edit tx, seen.value.id, state.Proposal { ..proposal, rides, suggestion: none })
+}
+
+// An owner can't change what the rider asked for, but can offer days for the rider to take.
+export mutation suggest(user: User, edit db: State, edit tx: Tx, seen: Seen<Terms>, rides: Rides) {
+  proposal = decide_on(db, user, seen, :suggest)
+  check_not_empty(rides)
+  if db.horse_of(proposal).week.workload().problems(rides).first() is some(problem) {
+    fail calls.invalid("Suggest days that fit. {problem.sentence()}")
+  }
+
+  if rides == proposal.rides {
+    fail calls.invalid("Those are the rides that were proposed.")
+  }
+
+  if rides == proposal.suggestion { return }
+  save(edit db, edit tx, seen.value.id, state.Proposal { ..proposal, suggestion: rides })
 }
 
 // The screen may have shown that the rides fit, but it's the saved week that decides.

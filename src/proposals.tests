@@ -193,3 +193,27 @@ test "an owner's edit can't squeeze out an arrangement, or change its price" {
       and week_of(bo, horse) == "Mon hard, Thu light, Sat hard"
   })
 }
+
+test "an owner can't accept days that the rider changed behind their back" {
+  play(() => {
+    (ann, bo) = (joined("ann"), joined("bo"))
+    seen = seen_by(ann, ask(bo, list_juniper(ann), [(:friday, :light)]))
+    bo.send(Server.proposals.revise(seen, Rides.of([(:friday, :hard)])))
+    expect ann.send(Server.proposals.accept(seen)) fails e and e.code == "changed_elsewhere"
+  })
+}
+
+test "only the rider changes days and only the owner suggests them, until they're accepted" {
+  play(() => {
+    (ann, bo) = (joined("ann"), joined("bo"))
+    id = ask(bo, list_juniper(ann), [(:friday, :light)])
+    (seen, sunday) = (seen_by(ann, id), Rides.of([(:sunday, :light)]))
+    expect ann.send(Server.proposals.revise(seen, sunday)) fails e and e.kind is :forbidden
+    expect bo.send(Server.proposals.suggest(seen, sunday)) fails e and e.kind is :forbidden
+    expect bo.send(Server.proposals.revise(seen, Rides {})) fails e
+      and e.message == "Choose at least one day."
+    ann.send(Server.proposals.accept(seen))
+    expect bo.send(Server.proposals.revise(seen_by(bo, id), sunday)) fails e
+      and e.message == "This proposal has already been accepted."
+  })
+}

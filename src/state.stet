@@ -36,6 +36,7 @@ pub data Proposal {
   rides: Rides,
   price: Price,  // the horse's, when this was proposed
   status: Status = :waiting,
+  suggestion: Rides? = none,  // other days, from the owner
   changed_at: Moment,
 }
 

@@ -27,12 +27,7 @@ pub view Planner(horse: Horse, price: Price, edit wanted: Rides, rider: Str = "Y
 }
 
 // This draws nothing if the wanted rides fit. Each alternative ends with `choice`.
-pub view Alternatives(
-  load: Workload,
-  wanted: Rides,
-  price: Price,
-  choice: view(Rides) = view(_plan) {},
-) {
+pub view Alternatives(load: Workload, wanted: Rides, price: Price, choice: view(Rides)) {
   live found = alternatives.find(load, wanted)
   live plans = @found.other_days + @found.less_work
 

@@ -6,6 +6,7 @@ import ./layout { Shell }
 import ./planner { Alternatives }
 import ./portrait { BesidePortrait }
 import ./standing { Standing, StandingBadge }
+import ./waiting_week { WaitingWeek }
 import ./week_overlay { WeekOverlay }
 import ./words { cost_sum, dollars }
 
@@ -105,15 +106,4 @@ view Decisions(proposal: Proposal) {
       </button>
     }
   </div>
-}
-
-view WaitingWeek(proposal: Proposal) {
-  (horse, terms) = (proposal.horse, proposal.terms)
-  rider = if horse.is_mine { proposal.rider } else { "You" }
-
-  <section>
-    <h2>"{horse.profile.name}'s week with these rides"</h2>
-    <WeekOverlay load={horse.load} riders={horse.riders} wanted={terms.rides} rider={rider}/>
-    <Alternatives load={horse.load} wanted={terms.rides} price={terms.price}/>
-  </section>
 }

@@ -1,0 +1,2 @@
+.suggestion { display: flex; flex-wrap: wrap; align-items: center; justify-content: space-between; gap: 0.75rem }
+.suggestion p { margin: 0 }
