@@ -2,7 +2,8 @@
 // test the user themselves.
 import calls
 import server/backend { User }
-import ./state { Horse, Proposal, State, Status }
+import server/private_rows
+import ./state { Entry, Horse, Proposal, State, Status }
 
 // ## Horses
 
@@ -110,4 +111,31 @@ pub fn proposals(db: State, user: User) -> Map<Text, Proposal> {
 fn proposals_made(db: State, user: User, horse_id: Str) -> List<Proposal> {
   made = db.proposals.all_with_key(it => it.rider, user.id).values()
   made.filter(saved => saved.horse_id == horse_id)
+}
+
+// ## Conversations
+
+// This is the only way into a conversation, as main.stet claims.
+pub fn history_reader(db: State, user: User, proposal_id: Str) -> private_rows.Reader {
+  claim if succeeds {
+    result.owner == proposal_id
+      and db.proposals.row(proposal_id) is some(saved)
+      and (saved.rider_id == user.id or db.horses.row(saved.horse_id)?.owner_id == user.id)
+  }
+
+  _ = proposal(db, user, proposal_id)
+  private_rows.read_as(proposal_id)
+}
+
+// A proposal's entries, by id.
+pub fn history(db: State, user: User, proposal_id: Str) -> Map<Text, Entry> {
+  reader = history_reader(db, user, proposal_id)
+  var entries = Map<Text, Entry>()
+  for row in db.history.all().under(proposal_id) {
+    stored = row.value()
+    entries[row.key().1] =
+      stored.read(reader) else panic("an entry belongs to the proposal in its key")
+  }
+
+  entries
 }

@@ -6,7 +6,9 @@ import ./horses { list_juniper }
 import ./main { play }
 import ./people { invited }
 import ./proposals { arrange, ask, seen_by }
-import ../share/rides
+import ./state { Message }
+import ../share/rides { Rides }
+import ./history
 
 // This fails if a user can see or change what's another's, or use what's only for staff. It finds
 // each export by itself, so keep it when you replace the example. If the app is meant to share
@@ -67,7 +69,7 @@ fn set_up_users(name: Str) -> Customer {
   ((clerk, _), (leaver, leaver_id)) =
     (invited("clerk-{name}", :staff), invited("left-{name}", :staff))
   rider = joined("rider-{name}")
-  share_a_horse(user, rider)
+  share_a_horse(user, rider, "Hello from {name}")
   Customer {
     people: [user, rider],
     staff: [copy admin, copy clerk],  // They may see every user's data.
@@ -78,7 +80,7 @@ fn set_up_users(name: Str) -> Customer {
 }
 
 // Leaves a proposal with each status.
-fn share_a_horse(owner: TestClient, rider: TestClient) {
+fn share_a_horse(owner: TestClient, rider: TestClient, message: Message) {
   horse = list_juniper(owner)
   owner.send(Server.proposals.decline(seen_by(owner, ask(rider, horse, [(:friday, :light)]))))
   rider.send(Server.proposals.withdraw(seen_by(rider, ask(rider, horse, [(:friday, :light)]))))
@@ -87,6 +89,7 @@ fn share_a_horse(owner: TestClient, rider: TestClient) {
   ]))))
   _ = arrange(owner, rider, horse, [(:friday, :light)])
   waiting = seen_by(rider, ask(rider, horse, [(:saturday, :light)]))
-  owner.send(Server.proposals.suggest(waiting, rides.Rides.of([(:sunday, :light)])))
-  rider.send(Server.proposals.revise(waiting, rides.Rides.of([(:sunday, :light)])))
+  owner.send(Server.history.say(waiting.value.id, message))
+  owner.send(Server.proposals.suggest(waiting, Rides.of([(:sunday, :light)])))
+  rider.send(Server.proposals.revise(waiting, Rides.of([(:sunday, :light)])))
 }

@@ -6,9 +6,10 @@ import ../share/rides { Rides }
 import ./access
 import ./access { Action }
 import ./account
+import ./history
 import ./horses
 import ./horses { Horse }
-import ./state { State, Status }
+import ./state { Event, Message, State, Status }
 import ./week { Holder }
 
 // All that a decision depends on. The page sends back the terms that it showed, and the decision is
@@ -58,6 +59,7 @@ export mutation propose(
   horse_id: Text,
   price: Seen<Price>,
   rides: Rides,
+  note: Message = "",
 ) -> Text {
   horse = access.horse_to_propose_on(db, user, horse_id)
   price.check_unchanged(
@@ -74,6 +76,8 @@ export mutation propose(
     changed_at: tx.now,
   })
 
+  history.record(edit db, edit tx, id, :proposed(rides))
+  if not note.is_blank() { history.record(edit db, edit tx, id, :said(note)) }
   id
 }
 
@@ -81,7 +85,13 @@ export mutation revise(user: User, edit db: State, edit tx: Tx, seen: Seen<Terms
   proposal = decide_on(db, user, seen, :revise)
   check_not_empty(rides)
   if rides == proposal.rides { return }
-  save(edit db, edit tx, seen.value.id, state.Proposal { ..proposal, rides, suggestion: none })
+  save(
+    edit db,
+    edit tx,
+    seen.value.id,
+    state.Proposal { ..proposal, rides, suggestion: none },
+    :revised(rides),
+  )
 }
 
 // An owner can't change what the rider asked for, but can offer days for the rider to take.
@@ -97,7 +107,13 @@ export mutation suggest(user: User, edit db: State, edit tx: Tx, seen: Seen<Term
   }
 
   if rides == proposal.suggestion { return }
-  save(edit db, edit tx, seen.value.id, state.Proposal { ..proposal, suggestion: rides })
+  save(
+    edit db,
+    edit tx,
+    seen.value.id,
+    state.Proposal { ..proposal, suggestion: rides },
+    :suggested(rides),
+  )
 }
 
 // The screen may have shown that the rides fit, but it's the saved week that decides.
@@ -111,17 +127,23 @@ export mutation accept(user: User, edit db: State, edit tx: Tx, seen: Seen<Terms
   }
 
   db.horses.put(proposal.horse_id, horse)
-  save(edit db, edit tx, seen.value.id, state.Proposal { ..proposal, status: :accepted })
+  save(edit db, edit tx, seen.value.id, state.Proposal { ..proposal, status: :accepted }, :accepted)
 }
 
 export mutation decline(user: User, edit db: State, edit tx: Tx, seen: Seen<Terms>) {
   proposal = decide_on(db, user, seen, :decline)
-  save(edit db, edit tx, seen.value.id, state.Proposal { ..proposal, status: :declined })
+  save(edit db, edit tx, seen.value.id, state.Proposal { ..proposal, status: :declined }, :declined)
 }
 
 export mutation withdraw(user: User, edit db: State, edit tx: Tx, seen: Seen<Terms>) {
   proposal = decide_on(db, user, seen, :withdraw)
-  save(edit db, edit tx, seen.value.id, state.Proposal { ..proposal, status: :withdrawn })
+  save(
+    edit db,
+    edit tx,
+    seen.value.id,
+    state.Proposal { ..proposal, status: :withdrawn },
+    :withdrew,
+  )
 }
 
 export mutation end(user: User, edit db: State, edit tx: Tx, seen: Seen<Terms>) {
@@ -129,7 +151,7 @@ export mutation end(user: User, edit db: State, edit tx: Tx, seen: Seen<Terms>) 
   var horse = db.horse_of(proposal)
   horse.week.release(:arrangement(seen.value.id))
   db.horses.put(proposal.horse_id, horse)
-  save(edit db, edit tx, seen.value.id, state.Proposal { ..proposal, status: :ended })
+  save(edit db, edit tx, seen.value.id, state.Proposal { ..proposal, status: :ended }, :ended)
 }
 
 // Returns the saved proposal, if the user may do this to it, and it's still as they saw it.
@@ -139,8 +161,9 @@ fn decide_on(db: State, user: User, seen: Seen<Terms>, action: Action) -> state.
   saved
 }
 
-fn save(edit db: State, edit tx: Tx, id: Str, proposal: state.Proposal) {
+fn save(edit db: State, edit tx: Tx, id: Str, proposal: state.Proposal, take event: Event) {
   db.proposals.put(id, state.Proposal { ..proposal, changed_at: tx.now })
+  history.record(edit db, edit tx, id, event)
 }
 
 fn check_not_empty(rides: Rides) {

@@ -1,6 +1,7 @@
 // What the server saves, and the rules that it follows. Rows are held in memory, and each change is
 // synced to a log on disk before the reply is sent.
 import server/members
+import server/private_rows { Private }
 import server/saved_state
 import server/store
 import ../share/money { Price }
@@ -49,11 +50,28 @@ pub ProposalIndexes is store.Indexes<Text, Proposal> {
   }
 }
 
+pub type Message = Text where it.char_count() <= 2_000, "Keep this to 2,000 characters."
+
+pub type Event =
+  | proposed(Rides)
+  | revised(Rides)
+  | suggested(Rides)
+  | accepted
+  | declined
+  | withdrew
+  | ended
+  | said(Message)
+
+pub data Entry { author_id: Text, at: Moment, event: Event }
+
 pub type State {
   // By user id. Show these to others, and not email addresses.
   pub names: store.Table<Text, UserName> = store.Table(),
   pub horses: store.Table<Text, Horse, store.InMemory, HorseIndexes> = store.Table(),
   pub proposals: store.Table<Text, Proposal, store.InMemory, ProposalIndexes> = store.Table(),
+
+  // By the proposal's id and the entry's. Each is private to its proposal.
+  pub history: store.Table<(Text, Text), Private<Entry>> = store.Table(),
 }
 
 pub State is store.Tables
@@ -83,7 +101,7 @@ pub State is saved_state.Stored {
   // These run after every change, and `stet prove` shows that no mutation breaks a kept one.
   fn rules(before: State, after: State, edit tx: saved_state.Tx) {
     // A new table won't compile until it's listed here.
-    State { names, horses, proposals } = after
+    State { names, horses, proposals, history } = after
 
     only_own_name = names.all_changes(before.names, (member_id, _, _) => member_id == tx.user_id)
     tx.guard_rule(
@@ -117,6 +135,10 @@ pub State is saved_state.Stored {
       ),
     )
     proved require kept_terms
+
+    is_untouched = history.all_old_rows(before.history, _ => false)
+    kept_history = tx.keeps_rule("a conversation is never rewritten", is_untouched)
+    proved require kept_history
   }
 
   // These also run on all the saved rows when a new release starts, with an empty `before`.

@@ -12,6 +12,8 @@ fn is_allowed(user_id: Str, role: Int = 0, make_edit: fn(edit State)) -> Bool {
   before.proposals.insert("accepted", from_bo(:friday, :accepted))
   before.proposals.insert("waiting", from_bo(:saturday, :waiting))
   before.proposals.insert("declined", from_bo(:sunday, :declined))
+  entry = Entry { author_id: "ann", at: Moment.epoch(), event: :accepted }
+  before.history.insert(("accepted", "1"), Private("accepted", entry))
   give_day(edit before, :friday, "accepted")
   var after = copy before, tx = saved_state.fake_tx(user_id, Moment.epoch(), role)
   make_edit(edit after)
@@ -122,4 +124,8 @@ test "a week and its arrangements can't be made to disagree" {
   expect who_may(current => give_day(edit current, :saturday, "waiting")).is_empty()
   expect who_may(current => give_day(edit current, :monday, "accepted")).is_empty()
   expect who_may(current => give_day(edit current, :friday, none)).is_empty()
+}
+
+test "a conversation is never rewritten" {
+  expect who_may(current => current.history.remove(("accepted", "1"))).is_empty()
 }

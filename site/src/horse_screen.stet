@@ -34,7 +34,7 @@ view ProposalForm(horse: Horse) {
 
   <form
     on.submit={
-      id = await Server.proposals.propose(horse.id, @price.seen, @wanted)
+      id = await Server.proposals.propose(horse.id, @price.seen, @wanted, form)
       router.push("/proposals/{id}")
     }
   >
@@ -43,6 +43,16 @@ view ProposalForm(horse: Horse) {
       <p>"Choose the days that you'd ride every week, and how hard each ride would be."</p>
     </hgroup>
     <Planner horse={horse} price={horse.price} wanted={edit @wanted}/>
+    <div>
+      <label>
+        "A note for {horse.owner}"
+        <textarea
+          name="note"
+          rows="2"
+          placeholder="Your experience, and what you'd like to do together"
+        ></textarea>
+      </label>
+    </div>
     <footer>
       <button class="primary" disabled={@wanted.is_empty()}>"Send proposal"</button>
       if not horse.load.fits(@wanted) {

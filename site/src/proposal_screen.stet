@@ -2,6 +2,7 @@
 import calls
 import widgets/dialog
 import ../../src/proposals { Proposal }
+import ./conversation { Conversation }
 import ./layout { Shell }
 import ./planner { Alternatives }
 import ./portrait { BesidePortrait }
@@ -9,9 +10,11 @@ import ./standing { Standing, StandingBadge }
 import ./waiting_week { WaitingWeek }
 import ./week_overlay { WeekOverlay }
 import ./words { cost_sum, dollars }
+import ../../src/history
 
 view ProposalScreen(id: Text) at "/proposals/{id}" in Shell {
   live proposal = await Server.proposals.one(id)
+  live entries = await Server.history.entries(id)
   live horse = @proposal.horse
 
   <Summary proposal={@proposal}/>
@@ -23,6 +26,11 @@ view ProposalScreen(id: Text) at "/proposals/{id}" in Shell {
     </section>
     else => {}
   }
+  <Conversation
+    proposal_id={id}
+    entries={@entries}
+    other={if @horse.is_mine { @proposal.rider } else { @horse.owner }}
+  />
 }
 
 view Summary(proposal: Proposal) {
