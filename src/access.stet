@@ -26,6 +26,10 @@ pub fn horse(db: State, user: User, id: Str) -> Horse {
   fail calls.not_found("That horse isn't on the board.")
 }
 
+pub fn own_horses(db: State, user: User) -> List<Horse> {
+  db.horses.all_with_key(it => it.owner, user.id).values()
+}
+
 pub fn own_horse(db: State, user: User, id: Str) -> Horse {
   saved = horse(db, user, id)
   if not owns(user, saved) { fail calls.forbidden("Only its owner can change a horse.") }

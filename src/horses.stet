@@ -72,6 +72,10 @@ export query one(user: User, db: State, id: Text) -> Horse {
   shown(db, user, id, access.horse(db, user, id))
 }
 
+export query my_listings(user: User, db: State) -> List<Listing> {
+  access.own_horses(db, user).map(saved => listing_of(saved))
+}
+
 export query to_edit(user: User, db: State, id: Text) -> OwnHorse {
   saved = access.own_horse(db, user, id)
   var shared = copy saved.week

@@ -7,8 +7,10 @@ import ./account_screen
 import ./board_screen
 import ./horse_screen
 import ./listing_screens
+import ./my_week_screen
 import ./people_screen
 import ./proposal_screen
+import ./proposals_screen
 import ./reset_screens
 import ./sign_in { SignInForm }
 

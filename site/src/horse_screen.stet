@@ -6,18 +6,25 @@ import ../../src/horses { Horse }
 import ./layout { Shell }
 import ./planner { Planner }
 import ./portrait { BesidePortrait }
+import ./proposal_table { ProposalTable }
 import ./week_overlay { WeekOverlay }
 import ./words { dollars }
 import ../../src/proposals
 
 view HorseScreen(id: Text) at "/horses/{id}" in Shell {
   live horse = await Server.horses.one(id)
+  live mine = await Server.proposals.mine()
+  live current = @mine.filter(it => it.horse.id == id and it.terms.status is :waiting | :accepted)
 
   <title>{@horse.profile.name}</title>
   <Introduction horse={@horse}/>
   if not @horse.is_listed {
     <p class="alert">"{@horse.profile.name} is off the board, and isn't taking new proposals."</p>
   }
+  <ProposalTable
+    heading={if @horse.is_mine { "Sharers and proposals" } else { "Your days" }}
+    shown={@current}
+  />
   <section>
     if @horse.may_propose {
       <ProposalForm horse={@horse}/>

@@ -24,6 +24,7 @@ pub view Narrow(children: view()) in Layout { <main class="flow narrow">children
 // Goes around the screens that need an account.
 pub view Shell(children: view()) in Layout {
   live name = await Server.account.my_name()
+  live area: Text = router.segments().first() else ""
 
   // Shows what the rest of the stable has done meanwhile.
   task live { await Server.follow_changes() }
@@ -32,8 +33,14 @@ pub view Shell(children: view()) in Layout {
     <header>
       <a class="brand" href="/">"Share My Horse"</a>
       <nav>
-        <a href="/" aria-current={if router.segments().is_empty() { "page" }}>
+        <a href="/" aria-current={if @area is "" | "horses" { "page" }}>
           <Icon name={icons.layout_grid}/>"Board"
+        </a>
+        <a href="/my-week" aria-current={if @area == "my-week" { "page" }}>
+          <Icon name={icons.calendar_days}/>"My week"
+        </a>
+        <a href="/proposals" aria-current={if @area == "proposals" { "page" }}>
+          <Icon name={icons.handshake}/>"Proposals"
         </a>
       </nav>
       <div class="row">

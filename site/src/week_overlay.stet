@@ -57,7 +57,7 @@ fn flag_on(day: Day, problem: Problem) -> Text? {
   }
 }
 
-pub view RideTile(effort: Effort, name: Str, is_proposed: Bool = false) {
+view RideTile(effort: Effort, name: Str, is_proposed: Bool = false) {
   <div class="ride effort-{effort.name}" class.proposed={is_proposed}>
     <b>{name}</b>
     " "
@@ -101,4 +101,22 @@ pub view WeekPicker(
       </div>
     }
   </WeekOverlay>
+}
+
+// A week that may have several rides on a day, each with its own name.
+pub view Diary(rides: [(Text, Rides)]) {
+  <div class="week-overlay">
+    <ol class="days diary">
+      for day in Day.all {
+        <li class={day.name}>
+          <b class="day-name">{day.short}</b>
+          <div class="rides">
+            for i, (name, regular) in rides key i {
+              if regular.on(day) is some(effort) { <RideTile effort={effort} name={name}/> }
+            }
+          </div>
+        </li>
+      }
+    </ol>
+  </div>
 }
