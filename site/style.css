@@ -23,6 +23,17 @@ h1, h2, h3 { font-family: var(--font-heading); overflow-wrap: anywhere }
 .shell form { max-width: none }
 .written { white-space: pre-line; overflow-wrap: anywhere }
 
+.news {
+  margin-inline-start: 0.45rem;
+  padding: 0.1rem 0.45rem;
+  border-radius: 1rem;
+  background: var(--primary);
+  color: var(--primary-foreground);
+  font-size: 0.72rem;
+  font-weight: 600;
+  white-space: nowrap;
+}
+
 .sign-in { width: 100%; max-width: 24rem; margin-inline: auto }
 .signed-out { visibility: hidden }
 .sign-in-again { width: 26rem; border: 0; background: none; box-shadow: none }

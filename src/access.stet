@@ -143,3 +143,9 @@ pub fn history(db: State, user: User, proposal_id: Str) -> Map<Text, Entry> {
 
   entries
 }
+
+pub fn unread_count(db: State, user: User) -> Int { db.unread.count_under(user.id) }
+
+pub fn last_unread(db: State, user: User, proposal_id: Str) -> Text? {
+  db.unread.get((user.id, proposal_id))
+}

@@ -9,6 +9,7 @@ import ./proposals { arrange, ask, seen_by }
 import ./state { Message }
 import ../share/rides { Rides }
 import ./history
+import ./news
 
 // This fails if a user can see or change what's another's, or use what's only for staff. It finds
 // each export by itself, so keep it when you replace the example. If the app is meant to share
@@ -90,6 +91,7 @@ fn share_a_horse(owner: TestClient, rider: TestClient, message: Message) {
   _ = arrange(owner, rider, horse, [(:friday, :light)])
   waiting = seen_by(rider, ask(rider, horse, [(:saturday, :light)]))
   owner.send(Server.history.say(waiting.value.id, message))
+  owner.send(Server.news.mark_read(waiting.value.id, ""))
   owner.send(Server.proposals.suggest(waiting, Rides.of([(:sunday, :light)])))
   rider.send(Server.proposals.revise(waiting, Rides.of([(:sunday, :light)])))
 }

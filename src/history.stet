@@ -4,13 +4,16 @@ import server/backend { Tx, User }
 import server/private_rows { Private }
 import ./access
 import ./account
+import ./news
 import ./state { Event, Message, State }
 
 pub data Entry { key id: Text, author: Text, is_mine: Bool, at: Moment, event: Event }
 
 pub fn record(edit db: State, edit tx: Tx, proposal_id: Str, take event: Event) {
   entry = state.Entry { author_id: tx.user_id, at: tx.now, event }
-  db.history.insert((proposal_id, tx.new_id()), Private(proposal_id, entry))
+  id = tx.new_id()
+  db.history.insert((proposal_id, id), Private(proposal_id, entry))
+  news.tell_other_side(edit db, edit tx, proposal_id, id)
 }
 
 // The oldest entry is first.

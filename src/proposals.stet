@@ -23,6 +23,7 @@ pub data Proposal {
   rider: Text,
   suggestion: Rides?,
   changed_at: Moment,
+  has_news: Bool,
   allowed: List<Action>,
 }
 
@@ -37,6 +38,7 @@ fn shown(db: State, user: User, id: Str, saved: state.Proposal) -> Proposal {
     rider: account.name_of(db, saved.rider_id),
     suggestion: saved.suggestion,
     changed_at: saved.changed_at,
+    has_news: access.last_unread(db, user, id) is not none,
     allowed: access.allowed(db, user, saved),
   }
 }

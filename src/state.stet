@@ -72,6 +72,9 @@ pub type State {
 
   // By the proposal's id and the entry's. Each is private to its proposal.
   pub history: store.Table<(Text, Text), Private<Entry>> = store.Table(),
+
+  // The id of the latest entry that a member hasn't seen, by their id and the proposal's.
+  pub unread: store.Table<(Text, Text), Text> = store.Table(),
 }
 
 pub State is store.Tables
@@ -101,7 +104,7 @@ pub State is saved_state.Stored {
   // These run after every change, and `stet prove` shows that no mutation breaks a kept one.
   fn rules(before: State, after: State, edit tx: saved_state.Tx) {
     // A new table won't compile until it's listed here.
-    State { names, horses, proposals, history } = after
+    State { names, horses, proposals, history, unread: _ } = after
 
     only_own_name = names.all_changes(before.names, (member_id, _, _) => member_id == tx.user_id)
     tx.guard_rule(

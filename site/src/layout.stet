@@ -5,6 +5,7 @@ import router
 import widgets/dialog
 import ./sign_in { SignInAgain }
 import ../../src/account
+import ../../src/news
 
 // Goes around every screen.
 pub view Layout(children: view()) {
@@ -24,6 +25,7 @@ pub view Narrow(children: view()) in Layout { <main class="flow narrow">children
 // Goes around the screens that need an account.
 pub view Shell(children: view()) in Layout {
   live name = await Server.account.my_name()
+  live unread = await Server.news.count()
   live area: Text = router.segments().first() else ""
 
   // Shows what the rest of the stable has done meanwhile.
@@ -40,7 +42,11 @@ pub view Shell(children: view()) in Layout {
           <Icon name={icons.calendar_days}/>"My week"
         </a>
         <a href="/proposals" aria-current={if @area == "proposals" { "page" }}>
-          <Icon name={icons.handshake}/>"Proposals"
+          <Icon name={icons.handshake}/>
+          <span>
+            "Proposals"
+            if @unread > 0 { <span class="news">"{@unread} new"</span> }
+          </span>
         </a>
       </nav>
       <div class="row">

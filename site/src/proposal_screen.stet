@@ -11,11 +11,20 @@ import ./waiting_week { WaitingWeek }
 import ./week_overlay { WeekOverlay }
 import ./words { cost_sum, dollars }
 import ../../src/history
+import ../../src/news
 
 view ProposalScreen(id: Text) at "/proposals/{id}" in Shell {
   live proposal = await Server.proposals.one(id)
   live entries = await Server.history.entries(id)
   live horse = @proposal.horse
+  live latest_id: Text = @entries.last()?.id else ""
+
+  task mark_read {
+    run while @proposal.has_news
+    restart on @latest_id
+
+    await Server.news.mark_read(id, @latest_id)
+  }
 
   <Summary proposal={@proposal}/>
   match @proposal.terms.status {

@@ -15,6 +15,7 @@ data Row {
   weekly: Dollars,
   standing: Standing,
   changed_at: Moment,
+  has_news: Bool,
 }
 
 Row is fields.Fields
@@ -28,6 +29,7 @@ fn Row.new(proposal: Proposal) -> Row {
     weekly: weekly_cost(proposal.terms.price, proposal.terms.rides),
     standing: Standing.of(proposal),
     changed_at: proposal.changed_at,
+    has_news: proposal.has_news,
   }
 }
 
@@ -41,8 +43,7 @@ pub view ProposalTable(heading: Str, shown: [Proposal]) {
     data_table.column("standing", "Status", width: 180),
     data_table.column("changed_at", "Changed", width: 150),
   ]
-  live table =
-    data_table.table(shown.map(proposal => Row(proposal)), row => row.id, @columns)
+  live table = data_table.table(shown.map(proposal => Row(proposal)), row => row.id, @columns)
 
   if shown.is_empty() { return }
   <section>
@@ -50,7 +51,10 @@ pub view ProposalTable(heading: Str, shown: [Proposal]) {
     <data_table.Table table={@table} label={heading}>
       view cell(row, field) {
         match field {
-          "horse" => <a class="row-link" href="/proposals/{row.id}">{row.horse}</a>
+          "horse" => <span>
+            <a class="row-link" href="/proposals/{row.id}">{row.horse}</a>
+            if row.has_news { <span class="news">"New"</span> }
+          </span>
           "weekly" => "{dollars(row.weekly)}"
           "standing" => <StandingBadge standing={row.standing}/>
           "changed_at" => <RelativeTime at={row.changed_at} is_past={true}/>

@@ -1,0 +1,35 @@
+import test_tabs { css }
+import server/scenarios { wait }
+import ./account { joined }
+import ./history
+import ./horses { list_juniper }
+import ./main { play }
+import ./proposals { ask }
+
+with scenarios
+
+test "what one side does is marked as new for the other, until they open it" with test_tabs {
+  play(() => {
+    (ann, bo) = (joined("ann"), joined("bo"))
+    _ = ask(bo, list_juniper(ann), [(:friday, :light)])
+    expect bo.send(Server.news.count()) == 0
+    tab = ann.open_tab("/proposals")
+    expect tab.texts(css(".news")) == ["1 new", "New"]
+    tab.click("Juniper")
+    wait(5s)
+    expect tab.count(css(".news")) == 0
+    tab.click("Accept")
+    expect bo.send(Server.news.count()) == 1 and ann.send(Server.news.count()) == 0
+  })
+}
+
+test "a message that the page hasn't shown stays new" {
+  play(() => {
+    (ann, bo) = (joined("ann"), joined("bo"))
+    id = ask(bo, list_juniper(ann), [(:friday, :light)])
+    shown = ann.send(Server.history.entries(id))[0].id
+    bo.send(Server.history.say(id, "One more thing"))
+    ann.send(Server.news.mark_read(id, shown))
+    expect ann.send(Server.news.count()) == 1
+  })
+}
