@@ -38,3 +38,6 @@ About who may see what:
 - An owner can't lower the limit or move their own rides in a way that breaks the week. They have to end an arrangement first.
 - A waiting proposal holds no days, so several riders can ask for the same one.
 - A rider has at most one waiting proposal for each horse. Once it's accepted, they can propose more days.
+- The two sides can still write to each other after a proposal is closed. Nothing in a conversation can be edited or removed.
+- An acceptance, a refusal or an ending is always mailed to the other side. Anything else is only mailed if they've seen all that came before it. A mail never has a message's text.
+- A horse is never deleted. One that's taken off the board gets no new proposals, and keeps those that it has. Only its owner and those who have proposed days on it can still see it.

@@ -9,11 +9,11 @@ import ./state { Event, Message, State }
 
 pub data Entry { key id: Text, author: Text, is_mine: Bool, at: Moment, event: Event }
 
-pub fn record(edit db: State, edit tx: Tx, proposal_id: Str, take event: Event) {
+pub fn record(edit db: State, edit tx: Tx, proposal_id: Str, event: Event) {
   entry = state.Entry { author_id: tx.user_id, at: tx.now, event }
   id = tx.new_id()
   db.history.insert((proposal_id, id), Private(proposal_id, entry))
-  news.tell_other_side(edit db, edit tx, proposal_id, id)
+  news.tell_other_side(edit db, edit tx, proposal_id, id, event)
 }
 
 // The oldest entry is first.

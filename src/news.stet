@@ -1,14 +1,36 @@
 // Tells each side of a proposal when the other has done something.
 import server/backend { Tx, User }
 import ./access
-import ./state { State }
+import ./account
+import ./news_mail
+import ./state { Event, State }
 
 // `entry_id` is the entry in the conversation that has just been added.
-pub fn tell_other_side(edit db: State, edit tx: Tx, proposal_id: Str, entry_id: Str) {
+pub fn tell_other_side(edit db: State, edit tx: Tx, proposal_id: Str, entry_id: Str, event: Event) {
   proposal = db.proposals.get(proposal_id) else panic("a proposal is saved before its entries")
-  owner_id = db.horse_of(proposal).owner_id
-  reader_id = if tx.user_id == owner_id { proposal.rider_id } else { owner_id }
+  horse = db.horse_of(proposal)
+  reader_id = if tx.user_id == horse.owner_id { proposal.rider_id } else { horse.owner_id }
+
+  // One mail is enough until they've looked, unless this settles whether the rides take place.
+  is_outcome = event is :accepted | :declined | :ended
+  if is_outcome or not db.unread.has((reader_id, proposal_id)) {
+    author = account.name_of(db, tx.user_id)
+    news_mail.queue(edit tx, reader_id, proposal_id, "{author} {deed(event)} {horse.profile.name}")
+  }
+
   db.unread.put((reader_id, proposal_id), entry_id)
+}
+
+// A mail never has a message's text.
+table deed(event: Event) -> Str {
+  :proposed(_)  => "would like to ride"
+  :revised(_)   => "proposed other days for"
+  :suggested(_) => "suggested other days for"
+  :accepted     => "accepted your proposal for"
+  :declined     => "declined your proposal for"
+  :withdrew     => "withdrew their proposal for"
+  :ended        => "ended your arrangement for"
+  :said(_)      => "wrote to you about"
 }
 
 // How many of the user's proposals have something that they haven't seen.

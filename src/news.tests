@@ -1,10 +1,10 @@
 import test_tabs { css }
-import server/scenarios { wait }
+import server/scenarios { checkpoint, last_as_reply, wait }
 import ./account { joined }
 import ./history
 import ./horses { list_juniper }
 import ./main { play }
-import ./proposals { ask }
+import ./proposals { ask, seen_by }
 
 with scenarios
 
@@ -31,5 +31,24 @@ test "a message that the page hasn't shown stays new" {
     bo.send(Server.history.say(id, "One more thing"))
     ann.send(Server.news.mark_read(id, shown))
     expect ann.send(Server.news.count()) == 1
+  })
+}
+
+test "each outcome is mailed, but messages are only mailed once until they're read" {
+  play(() => {
+    (ann, bo) = (joined("ann"), joined("bo"))
+    since = checkpoint()
+    id = ask(bo, list_juniper(ann), [(:friday, :light)])
+    bo.send(Server.history.say(id, "Hello"))
+    ann.send(Server.proposals.accept(seen_by(ann, id)))
+    wait(1m)
+    ann.send(Server.proposals.end(seen_by(ann, id)))
+    wait(1m)
+    (to_ann, to_bo) =
+      (since.outgoing_calls("MAIL ann@example.com"), since.outgoing_calls("MAIL bo@example.com"))
+    expect to_ann.size == 1 and to_bo.size == 2
+    expect last_as_reply(to_ann).contains("bo would like to ride Juniper.")
+    expect last_as_reply(to_bo).contains("ann ended your arrangement for Juniper.")
+    expect last_as_reply(to_bo).contains("https://app.example/proposals/{id}")
   })
 }

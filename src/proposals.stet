@@ -163,7 +163,7 @@ fn decide_on(db: State, user: User, seen: Seen<Terms>, action: Action) -> state.
   saved
 }
 
-fn save(edit db: State, edit tx: Tx, id: Str, proposal: state.Proposal, take event: Event) {
+fn save(edit db: State, edit tx: Tx, id: Str, proposal: state.Proposal, event: Event) {
   db.proposals.put(id, state.Proposal { ..proposal, changed_at: tx.now })
   history.record(edit db, edit tx, id, event)
 }
