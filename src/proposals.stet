@@ -121,6 +121,10 @@ export mutation suggest(user: User, edit db: State, edit tx: Tx, seen: Seen<Term
 // The screen may have shown that the rides fit, but it's the saved week that decides.
 export mutation accept(user: User, edit db: State, edit tx: Tx, seen: Seen<Terms>) {
   proposal = decide_on(db, user, seen, :accept)
+  if tx.members.get(proposal.rider_id)?.disabled == true {
+    fail calls.invalid("This rider has left the stable, so their proposal can't be accepted.")
+  }
+
   var horse = db.horse_of(proposal)
   holder = Holder.arrangement(seen.value.id)
   if not horse.week.rides_of(holder).is_empty() { panic("a waiting proposal holds no days") }

@@ -6,6 +6,7 @@ import ../share/rides { Day, Effort }
 import ./account { joined, signed_in }
 import ./horses { Listing, juniper, list_juniper, week_of }
 import ./main { play }
+import ./people { invited }
 
 with scenarios
 
@@ -215,5 +216,16 @@ test "only the rider changes days and only the owner suggests them, until they'r
     ann.send(Server.proposals.accept(seen))
     expect bo.send(Server.proposals.revise(seen_by(bo, id), sunday)) fails e
       and e.message == "This proposal has already been accepted."
+  })
+}
+
+test "someone who has left has no horses on the board, and can't be given days" {
+  play(() => {
+    (ann, (bo, bo_id)) = (joined("ann"), invited("bo"))
+    (hers, _) = (list_juniper(ann), list_juniper(bo))
+    waiting = seen_by(ann, ask(bo, hers, [(:friday, :light)]))
+    signed_in("admin").send(Server.people.set_disabled(bo_id, true))
+    expect ann.send(Server.horses.board()).map(horse => horse.id) == [hers]
+    expect ann.send(Server.proposals.accept(waiting)) fails e and e.message.contains("has left")
   })
 }

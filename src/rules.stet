@@ -12,12 +12,13 @@ pub fn stays_safe(was: Horse?, now: Horse?) -> Bool {
 }
 
 // A rider who ends an arrangement changes the horse's row too, but none of what its owner entered.
-pub fn may_change_horse(user_id: Str, was: Horse?, now: Horse?) -> Bool {
+pub fn may_change_horse(user_id: Str, is_staff: Bool, was: Horse?, now: Horse?) -> Bool {
   horse = now else return false
   earlier = was else return horse.owner_id == user_id
   if horse.owner_id != earlier.owner_id { return false }
-  horse.owner_id == user_id
-    or (has_same_listing(earlier, horse) and horse.is_listed == earlier.is_listed)
+  if horse.owner_id == user_id { return true }
+  is_taken_down = is_staff and not horse.is_listed
+  has_same_listing(earlier, horse) and (horse.is_listed == earlier.is_listed or is_taken_down)
 }
 
 fn has_same_listing(a: Horse, b: Horse) -> Bool {

@@ -105,18 +105,16 @@ pub State is saved_state.Stored {
   fn rules(before: State, after: State, edit tx: saved_state.Tx) {
     // A new table won't compile until it's listed here.
     State { names, horses, proposals, history, unread: _ } = after
+    is_staff = tx.role >= Role.staff.rank()
 
     only_own_name = names.all_changes(before.names, (member_id, _, _) => member_id == tx.user_id)
-    tx.guard_rule(
-      "only staff can set someone else's name",
-      only_own_name or tx.role >= Role.staff.rank(),
-    )
+    tx.guard_rule("only staff can set someone else's name", only_own_name or is_staff)
 
     kept_listings = tx.keeps_rule(
       "only its owner lists or changes a horse",
       horses.all_changes(
         before.horses,
-        (_, was, now) => rules.may_change_horse(tx.user_id, was, now),
+        (_, was, now) => rules.may_change_horse(tx.user_id, is_staff, was, now),
       ),
     )
     proved require kept_listings

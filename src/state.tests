@@ -129,3 +129,9 @@ test "a week and its arrangements can't be made to disagree" {
 test "a conversation is never rewritten" {
   expect who_may(current => current.history.remove(("accepted", "1"))).is_empty()
 }
+
+test "staff may take a horse off the board, and change nothing else about it" {
+  expect who_may(current => _ = current.horses.update("juniper", it => { it.is_listed = false }))
+    == ["ann", "cy"]
+  expect who_may(current => _ = current.horses.update("juniper", it => { it.price = 1 })) == ["ann"]
+}
