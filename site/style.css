@@ -18,9 +18,12 @@
 
 h1 { font-size: 2rem }
 h2 { font-size: 1.3rem }
+h3 { font-size: 1.1rem }
 h1, h2, h3 { font-family: var(--font-heading); overflow-wrap: anywhere }
 .brand { font-family: var(--font-heading); font-size: 1.15rem }
-.shell form { max-width: none }
+.full-width { max-width: none }
+.flow > section { border-top: 1px solid var(--border); padding-top: 1.25rem }
+.wraps { white-space: normal }
 .written { white-space: pre-line; overflow-wrap: anywhere }
 
 .news {

@@ -1,7 +1,7 @@
 // The screens that sum up a member's proposals and their week.
-import test_tabs { css }
+import test_tabs { css, open_tab }
 import server/scenarios { TestClient }
-import ./account { joined }
+import ./account { joined, sign_in_by_form }
 import ./horses { biscuit, list_juniper }
 import ./main { play }
 import ./proposals { arrange, ask, seen_by }
@@ -62,5 +62,14 @@ test "a newcomer's screens are empty, and say so" {
     expect tab.is_visible("You haven't made or been sent any proposals yet.")
     tab.click("My week")
     expect tab.texts(css(".stats dd")) == ["0", "$0", "$0"]
+  })
+}
+
+test "a visitor is welcomed, and sees nothing of the stable until they sign in" {
+  play(() => {
+    tab = open_tab("/horses/{list_juniper(joined("ann"))}")
+    expect tab.is_visible("Welcome to the stable") and not tab.screen().contains("Juniper")
+    sign_in_by_form(tab, "ann", "a-password")
+    expect tab.is_visible("Juniper's week")
   })
 }

@@ -12,4 +12,4 @@
 }
 
 .message.mine { background: color-mix(in srgb, var(--primary) 10%, var(--card)) }
-form > * { max-width: 44rem }
+form { max-width: 44rem }

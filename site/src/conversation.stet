@@ -33,7 +33,7 @@ pub view Conversation(proposal_id: Text, entries: [Entry], other: Str) {
       <div>
         <label>"Message to {other}" <textarea name="message" rows="2" required></textarea></label>
       </div>
-      <footer><button>"Send"</button></footer>
+      <div><button>"Send"</button></div>
     </form>
   </section>
 }

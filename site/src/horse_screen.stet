@@ -40,6 +40,7 @@ view ProposalForm(horse: Horse) {
   live price = calls.deciding_on(horse.price)
 
   <form
+    class="full-width"
     on.submit={
       id = await Server.proposals.propose(horse.id, @price.seen, @wanted, form)
       router.push("/proposals/{id}")
@@ -47,7 +48,9 @@ view ProposalForm(horse: Horse) {
   >
     <hgroup>
       <h2>"Propose your days"</h2>
-      <p>"Choose the days that you'd ride every week, and how hard each ride would be."</p>
+      <p>
+        "Choose the days that you'd ride every week, and how hard each ride would be. Press a choice again to clear it."
+      </p>
     </hgroup>
     <Planner horse={horse} price={horse.price} wanted={edit @wanted}/>
     <div>
@@ -60,14 +63,12 @@ view ProposalForm(horse: Horse) {
         ></textarea>
       </label>
     </div>
-    <footer>
-      <button class="primary" disabled={@wanted.is_empty()}>"Send proposal"</button>
-      if not horse.load.fits(@wanted) {
-        <small class="muted">
-          "You can send this, but {horse.owner} would have to make room before accepting it."
-        </small>
-      }
-    </footer>
+    if not horse.load.fits(@wanted) {
+      <p class="muted">
+        "You can send this, but {horse.owner} would have to make room before accepting it."
+      </p>
+    }
+    <footer><button class="primary" disabled={@wanted.is_empty()}>"Send proposal"</button></footer>
   </form>
 }
 

@@ -15,6 +15,7 @@ view NewHorseScreen() at "/list-a-horse" in Shell {
   <title>"List a horse"</title>
   <h1>"List a horse"</h1>
   <form
+    class="full-width"
     edits={edit @draft}
     key={1}
     on.submit={
@@ -38,6 +39,7 @@ view EditHorseScreen(id: Text) at "/horses/{id}/edit" in Shell {
   <title>"Edit {@horse.listing.profile.name}"</title>
   <h1>"Edit {@horse.listing.profile.name}"</h1>
   <form
+    class="full-width"
     edits={edit @draft}
     key={id}
     on.submit={

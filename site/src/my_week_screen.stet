@@ -24,8 +24,8 @@ view MyWeekScreen() at "/my-week" in Shell {
   </hgroup>
   <dl class="stats">
     <div><dt>"Your rides"</dt><dd>"{@my_rides.sum(((_, rides)) => rides.count())}"</dd></div>
-    <div><dt>"You pay"</dt><dd>{dollars(total(@borrowed))}</dd></div>
-    <div><dt>"You receive"</dt><dd>{dollars(total(@lent))}</dd></div>
+    <div><dt>"You pay each week"</dt><dd>{dollars(total(@borrowed))}</dd></div>
+    <div><dt>"You receive each week"</dt><dd>{dollars(total(@lent))}</dd></div>
   </dl>
   <section id="riding">
     <h2>"You ride"</h2>

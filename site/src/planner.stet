@@ -37,6 +37,9 @@ pub view Alternatives(load: Workload, wanted: Rides, price: Price, choice: view(
     return
   }
   <h3>"What would fit instead"</h3>
+  if @found.other_days.is_empty() {
+    <p class="muted">"These rides wouldn't fit on any other days either, but less work would."</p>
+  }
   <ul class="alternatives">
     for plan in @plans key plan.summary() {
       <li class="card">

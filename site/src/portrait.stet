@@ -15,7 +15,7 @@ pub view Portrait(coat: Coat, marking: Marking) {
     preserveAspectRatio="xMidYMax slice"
     aria-hidden="true"
   >
-    <circle class="sun" cx="20" cy="44" r="17"/>
+    <circle class="sun" cx="46" cy="38" r="15"/>
     <path class="hill" d="M-40 118Q20 92 110 122T320 96V160H-40Z"/>
     <path class="hill" d="M-40 146Q80 120 180 138T320 128V160H-40Z"/>
     <path

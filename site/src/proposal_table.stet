@@ -36,11 +36,11 @@ fn Row.new(proposal: Proposal) -> Row {
 // This draws nothing, not even its heading, if there are no proposals.
 pub view ProposalTable(heading: Str, shown: [Proposal]) {
   live columns = [
-    data_table.column("horse", "Horse", width: 180),
-    data_table.column("rider", "Rider", width: 170),
-    data_table.column("days", "Days", sortable: false),
+    data_table.column("horse", "Horse", width: 210, cell_class: "wraps"),
+    data_table.column("rider", "Rider", width: 170, cell_class: "wraps"),
+    data_table.column("days", "Days", sortable: false, cell_class: "wraps"),
     data_table.column("weekly", "Each week", width: 130, numeric: true),
-    data_table.column("standing", "Status", width: 180),
+    data_table.column("standing", "Status", width: 210),
     data_table.column("changed_at", "Changed", width: 150),
   ]
   live table = data_table.table(shown.map(proposal => Row(proposal)), row => row.id, @columns)

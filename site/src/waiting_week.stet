@@ -37,7 +37,7 @@ pub view WaitingWeek(proposal: Proposal) {
       }
     </header>
     if @is_choosing {
-      <form on.submit={await send(@chosen)}>
+      <form class="full-width" on.submit={await send(@chosen)}>
         <Planner horse={@horse} price={@terms.price} wanted={edit @chosen} rider={@rider}/>
         <footer>
           <button class="primary">"{@verb} these days"</button>

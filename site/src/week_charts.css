@@ -1,6 +1,6 @@
 .week-bars {
   display: grid;
-  grid-template-columns: repeat(7, 1fr);
+  grid-template-columns: repeat(7, minmax(0, 1fr));
   gap: 5px;
   text-align: center;
   font-size: 0.72rem;
@@ -14,7 +14,7 @@
 .bar.effort-hard { height: 100% }
 
 .effort-meter { display: grid; gap: 0.35rem }
-.effort-meter p { display: flex; margin: 0; justify-content: space-between; gap: 1rem; font-size: 0.875rem }
+.effort-meter p { display: flex; max-width: none; margin: 0; justify-content: space-between; gap: 1rem; font-size: 0.875rem }
 .over-limit { color: var(--problem) }
 
 .cells { display: flex; gap: 3px }

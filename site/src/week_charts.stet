@@ -15,7 +15,7 @@ pub view WeekBars(rides: Rides) {
         <span class="track">
           if rides.on(day) is some(effort) { <span class="bar effort-{effort.name}"></span> }
         </span>
-        {day.short}
+        {day.short.first_bytes(2)}
       </div>
     }
   </div>
