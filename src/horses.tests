@@ -160,3 +160,20 @@ test "an owner changes a horse's rides and limit, and takes it off the board" wi
     expect tab.is_visible("Juniper is off the board, and isn't taking new proposals.")
   })
 }
+
+test "edits to a horse's rides from two devices don't silently undo each other" with test_tabs {
+  play(() => {
+    ann = joined("ann")
+    id = list_juniper(ann)
+    (laptop, phone) =
+      (ann.open_tab("/horses/{id}/edit"), ann.open_tab("/horses/{id}/edit", browser: "phone"))
+    laptop.click("Friday light")
+    phone.click("Friday hard")
+    laptop.click("Save")
+    phone.click("Save")
+    expect week_of(ann, id) == "Mon hard, Thu light, Fri light"
+    phone.click("Keep mine")
+    phone.click("Save")
+    expect week_of(ann, id) == "Mon hard, Thu light, Fri hard"
+  })
+}

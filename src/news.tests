@@ -2,7 +2,7 @@ import test_tabs { css }
 import server/scenarios { checkpoint, last_as_reply, wait }
 import ./account { joined }
 import ./history
-import ./horses { list_juniper }
+import ./horses { juniper, list_juniper }
 import ./main { play }
 import ./proposals { ask, seen_by }
 
@@ -50,5 +50,18 @@ test "each outcome is mailed, but messages are only mailed once until they're re
     expect last_as_reply(to_ann).contains("bo would like to ride Juniper.")
     expect last_as_reply(to_bo).contains("ann ended your arrangement for Juniper.")
     expect last_as_reply(to_bo).contains("https://app.example/proposals/{id}")
+  })
+}
+
+test "a line break in a horse's name doesn't stop the mail" {
+  play(() => {
+    (ann, bo) = (joined("ann"), joined("bo"))
+    var listing = juniper()
+    listing.profile.name = "Zoë\r\nBcc: cy@example.com"
+    since = checkpoint()
+    _ = ask(bo, ann.send(Server.horses.add(listing)), [(:friday, :light)])
+    wait(1m)
+    expect since.outgoing_calls("MAIL ann@example.com").size == 1
+    expect since.outgoing_calls("MAIL cy@example.com").is_empty()
   })
 }

@@ -1,8 +1,10 @@
 // Proposing and answering, through the page.
+import calls { Edit }
 import test_tabs { css }
 import server/scenarios { wait }
+import ../share/rides { Day }
 import ./account { joined }
-import ./horses { biscuit, list_juniper, week_of }
+import ./horses { Listing, biscuit, juniper, list_juniper, week_of }
 import ./main { play }
 import ./proposals { arrange, ask, seen_by }
 
@@ -153,5 +155,38 @@ test "each side can choose other days by hand, and a suggestion has to fit" {
     }
 
     expect rider.texts(css(".terms b")) == ["Sun light"]
+  })
+}
+
+test "a new price stops a proposal that's being written, and leaves an arrangement as agreed" {
+  play(() => {
+    (ann, bo) = (joined("ann"), joined("bo"))
+    horse = list_juniper(ann)
+    agreed = arrange(ann, bo, horse, [(:tuesday, :light)])
+    tab = bo.open_tab("/horses/{horse}")
+    tab.click("Friday light")
+    _ = ann.send(Server.horses.update(horse, Edit.of(juniper(), Listing {
+      ..juniper(),
+      price: 40,
+    })))
+
+    wait(15s)
+    tab.click("Send proposal")
+    expect ann.send(Server.proposals.mine()).size == 1
+      and tab.is_visible("1 day × $40 = $40 a week")
+    tab.visit("/proposals/{agreed}")
+    expect tab.is_visible("1 day × $25 = $25 a week")
+    tab.click("My week")
+    expect tab.texts(css(".stats dd, tbody tr > :nth-child(4)")) == ["1", "$25", "$0", "$25"]
+  })
+}
+
+test "the largest proposal there is gets alternatives" {
+  play(() => {
+    idle = Listing { profile: juniper().profile, price: 1_000, limit: 21 }
+    tab = joined("bo").open_tab("/horses/{joined("ann").send(Server.horses.add(idle))}")
+    for day in Day.all { tab.click("{day.label} hard") }
+    expect tab.count(css(".problem")) == 7
+    expect tab.texts(css(".alternatives .muted")) == List.filled(4, "17 points · $7,000 a week")
   })
 }

@@ -39,7 +39,20 @@ fn Week.effort_of(self, holder: Holder, day: Int) -> Effort? {
 pub fn Week.workload(self) -> Workload { Workload { rides: @rides(), limit: @limit } }
 
 // Whether the week is within its limit, with no hard days in a row.
-pub fn Week.is_safe(self) -> Bool { Workload { rides: Rides {}, limit: @limit }.fits(@rides()) }
+pub fn Week.is_safe(self) -> Bool {
+  // The server's rule rests on this function, so these say what must never happen to a horse.
+  claim if result {
+    @days.sum(booking => booking?.effort.points else 0) <= @limit
+  }
+
+  claim if result {
+    every day in 0..7 {
+      @days[day]?.effort != :hard or @days[(day + 1) % 7]?.effort != :hard
+    }
+  }
+
+  Workload { rides: Rides {}, limit: @limit }.fits(@rides())
+}
 
 // Adds rides for a holder, if they fit.
 pub fn Week.book(edit self, holder: Holder, wanted: Rides) {
