@@ -46,6 +46,7 @@ test "a full week flags too much work, and says that nothing else would fit" {
     expect tab.texts(css(".effort-meter b")) == ["5 of 2 points", "3 over"]
     expect tab.count(css(".cells .added.over")) == 3
       and tab.texts(css("#sunday .flag")) == ["Already taken"]
+    expect tab.count(css(".cells .over")) == 3
     expect tab.is_visible("No other days would fit either, since this week is full.")
   })
 }
@@ -81,6 +82,7 @@ test "an owner accepts, the rider sees it at once, and later ends it" {
     expect week_of(ann, horse) == "Mon hard, Thu light, Fri moderate"
     rider.click("End arrangement")
     rider.click("Yes, end it")
+    expect rider.is_visible("bo ended the arrangement")
     expect rider.is_visible("Ended") and week_of(ann, horse) == "Mon hard, Thu light"
   })
 }
@@ -93,10 +95,11 @@ test "an owner declines one proposal, and the rider withdraws another" {
     owner.click("Decline")
     owner.click("Yes, decline it")
     expect owner.is_visible("Declined") and owner.count(css(".decisions button")) == 0
+    expect owner.texts(css(".step")) == ["bo proposed Fri light", "ann declined"]
     rider = bo.open_tab("/proposals/{ask(bo, horse, [(:sunday, :light)])}")
     rider.click("Withdraw")
     rider.click("Yes, withdraw it")
-    expect rider.is_visible("Withdrawn")
+    expect rider.is_visible("Withdrawn") and rider.is_visible("bo withdrew the proposal")
   })
 }
 
@@ -130,6 +133,8 @@ test "an owner suggests days that fit, the rider takes them, and the owner accep
       == ["ann suggested Wed hard. 1 day × $25 = $25 a week."]
     rider.click("Take these days")
     expect rider.count(css(".suggestion")) == 0
+    expect rider.texts(css(".step"))
+      == ["bo proposed Tue hard", "ann suggested Wed hard", "bo changed the days to Wed hard"]
     owner.reload()
     owner.click("Accept")
     expect week_of(ann, horse) == "Mon hard, Wed hard, Thu light"
@@ -188,5 +193,23 @@ test "the largest proposal there is gets alternatives" {
     for day in Day.all { tab.click("{day.label} hard") }
     expect tab.count(css(".problem")) == 7
     expect tab.texts(css(".alternatives .muted")) == List.filled(4, "17 points · $7,000 a week")
+  })
+}
+
+test "a waiting proposal's alternatives are priced as it was proposed" {
+  play(() => {
+    (ann, bo) = (joined("ann"), joined("bo"))
+    horse = list_juniper(ann)
+    id = ask(bo, horse, [(:tuesday, :hard)])
+    _ = ann.send(Server.horses.update(horse, Edit.of(juniper(), Listing {
+      ..juniper(),
+      price: 40,
+    })))
+
+    tab = bo.open_tab("/proposals/{id}")
+    expect tab.has_text(css("main"), "The board now says $40 a day.")
+    expect tab.texts(css(".alternatives .muted"))[0] == "3 points · $25 a week"
+    tab.click("Propose other days")
+    expect tab.texts(css(".cost")) == ["1 day × $25 = $25 a week"]
   })
 }
