@@ -20,7 +20,7 @@ About the horse:
 
 About who may do what:
 - Any member may list horses of their own, and propose days on other people's.
-- Only its owner changes a horse's listing, price, limit or own rides.
+- Only its owner changes a horse's listing, price, limit or own rides. Staff can only take it off the board, by disabling its owner.
 - Only the owner accepts or declines a proposal. Staff can't do it for them.
 - Only the rider makes a proposal, changes its days or withdraws it.
 - Either side can end an arrangement at any time, and nobody else can.
@@ -42,3 +42,4 @@ About who may see what:
 - An acceptance, a refusal or an ending is always mailed to the other side. Anything else is only mailed if they've seen all that came before it. A mail never has a message's text.
 - A horse is never deleted. One that's taken off the board gets no new proposals, and keeps those that it has. Only its owner and those who have proposed days on it can still see it.
 - When staff disable someone's account, their horses come off the board and their proposals can't be accepted. Their arrangements stay until the other side ends them.
+- Up to four alternatives are offered, closest first: the same rides on other days, and then easier or fewer rides.

@@ -106,7 +106,7 @@ pub view WeekPicker(
 // A week that may have several rides on a day, each with its own name.
 pub view Diary(rides: [(Text, Rides)]) {
   <div class="week-overlay">
-    <ol class="days diary">
+    <ol class="days">
       for day in Day.all {
         <li class={day.name}>
           <b class="day-name">{day.short}</b>
