@@ -93,5 +93,7 @@ fn share_a_horse(owner: TestClient, rider: TestClient, message: Message) {
   owner.send(Server.history.say(waiting.value.id, message))
   owner.send(Server.news.mark_read(waiting.value.id, ""))
   owner.send(Server.proposals.suggest(waiting, Rides.of([(:sunday, :light)])))
-  rider.send(Server.proposals.revise(waiting, Rides.of([(:sunday, :light)])))
+  rider.send(
+    Server.proposals.revise(seen_by(rider, waiting.value.id), Rides.of([(:sunday, :light)]))
+  )
 }

@@ -2,7 +2,7 @@
 import calls { Edit }
 import test_tabs { css }
 import server/scenarios { wait }
-import ../share/rides { Day }
+import ../share/rides { Day, Rides }
 import ./account { joined }
 import ./horses { Listing, biscuit, juniper, list_juniper, week_of }
 import ./main { play }
@@ -211,5 +211,22 @@ test "a waiting proposal's alternatives are priced as it was proposed" {
     expect tab.texts(css(".alternatives .muted"))[0] == "3 points · $25 a week"
     tab.click("Propose other days")
     expect tab.texts(css(".cost")) == ["1 day × $25 = $25 a week"]
+  })
+}
+
+test "a suggestion that changes on the rider's screen isn't taken by their next press" {
+  play(() => {
+    (ann, bo) = (joined("ann"), joined("bo"))
+    id = ask(bo, list_juniper(ann), [(:tuesday, :hard)])
+    tab = bo.open_tab("/proposals/{id}")
+    for day in [Day.friday, Day.saturday] {
+      ann.send(Server.proposals.suggest(seen_by(ann, id), Rides.of([(day, :hard)])))
+      wait(15s)
+    }
+
+    tab.click("Take these days")
+    expect tab.texts(css(".terms b")) == ["Tue hard"]
+    tab.click("Take these days")
+    expect tab.texts(css(".terms b")) == ["Sat hard"]
   })
 }

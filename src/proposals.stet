@@ -14,21 +14,26 @@ import ./week { Holder }
 
 // All that a decision depends on. The page sends back the terms that it showed, and the decision is
 // refused if they've changed since.
-pub data Terms { id: Text, rides: Rides, price: Price, status: Status }
+pub data Terms { id: Text, rides: Rides, price: Price, status: Status, suggestion: Rides? }
 
 // A proposal, as one of its two sides sees it.
 pub data Proposal {
   terms: Terms,
   horse: Horse,
   rider: Text,
-  suggestion: Rides?,
   changed_at: Moment,
   has_news: Bool,
   allowed: List<Action>,
 }
 
 fn terms_of(id: Str, saved: state.Proposal) -> Terms {
-  Terms { id, rides: saved.rides, price: saved.price, status: saved.status }
+  Terms {
+    id,
+    rides: saved.rides,
+    price: saved.price,
+    status: saved.status,
+    suggestion: saved.suggestion,
+  }
 }
 
 fn shown(db: State, user: User, id: Str, saved: state.Proposal) -> Proposal {
@@ -36,7 +41,6 @@ fn shown(db: State, user: User, id: Str, saved: state.Proposal) -> Proposal {
     terms: terms_of(id, saved),
     horse: horses.shown(db, user, saved.horse_id, access.horse(db, user, saved.horse_id)),
     rider: account.name_of(db, saved.rider_id),
-    suggestion: saved.suggestion,
     changed_at: saved.changed_at,
     has_news: access.last_unread(db, user, id) is not none,
     allowed: access.allowed(db, user, saved),

@@ -46,7 +46,7 @@ pub view WaitingWeek(proposal: Proposal) {
       </form>
     } else {
       <WeekOverlay load={@horse.load} riders={@horse.riders} wanted={@terms.rides} rider={@rider}/>
-      if proposal.suggestion is some(plan) {
+      if @terms.suggestion is some(plan) {
         <Suggestion proposal={proposal} plan={plan} on.agree={await send(plan)}/>
       }
       <Alternatives load={@horse.load} wanted={@terms.rides} price={@terms.price}>
