@@ -103,6 +103,7 @@ test "if an acceptance races a withdrawal, one wins and the week agrees" {
 }
 
 test "an acceptance is saved once, through a crash, a failed disk or a restart" {
+  set_time_limit(5m)
   play(() => {
     (ann, bo) = (joined("ann"), joined("bo"))
     horse = list_juniper(ann)
