@@ -23,3 +23,8 @@ test "every problem is reported, including those within the proposal" {
     "Friday and Saturday are hard days in a row.",
   ]
 }
+
+test "no problem is reported twice" (load: Workload, wanted: Rides) {
+  sentences = load.problems(wanted).map(problem => problem.sentence())
+  expect Set.of(sentences).size == sentences.size
+}
