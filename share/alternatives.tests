@@ -50,3 +50,44 @@ test "other days are offered whenever there are any" (
   expect other_days.is_empty() != can_move
   expect other_days.all(plan => efforts_in(plan) == efforts_in(wanted))
 }
+
+// Every way to ease or drop some of the rides, leaving each on its day.
+fn easings_of(wanted: Rides) -> List<Rides> {
+  var plans: List<Rides> = [Rides {}]
+  for day in Day.all {
+    asked = wanted.on(day) else continue
+    efforts = Effort.all.filter(effort => effort.points <= asked.points)
+    plans.append(plans.flat_map(plan => efforts.map(effort => plan.changed(day, effort))))
+  }
+
+  plans
+}
+
+test "less work stays on the rider's days if it can, and gives up as few points as it can" (
+  had: [(Day, Effort); 3],
+  asked: [(Day, Effort); 4],
+  spare: u8,
+) {
+  (rides, wanted) = (Rides.of(had), Rides.of(asked))
+  load = Workload { rides, limit: rides.points() + Int(spare % 10) }
+  if load.fits(wanted) { return }
+  eased = easings_of(wanted).filter(plan => load.fits(plan) and not plan.is_empty())
+  most = eased.map(plan => plan.points()).max() else return
+  best = eased.filter(plan => plan.points() == most)
+
+  found = find(load, wanted)
+  expect found.less_work.all(plan => best.has(plan))
+  expect found.less_work.size == min(best.size, 4 - found.other_days.size)
+  expect found.less_work[0].count() == best.map(plan => plan.count()).max()
+}
+
+test "less work moves to the nearest free days, if all of the rider's are taken" {
+  expect offered(6, [(:monday, :hard)])
+    == ([], ["Tue moderate", "Sun moderate", "Wed moderate", "Sat moderate"])
+}
+
+test "no plan is offered twice" (had: [(Day, Effort); 2], wanted: Rides, limit: workload.Limit) {
+  found = find(Workload { rides: Rides.of(had), limit }, wanted)
+  plans = (found.other_days + found.less_work).map(plan => plan.summary())
+  expect Set.of(plans).size == plans.size
+}
