@@ -50,6 +50,29 @@ pub fn keeps_terms(user_id: Str, was: Proposal?, now: Proposal?) -> Bool {
       or (proposal.status is :waiting and proposal.rider_id == user_id))
 }
 
+pub fn starts_on_the_board(db: State, was: Proposal?, now: Proposal?) -> Bool {
+  (none, some(proposal)) = (was, now) else return true
+  db.horses.get(proposal.horse_id)?.is_listed == true
+}
+
+pub fn may_suggest(db: State, user_id: Str, was: Proposal?, now: Proposal?) -> Bool {
+  proposal = now else return true
+  suggestion = proposal.suggestion else return true
+  if was is some(earlier) and earlier.suggestion == suggestion { return true }
+  horse = db.horses.get(proposal.horse_id) else return false
+  horse.owner_id == user_id and proposal.status is :waiting and horse.week.workload().fits(suggestion)
+}
+
+// Only a proposal that begins to wait can be a second one, since its rider and horse never change.
+pub fn waits_alone(db: State, id: Str, was: Proposal?, now: Proposal?) -> Bool {
+  proposal = now else return true
+  if proposal.status is not :waiting or was?.status == :waiting { return true }
+  theirs = db.proposals.all_with_key(it => it.rider, proposal.rider_id).to_map()
+  theirs.all((other_id, other) => {
+    other_id == id or other.horse_id != proposal.horse_id or other.status is not :waiting
+  })
+}
+
 pub fn week_follows(db: State, id: Str, was: Proposal?, now: Proposal?) -> Bool {
   agreed_rides(was) == agreed_rides(now)
     or (now is some(proposal) and is_in_step(db, proposal.horse_id, id))

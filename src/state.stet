@@ -137,6 +137,24 @@ pub State is saved_state.Stored {
     )
     proved require kept_terms
 
+    kept_board = tx.keeps_rule(
+      "a horse that's off the board gets no new proposal",
+      proposals.all_changes(
+        before.proposals,
+        (_, was, now) => rules.starts_on_the_board(before, was, now),
+      ),
+    )
+    proved require kept_board
+
+    kept_suggestions = tx.keeps_rule(
+      "only the owner suggests days, for a waiting proposal, and they fit",
+      proposals.all_changes(
+        before.proposals,
+        (_, was, now) => rules.may_suggest(before, tx.user_id, was, now),
+      ),
+    )
+    proved require kept_suggestions
+
     is_untouched = history.all_old_rows(before.history, _ => false)
     kept_history = tx.keeps_rule("a conversation is never rewritten", is_untouched)
     proved require kept_history
@@ -151,6 +169,15 @@ pub State is saved_state.Stored {
       horses.all_changes(before.horses, (_, was, now) => rules.stays_safe(was, now)),
     )
     proved require kept_safe
+
+    kept_single = checks.keeps_rule(
+      "a rider has at most one waiting proposal for a horse",
+      proposals.all_changes(
+        before.proposals,
+        (id, was, now) => rules.waits_alone(after, id, was, now),
+      ),
+    )
+    proved require kept_single
 
     // A week and its arrangements can be made to disagree from either side, so each has a rule.
     kept_booked = checks.keeps_rule(

@@ -4,11 +4,14 @@
 import ../share/rides { Day, Effort }
 import ./week { Booking }
 
-// Returns whether the rules let `user_id` make this edit. Ann has one horse, on which Bo has an
-// arrangement for Fridays, a waiting proposal for Saturdays, and a declined one.
+// Returns whether the rules let `user_id` make this edit. On Ann's Juniper, Bo has an arrangement
+// for Fridays, a waiting proposal for Saturdays, and a declined one. Her Biscuit and Clover have no
+// proposals, and Clover is off the board.
 fn is_allowed(user_id: Str, role: Int = 0, make_edit: fn(edit State)) -> Bool {
   var before = State {}
   before.horses.insert("juniper", horse_of("ann"))
+  before.horses.insert("biscuit", horse_of("ann"))
+  before.horses.insert("clover", Horse { ..horse_of("ann"), is_listed: false })
   before.proposals.insert("accepted", from_bo(:friday, :accepted))
   before.proposals.insert("waiting", from_bo(:saturday, :waiting))
   before.proposals.insert("declined", from_bo(:sunday, :declined))
@@ -73,6 +76,10 @@ fn from_bo(day: Day, status: Status) -> Proposal {
   }
 }
 
+fn propose(edit current: State, rider_id: Str, horse_id: Str) {
+  current.proposals.put("new", Proposal { ..from_bo(:monday, :waiting), rider_id, horse_id })
+}
+
 fn set_status(edit current: State, id: Str, status: Status) {
   _ = current.proposals.update(id, proposal => { proposal.status = status })
 }
@@ -90,7 +97,8 @@ fn who_may(make_edit: fn(edit State)) -> List<Text> {
 }
 
 test "each step of a proposal is taken by the right side" {
-  expect who_may(current => current.proposals.put("new", from_bo(:monday, :waiting))) == ["bo"]
+  expect who_may(current => propose(edit current, "bo", "biscuit")) == ["bo"]
+  expect who_may(current => propose(edit current, "ann", "biscuit")).is_empty()
   expect who_may(current => set_status(edit current, "waiting", :declined)) == ["ann"]
   expect who_may(current => set_status(edit current, "waiting", :withdrawn)) == ["bo"]
   expect who_may(current => set_status(edit current, "declined", :waiting)).is_empty()
@@ -116,6 +124,39 @@ test "only a waiting proposal's days can change, and only by its rider" {
     .is_empty()
   dearer = Proposal { ..from_bo(:saturday, :waiting), price: 30 }
   expect who_may(current => current.proposals.put("waiting", dearer)).is_empty()
+}
+
+test "a horse that's off the board gets no new proposal" {
+  expect who_may(current => propose(edit current, "bo", "clover")).is_empty()
+}
+
+test "a rider has at most one waiting proposal for a horse" {
+  expect who_may(current => propose(edit current, "bo", "juniper")).is_empty()
+  expect who_may(current => propose(edit current, "cy", "juniper")) == ["cy"]
+
+  may_replace = who_may(current => {
+    set_status(edit current, "waiting", :withdrawn)
+    propose(edit current, "bo", "juniper")
+  })
+
+  expect may_replace == ["bo"]
+}
+
+fn suggest(edit current: State, id: Str, day: Day) {
+  _ = current.proposals.update(id, proposal => { proposal.suggestion = Rides.of([(day, :light)]) })
+}
+
+test "only the owner suggests days, for a waiting proposal, and they fit" {
+  expect who_may(current => suggest(edit current, "waiting", :monday)) == ["ann"]
+  expect who_may(current => suggest(edit current, "waiting", :friday)).is_empty()
+  expect who_may(current => suggest(edit current, "accepted", :monday)).is_empty()
+
+  may_bring_their_own = who_may(current => {
+    propose(edit current, "bo", "biscuit")
+    suggest(edit current, "new", :tuesday)
+  })
+
+  expect may_bring_their_own.is_empty()
 }
 
 test "a week and its arrangements can't be made to disagree" {
