@@ -119,7 +119,7 @@ fn proposals_made(db: State, user: User, horse_id: Str) -> List<Proposal> {
 
 // ## Conversations
 
-// This is the only way into a conversation, as main.stet claims.
+// This is a query's only way into a conversation, as main.stet claims.
 pub fn history_reader(db: State, user: User, proposal_id: Str) -> private_rows.Reader {
   claim if succeeds {
     result.owner == proposal_id

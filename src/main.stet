@@ -18,7 +18,8 @@ import ./routes
 import ./state { database }
 
 // Nothing can look inside a conversation without asking whether the user is one of its two sides.
-claim never uses private_rows.read_as except [access.history_reader]
+// The rules look at each new entry too, but only to allow or refuse the change that adds it.
+claim never uses private_rows.read_as except [access.history_reader, state.State.rules]
 
 fn main() {
   system.private_file_modes()  // so that this machine's other users can't read what it saves

@@ -2,7 +2,7 @@
 // added, and `now` is none for one that's removed. The mutations don't use these, but make their
 // own checks, so that a slip in either is caught by the other.
 import ../share/rides { Day, Rides }
-import ./state { Horse, Proposal, State }
+import ./state { Event, Horse, Proposal, State }
 import ./week { Booking }
 
 pub fn stays_safe(was: Horse?, now: Horse?) -> Bool {
@@ -60,7 +60,9 @@ pub fn may_suggest(db: State, user_id: Str, was: Proposal?, now: Proposal?) -> B
   suggestion = proposal.suggestion else return true
   if was is some(earlier) and earlier.suggestion == suggestion { return true }
   horse = db.horses.get(proposal.horse_id) else return false
-  horse.owner_id == user_id and proposal.status is :waiting and horse.week.workload().fits(suggestion)
+  horse.owner_id == user_id
+    and proposal.status is :waiting
+    and horse.week.workload().fits(suggestion)
 }
 
 // Only a proposal that begins to wait can be a second one, since its rider and horse never change.
@@ -71,6 +73,27 @@ pub fn waits_alone(db: State, id: Str, was: Proposal?, now: Proposal?) -> Bool {
   theirs.all((other_id, other) => {
     other_id == id or other.horse_id != proposal.horse_id or other.status is not :waiting
   })
+}
+
+pub fn is_side(db: State, user_id: Str, proposal_id: Str) -> Bool {
+  proposal = db.proposals.get(proposal_id) else return false
+  proposal.rider_id == user_id or db.horses.get(proposal.horse_id)?.owner_id == user_id
+}
+
+// Whether a conversation's new entry describes what has just happened to its proposal.
+pub fn took_place(event: Event, was: Proposal?, now: Proposal?) -> Bool {
+  proposal = now else return false
+  new_status = if was?.status == proposal.status { none } else { some(proposal.status) }
+  match event {
+    :proposed(rides) => was is none and proposal.rides == rides
+    :revised(rides) => was is some(earlier) and earlier.rides != rides and proposal.rides == rides
+    :suggested(rides) => was?.suggestion != rides and proposal.suggestion == rides
+    :accepted => new_status == :accepted
+    :declined => new_status == :declined
+    :withdrew => new_status == :withdrawn
+    :ended => new_status == :ended
+    :said(_) => true
+  }
 }
 
 pub fn week_follows(db: State, id: Str, was: Proposal?, now: Proposal?) -> Bool {

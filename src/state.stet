@@ -104,7 +104,7 @@ pub State is saved_state.Stored {
   // These run after every change, and `stet prove` shows that no mutation breaks a kept one.
   fn rules(before: State, after: State, edit tx: saved_state.Tx) {
     // A new table won't compile until it's listed here.
-    State { names, horses, proposals, history, unread: _ } = after
+    State { names, horses, proposals, history, unread } = after
     is_staff = tx.role >= Role.staff.rank()
 
     only_own_name = names.all_changes(before.names, (member_id, _, _) => member_id == tx.user_id)
@@ -158,6 +158,46 @@ pub State is saved_state.Stored {
     is_untouched = history.all_old_rows(before.history, _ => false)
     kept_history = tx.keeps_rule("a conversation is never rewritten", is_untouched)
     proved require kept_history
+
+    kept_authors = tx.keeps_rule(
+      "only its two sides add to a conversation, under their own names",
+      history.all_changes(before.history, ((id, _), _, now) => {
+        stored = now else return true
+        entry = stored.read(private_rows.read_as(id)) else return false
+        entry.author_id == tx.user_id
+          and entry.at == tx.now
+          and rules.is_side(after, tx.user_id, id)
+      }),
+    )
+    proved require kept_authors
+
+    kept_truthful = tx.keeps_rule(
+      "a step in a conversation is one that was really taken",
+      history.all_changes(before.history, ((id, _), _, now) => {
+        stored = now else return true
+        entry = stored.read(private_rows.read_as(id)) else return false
+        rules.took_place(entry.event, before.proposals.get(id), proposals.get(id))
+      }),
+    )
+    proved require kept_truthful
+
+    kept_recorded = tx.keeps_rule(
+      "each change to a proposal adds to its conversation",
+      proposals.all_changes(
+        before.proposals,
+        (id, _, _) => history.count_under(id) > before.history.count_under(id),
+      ),
+    )
+    proved require kept_recorded
+
+    kept_news = tx.keeps_rule(
+      "only a proposal's two sides get its news, and each clears their own",
+      unread.all_changes(before.unread, ((reader_id, id), _, now) => {
+        if now is none { return reader_id == tx.user_id }
+        rules.is_side(after, reader_id, id)
+      }),
+    )
+    proved require kept_news
   }
 
   // These also run on all the saved rows when a new release starts, with an empty `before`.

@@ -4,10 +4,10 @@
 import ../share/rides { Day, Effort }
 import ./week { Booking }
 
-// Returns whether the rules let `user_id` make this edit. On Ann's Juniper, Bo has an arrangement
-// for Fridays, a waiting proposal for Saturdays, and a declined one. Her Biscuit and Clover have no
-// proposals, and Clover is off the board.
-fn is_allowed(user_id: Str, role: Int = 0, make_edit: fn(edit State)) -> Bool {
+// Returns the first rule that `user_id` breaks by this edit. On Ann's Juniper, Bo has an
+// arrangement for Fridays, a waiting proposal for Saturdays, and a declined one. Her Biscuit and
+// Clover have no proposals, and Clover is off the board.
+fn rule_broken(user_id: Str, role: Int = 0, make_edit: fn(edit State)) -> Text? {
   var before = State {}
   before.horses.insert("juniper", horse_of("ann"))
   before.horses.insert("biscuit", horse_of("ann"))
@@ -17,11 +17,32 @@ fn is_allowed(user_id: Str, role: Int = 0, make_edit: fn(edit State)) -> Bool {
   before.proposals.insert("declined", from_bo(:sunday, :declined))
   entry = Entry { author_id: "ann", at: Moment.epoch(), event: :accepted }
   before.history.insert(("accepted", "1"), Private("accepted", entry))
+  before.unread.insert(("bo", "accepted"), "1")
   give_day(edit before, :friday, "accepted")
   var after = copy before, tx = saved_state.fake_tx(user_id, Moment.epoch(), role)
   make_edit(edit after)
   saved_state.run_rules(before, after, edit tx)
-  tx.broken_rule is none  // It's an Error, whose text() is the rule's message, or else its name.
+  tx.broken_rule.map(rule => "{rule.text()}")
+}
+
+// This also writes to each proposal that the edit changes, so that no edit is refused just for
+// leaving that out.
+fn is_allowed(user_id: Str, role: Int = 0, make_edit: fn(edit State)) -> Bool {
+  broken = rule_broken(user_id, role, current => {
+    earlier = copy current.proposals
+    make_edit(edit current)
+    for id, proposal in current.proposals.all().to_map() {
+      if earlier.get(id) != proposal { write(edit current, id, user_id, :said("Hello")) }
+    }
+  })
+
+  broken is none
+}
+
+fn write(edit current: State, proposal_id: Str, author_id: Str, event: Event) {
+  entry = Entry { author_id, at: Moment.epoch(), event }
+  id: Text = "{current.history.size() + 1}"
+  current.history.insert((proposal_id, id), Private(proposal_id, entry))
 }
 
 test "only staff can set someone else's name" {
@@ -116,6 +137,14 @@ test "each step of a proposal is taken by the right side" {
   })
 
   expect may_end == ["ann", "bo"]
+
+  // Cy would break a rule about conversations too, so this asks which one stops him first.
+  for id in ["waiting", "accepted"] {
+    for status in [Status.declined, :withdrawn, :ended] {
+      expect rule_broken("cy", Role.admin.rank(), current => set_status(edit current, id, status))
+        == "each step of a proposal is taken by the right side"
+    }
+  }
 }
 
 test "only a waiting proposal's days can change, and only by its rider" {
@@ -169,6 +198,54 @@ test "a week and its arrangements can't be made to disagree" {
 
 test "a conversation is never rewritten" {
   expect who_may(current => current.history.remove(("accepted", "1"))).is_empty()
+}
+
+test "only its two sides add to a conversation, under their own names" {
+  hello = Event.said("Hello")
+  expect who_may(current => write(edit current, "waiting", "ann", hello)) == ["ann"]
+  expect who_may(current => write(edit current, "declined", "bo", hello)) == ["bo"]
+  expect who_may(current => write(edit current, "waiting", "cy", hello)).is_empty()
+  expect who_may(current => write(edit current, "unknown", "bo", hello)).is_empty()
+}
+
+test "an entry can't be given another time, or be made private to another proposal" {
+  entry = Entry { author_id: "bo", at: Moment.epoch(), event: :said("Hello") }
+  row = each(Private("accepted", entry), Private("waiting", Entry { ..entry, at: entry.at + 1h }))
+  expect who_may(current => current.history.insert(("waiting", "2"), row)).is_empty()
+}
+
+test "a step in a conversation is one that was really taken" {
+  saturday = Rides.of([(:saturday, :light)])
+  steps: List<Event> = [
+    :proposed(saturday),
+    :revised(saturday),
+    :suggested(saturday),
+    :accepted,
+    :declined,
+    :withdrew,
+    :ended,
+  ]
+
+  for step in steps {
+    expect who_may(current => write(edit current, "declined", "ann", step)).is_empty()
+    may_decline = who_may(current => {
+      set_status(edit current, "waiting", :declined)
+      write(edit current, "waiting", "ann", step)
+    })
+
+    expect may_decline.has("ann") == (step is :declined)
+  }
+}
+
+test "each change to a proposal adds to its conversation" {
+  expect rule_broken("ann", current => set_status(edit current, "waiting", :declined))
+    == "each change to a proposal adds to its conversation"
+}
+
+test "only a proposal's two sides get its news, and each clears their own" {
+  expect is_allowed("bo", current => current.unread.put(("ann", "waiting"), "2"))
+  expect who_may(current => current.unread.put(("cy", "waiting"), "2")).is_empty()
+  expect who_may(current => current.unread.remove(("bo", "accepted"))) == ["bo"]
 }
 
 test "staff may take a horse off the board, and change nothing else about it" {
