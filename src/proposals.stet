@@ -10,7 +10,6 @@ import ./history
 import ./horses
 import ./horses { Horse }
 import ./state { Event, Message, State, Status }
-import ./week { Holder }
 
 // All that a decision depends on. The page sends back the terms that it showed, and the decision is
 // refused if they've changed since.
@@ -130,9 +129,7 @@ export mutation accept(user: User, edit db: State, edit tx: Tx, seen: Seen<Terms
   }
 
   var horse = db.horse_of(proposal)
-  holder = Holder.arrangement(seen.value.id)
-  if not horse.week.rides_of(holder).is_empty() { panic("a waiting proposal holds no days") }
-  horse.week.book(holder, proposal.rides) catch refusal {
+  horse.week.book(:arrangement(seen.value.id), proposal.rides) catch refusal {
     fail calls.invalid("That doesn't fit {horse.profile.name}'s week now. {refusal.reasons()}")
   }
 

@@ -109,6 +109,17 @@ pub fn arrangements_follow(db: State, horse_id: Str, was: Horse?, now: Horse?) -
   })
 }
 
+pub fn are_all_valid(db: State) -> Bool {
+  claim result == db.is_valid()
+
+  db.horses.all().to_map().all((id, horse) => is_valid_horse(db, id, horse))
+    and db.proposals.all().to_map().all((id, proposal) => is_in_step(db, proposal.horse_id, id))
+}
+
+fn is_valid_horse(db: State, id: Str, horse: Horse) -> Bool {
+  horse.week.is_safe() and horse.week.days.all(booking => is_accounted_for(db, id, booking))
+}
+
 fn is_accounted_for(db: State, horse_id: Str, booking: Booking?) -> Bool {
   if booking?.holder is some(:arrangement(id)) { is_in_step(db, horse_id, id) } else { true }
 }

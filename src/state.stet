@@ -198,6 +198,11 @@ pub State is saved_state.Stored {
       }),
     )
     proved require kept_news
+
+    // Only the tests that break a rule on purpose skip this.
+    if not tx.skips_proof {
+      proved require if before.is_valid() { after.is_valid() }
+    }
   }
 
   // These also run on all the saved rows when a new release starts, with an empty `before`.
@@ -220,22 +225,53 @@ pub State is saved_state.Stored {
     proved require kept_single
 
     // A week and its arrangements can be made to disagree from either side, so each has a rule.
-    kept_booked = checks.keeps_rule(
+    // That they always agree is part of `is_valid`, which the end of `rules` proves.
+    checks.guard_rule(
       "a proposal's rides are in the week just while it's accepted",
       proposals.all_changes(
         before.proposals,
         (id, was, now) => rules.week_follows(after, id, was, now),
       ),
     )
-    proved require kept_booked
 
-    kept_agreed = checks.keeps_rule(
+    checks.guard_rule(
       "a rider's day only changes with their arrangement",
       horses.all_changes(
         before.horses,
         (id, was, now) => rules.arrangements_follow(after, id, was, now),
       ),
     )
-    proved require kept_agreed
+
+    // A start tests all the rows at once, in a form that the proof can follow.
+    is_start = before.horses.size() == 0
+    checks.guard_rule("the saved rows are valid", not is_start or rules.are_all_valid(after))
+    proved require if before.is_valid() and checks.have_passed() { after.is_valid() }
   }
 }
+
+// What's true of all the rows together, at a start and after every change.
+pub spec fn State.is_valid(self) -> Bool {
+  (every id: Text {
+    if @horses.row(id) is some(horse) { @is_valid_horse(id, horse) }
+  })
+    and every id: Text {
+      if @proposals.row(id) is some(proposal) { @is_valid_proposal(id, proposal) }
+    }
+}
+
+// Its week is safe, and each rider's day is held under a proposal for this horse.
+spec fn State.is_valid_horse(self, id: Text, horse: Horse) -> Bool {
+  horse.week.is_safe() and every day in 0..7 {
+    if horse.week.days[day]?.holder is some(:arrangement(proposal_id)) {
+      @proposals.row(proposal_id)?.horse_id == id
+    }
+  }
+}
+
+// It holds exactly its rides while it's accepted, and otherwise holds no days.
+spec fn State.is_valid_proposal(self, id: Text, proposal: Proposal) -> Bool {
+  agreed = if proposal.status is :accepted { proposal.rides } else { Rides {} }
+  @horses.row(proposal.horse_id) is some(horse) and horse.week.rides_of(:arrangement(id)) == agreed
+}
+
+pub proof fn new_state_is_valid() { claim State {}.is_valid() }

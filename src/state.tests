@@ -4,21 +4,26 @@
 import ../share/rides { Day, Effort }
 import ./week { Booking }
 
-// Returns the first rule that `user_id` breaks by this edit. On Ann's Juniper, Bo has an
-// arrangement for Fridays, a waiting proposal for Saturdays, and a declined one. Her Biscuit and
-// Clover have no proposals, and Clover is off the board.
-fn rule_broken(user_id: Str, role: Int = 0, make_edit: fn(edit State)) -> Text? {
-  var before = State {}
-  before.horses.insert("juniper", horse_of("ann"))
-  before.horses.insert("biscuit", horse_of("ann"))
-  before.horses.insert("clover", Horse { ..horse_of("ann"), is_listed: false })
-  before.proposals.insert("accepted", from_bo(:friday, :accepted))
-  before.proposals.insert("waiting", from_bo(:saturday, :waiting))
-  before.proposals.insert("declined", from_bo(:sunday, :declined))
+// On Ann's Juniper, Bo has an arrangement for Fridays, a waiting proposal for Saturdays, and a
+// declined one. Her Biscuit and Clover have no proposals, and Clover is off the board.
+fn stable() -> State {
+  var rows = State {}
+  rows.horses.insert("juniper", horse_of("ann"))
+  rows.horses.insert("biscuit", horse_of("ann"))
+  rows.horses.insert("clover", Horse { ..horse_of("ann"), is_listed: false })
+  rows.proposals.insert("accepted", from_bo(:friday, :accepted))
+  rows.proposals.insert("waiting", from_bo(:saturday, :waiting))
+  rows.proposals.insert("declined", from_bo(:sunday, :declined))
   entry = Entry { author_id: "ann", at: Moment.epoch(), event: :accepted }
-  before.history.insert(("accepted", "1"), Private("accepted", entry))
-  before.unread.insert(("bo", "accepted"), "1")
-  give_day(edit before, :friday, "accepted")
+  rows.history.insert(("accepted", "1"), Private("accepted", entry))
+  rows.unread.insert(("bo", "accepted"), "1")
+  give_day(edit rows, :friday, "accepted")
+  rows
+}
+
+// Returns the first rule that `user_id` breaks by making this edit to the stable.
+fn rule_broken(user_id: Str, role: Int = 0, make_edit: fn(edit State)) -> Text? {
+  before = stable()
   var after = copy before, tx = saved_state.fake_tx(user_id, Moment.epoch(), role)
   make_edit(edit after)
   saved_state.run_rules(before, after, edit tx)
@@ -194,6 +199,27 @@ test "a week and its arrangements can't be made to disagree" {
   expect who_may(current => give_day(edit current, :saturday, "waiting")).is_empty()
   expect who_may(current => give_day(edit current, :monday, "accepted")).is_empty()
   expect who_may(current => give_day(edit current, :friday, none)).is_empty()
+}
+
+fn would_start(make_edit: fn(edit State)) -> Bool {
+  var rows = stable()
+  make_edit(edit rows)
+  rules.are_all_valid(rows)
+}
+
+test "the server only starts on rows that are valid" {
+  expect would_start(_ => {})
+  expect not would_start(rows => give_day(edit rows, :saturday, "waiting"))
+  expect not would_start(rows => give_day(edit rows, :saturday, "unknown"))
+  expect not would_start(rows => give_day(edit rows, :friday, none))
+  expect not would_start(rows => propose(edit rows, "bo", "unknown"))
+  expect not would_start(rows => _ = rows.horses.update("biscuit", horse => {
+    horse.week.days[Int(Day.friday)] = Booking { holder: :arrangement("accepted"), effort: :light }
+  }))
+
+  expect not would_start(rows => _ = rows.horses.update("biscuit", horse => {
+    horse.week.days.fill(Booking { holder: :owner, effort: :light })
+  }))
 }
 
 test "a conversation is never rewritten" {
