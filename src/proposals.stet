@@ -3,6 +3,7 @@ import calls { Seen }
 import server/backend { Tx, User }
 import ../share/money { Price }
 import ../share/rides { Rides }
+import ../share/workload { is_safe_to_add }
 import ./access
 import ./access { Action }
 import ./account
@@ -66,6 +67,17 @@ export mutation propose(
   rides: Rides,
   note: Message = "",
 ) -> Text {
+  claim succeeds == (not rides.is_empty() and may_propose(old db, user.id, horse_id, price.value))
+  claim if succeeds {
+    is_current(db, Terms {
+      id: result,
+      rides,
+      price: price.value,
+      status: :waiting,
+      suggestion: none,
+    }) and db.proposals.row(result)?.horse_id == horse_id
+  }
+
   horse = access.horse_to_propose_on(db, user, horse_id)
   price.check_unchanged(
     horse.price,
@@ -87,6 +99,12 @@ export mutation propose(
 }
 
 export mutation revise(user: User, edit db: State, edit tx: Tx, seen: Seen<Terms>, rides: Rides) {
+  claim succeeds
+    == (is_at(old db, seen.value, :waiting)
+      and is_rider(old db, user.id, seen.value.id)
+      and not rides.is_empty())
+  claim if succeeds { db.proposals.row(seen.value.id)?.rides == rides }
+
   proposal = decide_on(db, user, seen, :revise)
   check_not_empty(rides)
   if rides == proposal.rides { return }
@@ -101,6 +119,14 @@ export mutation revise(user: User, edit db: State, edit tx: Tx, seen: Seen<Terms
 
 // An owner can't change what the rider asked for, but can offer days for the rider to take.
 export mutation suggest(user: User, edit db: State, edit tx: Tx, seen: Seen<Terms>, rides: Rides) {
+  claim succeeds
+    == (is_at(old db, seen.value, :waiting)
+      and is_owner(old db, user.id, seen.value.id)
+      and not rides.is_empty()
+      and rides != seen.value.rides
+      and has_room(old db, seen.value.id, rides))
+  claim if succeeds { is_current(db, Terms { ..seen.value, suggestion: rides }) }
+
   proposal = decide_on(db, user, seen, :suggest)
   check_not_empty(rides)
   if db.horse_of(proposal).week.workload().problems(rides).first() is some(problem) {
@@ -123,6 +149,14 @@ export mutation suggest(user: User, edit db: State, edit tx: Tx, seen: Seen<Term
 
 // The screen may have shown that the rides fit, but it's the saved week that decides.
 export mutation accept(user: User, edit db: State, edit tx: Tx, seen: Seen<Terms>) {
+  spec rider_id = (old db).proposals.row(seen.value.id)?.rider_id else ""
+  claim succeeds
+    == (is_at(old db, seen.value, :waiting)
+      and is_owner(old db, user.id, seen.value.id)
+      and has_room(old db, seen.value.id, seen.value.rides)
+      and (old tx).members.get(rider_id)?.disabled != true)
+  claim if succeeds { is_current(db, Terms { ..seen.value, status: :accepted }) }
+
   proposal = decide_on(db, user, seen, :accept)
   if tx.members.get(proposal.rider_id)?.disabled == true {
     fail calls.invalid("This rider has left the stable, so their proposal can't be accepted.")
@@ -138,11 +172,19 @@ export mutation accept(user: User, edit db: State, edit tx: Tx, seen: Seen<Terms
 }
 
 export mutation decline(user: User, edit db: State, edit tx: Tx, seen: Seen<Terms>) {
+  claim succeeds
+    == (is_at(old db, seen.value, :waiting) and is_owner(old db, user.id, seen.value.id))
+  claim if succeeds { is_current(db, Terms { ..seen.value, status: :declined }) }
+
   proposal = decide_on(db, user, seen, :decline)
   save(edit db, edit tx, seen.value.id, state.Proposal { ..proposal, status: :declined }, :declined)
 }
 
 export mutation withdraw(user: User, edit db: State, edit tx: Tx, seen: Seen<Terms>) {
+  claim succeeds
+    == (is_at(old db, seen.value, :waiting) and is_rider(old db, user.id, seen.value.id))
+  claim if succeeds { is_current(db, Terms { ..seen.value, status: :withdrawn }) }
+
   proposal = decide_on(db, user, seen, :withdraw)
   save(
     edit db,
@@ -154,6 +196,11 @@ export mutation withdraw(user: User, edit db: State, edit tx: Tx, seen: Seen<Ter
 }
 
 export mutation end(user: User, edit db: State, edit tx: Tx, seen: Seen<Terms>) {
+  claim succeeds
+    == (is_at(old db, seen.value, :accepted)
+      and (is_owner(old db, user.id, seen.value.id) or is_rider(old db, user.id, seen.value.id)))
+  claim if succeeds { is_current(db, Terms { ..seen.value, status: :ended }) }
+
   proposal = decide_on(db, user, seen, :end)
   var horse = db.horse_of(proposal)
   horse.week.release(:arrangement(seen.value.id))
@@ -175,4 +222,45 @@ fn save(edit db: State, edit tx: Tx, id: Str, proposal: state.Proposal, event: E
 
 fn check_not_empty(rides: Rides) {
   if rides.is_empty() { fail calls.invalid("Choose at least one day.") }
+}
+
+// ## What the claims mean
+// These read the rows for themselves, so that a slip in access.stet or in `terms_of` can't change
+// what's proved.
+
+// Whether these are the proposal's saved terms.
+pub spec fn is_current(db: State, terms: Terms) -> Bool {
+  db.proposals.row(terms.id) is some(saved)
+    and saved.rides == terms.rides
+    and saved.price == terms.price
+    and saved.status == terms.status
+    and saved.suggestion == terms.suggestion
+}
+
+pub spec fn is_at(db: State, terms: Terms, status: Status) -> Bool {
+  is_current(db, terms) and terms.status == status
+}
+
+// Nobody is both sides, since `State.rules` doesn't let an owner propose days on their own horse.
+pub spec fn is_rider(db: State, user_id: Str, id: Str) -> Bool {
+  db.proposals.row(id)?.rider_id == user_id and not is_owner(db, user_id, id)
+}
+
+pub spec fn is_owner(db: State, user_id: Str, id: Str) -> Bool {
+  db.proposals.row(id) is some(saved) and db.horses.row(saved.horse_id)?.owner_id == user_id
+}
+
+pub spec fn has_room(db: State, id: Str, rides: Rides) -> Bool {
+  db.proposals.row(id) is some(saved)
+    and db.horses.row(saved.horse_id) is some(horse)
+    and is_safe_to_add(horse.week.workload(), rides)
+}
+
+pub spec fn may_propose(db: State, user_id: Str, horse_id: Str, price: Price) -> Bool {
+  horse = db.horses.row(horse_id) else return false
+  horse.is_listed and horse.owner_id != user_id and horse.price == price and every id: Text {
+    if db.proposals.row(id) is some(other) and other.status is :waiting {
+      other.rider_id != user_id or other.horse_id != horse_id
+    }
+  }
 }
