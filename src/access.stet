@@ -3,6 +3,7 @@
 import calls
 import server/backend { User }
 import server/private_rows
+import ./sides { is_side }
 import ./state { Entry, Horse, Proposal, State, Status }
 
 // ## Horses
@@ -102,6 +103,8 @@ pub fn proposal_to(db: State, user: User, id: Str, action: Action) -> Proposal {
 
 // The proposals that the user has made, and those for their horses, by id.
 pub fn proposals(db: State, user: User) -> Map<Text, Proposal> {
+  claim every id, saved in result { db.proposals.row(id) == saved and is_side(db, user.id, id) }
+
   var found = db.proposals.all_with_key(it => it.rider, user.id).to_map()
   for horse_id in db.horses.all_with_key(it => it.owner, user.id).keys() {
     for row in db.proposals.all_with_key(it => it.horse, horse_id) {
@@ -113,6 +116,12 @@ pub fn proposals(db: State, user: User) -> Map<Text, Proposal> {
 }
 
 fn proposals_made(db: State, user: User, horse_id: Str) -> List<Proposal> {
+  claim result.is_empty() == every id: Text {
+    if db.proposals.row(id) is some(saved) {
+      saved.horse_id != horse_id or saved.rider_id != user.id
+    }
+  }
+
   made = db.proposals.all_with_key(it => it.rider, user.id).values()
   made.filter(saved => saved.horse_id == horse_id)
 }

@@ -5,6 +5,7 @@ import server/private_rows { Private }
 import ./access
 import ./account
 import ./news
+import ./sides { is_side }
 import ./state { Event, Message, State }
 
 pub data Entry { key id: Text, author: Text, is_mine: Bool, at: Moment, event: Event }
@@ -18,6 +19,8 @@ pub fn record(edit db: State, edit tx: Tx, proposal_id: Str, event: Event) {
 
 // The oldest entry is first.
 export query entries(user: User, db: State, proposal_id: Text) -> List<Entry> {
+  claim succeeds == is_side(db, user.id, proposal_id)
+
   access.history(db, user, proposal_id).map((id, saved) => Entry {
     id,
     author: account.name_of(db, saved.author_id),
@@ -29,6 +32,8 @@ export query entries(user: User, db: State, proposal_id: Text) -> List<Entry> {
 
 // This works after an arrangement has ended too, since there may be money or a saddle to settle.
 export mutation say(user: User, edit db: State, edit tx: Tx, proposal_id: Text, message: Message) {
+  claim succeeds == (is_side(old db, user.id, proposal_id) and not message.is_blank())
+
   _ = access.proposal(db, user, proposal_id)
   if message.is_blank() {
     fail calls.invalid("Write a message first.", field: "message")

@@ -8,6 +8,7 @@ import ../share/rides { Rides }
 import ../share/workload { Limit, Workload }
 import ./access
 import ./account
+import ./sides { is_side }
 import ./state { State }
 import ./week { Holder, Week }
 
@@ -31,6 +32,12 @@ pub data Horse {
 pub data OwnHorse { listing: Listing, shared_rides: Rides, riders: List<Text> }
 
 pub fn shown(db: State, user: User, id: Str, saved: state.Horse) -> Horse {
+  claim every day in 0..7 {
+    if saved.week.days[day]?.holder is some(:arrangement(proposal_id)) {
+      is_side(db, user.id, proposal_id) or result.riders[day] == "Sharer"
+    }
+  }
+
   Horse {
     id,
     profile: saved.profile,
@@ -64,11 +71,25 @@ fn listing_of(saved: state.Horse) -> Listing {
 }
 
 export query board(user: User, db: State) -> List<Horse> {
+  claim succeeds and every horse in result {
+    db.horses.row(horse.id) is some(saved) and (saved.is_listed or saved.owner_id == user.id)
+  }
+
   all = access.horses(db, user).map((id, saved) => shown(db, user, id, saved))
   all.sorted_by(horse => text_search.fold(horse.profile.name))
 }
 
 export query one(user: User, db: State, id: Text) -> Horse {
+  claim succeeds
+    == (db.horses.row(id) is some(saved)
+      and (saved.is_listed or saved.owner_id == user.id or any proposal_id: Text {
+        db.proposals.row(proposal_id) is some(made)
+          and made.horse_id == id
+          and made.rider_id == user.id
+      }))
+
+  claim if succeeds { db.horses.row(id)?.price == result.price }
+
   shown(db, user, id, access.horse(db, user, id))
 }
 

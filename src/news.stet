@@ -3,10 +3,13 @@ import server/backend { Tx, User }
 import ./access
 import ./account
 import ./news_mail
+import ./sides { is_side }
 import ./state { Event, State }
 
 // `entry_id` is the entry in the conversation that has just been added.
 pub fn tell_other_side(edit db: State, edit tx: Tx, proposal_id: Str, entry_id: Str, event: Event) {
+  claim before news_mail.queue(_, member_id, about, _) { is_side(old db, member_id, about) }
+
   proposal = db.proposals.get(proposal_id) else panic("a proposal is saved before its entries")
   horse = db.horse_of(proposal)
   reader_id = if tx.user_id == horse.owner_id { proposal.rider_id } else { horse.owner_id }

@@ -10,6 +10,7 @@ import ./account
 import ./history
 import ./horses
 import ./horses { Horse }
+import ./sides { is_owner, is_rider, is_side }
 import ./state { Event, Message, State, Status }
 
 // All that a decision depends on. The page sends back the terms that it showed, and the decision is
@@ -37,6 +38,8 @@ fn terms_of(id: Str, saved: state.Proposal) -> Terms {
 }
 
 fn shown(db: State, user: User, id: Str, saved: state.Proposal) -> Proposal {
+  claim if succeeds { result.terms == terms_of(id, saved) }
+
   Proposal {
     terms: terms_of(id, saved),
     horse: horses.shown(db, user, saved.horse_id, access.horse(db, user, saved.horse_id)),
@@ -49,11 +52,21 @@ fn shown(db: State, user: User, id: Str, saved: state.Proposal) -> Proposal {
 
 // The proposals that the user has made or been sent, with the latest to change first.
 export query mine(user: User, db: State) -> List<Proposal> {
-  all = access.proposals(db, user).map((id, saved) => shown(db, user, id, saved))
+  claim if succeeds {
+    every item in result {
+      is_side(db, user.id, item.terms.id) and is_current(db, item.terms)
+    }
+  }
+
+  var all = List<Proposal>()
+  for id, saved in access.proposals(db, user) { all.push(shown(db, user, id, saved)) }
   all.sorted_by(proposal => proposal.changed_at).reversed()
 }
 
 export query one(user: User, db: State, id: Text) -> Proposal {
+  claim succeeds == is_side(db, user.id, id)
+  claim if succeeds { result.terms.id == id and is_current(db, result.terms) }
+
   shown(db, user, id, access.proposal(db, user, id))
 }
 
@@ -197,8 +210,7 @@ export mutation withdraw(user: User, edit db: State, edit tx: Tx, seen: Seen<Ter
 
 export mutation end(user: User, edit db: State, edit tx: Tx, seen: Seen<Terms>) {
   claim succeeds
-    == (is_at(old db, seen.value, :accepted)
-      and (is_owner(old db, user.id, seen.value.id) or is_rider(old db, user.id, seen.value.id)))
+    == (is_at(old db, seen.value, :accepted) and is_side(old db, user.id, seen.value.id))
   claim if succeeds { is_current(db, Terms { ..seen.value, status: :ended }) }
 
   proposal = decide_on(db, user, seen, :end)
@@ -239,15 +251,6 @@ pub spec fn is_current(db: State, terms: Terms) -> Bool {
 
 pub spec fn is_at(db: State, terms: Terms, status: Status) -> Bool {
   is_current(db, terms) and terms.status == status
-}
-
-// Nobody is both sides, since `State.rules` doesn't let an owner propose days on their own horse.
-pub spec fn is_rider(db: State, user_id: Str, id: Str) -> Bool {
-  db.proposals.row(id)?.rider_id == user_id and not is_owner(db, user_id, id)
-}
-
-pub spec fn is_owner(db: State, user_id: Str, id: Str) -> Bool {
-  db.proposals.row(id) is some(saved) and db.horses.row(saved.horse_id)?.owner_id == user_id
 }
 
 pub spec fn has_room(db: State, id: Str, rides: Rides) -> Bool {

@@ -1,0 +1,16 @@
+// Who the two sides of a proposal are, for claims. These read the rows for themselves, so that a
+// slip in access.stet can't change what's proved.
+import ./state { State }
+
+// Nobody is both sides, since `State.rules` doesn't let an owner propose days on their own horse.
+pub spec fn is_rider(db: State, user_id: Str, id: Str) -> Bool {
+  db.proposals.row(id)?.rider_id == user_id and not is_owner(db, user_id, id)
+}
+
+pub spec fn is_owner(db: State, user_id: Str, id: Str) -> Bool {
+  db.proposals.row(id) is some(saved) and db.horses.row(saved.horse_id)?.owner_id == user_id
+}
+
+pub spec fn is_side(db: State, user_id: Str, id: Str) -> Bool {
+  is_owner(db, user_id, id) or is_rider(db, user_id, id)
+}
