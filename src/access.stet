@@ -3,7 +3,7 @@
 import calls
 import server/backend { User }
 import server/private_rows
-import ./sides { is_side }
+import ./sides { has_proposed, is_side, is_waiting_for }
 import ./state { Entry, Horse, Proposal, State, Status }
 
 // ## Horses
@@ -39,6 +39,9 @@ pub fn own_horse(db: State, user: User, id: Str) -> Horse {
 
 // Says why the user can't propose days on this horse, or none if they can.
 pub fn proposing_refusal(db: State, user: User, id: Str, saved: Horse) -> Text? {
+  claim (result is none)
+    == (saved.owner_id != user.id and saved.is_listed and not is_waiting_for(db, user.id, id))
+
   name = saved.profile.name
   if owns(user, saved) { return "{name} is yours, so edit your own rides instead." }
   if not saved.is_listed { return "{name} isn't taking new proposals." }
@@ -116,10 +119,11 @@ pub fn proposals(db: State, user: User) -> Map<Text, Proposal> {
 }
 
 fn proposals_made(db: State, user: User, horse_id: Str) -> List<Proposal> {
-  claim result.is_empty() == every id: Text {
-    if db.proposals.row(id) is some(saved) {
-      saved.horse_id != horse_id or saved.rider_id != user.id
-    }
+  claim result.is_empty() != has_proposed(db, user.id, horse_id)
+  claim every saved in result {
+    saved.rider_id == user.id
+      and saved.horse_id == horse_id
+      and any id: Text { db.proposals.row(id) == saved }
   }
 
   made = db.proposals.all_with_key(it => it.rider, user.id).values()

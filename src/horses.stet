@@ -8,7 +8,7 @@ import ../share/rides { Rides }
 import ../share/workload { Limit, Workload }
 import ./access
 import ./account
-import ./sides { is_side }
+import ./sides { has_proposed, is_side }
 import ./state { State }
 import ./week { Holder, Week }
 
@@ -82,12 +82,7 @@ export query board(user: User, db: State) -> List<Horse> {
 export query one(user: User, db: State, id: Text) -> Horse {
   claim succeeds
     == (db.horses.row(id) is some(saved)
-      and (saved.is_listed or saved.owner_id == user.id or any proposal_id: Text {
-        db.proposals.row(proposal_id) is some(made)
-          and made.horse_id == id
-          and made.rider_id == user.id
-      }))
-
+      and (saved.is_listed or saved.owner_id == user.id or has_proposed(db, user.id, id)))
   claim if succeeds { db.horses.row(id)?.price == result.price }
 
   shown(db, user, id, access.horse(db, user, id))

@@ -10,7 +10,7 @@ import ./account
 import ./history
 import ./horses
 import ./horses { Horse }
-import ./sides { is_owner, is_rider, is_side }
+import ./sides { is_owner, is_rider, is_side, is_waiting_for }
 import ./state { Event, Message, State, Status }
 
 // All that a decision depends on. The page sends back the terms that it showed, and the decision is
@@ -261,9 +261,8 @@ pub spec fn has_room(db: State, id: Str, rides: Rides) -> Bool {
 
 pub spec fn may_propose(db: State, user_id: Str, horse_id: Str, price: Price) -> Bool {
   horse = db.horses.row(horse_id) else return false
-  horse.is_listed and horse.owner_id != user_id and horse.price == price and every id: Text {
-    if db.proposals.row(id) is some(other) and other.status is :waiting {
-      other.rider_id != user_id or other.horse_id != horse_id
-    }
-  }
+  horse.is_listed
+    and horse.owner_id != user_id
+    and horse.price == price
+    and not is_waiting_for(db, user_id, horse_id)
 }

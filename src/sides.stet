@@ -1,4 +1,4 @@
-// Who the two sides of a proposal are, for claims. These read the rows for themselves, so that a
+// Who has a part in which proposals, for claims. These read the rows for themselves, so that a
 // slip in access.stet can't change what's proved.
 import ./state { State }
 
@@ -13,4 +13,19 @@ pub spec fn is_owner(db: State, user_id: Str, id: Str) -> Bool {
 
 pub spec fn is_side(db: State, user_id: Str, id: Str) -> Bool {
   is_owner(db, user_id, id) or is_rider(db, user_id, id)
+}
+
+pub spec fn has_proposed(db: State, user_id: Str, horse_id: Str) -> Bool {
+  any id: Text {
+    db.proposals.row(id) is some(saved) and saved.rider_id == user_id and saved.horse_id == horse_id
+  }
+}
+
+pub spec fn is_waiting_for(db: State, user_id: Str, horse_id: Str) -> Bool {
+  any id: Text {
+    db.proposals.row(id) is some(saved)
+      and saved.rider_id == user_id
+      and saved.horse_id == horse_id
+      and saved.status is :waiting
+  }
 }
