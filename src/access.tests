@@ -5,6 +5,7 @@ import ./account { joined, signed_in }
 import ./horses { list_juniper }
 import ./main { play }
 import ./people { invited }
+import ./privacy { pry }
 import ./proposals { arrange, ask, seen_by }
 import ./state { Message }
 import ../share/rides { Rides }
@@ -40,19 +41,22 @@ test "only staff can tell what a member's email address is" with scenarios {
   })
 }
 
-test "other members can't tell who shares a horse" with scenarios {
+test "other members and staff can't tell who shares a horse" with scenarios {
   set_time_limit(5m)
   two_worlds.run(play, worlds => {
     (ann, bo, cy, di) = (joined("ann"), joined("bo"), joined("cy"), joined("di"))
     horse = list_juniper(ann)
     from_bo = seen_by(ann, ask(bo, horse, [(:friday, :light)]))
     from_cy = seen_by(ann, ask(cy, horse, [(:friday, :light)]))
+    outsiders = [di, signed_in("admin"), anonymous()]
     _ = worlds.secretly_either(
       owner: ann,
-      outsiders: [di, anonymous()],
+      outsiders: outsiders,
       () => ann.post_call(Server.proposals.accept(from_bo)),
       () => ann.post_call(Server.proposals.accept(from_cy)),
     )
+
+    pry(outsiders)
   })
 }
 

@@ -1,0 +1,103 @@
+// Each of these plays a scene with a secret and without it, and fails if any route then sends an
+// outsider something different.
+import calls { Edit, Seen }
+import server/scenarios { TestClient, anonymous, checkpoint, wait }
+import server/two_worlds
+import ../share/rides { Day, Rides }
+import ./account { joined, mailed_code, signed_in }
+import ./horses { Listing, juniper, list_juniper }
+import ./main { play }
+import ./people
+import ./proposals { ask, seen_by }
+import ./reset
+
+with scenarios
+
+// two_worlds can't make up a reset code, so the outsiders try that route here. Each also lists a
+// horse, since a new id mustn't show how many were made before it.
+pub fn pry(outsiders: [TestClient]) {
+  admin = signed_in("admin")
+  for i, outsider in outsiders {
+    _ = outsider.post_call(Server.horses.add(juniper()))
+    since = checkpoint()
+    admin.send(Server.people.invite("Guest", "guest-{i}@example.com", :member))
+    outsider.send(Server.reset.set_password(mailed_code("guest-{i}", since), "a-password"))
+  }
+}
+
+// Cy wants a day on the same horse, and the admin can do all that staff can.
+fn outsiders_to(horse_id: Str) -> List<TestClient> {
+  cy = joined("cy")
+  _ = ask(cy, horse_id, [(:friday, :light)])
+  [cy, signed_in("admin"), anonymous()]
+}
+
+fn light_ride(day: Day) -> Rides { Rides.of([(day, :light)]) }
+
+test "a rival rider, staff and visitors can't tell that a proposal is waiting" {
+  set_time_limit(5m)
+  two_worlds.run(play, worlds => {
+    (horse, bo) = (list_juniper(joined("ann")), joined("bo"))
+    outsiders = outsiders_to(horse)
+    proposing = Server.proposals.propose(horse, Seen.of(25), light_ride(:friday), "Hello")
+    _ = worlds.secretly(owner: bo, outsiders: outsiders, () => bo.post_call(proposing))
+    pry(outsiders)
+  })
+}
+
+type Secret = other_days | suggestion | message | refusal
+
+test "a rival rider, staff and visitors can't tell what happens to a waiting proposal" {
+  set_time_limit(5m)
+  secret = each(Secret.other_days, :suggestion, :message, :refusal)
+  two_worlds.run(play, worlds => {
+    (ann, bo) = (joined("ann"), joined("bo"))
+    horse = list_juniper(ann)
+    outsiders = outsiders_to(horse)
+    seen = seen_by(bo, ask(bo, horse, [(:friday, :light)]))
+    _ = worlds.secretly(owner: bo, outsiders: outsiders, () => match secret {
+      :other_days => bo.post_call(Server.proposals.revise(seen, light_ride(:sunday)))
+      :suggestion => ann.post_call(Server.proposals.suggest(seen, light_ride(:sunday)))
+      :message => ann.post_call(Server.history.say(seen.value.id, "The tack room code is 1234."))
+      :refusal => ann.post_call(Server.proposals.decline(seen))
+    })
+
+    pry(outsiders)
+  })
+}
+
+test "others can't tell what an owner does to a horse that's off the board" {
+  set_time_limit(5m)
+  two_worlds.run(play, worlds => {
+    ann = joined("ann")
+    horse = list_juniper(ann)
+    outsiders = [joined("cy"), signed_in("admin"), anonymous()]
+    ann.send(Server.horses.set_listed(horse, false))
+    repricing = Server.horses.update(horse, Edit.of(juniper(), Listing { ..juniper(), price: 40 }))
+    _ = worlds.secretly(owner: ann, outsiders: outsiders, () => ann.post_call(repricing))
+    for outsider in outsiders {
+      _ = outsider.post_call(Server.proposals.propose(horse, Seen.of(25), light_ride(:friday)))
+    }
+
+    pry(outsiders)
+  })
+}
+
+test "a message's text is never mailed or logged" {
+  play(() => {
+    (ann, bo) = (joined("ann"), joined("bo"))
+    (horse, since) = (list_juniper(ann), checkpoint())
+    id = bo.send(Server.proposals.propose(horse, Seen.of(25), light_ride(:friday), "my-note"))
+    ann.send(Server.history.say(id, "my-reply"))
+    wait(1m)
+    since.check_places_reached(
+      [("the horse's name", "Juniper"), ("a note", "my-note"), ("a message", "my-reply")],
+      """
+        the horse's name: mail to ann@example.com
+        the horse's name: mail to bo@example.com
+        a note: nowhere
+        a message: nowhere
+        """,
+    )
+  })
+}
