@@ -39,10 +39,11 @@ table deed(event: Event) -> Str {
 // How many of the user's proposals have something that they haven't seen.
 export query count(user: User, db: State) -> Int { access.unread_count(db, user) }
 
-// The page says which entry it showed last, so that a newer one isn't marked too.
+// The page says which entry it showed last, so that a newer one isn't marked too. That may be the
+// user's own reply, whose id sorts after those of the entries before it.
 export mutation mark_read(user: User, edit db: State, proposal_id: Text, entry_id: Text) {
   _ = access.proposal(db, user, proposal_id)
-  if access.last_unread(db, user, proposal_id) == entry_id {
+  if access.last_unread(db, user, proposal_id) is some(unread_id) and unread_id <= entry_id {
     db.unread.remove((user.id, proposal_id))
   }
 }

@@ -34,6 +34,25 @@ test "a message that the page hasn't shown stays new" {
   })
 }
 
+test "a message that crosses a reply stops being new once it's shown, so the next is mailed"
+    with test_tabs {
+  play(() => {
+    (ann, bo) = (joined("ann"), joined("bo"))
+    id = ask(bo, list_juniper(ann), [(:friday, :light)])
+    bo.send(Server.history.say(id, "I can start on Friday."))
+    ann.send(Server.history.say(id, "Can you start on Friday?"))
+    tab = ann.open_tab("/proposals/{id}")
+    wait(1m)
+    expect tab.texts(css(".message")) == ["I can start on Friday.", "Can you start on Friday?"]
+    expect ann.send(Server.news.count()) == 0
+
+    since = checkpoint()
+    bo.send(Server.history.say(id, "Make that next Friday."))
+    wait(1m)
+    expect since.outgoing_calls("MAIL ann@example.com").size == 1
+  })
+}
+
 test "each outcome is mailed, but messages are only mailed once until they're read" {
   play(() => {
     (ann, bo) = (joined("ann"), joined("bo"))
