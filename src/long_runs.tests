@@ -1,0 +1,127 @@
+// Long runs of drawn steps by four people, on the server and on the model.
+import random { Rng }
+import server/scenarios { kill, start }
+import ./main { play }
+import ./model { Action, Decision, Details, Person, Plan, Stable, Step }
+import ./model_calls { Members }
+
+with scenarios
+
+test "the server takes and refuses the same steps as a plain model, and shows the same" (
+  seed: u32,
+) {
+  set_time_limit(5m)
+  play(() => _ = compare_run(seed, 80))
+}
+
+// The test above would pass if the drawn steps were all refused.
+test "a drawn run has each kind of step in it" {
+  set_time_limit(5m)
+  play(() => {
+    entries = compare_run(1, 200).proposals.values().flat_map(proposal => proposal.conversation)
+    expect Set.of(entries.map(entry => entry.1)).size == 8
+  })
+}
+
+fn compare_run(seed: u32, step_count: Int) -> Stable {
+  var members = Members(), stable = Stable {}, rng = random.new(seed)
+  var screens = List<Stable>()
+  for number in 0..step_count {
+    if number == step_count / 2 {
+      kill()
+      start([])
+    }
+
+    // One step in five is taken from a screen that's out of date.
+    screens.push(stable)
+    age = if rng.chance(0.2) { rng.below(min(screens.size, 8)) } else { 0 }
+    step = draw_step(edit rng, screens[number - age])
+
+    new_id = members.attempt(step)
+    expect stable.apply(step, new_id else "") == (new_id is not none)
+    if new_id is not none and step.action is :set_disabled(person, false) {
+      members.sign_in_again(person)
+    }
+
+    if not stable.disabled.has(step.who) {
+      expect members.shown_to(step.who) == stable.shown_to(step.who)
+    }
+  }
+
+  for person in Person.all {
+    if not stable.disabled.has(person) {
+      expect members.shown_to(person) == stable.shown_to(person)
+    }
+  }
+
+  stable
+}
+
+// Most steps are ones that make sense, or a run would seldom get as far as a busy week.
+fn draw_step(edit rng: Rng, screen: Stable) -> Step {
+  step = if screen.horses.size < 2 {
+    Step { who: pick(edit rng, Person.all), action: :list(draw_details(edit rng)) }
+  } else if screen.disabled.first() is some(person) and rng.chance(0.15) {
+    Step { who: :admin, action: :set_disabled(person, false) }
+  } else if rng.chance(0.02) {
+    Step { who: :admin, action: :set_disabled(pick(edit rng, Person.all), true) }
+  } else if screen.proposals.size == 0 or rng.chance(0.4) {
+    draw_horse_step(edit rng, screen)
+  } else {
+    draw_proposal_step(edit rng, screen)
+  }
+
+  if rng.chance(0.15) { Step { ..step, who: pick(edit rng, Person.all) } } else { step }
+}
+
+fn draw_horse_step(edit rng: Rng, screen: Stable) -> Step {
+  id = pick(edit rng, screen.horses.keys())
+  horse = screen.horses[id]
+  if rng.chance(if horse.is_listed { 0.07 } else { 0.5 }) {
+    Step { who: horse.owner, action: :set_listed(id, not horse.is_listed) }
+  } else if rng.chance(0.25) {
+    Step { who: horse.owner, action: :change(id, horse.details, draw_details(edit rng)) }
+  } else {
+    action = Action.propose(id, horse.details.price, draw_plan(edit rng))
+    Step { who: pick(edit rng, Person.all), action }
+  }
+}
+
+fn draw_proposal_step(edit rng: Rng, screen: Stable) -> Step {
+  all = screen.proposals.keys()
+  open = all.filter(id => screen.proposals[id].terms.status is :waiting | :accepted)
+  id = pick(edit rng, if open.is_empty() or rng.chance(0.1) { all } else { open })
+  proposal = screen.proposals[id]
+  either = pick(edit rng, [proposal.owner, proposal.rider])
+  (who, decision) = match rng.below(16) {
+    0..=4 => (proposal.owner, Decision.accept)
+    5 => (proposal.owner, Decision.decline)
+    6 => (proposal.rider, Decision.withdraw)
+    7..=8 => (either, Decision.end)
+    9..=10 => (proposal.owner, Decision.suggest(draw_plan(edit rng)))
+    11 => (proposal.rider, Decision.revise(proposal.terms.suggestion else proposal.terms.plan))
+    12..=13 => (proposal.rider, Decision.revise(draw_plan(edit rng)))
+    14 => return Step { who: either, action: :say(id) }
+    else => return Step { who: either, action: :open(id) }
+  }
+
+  Step { who, action: :decide(id, proposal.terms, decision) }
+}
+
+fn draw_details(edit rng: Rng) -> Details {
+  Details {
+    price: pick(edit rng, [0, 1_750, 100_000]),
+    limit: 3 + rng.below(12),
+    own: draw_plan(edit rng),
+  }
+}
+
+fn draw_plan(edit rng: Rng) -> Plan {
+  var plan = [0; 7]
+  for _ in 0..2 { plan[rng.below(7)] = rng.below(4) }
+  plan
+}
+
+fn pick<T: Copy>(edit rng: Rng, choices: [T]) -> T {
+  rng.choice(choices) else panic("there's something to choose")
+}

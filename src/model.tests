@@ -1,0 +1,248 @@
+// A plain stable to compare the server with. It's written from SPEC.md and NOTES.md, and calls none
+// of the app's code, so that a slip there can't be in both.
+
+pub type Person = ann | bo | cy | admin
+
+// Effort points for each day from Monday on, with 0 for no ride.
+pub type Plan = [Int; 7]
+
+// Prices are in cents.
+pub data Details { price: Int, limit: Int, own: Plan }
+pub data Horse { owner: Person, details: Details, is_listed: Bool = true }
+
+pub type Status = waiting | accepted | declined | withdrawn | ended
+pub data Terms { plan: Plan, price: Int, status: Status = :waiting, suggestion: Plan? = none }
+
+pub data Proposal {
+  horse: Text,
+  owner: Person,
+  rider: Person,
+  terms: Terms,
+  conversation: List<(Person, Text)> = [],
+  unread_by: List<Person> = [],
+}
+
+pub type Decision = accept | decline | withdraw | end | revise(Plan) | suggest(Plan)
+
+// `seen` is what the person's screen showed, which may be out of date.
+pub type Action =
+  | list(Details)
+  | change(horse: Text, seen: Details, details: Details)
+  | set_listed(horse: Text, is_listed: Bool)
+  | propose(horse: Text, seen: Int, plan: Plan)
+  | decide(proposal: Text, seen: Terms, decision: Decision)
+  | say(proposal: Text)
+  | open(proposal: Text)
+  | set_disabled(person: Person, is_disabled: Bool)
+
+pub data Step { who: Person, action: Action }
+
+pub data Stable {
+  horses: Map<Text, Horse> = Map(),
+  proposals: Map<Text, Proposal> = Map(),
+  disabled: List<Person> = [],
+}
+
+// Takes a step, or returns false if it has to be refused. Anything that it adds gets `new_id`.
+pub fn Stable.apply(edit self, step: Step, new_id: Str) -> Bool {
+  who = step.who
+  if @disabled.has(who) { return false }
+  match step.action {
+    :list(details) => {
+      if not is_safe([details.own], details.limit) { return false }
+      @horses[new_id] = Horse { owner: who, details }
+    }
+    :change(id, seen, details) => {
+      if @horses[id].owner != who or @horses[id].details != seen { return false }
+      if not is_safe(@agreed(id) + [details.own], details.limit) { return false }
+      @horses[id].details = details
+    }
+    :set_listed(id, is_listed) => {
+      if @horses[id].owner != who { return false }
+      @horses[id].is_listed = is_listed
+    }
+    :propose(id, price, plan) => {
+      horse = copy @horses[id]
+      if horse.details.price != price or plan.sum() == 0 or not @may_propose(who, id) {
+        return false
+      }
+
+      @proposals[new_id] = Proposal {
+        horse: id,
+        owner: horse.owner,
+        rider: who,
+        terms: Terms { plan, price },
+      }
+
+      @proposals[new_id].record(who, "proposed")
+    }
+    :decide(id, seen, decision) =>
+      return @proposals[id].terms == seen and @decide(who, id, decision)
+    :say(id) => {
+      if not @proposals[id].has_side(who) { return false }
+      @proposals[id].record(who, "said")
+    }
+    :open(id) => {
+      if not @proposals[id].has_side(who) { return false }
+      @proposals[id].unread_by.retain(person => person != who)
+    }
+    :set_disabled(person, is_disabled) => {
+      if who is not :admin or person is :admin { return false }
+      @disabled.retain(other => other != person)
+      if not is_disabled { return true }
+      @disabled.push(person)
+      for _, edit horse in @horses {
+        if horse.owner == person { horse.is_listed = false }
+      }
+    }
+  }
+
+  true
+}
+
+fn Stable.decide(edit self, who: Person, id: Str, decision: Decision) -> Bool {
+  Proposal { horse, owner, rider, terms, .. } = copy @proposals[id]
+  if terms.status != if decision is :end { Status.accepted } else { :waiting } { return false }
+  is_allowed = match decision {
+    :accept => who == owner and @fits(horse, terms.plan) and not @disabled.has(rider)
+    :decline => who == owner
+    :withdraw => who == rider
+    :end => who == owner or who == rider
+    :revise(plan) => who == rider and plan.sum() > 0
+    :suggest(plan) => who == owner and plan.sum() > 0 and plan != terms.plan and @fits(horse, plan)
+  }
+
+  if not is_allowed { return false }
+  (changed, word) = match decision {
+    :accept => (Terms { ..terms, status: :accepted }, "accepted")
+    :decline => (Terms { ..terms, status: :declined }, "declined")
+    :withdraw => (Terms { ..terms, status: :withdrawn }, "withdrew")
+    :end => (Terms { ..terms, status: :ended }, "ended")
+    :revise(plan) if plan != terms.plan => (Terms { ..terms, plan, suggestion: none }, "revised")
+    :suggest(plan) if plan != terms.suggestion => (Terms { ..terms, suggestion: plan }, "suggested")
+    else => return true
+  }
+
+  @proposals[id].terms = changed
+  @proposals[id].record(who, word)
+  true
+}
+
+fn Proposal.record(edit self, who: Person, word: Str) {
+  @conversation.push((who, word))
+  @unread_by.push(if who == @owner { @rider } else { @owner })
+}
+
+fn Proposal.has_side(self, who: Person) -> Bool { who == @owner or who == @rider }
+
+fn Stable.proposals_for(self, horse: Str, status: Status) -> List<Proposal> {
+  @proposals.values().filter(it => it.horse == horse and it.terms.status == status)
+}
+
+fn Stable.agreed(self, horse: Str) -> List<Plan> {
+  @proposals_for(horse, :accepted).map(it => it.terms.plan)
+}
+
+fn Stable.may_propose(self, who: Person, horse: Str) -> Bool {
+  is_waiting = @proposals_for(horse, :waiting).any(it => it.rider == who)
+  @horses[horse].is_listed and @horses[horse].owner != who and not is_waiting
+}
+
+fn Stable.fits(self, horse: Str, plan: Plan) -> Bool {
+  details = @horses[horse].details
+  is_safe(@agreed(horse) + [details.own, plan], details.limit)
+}
+
+fn is_safe(plans: [Plan], limit: Int) -> Bool {
+  for day in 0..7 {
+    if plans.count(plan => plan[day] > 0) > 1 { return false }
+    if plans.any(plan => plan[day] == 3) and plans.any(plan => plan[(day + 1) % 7] == 3) {
+      return false
+    }
+  }
+
+  plans.sum(plan => plan.sum()) <= limit
+}
+
+// ## What each person is shown
+
+pub data HorseView {
+  owner: Text,
+  price: Int,
+  limit: Int,
+  week: Plan,
+  riders: List<Text>,
+  is_listed: Bool,
+  may_propose: Bool,
+}
+
+pub data ProposalView {
+  horse: HorseView,
+  rider: Text,
+  terms: Terms,
+  conversation: List<Text>,
+  has_news: Bool,
+}
+
+pub data View { board: Map<Text, HorseView>, proposals: Map<Text, ProposalView>, news: Int }
+
+pub fn Stable.shown_to(self, who: Person) -> View {
+  var shown = View { board: Map(), proposals: Map(), news: 0 }
+  for id, horse in @horses {
+    if horse.is_listed or horse.owner == who { shown.board[id] = @horse_view(who, id) }
+  }
+
+  for id, proposal in @proposals {
+    if not proposal.has_side(who) { continue }
+    has_news = proposal.unread_by.has(who)
+    if has_news { shown.news += 1 }
+    shown.proposals[id] = ProposalView {
+      horse: @horse_view(who, proposal.horse),
+      rider: proposal.rider.label(),
+      terms: proposal.terms,
+      conversation: proposal.conversation.map(((author, word)) => "{author.label()} {word}"),
+      has_news,
+    }
+  }
+
+  shown
+}
+
+fn Stable.horse_view(self, who: Person, id: Str) -> HorseView {
+  horse = @horses[id]
+  var holders: List<(Text, Plan)> = [
+    (if horse.owner == who { "You" } else { "Owner" }, horse.details.own),
+  ]
+  for proposal in @proposals_for(id, :accepted) {
+    name = if who == proposal.rider {
+      "You"
+    } else if who == horse.owner {
+      proposal.rider.label()
+    } else {
+      "Sharer"
+    }
+
+    holders.push((name, proposal.terms.plan))
+  }
+
+  var week = [0; 7], riders = List.filled(7, Text(""))
+  for (name, plan) in holders {
+    for day, points in plan {
+      if points > 0 { (week[day], riders[day]) = (points, name) }
+    }
+  }
+
+  HorseView {
+    owner: horse.owner.label(),
+    price: horse.details.price,
+    limit: horse.details.limit,
+    week,
+    riders,
+    is_listed: horse.is_listed,
+    may_propose: @may_propose(who, id),
+  }
+}
+
+fn Person.label(self) -> Text {
+  if self is :admin { "Admin" } else { @name }
+}

@@ -1,0 +1,158 @@
+// Takes the model's steps on the real server, and reads back what each person is shown.
+import calls { Edit, Seen }
+import server/scenarios { TestClient }
+import ../share/money { Dollars }
+import ../share/profile { Profile }
+import ../share/rides { Effort, Rides }
+import ./account { signed_in }
+import ./history
+import ./horses { Listing }
+import ./model { Decision, Details, HorseView, Person, Plan, ProposalView, Step, View }
+import ./news
+import ./people { invited }
+import ./proposals
+import ./state { Event }
+
+// Each list is in the order of `Person.all`.
+pub type Members { clients: List<TestClient>, ids: List<Text> }
+
+pub fn Members.new() -> Members {
+  clients = [invited("ann").0, invited("bo").0, invited("cy").0, signed_in("admin")]
+  Members { clients, ids: Person.all.map(person => people.id_of(clients[3], person.name)) }
+}
+
+// Someone who was disabled has to do this once they're let back in.
+pub fn Members.sign_in_again(edit self, person: Person) {
+  @clients[Int(person)] = signed_in(person.name)
+}
+
+// Returns the id of what the step added, or "", or none if it was refused.
+pub fn Members.attempt(self, step: Step) -> Text? {
+  @send(step) catch refusal {
+    // A panic or a broken rule isn't a refusal.
+    expect refusal.status is some(400..=409 | 422)
+    return none
+  }
+}
+
+fn Members.send(self, step: Step) -> Text {
+  client = @clients[Int(step.who)]
+  match step.action {
+    :list(details) => return client.send(Server.horses.add(listing_of(details)))
+    :change(id, seen, details) =>
+      _ = client.send(Server.horses.update(id, Edit.of(listing_of(seen), listing_of(details))))
+    :set_listed(id, is_listed) => client.send(Server.horses.set_listed(id, is_listed))
+    :propose(id, price, plan) => return client.send(
+      Server.proposals.propose(id, Seen.of(Dollars.units(price)), rides_of(plan))
+    )
+    :decide(id, seen, decision) => decide(client, Seen.of(terms_of(id, seen)), decision)
+    :say(id) => client.send(Server.history.say(id, "Hello"))
+    :open(id) => {
+      entries = client.send(Server.history.entries(id))
+      client.send(Server.news.mark_read(id, entries[entries.size - 1].id))
+    }
+    :set_disabled(person, is_disabled) =>
+      client.send(Server.people.set_disabled(@ids[Int(person)], is_disabled))
+  }
+
+  ""
+}
+
+fn decide(client: TestClient, seen: Seen<proposals.Terms>, decision: Decision) {
+  match decision {
+    :accept => client.send(Server.proposals.accept(seen))
+    :decline => client.send(Server.proposals.decline(seen))
+    :withdraw => client.send(Server.proposals.withdraw(seen))
+    :end => client.send(Server.proposals.end(seen))
+    :revise(plan) => client.send(Server.proposals.revise(seen, rides_of(plan)))
+    :suggest(plan) => client.send(Server.proposals.suggest(seen, rides_of(plan)))
+  }
+}
+
+pub fn Members.shown_to(self, who: Person) -> View {
+  client = @clients[Int(who)]
+  View {
+    board: Map.of(client.send(Server.horses.board()), horse => (horse.id, horse_view(horse))),
+    proposals: Map.of(
+      client.send(Server.proposals.mine()),
+      it => (it.terms.id, proposal_view(client, it)),
+    ),
+    news: client.send(Server.news.count()),
+  }
+}
+
+fn horse_view(horse: horses.Horse) -> HorseView {
+  HorseView {
+    owner: horse.owner,
+    price: horse.price.units,
+    limit: horse.load.limit,
+    week: plan_of(horse.load.rides),
+    riders: horse.riders,
+    is_listed: horse.is_listed,
+    may_propose: horse.may_propose,
+  }
+}
+
+fn proposal_view(client: TestClient, proposal: proposals.Proposal) -> ProposalView {
+  terms = proposal.terms
+  entries = client.send(Server.history.entries(terms.id))
+  ProposalView {
+    horse: horse_view(proposal.horse),
+    rider: proposal.rider,
+    terms: model.Terms {
+      plan: plan_of(terms.rides),
+      price: terms.price.units,
+      status: model.Status.from_name(terms.status.name) else panic("the model has each status"),
+      suggestion: terms.suggestion.map(rides => plan_of(rides)),
+    },
+    conversation: entries.map(entry => "{entry.author} {word_for(entry.event)}"),
+    has_news: proposal.has_news,
+  }
+}
+
+table word_for(event: Event) -> Str {
+  :proposed(_)  => "proposed"
+  :revised(_)   => "revised"
+  :suggested(_) => "suggested"
+  :accepted     => "accepted"
+  :declined     => "declined"
+  :withdrew     => "withdrew"
+  :ended        => "ended"
+  :said(_)      => "said"
+}
+
+fn listing_of(details: Details) -> Listing {
+  Listing {
+    profile: Profile { name: "Juniper" },
+    price: Dollars.units(details.price),
+    limit: details.limit,
+    own_rides: rides_of(details.own),
+  }
+}
+
+fn terms_of(id: Str, terms: model.Terms) -> proposals.Terms {
+  proposals.Terms {
+    id,
+    rides: rides_of(terms.plan),
+    price: Dollars.units(terms.price),
+    status: state.Status.from_name(terms.status.name) else panic("the app has each status"),
+    suggestion: terms.suggestion.map(plan => rides_of(plan)),
+  }
+}
+
+const effort_by_points: [Effort?; 4] = [none, some(:light), some(:moderate), some(:hard)]
+
+fn rides_of(plan: Plan) -> Rides {
+  var rides = Rides {}
+  for day, points in plan { rides.efforts[day] = effort_by_points[points] }
+  rides
+}
+
+fn plan_of(rides: Rides) -> Plan {
+  var plan = [0; 7]
+  for day, effort in rides.efforts {
+    plan[day] = effort_by_points.find(effort) else panic("each is listed")
+  }
+
+  plan
+}
