@@ -1,7 +1,7 @@
 // These call the server directly, as anyone could.
 import calls { Edit }
 import tasks
-import server/scenarios { TestClient, kill, start }
+import server/scenarios { TestClient, kill, start, wait }
 import ../share/rides { Day, Effort }
 import ./account { joined, signed_in }
 import ./horses { Listing, juniper, list_juniper, week_of }
@@ -65,15 +65,22 @@ test "an acceptance is checked against what has been accepted since the proposal
   })
 }
 
-test "of five acceptances at once, just the three that there's room for succeed" {
+// How many milliseconds late a call in a race is sent. Each draw also gets its own order of tasks.
+type Lag = Int where 0 <= it <= 10
+
+test "of five acceptances at once, just the three that there's room for succeed" (lags: [Lag; 5]) {
+  set_time_limit(5m)
   play(() => {
     ann = joined("ann")
     horse = list_juniper(ann)
     days: List<Day> = [:tuesday, :wednesday, :friday, :saturday, :sunday]
     waiting = days.map(day => seen_by(ann, ask(joined(day.name), horse, [(day, :moderate)])))
     simulate(only: [], () => {
-      replies =
-        tasks.map_index(waiting.size, i => ann.post_call(Server.proposals.accept(waiting[i])))
+      replies = tasks.map_index(waiting.size, i => {
+        wait(1ms * lags[i])
+        ann.post_call(Server.proposals.accept(waiting[i]))
+      })
+
       expect replies.count(reply => reply.status() == 200) == 3
     })
 
@@ -81,13 +88,15 @@ test "of five acceptances at once, just the three that there's room for succeed"
   })
 }
 
-test "if an acceptance races a withdrawal, one wins and the week agrees" {
+test "if an acceptance races a withdrawal, one wins and the week agrees" (lags: [Lag; 2]) {
+  set_time_limit(5m)
   play(() => {
     (ann, bo) = (joined("ann"), joined("bo"))
     horse = list_juniper(ann)
     seen = seen_by(ann, ask(bo, horse, [(:friday, :light)]))
     simulate(only: [], () => {
       worked = tasks.map_index(2, i => {
+        wait(1ms * lags[i])
         reply = if i == 0 {
           ann.post_call(Server.proposals.accept(seen))
         } else {

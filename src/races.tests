@@ -1,0 +1,76 @@
+// Steps that are sent at the same time have to end as they would have one after another.
+import tasks
+import server/scenarios
+import ./main { play }
+import ./model { Details, Person, Plan, Stable, Step }
+import ./model_calls { Members }
+
+with scenarios
+
+const step_count = 10
+
+const monday: Plan = [1, 0, 0, 0, 0, 0, 0]
+const friday: Plan = [0, 0, 0, 0, 3, 0, 0]
+const saturday: Plan = [0, 0, 0, 0, 0, 3, 0]
+const sunday: Plan = [0, 0, 0, 0, 0, 0, 3]
+const details = Details { price: 2_500, limit: 9, own: [0, 0, 1, 0, 0, 0, 0] }
+
+// Bo has Mondays on Ann's horse and wants a hard Friday too, and Cy wants a hard Saturday. Returns
+// steps that would each succeed alone, but get in one another's way.
+fn set_up(members: Members, edit stable: Stable) -> [Step; step_count] {
+  horse = take_step(members, edit stable, Step { who: :ann, action: :list(details) })
+  agreed =
+    take_step(members, edit stable, Step { who: :bo, action: :propose(horse, 2_500, monday) })
+  accepting = Step { who: :ann, action: :decide(agreed, stable.proposals[agreed].terms, :accept) }
+  _ = take_step(members, edit stable, accepting)
+  from_bo =
+    take_step(members, edit stable, Step { who: :bo, action: :propose(horse, 2_500, friday) })
+  from_cy =
+    take_step(members, edit stable, Step { who: :cy, action: :propose(horse, 2_500, saturday) })
+  terms = stable.proposals[from_bo].terms
+  [
+    Step { who: :ann, action: :decide(from_bo, terms, :accept) },
+    Step { who: :ann, action: :decide(from_cy, stable.proposals[from_cy].terms, :accept) },
+    Step { who: :ann, action: :decide(from_bo, terms, :suggest(sunday)) },
+    Step { who: :bo, action: :decide(from_bo, terms, :revise(sunday)) },
+    Step { who: :bo, action: :decide(from_bo, terms, :withdraw) },
+    Step { who: :bo, action: :decide(agreed, stable.proposals[agreed].terms, :end) },
+    Step {
+      who: :ann,
+      action: :change(horse, details, Details { ..details, price: 4_000, limit: 3 }),
+    },
+    Step { who: :ann, action: :set_listed(horse, false) },
+    Step { who: :admin, action: :propose(horse, 2_500, sunday) },
+    Step { who: :admin, action: :set_disabled(:cy, true) },
+  ]
+}
+
+fn take_step(members: Members, edit stable: Stable, step: Step) -> Text {
+  id = members.attempt(step) else panic("this step should succeed")
+  expect stable.apply(step, id)
+  id
+}
+
+// Whether the model gives these results for this order, and then shows everyone the same.
+fn explains(members: Members, earlier: Stable, order: [(Step, Text?)]) -> Bool {
+  var stable = copy earlier
+  for (step, id) in order {
+    if stable.apply(step, id else "") != (id is not none) { return false }
+  }
+
+  Person.all.all(who => stable.disabled.has(who) or members.shown_to(who) == stable.shown_to(who))
+}
+
+test "any two steps at once end as they would have in one order or the other" {
+  set_time_limit(5m)
+  first = each(0..step_count)
+  second = each(0..step_count)
+  play(() => {
+    members = Members()
+    var stable = Stable {}
+    steps = set_up(members, edit stable)
+    pair = [steps[first], steps[second]]
+    results = simulate(only: [], () => tasks.map_index(2, i => (pair[i], members.attempt(pair[i]))))
+    expect explains(members, stable, results) or explains(members, stable, results.reversed())
+  })
+}
