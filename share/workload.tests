@@ -28,3 +28,7 @@ test "no problem is reported twice" (load: Workload, wanted: Rides) {
   sentences = load.problems(wanted).map(problem => problem.sentence())
   expect Set.of(sentences).size == sentences.size
 }
+
+test "a limit is from 1 to 21 points" {
+  expect [0, 1, 21, 22].filter(points => Limit.of(points) is not none) == [1, 21]
+}

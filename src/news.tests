@@ -1,5 +1,7 @@
 import test_tabs { css }
 import server/scenarios { checkpoint, last_as_reply, wait }
+import ../share/rides { Rides }
+import ./access { Action }
 import ./account { joined }
 import ./history
 import ./horses { juniper, list_juniper }
@@ -69,6 +71,32 @@ test "each outcome is mailed, but messages are only mailed once until they're re
     expect last_as_reply(to_ann).contains("bo would like to ride Juniper.")
     expect last_as_reply(to_bo).contains("ann ended your arrangement for Juniper.")
     expect last_as_reply(to_bo).contains("https://app.example/proposals/{id}")
+  })
+}
+
+test "with a message still unread, only an acceptance, a refusal or an ending is mailed" {
+  play(() => {
+    (ann, bo) = (joined("ann"), joined("bo"))
+    (horse, sunday) = (list_juniper(ann), Rides.of([(:sunday, :light)]))
+    id = ask(bo, horse, [(:friday, :light)])
+    action = each(Action.accept, :decline, :end, :suggest, :revise, :withdraw)
+    if action is :end { ann.send(Server.proposals.accept(seen_by(ann, id))) }
+    ann.send(Server.history.say(id, "Hello"))
+    wait(1m)
+
+    (seen, since) = (seen_by(ann, id), checkpoint())
+    match action {
+      :accept => ann.send(Server.proposals.accept(seen))
+      :decline => ann.send(Server.proposals.decline(seen))
+      :end => bo.send(Server.proposals.end(seen))
+      :suggest => ann.send(Server.proposals.suggest(seen, sunday))
+      :revise => bo.send(Server.proposals.revise(seen, sunday))
+      :withdraw => bo.send(Server.proposals.withdraw(seen))
+    }
+
+    wait(1m)
+    expect since.outgoing_calls("MAIL bo@example.com").size == Int(action is :accept | :decline)
+    expect since.outgoing_calls("MAIL ann@example.com").size == Int(action is :end)
   })
 }
 

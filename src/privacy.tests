@@ -1,14 +1,15 @@
 // Each of these plays a scene with a secret and without it, and fails if any route then sends an
 // outsider something different.
 import calls { Edit, Seen }
-import server/scenarios { TestClient, anonymous, checkpoint, wait }
+import test_tabs
+import server/scenarios { TestClient, anonymous, checkpoint, last_as_reply, wait }
 import server/two_worlds
 import ../share/rides { Day, Rides }
 import ./account { joined, mailed_code, signed_in }
 import ./horses { Listing, juniper, list_juniper }
 import ./main { play }
 import ./people
-import ./proposals { ask, seen_by }
+import ./proposals { arrange, ask, seen_by }
 import ./reset
 
 with scenarios
@@ -80,6 +81,39 @@ test "others can't tell what an owner does to a horse that's off the board" {
     }
 
     pry(outsiders)
+  })
+}
+
+test "a visitor can't tell that a horse is on the board" {
+  set_time_limit(5m)
+  two_worlds.run(play, worlds => {
+    ann = joined("ann")
+    _ = worlds.secretly(
+      owner: ann,
+      outsiders: [anonymous()],
+      () => ann.post_call(Server.horses.add(juniper())),
+    )
+    pry([anonymous()])
+  })
+}
+
+test "the two sides of an arrangement aren't sent each other's addresses" with test_tabs {
+  play(() => {
+    (ann, bo, since) = (joined("ann"), joined("bo"), checkpoint())
+    horse = list_juniper(ann)
+    id = arrange(ann, bo, horse, [(:friday, :light)])
+    wait(1m)
+    for (member, name, other) in [(ann, "ann", "bo"), (bo, "bo", "ann")] {
+      tab = member.open_tab("/")
+      for path in ["/horses/{horse}", "/proposals/{id}", "/proposals", "/my-week"] {
+        tab.visit(path)
+      }
+
+      expect tab.received_text().contains("Juniper")
+        and not tab.received_text().contains("{other}@")
+      mail = last_as_reply(since.outgoing_calls("MAIL {name}@example.com"))
+      expect mail.contains("Juniper") and not mail.contains("{other}@")
+    }
   })
 }
 
