@@ -22,6 +22,7 @@ test "both sides see each step and message, in order" with test_tabs {
     owner.click("Send")
     expect owner.value("Message to bo") == ""
     wait(15s)
+    expect owner.texts(css(".message.mine")) == ["The tack room code is 1234."]
     for tab in [owner, rider] {
       expect tab.texts(css(".step"))
         == ["bo proposed Fri light", "bo wrote", "ann accepted", "ann wrote"]

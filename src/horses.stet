@@ -104,6 +104,10 @@ export query to_edit(user: User, db: State, id: Text) -> OwnHorse {
 }
 
 export mutation add(user: User, edit db: State, edit tx: Tx, listing: Listing) -> Text {
+  claim if succeeds {
+    db.horses.row(result) is some(saved) and listing_of(saved) == listing
+  }
+
   var horse = state.Horse {
     owner_id: user.id,
     profile: listing.profile,
@@ -118,6 +122,10 @@ export mutation add(user: User, edit db: State, edit tx: Tx, listing: Listing) -
 }
 
 export mutation update(user: User, edit db: State, id: Text, change: Edit<Listing>) -> Listing {
+  claim if succeeds {
+    db.horses.row(id) is some(saved) and listing_of(saved) == result
+  }
+
   var horse = access.own_horse(db, user, id)
   listing = change.over(listing_of(horse))
   horse.profile = listing.profile

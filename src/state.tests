@@ -160,6 +160,25 @@ test "only a waiting proposal's days can change, and only by its rider" {
   expect who_may(current => current.proposals.put("waiting", dearer)).is_empty()
 }
 
+test "a proposal starts at the horse's price, and keeps its rider and its horse" {
+  cheaper = Proposal { ..from_bo(:monday, :waiting), horse_id: "biscuit", price: 20 }
+  expect who_may(current => current.proposals.put("new", cheaper)).is_empty()
+
+  waiting = from_bo(:saturday, :waiting)
+  for moved in [
+    Proposal { ..waiting, rider_id: "cy" },
+    Proposal { ..waiting, horse_id: "biscuit" },
+  ] {
+    expect who_may(current => current.proposals.put("waiting", moved)).is_empty()
+  }
+}
+
+test "no horse or proposal is ever removed" {
+  expect who_may(current => current.horses.remove("biscuit")).is_empty()
+  expect rule_broken("bo", current => current.proposals.remove("declined"))
+    == "each step of a proposal is taken by the right side"
+}
+
 test "a horse that's off the board gets no new proposal" {
   expect who_may(current => propose(edit current, "bo", "clover")).is_empty()
 }
@@ -278,4 +297,9 @@ test "staff may take a horse off the board, and change nothing else about it" {
   expect who_may(current => _ = current.horses.update("juniper", it => { it.is_listed = false }))
     == ["ann", "cy"]
   expect who_may(current => _ = current.horses.update("juniper", it => { it.price = 1 })) == ["ann"]
+  expect who_may(current => current.horses.put("clover", horse_of("ann"))) == ["ann"]
+
+  var ridden = horse_of("ann")
+  ridden.week.book(:owner, Rides.of([(:monday, :light)]))
+  expect who_may(current => current.horses.put("biscuit", ridden)) == ["ann"]
 }
