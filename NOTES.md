@@ -39,6 +39,7 @@ About who may see what:
 - A waiting proposal holds no days, so several riders can ask for the same one.
 - A rider has at most one waiting proposal for each horse. Once it's accepted, they can propose more days.
 - The two sides can still write to each other after a proposal is closed. Nothing in a conversation can be edited or removed.
+- What one side does is marked as new for the other, until their page has shown it. Replying doesn't clear the mark by itself.
 - An acceptance, a refusal or an ending is always mailed to the other side. Anything else is only mailed if they've seen all that came before it. A mail never has a message's text.
 - A horse is never deleted. One that's taken off the board gets no new proposals, and keeps those that it has. Only its owner and those who have proposed days on it can still see it.
 - When staff disable someone's account, their horses come off the board and their proposals can't be accepted. Their arrangements stay until the other side ends them.
