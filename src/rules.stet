@@ -28,6 +28,11 @@ fn has_same_listing(a: Horse, b: Horse) -> Bool {
     and a.week.rides_of(:owner) == b.week.rides_of(:owner)
 }
 
+pub fn has_few_horses(db: State, was: Horse?, now: Horse?) -> Bool {
+  (none, some(horse)) = (was, now) else return true
+  db.horses.count_by(it => it.owner, horse.owner_id) <= 200
+}
+
 pub fn may_take_step(db: State, user_id: Str, was: Proposal?, now: Proposal?) -> Bool {
   proposal = now else return false
   horse = db.horses.get(proposal.horse_id) else return false

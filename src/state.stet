@@ -1,5 +1,6 @@
 // What the server saves, and the rules that it follows. Rows are held in memory, and each change is
 // synced to a log on disk before the reply is sent.
+import time
 import server/members
 import server/private_rows { Private }
 import server/saved_state
@@ -64,6 +65,9 @@ pub type Event =
 
 pub data Entry { author_id: Text, at: Moment, event: Event }
 
+// How many entries a member added to conversations on the last day that they added any, in UTC.
+pub data Tally { day: time.Date, entries: Int }
+
 pub type State {
   // By user id. Show these to others, and not email addresses.
   pub names: store.Table<Text, UserName> = store.Table(),
@@ -75,12 +79,22 @@ pub type State {
 
   // The id of the latest entry that a member hasn't seen, by their id and the proposal's.
   pub unread: store.Table<(Text, Text), Text> = store.Table(),
+
+  pub tallies: store.Table<Text, Tally> = store.Table(),  // by user id
 }
 
 pub State is store.Tables
 
 pub fn State.horse_of(self, proposal: Proposal) -> Horse {
   @horses.get(proposal.horse_id) else panic("a horse is never removed")
+}
+
+pub fn State.entries_today(self, user_id: Str, now: Moment) -> Int {
+  if @tallies.get(user_id) is some(tally) and tally.day == time.date(now) {
+    tally.entries
+  } else {
+    0
+  }
 }
 
 pub const database = saved_state.Database<State>.new()
@@ -104,7 +118,7 @@ pub State is saved_state.Stored {
   // These run after every change, and `stet prove` shows that no mutation breaks a kept one.
   fn rules(before: State, after: State, edit tx: saved_state.Tx) {
     // A new table won't compile until it's listed here.
-    State { names, horses, proposals, history, unread } = after
+    State { names, horses, proposals, history, unread, tallies } = after
     is_staff = tx.role >= Role.staff.rank()
 
     only_own_name = names.all_changes(before.names, (member_id, _, _) => member_id == tx.user_id)
@@ -198,6 +212,31 @@ pub State is saved_state.Stored {
       }),
     )
     proved require kept_news
+
+    kept_few = tx.keeps_rule(
+      "nobody lists a horse beyond their 200th",
+      horses.all_changes(before.horses, (_, was, now) => rules.has_few_horses(after, was, now)),
+    )
+    proved require kept_few
+
+    entries_today = after.entries_today(tx.user_id, tx.now)
+    entries_added = history.size() - before.history.size()
+    kept_counted = tx.keeps_rule(
+      "each entry is counted against its author, and nobody else",
+      entries_today == before.entries_today(tx.user_id, tx.now) + entries_added
+        and tallies.all_changes(before.tallies, (member_id, _, _) => member_id == tx.user_id),
+    )
+    proved require kept_counted
+
+    kept_allowance = tx.keeps_rule(
+      "after 300 entries in a day, a member can only settle proposals",
+      history.all_changes(before.history, ((id, _), _, now) => {
+        stored = now else return true
+        entry = stored.read(private_rows.read_as(id)) else return false
+        entries_today <= 300 or entry.event is :accepted | :declined | :withdrew | :ended
+      }),
+    )
+    proved require kept_allowance
 
     // Only the tests that break a rule on purpose skip this.
     if not tx.skips_proof {

@@ -48,6 +48,11 @@ fn write(edit current: State, proposal_id: Str, author_id: Str, event: Event) {
   entry = Entry { author_id, at: Moment.epoch(), event }
   id: Text = "{current.history.size() + 1}"
   current.history.insert((proposal_id, id), Private(proposal_id, entry))
+  set_tally(edit current, author_id, current.entries_today(author_id, entry.at) + 1)
+}
+
+fn set_tally(edit current: State, user_id: Str, entries: Int) {
+  current.tallies.put(user_id, Tally { day: time.date(Moment.epoch()), entries })
 }
 
 test "only staff can set someone else's name" {
@@ -242,7 +247,13 @@ test "the server only starts on rows that are valid" {
 }
 
 test "a conversation is never rewritten" {
-  expect who_may(current => current.history.remove(("accepted", "1"))).is_empty()
+  for user_id in ["ann", "bo", "cy"] {
+    expect rule_broken(
+      user_id,
+      Role.admin.rank(),
+      current => current.history.remove(("accepted", "1")),
+    ) == "a conversation is never rewritten"
+  }
 }
 
 test "only its two sides add to a conversation, under their own names" {
@@ -256,7 +267,8 @@ test "only its two sides add to a conversation, under their own names" {
 test "an entry can't be given another time, or be made private to another proposal" {
   entry = Entry { author_id: "bo", at: Moment.epoch(), event: :said("Hello") }
   row = each(Private("accepted", entry), Private("waiting", Entry { ..entry, at: entry.at + 1h }))
-  expect who_may(current => current.history.insert(("waiting", "2"), row)).is_empty()
+  expect rule_broken("bo", current => current.history.insert(("waiting", "2"), row))
+    == "only its two sides add to a conversation, under their own names"
 }
 
 test "a step in a conversation is one that was really taken" {
@@ -302,4 +314,30 @@ test "staff may take a horse off the board, and change nothing else about it" {
   var ridden = horse_of("ann")
   ridden.week.book(:owner, Rides.of([(:monday, :light)]))
   expect who_may(current => current.horses.put("biscuit", ridden)) == ["ann"]
+}
+
+test "nobody lists a horse beyond their 200th" {
+  count = each(200, 201)
+  may_list = is_allowed("bo", current => {
+    for number in 0..count { current.horses.insert("{number}", horse_of("bo")) }
+  })
+
+  expect may_list == (count == 200)
+}
+
+test "each entry is counted against its author, and nobody else" {
+  expect not is_allowed("bo", current => set_tally(edit current, "ann", 300))
+  expect not is_allowed("bo", current => {
+    write(edit current, "waiting", "bo", :said("Hello"))
+    set_tally(edit current, "bo", 0)
+  })
+}
+
+test "after 300 entries in a day, a member can only settle proposals" {
+  count = each(300, 301)
+  may_write = is_allowed("bo", current => {
+    for _ in 0..count { write(edit current, "waiting", "bo", :said("Hello")) }
+  })
+
+  expect may_write == (count == 300)
 }
