@@ -8,6 +8,7 @@ The brief doesn't settle these. Each says what the app does until the owner deci
 - **Can a rider send a proposal that doesn't fit?** Yes, since the owner may want to make room for it. It's flagged, and can't be accepted until it fits.
 - **Is there a notice period?** No. An arrangement starts when it's accepted, and stops when it's ended.
 - **Who may join?** Anyone with an email address. A stable that wants invitations only can say so in share/joining.stet.
+- **How much may one account add?** Up to 200 horses, and 300 messages and steps of proposals in a day. Someone with many accounts can add that much with each, and nothing is ever removed, so only invitations would stop them.
 - **Which currency?** Dollars. The app adds up what's owed each week, but takes no payments.
 
 ## Rules that must always hold
@@ -25,6 +26,7 @@ About who may do what:
 - Only the rider makes a proposal, changes its days or withdraws it.
 - Either side can end an arrangement at any time, and nobody else can.
 - Nobody is held to days or a price that they didn't see. A proposal's price never changes, and its days don't once it has been answered.
+- No account can add without limit, but no limit stops anyone from accepting, declining, withdrawing or ending.
 - A proposal that was declined, withdrawn or ended never comes back.
 
 About who may see what:
@@ -35,6 +37,7 @@ About who may see what:
 
 ## Other rules
 - A price is from $0 to $1,000 for a riding day, and a limit is from 1 to 21 points.
+- A member's 200 horses include those that are off the board. Their 300 entries are counted by the day in UTC, and a proposal with a note is two.
 - An owner can't lower the limit or move their own rides in a way that breaks the week. They have to end an arrangement first.
 - A waiting proposal holds no days, so several riders can ask for the same one.
 - A rider has at most one waiting proposal for each horse. Once it's accepted, they can propose more days.

@@ -1,12 +1,12 @@
 // Anyone can join, so no one account may fill the board, a conversation or the server.
 import calls { Seen }
-import server/scenarios
-import ../share/rides { Rides }
+import server/scenarios { kill, start, wait }
+import ../share/rides { Day, Rides }
 import ./account { joined }
 import ./history
 import ./horses { juniper, list_juniper }
 import ./main { play }
-import ./proposals { arrange, seen_by }
+import ./proposals { arrange, ask, seen_by }
 
 with scenarios
 
@@ -44,5 +44,42 @@ test "a stranger can't fill an owner's list with proposals" {
     }
 
     expect ann.send(Server.proposals.mine()).size == 150
+  })
+}
+
+test "someone who has used up a day's entries can still settle proposals, and writes the next day" {
+  set_time_limit(5m)
+  play(() => {
+    (ann, bo, cy) = (joined("ann"), joined("bo"), joined("cy"))
+    horse = list_juniper(ann)
+    (from_bo, from_cy) = (ask(bo, horse, [(:friday, :light)]), ask(cy, horse, [(:friday, :light)]))
+    to_bo = ask(ann, list_juniper(bo), [(:friday, :light)])
+    for _ in 0..299 { ann.send(Server.history.say(from_bo, "Hello")) }
+    kill()
+    start([])
+    expect ann.send(Server.history.say(from_cy, "Hello")) fails e
+      and e.message == "You've sent as many proposals and messages as you can today."
+
+    ann.send(Server.proposals.accept(seen_by(ann, from_bo)))
+    ann.send(Server.proposals.end(seen_by(ann, from_bo)))
+    ann.send(Server.proposals.decline(seen_by(ann, from_cy)))
+    ann.send(Server.proposals.withdraw(seen_by(ann, to_bo)))
+    wait(16h)
+    ann.send(Server.history.say(from_cy, "Hello"))
+  })
+}
+
+test "a riding school with 60 horses accepts and answers two proposals for each in one day" {
+  set_time_limit(5m)
+  play(() => {
+    (school, bo) = (joined("ann"), joined("bo"))
+    for _ in 0..60 {
+      horse = list_juniper(school)
+      for day in [Day.friday, Day.saturday] {
+        school.send(Server.history.say(arrange(school, bo, horse, [(day, :light)]), "Welcome"))
+      }
+    }
+
+    expect school.send(Server.proposals.mine()).size == 120
   })
 }

@@ -4,6 +4,8 @@ import server/backend { Tx, User }
 import server/private_rows { Private }
 import ./access
 import ./account
+import ./allowance
+import ./allowance { has_allowance }
 import ./news
 import ./sides { is_side }
 import ./state { Event, Message, State }
@@ -11,6 +13,7 @@ import ./state { Event, Message, State }
 pub data Entry { key id: Text, author: Text, is_mine: Bool, at: Moment, event: Event }
 
 pub fn record(edit db: State, edit tx: Tx, proposal_id: Str, event: Event) {
+  allowance.count_entry(edit db, tx, event)
   entry = state.Entry { author_id: tx.user_id, at: tx.now, event }
   id = tx.new_id()
   db.history.insert((proposal_id, id), Private(proposal_id, entry))
@@ -32,7 +35,10 @@ export query entries(user: User, db: State, proposal_id: Text) -> List<Entry> {
 
 // This works after an arrangement has ended too, since there may be money or a saddle to settle.
 export mutation say(user: User, edit db: State, edit tx: Tx, proposal_id: Text, message: Message) {
-  claim succeeds == (is_side(old db, user.id, proposal_id) and not message.is_blank())
+  claim succeeds
+    == (is_side(old db, user.id, proposal_id)
+      and not message.is_blank()
+      and has_allowance(old db, old tx, 1))
 
   _ = access.proposal(db, user, proposal_id)
   if message.is_blank() {

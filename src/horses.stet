@@ -8,6 +8,7 @@ import ../share/rides { Rides }
 import ../share/workload { Limit, Workload }
 import ./access
 import ./account
+import ./allowance
 import ./sides { has_proposed, is_side }
 import ./state { State }
 import ./week { Holder, Week }
@@ -108,6 +109,7 @@ export mutation add(user: User, edit db: State, edit tx: Tx, listing: Listing) -
     db.horses.row(result) is some(saved) and listing_of(saved) == listing
   }
 
+  allowance.check_room_for_horse(db, user.id)
   var horse = state.Horse {
     owner_id: user.id,
     profile: listing.profile,

@@ -7,6 +7,7 @@ import ../share/workload { is_safe_to_add }
 import ./access
 import ./access { Action }
 import ./account
+import ./allowance { has_allowance }
 import ./history
 import ./horses
 import ./horses { Horse }
@@ -80,7 +81,10 @@ export mutation propose(
   rides: Rides,
   note: Message = "",
 ) -> Text {
-  claim succeeds == (not rides.is_empty() and may_propose(old db, user.id, horse_id, price.value))
+  claim succeeds
+    == (not rides.is_empty()
+      and may_propose(old db, user.id, horse_id, price.value)
+      and has_allowance(old db, old tx, if note.is_blank() { 1 } else { 2 }))
   claim if succeeds {
     is_current(db, Terms {
       id: result,
@@ -115,7 +119,8 @@ export mutation revise(user: User, edit db: State, edit tx: Tx, seen: Seen<Terms
   claim succeeds
     == (is_at(old db, seen.value, :waiting)
       and is_rider(old db, user.id, seen.value.id)
-      and not rides.is_empty())
+      and not rides.is_empty()
+      and (rides == seen.value.rides or has_allowance(old db, old tx, 1)))
   claim if succeeds { db.proposals.row(seen.value.id)?.rides == rides }
 
   proposal = decide_on(db, user, seen, :revise)
@@ -137,7 +142,8 @@ export mutation suggest(user: User, edit db: State, edit tx: Tx, seen: Seen<Term
       and is_owner(old db, user.id, seen.value.id)
       and not rides.is_empty()
       and rides != seen.value.rides
-      and has_room(old db, seen.value.id, rides))
+      and has_room(old db, seen.value.id, rides)
+      and (rides == seen.value.suggestion or has_allowance(old db, old tx, 1)))
   claim if succeeds { is_current(db, Terms { ..seen.value, suggestion: rides }) }
 
   proposal = decide_on(db, user, seen, :suggest)
