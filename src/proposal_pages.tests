@@ -4,6 +4,7 @@ import test_tabs { css }
 import server/scenarios { wait }
 import ../share/rides { Day, Rides }
 import ./account { joined }
+import ./history
 import ./horses { Listing, biscuit, juniper, list_juniper, week_of }
 import ./main { play }
 import ./proposals { arrange, ask, seen_by }
@@ -228,5 +229,24 @@ test "a suggestion that changes on the rider's screen isn't taken by their next 
     expect tab.texts(css(".terms b")) == ["Tue hard"]
     tab.click("Take these days")
     expect tab.texts(css(".terms b")) == ["Sat hard"]
+  })
+}
+
+test "a rider can't swap the days under an Accept by sending a message first" {
+  play(() => {
+    (ann, bo) = (joined("ann"), joined("bo"))
+    horse = list_juniper(ann)
+    id = ask(bo, horse, [(:friday, :light)])
+    tab = ann.open_tab("/proposals/{id}")
+    wait(15s)
+
+    // The new days come while Ann's page is marking the message as read.
+    tab.set_network(:late_request(300ms))
+    bo.send(Server.history.say(id, "Friday is still fine."))
+    wait(200ms)
+    bo.send(Server.proposals.revise(seen_by(bo, id), Rides.of([(:friday, :hard)])))
+    wait(1s)
+    tab.click("Accept")
+    expect week_of(ann, horse) == "Mon hard, Thu light"
   })
 }
