@@ -250,3 +250,41 @@ test "a rider can't swap the days under an Accept by sending a message first" {
     expect week_of(ann, horse) == "Mon hard, Thu light"
   })
 }
+
+type Save = nothing | marking_read | own_message
+
+test "one press never agrees to days that have changed, whatever the page was saving" {
+  set_time_limit(5m)
+  is_owner = each(true, false)
+  save = each(Save.nothing, :marking_read, :own_message)
+  lag = each(0ms, 200ms, 900ms, 3s)
+  play(() => {
+    (ann, bo) = (joined("ann"), joined("bo"))
+    id = ask(bo, list_juniper(ann), [(:friday, :light)])
+    ann.send(Server.proposals.suggest(seen_by(ann, id), Rides.of([(:sunday, :light)])))
+    (reader, other) = if is_owner { (ann, bo) } else { (bo, ann) }
+    tab = reader.open_tab("/proposals/{id}")
+    wait(15s)
+
+    if save is not :nothing { tab.set_network(:late_request(1s)) }
+    if save is :marking_read { other.send(Server.history.say(id, "Hello")) }
+    if save is :own_message {
+      tab.type(css("textarea"), "Hello")
+      tab.click("Send")
+    }
+
+    wait(lag)
+    (seen, swapped) = (seen_by(other, id), Rides.of([(:saturday, :hard)]))
+    other.send(
+      if is_owner {
+        Server.proposals.revise(seen, swapped)
+      } else {
+        Server.proposals.suggest(seen, swapped)
+      }
+    )
+    before = seen_by(other, id).value
+    wait(2s)
+    tab.click(if is_owner { "Accept" } else { "Take these days" })
+    expect seen_by(other, id).value == before
+  })
+}
