@@ -39,6 +39,7 @@ About who may see what:
 - A price is from $0 to $1,000 for a riding day, and a limit is from 1 to 21 points.
 - A member's 200 horses include those that are off the board. Their 300 entries are counted by the day in UTC, and a proposal with a note is two.
 - An owner can't lower the limit or move their own rides in a way that breaks the week. They have to end an arrangement first.
+- Accepting a proposal, or taking suggested days, first quotes the days and their cost. The answer is to just those, and is refused if they've changed.
 - A waiting proposal holds no days, so several riders can ask for the same one.
 - A rider has at most one waiting proposal for each horse. Once it's accepted, they can propose more days.
 - The two sides can still write to each other after a proposal is closed. Nothing in a conversation can be edited or removed.

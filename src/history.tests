@@ -17,7 +17,7 @@ test "both sides see each step and message, in order" with test_tabs {
     rider.type("A note for ann", "I've ridden for ten years.")
     rider.click("Send proposal")
     owner = ann.open_tab(rider.address())
-    owner.click("Accept")
+    for button in ["Accept", "Yes, accept"] { owner.click(button) }
     owner.type("Message to bo", "The tack room code is 1234.")
     owner.click("Send")
     expect owner.value("Message to bo") == ""

@@ -20,7 +20,7 @@ test "what one side does is marked as new for the other, until they open it" wit
     tab.click("Juniper")
     wait(5s)
     expect tab.count(css(".news")) == 0
-    tab.click("Accept")
+    for button in ["Accept", "Yes, accept"] { tab.click(button) }
     expect bo.send(Server.news.count()) == 1 and ann.send(Server.news.count()) == 0
   })
 }

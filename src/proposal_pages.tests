@@ -72,7 +72,7 @@ test "an owner accepts, the rider sees it at once, and later ends it" {
     address: Text = "/proposals/{ask(bo, horse, [(:friday, :moderate)])}"
     (owner, rider) = (ann.open_tab(address), bo.open_tab(address))
     expect owner.texts(css(".decisions button")) == ["Accept", "Decline"]
-    owner.click("Accept")
+    for button in ["Accept", "Yes, accept"] { owner.click(button) }
     wait(15s)
     expect owner.texts(css("#friday .ride")) == ["bo Moderate"]
       and owner.is_visible("6 of 10 points")
@@ -111,7 +111,7 @@ test "an Accept that's overtaken by another is refused, and the screen shows wha
     tab = ann.open_tab("/proposals/{ask(joined("bo"), horse, [(:friday, :hard)])}")
     from_cy = seen_by(ann, ask(joined("cy"), horse, [(:saturday, :hard)]))
     tab.set_network(:late_request(2s))
-    tab.click("Accept")
+    for button in ["Accept", "Yes, accept"] { tab.click(button) }
     ann.send(Server.proposals.accept(from_cy))
     wait(15s)
     expect tab.is_visible(
@@ -132,12 +132,12 @@ test "an owner suggests days that fit, the rider takes them, and the owner accep
     rider = bo.open_tab(address)
     expect rider.texts(css(".suggestion p"))
       == ["ann suggested Wed hard. 1 day × $25 = $25 a week."]
-    rider.click("Take these days")
+    for button in ["Take these days", "Yes, take"] { rider.click(button) }
     expect rider.count(css(".suggestion")) == 0
     expect rider.texts(css(".step"))
       == ["bo proposed Tue hard", "ann suggested Wed hard", "bo changed the days to Wed hard"]
     owner.reload()
-    owner.click("Accept")
+    for button in ["Accept", "Yes, accept"] { owner.click(button) }
     expect week_of(ann, horse) == "Mon hard, Wed hard, Thu light"
   })
 }
@@ -227,7 +227,8 @@ test "a suggestion that changes on the rider's screen isn't taken by their next 
 
     tab.click("Take these days")
     expect tab.texts(css(".terms b")) == ["Tue hard"]
-    tab.click("Take these days")
+    expect tab.is_visible("Take Sat hard?")
+    tab.click("Yes, take")
     expect tab.texts(css(".terms b")) == ["Sat hard"]
   })
 }
@@ -286,5 +287,30 @@ test "one press never agrees to days that have changed, whatever the page was sa
     wait(2s)
     tab.click(if is_owner { "Accept" } else { "Take these days" })
     expect seen_by(other, id).value == before
+    expect tab.is_visible(if is_owner { "Accept Sat hard?" } else { "Take Sat hard?" })
+  })
+}
+
+test "days that change while the question is open aren't agreed to by its answer" {
+  is_owner = each(true, false)
+  play(() => {
+    (ann, bo) = (joined("ann"), joined("bo"))
+    id = ask(bo, list_juniper(ann), [(:friday, :light)])
+    ann.send(Server.proposals.suggest(seen_by(ann, id), Rides.of([(:sunday, :light)])))
+    tab = (if is_owner { ann } else { bo }).open_tab("/proposals/{id}")
+    tab.click(if is_owner { "Accept" } else { "Take these days" })
+    (seen, swapped) = (seen_by(ann, id), Rides.of([(:saturday, :hard), (:tuesday, :light)]))
+    if is_owner {
+      bo.send(Server.proposals.revise(seen, swapped))
+    } else {
+      ann.send(Server.proposals.suggest(seen, swapped))
+    }
+
+    before = seen_by(ann, id).value
+    wait(15s)
+    expect tab.has_text(css("dialog"), "1 day × $25 = $25 a week.")
+    tab.click(if is_owner { "Yes, accept" } else { "Yes, take" })
+    expect tab.screen().contains("this has changed since you saw it")
+    expect seen_by(ann, id).value == before
   })
 }

@@ -2,6 +2,7 @@
 import calls
 import widgets/dialog
 import ../../src/proposals { Proposal }
+import ./agreeing { ask_to_agree }
 import ./conversation { Conversation }
 import ./layout { Shell }
 import ./planner { Alternatives }
@@ -81,7 +82,10 @@ view Decisions(proposal: Proposal) {
       <button
         class="primary"
         disabled={not proposal.horse.load.fits(proposal.terms.rides)}
-        on.click={await Server.proposals.accept(@decision.seen)}
+        on.click={
+          seen = await ask_to_agree("Accept", proposal.terms, proposal.terms.rides) else return
+          await Server.proposals.accept(seen)
+        }
       >
         "Accept"
       </button>

@@ -3,6 +3,7 @@
 import calls
 import ../../share/rides { Rides }
 import ../../src/proposals { Proposal }
+import ./agreeing { ask_to_agree }
 import ./planner { Alternatives, Planner }
 import ./week_overlay { WeekOverlay }
 import ./words { cost_sum }
@@ -47,7 +48,7 @@ pub view WaitingWeek(proposal: Proposal) {
     } else {
       <WeekOverlay load={@horse.load} riders={@horse.riders} wanted={@terms.rides} rider={@rider}/>
       if @terms.suggestion is some(plan) {
-        <Suggestion proposal={proposal} plan={plan} on.agree={await send(plan)}/>
+        <Suggestion proposal={proposal} plan={plan}/>
       }
       <Alternatives load={@horse.load} wanted={@terms.rides} price={@terms.price}>
         view choice(plan) {
@@ -61,7 +62,7 @@ pub view WaitingWeek(proposal: Proposal) {
 }
 
 // A suggestion holds no days, so the week may have filled up since it was made.
-view Suggestion(proposal: Proposal, plan: Rides, on.agree) {
+view Suggestion(proposal: Proposal, plan: Rides) {
   horse = proposal.horse
 
   <div class="alert primary suggestion">
@@ -71,7 +72,15 @@ view Suggestion(proposal: Proposal, plan: Rides, on.agree) {
       if not horse.load.fits(plan) { " That no longer fits." }
     </p>
     if proposal.allowed.has(:revise) and horse.load.fits(plan) {
-      <button class="primary" on.click={await on.agree()}>"Take these days"</button>
+      <button
+        class="primary"
+        on.click={
+          seen = await ask_to_agree("Take", proposal.terms, plan) else return
+          await Server.proposals.revise(seen, plan)
+        }
+      >
+        "Take these days"
+      </button>
     }
   </div>
 }

@@ -1,0 +1,21 @@
+// Agreeing to days that the other side chose, and may change at any moment.
+import calls { Seen }
+import widgets/dialog
+import ../../share/rides { Rides }
+import ../../src/proposals { Terms }
+import ./words { cost_sum }
+
+// Quotes the rides and their cost, and returns the terms that it quoted if the person agrees. The
+// server refuses those if they've changed. `calls.deciding_on` isn't enough here, since it takes a
+// change that comes during any of the page's saves for the person's own.
+pub fn ask_to_agree(verb: Str, terms: Terms, rides: Rides) -> Seen<Terms>? {
+  seen = Seen.of(terms)
+  is_agreed = await dialog.confirm(
+    "{verb} {rides.summary()}?",
+    detail: "{cost_sum(terms.price, rides)}.",
+    accept: "Yes, {verb.lower_ascii()}",
+    decline: "Not yet",
+  )
+
+  if is_agreed { seen } else { none }
+}
