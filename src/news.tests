@@ -1,5 +1,5 @@
 import test_tabs { css }
-import server/scenarios { checkpoint, last_as_reply, wait }
+import server/scenarios { checkpoint, last_as_reply, set_peer, wait }
 import ../share/rides { Rides }
 import ./access { Action }
 import ./account { joined }
@@ -110,5 +110,22 @@ test "a line break in a horse's name doesn't stop the mail" {
     wait(1m)
     expect since.outgoing_calls("MAIL ann@example.com").size == 1
     expect since.outgoing_calls("MAIL cy@example.com").is_empty()
+  })
+}
+
+test "after a mail outage, a rider's last mail doesn't say that rides which have ended are on" {
+  play(() => {
+    (ann, bo) = (joined("ann"), joined("bo"))
+    id = ask(bo, list_juniper(ann), [(:friday, :light)])
+    set_peer("smtp", :down)
+    ann.send(Server.proposals.accept(seen_by(ann, id)))
+    wait(20m)
+    ann.send(Server.proposals.end(seen_by(ann, id)))
+    wait(5s)
+    since = checkpoint()
+    set_peer("smtp", :ok)
+    wait(1h)
+    mails = since.outgoing_calls("MAIL bo@example.com")
+    expect mails.size == 2 and last_as_reply(mails).contains("ended")
   })
 }
