@@ -129,3 +129,48 @@ test "after a mail outage, a rider's last mail doesn't say that rides which have
     expect mails.size == 2 and last_as_reply(mails).contains("ended")
   })
 }
+
+type Closing = ending | withdrawal | refusal
+type Relay = down | slow | flaky
+
+test "however the relay fails, a mail that follows a proposal's close says that it's closed" (
+  closing: Closing,
+  relay: Relay,
+  minutes: [u8; 2],
+) {
+  set_time_limit(5m)
+  play(() => {
+    (ann, bo) = (joined("ann"), joined("bo"))
+    horse = list_juniper(ann)
+    trouble: scenarios.PeerResponse = match relay {
+      :down => :down
+      :slow => :slow(20s)
+      :flaky => :flaky(70)
+    }
+
+    set_peer("smtp", trouble, optional: true)
+    id = ask(bo, horse, [(:friday, :light)])
+    ann.send(Server.history.say(id, "Hello"))
+    if closing is :ending { ann.send(Server.proposals.accept(seen_by(ann, id))) }
+    wait(1m * Int(minutes[0] % 30))
+    match closing {
+      :ending => ann.send(Server.proposals.end(seen_by(ann, id)))
+      :withdrawal => bo.send(Server.proposals.withdraw(seen_by(bo, id)))
+      :refusal => ann.send(Server.proposals.decline(seen_by(ann, id)))
+    }
+
+    since = checkpoint()
+    wait(1m * Int(minutes[1] % 30))
+    set_peer("smtp", :ok)
+    wait(1h)
+    for name in ["ann", "bo"] {
+      mails = since.outgoing_calls("MAIL {name}@example.com")
+      is_closed =
+        mails.map(mail => ["ended", "withdr", "declined"].any(it => mail.body.contains(it)))
+
+      // One mail may have been on its way already, but it can't overtake the news.
+      expect is_closed.count(it => not it) <= 1 and is_closed == is_closed.sorted()
+      if name == "bo" and closing is not :withdrawal { expect is_closed.last() == true }
+    }
+  })
+}
