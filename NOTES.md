@@ -45,6 +45,7 @@ About who may see what:
 - The two sides can still write to each other after a proposal is closed. Nothing in a conversation can be edited or removed.
 - What one side does is marked as new for the other, until their page has shown it. Replying doesn't clear the mark by itself.
 - An acceptance, a refusal or an ending is always mailed to the other side. Anything else is only mailed if they've seen all that came before it. A mail never has a message's text.
+- A mail that can't be sent is tried for three days. If its proposal has closed by the time that it goes, it says so.
 - A horse is never deleted. One that's taken off the board gets no new proposals, and keeps those that it has. Only its owner and those who have proposed days on it can still see it.
 - When staff disable someone's account, their horses come off the board and their proposals can't be accepted. Their arrangements stay until the other side ends them.
 - Up to four alternatives are offered, closest first: the same rides on other days, and then easier or fewer rides.

@@ -8,7 +8,7 @@ import ./state { Event, State }
 
 // `entry_id` is the entry in the conversation that has just been added.
 pub fn tell_other_side(edit db: State, edit tx: Tx, proposal_id: Str, entry_id: Str, event: Event) {
-  claim before news_mail.queue(_, member_id, about, _) { is_side(old db, member_id, about) }
+  claim before news_mail.queue(_, member_id, about, _, _) { is_side(old db, member_id, about) }
 
   proposal = db.proposals.get(proposal_id) else panic("a proposal is saved before its entries")
   horse = db.horse_of(proposal)
@@ -18,7 +18,8 @@ pub fn tell_other_side(edit db: State, edit tx: Tx, proposal_id: Str, entry_id: 
   is_outcome = event is :accepted | :declined | :ended
   if is_outcome or not db.unread.has((reader_id, proposal_id)) {
     author = account.name_of(db, tx.user_id)
-    news_mail.queue(edit tx, reader_id, proposal_id, "{author} {deed(event)} {horse.profile.name}")
+    headline: Text = "{author} {deed(event)} {horse.profile.name}"
+    news_mail.queue(edit tx, reader_id, proposal_id, headline, proposal.status)
   }
 
   db.unread.put((reader_id, proposal_id), entry_id)

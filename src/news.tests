@@ -131,7 +131,7 @@ test "after a mail outage, a rider's last mail doesn't say that rides which have
 }
 
 type Closing = ending | withdrawal | refusal
-type Relay = down | slow | flaky
+type Relay = down | slow | busy
 
 test "however the relay fails, a mail that follows a proposal's close says that it's closed" (
   closing: Closing,
@@ -145,7 +145,7 @@ test "however the relay fails, a mail that follows a proposal's close says that 
     trouble: scenarios.PeerResponse = match relay {
       :down => :down
       :slow => :slow(20s)
-      :flaky => :flaky(70)
+      :busy => :status(451)
     }
 
     set_peer("smtp", trouble, optional: true)
@@ -153,13 +153,13 @@ test "however the relay fails, a mail that follows a proposal's close says that 
     ann.send(Server.history.say(id, "Hello"))
     if closing is :ending { ann.send(Server.proposals.accept(seen_by(ann, id))) }
     wait(1m * Int(minutes[0] % 30))
+    since = checkpoint()
     match closing {
       :ending => ann.send(Server.proposals.end(seen_by(ann, id)))
       :withdrawal => bo.send(Server.proposals.withdraw(seen_by(bo, id)))
       :refusal => ann.send(Server.proposals.decline(seen_by(ann, id)))
     }
 
-    since = checkpoint()
     wait(1m * Int(minutes[1] % 30))
     set_peer("smtp", :ok)
     wait(1h)
@@ -168,9 +168,27 @@ test "however the relay fails, a mail that follows a proposal's close says that 
       is_closed =
         mails.map(mail => ["ended", "withdr", "declined"].any(it => mail.body.contains(it)))
 
-      // One mail may have been on its way already, but it can't overtake the news.
+      // One mail may have been on its way as the proposal closed.
       expect is_closed.count(it => not it) <= 1 and is_closed == is_closed.sorted()
       if name == "bo" and closing is not :withdrawal { expect is_closed.last() == true }
     }
+  })
+}
+
+test "an ending isn't mailed until the relay has taken the acceptance that it undoes" {
+  play(() => {
+    (ann, bo) = (joined("ann"), joined("bo"))
+    id = ask(bo, list_juniper(ann), [(:friday, :light)])
+    wait(1m)
+    since = checkpoint()
+    set_peer("smtp", :slow(20s))
+    ann.send(Server.proposals.accept(seen_by(ann, id)))
+    wait(1s)
+    set_peer("smtp", :ok)
+    ann.send(Server.proposals.end(seen_by(ann, id)))
+    wait(10s)
+    expect since.outgoing_calls("MAIL bo@example.com").size == 1
+    wait(1m)
+    expect last_as_reply(since.outgoing_calls("MAIL bo@example.com")).contains("ann ended")
   })
 }
