@@ -3,7 +3,9 @@ import tasks
 import server/backend { fake_user }
 import ../share/profile { Profile }
 import ../share/rides { Rides }
+import ./horses
 import ./proposals
+import ./rules
 import ./state { Horse, Proposal, State, Status }
 import ./week { Week }
 
@@ -31,4 +33,33 @@ test "a rider who has withdrawn many proposals can still list them" {
 
   bo = fake_user("bo")
   expect tasks.isolated(limits: limits, () => proposals.mine(bo, db).size) == row_count
+}
+
+test "each list, and a start's check of waiting proposals, takes about one read for each row" {
+  (horse_count, status) =
+    each((1, Status.withdrawn), (row_count, :withdrawn), (row_count, :waiting))
+  is_listed = each(true, false)
+  user = fake_user(each("ann", "bo"))
+  var db = State {}
+  for number in 0..horse_count { db.horses.insert("{number}", horse_of_ann(is_listed)) }
+  for number in 0..row_count {
+    db.proposals.insert("{number}", from_bo("{number % horse_count}", status))
+  }
+
+  on_board = if is_listed or user.id == "ann" { horse_count } else { 0 }
+  expect tasks.isolated(limits: limits, () => horses.board(user, db).size) == on_board
+  expect tasks.isolated(limits: limits, () => proposals.mine(user, db).size) == row_count
+  expect tasks.isolated(limits: limits, () => {
+    db.proposals.all().to_map().all((id, proposal) => rules.waits_alone(db, id, none, proposal))
+  })
+}
+
+test "horses that staff have taken off the board add nothing to the cost of showing it" {
+  var db = State {}, hidden = horse_of_ann(false)
+  hidden.profile.about = "x".repeat(1_000)
+  for number in 0..row_count { db.horses.insert("{number}", hidden) }
+  db.horses.insert("juniper", horse_of_ann(true))
+  bo = fake_user("bo")
+  expect tasks.isolated(limits: tasks.Limits { memory: 1 << 20 }, () => horses.board(bo, db).size)
+    == 1
 }
