@@ -9,6 +9,7 @@ import ./words { cost_sum }
 // server refuses those if they've changed. `calls.deciding_on` isn't enough here, since it takes a
 // change that comes during any of the page's saves for the person's own.
 pub fn ask_to_agree(verb: Str, terms: Terms, rides: Rides) -> Seen<Terms>? {
+  // allow(unchecked-edit): the question quotes this very value.
   seen = Seen.of(terms)
   is_agreed = await dialog.confirm(
     "{verb} {rides.summary()}?",
