@@ -12,15 +12,19 @@ pub fn owns(user: User, saved: Horse) -> Bool { saved.owner_id == user.id }
 
 // The horses on the user's board, by id. Their own are there even when they're hidden from others.
 pub fn horses(db: State, user: User) -> Map<Text, Horse> {
-  var found = db.horses.all().to_map()
-  found.retain((_, saved) => saved.is_listed or owns(user, saved))
+  claim every id, saved in result {
+    db.horses.row(id) == saved and (saved.is_listed or saved.owner_id == user.id)
+  }
+
+  var found = db.horses.all_with_key(it => it.is_listed, true).to_map()
+  for row in db.horses.all_with_key(it => it.owner, user.id) { found[row.key()] = row.value() }
   found
 }
 
 // Someone who has made a proposal still sees the horse after it's taken off the board.
 pub fn horse(db: State, user: User, id: Str) -> Horse {
   if db.horses.get(id) is some(saved)
-      and (saved.is_listed or owns(user, saved) or not proposals_made(db, user, id).is_empty()) {
+      and (saved.is_listed or owns(user, saved) or has_made_one(db, user, id)) {
     return saved
   }
 
@@ -45,8 +49,11 @@ pub fn proposing_refusal(db: State, user: User, id: Str, saved: Horse) -> Text? 
   name = saved.profile.name
   if owns(user, saved) { return "{name} is yours, so edit your own rides instead." }
   if not saved.is_listed { return "{name} isn't taking new proposals." }
-  is_waiting = proposals_made(db, user, id).any(made => made.status is :waiting)
-  if is_waiting { "You already have a proposal waiting for {name}." } else { none }
+  if has_one_waiting(db, user, id) {
+    "You already have a proposal waiting for {name}."
+  } else {
+    none
+  }
 }
 
 pub fn horse_to_propose_on(db: State, user: User, id: Str) -> Horse {
@@ -118,16 +125,16 @@ pub fn proposals(db: State, user: User) -> Map<Text, Proposal> {
   found
 }
 
-fn proposals_made(db: State, user: User, horse_id: Str) -> List<Proposal> {
-  claim result.is_empty() != has_proposed(db, user.id, horse_id)
-  claim every saved in result {
-    saved.rider_id == user.id
-      and saved.horse_id == horse_id
-      and any id: Text { db.proposals.row(id) == saved }
-  }
+fn has_made_one(db: State, user: User, horse_id: Str) -> Bool {
+  claim result == has_proposed(db, user.id, horse_id)
 
-  made = db.proposals.all_with_key(it => it.rider, user.id).values()
-  made.filter(saved => saved.horse_id == horse_id)
+  db.proposals.count_by(it => it.made, (user.id, horse_id)) > 0
+}
+
+fn has_one_waiting(db: State, user: User, horse_id: Str) -> Bool {
+  claim result == is_waiting_for(db, user.id, horse_id)
+
+  db.proposals.count_by(it => it.waiting, (user.id, horse_id)) > 0
 }
 
 // ## Conversations

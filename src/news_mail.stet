@@ -55,7 +55,8 @@ fn send(mailer: Mailer, site_url: Href, job: jobs.Job<Notice>) {
 
 // Mails that fail are tried again in any order, so one may arrive after the proposal has closed.
 fn headline_now(notice: Notice) -> Text {
-  proposal = database.state().proposals.get(notice.proposal_id) else panic("a proposal is never removed")
+  proposal =
+    database.state().proposals.get(notice.proposal_id) else panic("a proposal is never removed")
   if proposal.status == notice.status { return notice.headline }
   "{notice.headline}{postscript(proposal.status)}"
 }

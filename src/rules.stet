@@ -74,10 +74,8 @@ pub fn may_suggest(db: State, user_id: Str, was: Proposal?, now: Proposal?) -> B
 pub fn waits_alone(db: State, id: Str, was: Proposal?, now: Proposal?) -> Bool {
   proposal = now else return true
   if proposal.status is not :waiting or was?.status == :waiting { return true }
-  theirs = db.proposals.all_with_key(it => it.rider, proposal.rider_id).to_map()
-  theirs.all((other_id, other) => {
-    other_id == id or other.horse_id != proposal.horse_id or other.status is not :waiting
-  })
+  waiting = db.proposals.all_with_key(it => it.waiting, (proposal.rider_id, proposal.horse_id))
+  waiting.to_map().all((other_id, _) => other_id == id)
 }
 
 pub fn is_side(db: State, user_id: Str, proposal_id: Str) -> Bool {

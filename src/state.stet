@@ -24,10 +24,13 @@ pub data Horse {
   is_listed: Bool = true,
 }
 
-pub data HorseIndexes { owner: store.Index<Text> }
+pub data HorseIndexes { owner: store.Index<Text>, is_listed: store.Index<Bool> }
 
 pub HorseIndexes is store.Indexes<Text, Horse> {
-  fn add_keys(edit self, _id: Text, horse: Horse) { @owner.add(horse.owner_id) }
+  fn add_keys(edit self, _id: Text, horse: Horse) {
+    @owner.add(horse.owner_id)
+    @is_listed.add(horse.is_listed)
+  }
 }
 
 pub type Status = waiting | accepted | declined | withdrawn | ended
@@ -42,12 +45,21 @@ pub data Proposal {
   changed_at: Moment,
 }
 
-pub data ProposalIndexes { horse: store.Index<Text>, rider: store.Index<Text> }
+pub data ProposalIndexes {
+  horse: store.Index<Text>,
+  rider: store.Index<Text>,
+
+  // These two are by the rider's id and the horse's.
+  made: store.Index<(Text, Text)>,
+  waiting: store.Index<(Text, Text)>,
+}
 
 pub ProposalIndexes is store.Indexes<Text, Proposal> {
   fn add_keys(edit self, _id: Text, proposal: Proposal) {
     @horse.add(proposal.horse_id)
     @rider.add(proposal.rider_id)
+    @made.add((proposal.rider_id, proposal.horse_id))
+    if proposal.status is :waiting { @waiting.add((proposal.rider_id, proposal.horse_id)) }
   }
 }
 
