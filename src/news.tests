@@ -192,3 +192,19 @@ test "an ending isn't mailed until the relay has taken the acceptance that it un
     expect last_as_reply(since.outgoing_calls("MAIL bo@example.com")).contains("ann ended")
   })
 }
+
+test "a mark that couldn't be cleared in an outage is cleared after it, with no warning"
+    with test_tabs {
+  play(() => {
+    (ann, bo) = (joined("ann"), joined("bo"))
+    _ = ask(bo, list_juniper(ann), [(:friday, :light)])
+    tab = ann.open_tab("/proposals")
+    tab.set_network(:lost_request(1_000), only: "/_calls/news/mark_read")
+    tab.click("Juniper")
+    wait(2m)
+    tab.set_network(:ok)
+    wait(2m)
+    expect ann.send(Server.news.count()) == 0
+    expect not tab.screen().contains("saved")
+  })
+}
