@@ -1,5 +1,5 @@
 import test_tabs { css }
-import server/scenarios { checkpoint, last_as_reply, set_peer, wait }
+import server/scenarios { checkpoint, kill, last_as_reply, set_peer, start, wait }
 import ../share/rides { Rides }
 import ./access { Action }
 import ./account { joined }
@@ -193,15 +193,26 @@ test "an ending isn't mailed until the relay has taken the acceptance that it un
   })
 }
 
+type Outage = lost_requests | lost_replies | offline | server_down
+
 test "a mark that couldn't be cleared in an outage is cleared after it, with no warning"
     with test_tabs {
+  outage = each(Outage.lost_requests, :lost_replies, :offline, :server_down)
+  length = each(5s, 2m, 20m)
   play(() => {
     (ann, bo) = (joined("ann"), joined("bo"))
     _ = ask(bo, list_juniper(ann), [(:friday, :light)])
     tab = ann.open_tab("/proposals")
-    tab.set_network(:lost_request(1_000), only: "/_calls/news/mark_read")
+    tab.set_network(
+      if outage is :lost_replies { :lost_reply(1_000) } else { :lost_request(1_000) },
+      only: "/_calls/news/mark_read",
+    )
+
     tab.click("Juniper")
-    wait(2m)
+    if outage is :offline { tab.set_network(:offline) }
+    if outage is :server_down { kill() }
+    wait(length)
+    if outage is :server_down { start([]) }
     tab.set_network(:ok)
     wait(2m)
     expect ann.send(Server.news.count()) == 0
