@@ -20,11 +20,27 @@ view ProposalScreen(id: Text) at "/proposals/{id}" in Shell {
   live horse = @proposal.horse
   live latest_id: Text = @entries.last()?.id else ""
 
-  task mark_read {
+  task watch_news {
     run while @proposal.has_news
     restart on @latest_id
 
-    await Server.news.mark_read(id, @latest_id)
+    mark_read(@latest_id)
+  }
+
+  // Nobody pressed anything, so an outage is waited out in silence. Marking twice does no harm. This
+  // isn't in the task, since the error of a call whose caller has stopped is always shown.
+  action mark_read(entry_id: Text) {
+    queue if running
+
+    loop {
+      await Server.news.mark_read(id, entry_id) catch error {
+        if error.kind is not (:unreachable | :uncertain) { fail error }
+        await sleep(30s)
+        continue
+      }
+
+      return
+    }
   }
 
   <Summary proposal={@proposal}/>
