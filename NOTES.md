@@ -9,6 +9,10 @@ The brief doesn't settle these. Each says what the app does until the owner deci
 - **Is there a notice period?** No. An arrangement starts when it's accepted, and stops when it's ended.
 - **Who may join?** Anyone with an email address. A stable that wants invitations only can say so in share/joining.stet.
 - **How much may one account add?** Up to 200 horses, and 300 messages and steps of proposals in a day. Someone with many accounts can add that much with each, and nothing is ever removed, so only invitations would stop them.
+- **Should someone be told when the other side's account is disabled?** They aren't. Their arrangement still says Accepted and counts in their weekly total, so a rider could keep coming, or an owner keep a day free.
+- **Must names be unique?** No, and only staff see addresses. So a stranger can propose under the name of a rider whom the owner knows, or call themselves "You" or "Owner", and the owner can't tell.
+- **Who should see a horse that's off the board?** Anyone who has ever proposed days on it, even if they withdrew or were declined. They go on seeing its week, including its owner's days.
+- **Should a half-filled form survive a reload?** Rides that were picked and not sent are lost, and the form's text is then only quoted in a notice. Stet's drafts can't keep a `Rides`, so that would take another type for the forms.
 - **Which currency?** Dollars. The app adds up what's owed each week, but takes no payments.
 
 ## Rules that must always hold

@@ -27,8 +27,8 @@ view ProposalScreen(id: Text) at "/proposals/{id}" in Shell {
     mark_read(@latest_id)
   }
 
-  // Nobody pressed anything, so an outage is waited out in silence. Marking twice does no harm. This
-  // isn't in the task, since the error of a call whose caller has stopped is always shown.
+  // Nobody pressed anything, so an outage is waited out in silence. Marking twice does no harm.
+  // This isn't in the task, since the error of a call whose caller has stopped is always shown.
   action mark_read(entry_id: Text) {
     queue if running
 
