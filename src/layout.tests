@@ -1,9 +1,13 @@
 // How the screens are laid out. These tests run in Chromium.
-import test_tabs { css }
-import server/scenarios
-import ./account { joined }
-import ./horses { list_juniper }
+import test_tabs { BrowserTab, css }
+import server/scenarios { TestClient }
+import ../share/rides { Rides }
+import ./account { joined, joined_as, signed_in }
+import ./history
+import ./horses { juniper, list_juniper }
 import ./main { play }
+import ./people
+import ./proposals { arrange, ask, seen_by }
 
 with scenarios, test_tabs
 
@@ -13,5 +17,71 @@ test "an owner's long name doesn't run off a phone's screen" {
     tab = joined("bo").open_tab("/horses/{horse}")
     tab.resize(390, 800)
     expect not tab.overflows_horizontally(css("html"))
+  })
+}
+
+fn on_phone(member: TestClient, path: Str) -> BrowserTab {
+  tab = member.open_tab(path)
+  tab.resize(390, 800)
+  tab
+}
+
+// A box that scrolls or cuts off what's in it doesn't widen the page, so those are measured too.
+fn check_fits(tab: BrowserTab) {
+  boxes = css("html, dialog, .horse-card, div:has(> table), td, button, .badge")
+  expect not tab.overflows_horizontally(boxes)
+}
+
+test "no screen scrolls sideways on a phone, with the longest names that there can be" {
+  set_time_limit(5m)
+  play(() => {
+    (owner, rider) = (joined_as("ann", "W".repeat(100)), joined_as("bo", "M".repeat(100)))
+    admin = signed_in("admin")
+    admin.send(Server.people.invite("Q".repeat(100), "{"q".repeat(60)}@example.com", :member))
+    var listing = juniper()
+    (listing.profile.name, listing.profile.breed) = ("H".repeat(40), "B".repeat(60))
+    horse = owner.send(Server.horses.add(listing))
+    declined = ask(rider, horse, [(:friday, :light)])
+    owner.send(Server.proposals.decline(seen_by(owner, declined)))
+    agreed = arrange(owner, rider, horse, [(:friday, :light)])
+    waiting = ask(rider, horse, [(:tuesday, :hard), (:friday, :light)])
+    owner.send(Server.proposals.suggest(seen_by(owner, waiting), Rides.of([(:sunday, :light)])))
+    rider.send(Server.history.say(waiting, "Hello"))
+
+    for member in [copy owner, copy rider, copy admin] {
+      tab = on_phone(member, "/")
+      for path in [
+        "/",
+        "/horses/{horse}",
+        "/horses/{horse}/edit",
+        "/list-a-horse",
+        "/proposals",
+        "/proposals/{declined}",
+        "/proposals/{agreed}",
+        "/proposals/{waiting}",
+        "/my-week",
+        "/account",
+        "/people",
+      ] {
+        tab.visit(path)
+        check_fits(tab)
+      }
+    }
+
+    // Each of these buttons brings up more that has a name in it.
+    for (member, path, button) in [
+      (owner, "/proposals/{waiting}", "Decline"),
+      (owner, "/proposals/{waiting}", "Suggest other days"),
+      (rider, "/proposals/{waiting}", "Withdraw"),
+      (rider, "/proposals/{waiting}", "Propose other days"),
+      (admin, "/horses/{horse}", "Tuesday hard"),
+    ] {
+      tab = on_phone(member, path)
+      tab.click(button)
+      check_fits(tab)
+    }
+
+    owner.send(Server.horses.set_listed(horse, false))
+    for member in [owner, rider] { check_fits(on_phone(member, "/horses/{horse}")) }
   })
 }
