@@ -16,15 +16,18 @@
 .effort-moderate { --effort: light-dark(#c48f1f, #deb04e); --wash: light-dark(#faedc8, #3d3218) }
 .effort-hard { --effort: light-dark(#7c4a86, #c193cc); --wash: light-dark(#eedff1, #37263c) }
 
+/* A name may be wider than the screen, and have no spaces. */
+body { overflow-wrap: anywhere }
+
 h1 { font-size: 2rem }
 h2 { font-size: 1.3rem }
 h3 { font-size: 1.1rem }
-h1, h2, h3 { font-family: var(--font-heading); overflow-wrap: anywhere }
+h1, h2, h3 { font-family: var(--font-heading) }
 .brand { font-family: var(--font-heading); font-size: 1.15rem }
 .full-width { max-width: none }
 .flow > section { border-top: 1px solid var(--border); padding-top: 1.25rem }
 .wraps { white-space: normal }
-.written { white-space: pre-line; overflow-wrap: anywhere }
+.written { white-space: pre-line }
 
 .news {
   margin-inline-start: 0.45rem;

@@ -21,7 +21,7 @@
 
 .horse-card:hover { box-shadow: 0 6px 22px #0002 }
 .picture { aspect-ratio: 9 / 4 }
-.details { display: grid; grid-template-rows: 1fr; gap: 0.9rem; padding: 1rem 1.1rem 1.2rem; overflow-wrap: anywhere }
+.details { display: grid; grid-template-rows: 1fr; gap: 0.9rem; padding: 1rem 1.1rem 1.2rem }
 .details p, .details h2 { margin: 0 }
 .details .muted { font-size: 0.875rem }
 .heading { display: flex; align-items: baseline; justify-content: space-between; gap: 1rem }

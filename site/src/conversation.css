@@ -1,6 +1,6 @@
 .conversation { display: grid; gap: 0.7rem; max-width: 44rem; padding: 0; list-style: none }
 .conversation li { display: grid; grid-template-columns: auto minmax(0, 1fr); align-items: baseline; gap: 0.7rem; margin: 0 }
-.step { margin-inline-end: 0.5rem; overflow-wrap: anywhere }
+.step { margin-inline-end: 0.5rem }
 
 .message {
   width: fit-content;

@@ -32,7 +32,6 @@ li { margin: 0 }
   font-size: 0.85rem;
   line-height: 1.3;
   text-align: center;
-  overflow-wrap: anywhere;
 }
 
 .ride:not(.proposed) { border-width: 0; padding-block: 0.45rem 0.6rem }
