@@ -85,3 +85,12 @@ test "no screen scrolls sideways on a phone, with the longest names that there c
     for member in [owner, rider] { check_fits(on_phone(member, "/horses/{horse}")) }
   })
 }
+
+test "on a phone, a rider's one arrangement has no control for sorting above the planner" {
+  play(() => {
+    (ann, bo) = (joined("ann"), joined("bo"))
+    horse = list_juniper(ann)
+    _ = arrange(ann, bo, horse, [(:friday, :light)])
+    expect not on_phone(bo, "/horses/{horse}").screen().contains("Sort by")
+  })
+}
