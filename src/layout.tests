@@ -1,6 +1,6 @@
 // How the screens are laid out. These tests run in Chromium.
 import test_tabs { BrowserTab, css }
-import server/scenarios { TestClient }
+import server/scenarios { TestClient, wait }
 import ../share/rides { Rides }
 import ./account { joined, joined_as, signed_in }
 import ./history
@@ -93,4 +93,26 @@ test "on a phone, a rider's one arrangement has no control for sorting above the
     _ = arrange(ann, bo, horse, [(:friday, :light)])
     expect not on_phone(bo, "/horses/{horse}").screen().contains("Sort by")
   })
+}
+
+test "on a phone, each table can be sorted just when it has more than one row" {
+  set_time_limit(5m)
+  play(() => {
+    (ann, bo) = (joined("ann"), joined("bo"))
+    horse = list_juniper(ann)
+    tabs = ["/horses/{horse}", "/proposals", "/my-week"].map(path => on_phone(ann, path))
+    first = arrange(ann, bo, horse, [(:friday, :light)])
+    check_sorting(tabs, rows: 1)
+    _ = arrange(ann, bo, horse, [(:sunday, :light)])
+    check_sorting(tabs, rows: 2)
+    bo.send(Server.proposals.end(seen_by(bo, first)))
+    check_sorting(tabs[..1], rows: 1)
+  })
+}
+
+fn check_sorting(tabs: [BrowserTab], rows: Int) {
+  wait(15s)
+  for tab in tabs {
+    expect tab.count(css("tbody tr")) == rows and tab.screen().contains("Sort by") == (rows > 1)
+  }
 }
