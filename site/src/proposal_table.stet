@@ -35,13 +35,15 @@ fn Row.new(proposal: Proposal) -> Row {
 
 // This draws nothing, not even its heading, if there are no proposals.
 pub view ProposalTable(heading: Str, shown: [Proposal]) {
+  // A phone has no control for sorting unless some column is sortable.
+  live sortable = shown.size > 1
   live columns = [
-    data_table.column("horse", "Horse", width: 210, cell_class: "wraps"),
-    data_table.column("rider", "Rider", width: 170, cell_class: "wraps"),
+    data_table.column("horse", "Horse", sortable: @sortable, width: 210, cell_class: "wraps"),
+    data_table.column("rider", "Rider", sortable: @sortable, width: 170, cell_class: "wraps"),
     data_table.column("days", "Days", sortable: false, cell_class: "wraps"),
-    data_table.column("weekly", "Each week", width: 130, numeric: true),
-    data_table.column("standing", "Status", width: 210),
-    data_table.column("changed_at", "Changed", width: 150),
+    data_table.column("weekly", "Each week", sortable: @sortable, width: 130, numeric: true),
+    data_table.column("standing", "Status", sortable: @sortable, width: 210),
+    data_table.column("changed_at", "Changed", sortable: @sortable, width: 150),
   ]
   live table = data_table.table(shown.map(proposal => Row(proposal)), row => row.id, @columns)
 
