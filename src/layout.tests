@@ -116,3 +116,12 @@ fn check_sorting(tabs: [BrowserTab], rows: Int) {
     expect tab.count(css("tbody tr")) == rows and tab.screen().contains("Sort by") == (rows > 1)
   }
 }
+
+test "a flagged day's ride is as tall as its neighbor's" {
+  play(() => {
+    tab = joined("bo").open_tab("/horses/{list_juniper(joined("ann"))}")
+    tab.click("Sunday hard")
+    expect tab.bounding_box(css("#monday .ride")).height
+      == tab.bounding_box(css("#thursday .ride")).height
+  })
+}
