@@ -125,3 +125,20 @@ test "a flagged day's ride is as tall as its neighbor's" {
       == tab.bounding_box(css("#thursday .ride")).height
   })
 }
+
+test "all of a week's rides are equally tall, whichever days are flagged and however wide it is" {
+  set_time_limit(5m)
+  play(() => {
+    tab = joined("bo").open_tab("/horses/{list_juniper(joined("ann"))}")
+
+    // These fit, then make two hard days in a row, and then ask for a day that's taken.
+    for ride in ["Friday light", "Sunday hard", "Thursday light"] {
+      tab.click(ride)
+      for width in [390, 700, 1280] {
+        tab.resize(width, 800)
+        heights = tab.bounding_boxes(css(".ride")).map(box => box.height.round())
+        expect heights == List.filled(heights.size, heights[0])
+      }
+    }
+  })
+}
