@@ -24,8 +24,7 @@ li { margin: 0 }
   flex: 1;
   display: grid;
   align-content: center;
-  padding: 0.35rem 0.25rem;
-  border: 2px solid transparent;
+  padding: 0.45rem 0.25rem 0.6rem;
   border-radius: 7px;
   background: var(--wash);
   box-shadow: inset 0 -3px var(--effort);
@@ -34,8 +33,7 @@ li { margin: 0 }
   text-align: center;
 }
 
-.ride:not(.proposed) { border-width: 0; padding-block: 0.45rem 0.6rem }
-.ride.proposed { border: 2px dashed var(--effort); box-shadow: none }
+.ride.proposed { padding-block: calc(0.525rem - 2px); border: 2px dashed var(--effort); box-shadow: none }
 
 .choices { display: grid; gap: 0.25rem }
 .choices.taken button { border-color: transparent; background: none; box-shadow: none; color: var(--muted-foreground) }
@@ -48,6 +46,18 @@ li { margin: 0 }
 .verdict { display: grid; gap: 0.3rem; font-weight: 600 }
 .verdict li { display: flex; align-items: center; gap: 0.5rem }
 .problem { color: var(--problem) }
+
+/* The days share their rows, so that a second ride or a flag takes no room from the first ride. */
+@container (width > 38rem) {
+  .aligned { row-gap: 0 }
+  .aligned > li { grid-row: span 5; grid-template-rows: subgrid; row-gap: 0 }
+  .aligned .rides { display: contents }
+  .aligned .ride { min-height: 3.9rem }
+  .aligned .day-name { margin-bottom: 0.45rem }
+  .aligned .ride + .ride, .aligned .flag { margin-top: 0.3rem }
+  .aligned .flag { grid-row: 4 }
+  .aligned .choices { grid-row: 5; margin-top: 0.45rem }
+}
 
 /* On a phone, each day is a row. */
 @container (max-width: 38rem) {

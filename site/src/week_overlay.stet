@@ -17,7 +17,7 @@ pub view WeekOverlay(
   live problems = load.problems(wanted)
 
   <div class="week-overlay stack">
-    <ol class="days">
+    <ol class="days aligned">
       for day in Day.all {
         flag = @problems.filter_map(problem => flag_on(day, problem)).first()
         <li id={day.name} class.flagged={flag is not none}>
