@@ -3,6 +3,7 @@
   grid-template-columns: repeat(7, minmax(0, 1fr));
   gap: 5px;
   text-align: center;
+  white-space: nowrap;
   font-size: 0.72rem;
   color: var(--muted-foreground);
 }
