@@ -21,7 +21,7 @@ pub fn pry(outsiders: [TestClient]) {
   for i, outsider in outsiders {
     _ = outsider.post_call(Server.horses.add(juniper()))
     since = checkpoint()
-    admin.send(Server.people.invite("Guest", "guest-{i}@example.com", :member))
+    admin.send(Server.people.invite("Guest {i}", "guest-{i}@example.com", :member))
     outsider.send(Server.reset.set_password(mailed_code("guest-{i}", since), "a-password"))
   }
 }

@@ -2,8 +2,15 @@
 // added, and `now` is none for one that's removed. The mutations don't use these, but make their
 // own checks, so that a slip in either is caught by the other.
 import ../share/rides { Day, Rides }
-import ./state { Event, Horse, Proposal, State }
+import ./naming
+import ./state { Event, Horse, Proposal, State, UserName }
 import ./week { Booking }
+
+pub fn takes_free_name(db: State, was: UserName?, now: UserName?) -> Bool {
+  name = now else return true
+  if was is some(earlier) and naming.key(earlier) == naming.key(name) { return true }
+  not naming.is_reserved(name) and db.names.count_by(it => it.key, naming.key(name)) <= 1
+}
 
 pub fn stays_safe(was: Horse?, now: Horse?) -> Bool {
   // A proof starts from any rows at all, so this lets off a week that was unsafe already. None can

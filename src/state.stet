@@ -8,6 +8,7 @@ import server/store
 import ../share/money { Price }
 import ../share/profile { Profile }
 import ../share/rides { Rides }
+import ./naming
 import ./rules
 import ./roles { Role }
 import ./week { Week }
@@ -15,6 +16,13 @@ import ./week { Week }
 // A form shows the message that follows each `where`.
 pub type UserName = Text
   where not it.is_blank() and it.char_count() <= 100, "Enter a name of up to 100 characters."
+
+// A key isn't unique, since names that were saved before they had to be may clash.
+pub data NameIndexes { key: store.Index<Text> }
+
+pub NameIndexes is store.Indexes<Text, UserName> {
+  fn add_keys(edit self, _id: Text, name: UserName) { @key.add(naming.key(name)) }
+}
 
 pub data Horse {
   owner_id: Text,
@@ -82,7 +90,7 @@ pub data Tally { day: time.Date, entries: Int }
 
 pub type State {
   // By user id. Show these to others, and not email addresses.
-  pub names: store.Table<Text, UserName> = store.Table(),
+  pub names: store.Table<Text, UserName, store.InMemory, NameIndexes> = store.Table(),
   pub horses: store.Table<Text, Horse, store.InMemory, HorseIndexes> = store.Table(),
   pub proposals: store.Table<Text, Proposal, store.InMemory, ProposalIndexes> = store.Table(),
 
@@ -135,6 +143,16 @@ pub State is saved_state.Stored {
 
     only_own_name = names.all_changes(before.names, (member_id, _, _) => member_id == tx.user_id)
     tx.guard_rule("only staff can set someone else's name", only_own_name or is_staff)
+
+    is_admin = tx.role >= Role.admin.rank()
+    kept_names = tx.keeps_rule(
+      "nobody is given a name that's taken, except an admin whom the settings add",
+      names.all_changes(before.names, (member_id, was, now) => {
+        is_from_settings = is_admin and member_id == tx.user_id and was is none and now == "Admin"
+        is_from_settings or rules.takes_free_name(after, was, now)
+      }),
+    )
+    proved require kept_names
 
     kept_listings = tx.keeps_rule(
       "only its owner lists or changes a horse",

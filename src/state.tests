@@ -5,9 +5,11 @@ import ../share/rides { Day, Effort }
 import ./week { Booking }
 
 // On Ann's Juniper, Bo has an arrangement for Fridays, a waiting proposal for Saturdays, and a
-// declined one. Her Biscuit and Clover have no proposals, and Clover is off the board.
+// declined one. Her Biscuit and Clover have no proposals, and Clover is off the board. Bo's
+// name clashes with another, as one that was saved long ago may.
 fn stable() -> State {
   var rows = State {}
+  for id in ["bo", "other-bo"] { rows.names.insert(id, "Bo") }
   rows.horses.insert("juniper", horse_of("ann"))
   rows.horses.insert("biscuit", horse_of("ann"))
   rows.horses.insert("clover", Horse { ..horse_of("ann"), is_listed: false })
@@ -59,6 +61,22 @@ test "only staff can set someone else's name" {
   expect is_allowed("ann", current => current.names.put("ann", "Ann"))
   expect not is_allowed("bo", current => current.names.put("ann", "Ann"))
   expect is_allowed("bo", Role.staff.rank(), current => current.names.put("ann", "Ann"))
+}
+
+test "nobody is given a name that's taken, except an admin whom the settings add" {
+  admin = Role.admin.rank()
+  for name in ["Bo", " b O", "You", "owner", "SHARER", "Admin"] {
+    expect not is_allowed("cy", current => current.names.put("cy", name))
+    expect not is_allowed("ann", admin, current => current.names.put("cy", name))
+    expect is_allowed("cy", admin, current => current.names.put("cy", name)) == (name == "Admin")
+  }
+
+  expect is_allowed("cy", current => current.names.put("cy", "Bo K"))
+  expect is_allowed("ann", admin, current => current.names.put("bo", "BO"))
+  expect not is_allowed("bo", admin, current => current.names.put("bo", "Admin"))
+  expect not is_allowed("ann", admin, current => {
+    for id in ["cy", "di"] { current.names.put(id, "Di") }
+  })
 }
 
 fn horse_of(owner_id: Str) -> Horse {
