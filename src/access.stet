@@ -3,7 +3,7 @@
 import calls
 import server/backend { User }
 import server/private_rows
-import ./sides { has_proposed, is_side, is_waiting_for }
+import ./sides { is_riding_or_waiting, is_side, is_waiting_for }
 import ./state { Entry, Horse, Proposal, State, Status }
 
 // ## Horses
@@ -21,14 +21,14 @@ pub fn horses(db: State, user: User) -> Map<Text, Horse> {
   found
 }
 
-// Someone who has made a proposal still sees the horse after it's taken off the board.
-pub fn horse(db: State, user: User, id: Str) -> Horse {
-  if db.horses.get(id) is some(saved)
-      and (saved.is_listed or owns(user, saved) or has_made_one(db, user, id)) {
-    return saved
-  }
+// Off the board, a horse is only for its owner, and riders who are waiting or have an arrangement.
+pub fn find_horse(db: State, user: User, id: Str) -> Horse? {
+  saved = try db.horses.get(id)
+  if saved.is_listed or owns(user, saved) or has_one_open(db, user, id) { saved } else { none }
+}
 
-  fail calls.not_found("That horse isn't on the board.")
+pub fn horse(db: State, user: User, id: Str) -> Horse {
+  find_horse(db, user, id) else fail calls.not_found("That horse isn't on the board.")
 }
 
 pub fn own_horses(db: State, user: User) -> List<Horse> {
@@ -125,10 +125,10 @@ pub fn proposals(db: State, user: User) -> Map<Text, Proposal> {
   found
 }
 
-fn has_made_one(db: State, user: User, horse_id: Str) -> Bool {
-  claim result == has_proposed(db, user.id, horse_id)
+fn has_one_open(db: State, user: User, horse_id: Str) -> Bool {
+  claim result == is_riding_or_waiting(db, user.id, horse_id)
 
-  db.proposals.count_by(it => it.made, (user.id, horse_id)) > 0
+  db.proposals.count_by(it => it.open, (user.id, horse_id)) > 0
 }
 
 fn has_one_waiting(db: State, user: User, horse_id: Str) -> Bool {

@@ -3,13 +3,13 @@ import calls { Edit }
 import text_search
 import server/backend { Tx, User }
 import ../share/money { Price }
-import ../share/profile { Profile }
+import ../share/profile { Coat, Marking, Profile }
 import ../share/rides { Rides }
 import ../share/workload { Limit, Workload }
 import ./access
 import ./account
 import ./allowance
-import ./sides { has_proposed, is_side }
+import ./sides { is_side, may_see }
 import ./state { State }
 import ./week { Holder, Week }
 
@@ -27,6 +27,16 @@ pub data Horse {
   is_mine: Bool,
   is_listed: Bool,
   may_propose: Bool,
+}
+
+// All that a past rider is told of a horse that's off the board.
+pub data Nameplate {
+  id: Text,
+  name: Text,
+  coat: Coat,
+  marking: Marking,
+  owner: Text,
+  is_mine: Bool,
 }
 
 // What the form for editing a horse needs. The owner's rides have to fit round `shared_rides`.
@@ -49,6 +59,17 @@ pub fn shown(db: State, user: User, id: Str, saved: state.Horse) -> Horse {
     is_mine: access.owns(user, saved),
     is_listed: saved.is_listed,
     may_propose: access.proposing_refusal(db, user, id, saved) is none,
+  }
+}
+
+pub fn nameplate(db: State, user: User, id: Str, saved: state.Horse) -> Nameplate {
+  Nameplate {
+    id,
+    name: saved.profile.name,
+    coat: saved.profile.coat,
+    marking: saved.profile.marking,
+    owner: account.name_of(db, saved.owner_id),
+    is_mine: access.owns(user, saved),
   }
 }
 
@@ -81,9 +102,7 @@ export query board(user: User, db: State) -> List<Horse> {
 }
 
 export query one(user: User, db: State, id: Text) -> Horse {
-  claim succeeds
-    == (db.horses.row(id) is some(saved)
-      and (saved.is_listed or saved.owner_id == user.id or has_proposed(db, user.id, id)))
+  claim succeeds == may_see(db, user.id, id)
   claim if succeeds { db.horses.row(id)?.price == result.price }
 
   shown(db, user, id, access.horse(db, user, id))

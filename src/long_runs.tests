@@ -44,13 +44,13 @@ fn compare_run(seed: u32, step_count: Int) -> Stable {
     }
 
     if not stable.disabled.has(step.who) {
-      expect members.shown_to(step.who) == stable.shown_to(step.who)
+      expect members.shown_to(step.who, stable.horses.keys()) == stable.shown_to(step.who)
     }
   }
 
   for person in Person.all {
     if not stable.disabled.has(person) {
-      expect members.shown_to(person) == stable.shown_to(person)
+      expect members.shown_to(person, stable.horses.keys()) == stable.shown_to(person)
     }
   }
 

@@ -177,19 +177,29 @@ pub data HorseView {
 }
 
 pub data ProposalView {
-  horse: HorseView,
+  owner: Text,
+  horse: HorseView?,
   rider: Text,
   terms: Terms,
   conversation: List<Text>,
   has_news: Bool,
 }
 
-pub data View { board: Map<Text, HorseView>, proposals: Map<Text, ProposalView>, news: Int }
+pub data View {
+  board: Map<Text, HorseView>,
+  opened: Map<Text, HorseView>,  // the horses that they can open, on the board or off it
+  proposals: Map<Text, ProposalView>,
+  news: Int,
+}
 
 pub fn Stable.shown_to(self, who: Person) -> View {
-  var shown = View { board: Map(), proposals: Map(), news: 0 }
+  var shown = View { board: Map(), opened: Map(), proposals: Map(), news: 0 }
   for id, horse in @horses {
     if horse.is_listed or horse.owner == who { shown.board[id] = @horse_view(who, id) }
+    ongoing = @proposals_for(id, :waiting) + @proposals_for(id, :accepted)
+    if shown.board.has(id) or ongoing.any(it => it.rider == who) {
+      shown.opened[id] = @horse_view(who, id)
+    }
   }
 
   for id, proposal in @proposals {
@@ -197,7 +207,8 @@ pub fn Stable.shown_to(self, who: Person) -> View {
     has_news = proposal.unread_by.has(who)
     if has_news { shown.news += 1 }
     shown.proposals[id] = ProposalView {
-      horse: @horse_view(who, proposal.horse),
+      owner: proposal.owner.label(),
+      horse: shown.opened.get(proposal.horse),
       rider: proposal.rider.label(),
       terms: proposal.terms,
       conversation: proposal.conversation.map(((author, word)) => "{author.label()} {word}"),

@@ -69,10 +69,19 @@ fn decide(client: TestClient, seen: Seen<proposals.Terms>, decision: Decision) {
   }
 }
 
-pub fn Members.shown_to(self, who: Person) -> View {
+pub fn Members.shown_to(self, who: Person, horse_ids: [Text]) -> View {
   client = @clients[Int(who)]
+  var opened = Map<Text, HorseView>()
+  for id in horse_ids {
+    opened[id] = horse_view(client.send(Server.horses.one(id)) catch refusal {
+      expect refusal.message == "That horse isn't on the board."
+      continue
+    })
+  }
+
   View {
     board: Map.of(client.send(Server.horses.board()), horse => (horse.id, horse_view(horse))),
+    opened,
     proposals: Map.of(
       client.send(Server.proposals.mine()),
       it => (it.terms.id, proposal_view(client, it)),
@@ -97,7 +106,8 @@ fn proposal_view(client: TestClient, proposal: proposals.Proposal) -> ProposalVi
   terms = proposal.terms
   entries = client.send(Server.history.entries(terms.id))
   ProposalView {
-    horse: horse_view(proposal.horse),
+    owner: proposal.horse.owner,
+    horse: proposal.details.map(horse => horse_view(horse)),
     rider: proposal.rider,
     terms: model.Terms {
       plan: plan_of(terms.rides),

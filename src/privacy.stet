@@ -4,7 +4,7 @@ import server/backend { User }
 import ./history
 import ./horses
 import ./proposals
-import ./sides { has_proposed, is_waiting_for }
+import ./sides { is_riding_or_waiting, is_waiting_for }
 import ./state { Proposal, State }
 
 type Outcome<T, E> = replied(T) | refused(E)
@@ -45,7 +45,8 @@ pub fn horse_hides_the_proposal(
   if not is_outsider(db, user, hidden) { return proof_only(true) }
   before = outcome(() => horses.one(user, db, horse_id))
   db.proposals.remove(id)
-  prove has_proposed(db, user.id, horse_id) == has_proposed(old db, user.id, horse_id)
+  prove is_riding_or_waiting(db, user.id, horse_id)
+    == is_riding_or_waiting(old db, user.id, horse_id)
   prove is_waiting_for(db, user.id, horse_id) == is_waiting_for(old db, user.id, horse_id)
   after = outcome(() => horses.one(user, db, horse_id))
   proof_only(identical(before, after))

@@ -4,6 +4,7 @@ import calls { Edit, Seen }
 import test_tabs
 import server/scenarios { TestClient, anonymous, checkpoint, last_as_reply, wait }
 import server/two_worlds
+import ../share/profile { Profile }
 import ../share/rides { Day, Rides }
 import ./account { joined, mailed_code, signed_in }
 import ./horses { Listing, juniper, list_juniper }
@@ -76,6 +77,35 @@ test "others can't tell what an owner does to a horse that's off the board" {
     ann.send(Server.horses.set_listed(horse, false))
     repricing = Server.horses.update(horse, Edit.of(juniper(), Listing { ..juniper(), price: 40 }))
     _ = worlds.secretly(owner: ann, outsiders: outsiders, () => ann.post_call(repricing))
+    for outsider in outsiders {
+      _ = outsider.post_call(Server.proposals.propose(horse, Seen.of(25), light_ride(:friday)))
+    }
+
+    pry(outsiders)
+  })
+}
+
+test "past riders can't tell how an owner changes a horse that's off the board" {
+  set_time_limit(5m)
+  two_worlds.run(play, worlds => {
+    (ann, bo, cy, di) = (joined("ann"), joined("bo"), joined("cy"), joined("di"))
+    horse = list_juniper(ann)
+    ended = arrange(ann, bo, horse, [(:friday, :light)])
+    (declined, withdrawn) =
+      (ask(cy, horse, [(:sunday, :light)]), ask(di, horse, [(:sunday, :light)]))
+    ann.send(Server.horses.set_listed(horse, false))
+    ann.send(Server.proposals.end(seen_by(ann, ended)))
+    ann.send(Server.proposals.decline(seen_by(ann, declined)))
+    di.send(Server.proposals.withdraw(seen_by(di, withdrawn)))
+    profile = Profile { name: "Juniper", breed: "Morgan", level: :beginner, about: "She's lame." }
+    changed = Listing { profile, price: 40, limit: 5, own_rides: light_ride(:sunday) }
+    outsiders = [bo, cy, di]
+    _ = worlds.secretly(
+      owner: ann,
+      outsiders: outsiders,
+      () => ann.post_call(Server.horses.update(horse, Edit.of(juniper(), changed))),
+    )
+
     for outsider in outsiders {
       _ = outsider.post_call(Server.proposals.propose(horse, Seen.of(25), light_ride(:friday)))
     }

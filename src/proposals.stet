@@ -10,8 +10,8 @@ import ./account
 import ./allowance { has_allowance }
 import ./history
 import ./horses
-import ./horses { Horse }
-import ./sides { is_owner, is_rider, is_side, is_waiting_for }
+import ./horses { Horse, Nameplate }
+import ./sides { is_owner, is_rider, is_side, is_waiting_for, may_see }
 import ./state { Event, Message, State, Status }
 
 // All that a decision depends on. The page sends back the terms that it showed, and the decision is
@@ -21,7 +21,8 @@ pub data Terms { id: Text, rides: Rides, price: Price, status: Status, suggestio
 // A proposal, as one of its two sides sees it.
 pub data Proposal {
   terms: Terms,
-  horse: Horse,
+  horse: Nameplate,
+  details: Horse?,  // none if the user can no longer open the horse
   rider: Text,
   changed_at: Moment,
   has_news: Bool,
@@ -39,11 +40,14 @@ fn terms_of(id: Str, saved: state.Proposal) -> Terms {
 }
 
 fn shown(db: State, user: User, id: Str, saved: state.Proposal) -> Proposal {
-  claim if succeeds { result.terms == terms_of(id, saved) }
+  claim result.terms == terms_of(id, saved)
+  claim (result.details is not none) == may_see(db, user.id, saved.horse_id)
 
+  horse_id = saved.horse_id
   Proposal {
     terms: terms_of(id, saved),
-    horse: horses.shown(db, user, saved.horse_id, access.horse(db, user, saved.horse_id)),
+    horse: horses.nameplate(db, user, horse_id, db.horse_of(saved)),
+    details: access.find_horse(db, user, horse_id).map(it => horses.shown(db, user, horse_id, it)),
     rider: account.name_of(db, saved.rider_id),
     changed_at: saved.changed_at,
     has_news: access.last_unread(db, user, id) is not none,
@@ -53,10 +57,10 @@ fn shown(db: State, user: User, id: Str, saved: state.Proposal) -> Proposal {
 
 // The proposals that the user has made or been sent, with the latest to change first.
 export query mine(user: User, db: State) -> List<Proposal> {
-  claim if succeeds {
-    every item in result {
-      is_side(db, user.id, item.terms.id) and is_current(db, item.terms)
-    }
+  claim succeeds and every item in result {
+    is_side(db, user.id, item.terms.id)
+      and is_current(db, item.terms)
+      and has_due_details(db, user.id, item)
   }
 
   var all = List<Proposal>()
@@ -67,6 +71,7 @@ export query mine(user: User, db: State) -> List<Proposal> {
 export query one(user: User, db: State, id: Text) -> Proposal {
   claim succeeds == is_side(db, user.id, id)
   claim if succeeds { result.terms.id == id and is_current(db, result.terms) }
+  claim if succeeds { has_due_details(db, user.id, result) }
 
   shown(db, user, id, access.proposal(db, user, id))
 }
@@ -253,6 +258,12 @@ pub spec fn is_current(db: State, terms: Terms) -> Bool {
     and saved.price == terms.price
     and saved.status == terms.status
     and saved.suggestion == terms.suggestion
+}
+
+// Whether a proposal comes with its horse's details just if the user may see those.
+pub spec fn has_due_details(db: State, user_id: Str, sent: Proposal) -> Bool {
+  db.proposals.row(sent.terms.id) is some(saved)
+    and (sent.details is not none) == may_see(db, user_id, saved.horse_id)
 }
 
 pub spec fn is_at(db: State, terms: Terms, status: Status) -> Bool {

@@ -3,7 +3,7 @@ import calls { Edit }
 import tasks
 import server/scenarios { TestClient, kill, start, wait }
 import ../share/rides { Day, Effort }
-import ./account { joined, signed_in }
+import ./account { joined, joined_as, signed_in }
 import ./horses { Listing, juniper, list_juniper, week_of }
 import ./main { play }
 import ./people { invited }
@@ -30,6 +30,25 @@ pub fn arrange(
   id = ask(rider, horse_id, rides)
   owner.send(Server.proposals.accept(seen_by(owner, id)))
   id
+}
+
+pub data Sharing {
+  ann: TestClient,
+  bo: TestClient,
+  cy: TestClient,
+  horse: Text,
+  agreed: Text,
+  waiting: Text,
+}
+
+// Bo has an arrangement on Ann's Juniper, which brings her week to 7 points. Cy is waiting for one
+// of Bo's days.
+pub fn share_juniper() -> Sharing {
+  (ann, bo, cy) = (joined_as("ann", "Ann"), joined_as("bo", "Bo"), joined_as("cy", "Cy"))
+  horse = list_juniper(ann)
+  agreed = arrange(ann, bo, horse, [(:tuesday, :moderate), (:friday, :light)])
+  waiting = ask(cy, horse, [(:tuesday, :light)])
+  Sharing { ann, bo, cy, horse, agreed, waiting }
 }
 
 test "rides are in the week from when the owner accepts until either side ends them" {

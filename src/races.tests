@@ -58,7 +58,10 @@ fn explains(members: Members, earlier: Stable, order: [(Step, Text?)]) -> Bool {
     if stable.apply(step, id else "") != (id is not none) { return false }
   }
 
-  Person.all.all(who => stable.disabled.has(who) or members.shown_to(who) == stable.shown_to(who))
+  Person.all.all(
+    who => stable.disabled.has(who)
+      or members.shown_to(who, stable.horses.keys()) == stable.shown_to(who)
+  )
 }
 
 test "any two steps at once end as they would have in one order or the other" {

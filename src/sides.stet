@@ -15,9 +15,20 @@ pub spec fn is_side(db: State, user_id: Str, id: Str) -> Bool {
   is_owner(db, user_id, id) or is_rider(db, user_id, id)
 }
 
-pub spec fn has_proposed(db: State, user_id: Str, horse_id: Str) -> Bool {
+// Whether the user may learn anything of a horse's week, limit or present price.
+pub spec fn may_see(db: State, user_id: Str, horse_id: Str) -> Bool {
+  db.horses.row(horse_id) is some(saved)
+    and (saved.is_listed
+      or saved.owner_id == user_id
+      or is_riding_or_waiting(db, user_id, horse_id))
+}
+
+pub spec fn is_riding_or_waiting(db: State, user_id: Str, horse_id: Str) -> Bool {
   any id: Text {
-    db.proposals.row(id) is some(saved) and saved.rider_id == user_id and saved.horse_id == horse_id
+    db.proposals.row(id) is some(saved)
+      and saved.rider_id == user_id
+      and saved.horse_id == horse_id
+      and saved.status is :waiting | :accepted
   }
 }
 

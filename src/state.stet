@@ -43,6 +43,8 @@ pub HorseIndexes is store.Indexes<Text, Horse> {
 
 pub type Status = waiting | accepted | declined | withdrawn | ended
 
+pub fn Status.is_open(self) -> Bool { self is :waiting | :accepted }
+
 pub data Proposal {
   horse_id: Text,
   rider_id: Text,
@@ -58,7 +60,7 @@ pub data ProposalIndexes {
   rider: store.Index<Text>,
 
   // These two are by the rider's id and the horse's.
-  made: store.Index<(Text, Text)>,
+  open: store.Index<(Text, Text)>,
   waiting: store.Index<(Text, Text)>,
 }
 
@@ -66,7 +68,7 @@ pub ProposalIndexes is store.Indexes<Text, Proposal> {
   fn add_keys(edit self, _id: Text, proposal: Proposal) {
     @horse.add(proposal.horse_id)
     @rider.add(proposal.rider_id)
-    @made.add((proposal.rider_id, proposal.horse_id))
+    if proposal.status.is_open() { @open.add((proposal.rider_id, proposal.horse_id)) }
     if proposal.status is :waiting { @waiting.add((proposal.rider_id, proposal.horse_id)) }
   }
 }

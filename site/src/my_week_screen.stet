@@ -15,7 +15,7 @@ view MyWeekScreen() at "/my-week" in Shell {
   live borrowed = @arrangements.filter(it => not it.horse.is_mine)
   live lent = @arrangements.filter(it => it.horse.is_mine)
   live my_rides: List<(Text, Rides)> = @own_horses.map(it => (Text(it.profile.name), it.own_rides))
-    + @borrowed.map(it => (Text(it.horse.profile.name), it.terms.rides))
+    + @borrowed.map(it => (it.horse.name, it.terms.rides))
 
   <title>"My week"</title>
   <hgroup>
@@ -34,7 +34,7 @@ view MyWeekScreen() at "/my-week" in Shell {
   if not @lent.is_empty() {
     <section id="lending">
       <h2>"Others ride your horses"</h2>
-      <Diary rides={@lent.map(it => ("{it.rider} on {it.horse.profile.name}", it.terms.rides))}/>
+      <Diary rides={@lent.map(it => ("{it.rider} on {it.horse.name}", it.terms.rides))}/>
     </section>
   }
   <ProposalTable heading="Arrangements" shown={@arrangements}/>

@@ -7,7 +7,7 @@ import ./conversation { Conversation }
 import ./layout { Shell }
 import ./planner { Alternatives }
 import ./portrait { BesidePortrait }
-import ./standing { Standing, StandingBadge }
+import ./standing { Standing, StandingBadge, would_fit }
 import ./waiting_week { WaitingWeek }
 import ./week_overlay { WeekOverlay }
 import ./words { cost_sum, dollars }
@@ -17,7 +17,6 @@ import ../../src/news
 view ProposalScreen(id: Text) at "/proposals/{id}" in Shell {
   live proposal = await Server.proposals.one(id)
   live entries = await Server.history.entries(id)
-  live horse = @proposal.horse
   live latest_id: Text = @entries.last()?.id else ""
 
   task watch_news {
@@ -44,36 +43,40 @@ view ProposalScreen(id: Text) at "/proposals/{id}" in Shell {
   }
 
   <Summary proposal={@proposal}/>
-  match @proposal.terms.status {
-    :waiting => <WaitingWeek proposal={@proposal}/>
-    :accepted => <section>
-      <h2>"{@horse.profile.name}'s week"</h2>
-      <WeekOverlay load={@horse.load} riders={@horse.riders}/>
-    </section>
-    else => {}
+  if @proposal.details is some(horse) {
+    match @proposal.terms.status {
+      :waiting => <WaitingWeek proposal={@proposal} horse={horse}/>
+      :accepted => <section>
+        <h2>"{horse.profile.name}'s week"</h2>
+        <WeekOverlay load={horse.load} riders={horse.riders}/>
+      </section>
+      else => {}
+    }
   }
   <Conversation
     proposal_id={id}
     entries={@entries}
-    other={if @horse.is_mine { @proposal.rider } else { @horse.owner }}
+    other={if @proposal.horse.is_mine { @proposal.rider } else { @proposal.horse.owner }}
   />
 }
 
 view Summary(proposal: Proposal) {
   (horse, terms) = (proposal.horse, proposal.terms)
 
-  <title>"{proposal.rider} and {horse.profile.name}"</title>
-  <BesidePortrait coat={horse.profile.coat} marking={horse.profile.marking}>
+  <title>"{proposal.rider} and {horse.name}"</title>
+  <BesidePortrait coat={horse.coat} marking={horse.marking}>
     <hgroup>
-      <h1>"{proposal.rider} and " <a href="/horses/{horse.id}">{horse.profile.name}</a></h1>
+      <h1>"{proposal.rider} and " <a href="/horses/{horse.id}">{horse.name}</a></h1>
       <p class="row"><StandingBadge standing={Standing.of(proposal)}/>"Owned by {horse.owner}"</p>
     </hgroup>
     <p class="terms">
       <b>{terms.rides.summary()}</b><br/><span>{cost_sum(terms.price, terms.rides)}</span>
     </p>
-    if terms.price != horse.price and terms.status is :waiting | :accepted {
+    if proposal.details?.price is some(price)
+        and price != terms.price
+        and terms.status is :waiting | :accepted {
       <p class="muted">
-        "That's the price when this was proposed. The board now says {dollars(horse.price)} a day."
+        "That's the price when this was proposed. The board now says {dollars(price)} a day."
       </p>
     }
     <Decisions proposal={proposal}/>
@@ -97,7 +100,7 @@ view Decisions(proposal: Proposal) {
     if proposal.allowed.has(:accept) {
       <button
         class="primary"
-        disabled={not proposal.horse.load.fits(proposal.terms.rides)}
+        disabled={not would_fit(proposal)}
         on.click={
           seen = await ask_to_agree("Accept", proposal.terms, proposal.terms.rides) else return
           await Server.proposals.accept(seen)

@@ -23,7 +23,7 @@ Row is fields.Fields
 fn Row.new(proposal: Proposal) -> Row {
   Row {
     id: proposal.terms.id,
-    horse: proposal.horse.profile.name,
+    horse: proposal.horse.name,
     rider: if proposal.horse.is_mine { proposal.rider } else { "You" },
     days: proposal.terms.rides.summary(),
     weekly: weekly_cost(proposal.terms.price, proposal.terms.rides),

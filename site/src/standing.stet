@@ -12,12 +12,16 @@ pub table Standing | label: Str             | tone: Literal {
 
 pub fn Standing.of(proposal: Proposal) -> Standing {
   match proposal.terms.status {
-    :waiting => if proposal.horse.load.fits(proposal.terms.rides) { :fits } else { :does_not_fit }
+    :waiting => if would_fit(proposal) { :fits } else { :does_not_fit }
     :accepted => :accepted
     :declined => :declined
     :withdrawn => :withdrawn
     :ended => :ended
   }
+}
+
+pub fn would_fit(proposal: Proposal) -> Bool {
+  proposal.details is some(horse) and horse.load.fits(proposal.terms.rides)
 }
 
 pub view StandingBadge(standing: Standing) {

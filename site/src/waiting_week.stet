@@ -2,14 +2,14 @@
 // others.
 import calls
 import ../../share/rides { Rides }
+import ../../src/horses { Horse }
 import ../../src/proposals { Proposal }
 import ./agreeing { ask_to_agree }
 import ./planner { Alternatives, Planner }
 import ./week_overlay { WeekOverlay }
 import ./words { cost_sum }
 
-pub view WaitingWeek(proposal: Proposal) {
-  live horse = proposal.horse
+pub view WaitingWeek(proposal: Proposal, horse: Horse) {
   live terms = proposal.terms
   live decision = calls.deciding_on(@terms)
   live is_suggesting = proposal.allowed.has(:suggest)
@@ -30,7 +30,7 @@ pub view WaitingWeek(proposal: Proposal) {
 
   <section>
     <header>
-      <h2>"{@horse.profile.name}'s week with these rides"</h2>
+      <h2>"{horse.profile.name}'s week with these rides"</h2>
       if not @is_choosing {
         <button on.click={(@chosen, @is_choosing) = (@terms.rides, true)}>
           "{@verb} other days"
@@ -39,18 +39,18 @@ pub view WaitingWeek(proposal: Proposal) {
     </header>
     if @is_choosing {
       <form class="full-width" on.submit={await send(@chosen)}>
-        <Planner horse={@horse} price={@terms.price} wanted={edit @chosen} rider={@rider}/>
+        <Planner horse={horse} price={@terms.price} wanted={edit @chosen} rider={@rider}/>
         <footer>
           <button class="primary">"{@verb} these days"</button>
           <button type="button" on.click={@is_choosing = false}>"Cancel"</button>
         </footer>
       </form>
     } else {
-      <WeekOverlay load={@horse.load} riders={@horse.riders} wanted={@terms.rides} rider={@rider}/>
+      <WeekOverlay load={horse.load} riders={horse.riders} wanted={@terms.rides} rider={@rider}/>
       if @terms.suggestion is some(plan) {
-        <Suggestion proposal={proposal} plan={plan}/>
+        <Suggestion proposal={proposal} horse={horse} plan={plan}/>
       }
-      <Alternatives load={@horse.load} wanted={@terms.rides} price={@terms.price}>
+      <Alternatives load={horse.load} wanted={@terms.rides} price={@terms.price}>
         view choice(plan) {
           <button aria-label="{@verb} {plan.summary()}" on.click={await send(plan)}>
             "{@verb} these"
@@ -62,9 +62,7 @@ pub view WaitingWeek(proposal: Proposal) {
 }
 
 // A suggestion holds no days, so the week may have filled up since it was made.
-view Suggestion(proposal: Proposal, plan: Rides) {
-  horse = proposal.horse
-
+view Suggestion(proposal: Proposal, horse: Horse, plan: Rides) {
   <div class="alert primary suggestion">
     <p>
       <b>"{if horse.is_mine { "You" } else { horse.owner }} suggested {plan.summary()}."</b>
