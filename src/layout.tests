@@ -6,7 +6,7 @@ import ./account { joined, joined_as, signed_in }
 import ./history
 import ./horses { juniper, list_juniper }
 import ./main { play }
-import ./people
+import ./people { disable, enable }
 import ./proposals { arrange, ask, seen_by }
 
 with scenarios, test_tabs
@@ -83,6 +83,18 @@ test "no screen scrolls sideways on a phone, with the longest names that there c
 
     owner.send(Server.horses.set_listed(horse, false))
     for member in [owner, rider] { check_fits(on_phone(member, "/horses/{horse}")) }
+
+    for (leaver, other) in [("ann", "bo"), ("bo", "ann")] {
+      disable(leaver)
+      tab = on_phone(signed_in(other), "/")
+      for path in ["/horses/{horse}", "/proposals", "/proposals/{waiting}", "/my-week"] {
+        tab.visit(path)
+        expect tab.has_text(css(".badge"), "has left")
+        check_fits(tab)
+      }
+
+      enable(leaver)
+    }
   })
 }
 

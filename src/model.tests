@@ -183,6 +183,7 @@ pub data ProposalView {
   terms: Terms,
   conversation: List<Text>,
   has_news: Bool,
+  other_has_left: Bool,
 }
 
 pub data View {
@@ -213,6 +214,8 @@ pub fn Stable.shown_to(self, who: Person) -> View {
       terms: proposal.terms,
       conversation: proposal.conversation.map(((author, word)) => "{author.label()} {word}"),
       has_news,
+      other_has_left: proposal.terms.status is :waiting | :accepted
+        and [proposal.owner, proposal.rider].any(side => side != who and @disabled.has(side)),
     }
   }
 

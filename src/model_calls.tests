@@ -117,6 +117,7 @@ fn proposal_view(client: TestClient, proposal: proposals.Proposal) -> ProposalVi
     },
     conversation: entries.map(entry => "{entry.author} {word_for(entry.event)}"),
     has_news: proposal.has_news,
+    other_has_left: proposal.other_has_left,
   }
 }
 

@@ -3,7 +3,7 @@ import test_tabs { open_tab }
 import server/scenarios { Reply, checkpoint, start, wait }
 import ./account { joined, joined_as, mailed_code, post_join, signed_in }
 import ./main { play }
-import ./people { id_of }
+import ./people { disable }
 
 with scenarios
 
@@ -54,7 +54,7 @@ test "without the right code, a name that's taken gets the same reply as a free 
 test "disabled and invited members keep their names" {
   play(() => {
     (admin, _) = (signed_in("admin"), joined_as("bo", "Bo"))
-    admin.send(Server.people.set_disabled(id_of(admin, "bo"), true))
+    disable("bo")
     admin.send(Server.people.invite("Eve", "eve@example.com", :member))
     for name in ["Bo", "Eve"] {
       expect try_joining("visitor", name).contains(taken)

@@ -73,6 +73,7 @@ Invitation is backend.Change {
 export mutation withdraw(staff: Staff, edit db: State, edit tx: Tx, id: Text) {
   members.withdraw_invitation(edit tx, id, members.as_staff(staff), database)
   db.names.remove(id)
+  db.absent.remove(id)
 }
 
 export mutation set_role(staff: Staff, edit _db: State, edit tx: Tx, id: Text, role: Role) {
@@ -89,12 +90,18 @@ export mutation set_disabled(
   id: Text,
   is_disabled: Bool,
 ) {
+  claim if succeeds { db.absent.has(id) == is_disabled }
+  claim identical((db.proposals, db.history, db.unread), old (db.proposals, db.history, db.unread))
+  claim every horse_id: Text { db.horses.row(horse_id)?.week == (old db).horses.row(horse_id)?.week }
+
   if is_disabled {
     members.disable(edit tx, id, members.as_staff(staff), database)
+    db.absent.put(id, ())
     for horse_id in db.horses.all_with_key(it => it.owner, id).keys() {
       _ = db.horses.update(horse_id, horse => { horse.is_listed = false })
     }
   } else {
     members.enable(edit tx, id, members.as_staff(staff), database)
+    db.absent.remove(id)
   }
 }

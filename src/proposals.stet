@@ -26,6 +26,7 @@ pub data Proposal {
   rider: Text,
   changed_at: Moment,
   has_news: Bool,
+  other_has_left: Bool,  // never true of a closed proposal
   allowed: List<Action>,
 }
 
@@ -51,6 +52,7 @@ fn shown(db: State, user: User, id: Str, saved: state.Proposal) -> Proposal {
     rider: account.name_of(db, saved.rider_id),
     changed_at: saved.changed_at,
     has_news: access.last_unread(db, user, id) is not none,
+    other_has_left: saved.status.is_open() and db.absent.has(db.other_side(saved, user.id)),
     allowed: access.allowed(db, user, saved),
   }
 }

@@ -103,12 +103,19 @@ pub type State {
   pub unread: store.Table<(Text, Text), Text> = store.Table(),
 
   pub tallies: store.Table<Text, Tally> = store.Table(),  // by user id
+
+  // The ids of the members whom staff have disabled, since a query can't read their accounts.
+  pub absent: store.Table<Text, ()> = store.Table(),
 }
 
 pub State is store.Tables
 
 pub fn State.horse_of(self, proposal: Proposal) -> Horse {
   @horses.get(proposal.horse_id) else panic("a horse is never removed")
+}
+
+pub fn State.other_side(self, proposal: Proposal, user_id: Str) -> Text {
+  if proposal.rider_id == user_id { @horse_of(proposal).owner_id } else { proposal.rider_id }
 }
 
 pub fn State.entries_today(self, user_id: Str, now: Moment) -> Int {
@@ -140,7 +147,7 @@ pub State is saved_state.Stored {
   // These run after every change, and `stet prove` shows that no mutation breaks a kept one.
   fn rules(before: State, after: State, edit tx: saved_state.Tx) {
     // A new table won't compile until it's listed here.
-    State { names, horses, proposals, history, unread, tallies } = after
+    State { names, horses, proposals, history, unread, tallies, absent } = after
     is_staff = tx.role >= Role.staff.rank()
 
     only_own_name = names.all_changes(before.names, (member_id, _, _) => member_id == tx.user_id)
@@ -155,6 +162,12 @@ pub State is saved_state.Stored {
       }),
     )
     proved require kept_names
+
+    follows_accounts = absent.all_changes(before.absent, (member_id, _, now) => {
+      (now is not none) == (tx.members.get(member_id)?.disabled == true)
+    })
+
+    tx.guard_rule("a member is marked as absent just while they're disabled", follows_accounts)
 
     kept_listings = tx.keeps_rule(
       "only its owner lists or changes a horse",

@@ -79,6 +79,10 @@ test "nobody is given a name that's taken, except an admin whom the settings add
   })
 }
 
+test "nobody is marked as absent while their account isn't disabled" {
+  expect who_may(current => current.absent.put("bo", ())).is_empty()
+}
+
 fn horse_of(owner_id: Str) -> Horse {
   Horse { owner_id, profile: Profile { name: "Juniper" }, price: 25, week: Week { limit: 6 } }
 }

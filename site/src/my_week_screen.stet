@@ -12,8 +12,9 @@ view MyWeekScreen() at "/my-week" in Shell {
   live own_horses = await Server.horses.my_listings()
   live all = await Server.proposals.mine()
   live arrangements = @all.filter(it => it.terms.status is :accepted)
-  live borrowed = @arrangements.filter(it => not it.horse.is_mine)
-  live lent = @arrangements.filter(it => it.horse.is_mine)
+  live counted = @arrangements.filter(it => not it.other_has_left)
+  live borrowed = @counted.filter(it => not it.horse.is_mine)
+  live lent = @counted.filter(it => it.horse.is_mine)
   live my_rides: List<(Text, Rides)> = @own_horses.map(it => (Text(it.profile.name), it.own_rides))
     + @borrowed.map(it => (it.horse.name, it.terms.rides))
 
@@ -38,6 +39,9 @@ view MyWeekScreen() at "/my-week" in Shell {
     </section>
   }
   <ProposalTable heading="Arrangements" shown={@arrangements}/>
+  if @counted.size < @arrangements.size {
+    <p class="muted">"An arrangement isn't counted in your week while the other side is away."</p>
+  }
   if @arrangements.is_empty() {
     <p class="muted">
       "You have no arrangements yet. " <a href="/">"Find a horse on the board."</a>

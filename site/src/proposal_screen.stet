@@ -10,7 +10,7 @@ import ./portrait { BesidePortrait }
 import ./standing { Standing, StandingBadge, would_fit }
 import ./waiting_week { WaitingWeek }
 import ./week_overlay { WeekOverlay }
-import ./words { cost_sum, dollars }
+import ./words { cost_sum, dollars, other_side }
 import ../../src/history
 import ../../src/news
 
@@ -56,7 +56,7 @@ view ProposalScreen(id: Text) at "/proposals/{id}" in Shell {
   <Conversation
     proposal_id={id}
     entries={@entries}
-    other={if @proposal.horse.is_mine { @proposal.rider } else { @proposal.horse.owner }}
+    other={other_side(@proposal)}
   />
 }
 
@@ -67,7 +67,7 @@ view Summary(proposal: Proposal) {
   <BesidePortrait coat={horse.coat} marking={horse.marking}>
     <hgroup>
       <h1>"{proposal.rider} and " <a href="/horses/{horse.id}">{horse.name}</a></h1>
-      <p class="row"><StandingBadge standing={Standing.of(proposal)}/>"Owned by {horse.owner}"</p>
+      <p class="row"><StandingBadge standing={Standing.of(proposal)} other={other_side(proposal)}/>"Owned by {horse.owner}"</p>
     </hgroup>
     <p class="terms">
       <b>{terms.rides.summary()}</b><br/><span>{cost_sum(terms.price, terms.rides)}</span>

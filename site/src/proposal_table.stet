@@ -5,7 +5,7 @@ import widgets/relative_time { RelativeTime }
 import ../../share/money { Dollars, weekly_cost }
 import ../../src/proposals { Proposal }
 import ./standing { Standing, StandingBadge }
-import ./words { dollars }
+import ./words { dollars, other_side }
 
 data Row {
   id: Text,
@@ -14,6 +14,7 @@ data Row {
   days: Text,
   weekly: Dollars,
   standing: Standing,
+  other: Text,
   changed_at: Moment,
   has_news: Bool,
 }
@@ -28,6 +29,7 @@ fn Row.new(proposal: Proposal) -> Row {
     days: proposal.terms.rides.summary(),
     weekly: weekly_cost(proposal.terms.price, proposal.terms.rides),
     standing: Standing.of(proposal),
+    other: other_side(proposal),
     changed_at: proposal.changed_at,
     has_news: proposal.has_news,
   }
@@ -42,7 +44,7 @@ pub view ProposalTable(heading: Str, shown: [Proposal]) {
     data_table.column("rider", "Rider", sortable: @sortable, width: 170, cell_class: "wraps"),
     data_table.column("days", "Days", sortable: false, cell_class: "wraps"),
     data_table.column("weekly", "Each week", sortable: @sortable, width: 130, numeric: true),
-    data_table.column("standing", "Status", sortable: @sortable, width: 210),
+    data_table.column("standing", "Status", sortable: @sortable, width: 210, cell_class: "wraps"),
     data_table.column("changed_at", "Changed", sortable: @sortable, width: 150),
   ]
   live table = data_table.table(shown.map(proposal => Row(proposal)), row => row.id, @columns)
@@ -58,7 +60,7 @@ pub view ProposalTable(heading: Str, shown: [Proposal]) {
             if row.has_news { <span class="news">"New"</span> }
           </span>
           "weekly" => "{dollars(row.weekly)}"
-          "standing" => <StandingBadge standing={row.standing}/>
+          "standing" => <StandingBadge standing={row.standing} other={row.other}/>
           "changed_at" => <RelativeTime at={row.changed_at} is_past={true}/>
           else => "{@table.cell_text(row, field)}"
         }

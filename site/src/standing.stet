@@ -5,12 +5,14 @@ pub table Standing | label: Str             | tone: Literal {
   fits             | "Waiting"              | "warning"
   does_not_fit     | "Waiting, doesn't fit" | "danger"
   accepted         | "Accepted"             | "success"
+  left             | "has left"             | "danger"
   declined         | "Declined"             | ""
   withdrawn        | "Withdrawn"            | ""
   ended            | "Ended"                | ""
 }
 
 pub fn Standing.of(proposal: Proposal) -> Standing {
+  if proposal.other_has_left { return :left }
   match proposal.terms.status {
     :waiting => if would_fit(proposal) { :fits } else { :does_not_fit }
     :accepted => :accepted
@@ -24,6 +26,10 @@ pub fn would_fit(proposal: Proposal) -> Bool {
   proposal.details is some(horse) and horse.load.fits(proposal.terms.rides)
 }
 
-pub view StandingBadge(standing: Standing) {
-  <span class="badge {standing.tone}">{standing.label}</span>
+// `other` is the other side's name.
+pub view StandingBadge(standing: Standing, other: Str) {
+  <span class="badge {standing.tone}">
+    if standing is :left { "{other} " }
+    {standing.label}
+  </span>
 }

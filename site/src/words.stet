@@ -1,6 +1,7 @@
-// Figures, as the screens write them.
+// Figures and names, as the screens write them.
 import ../../share/money { Dollars, Price, weekly_cost }
 import ../../share/rides { Rides }
+import ../../src/proposals { Proposal }
 
 // Whole dollars are written without cents.
 pub fn dollars(amount: Dollars) -> Text {
@@ -15,4 +16,8 @@ pub fn points(count: Int) -> Text { count.with_noun("point", "points") }
 // As in "2 days × $25 = $50 a week".
 pub fn cost_sum(price: Price, days: Rides) -> Text {
   "{days.count().with_noun("day", "days")} × {dollars(price)} = {dollars(weekly_cost(price, days))} a week"
+}
+
+pub fn other_side(proposal: Proposal) -> Text {
+  if proposal.horse.is_mine { proposal.rider } else { proposal.horse.owner }
 }
