@@ -1,13 +1,14 @@
-// What the other side sees while someone's account is disabled.
+// What the other side sees and is mailed while someone's account is disabled.
+import tasks
 import test_tabs { BrowserTab, css }
-import server/scenarios { TestClient, wait }
+import server/scenarios { Checkpoint, TestClient, checkpoint, kill, set_peer, start, wait }
 import ./account { signed_in }
 import ./history
 import ./main { play }
 import ./news
-import ./people { disable, enable }
-import ./proposals { Sharing, ask, seen_by, share_juniper }
-import ./horses
+import ./people { disable, enable, id_of }
+import ./proposals { Sharing, arrange, ask, seen_by, share_juniper }
+import ./horses { list_juniper }
 
 with scenarios, test_tabs
 
@@ -87,5 +88,112 @@ test "leaving and coming back add no entry to a conversation, and no mark" {
     disable("ann")
     enable("ann")
     expect bo.send(Server.history.entries(agreed)) == entries and bo.send(Server.news.count()) == 0
+  })
+}
+
+// ## Mail
+
+const ann_left = "Ann has left, so your arrangement for Juniper is on hold"
+const ann_is_back = "Ann is back, so your arrangement for Juniper is on again"
+
+// Lets the mail so far go, so that it isn't counted.
+fn quiet_checkpoint() -> Checkpoint {
+  wait(1m)
+  checkpoint()
+}
+
+fn headlines(since: Checkpoint, name: Str) -> List<Text> {
+  wait(1h)
+  since.outgoing_calls("MAIL {name}@example.com").map(mail => Text(mail.body.cut('.').0))
+}
+
+test "an owner's leaving and return are each mailed once, and not for a waiting proposal" {
+  play(() => {
+    _ = share_juniper()
+    since = quiet_checkpoint()
+    enable("ann")
+    for _ in 0..2 { disable("ann") }
+    expect headlines(since, "bo") == [ann_left]
+    for _ in 0..2 { enable("ann") }
+    expect headlines(since, "bo") == [ann_left, ann_is_back]
+    expect since.outgoing_calls("MAIL").size == 2
+  })
+}
+
+test "there's a mail for each arrangement, whether its owner or its rider has left" {
+  play(() => {
+    Sharing { ann, bo, cy, horse, agreed, .. } = share_juniper()
+    ann.send(Server.proposals.end(seen_by(ann, arrange(ann, bo, horse, [(:sunday, :light)]))))
+    second = arrange(ann, bo, horse, [(:sunday, :light)])
+    _ = arrange(bo, cy, list_juniper(bo), [(:sunday, :light)])
+    since = quiet_checkpoint()
+    disable("bo")
+    bo_left: Text = "Bo has left, so your arrangement for Juniper is on hold"
+    expect headlines(since, "ann") == [bo_left, bo_left] and headlines(since, "cy") == [bo_left]
+    mails = since.outgoing_calls("MAIL")
+    expect mails.size == 3
+    for id in [agreed, second] {
+      expect mails.count(mail => mail.contains("/proposals/{id}")) == 1
+    }
+  })
+}
+
+test "two requests at once to disable someone send one mail" {
+  play(() => {
+    (_, admin) = (share_juniper(), signed_in("admin"))
+    (disabling, since) = (Server.people.set_disabled(id_of(admin, "ann"), true), quiet_checkpoint())
+    _ = simulate(only: [], () => tasks.map_index(2, _ => admin.send(disabling)))
+    expect headlines(since, "bo") == [ann_left]
+  })
+}
+
+test "after a mail outage and a restart, the mail that an owner has left says that she's back" {
+  play(() => {
+    _ = (share_juniper(), quiet_checkpoint())
+    set_peer("smtp", :down)
+    disable("ann")
+    wait(20m)
+    enable("ann")
+    kill()
+    start([])
+    since = checkpoint()
+    set_peer("smtp", :ok)
+    expect headlines(since, "bo").sorted() == ["{ann_left} (Ann has since come back)", ann_is_back]
+  })
+}
+
+// How many minutes staff wait before they next disable or enable her.
+type Pause = Int where 0 <= it <= 30
+
+test "in whatever order the mails come, each one tells the truth about who has left" (
+  pauses: [Pause; 4],
+  is_back: Bool,
+  is_ended: Bool,
+) {
+  set_time_limit(5m)
+  play(() => {
+    Sharing { ann, bo, agreed, horse, .. } = share_juniper()
+    _ = quiet_checkpoint()
+    set_peer("smtp", :down)
+    late = arrange(ann, bo, horse, [(:sunday, :light)])
+    changes = if is_back { 4 } else { 3 }
+    for i in 0..changes {
+      if i % 2 == 0 { disable("ann") } else { enable("ann") }
+      wait(1m * pauses[i])
+    }
+
+    if is_ended { bo.send(Server.proposals.end(seen_by(bo, agreed))) }
+    since = checkpoint()
+    set_peer("smtp", :ok)
+    wait(1h)
+    mails = since.outgoing_calls("MAIL bo@example.com")
+
+    // There's one for each change and each arrangement, and the late acceptance.
+    expect mails.size == 2 * changes + 1
+    for mail in mails {
+      says_left = mail.body.contains("left") and not mail.body.contains("has since come back")
+      expect says_left != is_back
+      expect mail.body.contains("has since ended") == (is_ended and not mail.contains(late))
+    }
   })
 }

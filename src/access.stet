@@ -112,11 +112,18 @@ pub fn proposal_to(db: State, user: User, id: Str, action: Action) -> Proposal {
 }
 
 // The proposals that the user has made, and those for their horses, by id.
-pub fn proposals(db: State, user: User) -> Map<Text, Proposal> {
-  claim every id, saved in result { db.proposals.row(id) == saved and is_side(db, user.id, id) }
+pub fn proposals(db: State, user: User) -> Map<Text, Proposal> { proposals_of(db, user.id) }
 
-  var found = db.proposals.all_with_key(it => it.rider, user.id).to_map()
-  for horse_id in db.horses.all_with_key(it => it.owner, user.id).keys() {
+// These are for mailing each one's other side, and not for showing to whoever is calling.
+pub fn arrangements_of(db: State, member_id: Str) -> Map<Text, Proposal> {
+  proposals_of(db, member_id).filter((_, saved) => saved.status is :accepted)
+}
+
+fn proposals_of(db: State, member_id: Str) -> Map<Text, Proposal> {
+  claim every id, saved in result { db.proposals.row(id) == saved and is_side(db, member_id, id) }
+
+  var found = db.proposals.all_with_key(it => it.rider, member_id).to_map()
+  for horse_id in db.horses.all_with_key(it => it.owner, member_id).keys() {
     for row in db.proposals.all_with_key(it => it.horse, horse_id) {
       found[row.key()] = row.value()
     }

@@ -1,4 +1,4 @@
-// Tells each side of a proposal when the other has done something.
+// Tells each side of a proposal when the other has done something, or has left.
 import server/backend { Tx, User }
 import ./access
 import ./account
@@ -8,21 +8,52 @@ import ./state { Event, State }
 
 // `entry_id` is the entry in the conversation that has just been added.
 pub fn tell_other_side(edit db: State, edit tx: Tx, proposal_id: Str, entry_id: Str, event: Event) {
-  claim before news_mail.queue(_, member_id, about, _, _) { is_side(old db, member_id, about) }
+  claim before news_mail.queue(_, member_id, about, _, _, _) { is_side(old db, member_id, about) }
 
   proposal = db.proposals.get(proposal_id) else panic("a proposal is saved before its entries")
   horse = db.horse_of(proposal)
-  reader_id = if tx.user_id == horse.owner_id { proposal.rider_id } else { horse.owner_id }
+  reader_id = db.other_side(proposal, tx.user_id)
 
   // One mail is enough until they've looked, unless this settles whether the rides take place.
   is_outcome = event is :accepted | :declined | :ended
   if is_outcome or not db.unread.has((reader_id, proposal_id)) {
     author = account.name_of(db, tx.user_id)
     headline: Text = "{author} {deed(event)} {horse.profile.name}"
-    news_mail.queue(edit tx, reader_id, proposal_id, headline, proposal.status)
+    news_mail.queue(
+      edit tx,
+      reader_id,
+      proposal_id,
+      headline,
+      proposal.status,
+      other_has_left: false,
+    )
   }
 
   db.unread.put((reader_id, proposal_id), entry_id)
+}
+
+// Staff have just disabled or enabled this member. It's no step of theirs, so it leaves no mark.
+pub fn tell_of_absence(db: State, edit tx: Tx, absentee_id: Str, has_left: Bool) {
+  claim before news_mail.queue(_, member_id, about, _, _, _) {
+    is_side(db, member_id, about)
+      and is_side(db, absentee_id, about)
+      and db.proposals.row(about)?.status == :accepted
+  }
+
+  name = account.name_of(db, absentee_id)
+  (change, effect) = if has_left { ("has left", "on hold") } else { ("is back", "on again") }
+  for id, proposal in access.arrangements_of(db, absentee_id) {
+    horse = db.horse_of(proposal)
+    headline: Text = "{name} {change}, so your arrangement for {horse.profile.name} is {effect}"
+    news_mail.queue(
+      edit tx,
+      db.other_side(proposal, absentee_id),
+      id,
+      headline,
+      :accepted,
+      has_left,
+    )
+  }
 }
 
 // A mail never has a message's text.

@@ -5,12 +5,13 @@ import smtp
 import server/backend { Tx }
 import server/jobs
 import server/mail
+import ./account
 import ./account_mail
 import ./mail_settings { Mailer }
-import ./state { Status, database }
+import ./state { State, Status, database }
 
-// `status` is the proposal's, when this was queued.
-data Notice { member_id: Text, proposal_id: Text, headline: Text, status: Status? = none }
+// `status` and `other_has_left` are as they were when this was queued.
+data Notice { member_id: Text, proposal_id: Text, headline: Text, status: Status? = none, other_has_left: Bool = false }
 
 Notice is Json { is_saved = true }
 
@@ -22,8 +23,8 @@ Notices is jobs.Queue {
 }
 
 // The mail is only sent if the change is saved.
-pub fn queue(edit tx: Tx, member_id: Str, proposal_id: Str, headline: Str, status: Status) {
-  Notices {}.add(edit tx, member_id, Notice { member_id, proposal_id, headline, status })
+pub fn queue(edit tx: Tx, member_id: Str, proposal_id: Str, headline: Str, status: Status, other_has_left: Bool) {
+  Notices {}.add(edit tx, member_id, Notice { member_id, proposal_id, headline, status, other_has_left })
 }
 
 // Sends the mail until the server stops. account_mail logs what's wrong with the settings.
@@ -41,7 +42,7 @@ fn send(mailer: Mailer, site_url: Href, job: jobs.Job<Notice>) {
   address =
     smtp.Address.parse_international(member.name) else fail jobs.give_up(error.other("bad address"))
 
-  headline = headline_now(job.value)
+  headline = headline_now(database.state(), job.value)
   link: Href = "{site_url}/proposals/{job.value.proposal_id}"
   message = smtp.Mail {
     sender: smtp.Mailbox { name: "Share My Horse", address: mailer.sender },
@@ -53,12 +54,19 @@ fn send(mailer: Mailer, site_url: Href, job: jobs.Job<Notice>) {
   jobs.require_sent(mail.try_send_smtp(mailer.relay, job.idempotency_key, message))
 }
 
-// Mails that fail are tried again in any order, so one may arrive after the proposal has closed.
-fn headline_now(notice: Notice) -> Text {
-  proposal =
-    database.state().proposals.get(notice.proposal_id) else panic("a proposal is never removed")
-  if proposal.status == notice.status { return notice.headline }
-  "{notice.headline}{postscript(proposal.status)}"
+// Mails that fail are tried again in any order, so one may arrive after the proposal has closed, or
+// after its other side has left or come back.
+fn headline_now(db: State, notice: Notice) -> Text {
+  proposal = db.proposals.get(notice.proposal_id) else panic("a proposal is never removed")
+  var headline = copy notice.headline
+  other_id = db.other_side(proposal, notice.member_id)
+  if notice.status?.is_open() == true and db.absent.has(other_id) != notice.other_has_left {
+    change = if notice.other_has_left { "come back" } else { "left" }
+    headline.add(" ({account.name_of(db, other_id)} has since {change})")
+  }
+
+  if proposal.status != notice.status { headline.add(postscript(proposal.status)) }
+  headline
 }
 
 table postscript(status: Status) -> Str {

@@ -11,6 +11,7 @@ import ./account
 import ./account { UserName }
 import ./account_mail
 import ./naming
+import ./news
 import ./roles
 import ./roles { Role }
 import ./state { database, State }
@@ -94,6 +95,7 @@ export mutation set_disabled(
   claim identical((db.proposals, db.history, db.unread), old (db.proposals, db.history, db.unread))
   claim every horse_id: Text { db.horses.row(horse_id)?.week == (old db).horses.row(horse_id)?.week }
 
+  was_disabled = db.absent.has(id)
   if is_disabled {
     members.disable(edit tx, id, members.as_staff(staff), database)
     db.absent.put(id, ())
@@ -104,4 +106,6 @@ export mutation set_disabled(
     members.enable(edit tx, id, members.as_staff(staff), database)
     db.absent.remove(id)
   }
+
+  if is_disabled != was_disabled { news.tell_of_absence(db, edit tx, id, is_disabled) }
 }

@@ -68,6 +68,30 @@ test "a rival rider, staff and visitors can't tell what happens to a waiting pro
   })
 }
 
+test "disabling and enabling a rider doesn't tell staff whether he has an arrangement" {
+  set_time_limit(5m)
+  two_worlds.run(play, worlds => {
+    (ann, bo, cy, admin) = (joined("ann"), joined("bo"), joined("cy"), signed_in("admin"))
+    horse = list_juniper(ann)
+    from_bo = seen_by(ann, ask(bo, horse, [(:friday, :light)]))
+    from_cy = seen_by(ann, ask(cy, horse, [(:friday, :light)]))
+    _ = worlds.secretly_either(
+      owner: ann,
+      outsiders: [copy admin],
+      () => ann.post_call(Server.proposals.accept(from_bo)),
+      () => ann.post_call(Server.proposals.accept(from_cy)),
+    )
+
+    for is_disabled in [true, false, true] {
+      admin.send(Server.people.set_disabled(people.id_of(admin, "bo"), is_disabled))
+    }
+
+    admin.send(Server.people.invite("Eve", "eve@example.com", :member))
+    admin.send(Server.people.withdraw(people.id_of(admin, "eve")))
+    pry([admin])
+  })
+}
+
 test "others can't tell what an owner does to a horse that's off the board" {
   set_time_limit(5m)
   two_worlds.run(play, worlds => {
