@@ -7,6 +7,7 @@
 import server/backend { After, Staff, Tx }
 import server/members
 import server/password_reset
+import server/rules
 import ./account
 import ./account { UserName }
 import ./account_mail
@@ -26,6 +27,15 @@ pub fn add_first_admin() {
     Role.admin.rank(),
     (draft, admin) => { draft.state.names.insert(admin.id, "Admin") },
   )
+}
+
+// An older release disabled members without marking them as absent. Nobody is mailed about those.
+pub fn mark_earlier_absences() {
+  for member in database.members().list().items {
+    if member.disabled and not database.state().absent.has(member.id) {
+      database.change(rules.no_caller(), (db, _) => db.absent.put(member.id, ()))
+    }
+  }
 }
 
 pub data Person {

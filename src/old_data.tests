@@ -1,0 +1,62 @@
+// old_data/ is what the program saved in a scene, before names had to be unique and before it kept
+// a table of who's absent. Besides Ann, two members are named Bo and one You, and a guest has been
+// invited as "ann". Cy has Fridays on Ann's Juniper, and has been disabled.
+import test_tabs { css }
+import server/scenarios { checkpoint, kill, start, wait }
+import ./account { signed_in }
+import ./main { play_on }
+import ./people { disable, enable }
+import ./proposals { ask }
+import ./horses
+
+with scenarios
+
+const saved_files = embed "old_data/"
+
+fn play_on_old_data(scene: fn()) {
+  paths: List<Text> = saved_files.map(((name, _)) => "data/{name}")
+  var files = List<(Str, [u8])>()
+  for i, (_, bytes) in saved_files { files.push((paths[i], bytes)) }
+  play_on(files, scene)
+}
+
+test "members whose saved names clash keep them, and can sign in and propose days" {
+  play_on_old_data(() => {
+    ann = signed_in("ann")
+    horse = ann.send(Server.horses.board())[0].id
+    for (mailbox, name) in [("bo", "Bo"), ("other-bo", "Bo"), ("you", "You")] {
+      id = ask(signed_in(mailbox), horse, [(:sunday, :light)])
+      expect ann.send(Server.proposals.one(id)).rider == name
+    }
+  })
+}
+
+test "a saved invitation whose name clashes can be sent again, but nobody else gets a saved name" {
+  play_on_old_data(() => {
+    admin = signed_in("admin")
+    admin.send(Server.people.invite("ann", "guest@example.com", :member))
+    for name in ["Ann", "Bo", "Cy"] {
+      expect admin.send(Server.people.invite(name, "new@example.com", :member)) fails e
+        and e.message.starts_with("That name is taken.")
+    }
+  })
+}
+
+test "someone who was disabled already is shown to have left, and only his return is mailed"
+    with test_tabs {
+  play_on_old_data(() => {
+    since = checkpoint()
+    tab = signed_in("ann").open_tab("/my-week")
+    expect tab.texts(css(".stats dd, .badge")) == ["2", "$0", "$0", "Cy has left"]
+    disable("cy")
+    wait(1m)
+    expect since.outgoing_calls("MAIL").is_empty()
+    enable("cy")
+    wait(1m)
+    expect since.outgoing_calls("MAIL ann@example.com").size == 1
+    kill()
+    start([])
+    tab.reload()
+    expect tab.texts(css(".stats dd, .badge")) == ["2", "$0", "$25", "Accepted"]
+  })
+}
