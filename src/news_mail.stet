@@ -11,7 +11,13 @@ import ./mail_settings { Mailer }
 import ./state { State, Status, database }
 
 // `status` and `other_has_left` are as they were when this was queued.
-data Notice { member_id: Text, proposal_id: Text, headline: Text, status: Status? = none, other_has_left: Bool = false }
+data Notice {
+  member_id: Text,
+  proposal_id: Text,
+  headline: Text,
+  status: Status? = none,
+  other_has_left: Bool = false,
+}
 
 Notice is Json { is_saved = true }
 
@@ -23,8 +29,21 @@ Notices is jobs.Queue {
 }
 
 // The mail is only sent if the change is saved.
-pub fn queue(edit tx: Tx, member_id: Str, proposal_id: Str, headline: Str, status: Status, other_has_left: Bool) {
-  Notices {}.add(edit tx, member_id, Notice { member_id, proposal_id, headline, status, other_has_left })
+pub fn queue(
+  edit tx: Tx,
+  member_id: Str,
+  proposal_id: Str,
+  headline: Str,
+  status: Status,
+  other_has_left: Bool,
+) {
+  Notices {}.add(edit tx, member_id, Notice {
+    member_id,
+    proposal_id,
+    headline,
+    status,
+    other_has_left,
+  })
 }
 
 // Sends the mail until the server stops. account_mail logs what's wrong with the settings.

@@ -53,11 +53,7 @@ view ProposalScreen(id: Text) at "/proposals/{id}" in Shell {
       else => {}
     }
   }
-  <Conversation
-    proposal_id={id}
-    entries={@entries}
-    other={other_side(@proposal)}
-  />
+  <Conversation proposal_id={id} entries={@entries} other={other_side(@proposal)}/>
 }
 
 view Summary(proposal: Proposal) {
@@ -67,7 +63,10 @@ view Summary(proposal: Proposal) {
   <BesidePortrait coat={horse.coat} marking={horse.marking}>
     <hgroup>
       <h1>"{proposal.rider} and " <a href="/horses/{horse.id}">{horse.name}</a></h1>
-      <p class="row"><StandingBadge standing={Standing.of(proposal)} other={other_side(proposal)}/>"Owned by {horse.owner}"</p>
+      <p class="row">
+        <StandingBadge standing={Standing.of(proposal)} other={other_side(proposal)}/>
+        "Owned by {horse.owner}"
+      </p>
     </hgroup>
     <p class="terms">
       <b>{terms.rides.summary()}</b><br/><span>{cost_sum(terms.price, terms.rides)}</span>
