@@ -3,6 +3,7 @@ import tasks
 import server/backend { fake_user }
 import ../share/profile { Profile }
 import ../share/rides { Rides }
+import ./access
 import ./horses
 import ./proposals
 import ./rules
@@ -49,6 +50,7 @@ test "each list, and a start's check of waiting proposals, takes about one read 
   on_board = if is_listed or user.id == "ann" { horse_count } else { 0 }
   expect tasks.isolated(limits: limits, () => horses.board(user, db).size) == on_board
   expect tasks.isolated(limits: limits, () => proposals.mine(user, db).size) == row_count
+  expect tasks.isolated(limits: limits, () => access.arrangements_of(db, user.id).is_empty())
   expect tasks.isolated(limits: limits, () => {
     db.proposals.all().to_map().all((id, proposal) => rules.waits_alone(db, id, none, proposal))
   })

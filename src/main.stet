@@ -10,6 +10,7 @@ import server/compression
 import server/config
 import server/earlier_pages
 import server/http
+import server/members
 import server/private_rows
 import server/saved_state
 import ./access
@@ -21,6 +22,10 @@ import ./state { database }
 // Nothing can look inside a conversation without asking whether the user is one of its two sides.
 // The rules look at each new entry too, but only to allow or refuse the change that adds it.
 claim never uses private_rows.read_as except [access.history_reader, state.State.rules]
+
+// Only this mutation disables or enables an account, so `State.absent` misses none.
+claim never uses members.disable except [people.set_disabled]
+claim never uses members.enable except [people.set_disabled]
 
 fn main() {
   system.private_file_modes()  // so that this machine's other users can't read what it saves

@@ -12,6 +12,11 @@ pub fn is_reserved(name: Str) -> Bool { key(name) is "you" | "owner" | "sharer" 
 // Names someone who is joining or being invited. If they're invited again they may keep their name,
 // even one that was saved before names had to be unique.
 pub fn give(edit db: State, member_id: Str, name: UserName) {
+  claim succeeds
+    == (is_named(old db, member_id, name)
+      or (not is_reserved(name) and not any id: Text { is_named(old db, id, name) }))
+  claim if succeeds { db.names.row(member_id) == name }
+
   is_their_own = db.names.get(member_id) is some(earlier) and key(earlier) == key(name)
   is_taken = is_reserved(name) or db.names.count_by(it => it.key, key(name)) > 0
   if is_taken and not is_their_own {
@@ -22,6 +27,10 @@ pub fn give(edit db: State, member_id: Str, name: UserName) {
   }
 
   db.names.put(member_id, name)
+}
+
+pub spec fn is_named(db: State, member_id: Str, name: Str) -> Bool {
+  db.names.row(member_id) is some(saved) and key(saved) == key(name)
 }
 
 test "names are the same if they match once capitals and all white space are ignored" {

@@ -25,7 +25,11 @@ pub fn add_first_admin() {
     "ADMIN_PASSWORD",
     database,
     Role.admin.rank(),
-    (draft, admin) => { draft.state.names.insert(admin.id, "Admin") },
+    (draft, _) => {
+      // `State.rules` lets only such a change use this name.
+      if draft.tx.role < Role.admin.rank() { panic("this change is the new admin's own") }
+      draft.state.names.insert(draft.tx.user_id, "Admin")
+    },
   )
 }
 
@@ -103,7 +107,9 @@ export mutation set_disabled(
 ) {
   claim if succeeds { db.absent.has(id) == is_disabled }
   claim identical((db.proposals, db.history, db.unread), old (db.proposals, db.history, db.unread))
-  claim every horse_id: Text { db.horses.row(horse_id)?.week == (old db).horses.row(horse_id)?.week }
+  claim every horse_id: Text {
+    db.horses.row(horse_id)?.week == (old db).horses.row(horse_id)?.week
+  }
 
   was_disabled = db.absent.has(id)
   if is_disabled {

@@ -63,6 +63,7 @@ export query mine(user: User, db: State) -> List<Proposal> {
     is_side(db, user.id, item.terms.id)
       and is_current(db, item.terms)
       and has_due_details(db, user.id, item)
+      and says_who_left(db, user.id, item)
   }
 
   var all = List<Proposal>()
@@ -73,7 +74,9 @@ export query mine(user: User, db: State) -> List<Proposal> {
 export query one(user: User, db: State, id: Text) -> Proposal {
   claim succeeds == is_side(db, user.id, id)
   claim if succeeds { result.terms.id == id and is_current(db, result.terms) }
-  claim if succeeds { has_due_details(db, user.id, result) }
+  claim if succeeds {
+    has_due_details(db, user.id, result) and says_who_left(db, user.id, result)
+  }
 
   shown(db, user, id, access.proposal(db, user, id))
 }
@@ -266,6 +269,14 @@ pub spec fn is_current(db: State, terms: Terms) -> Bool {
 pub spec fn has_due_details(db: State, user_id: Str, sent: Proposal) -> Bool {
   db.proposals.row(sent.terms.id) is some(saved)
     and (sent.details is not none) == may_see(db, user_id, saved.horse_id)
+}
+
+// Whether it says that the other side has left just if they have, and it isn't closed.
+pub spec fn says_who_left(db: State, user_id: Str, sent: Proposal) -> Bool {
+  saved = db.proposals.row(sent.terms.id) else return false
+  horse = db.horses.row(saved.horse_id) else return false
+  other_id = if horse.owner_id == user_id { saved.rider_id } else { horse.owner_id }
+  sent.other_has_left == (saved.status is :waiting | :accepted and db.absent.has(other_id))
 }
 
 pub spec fn is_at(db: State, terms: Terms, status: Status) -> Bool {
