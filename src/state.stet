@@ -328,7 +328,9 @@ pub State is saved_state.Stored {
 
     // A start tests all the rows at once, in a form that the proof can follow.
     is_start = before.horses.size() == 0
-    checks.guard_rule("the saved rows are valid", not is_start or rules.are_all_valid(after))
+    are_valid = not is_start or rules.are_all_valid(after)
+    prove if is_start and are_valid { after.is_valid() }
+    checks.guard_rule("the saved rows are valid", are_valid)
     proved require if before.is_valid() and checks.have_passed() { after.is_valid() }
   }
 }
