@@ -138,11 +138,19 @@ test "there's a mail for each arrangement, whether its owner or its rider has le
   })
 }
 
-test "two requests at once to disable someone send one mail" {
+// How many milliseconds late a call in a race is sent.
+type Lag = Int where 0 <= it <= 10
+
+test "two requests at once to disable someone send one mail" (lags: [Lag; 2]) {
+  set_time_limit(5m)
   play(() => {
     (_, admin) = (share_juniper(), signed_in("admin"))
     (disabling, since) = (Server.people.set_disabled(id_of(admin, "ann"), true), quiet_checkpoint())
-    _ = simulate(only: [], () => tasks.map_index(2, _ => admin.send(disabling)))
+    _ = simulate(only: [], () => tasks.map_index(2, i => {
+      wait(1ms * lags[i])
+      admin.send(disabling)
+    }))
+
     expect headlines(since, "bo") == [ann_left]
   })
 }
