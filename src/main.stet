@@ -1,8 +1,9 @@
 // Starts the server, which embeds the built page. Its settings are HOST, PORT, HOSTS, DATA,
-// STET_BEHIND_PROXY, ADMIN_EMAIL, ADMIN_PASSWORD and those in mail_settings.stet.
+// STET_BEHIND_PROXY, TIME_ZONE, ADMIN_EMAIL, ADMIN_PASSWORD and those in mail_settings.stet.
 
 import cores
 import settings
+import settings { Given }
 import system
 import server/backend
 import server/built_page
@@ -14,6 +15,7 @@ import server/members
 import server/private_rows
 import server/saved_state
 import ./access
+import ./calendar
 import ./people
 import ./privacy
 import ./routes
@@ -33,9 +35,10 @@ fn main() {
   port = settings.port("PORT") else 8080
   routes.config().validate(host)  // so that a bad setting stops it before it upgrades the data
   var page = built_page.load()
-  with saved_state.Store = database.open(state.store_options) {
+  with Given = settings.give(calendar.zone_from_settings()), saved_state.Store = database.open(state.store_options) {
     // After a deploy, a returning visitor then downloads only what has changed in the scripts.
     earlier_pages.remember(edit page, database.upload_folder().path)
+    calendar.catch_up_at_start()
     people.add_first_admin()
     people.mark_earlier_absences()
 

@@ -5,6 +5,7 @@ import server/members
 import server/private_rows { Private }
 import server/saved_state
 import server/store
+import ../share/dates { Date }
 import ../share/money { Price }
 import ../share/profile { Profile }
 import ../share/rides { Rides }
@@ -106,6 +107,8 @@ pub type State {
 
   // The ids of the members whom staff have disabled, since a query can't read their accounts.
   pub absent: store.Table<Text, ()> = store.Table(),
+
+  pub today: Date = 0,  // in the stable's time zone, as calendar.stet keeps it
 }
 
 pub State is store.Tables
@@ -147,8 +150,11 @@ pub State is saved_state.Stored {
   // These run after every change, and `stet prove` shows that no mutation breaks a kept one.
   fn rules(before: State, after: State, edit tx: saved_state.Tx) {
     // A new table won't compile until it's listed here.
-    State { names, horses, proposals, history, unread, tallies, absent } = after
+    State { names, horses, proposals, history, unread, tallies, absent, today } = after
     is_staff = tx.role >= Role.staff.rank()
+
+    kept_date = tx.keeps_rule("the date never goes back", today >= before.today)
+    proved require kept_date
 
     only_own_name = names.all_changes(before.names, (member_id, _, _) => member_id == tx.user_id)
     tx.guard_rule("only staff can set someone else's name", only_own_name or is_staff)

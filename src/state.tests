@@ -1,6 +1,7 @@
 // These tests break each rule in `State.rules` on purpose. The mutations never do, so nothing else
 // would notice if a rule were weakened or removed. The same works for a rule that you add.
 
+import ../share/dates { march }
 import ../share/rides { Day, Effort }
 import ./week { Booking }
 
@@ -8,7 +9,7 @@ import ./week { Booking }
 // declined one. Her Biscuit and Clover have no proposals, and Clover is off the board. Bo's
 // name clashes with another, as one that was saved long ago may.
 fn stable() -> State {
-  var rows = State {}
+  var rows = State { today: march(3) }
   for id in ["bo", "other-bo"] { rows.names.insert(id, "Bo") }
   rows.horses.insert("juniper", horse_of("ann"))
   rows.horses.insert("biscuit", horse_of("ann"))
@@ -362,4 +363,9 @@ test "after 300 entries in a day, a member can only settle proposals" {
   })
 
   expect may_write == (count == 300)
+}
+
+test "the date never goes back" {
+  expect is_allowed("", current => { current.today = march(4) })
+  expect who_may(current => { current.today = march(2) }).is_empty()
 }

@@ -1,0 +1,30 @@
+// The stable's date. It's saved, so that it never goes back and a query needn't read the clock.
+import settings
+import settings { Given }
+import tzdata
+import zone { Zone }
+import server/backend { Tx }
+import server/jobs
+import server/rules
+import ../share/dates
+import ./state { State, database }
+
+pub fn zone_from_settings() -> Zone {
+  expected: Literal = "a time zone's name, such as America/Los_Angeles"
+  settings.parsed("TIME_ZONE", name => tzdata.load(name), expected) else Zone.new_utc()
+}
+
+// A change that depends on the date begins with this, in case midnight's is late.
+pub fn catch_up(edit db: State, tx: Tx) { db.today = max(db.today, date_at(tx.now)) }
+
+fn date_at(now: Moment) -> dates.Date {
+  dates.of(Given<Zone>.get().to_local(now).date) else panic("the clock is after 1970")
+}
+
+pub fn catch_up_at_start() {
+  database.change(rules.no_caller(), (db, tx) => catch_up(edit db, tx))
+}
+
+pub fn catch_up_each_midnight() {
+  jobs.daily(database, "new date", Given<Zone>.get(), (db, tx) => catch_up(edit db, tx))
+}
