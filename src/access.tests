@@ -20,7 +20,7 @@ test "each route keeps users apart" with scenarios {
   access_test.run(play, set_up_users, [
     :shared("/_calls/account/join"),
     :shared("/_calls/reset/*"),
-    :shared("/_calls/horses/board /_calls/horses/one"),
+    :shared("/_calls/horses/board /_calls/horses/one /_calls/diaries/weeks"),
     :shared_input("/_calls/proposals/propose", "horse_id"),
   ])
 }

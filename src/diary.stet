@@ -1,5 +1,6 @@
 // A horse's rides on real dates. The regular week fills the diary, so only what differs is saved,
 // and nothing has to happen as the days pass.
+import server/store
 import ../share/clashes { Clash }
 import ../share/dates { Date, next_monday }
 import ../share/rides { Effort }
@@ -18,7 +19,11 @@ pub type Diary {
   resting: Set<Int> = Set(),
 }
 
+pub Diary is store.Row
+
 pub data WouldBreak { clashes: List<Clash> }
+
+pub fn WouldBreak.reasons(self) -> Text { clashes.reasons(@clashes) }
 
 pub fn Diary.new(regular: Week, today: Date) -> Diary { Diary { opened: today, regular } }
 
@@ -110,8 +115,8 @@ fn Diary.effort_under(self, next: Week, start: Date, date: Int) -> Effort? {
 
 // The new week's rides and a lower limit start next Monday, and a higher limit applies at once.
 pub fn Diary.replan(edit self, next: Week, today: Date) {
-  clashes = @clashes_with_week(next, today)
-  if not clashes.is_empty() { fail WouldBreak { clashes } }
+  found = @clashes_with_week(next, today)
+  if not found.is_empty() { fail WouldBreak { clashes: found } }
   this_week = @keep_weeks_so_far(today)
   @earlier[this_week].limit = max(@earlier[this_week].limit, next.limit)
   @regular = next
@@ -161,7 +166,7 @@ pub fn Diary.clashes_with_extra(self, date: Date, effort: Effort) -> List<Clash>
 }
 
 pub fn Diary.add_extra(edit self, date: Date, extra: Booking) {
-  clashes = @clashes_with_extra(date, extra.effort)
-  if not clashes.is_empty() { fail WouldBreak { clashes } }
+  found = @clashes_with_extra(date, extra.effort)
+  if not found.is_empty() { fail WouldBreak { clashes: found } }
   @extras[date] = extra
 }

@@ -9,6 +9,8 @@ import ../share/workload { Limit, Workload }
 import ./access
 import ./account
 import ./allowance
+import ./calendar
+import ./diary { Diary }
 import ./sides { is_side, may_see }
 import ./state { State }
 import ./week { Holder, Week }
@@ -76,9 +78,15 @@ pub fn nameplate(db: State, user: User, id: Str, saved: state.Horse) -> Nameplat
 fn riders(db: State, user: User, saved: state.Horse) -> List<Text> {
   saved.week.days.map(booking => match booking?.holder {
     none => ""
-    some(:owner) => if access.owns(user, saved) { "You" } else { "Owner" }
-    some(:arrangement(id)) => sharer(db, user, id)
+    some(holder) => rider_label(db, user, saved, holder)
   })
+}
+
+pub fn rider_label(db: State, user: User, saved: state.Horse, holder: Holder) -> Text {
+  match holder {
+    :owner => if access.owns(user, saved) { "You" } else { "Owner" }
+    :arrangement(id) => sharer(db, user, id)
+  }
 }
 
 // Anyone can join, so the board doesn't say which sharer is at the stable on which day.
@@ -128,6 +136,7 @@ export mutation add(user: User, edit db: State, edit tx: Tx, listing: Listing) -
     db.horses.row(result) is some(saved) and listing_of(saved) == listing
   }
 
+  calendar.catch_up(edit db, tx)
   allowance.check_room_for_horse(db, user.id)
   var horse = state.Horse {
     owner_id: user.id,
@@ -138,20 +147,28 @@ export mutation add(user: User, edit db: State, edit tx: Tx, listing: Listing) -
 
   plan_week(edit horse.week, listing)
   id = tx.new_id()
+  db.diaries.insert(id, Diary(horse.week, db.today))
   db.horses.insert(id, horse)
   id
 }
 
-export mutation update(user: User, edit db: State, id: Text, change: Edit<Listing>) -> Listing {
+export mutation update(user: User, edit db: State, edit tx: Tx, id: Text, change: Edit<Listing>) -> Listing {
   claim if succeeds {
     db.horses.row(id) is some(saved) and listing_of(saved) == result
   }
 
+  calendar.catch_up(edit db, tx)
   var horse = access.own_horse(db, user, id)
   listing = change.over(listing_of(horse))
   horse.profile = listing.profile
   horse.price = listing.price
   plan_week(edit horse.week, listing)
+  var diary = db.diary_of(id)
+  diary.replan(horse.week, db.today) catch refusal {
+    fail calls.invalid("That doesn't fit the diary. {refusal.reasons()}")
+  }
+
+  db.diaries.put(id, diary)
   db.horses.put(id, horse)
   listing
 }

@@ -1,9 +1,11 @@
 // Long runs of drawn steps by four people, on the server and on the model.
 import random { Rng }
 import server/scenarios { kill, start }
+import ./diaries { wait_days }
 import ./main { play }
 import ./model { Action, Decision, Details, Person, Plan, Stable, Step }
 import ./model_calls { Members }
+import ./model_diary { longest_run }
 
 with scenarios
 
@@ -32,6 +34,10 @@ fn compare_run(seed: u32, step_count: Int) -> Stable {
       start([])
     }
 
+    if rng.chance(0.15) and stable.today + 5 <= longest_run {
+      pass_days(edit members, edit stable, 1 + rng.below(5))
+    }
+
     // One step in five is taken from a screen that's out of date.
     screens.push(stable)
     age = if rng.chance(0.2) { rng.below(min(screens.size, 8)) } else { 0 }
@@ -55,6 +61,16 @@ fn compare_run(seed: u32, step_count: Int) -> Stable {
   }
 
   stable
+}
+
+fn pass_days(edit members: Members, edit stable: Stable, days: Int) {
+  wait_days(days)
+  for _ in 0..days { stable.pass_midnight() }
+
+  // A session only lasts 30 days.
+  for person in Person.all {
+    if not stable.disabled.has(person) { members.sign_in_again(person) }
+  }
 }
 
 // Most steps are ones that make sense, or a run would seldom get as far as a busy week.

@@ -16,6 +16,7 @@ import server/private_rows
 import server/saved_state
 import ./access
 import ./calendar
+import ./diaries
 import ./people
 import ./privacy
 import ./routes
@@ -41,6 +42,7 @@ fn main() {
     calendar.catch_up_at_start()
     people.add_first_admin()
     people.mark_earlier_absences()
+    diaries.open_missing()
 
     // Up to four cores serve requests. They share what's provided above, and each has its own
     // copy of anything that's created inside this call (stet doc SERVICE.cores).

@@ -6,8 +6,8 @@ import ./account { joined }  // so that stet eval has it
 pub fn play(scene: fn()) { play_on([], scene) }
 
 // The same, on a disk that has these files already. Put any settings that the server needs here, as
-// in "LIMIT=5".
-pub fn play_on(files: [(Str, [u8])], scene: fn()) {
+// in "LIMIT=5". A scene starts at 09:00 UTC on Monday 1 March 2027, or `days_later`.
+pub fn play_on(files: [(Str, [u8])], days_later: Int = 0, scene: fn()) {
   settings: [Str] = [
     "ADMIN_EMAIL=admin@example.com",
     "ADMIN_PASSWORD=a-password",
@@ -16,5 +16,13 @@ pub fn play_on(files: [(Str, [u8])], scene: fn()) {
     "SITE_URL=https://app.example",
   ]
 
-  scenarios.run(main, settings: settings, files: files, scene)
+  scenarios.run(main, autostart: days_later == 0, settings: settings, files: files, () => {
+    if days_later != 0 {
+      scenarios.move_clock(24h * days_later)
+      scenarios.start([])
+      scenarios.wait(1s)
+    }
+
+    scene()
+  })
 }

@@ -1,5 +1,6 @@
 // A plain stable to compare the server with. It's written from SPEC.md and NOTES.md, and calls none
 // of the app's code, so that a slip there can't be in both.
+import ./model_diary { Diary, monday_of }
 
 pub type Person = ann | bo | cy | admin
 
@@ -8,7 +9,7 @@ pub type Plan = [Int; 7]
 
 // Prices are in cents.
 pub data Details { price: Int, limit: Int, own: Plan }
-pub data Horse { owner: Person, details: Details, is_listed: Bool = true }
+pub data Horse { owner: Person, details: Details, diary: Diary, is_listed: Bool = true }
 
 pub type Status = waiting | accepted | declined | withdrawn | ended
 pub data Terms { plan: Plan, price: Int, status: Status = :waiting, suggestion: Plan? = none }
@@ -41,7 +42,10 @@ pub data Stable {
   horses: Map<Text, Horse> = Map(),
   proposals: Map<Text, Proposal> = Map(),
   disabled: List<Person> = [],
+  today: Int = 0,
 }
+
+pub fn Stable.pass_midnight(edit self) { @today += 1 }
 
 // Takes a step, or returns false if it has to be refused. Anything that it adds gets `new_id`.
 pub fn Stable.apply(edit self, step: Step, new_id: Str) -> Bool {
@@ -50,11 +54,15 @@ pub fn Stable.apply(edit self, step: Step, new_id: Str) -> Bool {
   match step.action {
     :list(details) => {
       if not is_safe([details.own], details.limit) { return false }
-      @horses[new_id] = Horse { owner: who, details }
+      @horses[new_id] = Horse { owner: who, details, diary: Diary(details.limit, details.own, @today) }
     }
     :change(id, seen, details) => {
       if @horses[id].owner != who or @horses[id].details != seen { return false }
       if not is_safe(@agreed(id) + [details.own], details.limit) { return false }
+      var diary = copy @horses[id].diary
+      diary.change(details.limit, details.own, @today)
+      if not diary.is_safe() { return false }
+      @horses[id].diary = diary
       @horses[id].details = details
     }
     :set_listed(id, is_listed) => {
@@ -112,7 +120,11 @@ fn Stable.decide(edit self, who: Person, id: Str, decision: Decision) -> Bool {
     :suggest(plan) => who == owner and plan.sum() > 0 and plan != terms.plan and @fits(horse, plan)
   }
 
-  if not is_allowed { return false }
+  var diary = copy @horses[horse].diary
+  if decision is :accept { diary.repeat(id, terms.plan, monday_of(@today) + 7) }
+  if decision is :end { diary.rides.retain(ride => ride.holder != id or ride.date <= @today) }
+  if not is_allowed or not diary.is_safe() { return false }
+  @horses[horse].diary = diary
   (changed, word) = match decision {
     :accept => (Terms { ..terms, status: :accepted }, "accepted")
     :decline => (Terms { ..terms, status: :declined }, "declined")
@@ -189,17 +201,19 @@ pub data ProposalView {
 pub data View {
   board: Map<Text, HorseView>,
   opened: Map<Text, HorseView>,  // the horses that they can open, on the board or off it
+  diaries: Map<Text, List<Text>>,  // a line for each week, and for each ride
   proposals: Map<Text, ProposalView>,
   news: Int,
 }
 
 pub fn Stable.shown_to(self, who: Person) -> View {
-  var shown = View { board: Map(), opened: Map(), proposals: Map(), news: 0 }
+  var shown = View { board: Map(), opened: Map(), diaries: Map(), proposals: Map(), news: 0 }
   for id, horse in @horses {
     if horse.is_listed or horse.owner == who { shown.board[id] = @horse_view(who, id) }
     ongoing = @proposals_for(id, :waiting) + @proposals_for(id, :accepted)
     if shown.board.has(id) or ongoing.any(it => it.rider == who) {
       shown.opened[id] = @horse_view(who, id)
+      shown.diaries[id] = @diary_view(who, horse)
     }
   }
 
@@ -228,15 +242,7 @@ fn Stable.horse_view(self, who: Person, id: Str) -> HorseView {
     (if horse.owner == who { "You" } else { "Owner" }, horse.details.own),
   ]
   for proposal in @proposals_for(id, :accepted) {
-    name = if who == proposal.rider {
-      "You"
-    } else if who == horse.owner {
-      proposal.rider.label()
-    } else {
-      "Sharer"
-    }
-
-    holders.push((name, proposal.terms.plan))
+    holders.push((proposal.rider_label(who), proposal.terms.plan))
   }
 
   var week = [0; 7], riders = List.filled(7, Text(""))
@@ -255,6 +261,26 @@ fn Stable.horse_view(self, who: Person, id: Str) -> HorseView {
     is_listed: horse.is_listed,
     may_propose: @may_propose(who, id),
   }
+}
+
+fn Proposal.rider_label(self, who: Person) -> Text {
+  if who == @rider { "You" } else if who == @owner { @rider.label() } else { "Sharer" }
+}
+
+fn Stable.diary_view(self, who: Person, horse: Horse) -> List<Text> {
+  var lines = List<Text>()
+  for date in monday_of(@today)..monday_of(@today) + 91 {
+    if date % 7 == 0 {
+      lines.push("week of {date}: {horse.diary.points_in(date / 7)} of {horse.diary.limits[date / 7]}")
+    }
+
+    ride = horse.diary.on(date) else continue
+    owner = if horse.owner == who { "You" } else { "Owner" }
+    rider = if ride.holder == "" { Text(owner) } else { @proposals[ride.holder].rider_label(who) }
+    lines.push("{date}: {rider} {ride.points} {ride.is_extra}")
+  }
+
+  lines
 }
 
 fn Person.label(self) -> Text {

@@ -1,10 +1,12 @@
 // Takes the model's steps on the real server, and reads back what each person is shown.
 import calls { Edit, Seen }
 import server/scenarios { TestClient }
+import ../share/dates { march }
 import ../share/money { Dollars }
 import ../share/profile { Profile }
 import ../share/rides { Effort, Rides }
 import ./account { signed_in }
+import ./diaries { DiaryWeek }
 import ./history
 import ./horses { Listing }
 import ./model { Decision, Details, HorseView, Person, Plan, ProposalView, Step, View }
@@ -81,6 +83,7 @@ pub fn Members.shown_to(self, who: Person, horse_ids: [Text]) -> View {
 
   View {
     board: Map.of(client.send(Server.horses.board()), horse => (horse.id, horse_view(horse))),
+    diaries: Map.of(opened.keys(), id => (copy id, diary_view(client.send(Server.diaries.weeks(id))))),
     opened,
     proposals: Map.of(
       client.send(Server.proposals.mine()),
@@ -100,6 +103,19 @@ fn horse_view(horse: horses.Horse) -> HorseView {
     is_listed: horse.is_listed,
     may_propose: horse.may_propose,
   }
+}
+
+fn diary_view(weeks: [DiaryWeek]) -> List<Text> {
+  var lines = List<Text>()
+  for week in weeks {
+    lines.push("week of {week.monday - march(1)}: {week.points} of {week.limit}")
+    for day in week.days {
+      ride = day.ride else continue
+      lines.push("{day.date - march(1)}: {ride.rider} {ride.effort.points} {ride.is_extra}")
+    }
+  }
+
+  lines
 }
 
 fn proposal_view(client: TestClient, proposal: proposals.Proposal) -> ProposalView {

@@ -4,6 +4,7 @@
 import test_tabs { css }
 import server/scenarios { checkpoint, kill, start, wait }
 import ./account { signed_in }
+import ./diaries { points_of, riding }
 import ./main { play_on }
 import ./people { disable, enable }
 import ./proposals { ask }
@@ -13,11 +14,17 @@ with scenarios
 
 const saved_files = embed "old_data/"
 
-fn play_on_old_data(scene: fn()) {
-  paths: List<Text> = saved_files.map(((name, _)) => "data/{name}")
+// The release before diaries saved these in a scene, on 24 February. They have the stable that
+// `play_from_3_march` sets up.
+const files_before_diaries = embed "data_before_diaries/"
+
+fn play_on_old_data(scene: fn()) { play_on_saved(saved_files, 0, scene) }
+
+fn play_on_saved(saved: [(Str, [u8])], days_later: Int, scene: fn()) {
+  paths: List<Text> = saved.map(((name, _)) => "data/{name}")
   var files = List<(Str, [u8])>()
-  for i, (_, bytes) in saved_files { files.push((paths[i], bytes)) }
-  play_on(files, scene)
+  for i, (_, bytes) in saved { files.push((paths[i], bytes)) }
+  play_on(files, days_later, scene)
 }
 
 test "members whose saved names clash keep them, and can sign in and propose days" {
@@ -58,5 +65,14 @@ test "someone who was disabled already is shown to have left, and only his retur
     start([])
     tab.reload()
     expect tab.texts(css(".stats dd, .badge")) == ["2", "$0", "$25", "Accepted"]
+  })
+}
+
+test "a horse from before there were diaries starts with this whole week's rides" {
+  play_on_saved(files_before_diaries, 2, () => {
+    bo = signed_in("bo")
+    horse = bo.send(Server.horses.board())[0].id
+    expect points_of(bo, horse) == List.filled(13, 7)
+    expect riding(bo, horse, 0) == "1 Owner, 2 You, 4 Owner, 5 You"
   })
 }

@@ -1,6 +1,7 @@
 // Proposing days, and what becomes of a proposal. One that has been accepted is an arrangement.
 import calls { Seen }
 import server/backend { Tx, User }
+import ../share/dates { Date }
 import ../share/money { Price }
 import ../share/rides { Rides }
 import ../share/workload { is_safe_to_add }
@@ -8,6 +9,7 @@ import ./access
 import ./access { Action }
 import ./account
 import ./allowance { has_allowance }
+import ./calendar
 import ./history
 import ./horses
 import ./horses { Horse, Nameplate }
@@ -183,9 +185,11 @@ export mutation accept(user: User, edit db: State, edit tx: Tx, seen: Seen<Terms
     == (is_at(old db, seen.value, :waiting)
       and is_owner(old db, user.id, seen.value.id)
       and has_room(old db, seen.value.id, seen.value.rides)
+      and has_room_in_diary(old db, seen.value.id, db.today)
       and (old tx).members.get(rider_id)?.disabled != true)
   claim if succeeds { is_current(db, Terms { ..seen.value, status: :accepted }) }
 
+  calendar.catch_up(edit db, tx)
   proposal = decide_on(db, user, seen, :accept)
   if tx.members.get(proposal.rider_id)?.disabled == true {
     fail calls.invalid("This rider has left the stable, so their proposal can't be accepted.")
@@ -196,6 +200,12 @@ export mutation accept(user: User, edit db: State, edit tx: Tx, seen: Seen<Terms
     fail calls.invalid("That doesn't fit {horse.profile.name}'s week now. {refusal.reasons()}")
   }
 
+  var diary = db.diary_of(proposal.horse_id)
+  diary.replan(horse.week, db.today) catch refusal {
+    fail calls.invalid("That doesn't fit {horse.profile.name}'s diary. {refusal.reasons()}")
+  }
+
+  db.diaries.put(proposal.horse_id, diary)
   db.horses.put(proposal.horse_id, horse)
   save(edit db, edit tx, seen.value.id, state.Proposal { ..proposal, status: :accepted }, :accepted)
 }
@@ -229,9 +239,12 @@ export mutation end(user: User, edit db: State, edit tx: Tx, seen: Seen<Terms>) 
     == (is_at(old db, seen.value, :accepted) and is_side(old db, user.id, seen.value.id))
   claim if succeeds { is_current(db, Terms { ..seen.value, status: :ended }) }
 
+  calendar.catch_up(edit db, tx)
   proposal = decide_on(db, user, seen, :end)
-  var horse = db.horse_of(proposal)
+  var horse = db.horse_of(proposal), diary = db.diary_of(proposal.horse_id)
   horse.week.release(:arrangement(seen.value.id))
+  diary.release(:arrangement(seen.value.id), db.today)
+  db.diaries.put(proposal.horse_id, diary)
   db.horses.put(proposal.horse_id, horse)
   save(edit db, edit tx, seen.value.id, state.Proposal { ..proposal, status: :ended }, :ended)
 }
@@ -287,6 +300,14 @@ pub spec fn has_room(db: State, id: Str, rides: Rides) -> Bool {
   db.proposals.row(id) is some(saved)
     and db.horses.row(saved.horse_id) is some(horse)
     and is_safe_to_add(horse.week.workload(), rides)
+}
+
+// Whether the diary could take the regular week with this proposal's rides in it.
+pub spec fn has_room_in_diary(db: State, id: Text, today: Date) -> Bool {
+  saved = db.proposals.row(id) else return false
+  horse = db.horses.row(saved.horse_id) else return false
+  diary = db.diaries.row(saved.horse_id) else return false
+  diary.clashes_with_week(horse.week.with_rides(:arrangement(id), saved.rides), today).is_empty()
 }
 
 pub spec fn may_propose(db: State, user_id: Str, horse_id: Str, price: Price) -> Bool {

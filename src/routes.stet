@@ -4,6 +4,7 @@ import server/http
 import ./account
 import ./account_mail
 import ./calendar
+import ./diaries
 import ./history
 import ./horses
 import ./news
@@ -23,6 +24,7 @@ pub fn config() -> http.Config {
 // A file's add_routes serves its queries and mutations.
 pub fn add(edit router: backend.Router) {
   account.add_routes(edit router)
+  diaries.add_routes(edit router)
   history.add_routes(edit router)
   horses.add_routes(edit router)
   news.add_routes(edit router)

@@ -35,6 +35,16 @@ fn has_same_listing(a: Horse, b: Horse) -> Bool {
     and a.week.rides_of(:owner) == b.week.rides_of(:owner)
 }
 
+// This lets off a horse that an older release saved, until it's given a diary.
+pub fn diary_follows(before: State, after: State, id: Str) -> Bool {
+  is_opened = after.diaries.has(id) and not before.diaries.has(id)
+  has_same_week(after, id) or not (has_same_week(before, id) or is_opened)
+}
+
+fn has_same_week(db: State, id: Str) -> Bool {
+  db.horses.get(id)?.week == db.diaries.read(id, diary => copy diary.regular)
+}
+
 pub fn has_few_horses(db: State, was: Horse?, now: Horse?) -> Bool {
   (none, some(horse)) = (was, now) else return true
   db.horses.count_by(it => it.owner, horse.owner_id) <= 200

@@ -9,6 +9,7 @@ import ../share/dates { Date }
 import ../share/money { Price }
 import ../share/profile { Profile }
 import ../share/rides { Rides }
+import ./diary { Diary }
 import ./naming
 import ./rules
 import ./roles { Role }
@@ -29,7 +30,7 @@ pub data Horse {
   owner_id: Text,
   profile: Profile,
   price: Price,
-  week: Week,
+  week: Week,  // the regular one
   is_listed: Bool = true,
 }
 
@@ -108,6 +109,7 @@ pub type State {
   // The ids of the members whom staff have disabled, since a query can't read their accounts.
   pub absent: store.Table<Text, ()> = store.Table(),
 
+  pub diaries: store.Table<Text, Diary> = store.Table(),  // by horse id
   pub today: Date = 0,  // in the stable's time zone, as calendar.stet keeps it
 }
 
@@ -115,6 +117,10 @@ pub State is store.Tables
 
 pub fn State.horse_of(self, proposal: Proposal) -> Horse {
   @horses.get(proposal.horse_id) else panic("a horse is never removed")
+}
+
+pub fn State.diary_of(self, horse_id: Str) -> Diary {
+  @diaries.get(horse_id) else panic("every horse has a diary")
 }
 
 pub fn State.other_side(self, proposal: Proposal, user_id: Str) -> Text {
@@ -150,7 +156,7 @@ pub State is saved_state.Stored {
   // These run after every change, and `stet prove` shows that no mutation breaks a kept one.
   fn rules(before: State, after: State, edit tx: saved_state.Tx) {
     // A new table won't compile until it's listed here.
-    State { names, horses, proposals, history, unread, tallies, absent, today } = after
+    State { names, horses, proposals, history, unread, tallies, absent, diaries, today } = after
     is_staff = tx.role >= Role.staff.rank()
 
     kept_date = tx.keeps_rule("the date never goes back", today >= before.today)
@@ -183,6 +189,16 @@ pub State is saved_state.Stored {
       ),
     )
     proved require kept_listings
+
+    kept_filled = tx.keeps_rule(
+      "a horse's regular week is the one that fills its diary",
+      horses.all_changes(before.horses, (id, _, _) => rules.diary_follows(before, after, id))
+        and diaries.all_changes(
+          before.diaries,
+          (id, _, _) => rules.diary_follows(before, after, id),
+        ),
+    )
+    proved require kept_filled
 
     kept_steps = tx.keeps_rule(
       "each step of a proposal is taken by the right side",

@@ -21,7 +21,14 @@ fn stable() -> State {
   rows.history.insert(("accepted", "1"), Private("accepted", entry))
   rows.unread.insert(("bo", "accepted"), "1")
   give_day(edit rows, :friday, "accepted")
+  fill_diaries(edit rows)
   rows
+}
+
+fn fill_diaries(edit rows: State) {
+  for id, horse in rows.horses.all().to_map() {
+    rows.diaries.put(id, Diary(horse.week, rows.today))
+  }
 }
 
 // Returns the first rule that `user_id` breaks by making this edit to the stable.
@@ -33,12 +40,13 @@ fn rule_broken(user_id: Str, role: Int = 0, make_edit: fn(edit State)) -> Text? 
   tx.broken_rule.map(rule => "{rule.text()}")
 }
 
-// This also writes to each proposal that the edit changes, so that no edit is refused just for
-// leaving that out.
+// This also writes to each proposal that the edit changes, and fills the diaries, so that no edit
+// is refused just for leaving that out.
 fn is_allowed(user_id: Str, role: Int = 0, make_edit: fn(edit State)) -> Bool {
   broken = rule_broken(user_id, role, current => {
     earlier = copy current.proposals
     make_edit(edit current)
+    fill_diaries(edit current)
     for id, proposal in current.proposals.all().to_map() {
       if earlier.get(id) != proposal { write(edit current, id, user_id, :said("Hello")) }
     }
@@ -368,4 +376,17 @@ test "after 300 entries in a day, a member can only settle proposals" {
 test "the date never goes back" {
   expect is_allowed("", current => { current.today = march(4) })
   expect who_may(current => { current.today = march(2) }).is_empty()
+}
+
+test "a horse's regular week is the one that fills its diary" {
+  rule = "a horse's regular week is the one that fills its diary"
+  expect rule_broken("ann", current => current.horses.put("new", horse_of("ann"))) == rule
+  expect rule_broken("ann", current => _ =
+      current.horses.update("biscuit", it => { it.week.limit = 9 }))
+    == rule
+  expect rule_broken(
+    "ann",
+    current => current.diaries.put("biscuit", Diary(Week { limit: 9 }, march(3))),
+  ) == rule
+  expect rule_broken("ann", current => current.diaries.remove("biscuit")) == rule
 }

@@ -5,6 +5,10 @@ import ../share/workload { Limit, Problem, Workload }
 // A rider's days are held under the id of the proposal that was accepted.
 pub type Holder = owner | arrangement(id: Text)
 
+pub fn Holder.proposal_id(self) -> Text? {
+  if self is :arrangement(id) { id } else { none }
+}
+
 pub data Booking { holder: Holder, effort: Effort }
 
 // Each day has room for one booking, so no day can be given to two people.
@@ -72,9 +76,17 @@ pub fn Week.book(edit self, holder: Holder, wanted: Rides) {
 
   problems = @workload().problems(wanted)
   if not problems.is_empty() { fail DoesNotFit { problems } }
+  self = @with_rides(holder, wanted)
+}
+
+// The week as it would be with these rides, whether or not they fit.
+pub fn Week.with_rides(self, holder: Holder, wanted: Rides) -> Week {
+  var week = copy self
   for day in 0..7 {
-    if wanted.efforts[day] is some(effort) { @days[day] = Booking { holder, effort } }
+    if wanted.efforts[day] is some(effort) { week.days[day] = Booking { holder, effort } }
   }
+
+  week
 }
 
 // Frees a holder's days, and nobody else's.

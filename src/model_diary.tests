@@ -1,0 +1,59 @@
+// The model's diary. Unlike the app's, it lists every ride, and checks them all after each change.
+// Its dates are days since Monday 1 March, when a scene starts.
+import ./model { Plan }
+
+// This is enough for a run of `longest_run` days to look past the end of the diary.
+const weeks = 26
+pub const longest_run = 80
+
+// `holder` is an arrangement's id, or "" for the owner.
+pub data Ride { date: Int, holder: Text, points: Int, is_extra: Bool = false }
+
+pub data Diary { rides: List<Ride> = [], limits: [Int; weeks] }
+
+pub fn monday_of(date: Int) -> Int { date - date % 7 }
+
+pub fn Diary.new(limit: Int, own: Plan, today: Int) -> Diary {
+  var diary = Diary { limits: [limit; weeks] }
+  diary.repeat("", own, monday_of(today))
+  diary
+}
+
+pub fn Diary.repeat(edit self, holder: Str, plan: Plan, first: Int) {
+  for date in first..7 * weeks {
+    if plan[date % 7] > 0 { @rides.push(Ride { date, holder, points: plan[date % 7] }) }
+  }
+}
+
+pub fn Diary.change(edit self, limit: Int, own: Plan, today: Int) {
+  start = monday_of(today) + 7
+  @rides.retain(ride => ride.holder != "" or ride.is_extra or ride.date < start)
+  @repeat("", own, start)
+  for week in today / 7..weeks {
+    if 7 * week >= start or limit > @limits[week] { @limits[week] = limit }
+  }
+}
+
+pub fn Diary.on(self, date: Int) -> Ride? { @rides.first_where(ride => ride.date == date) }
+
+pub fn Diary.points_in(self, week: Int) -> Int {
+  @rides.filter(ride => ride.date / 7 == week).sum(ride => ride.points)
+}
+
+pub fn Diary.is_safe(self) -> Bool {
+  var points = [0; 7 * weeks]
+  for ride in @rides {
+    if points[ride.date] > 0 { return false }
+    points[ride.date] = ride.points
+  }
+
+  for date in 1..points.size {
+    if points[date - 1] == 3 and points[date] == 3 { return false }
+  }
+
+  for week, limit in @limits {
+    if @points_in(week) > limit { return false }
+  }
+
+  true
+}
