@@ -3,7 +3,7 @@ import settings
 import settings { Given }
 import tzdata
 import zone { Zone }
-import server/backend { Tx }
+import server/backend { Tx, User }
 import server/jobs
 import server/rules
 import ../share/dates
@@ -13,6 +13,8 @@ pub fn zone_from_settings() -> Zone {
   expected: Literal = "a time zone's name, such as America/Los_Angeles"
   settings.parsed("TIME_ZONE", name => tzdata.load(name), expected) else Zone.new_utc()
 }
+
+export query today(_user: User, db: State) -> dates.Date { db.today }
 
 // A change that depends on the date begins with this, in case midnight's is late.
 pub fn catch_up(edit db: State, tx: Tx) { db.today = max(db.today, date_at(tx.now)) }

@@ -1,19 +1,20 @@
-import server/scenarios { kill, move_clock, start, stored_rows, wait }
+import server/scenarios { kill, move_clock, start, wait }
 import ../share/dates { march }
+import ./account { signed_in }
 import ./main { play }
 
 with scenarios
 
-fn today() -> Text { stored_rows().filter(row => row.table == "today")[0].value }
+fn date_shown() -> dates.Date { signed_in("admin").send(Server.calendar.today()) }
 
 test "the date turns at midnight in the stable's zone, which is UTC unless it's set" {
   (zone_name, hours_left) = each(("", 15), ("America/Los_Angeles", 23), ("Asia/Tokyo", 6))
   play(() => {
     if zone_name != "" { start(["TIME_ZONE={zone_name}"]) }
     wait(1h * hours_left - 1m)
-    expect today() == "{march(1)}"
+    expect date_shown() == march(1)
     wait(1m)
-    expect today() == "{march(2)}"
+    expect date_shown() == march(2)
   })
 }
 
@@ -22,7 +23,7 @@ test "a server that has been stopped for days starts on the right date" {
     kill()
     wait(100h)
     start([])
-    expect today() == "{march(5)}"
+    expect date_shown() == march(5)
   })
 }
 
@@ -31,7 +32,7 @@ test "the date doesn't go back with the clock, or when the zone moves west" {
     wait(16h)
     if each(true, false) { move_clock(0s - 5h) } else { start(["TIME_ZONE=America/Los_Angeles"]) }
     start([])
-    expect today() == "{march(2)}"
+    expect date_shown() == march(2)
   })
 }
 

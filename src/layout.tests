@@ -54,6 +54,7 @@ test "no screen scrolls sideways on a phone, with the longest names that there c
         "/",
         "/horses/{horse}",
         "/horses/{horse}/edit",
+        "/horses/{horse}/diary",
         "/list-a-horse",
         "/proposals",
         "/proposals/{declined}",

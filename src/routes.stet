@@ -24,6 +24,7 @@ pub fn config() -> http.Config {
 // A file's add_routes serves its queries and mutations.
 pub fn add(edit router: backend.Router) {
   account.add_routes(edit router)
+  calendar.add_routes(edit router)
   diaries.add_routes(edit router)
   history.add_routes(edit router)
   horses.add_routes(edit router)

@@ -5,6 +5,7 @@ import site
 import ./layout { Layout }
 import ./account_screen
 import ./board_screen
+import ./diary_screen
 import ./horse_screen
 import ./listing_screens
 import ./my_week_screen

@@ -81,8 +81,9 @@ view Introduction(horse: Horse) {
     if not horse.profile.about.is_blank() { <p class="written">{horse.profile.about}</p> }
     <div class="row">
       <p class="price"><b>{dollars(horse.price)}</b>" a riding day"</p>
+      <a class="button end" href="/horses/{horse.id}/diary">"Diary"</a>
       if horse.is_mine {
-        <a class="button end" href="/horses/{horse.id}/edit">"Edit"</a>
+        <a class="button" href="/horses/{horse.id}/edit">"Edit"</a>
         <button on.click={await Server.horses.set_listed(horse.id, not horse.is_listed)}>
           if horse.is_listed { "Take off the board" } else { "Put back on the board" }
         </button>

@@ -1,0 +1,31 @@
+// A horse's rides on real dates.
+import ../../src/calendar
+import ../../src/diaries
+import ../../src/horses
+import ./dated_week { DatedRide, DatedWeek, NoRide }
+import ./layout { Shell }
+import ./words { points }
+
+view DiaryScreen(id: Text) at "/horses/{id}/diary" in Shell {
+  live horse = await Server.horses.one(id)
+  live weeks = await Server.diaries.weeks(id)
+  live today = await Server.calendar.today()
+
+  <title>"{@horse.profile.name}'s diary"</title>
+  <hgroup>
+    <h1><a href="/horses/{id}">{@horse.profile.name}</a>"'s diary"</h1>
+    <p>"This week and the next twelve."</p>
+  </hgroup>
+  for week in @weeks {
+    <DatedWeek monday={week.monday} today={@today} summary="{week.points} of {points(week.limit)}">
+      view contents(date) {
+        day = week.days[date - week.monday]
+        if day.ride is some(ride) {
+          <DatedRide name={ride.rider} effort={ride.effort} is_extra={ride.is_extra}/>
+        } else {
+          <NoRide words={if day.is_resting { "Resting" } else { "Free" }}/>
+        }
+      }
+    </DatedWeek>
+  }
+}
