@@ -21,6 +21,7 @@ test "each route keeps users apart" with scenarios {
     :shared("/_calls/account/join"),
     :shared("/_calls/reset/*"),
     :shared("/_calls/horses/board /_calls/horses/one /_calls/diaries/weeks"),
+    :shared("/_calls/diaries/check_proposal"),
     :shared_input("/_calls/proposals/propose", "horse_id"),
   ])
 }

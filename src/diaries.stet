@@ -1,14 +1,17 @@
 // What members see of a horse's diary.
 import server/backend { User }
 import server/rules
+import ../share/clashes { Clash }
 import ../share/dates
 import ../share/dates { Date }
-import ../share/rides { Effort }
+import ../share/rides { Effort, Rides }
+import ../share/workload { Limit }
 import ./access
 import ./diary { Diary }
 import ./horses
 import ./sides { may_see }
 import ./state { State, database }
+import ./week { Holder, Week }
 
 // A ride, as one member may see it. Only its two sides are told which arrangement it's under.
 pub data Ride { key date: Date, effort: Effort, rider: Text, arrangement: Text?, is_extra: Bool }
@@ -43,6 +46,27 @@ export query weeks(user: User, db: State, horse_id: Text) -> List<DiaryWeek> {
       is_resting: diary.is_resting(monday + day),
     }),
   })
+}
+
+// Why the diary couldn't take these regular rides. If they don't even fit the regular week, the page
+// says that instead.
+pub fn clashes_with(db: State, horse_id: Str, regular: Week, holder: Holder, rides: Rides) -> List<Clash> {
+  if not regular.workload().fits(rides) { return [] }
+  next = regular.with_rides(holder, rides)
+  db.read_diary(horse_id, diary => diary.clashes_with_week(next, db.today))
+}
+
+// The page asks these two as someone chooses their rides.
+export query check_proposal(user: User, db: State, horse_id: Text, rides: Rides) -> List<Clash> {
+  claim succeeds == may_see(db, user.id, horse_id)
+
+  clashes_with(db, horse_id, access.horse(db, user, horse_id).week, :arrangement("new"), rides)
+}
+
+export query check_edit(user: User, db: State, horse_id: Text, limit: Limit, own_rides: Rides) -> List<Clash> {
+  var shared = Week { ..access.own_horse(db, user, horse_id).week, limit }
+  shared.release(:owner)
+  clashes_with(db, horse_id, shared, :owner, own_rides)
 }
 
 // An older release saved horses without diaries.

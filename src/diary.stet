@@ -47,6 +47,11 @@ pub fn Diary.points_in(self, week: Int) -> Int {
   points
 }
 
+// Whether this week's plan has a regular ride for this holder.
+pub fn Diary.has_begun(self, holder: Holder, today: Date) -> Bool {
+  not @plan_in(today / 7).rides_of(holder).is_empty()
+}
+
 fn Diary.plan_in(self, week: Int) -> read Week {
   index = week - @opened / 7
   if 0 <= index < @earlier.size { @earlier[index] } else { @regular }

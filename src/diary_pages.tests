@@ -1,7 +1,9 @@
 // The diary, through the page.
 import test_tabs { BrowserTab, css }
-import server/scenarios { wait }
-import ./diaries { play_from_3_march, wait_days }
+import server/scenarios { checkpoint, last_as_reply, wait }
+import ../share/rides { Rides }
+import ./diaries { edit_juniper, play_from_3_march, wait_days }
+import ./proposals { seen_by }
 
 with scenarios, test_tabs
 
@@ -34,5 +36,60 @@ test "an open diary turns by itself at midnight" {
     wait(3m)
     expect tab.texts(css(".past .date, [aria-current=date] .date")) == ["Mon 8 Mar"]
     expect tab.texts(css(".date")).last() == "Sun 6 Jun"
+  })
+}
+
+test "an acceptance says that its rides start next Monday, until they have" {
+  play_from_3_march(it => {
+    (tab, since) = (it.ann.open_tab("/proposals/{it.waiting}"), checkpoint())
+    tab.click("Accept")
+    expect tab.has_text(css("dialog"), "These rides would start in the week of Monday 8 March.")
+    tab.click("Yes, accept")
+    expect tab.texts(css(".start")) == ["These rides start in the week of Monday 8 March."]
+    tab.close()
+    wait_days(4)
+    expect last_as_reply(since.outgoing_calls("MAIL cy@example.com"))
+      .contains("Your rides start in the week of Monday 8 March.")
+    expect it.cy.send(Server.proposals.one(it.waiting)).starts is not none
+    wait_days(1)
+    expect it.cy.open_tab("/proposals/{it.waiting}").count(css(".start")) == 0
+  })
+}
+
+const hard_pair = "Sunday 14 March and Monday 15 March would be hard days in a row."
+
+test "an owner's form says when a change starts, and flags one that would break the diary" {
+  play_from_3_march(it => {
+    edit_juniper(it.ann, it.horse, listing => { listing.own_rides = Rides.of([(:sunday, :hard)]) })
+    wait_days(7)
+    tab = it.ann.open_tab("/horses/{it.horse}/edit")
+    expect tab.has_text(css(".start"), "or a lower limit, starts on Monday 15 March.")
+    expect tab.texts(css(".verdict li")) == ["These rides fit the week."]
+    for ride in ["Sunday hard", "Monday hard"] { tab.click(ride) }
+    expect tab.texts(css(".verdict li")) == [hard_pair]
+    tab.click("Save")
+    expect tab.is_visible("That doesn't fit the diary. {hard_pair}")
+  })
+}
+
+test "a proposal, an alternative and a suggestion are each flagged if the diary has no room" {
+  play_from_3_march(it => {
+    edit_juniper(it.ann, it.horse, listing => { listing.own_rides = Rides.of([(:sunday, :hard)]) })
+    wait_days(7)
+    edit_juniper(it.ann, it.horse, listing => { listing.own_rides = Rides {} })
+    planner = it.bo.open_tab("/horses/{it.horse}")
+    planner.click("Tuesday hard")
+    expect planner.texts(css(".alternatives li:has(.diary-flag) :is(b, .diary-flag)"))
+      == ["Mon hard", hard_pair]
+    planner.click("Use Mon hard")
+    expect planner.texts(css(".verdict li")) == [hard_pair]
+
+    it.ann.send(Server.proposals.suggest(seen_by(it.ann, it.waiting), Rides.of([(:monday, :hard)])))
+    rider = it.cy.open_tab("/proposals/{it.waiting}")
+    expect rider.texts(css(".suggestion .diary-flag")) == [hard_pair]
+    for button in ["Take these days", "Yes, take"] { rider.click(button) }
+    owner = it.ann.open_tab("/proposals/{it.waiting}")
+    expect owner.texts(css(".badge, .verdict li")) == ["Waiting, doesn't fit", hard_pair]
+    expect owner.is_disabled("Accept")
   })
 }

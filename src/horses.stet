@@ -152,7 +152,13 @@ export mutation add(user: User, edit db: State, edit tx: Tx, listing: Listing) -
   id
 }
 
-export mutation update(user: User, edit db: State, edit tx: Tx, id: Text, change: Edit<Listing>) -> Listing {
+export mutation update(
+  user: User,
+  edit db: State,
+  edit tx: Tx,
+  id: Text,
+  change: Edit<Listing>,
+) -> Listing {
   claim if succeeds {
     db.horses.row(id) is some(saved) and listing_of(saved) == result
   }

@@ -4,6 +4,7 @@ import server/backend { fake_user }
 import ../share/profile { Profile }
 import ../share/rides { Rides }
 import ./access
+import ./diary { Diary }
 import ./horses
 import ./proposals
 import ./rules
@@ -42,7 +43,12 @@ test "each list, and a start's check of waiting proposals, takes about one read 
   is_listed = each(true, false)
   user = fake_user(each("ann", "bo"))
   var db = State {}
-  for number in 0..horse_count { db.horses.insert("{number}", horse_of_ann(is_listed)) }
+  for number in 0..horse_count {
+    horse = horse_of_ann(is_listed)
+    db.diaries.insert("{number}", Diary(horse.week, db.today))
+    db.horses.insert("{number}", horse)
+  }
+
   for number in 0..row_count {
     db.proposals.insert("{number}", from_bo("{number % horse_count}", status))
   }

@@ -165,6 +165,13 @@ fn Stable.fits(self, horse: Str, plan: Plan) -> Bool {
   is_safe(@agreed(horse) + [details.own, plan], details.limit)
 }
 
+fn Stable.has_room_for(self, id: Str) -> Bool {
+  Proposal { horse, terms, .. } = copy @proposals[id]
+  var diary = copy @horses[horse].diary
+  diary.repeat(id, terms.plan, monday_of(@today) + 7)
+  @fits(horse, terms.plan) and diary.is_safe()
+}
+
 fn is_safe(plans: [Plan], limit: Int) -> Bool {
   for day in 0..7 {
     if plans.count(plan => plan[day] > 0) > 1 { return false }
@@ -194,6 +201,7 @@ pub data ProposalView {
   rider: Text,
   terms: Terms,
   conversation: List<Text>,
+  fits: Bool,  // whether it's waiting, and there's room for it
   has_news: Bool,
   other_has_left: Bool,
 }
@@ -227,6 +235,7 @@ pub fn Stable.shown_to(self, who: Person) -> View {
       rider: proposal.rider.label(),
       terms: proposal.terms,
       conversation: proposal.conversation.map(((author, word)) => "{author.label()} {word}"),
+      fits: proposal.terms.status is :waiting and @has_room_for(id),
       has_news,
       other_has_left: proposal.terms.status is :waiting | :accepted
         and [proposal.owner, proposal.rider].any(side => side != who and @disabled.has(side)),

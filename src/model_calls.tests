@@ -132,6 +132,7 @@ fn proposal_view(client: TestClient, proposal: proposals.Proposal) -> ProposalVi
       suggestion: terms.suggestion.map(rides => plan_of(rides)),
     },
     conversation: entries.map(entry => "{entry.author} {word_for(entry.event)}"),
+    fits: terms.status is :waiting and proposal.details?.load.fits(terms.rides) == true and proposal.clashes.is_empty(),
     has_news: proposal.has_news,
     other_has_left: proposal.other_has_left,
   }

@@ -1,5 +1,6 @@
 // Tells each side of a proposal when the other has done something, or has left.
 import server/backend { Tx, User }
+import ../share/dates
 import ./access
 import ./account
 import ./news_mail
@@ -8,7 +9,7 @@ import ./state { Event, State }
 
 // `entry_id` is the entry in the conversation that has just been added.
 pub fn tell_other_side(edit db: State, edit tx: Tx, proposal_id: Str, entry_id: Str, event: Event) {
-  claim before news_mail.queue(_, member_id, about, _, _, _) { is_side(old db, member_id, about) }
+  claim before news_mail.queue(_, member_id, about, _, _, _, _) { is_side(old db, member_id, about) }
 
   proposal = db.proposals.get(proposal_id) else panic("a proposal is saved before its entries")
   horse = db.horse_of(proposal)
@@ -26,6 +27,7 @@ pub fn tell_other_side(edit db: State, edit tx: Tx, proposal_id: Str, entry_id: 
       headline,
       proposal.status,
       other_has_left: false,
+      detail: detail(event, db.today),
     )
   }
 
@@ -34,7 +36,7 @@ pub fn tell_other_side(edit db: State, edit tx: Tx, proposal_id: Str, entry_id: 
 
 // Staff have just disabled or enabled this member. It's no step of theirs, so it leaves no mark.
 pub fn tell_of_absence(db: State, edit tx: Tx, absentee_id: Str, has_left: Bool) {
-  claim before news_mail.queue(_, member_id, about, _, _, _) {
+  claim before news_mail.queue(_, member_id, about, _, _, _, _) {
     is_side(db, member_id, about)
       and is_side(db, absentee_id, about)
       and db.proposals.row(about)?.status == :accepted
@@ -66,6 +68,13 @@ table deed(event: Event) -> Str {
   :withdrew     => "withdrew their proposal for"
   :ended        => "ended your arrangement for"
   :said(_)      => "wrote to you about"
+}
+
+fn detail(event: Event, today: dates.Date) -> Text {
+  match event {
+    :accepted => "Your rides start in the week of {dates.long(dates.next_monday(today))}."
+    else => ""
+  }
 }
 
 // How many of the user's proposals have something that they haven't seen.

@@ -17,6 +17,7 @@ data Notice {
   headline: Text,
   status: Status? = none,
   other_has_left: Bool = false,
+  detail: Text = "",  // a sentence to follow the headline
 }
 
 Notice is Json { is_saved = true }
@@ -36,6 +37,7 @@ pub fn queue(
   headline: Str,
   status: Status,
   other_has_left: Bool,
+  detail: Str = "",
 ) {
   Notices {}.add(edit tx, member_id, Notice {
     member_id,
@@ -43,6 +45,7 @@ pub fn queue(
     headline,
     status,
     other_has_left,
+    detail,
   })
 }
 
@@ -62,12 +65,13 @@ fn send(mailer: Mailer, site_url: Href, job: jobs.Job<Notice>) {
     smtp.Address.parse_international(member.name) else fail jobs.give_up(error.other("bad address"))
 
   headline = headline_now(database.state(), job.value)
+  detail: Text = if job.value.detail.is_empty() { "" } else { " {job.value.detail}" }
   link: Href = "{site_url}/proposals/{job.value.proposal_id}"
   message = smtp.Mail {
     sender: smtp.Mailbox { name: "Share My Horse", address: mailer.sender },
     to: [smtp.Mailbox { name: "", address }],
     subject: headline,
-    text: "{headline}.\n\n{link}\n",
+    text: "{headline}.{detail}\n\n{link}\n",
   }
 
   jobs.require_sent(mail.try_send_smtp(mailer.relay, job.idempotency_key, message))

@@ -1,7 +1,8 @@
 // Proposing days, and what becomes of a proposal. One that has been accepted is an arrangement.
 import calls { Seen }
 import server/backend { Tx, User }
-import ../share/dates { Date }
+import ../share/clashes { Clash }
+import ../share/dates { Date, next_monday }
 import ../share/money { Price }
 import ../share/rides { Rides }
 import ../share/workload { is_safe_to_add }
@@ -10,6 +11,7 @@ import ./access { Action }
 import ./account
 import ./allowance { has_allowance }
 import ./calendar
+import ./diaries
 import ./history
 import ./horses
 import ./horses { Horse, Nameplate }
@@ -25,6 +27,8 @@ pub data Proposal {
   terms: Terms,
   horse: Nameplate,
   details: Horse?,  // none if the user can no longer open the horse
+  clashes: List<Clash>,  // why the diary has no room for it, if it's waiting
+  starts: Date?,  // the Monday from which its rides would start, unless they have or it's closed
   rider: Text,
   changed_at: Moment,
   has_news: Bool,
@@ -51,12 +55,26 @@ fn shown(db: State, user: User, id: Str, saved: state.Proposal) -> Proposal {
     terms: terms_of(id, saved),
     horse: horses.nameplate(db, user, horse_id, db.horse_of(saved)),
     details: access.find_horse(db, user, horse_id).map(it => horses.shown(db, user, horse_id, it)),
+    clashes: clashes_of(db, id, saved),
+    starts: start_of(db, id, saved),
     rider: account.name_of(db, saved.rider_id),
     changed_at: saved.changed_at,
     has_news: access.last_unread(db, user, id) is not none,
     other_has_left: saved.status.is_open() and db.absent.has(db.other_side(saved, user.id)),
     allowed: access.allowed(db, user, saved),
   }
+}
+
+fn clashes_of(db: State, id: Str, saved: state.Proposal) -> List<Clash> {
+  if saved.status is not :waiting { return [] }
+  diaries.clashes_with(db, saved.horse_id, db.horse_of(saved).week, :arrangement(id), saved.rides)
+}
+
+fn start_of(db: State, id: Str, saved: state.Proposal) -> Date? {
+  if not saved.status.is_open() { return none }
+  has_begun = saved.status is :accepted
+    and db.read_diary(saved.horse_id, diary => diary.has_begun(:arrangement(id), db.today))
+  if has_begun { none } else { next_monday(db.today) }
 }
 
 // The proposals that the user has made or been sent, with the latest to change first.

@@ -123,6 +123,11 @@ pub fn State.diary_of(self, horse_id: Str) -> Diary {
   @diaries.get(horse_id) else panic("every horse has a diary")
 }
 
+// This doesn't copy the diary, which grows with the years.
+pub fn State.read_diary<R: Owned>(self, horse_id: Str, look: fn(Diary) -> R) -> R {
+  @diaries.read(horse_id, look) else panic("every horse has a diary")
+}
+
 pub fn State.other_side(self, proposal: Proposal, user_id: Str) -> Text {
   if proposal.rider_id == user_id { @horse_of(proposal).owner_id } else { proposal.rider_id }
 }

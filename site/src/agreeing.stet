@@ -8,12 +8,12 @@ import ./words { cost_sum }
 // Quotes the rides and their cost, and returns the terms that it quoted if the person agrees. The
 // server refuses those if they've changed. `calls.deciding_on` isn't enough here, since it takes a
 // change that comes during any of the page's saves for the person's own.
-pub fn ask_to_agree(verb: Str, terms: Terms, rides: Rides) -> Seen<Terms>? {
+pub fn ask_to_agree(verb: Str, terms: Terms, rides: Rides, note: Str = "") -> Seen<Terms>? {
   // allow(unchecked-edit): the question quotes this very value.
   seen = Seen.of(terms)
   is_agreed = await dialog.confirm(
     "{verb} {rides.summary()}?",
-    detail: "{cost_sum(terms.price, rides)}.",
+    detail: "{cost_sum(terms.price, rides)}. {note}".trim(),
     accept: "Yes, {verb.lower_ascii()}",
     decline: "Not yet",
   )

@@ -49,7 +49,7 @@ view ProposalForm(horse: Horse) {
     <hgroup>
       <h2>"Propose your days"</h2>
       <p>
-        "Choose the days that you'd ride every week, and how hard each ride would be. Press a choice again to clear it."
+        "Choose the days that you'd ride every week, and how hard each ride would be. Press a choice again to clear it. Your rides would start from the Monday after they're accepted."
       </p>
     </hgroup>
     <Planner horse={horse} price={horse.price} wanted={edit @wanted}/>

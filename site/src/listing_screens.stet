@@ -1,9 +1,13 @@
 // The screens where an owner lists a horse and edits it.
 import editing { Draft }
 import router
+import ../../share/clashes { Clash }
+import ../../share/dates
 import ../../share/profile { Coat, Level, Marking, Profile }
 import ../../share/rides { Rides }
 import ../../share/workload { Workload }
+import ../../src/calendar
+import ../../src/diaries
 import ../../src/horses { Listing }
 import ./layout { Field, Shell }
 import ./portrait { BesidePortrait, Portrait }
@@ -24,7 +28,7 @@ view NewHorseScreen() at "/list-a-horse" in Shell {
     }
   >
     <ProfileFields draft={edit @draft.profile}/>
-    <WeekFields draft={edit @draft} shared_rides={Rides {}} riders={[]}/>
+    <WeekFields draft={edit @draft} shared_rides={Rides {}} riders={[]} clashes={List<Clash>()}/>
     <footer>
       <button class="primary">"Put on the board"</button>
       <button type="button" on.click={router.push("/")}>"Cancel"</button>
@@ -34,7 +38,13 @@ view NewHorseScreen() at "/list-a-horse" in Shell {
 
 view EditHorseScreen(id: Text) at "/horses/{id}/edit" in Shell {
   live horse = await Server.horses.to_edit(id)
+  live today = await Server.calendar.today()
   var draft = Draft.of(@horse.listing)
+  live clashes = Server.diaries.check_edit(
+    id,
+    @draft.limit.value() else @horse.listing.limit,
+    @draft.own_rides.value() else Rides {},
+  )
 
   <title>"Edit {@horse.listing.profile.name}"</title>
   <h1>"Edit {@horse.listing.profile.name}"</h1>
@@ -48,7 +58,10 @@ view EditHorseScreen(id: Text) at "/horses/{id}/edit" in Shell {
     }
   >
     <ProfileFields draft={edit @draft.profile}/>
-    <WeekFields draft={edit @draft} shared_rides={@horse.shared_rides} riders={@horse.riders}/>
+    <WeekFields draft={edit @draft} shared_rides={@horse.shared_rides} riders={@horse.riders} clashes={@clashes}/>
+    <p class="start">
+      "A change to your rides, or a lower limit, starts on {dates.long(dates.next_monday(@today))}. A higher limit applies at once."
+    </p>
     <footer>
       <button class="primary">"Save"</button>
       <button type="button" on.click={router.push("/horses/{id}")}>"Cancel"</button>
@@ -90,7 +103,7 @@ view ProfileFields(edit draft: Draft<Profile>) {
   </BesidePortrait>
 }
 
-view WeekFields(edit draft: Draft<Listing>, shared_rides: Rides, riders: [Text]) {
+view WeekFields(edit draft: Draft<Listing>, shared_rides: Rides, riders: [Text], clashes: List<Clash>?) {
   <h2>"Price and limit"</h2>
   <div class="fields">
     <div>
@@ -115,6 +128,7 @@ view WeekFields(edit draft: Draft<Listing>, shared_rides: Rides, riders: [Text])
       load={Workload { rides: shared_rides, limit }}
       riders={riders}
       wanted={@draft.own_rides.value() else Rides {}}
+      clashes={clashes}
       on.change={@draft.own_rides.set(value)}
     />
   } else {

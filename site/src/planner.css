@@ -10,3 +10,4 @@
 .alternatives small { display: block }
 .kind { font-weight: 600; color: var(--primary-text) }
 .cost { font-size: 1.1rem; font-weight: 600 }
+.diary-flag { display: block; font-weight: 600; color: var(--problem) }

@@ -1,22 +1,26 @@
 // Choosing rides to propose, with help when they don't fit.
 import ../../share/alternatives
+import ../../share/clashes
 import ../../share/money { Price, weekly_cost }
 import ../../share/rides { Rides }
-import ../../share/workload { Workload }
+import ../../src/diaries
 import ../../src/horses { Horse }
 import ./week_charts { WeekBars }
 import ./week_overlay { WeekPicker }
 import ./words { cost_sum, dollars, points }
 
 pub view Planner(horse: Horse, price: Price, edit wanted: Rides, rider: Str = "You") {
+  live found = Server.diaries.check_proposal(horse.id, @wanted)
+
   <WeekPicker
     load={horse.load}
     riders={horse.riders}
     wanted={@wanted}
+    clashes={@found}
     rider={rider}
     on.change={@wanted = value}
   />
-  <Alternatives load={horse.load} wanted={@wanted} price={price}>
+  <Alternatives horse={horse} wanted={@wanted} price={price}>
     view choice(plan) {
       <button type="button" aria-label="Use {plan.summary()}" on.click={@wanted = plan}>
         "Use these days"
@@ -27,11 +31,11 @@ pub view Planner(horse: Horse, price: Price, edit wanted: Rides, rider: Str = "Y
 }
 
 // This draws nothing if the wanted rides fit. Each alternative ends with `choice`.
-pub view Alternatives(load: Workload, wanted: Rides, price: Price, choice: view(Rides)) {
-  live found = alternatives.find(load, wanted)
+pub view Alternatives(horse: Horse, wanted: Rides, price: Price, choice: view(Rides)) {
+  live found = alternatives.find(horse.load, wanted)
   live plans = @found.other_days + @found.less_work
 
-  if load.fits(wanted) { return }
+  if horse.load.fits(wanted) { return }
   if @plans.is_empty() {
     <p class="alert">"No other days would fit either, since this week is full."</p>
     return
@@ -52,9 +56,19 @@ pub view Alternatives(load: Workload, wanted: Rides, price: Price, choice: view(
           <small class="muted">
             "{points(plan.points())} · {dollars(weekly_cost(price, plan))} a week"
           </small>
+          <DiaryFlag horse_id={horse.id} plan={plan}/>
         </div>
         choice(plan)
       </li>
     }
   </ul>
+}
+
+// Rides that fit the regular week may still have no room in the diary.
+pub view DiaryFlag(horse_id: Text, plan: Rides) {
+  live found = Server.diaries.check_proposal(horse_id, plan)
+
+  if @found is some(found) and not found.is_empty() {
+    <small class="diary-flag">{clashes.reasons(found)}</small>
+  }
 }

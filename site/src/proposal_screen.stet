@@ -10,7 +10,7 @@ import ./portrait { BesidePortrait }
 import ./standing { Standing, StandingBadge, would_fit }
 import ./waiting_week { WaitingWeek }
 import ./week_overlay { WeekOverlay }
-import ./words { cost_sum, dollars, other_side }
+import ./words { cost_sum, dollars, other_side, start_note }
 import ../../src/history
 import ../../src/news
 
@@ -47,7 +47,10 @@ view ProposalScreen(id: Text) at "/proposals/{id}" in Shell {
     match @proposal.terms.status {
       :waiting => <WaitingWeek proposal={@proposal} horse={horse}/>
       :accepted => <section>
-        <h2>"{horse.profile.name}'s week"</h2>
+        <header>
+          <h2>"{horse.profile.name}'s week"</h2>
+          <a class="button" href="/horses/{horse.id}/diary">"Diary"</a>
+        </header>
         <WeekOverlay load={horse.load} riders={horse.riders}/>
       </section>
       else => {}
@@ -71,6 +74,7 @@ view Summary(proposal: Proposal) {
     <p class="terms">
       <b>{terms.rides.summary()}</b><br/><span>{cost_sum(terms.price, terms.rides)}</span>
     </p>
+    if proposal.starts is not none { <p class="start">{start_note(proposal)}</p> }
     if proposal.details?.price is some(price)
         and price != terms.price
         and terms.status is :waiting | :accepted {
@@ -101,7 +105,7 @@ view Decisions(proposal: Proposal) {
         class="primary"
         disabled={not would_fit(proposal)}
         on.click={
-          seen = await ask_to_agree("Accept", proposal.terms, proposal.terms.rides) else return
+          seen = await ask_to_agree("Accept", proposal.terms, proposal.terms.rides, start_note(proposal)) else return
           await Server.proposals.accept(seen)
         }
       >
@@ -136,7 +140,7 @@ view Decisions(proposal: Proposal) {
     if proposal.allowed.has(:end) {
       <button
         on.click={
-          if await is_sure("end", "These rides stop now, and their days are open to others.") {
+          if await is_sure("end", "Its rides after today go, with any requests, and its days are open to others.") {
             await Server.proposals.end(@decision.seen)
           }
         }

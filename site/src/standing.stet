@@ -23,7 +23,7 @@ pub fn Standing.of(proposal: Proposal) -> Standing {
 }
 
 pub fn would_fit(proposal: Proposal) -> Bool {
-  proposal.details is some(horse) and horse.load.fits(proposal.terms.rides)
+  proposal.details is some(horse) and horse.load.fits(proposal.terms.rides) and proposal.clashes.is_empty()
 }
 
 // `other` is the other side's name.

@@ -5,7 +5,7 @@ import ../../share/rides { Rides }
 import ../../src/horses { Horse }
 import ../../src/proposals { Proposal }
 import ./agreeing { ask_to_agree }
-import ./planner { Alternatives, Planner }
+import ./planner { Alternatives, DiaryFlag, Planner }
 import ./week_overlay { WeekOverlay }
 import ./words { cost_sum }
 
@@ -46,11 +46,11 @@ pub view WaitingWeek(proposal: Proposal, horse: Horse) {
         </footer>
       </form>
     } else {
-      <WeekOverlay load={horse.load} riders={horse.riders} wanted={@terms.rides} rider={@rider}/>
+      <WeekOverlay load={horse.load} riders={horse.riders} wanted={@terms.rides} rider={@rider} clashes={proposal.clashes}/>
       if @terms.suggestion is some(plan) {
         <Suggestion proposal={proposal} horse={horse} plan={plan}/>
       }
-      <Alternatives load={horse.load} wanted={@terms.rides} price={@terms.price}>
+      <Alternatives horse={horse} wanted={@terms.rides} price={@terms.price}>
         view choice(plan) {
           <button aria-label="{@verb} {plan.summary()}" on.click={await send(plan)}>
             "{@verb} these"
@@ -68,6 +68,7 @@ view Suggestion(proposal: Proposal, horse: Horse, plan: Rides) {
       <b>"{if horse.is_mine { "You" } else { horse.owner }} suggested {plan.summary()}."</b>
       " {cost_sum(proposal.terms.price, plan)}."
       if not horse.load.fits(plan) { " That no longer fits." }
+      <DiaryFlag horse_id={horse.id} plan={plan}/>
     </p>
     if proposal.allowed.has(:revise) and horse.load.fits(plan) {
       <button

@@ -1,17 +1,19 @@
 // A horse's week, with more rides laid over it, and whatever is wrong with the result.
 import icons { Icon }
+import ../../share/clashes { Clash }
 import ../../share/rides { Day, Effort, Rides }
 import ../../share/workload { Problem, Workload }
 import ./week_charts { EffortMeter }
 import ./words { points }
 
 // `riders` says who has each of the horse's days now, and `rider` is who wants more. Each day ends
-// with `controls`.
+// with `controls`. `clashes` are those with the diary, or none until the server has said.
 pub view WeekOverlay(
   load: Workload,
   riders: [Text],
   wanted: Rides = Rides {},
   rider: Str = "",
+  clashes: List<Clash>? = none,
   controls: view(Day) = view(_day) {},
 ) {
   live problems = load.problems(wanted)
@@ -42,7 +44,10 @@ pub view WeekOverlay(
       for i, problem in @problems key i {
         <li class="problem"><Icon name={icons.triangle_alert}/>{problem.sentence()}</li>
       }
-      if @problems.is_empty() and not wanted.is_empty() {
+      for i, clash in clashes else [] key i {
+        <li class="problem"><Icon name={icons.triangle_alert}/>{clash.sentence()}</li>
+      }
+      if @problems.is_empty() and clashes?.is_empty() == true and not wanted.is_empty() {
         <li class="success"><Icon name={icons.circle_check}/>"These rides fit the week."</li>
       }
     </ul>
@@ -70,6 +75,7 @@ pub view WeekPicker(
   load: Workload,
   riders: [Text],
   wanted: Rides,
+  clashes: List<Clash>?,
   rider: Str = "You",
   on.change: Rides,
 ) {
@@ -84,7 +90,7 @@ pub view WeekPicker(
       </li>
     }
   </ul>
-  <WeekOverlay load={load} riders={riders} wanted={wanted} rider={rider}>
+  <WeekOverlay load={load} riders={riders} wanted={wanted} rider={rider} clashes={clashes}>
     view controls(day) {
       <div class="choices" class.taken={load.rides.has(day)}>
         for effort in Effort.all {

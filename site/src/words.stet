@@ -1,4 +1,5 @@
 // Figures and names, as the screens write them.
+import ../../share/dates
 import ../../share/money { Dollars, Price, weekly_cost }
 import ../../share/rides { Rides }
 import ../../src/proposals { Proposal }
@@ -20,4 +21,11 @@ pub fn cost_sum(price: Price, days: Rides) -> Text {
 
 pub fn other_side(proposal: Proposal) -> Text {
   if proposal.horse.is_mine { proposal.rider } else { proposal.horse.owner }
+}
+
+// This is empty once the rides have started, or if they never will.
+pub fn start_note(proposal: Proposal) -> Text {
+  monday = proposal.starts else return ""
+  verb = if proposal.terms.status is :waiting { "would start" } else { "start" }
+  "These rides {verb} in the week of {dates.long(monday)}."
 }
