@@ -1,9 +1,11 @@
 // Real dates, as numbers that are easy to count in days and in weeks.
 import time
-import ./rides { Day }
+import ./rides { Day, Effort }
 
 // Days since Monday 29 December 1969, so `date / 7` is its week and `date % 7` is its `Day`.
 pub type Date = Int where 0 <= it <= 2_932_899, "Choose a date from 1970 on."
+
+pub data DatedRide { key date: Date, effort: Effort }
 
 // A diary has this week and the next twelve.
 pub const weeks_in_diary = 13
@@ -35,3 +37,6 @@ pub fn short(date: Date) -> Text {
   day = on_calendar(date)
   "{weekday(date).short} {day.day} {time.month_names[day.month - 1].first_bytes(3)}"
 }
+
+// As in "Friday 5 March, light".
+pub fn DatedRide.summary(self) -> Text { "{long(@date)}, {@effort.name}" }

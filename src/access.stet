@@ -3,8 +3,10 @@
 import calls
 import server/backend { User }
 import server/private_rows
+import ../share/dates { Date }
 import ./sides { is_riding_or_waiting, is_side, is_waiting_for }
 import ./state { Entry, Horse, Proposal, State, Status }
+import ./week { Holder }
 
 // ## Horses
 
@@ -142,6 +144,23 @@ fn has_one_waiting(db: State, user: User, horse_id: Str) -> Bool {
   claim result == is_waiting_for(db, user.id, horse_id)
 
   db.proposals.count_by(it => it.waiting, (user.id, horse_id)) > 0
+}
+
+// ## Real dates
+
+pub fn rides_under(db: State, user: User, horse: Horse, holder: Holder) -> Bool {
+  match holder {
+    :owner => owns(user, horse)
+    :arrangement(id) => db.proposals.get(id)?.rider_id == user.id
+  }
+}
+
+// Says why the user can't call off this holder's ride, on a date from today on, or none if they
+// can.
+pub fn call_off_refusal(db: State, user: User, horse: Horse, holder: Holder, date: Date) -> Str? {
+  if owns(user, horse) { return none }
+  if not rides_under(db, user, horse, holder) { return "You can only call off your own rides." }
+  if date > db.today { none } else { "Only the owner can call off a ride on its own day." }
 }
 
 // ## Conversations

@@ -2,12 +2,14 @@ import server/access_test { Customer }
 import server/scenarios { TestClient, anonymous }
 import server/two_worlds
 import ./account { joined, signed_in }
+import ./days_off { call_off_on }
 import ./horses { list_juniper }
 import ./main { play }
 import ./people { invited }
 import ./privacy { pry }
 import ./proposals { arrange, ask, seen_by }
 import ./state { Message }
+import ../share/dates { march }
 import ../share/rides { Rides }
 import ./history
 import ./news
@@ -57,7 +59,7 @@ test "other members and staff can't tell who shares a horse" with scenarios {
       () => ann.post_call(Server.proposals.accept(from_cy)),
     )
 
-    pry(outsiders)
+    pry(outsiders, horse)
   })
 }
 
@@ -94,6 +96,7 @@ fn share_a_horse(owner: TestClient, rider: TestClient, message: Message) {
     (:friday, :light),
   ]))))
   _ = arrange(owner, rider, horse, [(:friday, :light)])
+  call_off_on(rider, horse, march(12))
   waiting = seen_by(rider, ask(rider, horse, [(:saturday, :light)]))
   owner.send(Server.history.say(waiting.value.id, message))
   owner.send(Server.news.mark_read(waiting.value.id, ""))

@@ -15,14 +15,18 @@ pub fn check_room_for_horse(db: State, owner_id: Str) {
 }
 
 // Counts an entry against its author. A step that settles a proposal is never refused, so nobody is
-// stuck in one, and a proposal has at most two of those.
+// stuck in one, and a proposal has at most two of those. Nor is a call-off, which needs a ride.
 pub fn count_entry(edit db: State, tx: Tx, event: Event) {
   entries = db.entries_today(tx.user_id, tx.now) + 1
-  if entries > most_entries_a_day and event is not (:accepted | :declined | :withdrew | :ended) {
+  if entries > most_entries_a_day and is_limited(event) {
     fail calls.invalid("You've sent as many proposals and messages as you can today.")
   }
 
   db.tallies.put(tx.user_id, Tally { day: time.date(tx.now), entries })
+}
+
+fn is_limited(event: Event) -> Bool {
+  event is :proposed(_) | :revised(_) | :suggested(_) | :said(_)
 }
 
 // For claims: whether the caller may add this many more entries today.

@@ -1,4 +1,5 @@
 // The stable's date. It's saved, so that it never goes back and a query needn't read the clock.
+import calls
 import settings
 import settings { Given }
 import tzdata
@@ -21,6 +22,15 @@ pub fn catch_up(edit db: State, tx: Tx) { db.today = max(db.today, date_at(tx.no
 
 fn date_at(now: Moment) -> dates.Date {
   dates.of(Given<Zone>.get().to_local(now).date) else panic("the clock is after 1970")
+}
+
+// Refuses a date unless it's in the diary, from today on.
+pub fn check_ahead(db: State, date: dates.Date) {
+  last = dates.last_in_diary(db.today)
+  if date < db.today { fail calls.invalid("That date is over.") }
+  if date > last {
+    fail calls.invalid("That date is outside the diary, which ends on {dates.long(last)}.")
+  }
 }
 
 pub fn catch_up_at_start() {

@@ -11,16 +11,15 @@ import ./diary { Diary }
 import ./horses
 import ./sides { may_see }
 import ./state { State, database }
-import ./week { Holder, Week }
+import ./week { Booking, Holder, Week }
 
 // A ride, as one member may see it. Only its two sides are told which arrangement it's under.
 pub data Ride { key date: Date, effort: Effort, rider: Text, arrangement: Text?, is_extra: Bool }
 
-pub data DiaryDay { key date: Date, ride: Ride?, is_resting: Bool }
+pub data DiaryDay { key date: Date, ride: Ride?, is_resting: Bool, may_call_off: Bool }
 pub data DiaryWeek { key monday: Date, points: Int, limit: Int, days: List<DiaryDay> }
 
-pub fn ride_on(db: State, user: User, horse: state.Horse, diary: Diary, date: Date) -> Ride? {
-  booking = try diary.on(date)
+pub fn shown(db: State, user: User, horse: state.Horse, diary: Diary, date: Date, booking: Booking) -> Ride {
   is_side = booking.holder is :arrangement(id) and access.find_proposal(db, user, id) is not none
   Ride {
     date,
@@ -28,6 +27,16 @@ pub fn ride_on(db: State, user: User, horse: state.Horse, diary: Diary, date: Da
     rider: horses.rider_label(db, user, horse, booking.holder),
     arrangement: if is_side { booking.holder.proposal_id() } else { none },
     is_extra: diary.extra_on(date) is not none,
+  }
+}
+
+fn day_of(db: State, user: User, horse: state.Horse, diary: Diary, date: Date) -> DiaryDay {
+  booking = diary.on(date)
+  DiaryDay {
+    date,
+    ride: booking.map(it => shown(db, user, horse, diary, date, it)),
+    is_resting: diary.is_resting(date),
+    may_call_off: date >= db.today and booking is some(it) and access.call_off_refusal(db, user, horse, it.holder, date) is none,
   }
 }
 
@@ -40,11 +49,7 @@ export query weeks(user: User, db: State, horse_id: Text) -> List<DiaryWeek> {
     monday,
     points: diary.points_in(monday / 7),
     limit: diary.limit_in(monday / 7),
-    days: List.filled_by(7, day => DiaryDay {
-      date: monday + day,
-      ride: ride_on(db, user, horse, diary, monday + day),
-      is_resting: diary.is_resting(monday + day),
-    }),
+    days: List.filled_by(7, day => day_of(db, user, horse, diary, monday + day)),
   })
 }
 

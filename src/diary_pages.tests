@@ -93,3 +93,26 @@ test "a proposal, an alternative and a suggestion are each flagged if the diary 
     expect owner.is_disabled("Accept")
   })
 }
+
+test "a call-off first quotes its ride, and only shows where it's allowed" {
+  play_from_3_march(it => {
+    wait_days(2)
+    tab = it.bo.open_tab("/horses/{it.horse}/diary")
+    expect tab.count(css(".dated-week button")) == 24
+      and not tab.is_visible("Call off Friday 5 March")
+    for button in ["Call off Tuesday 9 March", "Keep it", "Call off Friday 12 March"] {
+      tab.click(button)
+    }
+
+    expect tab.has_text(css("dialog"), "Friday 12 March, light (You). This can't be undone.")
+    tab.click("Yes, call it off")
+    expect [shown_on(tab, 9), shown_on(tab, 12)] == ["You Moderate", "Free"]
+    expect tab.texts(css(".summary"))[..3] == ["7 of 10 points", "6 of 10 points", "7 of 10 points"]
+    expect it.cy.open_tab("/horses/{it.horse}/diary").count(css(".dated-week button")) == 0
+
+    owner = it.ann.open_tab("/horses/{it.horse}/diary")
+    expect owner.count(css(".dated-week button")) == 48
+    owner.visit("/proposals/{it.agreed}")
+    expect owner.texts(css(".step")).last() == "Bo called off Friday 12 March, light"
+  })
+}

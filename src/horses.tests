@@ -2,6 +2,7 @@ import test_tabs { css }
 import server/scenarios { TestClient, anonymous, wait }
 import ./account { joined, signed_in }
 import ./main { play }
+import ./diaries
 
 with scenarios
 
@@ -46,6 +47,8 @@ test "only its owner can change a horse, and a visitor can't see it" {
     cheaper = Edit.of(juniper(), Listing { ..juniper(), price: 1 })
     for other in [joined("bo"), signed_in("admin")] {
       expect other.send(Server.horses.to_edit(id)) fails e and e.kind is :forbidden
+      expect other.send(Server.diaries.check_edit(id, 10, Rides {})) fails e
+        and e.kind is :forbidden
       expect other.send(Server.horses.update(id, cheaper)) fails e and e.kind is :forbidden
       expect other.send(Server.horses.set_listed(id, false)) fails e and e.kind is :forbidden
     }

@@ -21,7 +21,7 @@ test "a drawn run has each kind of step in it" {
   set_time_limit(5m)
   play(() => {
     entries = compare_run(1, 200).proposals.values().flat_map(proposal => proposal.conversation)
-    expect Set.of(entries.map(entry => entry.1)).size == 8
+    expect Set.of(entries.map(entry => entry.1)).size == 9
   })
 }
 
@@ -43,7 +43,7 @@ fn compare_run(seed: u32, step_count: Int) -> Stable {
     age = if rng.chance(0.2) { rng.below(min(screens.size, 8)) } else { 0 }
     step = draw_step(edit rng, screens[number - age])
 
-    new_id = members.attempt(step)
+    new_id = members.attempt(stable, step)
     expect stable.apply(step, new_id else "") == (new_id is not none)
     if new_id is not none and step.action is :set_disabled(person, false) {
       members.sign_in_again(person)
@@ -81,6 +81,8 @@ fn draw_step(edit rng: Rng, screen: Stable) -> Step {
     Step { who: :admin, action: :set_disabled(person, false) }
   } else if rng.chance(0.02) {
     Step { who: :admin, action: :set_disabled(pick(edit rng, Person.all), true) }
+  } else if rng.chance(0.3) {
+    draw_dated_step(edit rng, screen)
   } else if screen.proposals.size == 0 or rng.chance(0.4) {
     draw_horse_step(edit rng, screen)
   } else {
@@ -122,6 +124,17 @@ fn draw_proposal_step(edit rng: Rng, screen: Stable) -> Step {
   }
 
   Step { who, action: :decide(id, proposal.terms, decision) }
+}
+
+// Most dates are near today, so that the steps get in one another's way.
+fn draw_dated_step(edit rng: Rng, screen: Stable) -> Step {
+  id = pick(edit rng, screen.horses.keys())
+  horse = screen.horses[id]
+  date = screen.today - 1 + if rng.chance(0.1) { 84 + rng.below(10) } else { rng.below(14) }
+  ride = horse.diary.rides.filter(it => it.date >= date).min_by(it => it.date)
+    else return draw_horse_step(edit rng, screen)
+  rider = screen.proposals.get(ride.holder)?.rider else horse.owner
+  Step { who: pick(edit rng, [horse.owner, rider]), action: :call_off(id, ride) }
 }
 
 fn draw_details(edit rng: Rng) -> Details {

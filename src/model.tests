@@ -1,6 +1,6 @@
 // A plain stable to compare the server with. It's written from SPEC.md and NOTES.md, and calls none
 // of the app's code, so that a slip there can't be in both.
-import ./model_diary { Diary, monday_of }
+import ./model_diary { Diary, Ride, monday_of }
 
 pub type Person = ann | bo | cy | admin
 
@@ -32,6 +32,7 @@ pub type Action =
   | set_listed(horse: Text, is_listed: Bool)
   | propose(horse: Text, seen: Int, plan: Plan)
   | decide(proposal: Text, seen: Terms, decision: Decision)
+  | call_off(horse: Text, seen: Ride)
   | say(proposal: Text)
   | open(proposal: Text)
   | set_disabled(person: Person, is_disabled: Bool)
@@ -86,6 +87,7 @@ pub fn Stable.apply(edit self, step: Step, new_id: Str) -> Bool {
     }
     :decide(id, seen, decision) =>
       return @proposals[id].terms == seen and @decide(who, id, decision)
+    :call_off(id, seen) => return @call_off(who, id, seen)
     :say(id) => {
       if not @proposals[id].has_side(who) { return false }
       @proposals[id].record(who, "said")
@@ -138,6 +140,23 @@ fn Stable.decide(edit self, who: Person, id: Str, decision: Decision) -> Bool {
   @proposals[id].terms = changed
   @proposals[id].record(who, word)
   true
+}
+
+fn Stable.is_ahead(self, date: Int) -> Bool { @today <= date < monday_of(@today) + 91 }
+
+fn Stable.call_off(edit self, who: Person, id: Str, seen: Ride) -> Bool {
+  if not @may_open(who, id) or not @is_ahead(seen.date) { return false }
+  ride = @horses[id].diary.on(seen.date) else return false
+  is_own = ride.holder != "" and @proposals[ride.holder].rider == who and ride.date > @today
+  if ride != seen or not (is_own or @horses[id].owner == who) { return false }
+  @horses[id].diary.call_off(ride)
+  if ride.holder != "" { @proposals[ride.holder].record(who, "called off") }
+  true
+}
+
+fn Stable.may_open(self, who: Person, id: Str) -> Bool {
+  ongoing = @proposals_for(id, :waiting) + @proposals_for(id, :accepted)
+  @horses[id].is_listed or @horses[id].owner == who or ongoing.any(it => it.rider == who)
 }
 
 fn Proposal.record(edit self, who: Person, word: Str) {
@@ -218,8 +237,7 @@ pub fn Stable.shown_to(self, who: Person) -> View {
   var shown = View { board: Map(), opened: Map(), diaries: Map(), proposals: Map(), news: 0 }
   for id, horse in @horses {
     if horse.is_listed or horse.owner == who { shown.board[id] = @horse_view(who, id) }
-    ongoing = @proposals_for(id, :waiting) + @proposals_for(id, :accepted)
-    if shown.board.has(id) or ongoing.any(it => it.rider == who) {
+    if @may_open(who, id) {
       shown.opened[id] = @horse_view(who, id)
       shown.diaries[id] = @diary_view(who, horse)
     }
@@ -272,7 +290,7 @@ fn Stable.horse_view(self, who: Person, id: Str) -> HorseView {
   }
 }
 
-fn Proposal.rider_label(self, who: Person) -> Text {
+pub fn Proposal.rider_label(self, who: Person) -> Text {
   if who == @rider { "You" } else if who == @owner { @rider.label() } else { "Sharer" }
 }
 

@@ -6,10 +6,12 @@ import ../share/money { Dollars }
 import ../share/profile { Profile }
 import ../share/rides { Effort, Rides }
 import ./account { signed_in }
+import ./days_off
 import ./diaries { DiaryWeek }
 import ./history
 import ./horses { Listing }
-import ./model { Decision, Details, HorseView, Person, Plan, ProposalView, Step, View }
+import ./model { Decision, Details, HorseView, Person, Plan, ProposalView, Stable, Step, View }
+import ./model_diary
 import ./news
 import ./people { invited }
 import ./proposals
@@ -29,15 +31,15 @@ pub fn Members.sign_in_again(edit self, person: Person) {
 }
 
 // Returns the id of what the step added, or "", or none if it was refused.
-pub fn Members.attempt(self, step: Step) -> Text? {
-  @send(step) catch refusal {
+pub fn Members.attempt(self, stable: Stable, step: Step) -> Text? {
+  @send(stable, step) catch refusal {
     // A panic or a broken rule isn't a refusal.
     expect refusal.status is some(400..=409 | 422)
     return none
   }
 }
 
-fn Members.send(self, step: Step) -> Text {
+fn Members.send(self, stable: Stable, step: Step) -> Text {
   client = @clients[Int(step.who)]
   match step.action {
     :list(details) => return client.send(Server.horses.add(listing_of(details)))
@@ -48,6 +50,7 @@ fn Members.send(self, step: Step) -> Text {
       Server.proposals.propose(id, Seen.of(Dollars.units(price)), rides_of(plan))
     )
     :decide(id, seen, decision) => decide(client, Seen.of(terms_of(id, seen)), decision)
+    :call_off(id, ride) => client.send(Server.days_off.call_off(id, Seen.of(quoted(step.who, stable, ride))))
     :say(id) => client.send(Server.history.say(id, "Hello"))
     :open(id) => {
       entries = client.send(Server.history.entries(id))
@@ -58,6 +61,17 @@ fn Members.send(self, step: Step) -> Text {
   }
 
   ""
+}
+
+// The ride as its owner or its rider would be shown it.
+fn quoted(who: Person, stable: Stable, ride: model_diary.Ride) -> diaries.Ride {
+  diaries.Ride {
+    date: march(1) + ride.date,
+    effort: effort_of(ride.points),
+    rider: stable.proposals.get(ride.holder)?.rider_label(who) else "You",
+    arrangement: if ride.holder == "" { none } else { ride.holder },
+    is_extra: ride.is_extra,
+  }
 }
 
 fn decide(client: TestClient, seen: Seen<proposals.Terms>, decision: Decision) {
@@ -147,6 +161,7 @@ table word_for(event: Event) -> Str {
   :withdrew     => "withdrew"
   :ended        => "ended"
   :said(_)      => "said"
+  :called_off(_) => "called off"
 }
 
 fn listing_of(details: Details) -> Listing {
@@ -169,6 +184,8 @@ fn terms_of(id: Str, terms: model.Terms) -> proposals.Terms {
 }
 
 const effort_by_points: [Effort?; 4] = [none, some(:light), some(:moderate), some(:hard)]
+
+fn effort_of(points: Int) -> Effort { effort_by_points[points] else panic("a ride has points") }
 
 fn rides_of(plan: Plan) -> Rides {
   var rides = Rides {}

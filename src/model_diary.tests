@@ -9,7 +9,7 @@ pub const longest_run = 80
 // `holder` is an arrangement's id, or "" for the owner.
 pub data Ride { date: Int, holder: Text, points: Int, is_extra: Bool = false }
 
-pub data Diary { rides: List<Ride> = [], limits: [Int; weeks] }
+pub data Diary { rides: List<Ride> = [], limits: [Int; weeks], off: List<(Int, Text)> = [] }
 
 pub fn monday_of(date: Int) -> Int { date - date % 7 }
 
@@ -21,7 +21,7 @@ pub fn Diary.new(limit: Int, own: Plan, today: Int) -> Diary {
 
 pub fn Diary.repeat(edit self, holder: Str, plan: Plan, first: Int) {
   for date in first..7 * weeks {
-    if plan[date % 7] > 0 { @rides.push(Ride { date, holder, points: plan[date % 7] }) }
+    if plan[date % 7] > 0 and not @off.has((date, Text(holder))) { @rides.push(Ride { date, holder, points: plan[date % 7] }) }
   }
 }
 
@@ -32,6 +32,11 @@ pub fn Diary.change(edit self, limit: Int, own: Plan, today: Int) {
   for week in today / 7..weeks {
     if 7 * week >= start or limit > @limits[week] { @limits[week] = limit }
   }
+}
+
+pub fn Diary.call_off(edit self, ride: Ride) {
+  @rides.retain(other => other != ride)
+  if not ride.is_extra { @off.push((ride.date, ride.holder)) }
 }
 
 pub fn Diary.on(self, date: Int) -> Ride? { @rides.first_where(ride => ride.date == date) }

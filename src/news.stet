@@ -16,10 +16,10 @@ pub fn tell_other_side(edit db: State, edit tx: Tx, proposal_id: Str, entry_id: 
   reader_id = db.other_side(proposal, tx.user_id)
 
   // One mail is enough until they've looked, unless this settles whether the rides take place.
-  is_outcome = event is :accepted | :declined | :ended
+  is_outcome = event is :accepted | :declined | :ended | :called_off(_)
   if is_outcome or not db.unread.has((reader_id, proposal_id)) {
     author = account.name_of(db, tx.user_id)
-    headline: Text = "{author} {deed(event)} {horse.profile.name}"
+    headline: Text = "{author} {deed(event)} {horse.profile.name}{for_date(event)}"
     news_mail.queue(
       edit tx,
       reader_id,
@@ -68,6 +68,14 @@ table deed(event: Event) -> Str {
   :withdrew     => "withdrew their proposal for"
   :ended        => "ended your arrangement for"
   :said(_)      => "wrote to you about"
+  :called_off(_) => "called off a ride on"
+}
+
+fn for_date(event: Event) -> Text {
+  match event {
+    :called_off(ride) => " for {dates.long(ride.date)}"
+    else => ""
+  }
 }
 
 fn detail(event: Event, today: dates.Date) -> Text {

@@ -12,15 +12,18 @@ import ./main { play }
 import ./people
 import ./proposals { arrange, ask, seen_by }
 import ./reset
+import ./diaries
 
 with scenarios
 
 // two_worlds can't make up a reset code, so the outsiders try that route here. Each also lists a
-// horse, since a new id mustn't show how many were made before it.
-pub fn pry(outsiders: [TestClient]) {
+// horse, since a new id mustn't show how many were made before it, and makes the calls about
+// `horse` that have too many arguments for two_worlds to combine.
+pub fn pry(outsiders: [TestClient], horse: Text) {
   admin = signed_in("admin")
   for i, outsider in outsiders {
     _ = outsider.post_call(Server.horses.add(juniper()))
+    _ = outsider.post_call(Server.diaries.check_edit(horse, 10, light_ride(:friday)))
     since = checkpoint()
     admin.send(Server.people.invite("Guest {i}", "guest-{i}@example.com", :member))
     outsider.send(Server.reset.set_password(mailed_code("guest-{i}", since), "a-password"))
@@ -43,7 +46,7 @@ test "a rival rider, staff and visitors can't tell that a proposal is waiting" {
     outsiders = outsiders_to(horse)
     proposing = Server.proposals.propose(horse, Seen.of(25), light_ride(:friday), "Hello")
     _ = worlds.secretly(owner: bo, outsiders: outsiders, () => bo.post_call(proposing))
-    pry(outsiders)
+    pry(outsiders, horse)
   })
 }
 
@@ -64,7 +67,7 @@ test "a rival rider, staff and visitors can't tell what happens to a waiting pro
       :refusal => ann.post_call(Server.proposals.decline(seen))
     })
 
-    pry(outsiders)
+    pry(outsiders, horse)
   })
 }
 
@@ -88,7 +91,7 @@ test "disabling and enabling a rider doesn't tell staff whether he has an arrang
 
     admin.send(Server.people.invite("Eve", "eve@example.com", :member))
     admin.send(Server.people.withdraw(people.id_of(admin, "eve")))
-    pry([admin])
+    pry([admin], horse)
   })
 }
 
@@ -105,7 +108,7 @@ test "others can't tell what an owner does to a horse that's off the board" {
       _ = outsider.post_call(Server.proposals.propose(horse, Seen.of(25), light_ride(:friday)))
     }
 
-    pry(outsiders)
+    pry(outsiders, horse)
   })
 }
 
@@ -134,7 +137,7 @@ test "past riders can't tell how an owner changes a horse that's off the board" 
       _ = outsider.post_call(Server.proposals.propose(horse, Seen.of(25), light_ride(:friday)))
     }
 
-    pry(outsiders)
+    pry(outsiders, horse)
   })
 }
 
@@ -147,7 +150,7 @@ test "a visitor can't tell that a horse is on the board" {
       outsiders: [anonymous()],
       () => ann.post_call(Server.horses.add(juniper())),
     )
-    pry([anonymous()])
+    pry([anonymous()], "")
   })
 }
 

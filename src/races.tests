@@ -46,7 +46,7 @@ fn set_up(members: Members, edit stable: Stable) -> [Step; step_count] {
 }
 
 fn take_step(members: Members, edit stable: Stable, step: Step) -> Text {
-  id = members.attempt(step) else panic("this step should succeed")
+  id = members.attempt(stable, step) else panic("this step should succeed")
   expect stable.apply(step, id)
   id
 }
@@ -73,7 +73,7 @@ test "any two steps at once end as they would have in one order or the other" {
     var stable = Stable {}
     steps = set_up(members, edit stable)
     pair = [steps[first], steps[second]]
-    results = simulate(only: [], () => tasks.map_index(2, i => (pair[i], members.attempt(pair[i]))))
+    results = simulate(only: [], () => tasks.map_index(2, i => (pair[i], members.attempt(stable, pair[i]))))
     expect explains(members, stable, results) or explains(members, stable, results.reversed())
   })
 }

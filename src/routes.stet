@@ -4,6 +4,7 @@ import server/http
 import ./account
 import ./account_mail
 import ./calendar
+import ./days_off
 import ./diaries
 import ./history
 import ./horses
@@ -25,6 +26,7 @@ pub fn config() -> http.Config {
 pub fn add(edit router: backend.Router) {
   account.add_routes(edit router)
   calendar.add_routes(edit router)
+  days_off.add_routes(edit router)
   diaries.add_routes(edit router)
   history.add_routes(edit router)
   horses.add_routes(edit router)

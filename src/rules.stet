@@ -1,6 +1,7 @@
 // The tests that state.stet makes of each row that a change touches. `was` is none for a row that's
 // added, and `now` is none for one that's removed. The mutations don't use these, but make their
 // own checks, so that a slip in either is caught by the other.
+import ../share/dates { DatedRide }
 import ../share/rides { Day, Rides }
 import ./naming
 import ./state { Event, Horse, Proposal, State, UserName }
@@ -101,8 +102,9 @@ pub fn is_side(db: State, user_id: Str, proposal_id: Str) -> Bool {
 }
 
 // Whether a conversation's new entry describes what has just happened to its proposal.
-pub fn took_place(event: Event, was: Proposal?, now: Proposal?) -> Bool {
-  proposal = now else return false
+pub fn took_place(event: Event, before: State, after: State, id: Str) -> Bool {
+  was = before.proposals.get(id)
+  proposal = after.proposals.get(id) else return false
   new_status = if was?.status == proposal.status { none } else { some(proposal.status) }
   match event {
     :proposed(rides) => was is none and proposal.rides == rides
@@ -113,7 +115,19 @@ pub fn took_place(event: Event, was: Proposal?, now: Proposal?) -> Bool {
     :withdrew => new_status == :withdrawn
     :ended => new_status == :ended
     :said(_) => true
+    :called_off(ride) => has_ride(before, id, ride) and not has_ride(after, id, ride)
   }
+}
+
+// Whether its horse's diary has this ride under the arrangement.
+fn has_ride(db: State, id: Str, ride: DatedRide) -> Bool {
+  horse_id = db.proposals.get(id)?.horse_id else return false
+  booking = Booking { holder: :arrangement(id), effort: ride.effort }
+  db.diaries.read(horse_id, diary => diary.on(ride.date) == booking) == true
+}
+
+pub fn is_never_limited(event: Event) -> Bool {
+  event is :accepted | :declined | :withdrew | :ended | :called_off(_)
 }
 
 pub fn week_follows(db: State, id: Str, was: Proposal?, now: Proposal?) -> Bool {

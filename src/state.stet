@@ -5,7 +5,7 @@ import server/members
 import server/private_rows { Private }
 import server/saved_state
 import server/store
-import ../share/dates { Date }
+import ../share/dates { Date, DatedRide }
 import ../share/money { Price }
 import ../share/profile { Profile }
 import ../share/rides { Rides }
@@ -86,6 +86,7 @@ pub type Event =
   | withdrew
   | ended
   | said(Message)
+  | called_off(DatedRide)
 
 pub data Entry { author_id: Text, at: Moment, event: Event }
 
@@ -262,7 +263,7 @@ pub State is saved_state.Stored {
       history.all_changes(before.history, ((id, _), _, now) => {
         stored = now else return true
         entry = stored.read(private_rows.read_as(id)) else return false
-        rules.took_place(entry.event, before.proposals.get(id), proposals.get(id))
+        rules.took_place(entry.event, before, after, id)
       }),
     )
     proved require kept_truthful
@@ -301,11 +302,11 @@ pub State is saved_state.Stored {
     proved require kept_counted
 
     kept_allowance = tx.keeps_rule(
-      "after 300 entries in a day, a member can only settle proposals",
+      "after 300 entries in a day, a member can only settle proposals and call off rides",
       history.all_changes(before.history, ((id, _), _, now) => {
         stored = now else return true
         entry = stored.read(private_rows.read_as(id)) else return false
-        entries_today <= 300 or entry.event is :accepted | :declined | :withdrew | :ended
+        entries_today <= 300 or rules.is_never_limited(entry.event)
       }),
     )
     proved require kept_allowance

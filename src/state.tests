@@ -312,6 +312,7 @@ test "a step in a conversation is one that was really taken" {
     :declined,
     :withdrew,
     :ended,
+    :called_off(DatedRide { date: march(5), effort: :light }),
   ]
 
   for step in steps {
@@ -364,7 +365,7 @@ test "each entry is counted against its author, and nobody else" {
   })
 }
 
-test "after 300 entries in a day, a member can only settle proposals" {
+test "after 300 entries in a day, a member can only settle proposals and call off rides" {
   count = each(300, 301)
   may_write = is_allowed("bo", current => {
     for _ in 0..count { write(edit current, "waiting", "bo", :said("Hello")) }

@@ -48,5 +48,6 @@ fn describe(event: Event) -> Text {
     :withdrew => "withdrew the proposal"
     :ended => "ended the arrangement"
     :said(_) => "wrote"
+    :called_off(ride) => "called off {ride.summary()}"
   }
 }

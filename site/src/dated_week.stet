@@ -31,7 +31,7 @@ pub view DatedWeek(monday: Date, today: Date, summary: Str, contents: view(Date)
   </div>
 }
 
-pub view DatedRide(name: Str, effort: Effort, is_extra: Bool) {
+pub view DatedTile(name: Str, effort: Effort, is_extra: Bool) {
   <div class="dated-ride effort-{effort.name}">
     <b>{name}</b>
     " "

@@ -1,0 +1,125 @@
+import calls { Edit }
+import server/scenarios { Checkpoint, TestClient, checkpoint, start, wait }
+import ../share/dates { Date, march }
+import ../share/rides { Rides }
+import ./account { signed_in }
+import ./diaries { edit_juniper, play_from_3_march, points_of, riding, wait_days }
+import ./horses { juniper }
+import ./news
+import ./proposals { ask, seen_by }
+import ./state { Event }
+
+with scenarios
+
+pub fn ride_seen_by(member: TestClient, horse: Str, date: Date) -> Seen<Ride> {
+  days = member.send(Server.diaries.weeks(horse)).flat_map(week => week.days)
+  Seen.of(days.first_where(day => day.date == date)?.ride else panic("there's a ride then"))
+}
+
+pub fn call_off_on(member: TestClient, horse: Str, date: Date) {
+  member.send(Server.days_off.call_off(horse, ride_seen_by(member, horse, date)))
+}
+
+// The entries after the proposal and its acceptance.
+pub fn later_events(member: TestClient, id: Str) -> List<Event> {
+  member.send(Server.history.entries(id))[2..].map(entry => copy entry.event)
+}
+
+// Each mail's first line.
+pub fn mailed(since: Checkpoint, name: Str) -> List<Text> {
+  wait(1m)
+  since.outgoing_calls("MAIL {name}@example.com").map(mail => Text(mail.body.lines()[0]))
+}
+
+pub fn read_news(member: TestClient, id: Str) {
+  entries = member.send(Server.history.entries(id))
+  member.send(Server.news.mark_read(id, entries[entries.size - 1].id))
+}
+
+test "a call-off frees one date, and is told once however often it's sent" {
+  play_from_3_march(it => {
+    read_news(it.ann, it.agreed)
+    (since, terms) = (checkpoint(), seen_by(it.bo, it.agreed).value)
+    friday = ride_seen_by(it.bo, it.horse, march(5))
+    it.bo.send(Server.days_off.call_off(it.horse, friday))
+    expect it.bo.send(Server.days_off.call_off(it.horse, friday)) fails e
+      and e.message == "That ride has already gone from the diary."
+    expect later_events(it.ann, it.agreed)
+      == [:called_off(DatedRide { date: march(5), effort: :light })]
+    expect it.ann.send(Server.proposals.one(it.agreed)).has_news
+    expect mailed(since, "ann") == ["Bo called off a ride on Juniper for Friday 5 March."]
+    expect points_of(it.cy, it.horse)[..2] == [6, 7]
+    expect riding(it.cy, it.horse, 0) == "1 Owner, 2 Sharer, 4 Owner"
+    expect riding(it.cy, it.horse, 1) == "8 Owner, 9 Sharer, 11 Owner, 12 Sharer"
+    expect seen_by(it.bo, it.agreed).value == terms
+
+    // It's mailed even though she hasn't seen the last one.
+    call_off_on(it.bo, it.horse, march(12))
+    expect mailed(since, "ann").size == 2
+  })
+}
+
+test "an owner calls off any ride from today on, and a rider his own from tomorrow on" {
+  play_from_3_march(it => {
+    for member in [copy it.ann, copy it.bo] {
+      expect call_off_on(member, it.horse, march(2)) fails e and e.message == "That date is over."
+    }
+
+    for (member, day) in [(copy it.bo, 4), (copy it.cy, 5), (signed_in("admin"), 5)] {
+      expect call_off_on(member, it.horse, march(day)) fails e
+        and e.message == "You can only call off your own rides."
+    }
+
+    wait_days(6)
+    expect call_off_on(it.bo, it.horse, march(9)) fails e
+      and e.message == "Only the owner can call off a ride on its own day."
+    for day in [9, 11] { call_off_on(it.ann, it.horse, march(day)) }
+    expect riding(it.ann, it.horse, 0) == "8 You, 12 Bo"
+      and later_events(it.bo, it.agreed).size == 1
+  })
+}
+
+test "at 03:00 UTC on the 5th, a rider can call off that date in Los Angeles, but not in UTC" {
+  zone_name = each("America/Los_Angeles", "UTC")
+  play_from_3_march(it => {
+    start(["TIME_ZONE={zone_name}"])
+    wait(42h)
+    reply =
+      it.bo.post_call(Server.days_off.call_off(it.horse, ride_seen_by(it.bo, it.horse, march(5))))
+    expect reply.status() == if zone_name == "UTC" { 403 } else { 200 }
+  })
+}
+
+test "a call-off is refused if the ride isn't the one that was quoted, or is beyond the diary" {
+  play_from_3_march(it => {
+    quoted = ride_seen_by(it.ann, it.horse, march(8))
+    far_off = Seen.of(Ride { ..quoted.value, date: dates.on(5, 31) })
+    expect it.ann.send(Server.days_off.call_off(it.horse, far_off)) fails e
+      and e.message == "That date is outside the diary, which ends on Sunday 30 May."
+    edit_juniper(it.ann, it.horse, listing => { listing.own_rides = Rides.of([(:monday, :light)]) })
+    expect it.ann.send(Server.days_off.call_off(it.horse, quoted)) fails e
+      and e.code == "changed_elsewhere"
+  })
+}
+
+test "a call-off makes no room in the regular week" {
+  play_from_3_march(it => {
+    for week in 0..13 { call_off_on(it.bo, it.horse, march(5) + 7 * week) }
+    fridays = seen_by(it.ann, ask(it.bo, it.horse, [(:friday, :light)]))
+    expect it.ann.send(Server.proposals.accept(fridays)) fails e
+      and e.message.contains("Friday already has a ride.")
+  })
+}
+
+test "an owner moves a hard ride back to Monday, once she has called off the Sunday before it" {
+  play_from_3_march(it => {
+    on_sundays = Rides.of([(:thursday, :light), (:sunday, :hard)])
+    edit_juniper(it.ann, it.horse, listing => { listing.own_rides = on_sundays })
+    wait_days(7)
+    expect edit_juniper(it.ann, it.horse, listing => { listing = juniper() }) fails _
+    call_off_on(it.ann, it.horse, march(14))
+    edit_juniper(it.ann, it.horse, listing => { listing = juniper() })
+    expect riding(it.ann, it.horse, 0) == "9 Bo, 11 You, 12 Bo"
+    expect riding(it.ann, it.horse, 1) == "15 You, 16 Bo, 18 You, 19 Bo"
+  })
+}
