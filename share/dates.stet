@@ -40,3 +40,6 @@ pub fn short(date: Date) -> Text {
 
 // As in "Friday 5 March, light".
 pub fn DatedRide.summary(self) -> Text { "{long(@date)}, {@effort.name}" }
+
+// As in "Tue 9 Mar, Fri 12 Mar".
+pub fn listed(all: [Date]) -> Text { all.map(date => short(date)).join(", ") }

@@ -2,7 +2,7 @@ import server/access_test { Customer }
 import server/scenarios { TestClient, anonymous }
 import server/two_worlds
 import ./account { joined, signed_in }
-import ./days_off { call_off_on }
+import ./days_off { call_off_on, rest_between }
 import ./horses { list_juniper }
 import ./main { play }
 import ./people { invited }
@@ -97,6 +97,7 @@ fn share_a_horse(owner: TestClient, rider: TestClient, message: Message) {
   ]))))
   _ = arrange(owner, rider, horse, [(:friday, :light)])
   call_off_on(rider, horse, march(12))
+  rest_between(owner, horse, march(19), march(20))
   waiting = seen_by(rider, ask(rider, horse, [(:saturday, :light)]))
   owner.send(Server.history.say(waiting.value.id, message))
   owner.send(Server.news.mark_read(waiting.value.id, ""))

@@ -15,7 +15,8 @@ pub fn check_room_for_horse(db: State, owner_id: Str) {
 }
 
 // Counts an entry against its author. A step that settles a proposal is never refused, so nobody is
-// stuck in one, and a proposal has at most two of those. Nor is a call-off, which needs a ride.
+// stuck in one, and a proposal has at most two of those. Nor is a call-off or a rest, since each
+// of their entries takes a ride away.
 pub fn count_entry(edit db: State, tx: Tx, event: Event) {
   entries = db.entries_today(tx.user_id, tx.now) + 1
   if entries > most_entries_a_day and is_limited(event) {

@@ -1,10 +1,11 @@
 // Taking rides out of the diary. That never touches the regular week or an arrangement's terms.
 import calls { Seen }
 import server/backend { Tx, User }
-import ../share/dates { DatedRide }
+import ../share/dates { Date, DatedRide }
 import ./access
 import ./calendar
 import ./diaries
+import ./diary { Diary }
 import ./diaries { Ride }
 import ./history
 import ./state { State }
@@ -34,4 +35,67 @@ export mutation call_off(
   if booking.holder is :arrangement(id) {
     history.record(edit db, edit tx, id, :called_off(DatedRide { date, effort: booking.effort }))
   }
+}
+
+// The rides that a rest would call off.
+export query quote_rest(
+  user: User,
+  db: State,
+  horse_id: Text,
+  first: Date,
+  last: Date,
+) -> List<Ride> {
+  rides_between(db, user, horse_id, first, last)
+}
+
+fn rides_between(db: State, user: User, horse_id: Str, first: Date, last: Date) -> List<Ride> {
+  (horse, diary) = (access.own_horse(db, user, horse_id), db.diary_of(horse_id))
+  calendar.check_ahead(db, first)
+  calendar.check_ahead(db, last)
+  if last < first { fail calls.invalid("A rest can't end before it starts.") }
+  var rides = List<Ride>()
+  for date in first..=last {
+    if diary.on(date) is some(booking) {
+      rides.push(diaries.shown(db, user, horse, diary, date, booking))
+    }
+  }
+
+  rides
+}
+
+export mutation rest(
+  user: User,
+  edit db: State,
+  edit tx: Tx,
+  horse_id: Text,
+  first: Date,
+  last: Date,
+  seen: Seen<List<Ride>>,
+) {
+  claim identical((db.horses, db.proposals), old (db.horses, db.proposals))
+
+  calendar.catch_up(edit db, tx)
+  quoted = rides_between(db, user, horse_id, first, last)
+  var diary = db.diary_of(horse_id)
+  if diary.is_resting_throughout(first, last) { return }
+  seen.check_unchanged(
+    quoted,
+    message: "The rides on those dates have just changed. Check them, and try again.",
+  )
+  losses = losses_between(diary, first, last)
+  diary.rest(first, last)
+  db.diaries.put(horse_id, diary)
+  for id, rides in losses { history.record(edit db, edit tx, id, :rested(rides)) }
+}
+
+// Each arrangement's rides on these dates, by its id.
+fn losses_between(diary: Diary, first: Date, last: Date) -> Map<Text, List<DatedRide>> {
+  var losses = Map<Text, List<DatedRide>>()
+  for date in first..=last {
+    if diary.on(date) is some(booking) and booking.holder is :arrangement(id) {
+      losses.get_or_insert(id, []).push(DatedRide { date, effort: booking.effort })
+    }
+  }
+
+  losses
 }

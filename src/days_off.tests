@@ -6,7 +6,7 @@ import ./account { signed_in }
 import ./diaries { edit_juniper, play_from_3_march, points_of, riding, wait_days }
 import ./horses { juniper }
 import ./news
-import ./proposals { ask, seen_by }
+import ./proposals { arrange, ask, seen_by }
 import ./state { Event }
 
 with scenarios
@@ -121,5 +121,101 @@ test "an owner moves a hard ride back to Monday, once she has called off the Sun
     edit_juniper(it.ann, it.horse, listing => { listing = juniper() })
     expect riding(it.ann, it.horse, 0) == "9 Bo, 11 You, 12 Bo"
     expect riding(it.ann, it.horse, 1) == "15 You, 16 Bo, 18 You, 19 Bo"
+  })
+}
+
+// ## Rest
+
+pub fn rest_between(owner: TestClient, horse: Str, first: Date, last: Date) {
+  quoted = owner.send(Server.days_off.quote_rest(horse, first, last))
+  owner.send(Server.days_off.rest(horse, first, last, Seen.of(quoted)))
+}
+
+pub fn use_up_entries(member: TestClient, id: Str) {
+  loop {
+    member.send(Server.history.say(id, "Hello")) catch _ { return }
+  }
+}
+
+test "a rest calls off its rides, even after 300 entries, and those of a later arrangement" {
+  set_time_limit(5m)
+  play_from_3_march(it => {
+    use_up_entries(it.ann, it.waiting)
+    (since, terms) = (checkpoint(), seen_by(it.bo, it.agreed).value)
+    quoted = Seen.of(it.ann.send(Server.days_off.quote_rest(it.horse, march(8), march(21))))
+    for _ in 0..2 {
+      it.ann.send(Server.days_off.rest(it.horse, march(8), march(21), quoted))
+    }
+
+    expect later_events(it.bo, it.agreed) is [:rested(lost)]
+      and lost.map(ride => ride.date) == [9, 12, 16, 19].map(march)
+    expect mailed(since, "bo") == [
+      "Ann is resting Juniper. That calls off your riding on Tue 9 Mar, Fri 12 Mar, Tue 16 Mar, Fri 19 Mar.",
+    ]
+    expect seen_by(it.bo, it.agreed).value == terms and terms.status is :accepted
+    it.ann.send(Server.proposals.accept(seen_by(it.ann, it.waiting)))
+    expect points_of(it.cy, it.horse)[..4] == [7, 0, 0, 8]
+    expect riding(it.cy, it.horse, 3).contains("24 You")
+    call_off_on(it.ann, it.horse, march(5))
+  })
+}
+
+test "rests may overlap, and each tells just the arrangements that lose rides" {
+  play_from_3_march(it => {
+    it.ann.send(Server.proposals.accept(seen_by(it.ann, it.waiting)))
+    for (first, last) in [(9, 10), (10, 12), (3, 3), (11, 11)] {
+      rest_between(it.ann, it.horse, march(first), march(last))
+    }
+
+    expect later_events(it.bo, it.agreed) == [
+      :rested([DatedRide { date: march(9), effort: :moderate }]),
+      :rested([DatedRide { date: march(12), effort: :light }]),
+    ]
+    expect later_events(it.cy, it.waiting)
+      == [:rested([DatedRide { date: march(10), effort: :light }])]
+    expect riding(it.ann, it.horse, 1) == "8 You"
+  })
+}
+
+test "only the owner rests a horse, from today on and within the diary" {
+  play_from_3_march(it => {
+    for (member, first, last, reason) in [
+      (copy it.bo, march(6), march(6), "Only its owner"),
+      (signed_in("admin"), march(6), march(6), "Only its owner"),
+      (copy it.ann, march(2), march(3), "That date is over."),
+      (copy it.ann, march(7), march(6), "A rest can't end before it starts."),
+      (copy it.ann, march(6), dates.on(5, 31), "That date is outside the diary"),
+    ] {
+      expect member.send(Server.days_off.quote_rest(it.horse, first, last)) fails e
+        and e.message.starts_with(reason)
+      expect member.send(Server.days_off.rest(it.horse, first, last, Seen.of([]))) fails e
+        and e.message.starts_with(reason)
+    }
+
+    rest_between(it.ann, it.horse, march(3), dates.on(5, 30))
+    expect points_of(it.bo, it.horse) == [5] + List.filled(12, 0)
+  })
+}
+
+test "a rest is refused if it would call off a ride that wasn't quoted" {
+  play_from_3_march(it => {
+    quoted = Seen.of(it.ann.send(Server.days_off.quote_rest(it.horse, march(8), march(14))))
+    _ = arrange(it.ann, it.bo, it.horse, [(:sunday, :light)])
+    expect it.ann.send(Server.days_off.rest(it.horse, march(8), march(14), quoted)) fails e
+      and e.message.contains("have just changed")
+  })
+}
+
+test "a past rider who loses today's ride to a rest is told of that date alone" {
+  play_from_3_march(it => {
+    wait_days(6)
+    it.bo.send(Server.proposals.end(seen_by(it.bo, it.agreed)))
+    it.ann.send(Server.horses.set_listed(it.horse, false))
+    since = checkpoint()
+    rest_between(it.ann, it.horse, march(9), march(21))
+    expect later_events(it.bo, it.agreed)
+      == [:ended, :rested([DatedRide { date: march(9), effort: :moderate }])]
+    expect mailed(since, "bo")
+      == ["Ann is resting Juniper. That calls off your riding on Tue 9 Mar."]
   })
 }

@@ -39,6 +39,14 @@ pub fn Diary.extra_on(self, date: Int) -> Booking? {
 
 pub fn Diary.is_resting(self, date: Int) -> Bool { @resting.has(date) }
 
+pub fn Diary.is_resting_throughout(self, first: Date, last: Date) -> Bool {
+  for date in first..=last {
+    if not @is_resting(date) { return false }
+  }
+
+  true
+}
+
 pub fn Diary.limit_in(self, week: Int) -> Int { @plan_in(week).limit }
 
 pub fn Diary.points_in(self, week: Int) -> Int {

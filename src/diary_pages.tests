@@ -116,3 +116,28 @@ test "a call-off first quotes its ride, and only shows where it's allowed" {
     expect owner.texts(css(".step")).last() == "Bo called off Friday 12 March, light"
   })
 }
+
+test "a rest first quotes the rides that would go, and the diary then says Resting" {
+  play_from_3_march(it => {
+    tab = it.ann.open_tab("/horses/{it.horse}/diary")
+    tab.click("Rest Juniper")
+    tab.type("First day of rest", "2027-03-09")
+    tab.type("Last day of rest", "2027-03-11")
+    for button in ["Rest on these dates", "Not now"] { tab.click(button) }
+    expect shown_on(tab, 9) == "Bo Moderate"
+    tab.click("Rest on these dates")
+    expect tab.is_visible("Rest Juniper from Tuesday 9 March to Thursday 11 March?")
+    expect tab.has_text(
+      css("dialog"),
+      "This calls off 2 rides: Tuesday 9 March, moderate (Bo); Thursday 11 March, light (You).",
+    )
+    tab.click("Yes, rest")
+
+    rider = it.bo.open_tab("/horses/{it.horse}/diary")
+    expect [8, 9, 10, 11, 12].map(day => shown_on(rider, day))
+      == ["Owner Hard", "Resting", "Resting", "Resting", "You Light"]
+    expect not rider.is_visible("Rest Juniper")
+    rider.visit("/proposals/{it.agreed}")
+    expect rider.texts(css(".step")).last() == "Ann rested the horse, which called off Tue 9 Mar"
+  })
+}

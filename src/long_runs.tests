@@ -20,8 +20,8 @@ test "the server takes and refuses the same steps as a plain model, and shows th
 test "a drawn run has each kind of step in it" {
   set_time_limit(5m)
   play(() => {
-    entries = compare_run(1, 200).proposals.values().flat_map(proposal => proposal.conversation)
-    expect Set.of(entries.map(entry => entry.1)).size == 9
+    entries = compare_run(1, 300).proposals.values().flat_map(proposal => proposal.conversation)
+    expect Set.of(entries.map(entry => entry.1)).size == 10
   })
 }
 
@@ -131,6 +131,11 @@ fn draw_dated_step(edit rng: Rng, screen: Stable) -> Step {
   id = pick(edit rng, screen.horses.keys())
   horse = screen.horses[id]
   date = screen.today - 1 + if rng.chance(0.1) { 84 + rng.below(10) } else { rng.below(14) }
+  if rng.chance(0.25) {
+    last = date - 1 + rng.below(8)
+    return Step { who: horse.owner, action: :rest(id, date, last, horse.diary.between(date, last)) }
+  }
+
   ride = horse.diary.rides.filter(it => it.date >= date).min_by(it => it.date)
     else return draw_horse_step(edit rng, screen)
   rider = screen.proposals.get(ride.holder)?.rider else horse.owner

@@ -33,6 +33,7 @@ pub type Action =
   | propose(horse: Text, seen: Int, plan: Plan)
   | decide(proposal: Text, seen: Terms, decision: Decision)
   | call_off(horse: Text, seen: Ride)
+  | rest(horse: Text, first: Int, last: Int, seen: List<Ride>)
   | say(proposal: Text)
   | open(proposal: Text)
   | set_disabled(person: Person, is_disabled: Bool)
@@ -88,6 +89,7 @@ pub fn Stable.apply(edit self, step: Step, new_id: Str) -> Bool {
     :decide(id, seen, decision) =>
       return @proposals[id].terms == seen and @decide(who, id, decision)
     :call_off(id, seen) => return @call_off(who, id, seen)
+    :rest(id, first, last, seen) => return @rest(who, id, first, last, seen)
     :say(id) => {
       if not @proposals[id].has_side(who) { return false }
       @proposals[id].record(who, "said")
@@ -151,6 +153,21 @@ fn Stable.call_off(edit self, who: Person, id: Str, seen: Ride) -> Bool {
   if ride != seen or not (is_own or @horses[id].owner == who) { return false }
   @horses[id].diary.call_off(ride)
   if ride.holder != "" { @proposals[ride.holder].record(who, "called off") }
+  true
+}
+
+fn Stable.rest(edit self, who: Person, id: Str, first: Int, last: Int, seen: [Ride]) -> Bool {
+  if @horses[id].owner != who or not (@is_ahead(first) and @is_ahead(last) and first <= last) { return false }
+  var diary = copy @horses[id].diary
+  lost = diary.between(first, last)
+  diary.rest(first, last)
+  if diary == @horses[id].diary { return true }
+  if lost != seen { return false }
+  @horses[id].diary = diary
+  for holder in Set.of(lost.map(ride => copy ride.holder)) {
+    if holder != "" { @proposals[holder].record(who, "rested") }
+  }
+
   true
 }
 
@@ -301,6 +318,7 @@ fn Stable.diary_view(self, who: Person, horse: Horse) -> List<Text> {
       lines.push("week of {date}: {horse.diary.points_in(date / 7)} of {horse.diary.limits[date / 7]}")
     }
 
+    if horse.diary.resting.has(date) { lines.push("{date}: resting") }
     ride = horse.diary.on(date) else continue
     owner = if horse.owner == who { "You" } else { "Owner" }
     rider = if ride.holder == "" { Text(owner) } else { @proposals[ride.holder].rider_label(who) }

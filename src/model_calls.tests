@@ -51,6 +51,10 @@ fn Members.send(self, stable: Stable, step: Step) -> Text {
     )
     :decide(id, seen, decision) => decide(client, Seen.of(terms_of(id, seen)), decision)
     :call_off(id, ride) => client.send(Server.days_off.call_off(id, Seen.of(quoted(step.who, stable, ride))))
+    :rest(id, first, last, rides) => {
+      seen = Seen.of(rides.map(ride => quoted(step.who, stable, ride)))
+      client.send(Server.days_off.rest(id, march(1) + first, march(1) + last, seen))
+    }
     :say(id) => client.send(Server.history.say(id, "Hello"))
     :open(id) => {
       entries = client.send(Server.history.entries(id))
@@ -124,6 +128,7 @@ fn diary_view(weeks: [DiaryWeek]) -> List<Text> {
   for week in weeks {
     lines.push("week of {week.monday - march(1)}: {week.points} of {week.limit}")
     for day in week.days {
+      if day.is_resting { lines.push("{day.date - march(1)}: resting") }
       ride = day.ride else continue
       lines.push("{day.date - march(1)}: {ride.rider} {ride.effort.points} {ride.is_extra}")
     }
@@ -162,6 +167,7 @@ table word_for(event: Event) -> Str {
   :ended        => "ended"
   :said(_)      => "said"
   :called_off(_) => "called off"
+  :rested(_) => "rested"
 }
 
 fn listing_of(details: Details) -> Listing {

@@ -9,7 +9,7 @@ pub const longest_run = 80
 // `holder` is an arrangement's id, or "" for the owner.
 pub data Ride { date: Int, holder: Text, points: Int, is_extra: Bool = false }
 
-pub data Diary { rides: List<Ride> = [], limits: [Int; weeks], off: List<(Int, Text)> = [] }
+pub data Diary { rides: List<Ride> = [], limits: [Int; weeks], off: List<(Int, Text)> = [], resting: Set<Int> = Set() }
 
 pub fn monday_of(date: Int) -> Int { date - date % 7 }
 
@@ -21,7 +21,7 @@ pub fn Diary.new(limit: Int, own: Plan, today: Int) -> Diary {
 
 pub fn Diary.repeat(edit self, holder: Str, plan: Plan, first: Int) {
   for date in first..7 * weeks {
-    if plan[date % 7] > 0 and not @off.has((date, Text(holder))) { @rides.push(Ride { date, holder, points: plan[date % 7] }) }
+    if plan[date % 7] > 0 and not @off.has((date, Text(holder))) and not @resting.has(date) { @rides.push(Ride { date, holder, points: plan[date % 7] }) }
   }
 }
 
@@ -39,6 +39,15 @@ pub fn Diary.call_off(edit self, ride: Ride) {
   if not ride.is_extra { @off.push((ride.date, ride.holder)) }
 }
 
+pub fn Diary.rest(edit self, first: Int, last: Int) {
+  @rides.retain(ride => ride.date < first or ride.date > last)
+  for date in first..=last { @resting.add(date) }
+}
+
+pub fn Diary.between(self, first: Int, last: Int) -> List<Ride> {
+  @rides.filter(ride => first <= ride.date <= last).sorted_by(ride => ride.date)
+}
+
 pub fn Diary.on(self, date: Int) -> Ride? { @rides.first_where(ride => ride.date == date) }
 
 pub fn Diary.points_in(self, week: Int) -> Int {
@@ -48,7 +57,7 @@ pub fn Diary.points_in(self, week: Int) -> Int {
 pub fn Diary.is_safe(self) -> Bool {
   var points = [0; 7 * weeks]
   for ride in @rides {
-    if points[ride.date] > 0 { return false }
+    if points[ride.date] > 0 or @resting.has(ride.date) { return false }
     points[ride.date] = ride.points
   }
 

@@ -16,7 +16,7 @@ pub fn tell_other_side(edit db: State, edit tx: Tx, proposal_id: Str, entry_id: 
   reader_id = db.other_side(proposal, tx.user_id)
 
   // One mail is enough until they've looked, unless this settles whether the rides take place.
-  is_outcome = event is :accepted | :declined | :ended | :called_off(_)
+  is_outcome = event is :accepted | :declined | :ended | :called_off(_) | :rested(_)
   if is_outcome or not db.unread.has((reader_id, proposal_id)) {
     author = account.name_of(db, tx.user_id)
     headline: Text = "{author} {deed(event)} {horse.profile.name}{for_date(event)}"
@@ -69,6 +69,7 @@ table deed(event: Event) -> Str {
   :ended        => "ended your arrangement for"
   :said(_)      => "wrote to you about"
   :called_off(_) => "called off a ride on"
+  :rested(_) => "is resting"
 }
 
 fn for_date(event: Event) -> Text {
@@ -81,6 +82,7 @@ fn for_date(event: Event) -> Text {
 fn detail(event: Event, today: dates.Date) -> Text {
   match event {
     :accepted => "Your rides start in the week of {dates.long(dates.next_monday(today))}."
+    :rested(lost) => "That calls off your riding on {dates.listed(lost.map(ride => ride.date))}."
     else => ""
   }
 }

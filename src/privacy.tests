@@ -4,6 +4,7 @@ import calls { Edit, Seen }
 import test_tabs
 import server/scenarios { TestClient, anonymous, checkpoint, last_as_reply, wait }
 import server/two_worlds
+import ../share/dates { march }
 import ../share/profile { Profile }
 import ../share/rides { Day, Rides }
 import ./account { joined, mailed_code, signed_in }
@@ -13,6 +14,7 @@ import ./people
 import ./proposals { arrange, ask, seen_by }
 import ./reset
 import ./diaries
+import ./days_off
 
 with scenarios
 
@@ -24,6 +26,7 @@ pub fn pry(outsiders: [TestClient], horse: Text) {
   for i, outsider in outsiders {
     _ = outsider.post_call(Server.horses.add(juniper()))
     _ = outsider.post_call(Server.diaries.check_edit(horse, 10, light_ride(:friday)))
+    _ = outsider.post_call(Server.days_off.quote_rest(horse, march(8), march(14)))
     since = checkpoint()
     admin.send(Server.people.invite("Guest {i}", "guest-{i}@example.com", :member))
     outsider.send(Server.reset.set_password(mailed_code("guest-{i}", since), "a-password"))

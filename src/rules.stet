@@ -116,6 +116,7 @@ pub fn took_place(event: Event, before: State, after: State, id: Str) -> Bool {
     :ended => new_status == :ended
     :said(_) => true
     :called_off(ride) => has_ride(before, id, ride) and not has_ride(after, id, ride)
+    :rested(lost) => not lost.is_empty() and lost.all(ride => has_ride(before, id, ride) and not has_ride(after, id, ride))
   }
 }
 
@@ -127,7 +128,7 @@ fn has_ride(db: State, id: Str, ride: DatedRide) -> Bool {
 }
 
 pub fn is_never_limited(event: Event) -> Bool {
-  event is :accepted | :declined | :withdrew | :ended | :called_off(_)
+  event is :accepted | :declined | :withdrew | :ended | :called_off(_) | :rested(_)
 }
 
 pub fn week_follows(db: State, id: Str, was: Proposal?, now: Proposal?) -> Bool {

@@ -87,6 +87,7 @@ pub type Event =
   | ended
   | said(Message)
   | called_off(DatedRide)
+  | rested(lost: List<DatedRide>)
 
 pub data Entry { author_id: Text, at: Moment, event: Event }
 

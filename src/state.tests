@@ -313,6 +313,8 @@ test "a step in a conversation is one that was really taken" {
     :withdrew,
     :ended,
     :called_off(DatedRide { date: march(5), effort: :light }),
+    :rested([]),
+    :rested([DatedRide { date: march(5), effort: :light }]),
   ]
 
   for step in steps {

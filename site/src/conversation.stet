@@ -1,6 +1,7 @@
 // A proposal's steps and messages, in the order that they happened.
 import avatar { Avatar }
 import widgets/relative_time { RelativeTime }
+import ../../share/dates
 import ../../src/history { Entry }
 import ../../src/state { Event }
 
@@ -49,5 +50,6 @@ fn describe(event: Event) -> Text {
     :ended => "ended the arrangement"
     :said(_) => "wrote"
     :called_off(ride) => "called off {ride.summary()}"
+    :rested(lost) => "rested the horse, which called off {dates.listed(lost.map(ride => ride.date))}"
   }
 }

@@ -1,12 +1,10 @@
 // A horse's rides on real dates.
-import calls { Seen }
-import widgets/dialog
 import ../../share/dates
 import ../../src/calendar
-import ../../src/days_off
-import ../../src/diaries { Ride }
+import ../../src/diaries
 import ../../src/horses
 import ./dated_week { DatedTile, DatedWeek, NoRide }
+import ./days_off { RestForm, call_off }
 import ./layout { Shell }
 import ./words { points }
 
@@ -20,6 +18,7 @@ view DiaryScreen(id: Text) at "/horses/{id}/diary" in Shell {
     <h1><a href="/horses/{id}">{@horse.profile.name}</a>"'s diary"</h1>
     <p>"This week and the next twelve."</p>
   </hgroup>
+  if @horse.is_mine { <RestForm horse={@horse} today={@today}/> }
   for week in @weeks {
     <DatedWeek monday={week.monday} today={@today} summary="{week.points} of {points(week.limit)}">
       view contents(date) {
@@ -36,19 +35,3 @@ view DiaryScreen(id: Text) at "/horses/{id}/diary" in Shell {
     </DatedWeek>
   }
 }
-
-fn call_off(horse_id: Text, ride: Ride) {
-  // allow(unchecked-edit): the question quotes this very value.
-  seen = Seen.of(ride)
-  is_sure = await dialog.confirm(
-    "Call off this ride?",
-    detail: "{quote(ride)}. This can't be undone.",
-    accept: "Yes, call it off",
-    decline: "Keep it",
-    is_destructive: true,
-  )
-
-  if is_sure { await Server.days_off.call_off(horse_id, seen) }
-}
-
-fn quote(ride: Ride) -> Text { "{dates.long(ride.date)}, {ride.effort.name} ({ride.rider})" }
