@@ -67,19 +67,31 @@ pub fn horse_to_propose_on(db: State, user: User, id: Str) -> Horse {
 // ## Proposals
 
 pub type Side = owner | rider
-pub type Action = accept | decline | suggest | revise | withdraw | end
+
+pub type Action =
+  | accept
+  | decline
+  | suggest
+  | revise
+  | withdraw
+  | end
+  | request_extra
+  | answer_request
 
 // Says why one side can't do something, or none if it can. The first row that matches wins.
 table refusal(action: Action, side: Side, status: Status) -> Str? {
-  :accept or :decline or :suggest | :rider | _          => "Only the horse's owner can answer a proposal."
-  :revise or :withdraw            | :owner | _          => "Only the rider can change or withdraw their proposal."
-  _                               | _      | :declined  => "This proposal has been declined."
-  _                               | _      | :withdrawn => "This proposal has been withdrawn."
-  _                               | _      | :ended     => "This arrangement has already ended."
-  :end                            | _      | :waiting   => "This proposal hasn't been accepted, so there's nothing to end."
-  :end                            | _      | :accepted  => none
-  _                               | _      | :accepted  => "This proposal has already been accepted."
-  _                               | _      | :waiting   => none
+  :accept or :decline or :suggest           | :rider | _          => "Only the horse's owner can answer a proposal."
+  :revise or :withdraw                      | :owner | _          => "Only the rider can change or withdraw their proposal."
+  :request_extra                            | :owner | _          => "Only the rider can make or withdraw a request."
+  :answer_request                           | :rider | _          => "Only the horse's owner can answer a request."
+  _                                         | _      | :declined  => "This proposal has been declined."
+  _                                         | _      | :withdrawn => "This proposal has been withdrawn."
+  _                                         | _      | :ended     => "This arrangement has already ended."
+  :end                                      | _      | :waiting   => "This proposal hasn't been accepted, so there's nothing to end."
+  :request_extra or :answer_request         | _      | :waiting   => "This proposal hasn't been accepted, so it has no extra rides."
+  :end or :request_extra or :answer_request | _      | :accepted  => none
+  _                                         | _      | :accepted  => "This proposal has already been accepted."
+  _                                         | _      | :waiting   => none
 }
 
 // Nobody is stuck in an arrangement.

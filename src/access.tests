@@ -1,3 +1,4 @@
+import calls { Seen }
 import server/access_test { Customer }
 import server/scenarios { TestClient, anonymous }
 import server/two_worlds
@@ -9,10 +10,11 @@ import ./people { invited }
 import ./privacy { pry }
 import ./proposals { arrange, ask, seen_by }
 import ./state { Message }
-import ../share/dates { march }
-import ../share/rides { Rides }
+import ../share/dates { DatedRide, march }
+import ../share/rides { Effort, Rides }
 import ./history
 import ./news
+import ./extras
 
 // This fails if a user can see or change what's another's, or use what's only for staff. It finds
 // each export by itself, so keep it when you replace the example. If the app is meant to share
@@ -23,7 +25,7 @@ test "each route keeps users apart" with scenarios {
     :shared("/_calls/account/join"),
     :shared("/_calls/reset/*"),
     :shared("/_calls/horses/board /_calls/horses/one /_calls/diaries/weeks"),
-    :shared("/_calls/diaries/check_proposal"),
+    :shared("/_calls/diaries/check_proposal /_calls/extras/check"),
     :shared_input("/_calls/proposals/propose", "horse_id"),
   ])
 }
@@ -87,7 +89,7 @@ fn set_up_users(name: Str) -> Customer {
   }
 }
 
-// Leaves a proposal with each status.
+// Leaves a proposal with each status, and takes each step about a date.
 fn share_a_horse(owner: TestClient, rider: TestClient, message: Message) {
   horse = list_juniper(owner)
   owner.send(Server.proposals.decline(seen_by(owner, ask(rider, horse, [(:friday, :light)]))))
@@ -95,7 +97,16 @@ fn share_a_horse(owner: TestClient, rider: TestClient, message: Message) {
   owner.send(Server.proposals.end(seen_by(owner, arrange(owner, rider, horse, [
     (:friday, :light),
   ]))))
-  _ = arrange(owner, rider, horse, [(:friday, :light)])
+  agreed = arrange(owner, rider, horse, [(:friday, :light)])
+  requests = [3, 10, 17, 24].map(day => Seen.of(DatedRide { date: march(day), effort: :light }))
+  for request in requests { rider.send(Server.extras.request(agreed, request.value)) }
+  owner.send(Server.extras.accept(agreed, requests[0]))
+  owner.send(Server.extras.decline(agreed, requests[1]))
+  rider.send(Server.extras.withdraw(agreed, requests[2]))
+  for (day, effort) in [(2, Effort.light), (6, :hard), (9, :moderate)] {
+    owner.send(Server.extras.add_own(horse, DatedRide { date: march(day), effort }))
+  }
+
   call_off_on(rider, horse, march(12))
   rest_between(owner, horse, march(19), march(20))
   waiting = seen_by(rider, ask(rider, horse, [(:saturday, :light)]))

@@ -24,13 +24,16 @@ fn date_at(now: Moment) -> dates.Date {
   dates.of(Given<Zone>.get().to_local(now).date) else panic("the clock is after 1970")
 }
 
-// Refuses a date unless it's in the diary, from today on.
+// Whether a date is in the diary, from today on.
+pub fn is_ahead(db: State, date: dates.Date) -> Bool {
+  db.today <= date <= dates.last_in_diary(db.today)
+}
+
 pub fn check_ahead(db: State, date: dates.Date) {
-  last = dates.last_in_diary(db.today)
+  if is_ahead(db, date) { return }
   if date < db.today { fail calls.invalid("That date is over.") }
-  if date > last {
-    fail calls.invalid("That date is outside the diary, which ends on {dates.long(last)}.")
-  }
+  last = dates.long(dates.last_in_diary(db.today))
+  fail calls.invalid("That date is outside the diary, which ends on {last}.")
 }
 
 pub fn catch_up_at_start() {

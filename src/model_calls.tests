@@ -168,6 +168,10 @@ table word_for(event: Event) -> Str {
   :said(_)      => "said"
   :called_off(_) => "called off"
   :rested(_) => "rested"
+  :requested(_) => "requested"
+  :accepted_request(_) => "accepted request"
+  :declined_request(_) => "declined request"
+  :withdrew_request(_) => "withdrew request"
 }
 
 fn listing_of(details: Details) -> Listing {

@@ -9,7 +9,7 @@ import ./state { Event, State }
 
 // `entry_id` is the entry in the conversation that has just been added.
 pub fn tell_other_side(edit db: State, edit tx: Tx, proposal_id: Str, entry_id: Str, event: Event) {
-  claim before news_mail.queue(_, member_id, about, _, _, _, _) { is_side(old db, member_id, about) }
+  claim before news_mail.queue(_, member_id, about, _, _, _, _, _) { is_side(old db, member_id, about) }
 
   proposal = db.proposals.get(proposal_id) else panic("a proposal is saved before its entries")
   horse = db.horse_of(proposal)
@@ -17,6 +17,7 @@ pub fn tell_other_side(edit db: State, edit tx: Tx, proposal_id: Str, entry_id: 
 
   // One mail is enough until they've looked, unless this settles whether the rides take place.
   is_outcome = event is :accepted | :declined | :ended | :called_off(_) | :rested(_)
+    or event is :accepted_request(_) | :declined_request(_)
   if is_outcome or not db.unread.has((reader_id, proposal_id)) {
     author = account.name_of(db, tx.user_id)
     headline: Text = "{author} {deed(event)} {horse.profile.name}{for_date(event)}"
@@ -28,6 +29,7 @@ pub fn tell_other_side(edit db: State, edit tx: Tx, proposal_id: Str, entry_id: 
       proposal.status,
       other_has_left: false,
       detail: detail(event, db.today),
+      granted: if event is :accepted_request(ride) { ride.date } else { none },
     )
   }
 
@@ -36,7 +38,7 @@ pub fn tell_other_side(edit db: State, edit tx: Tx, proposal_id: Str, entry_id: 
 
 // Staff have just disabled or enabled this member. It's no step of theirs, so it leaves no mark.
 pub fn tell_of_absence(db: State, edit tx: Tx, absentee_id: Str, has_left: Bool) {
-  claim before news_mail.queue(_, member_id, about, _, _, _, _) {
+  claim before news_mail.queue(_, member_id, about, _, _, _, _, _) {
     is_side(db, member_id, about)
       and is_side(db, absentee_id, about)
       and db.proposals.row(about)?.status == :accepted
@@ -70,11 +72,15 @@ table deed(event: Event) -> Str {
   :said(_)      => "wrote to you about"
   :called_off(_) => "called off a ride on"
   :rested(_) => "is resting"
+  :requested(_) => "asked for an extra ride on"
+  :accepted_request(_) => "accepted your extra ride on"
+  :declined_request(_) => "declined your extra ride on"
+  :withdrew_request(_) => "withdrew their request to ride"
 }
 
 fn for_date(event: Event) -> Text {
   match event {
-    :called_off(ride) => " for {dates.long(ride.date)}"
+    :called_off(ride) | :requested(ride) | :accepted_request(ride) | :declined_request(ride) | :withdrew_request(ride) => " for {dates.long(ride.date)}"
     else => ""
   }
 }

@@ -92,6 +92,7 @@ test "with a message still unread, only an acceptance, a refusal or an ending is
       :suggest => ann.send(Server.proposals.suggest(seen, sunday))
       :revise => bo.send(Server.proposals.revise(seen, sunday))
       :withdraw => bo.send(Server.proposals.withdraw(seen))
+      else => panic("extras.tests has the rest")
     }
 
     wait(1m)

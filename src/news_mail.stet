@@ -18,6 +18,7 @@ data Notice {
   status: Status? = none,
   other_has_left: Bool = false,
   detail: Text = "",  // a sentence to follow the headline
+  granted: Int? = none,  // the date of the extra ride that this says is on
 }
 
 Notice is Json { is_saved = true }
@@ -38,6 +39,7 @@ pub fn queue(
   status: Status,
   other_has_left: Bool,
   detail: Str = "",
+  granted: Int? = none,
 ) {
   Notices {}.add(edit tx, member_id, Notice {
     member_id,
@@ -46,6 +48,7 @@ pub fn queue(
     status,
     other_has_left,
     detail,
+    granted,
   })
 }
 
@@ -77,8 +80,8 @@ fn send(mailer: Mailer, site_url: Href, job: jobs.Job<Notice>) {
   jobs.require_sent(mail.try_send_smtp(mailer.relay, job.idempotency_key, message))
 }
 
-// Mails that fail are tried again in any order, so one may arrive after the proposal has closed, or
-// after its other side has left or come back.
+// Mails that fail are tried again in any order, so one may arrive after the proposal has closed, its
+// extra ride has been called off, or its other side has left or come back.
 fn headline_now(db: State, notice: Notice) -> Text {
   proposal = db.proposals.get(notice.proposal_id) else panic("a proposal is never removed")
   var headline = copy notice.headline
@@ -88,7 +91,13 @@ fn headline_now(db: State, notice: Notice) -> Text {
     headline.add(" ({account.name_of(db, other_id)} has since {change})")
   }
 
-  if proposal.status != notice.status { headline.add(postscript(proposal.status)) }
+  if proposal.status != notice.status {
+    headline.add(postscript(proposal.status))
+  } else if notice.granted is some(date) {
+    rider = db.read_diary(proposal.horse_id, diary => diary.extra_on(date)?.holder.proposal_id())
+    if rider != notice.proposal_id { headline.add(" (it has since been called off)") }
+  }
+
   headline
 }
 

@@ -4,7 +4,7 @@ import calls { Edit, Seen }
 import test_tabs
 import server/scenarios { TestClient, anonymous, checkpoint, last_as_reply, wait }
 import server/two_worlds
-import ../share/dates { march }
+import ../share/dates { DatedRide, march }
 import ../share/profile { Profile }
 import ../share/rides { Day, Rides }
 import ./account { joined, mailed_code, signed_in }
@@ -15,6 +15,7 @@ import ./proposals { arrange, ask, seen_by }
 import ./reset
 import ./diaries
 import ./days_off
+import ./extras
 
 with scenarios
 
@@ -27,6 +28,7 @@ pub fn pry(outsiders: [TestClient], horse: Text) {
     _ = outsider.post_call(Server.horses.add(juniper()))
     _ = outsider.post_call(Server.diaries.check_edit(horse, 10, light_ride(:friday)))
     _ = outsider.post_call(Server.days_off.quote_rest(horse, march(8), march(14)))
+    _ = outsider.post_call(Server.extras.check(horse, DatedRide { date: march(13), effort: :hard }))
     since = checkpoint()
     admin.send(Server.people.invite("Guest {i}", "guest-{i}@example.com", :member))
     outsider.send(Server.reset.set_password(mailed_code("guest-{i}", since), "a-password"))

@@ -262,6 +262,7 @@ export mutation end(user: User, edit db: State, edit tx: Tx, seen: Seen<Terms>) 
   var horse = db.horse_of(proposal), diary = db.diary_of(proposal.horse_id)
   horse.week.release(:arrangement(seen.value.id))
   diary.release(:arrangement(seen.value.id), db.today)
+  _ = db.requests.remove_range(:under(seen.value.id))
   db.diaries.put(proposal.horse_id, diary)
   db.horses.put(proposal.horse_id, horse)
   save(edit db, edit tx, seen.value.id, state.Proposal { ..proposal, status: :ended }, :ended)

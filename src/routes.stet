@@ -6,6 +6,7 @@ import ./account_mail
 import ./calendar
 import ./days_off
 import ./diaries
+import ./extras
 import ./history
 import ./horses
 import ./news
@@ -28,6 +29,7 @@ pub fn add(edit router: backend.Router) {
   calendar.add_routes(edit router)
   days_off.add_routes(edit router)
   diaries.add_routes(edit router)
+  extras.add_routes(edit router)
   history.add_routes(edit router)
   horses.add_routes(edit router)
   news.add_routes(edit router)

@@ -2,7 +2,7 @@
 // added, and `now` is none for one that's removed. The mutations don't use these, but make their
 // own checks, so that a slip in either is caught by the other.
 import ../share/dates { DatedRide }
-import ../share/rides { Day, Rides }
+import ../share/rides { Day, Effort, Rides }
 import ./naming
 import ./state { Event, Horse, Proposal, State, UserName }
 import ./week { Booking }
@@ -96,15 +96,21 @@ pub fn waits_alone(db: State, id: Str, was: Proposal?, now: Proposal?) -> Bool {
   waiting.to_map().all((other_id, _) => other_id == id)
 }
 
+pub fn may_change_request(db: State, user_id: Str, id: Str, was: Effort?, now: Effort?) -> Bool {
+  if now is none { return is_side(db, user_id, id) }
+  was is none and db.proposals.get(id) is some(proposal) and proposal.rider_id == user_id and proposal.status is :accepted
+}
+
 pub fn is_side(db: State, user_id: Str, proposal_id: Str) -> Bool {
   proposal = db.proposals.get(proposal_id) else return false
   proposal.rider_id == user_id or db.horses.get(proposal.horse_id)?.owner_id == user_id
 }
 
 // Whether a conversation's new entry describes what has just happened to its proposal.
-pub fn took_place(event: Event, before: State, after: State, id: Str) -> Bool {
+pub fn took_place(event: Event, before: State, after: State, user_id: Str, id: Str) -> Bool {
   was = before.proposals.get(id)
   proposal = after.proposals.get(id) else return false
+  is_owner = after.horses.get(proposal.horse_id)?.owner_id == user_id
   new_status = if was?.status == proposal.status { none } else { some(proposal.status) }
   match event {
     :proposed(rides) => was is none and proposal.rides == rides
@@ -117,7 +123,19 @@ pub fn took_place(event: Event, before: State, after: State, id: Str) -> Bool {
     :said(_) => true
     :called_off(ride) => has_ride(before, id, ride) and not has_ride(after, id, ride)
     :rested(lost) => not lost.is_empty() and lost.all(ride => has_ride(before, id, ride) and not has_ride(after, id, ride))
+    :requested(ride) => not has_request(before, id, ride) and has_request(after, id, ride)
+    :accepted_request(ride) => is_owner and is_closed(before, after, id, ride) and has_ride(after, id, ride)
+    :declined_request(ride) => is_owner and is_closed(before, after, id, ride)
+    :withdrew_request(ride) => not is_owner and is_closed(before, after, id, ride)
   }
+}
+
+fn has_request(db: State, id: Str, ride: DatedRide) -> Bool {
+  db.requests.get((id, ride.date)) == ride.effort
+}
+
+fn is_closed(before: State, after: State, id: Str, ride: DatedRide) -> Bool {
+  has_request(before, id, ride) and not has_request(after, id, ride)
 }
 
 // Whether its horse's diary has this ride under the arrangement.
@@ -129,6 +147,7 @@ fn has_ride(db: State, id: Str, ride: DatedRide) -> Bool {
 
 pub fn is_never_limited(event: Event) -> Bool {
   event is :accepted | :declined | :withdrew | :ended | :called_off(_) | :rested(_)
+    or event is :accepted_request(_) | :declined_request(_) | :withdrew_request(_)
 }
 
 pub fn week_follows(db: State, id: Str, was: Proposal?, now: Proposal?) -> Bool {

@@ -8,7 +8,7 @@ import server/store
 import ../share/dates { Date, DatedRide }
 import ../share/money { Price }
 import ../share/profile { Profile }
-import ../share/rides { Rides }
+import ../share/rides { Effort, Rides }
 import ./diary { Diary }
 import ./naming
 import ./rules
@@ -88,6 +88,10 @@ pub type Event =
   | said(Message)
   | called_off(DatedRide)
   | rested(lost: List<DatedRide>)
+  | requested(DatedRide)
+  | accepted_request(DatedRide)
+  | declined_request(DatedRide)
+  | withdrew_request(DatedRide)
 
 pub data Entry { author_id: Text, at: Moment, event: Event }
 
@@ -112,6 +116,10 @@ pub type State {
   pub absent: store.Table<Text, ()> = store.Table(),
 
   pub diaries: store.Table<Text, Diary> = store.Table(),  // by horse id
+
+  // Requests for extra rides that haven't been answered, by the arrangement's id and the date.
+  pub requests: store.Table<(Text, Int), Effort> = store.Table(),
+
   pub today: Date = 0,  // in the stable's time zone, as calendar.stet keeps it
 }
 
@@ -163,7 +171,8 @@ pub State is saved_state.Stored {
   // These run after every change, and `stet prove` shows that no mutation breaks a kept one.
   fn rules(before: State, after: State, edit tx: saved_state.Tx) {
     // A new table won't compile until it's listed here.
-    State { names, horses, proposals, history, unread, tallies, absent, diaries, today } = after
+    State { names, horses, proposals, history, unread, tallies, absent, diaries, requests, today } =
+      after
     is_staff = tx.role >= Role.staff.rank()
 
     kept_date = tx.keeps_rule("the date never goes back", today >= before.today)
@@ -243,6 +252,15 @@ pub State is saved_state.Stored {
     )
     proved require kept_suggestions
 
+    kept_requests = tx.keeps_rule(
+      "only an arrangement's rider makes a request, and only its two sides close one",
+      requests.all_changes(
+        before.requests,
+        ((id, _), was, now) => rules.may_change_request(before, tx.user_id, id, was, now),
+      ),
+    )
+    proved require kept_requests
+
     is_untouched = history.all_old_rows(before.history, _ => false)
     kept_history = tx.keeps_rule("a conversation is never rewritten", is_untouched)
     proved require kept_history
@@ -264,7 +282,7 @@ pub State is saved_state.Stored {
       history.all_changes(before.history, ((id, _), _, now) => {
         stored = now else return true
         entry = stored.read(private_rows.read_as(id)) else return false
-        rules.took_place(entry.event, before, after, id)
+        rules.took_place(entry.event, before, after, tx.user_id, id)
       }),
     )
     proved require kept_truthful
@@ -303,7 +321,7 @@ pub State is saved_state.Stored {
     proved require kept_counted
 
     kept_allowance = tx.keeps_rule(
-      "after 300 entries in a day, a member can only settle proposals and call off rides",
+      "after 300 entries in a day, a member can only settle what's waiting and call off rides",
       history.all_changes(before.history, ((id, _), _, now) => {
         stored = now else return true
         entry = stored.read(private_rows.read_as(id)) else return false

@@ -5,9 +5,11 @@ import ../share/dates { march }
 import ../share/rides { Day, Effort }
 import ./week { Booking }
 
-// On Ann's Juniper, Bo has an arrangement for Fridays, a waiting proposal for Saturdays, and a
-// declined one. Her Biscuit and Clover have no proposals, and Clover is off the board. Bo's
-// name clashes with another, as one that was saved long ago may.
+const extra = DatedRide { date: march(7), effort: :light }
+
+// On Ann's Juniper, Bo has an arrangement for Fridays with a request for `extra`, a waiting
+// proposal for Saturdays, and a declined one. Her Biscuit and Clover have no proposals, and Clover
+// is off the board. Bo's name clashes with another, as one that was saved long ago may.
 fn stable() -> State {
   var rows = State { today: march(3) }
   for id in ["bo", "other-bo"] { rows.names.insert(id, "Bo") }
@@ -22,6 +24,7 @@ fn stable() -> State {
   rows.unread.insert(("bo", "accepted"), "1")
   give_day(edit rows, :friday, "accepted")
   fill_diaries(edit rows)
+  rows.requests.insert(("accepted", extra.date), extra.effort)
   rows
 }
 
@@ -315,6 +318,10 @@ test "a step in a conversation is one that was really taken" {
     :called_off(DatedRide { date: march(5), effort: :light }),
     :rested([]),
     :rested([DatedRide { date: march(5), effort: :light }]),
+    :requested(extra),
+    :accepted_request(extra),
+    :declined_request(extra),
+    :withdrew_request(extra),
   ]
 
   for step in steps {
@@ -367,7 +374,7 @@ test "each entry is counted against its author, and nobody else" {
   })
 }
 
-test "after 300 entries in a day, a member can only settle proposals and call off rides" {
+test "after 300 entries in a day, a member can only settle what's waiting and call off rides" {
   count = each(300, 301)
   may_write = is_allowed("bo", current => {
     for _ in 0..count { write(edit current, "waiting", "bo", :said("Hello")) }
@@ -392,4 +399,25 @@ test "a horse's regular week is the one that fills its diary" {
     current => current.diaries.put("biscuit", Diary(Week { limit: 9 }, march(3))),
   ) == rule
   expect rule_broken("ann", current => current.diaries.remove("biscuit")) == rule
+}
+
+test "only an arrangement's rider makes a request, and only its two sides close one" {
+  expect who_may(current => current.requests.put(("accepted", march(6)), :light)) == ["bo"]
+  expect who_may(current => current.requests.put(("waiting", march(6)), :light)).is_empty()
+  expect who_may(current => current.requests.put(("accepted", extra.date), :hard)).is_empty()
+  expect who_may(current => current.requests.remove(("accepted", extra.date))) == ["ann", "bo"]
+}
+
+test "only the owner answers a request, and only the rider withdraws it" {
+  for (step, side) in [
+    (Event.declined_request(extra), "ann"),
+    (Event.withdrew_request(extra), "bo"),
+  ] {
+    for user_id in ["ann", "bo"] {
+      expect (user_id == side) == is_allowed(user_id, current => {
+        current.requests.remove(("accepted", extra.date))
+        write(edit current, "accepted", user_id, step)
+      })
+    }
+  }
 }
