@@ -1,8 +1,10 @@
 // The diary, through the page.
 import test_tabs { BrowserTab, css }
 import server/scenarios { checkpoint, last_as_reply, wait }
+import ../share/dates { march }
 import ../share/rides { Rides }
 import ./diaries { edit_juniper, play_from_3_march, wait_days }
+import ./extras { bo_requests }
 import ./proposals { seen_by }
 
 with scenarios, test_tabs
@@ -139,5 +141,61 @@ test "a rest first quotes the rides that would go, and the diary then says Resti
     expect not rider.is_visible("Rest Juniper")
     rider.visit("/proposals/{it.agreed}")
     expect rider.texts(css(".step")).last() == "Ann rested the horse, which called off Tue 9 Mar"
+  })
+}
+
+test "a rider is warned that an extra doesn't fit, sends it, and the owner makes room and accepts" {
+  play_from_3_march(it => {
+    rider = it.bo.open_tab("/horses/{it.horse}/diary")
+    rider.click("Request an extra ride at $25")
+    rider.type("Date", "2027-03-07")
+    expect rider.count(css(".clashes")) == 0
+    rider.type("Effort", "Hard")
+    reason = "Sunday 7 March and Monday 8 March would be hard days in a row."
+    expect rider.texts(css("form .clashes")) == [reason]
+    rider.click("Send request")
+    expect rider.texts(css(".requests b, .clashes")) == ["Sunday 7 March, hard", reason]
+    expect shown_on(rider, 7) == "Free"
+    expect not it.cy.open_tab("/horses/{it.horse}/diary").screen().contains("equest")
+
+    owner = it.ann.open_tab("/horses/{it.horse}/diary")
+    expect owner.is_visible("Bo's requests") and owner.is_disabled("Accept Sunday 7 March")
+    for button in ["Call off Monday 8 March", "Yes, call it off", "Accept Sunday 7 March"] {
+      owner.click(button)
+    }
+
+    expect owner.has_text(css("dialog"), "Bo would pay $25 for it.")
+    owner.click("Yes, accept")
+    expect shown_on(owner, 7) == "Bo Hard, extra" and owner.count(css(".requests")) == 0
+    expect owner.texts(css(".summary"))[..2] == ["10 of 10 points", "4 of 10 points"]
+  })
+}
+
+test "an arrangement's screen has its requests, to decline, to withdraw or lapsed" {
+  play_from_3_march(it => {
+    for day in [3, 6, 7] { _ = bo_requests(it, march(day), :light) }
+    wait_days(1)
+    it.ann.open_tab("/proposals/{it.agreed}").click("Decline Saturday 6 March")
+    rider = it.bo.open_tab("/proposals/{it.agreed}")
+    rider.click("Withdraw Sunday 7 March")
+    expect rider.texts(css(".requests :is(b, .badge)")) == ["Wednesday 3 March, light", "Lapsed"]
+    expect rider.texts(css(".step"))[4..] == [
+      "Bo asked for an extra ride on Sunday 7 March, light",
+      "Ann declined the extra ride on Saturday 6 March, light",
+      "Bo withdrew the request for Sunday 7 March, light",
+    ]
+  })
+}
+
+test "an owner adds an extra ride of her own" {
+  play_from_3_march(it => {
+    tab = it.ann.open_tab("/horses/{it.horse}/diary")
+    tab.click("Add an extra ride of your own")
+    tab.type("Date", "2027-03-05")
+    tab.click("Add ride")
+    expect tab.is_visible("That doesn't fit the diary. Friday 5 March already has a ride.")
+    tab.type("Date", "2027-03-06")
+    tab.click("Add ride")
+    expect shown_on(tab, 6) == "You Light, extra" and tab.count(css(".clashes")) == 0
   })
 }

@@ -3,8 +3,10 @@ import ../../share/dates
 import ../../src/calendar
 import ../../src/diaries
 import ../../src/horses
+import ../../src/proposals
 import ./dated_week { DatedTile, DatedWeek, NoRide }
 import ./days_off { RestForm, call_off }
+import ./extra_rides { ExtraRides, OwnExtraForm }
 import ./layout { Shell }
 import ./words { points }
 
@@ -12,13 +14,21 @@ view DiaryScreen(id: Text) at "/horses/{id}/diary" in Shell {
   live horse = await Server.horses.one(id)
   live weeks = await Server.diaries.weeks(id)
   live today = await Server.calendar.today()
+  live mine = await Server.proposals.mine()
+  live arrangements = @mine.filter(it => it.horse.id == id and it.terms.status is :accepted)
 
   <title>"{@horse.profile.name}'s diary"</title>
   <hgroup>
     <h1><a href="/horses/{id}">{@horse.profile.name}</a>"'s diary"</h1>
     <p>"This week and the next twelve."</p>
   </hgroup>
-  if @horse.is_mine { <RestForm horse={@horse} today={@today}/> }
+  for arrangement in @arrangements key arrangement.terms.id {
+    <ExtraRides arrangement={arrangement} today={@today}/>
+  }
+  if @horse.is_mine {
+    <OwnExtraForm horse={@horse} today={@today}/>
+    <RestForm horse={@horse} today={@today}/>
+  }
   for week in @weeks {
     <DatedWeek monday={week.monday} today={@today} summary="{week.points} of {points(week.limit)}">
       view contents(date) {

@@ -4,6 +4,7 @@ import widgets/dialog
 import ../../src/proposals { Proposal }
 import ./agreeing { ask_to_agree }
 import ./conversation { Conversation }
+import ./extra_rides { ExtraRides }
 import ./layout { Shell }
 import ./planner { Alternatives }
 import ./portrait { BesidePortrait }
@@ -11,12 +12,14 @@ import ./standing { Standing, StandingBadge, would_fit }
 import ./waiting_week { WaitingWeek }
 import ./week_overlay { WeekOverlay }
 import ./words { cost_sum, dollars, other_side, start_note }
+import ../../src/calendar
 import ../../src/history
 import ../../src/news
 
 view ProposalScreen(id: Text) at "/proposals/{id}" in Shell {
   live proposal = await Server.proposals.one(id)
   live entries = await Server.history.entries(id)
+  live today = await Server.calendar.today()
   live latest_id: Text = @entries.last()?.id else ""
 
   task watch_news {
@@ -43,6 +46,7 @@ view ProposalScreen(id: Text) at "/proposals/{id}" in Shell {
   }
 
   <Summary proposal={@proposal}/>
+  if @proposal.terms.status is :accepted { <ExtraRides arrangement={@proposal} today={@today}/> }
   if @proposal.details is some(horse) {
     match @proposal.terms.status {
       :waiting => <WaitingWeek proposal={@proposal} horse={horse}/>
