@@ -1,20 +1,23 @@
 import calls { Seen }
+import time
 import server/access_test { Customer }
 import server/scenarios { TestClient, anonymous }
 import server/two_worlds
 import ./account { joined, signed_in }
 import ./days_off { call_off_on, rest_between }
+import ./diaries { wait_days }
 import ./horses { list_juniper }
 import ./main { play }
 import ./people { invited }
 import ./privacy { pry }
 import ./proposals { arrange, ask, seen_by }
 import ./state { Message }
-import ../share/dates { DatedRide, march }
+import ../share/dates { DatedRide }
 import ../share/rides { Effort, Rides }
 import ./history
 import ./news
 import ./extras
+import ./statement
 
 // This fails if a user can see or change what's another's, or use what's only for staff. It finds
 // each export by itself, so keep it when you replace the example. If the app is meant to share
@@ -89,7 +92,7 @@ fn set_up_users(name: Str) -> Customer {
   }
 }
 
-// Leaves a proposal with each status, and takes each step about a date.
+// Leaves a proposal with each status.
 fn share_a_horse(owner: TestClient, rider: TestClient, message: Message) {
   horse = list_juniper(owner)
   owner.send(Server.proposals.decline(seen_by(owner, ask(rider, horse, [(:friday, :light)]))))
@@ -97,18 +100,7 @@ fn share_a_horse(owner: TestClient, rider: TestClient, message: Message) {
   owner.send(Server.proposals.end(seen_by(owner, arrange(owner, rider, horse, [
     (:friday, :light),
   ]))))
-  agreed = arrange(owner, rider, horse, [(:friday, :light)])
-  requests = [3, 10, 17, 24].map(day => Seen.of(DatedRide { date: march(day), effort: :light }))
-  for request in requests { rider.send(Server.extras.request(agreed, request.value)) }
-  owner.send(Server.extras.accept(agreed, requests[0]))
-  owner.send(Server.extras.decline(agreed, requests[1]))
-  rider.send(Server.extras.withdraw(agreed, requests[2]))
-  for (day, effort) in [(2, Effort.light), (6, :hard), (9, :moderate)] {
-    owner.send(Server.extras.add_own(horse, DatedRide { date: march(day), effort }))
-  }
-
-  call_off_on(rider, horse, march(12))
-  rest_between(owner, horse, march(19), march(20))
+  use_the_diary(owner, rider, horse, arrange(owner, rider, horse, [(:friday, :light)]))
   waiting = seen_by(rider, ask(rider, horse, [(:saturday, :light)]))
   owner.send(Server.history.say(waiting.value.id, message))
   owner.send(Server.news.mark_read(waiting.value.id, ""))
@@ -116,4 +108,23 @@ fn share_a_horse(owner: TestClient, rider: TestClient, message: Message) {
   rider.send(
     Server.proposals.revise(seen_by(rider, waiting.value.id), Rides.of([(:sunday, :light)]))
   )
+}
+
+// Takes each step about a date, and waits until a ride is charged. Each customer uses the same
+// dates, or the test would take them for ids.
+fn use_the_diary(owner: TestClient, rider: TestClient, horse: Text, agreed: Text) {
+  monday = dates.on(4, 5)
+  requests = [2, 16, 23, 30].map(day => Seen.of(DatedRide { date: monday + day, effort: :light }))
+  for request in requests { rider.send(Server.extras.request(agreed, request.value)) }
+  owner.send(Server.extras.accept(agreed, requests[0]))
+  owner.send(Server.extras.decline(agreed, requests[1]))
+  rider.send(Server.extras.withdraw(agreed, requests[2]))
+  for (day, effort) in [(15, Effort.light), (19, :hard), (22, :moderate)] {
+    owner.send(Server.extras.add_own(horse, DatedRide { date: monday + day, effort }))
+  }
+
+  call_off_on(rider, horse, monday + 18)
+  rest_between(owner, horse, monday + 25, monday + 26)
+  wait_days(12)
+  _ = rider.send(Server.statement.for_month(time.YearMonth { year: 2027, month: 3 }))
 }

@@ -37,6 +37,15 @@ pub fn Diary.extra_on(self, date: Int) -> Booking? {
   if @is_resting(date) { none } else { @extras.get(date) }
 }
 
+pub fn Diary.dates_of(self, holder: Holder, first: Date, last: Int) -> List<Date> {
+  var found = List<Date>()
+  for date in first..=last {
+    if @on(date)?.holder == holder { found.push(date) }
+  }
+
+  found
+}
+
 pub fn Diary.is_resting(self, date: Int) -> Bool { @resting.has(date) }
 
 pub fn Diary.is_resting_throughout(self, first: Date, last: Date) -> Bool {

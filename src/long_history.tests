@@ -1,6 +1,7 @@
 // Nothing is ever removed, so what a call costs mustn't grow faster than what it returns.
 import tasks
 import server/backend { fake_user }
+import ../share/dates { march }
 import ../share/profile { Profile }
 import ../share/rides { Rides }
 import ./access
@@ -8,6 +9,7 @@ import ./diary { Diary }
 import ./horses
 import ./proposals
 import ./rules
+import ./statement
 import ./state { Horse, Proposal, State, Status }
 import ./week { Week }
 
@@ -39,13 +41,13 @@ test "a rider who has withdrawn many proposals can still list them" {
 
 test "each list, and a start's check of waiting proposals, takes about one read for each row" {
   (horse_count, status) =
-    each((1, Status.withdrawn), (row_count, :withdrawn), (row_count, :waiting))
+    each((1, Status.withdrawn), (row_count, :withdrawn), (row_count, :waiting), (1, :ended))
   is_listed = each(true, false)
   user = fake_user(each("ann", "bo"))
-  var db = State {}
+  var db = State { today: march(31) }
   for number in 0..horse_count {
     horse = horse_of_ann(is_listed)
-    db.diaries.insert("{number}", Diary(horse.week, db.today))
+    db.diaries.insert("{number}", Diary(horse.week, march(1)))
     db.horses.insert("{number}", horse)
   }
 
@@ -56,6 +58,7 @@ test "each list, and a start's check of waiting proposals, takes about one read 
   on_board = if is_listed or user.id == "ann" { horse_count } else { 0 }
   expect tasks.isolated(limits: limits, () => horses.board(user, db).size) == on_board
   expect tasks.isolated(limits: limits, () => proposals.mine(user, db).size) == row_count
+  expect tasks.isolated(limits: limits, () => statement.for_month(user, db, none).lines.is_empty())
   expect tasks.isolated(limits: limits, () => access.arrangements_of(db, user.id).is_empty())
   expect tasks.isolated(limits: limits, () => {
     db.proposals.all().to_map().all((id, proposal) => rules.waits_alone(db, id, none, proposal))

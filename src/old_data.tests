@@ -4,10 +4,11 @@
 import test_tabs { css }
 import server/scenarios { checkpoint, kill, start, wait }
 import ./account { signed_in }
-import ./diaries { points_of, riding }
+import ./diaries { points_of, riding, wait_days }
 import ./main { play_on }
 import ./people { disable, enable }
 import ./proposals { ask }
+import ./statement { bill, check_bo_owes, wait_for_april }
 import ./horses
 
 with scenarios
@@ -68,11 +69,22 @@ test "someone who was disabled already is shown to have left, and only his retur
   })
 }
 
-test "a horse from before there were diaries starts with this whole week's rides" {
+test "a horse from before there were diaries starts with this whole week's rides, but not its charges" {
   play_on_saved(files_before_diaries, 2, () => {
     bo = signed_in("bo")
     horse = bo.send(Server.horses.board())[0].id
     expect points_of(bo, horse) == List.filled(13, 7)
     expect riding(bo, horse, 0) == "1 Owner, 2 You, 4 Owner, 5 You"
+    wait_for_april()
+    check_bo_owes("5, 9, 12, 16, 19, 23, 26, 30", 200)
+  })
+}
+
+test "someone who was disabled already isn't charged until the date after he's back" {
+  play_on_saved(saved_files, 4, () => {
+    wait_days(7)
+    enable("cy")
+    wait_for_april()
+    expect bill(signed_in("ann")) == "Cy: 19, 26 = 50.00; pays 0.00, receives 50.00"
   })
 }

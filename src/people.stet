@@ -11,11 +11,12 @@ import server/rules
 import ./account
 import ./account { UserName }
 import ./account_mail
+import ./calendar
 import ./naming
 import ./news
 import ./roles
 import ./roles { Role }
-import ./state { database, State }
+import ./state { database, Spell, State }
 
 // If the role went to whoever joined first, a stranger could take over a new server. If no admin
 // can sign in, a new ADMIN_EMAIL adds another, who can then disable the old ones.
@@ -33,13 +34,23 @@ pub fn add_first_admin() {
   )
 }
 
-// An older release disabled members without marking them as absent. Nobody is mailed about those.
+// An older release disabled members without saving when, or even marking them as absent. They count
+// as away from the start of today, and nobody is mailed about them.
 pub fn mark_earlier_absences() {
   for member in database.members().list().items {
-    if member.disabled and not database.state().absent.has(member.id) {
-      database.change(rules.no_caller(), (db, _) => db.absent.put(member.id, ()))
+    if member.disabled and not database.state().spells.has(member.id) {
+      database.change(rules.no_caller(), (db, _) => {
+        db.absent.put(member.id, ())
+        add_spell(edit db, member.id, Spell { first: db.today, is_away: true })
+      })
     }
   }
+}
+
+fn add_spell(edit db: State, id: Str, spell: Spell) {
+  var spells = db.spells.get(id) else []
+  spells.push(spell)
+  db.spells.put(id, spells)
 }
 
 pub data Person {
@@ -111,6 +122,7 @@ export mutation set_disabled(
     db.horses.row(horse_id)?.week == (old db).horses.row(horse_id)?.week
   }
 
+  calendar.catch_up(edit db, tx)
   was_disabled = db.absent.has(id)
   if is_disabled {
     members.disable(edit tx, id, members.as_staff(staff), database)
@@ -123,5 +135,8 @@ export mutation set_disabled(
     db.absent.remove(id)
   }
 
-  if is_disabled != was_disabled { news.tell_of_absence(db, edit tx, id, is_disabled) }
+  if is_disabled != was_disabled {
+    add_spell(edit db, id, Spell { first: db.today + 1, is_away: is_disabled })
+    news.tell_of_absence(db, edit tx, id, is_disabled)
+  }
 }

@@ -13,6 +13,11 @@ pub fn takes_free_name(db: State, was: UserName?, now: UserName?) -> Bool {
   not naming.is_reserved(name) and db.names.count_by(it => it.key, naming.key(name)) <= 1
 }
 
+// Someone whose invitation is deleted has no name, and never had a ride.
+pub fn spells_follow(db: State, member_id: Str) -> Bool {
+  db.was_away(member_id, db.today + 1) == db.absent.has(member_id) or not db.names.has(member_id)
+}
+
 pub fn stays_safe(was: Horse?, now: Horse?) -> Bool {
   // A proof starts from any rows at all, so this lets off a week that was unsafe already. None can
   // be, since every horse is tested when it's new.

@@ -98,6 +98,9 @@ pub data Entry { author_id: Text, at: Moment, event: Event }
 // How many entries a member added to conversations on the last day that they added any, in UTC.
 pub data Tally { day: time.Date, entries: Int }
 
+// Whether a member was disabled as each date began, from `first` until their next spell.
+pub data Spell { first: Date, is_away: Bool }
+
 pub type State {
   // By user id. Show these to others, and not email addresses.
   pub names: store.Table<Text, UserName, store.InMemory, NameIndexes> = store.Table(),
@@ -115,7 +118,8 @@ pub type State {
   // The ids of the members whom staff have disabled, since a query can't read their accounts.
   pub absent: store.Table<Text, ()> = store.Table(),
 
-  pub diaries: store.Table<Text, Diary> = store.Table(),  // by horse id
+  pub spells: store.Table<Text, List<Spell>> = store.Table(),  // by user id, with the latest last
+  pub diaries: store.Table<Text, Diary> = store.Table(),       // by horse id
 
   // Requests for extra rides that haven't been answered, by the arrangement's id and the date.
   pub requests: store.Table<(Text, Int), Effort> = store.Table(),
@@ -140,6 +144,11 @@ pub fn State.read_diary<R: Owned>(self, horse_id: Str, look: fn(Diary) -> R) -> 
 
 pub fn State.other_side(self, proposal: Proposal, user_id: Str) -> Text {
   if proposal.rider_id == user_id { @horse_of(proposal).owner_id } else { proposal.rider_id }
+}
+
+pub fn State.was_away(self, user_id: Str, date: Date) -> Bool {
+  all = @spells.get(user_id) else return false
+  all.last_where(spell => spell.first <= date)?.is_away == true
 }
 
 pub fn State.entries_today(self, user_id: Str, now: Moment) -> Int {
@@ -171,8 +180,20 @@ pub State is saved_state.Stored {
   // These run after every change, and `stet prove` shows that no mutation breaks a kept one.
   fn rules(before: State, after: State, edit tx: saved_state.Tx) {
     // A new table won't compile until it's listed here.
-    State { names, horses, proposals, history, unread, tallies, absent, diaries, requests, today } =
-      after
+    State {
+      names,
+      horses,
+      proposals,
+      history,
+      unread,
+      tallies,
+      absent,
+      spells,
+      diaries,
+      requests,
+      today,
+    } = after
+
     is_staff = tx.role >= Role.staff.rank()
 
     kept_date = tx.keeps_rule("the date never goes back", today >= before.today)
@@ -196,6 +217,16 @@ pub State is saved_state.Stored {
     })
 
     tx.guard_rule("a member is marked as absent just while they're disabled", follows_accounts)
+
+    follows_absences = absent.all_changes(
+      before.absent,
+      (member_id, _, _) => rules.spells_follow(after, member_id),
+    )
+      and spells.all_changes(
+        before.spells,
+        (member_id, _, _) => rules.spells_follow(after, member_id),
+      )
+    tx.guard_rule("a member is away tomorrow just if they're marked as absent", follows_absences)
 
     kept_listings = tx.keeps_rule(
       "only its owner lists or changes a horse",

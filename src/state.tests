@@ -95,6 +95,11 @@ test "nobody is marked as absent while their account isn't disabled" {
   expect who_may(current => current.absent.put("bo", ())).is_empty()
 }
 
+test "a member is away tomorrow just if they're marked as absent" {
+  expect who_may(current => current.spells.put("bo", [Spell { first: march(4), is_away: true }]))
+    .is_empty()
+}
+
 fn horse_of(owner_id: Str) -> Horse {
   Horse { owner_id, profile: Profile { name: "Juniper" }, price: 25, week: Week { limit: 6 } }
 }

@@ -1,0 +1,76 @@
+// What a member pays and receives for a month's rides.
+import calls
+import time
+import server/backend { User }
+import ../share/dates
+import ../share/dates { Date }
+import ../share/money { Dollars, Price }
+import ./access
+import ./account
+import ./state { State }
+
+// One arrangement's charges. It has nothing of the horse but its name, so a past rider may see it.
+pub data Line {
+  key id: Text,
+  horse: Text,
+  other: Text,
+  is_paying: Bool,
+  price: Price,
+  charged: List<Date>,
+  total: Dollars,
+}
+
+pub data Statement {
+  month: time.YearMonth,
+  is_over: Bool,
+  lines: List<Line>,
+  to_pay: Dollars,
+  to_receive: Dollars,
+}
+
+// This is for the present month, unless another is chosen.
+export query for_month(user: User, db: State, chosen: time.YearMonth?) -> Statement {
+  month = chosen else dates.on_calendar(db.today).year_month()
+  (some(first), some(last)) = (dates.of(month.first_day()), dates.of(month.last_day()))
+    else fail calls.not_found("There's no statement for that month.")
+  if first > db.today { fail calls.not_found("That month hasn't begun.") }
+
+  lines = lines_between(db, user, first, last)
+  Statement {
+    month,
+    is_over: last < db.today,
+    to_pay: lines.filter(line => line.is_paying).sum(line => line.total),
+    to_receive: lines.filter(line => not line.is_paying).sum(line => line.total),
+    lines,
+  }
+}
+
+fn lines_between(db: State, user: User, first: Date, last: Date) -> List<Line> {
+  var lines = List<Line>()
+  for id, saved in access.proposals(db, user) {
+    if saved.status is not (:accepted | :ended) { continue }
+    charged = charged_dates(db, id, saved, first, last)
+    if charged.is_empty() { continue }
+    horse = db.horse_of(saved)
+    lines.push(Line {
+      id,
+      horse: horse.profile.name,
+      other: account.name_of(db, db.other_side(saved, user.id)),
+      is_paying: not access.owns(user, horse),
+      price: saved.price,
+      total: saved.price * charged.size,
+      charged,
+    })
+  }
+
+  lines
+}
+
+fn charged_dates(db: State, id: Str, saved: state.Proposal, first: Date, last: Date) -> List<Date> {
+  owner_id = db.horse_of(saved).owner_id
+  ridden = db.read_diary(saved.horse_id, diary => {
+    diary.dates_of(:arrangement(id), max(first, diary.opened), min(last, db.today - 1))
+  })
+
+  ridden.filter(date => not db.was_away(saved.rider_id, date) and not db.was_away(owner_id, date))
+}

@@ -1,0 +1,138 @@
+// Each of the ticket's cases ends with what's owed for March.
+import server/scenarios { TestClient, kill, move_clock, start, wait }
+import ../share/dates { march }
+import ./account { signed_in }
+import ./days_off { call_off_on, later_events, rest_between }
+import ./diaries { edit_juniper, play_from_3_march, points_of, riding, wait_days }
+import ./extras { ann_accepts, bo_requests }
+import ./people { disable, enable }
+import ./proposals { seen_by }
+import ./calendar
+import ./horses
+
+with scenarios
+
+// As in "Bo: 2, 5 = 50.00", for each arrangement, and then what's paid and received in all.
+pub fn bill(member: TestClient, month: Int = 3) -> Text {
+  shown = member.send(Server.statement.for_month(time.YearMonth { year: 2027, month }))
+  lines = shown.lines.map(line => {
+    "{line.other}: {line.charged.map(date => "{dates.on_calendar(date).day}").join(", ")} = {line.total}; "
+  })
+
+  "{lines.join("")}pays {shown.to_pay}, receives {shown.to_receive}"
+}
+
+const nothing = "pays 0.00, receives 0.00"
+
+pub fn wait_for_april() {
+  wait_days(dates.on(4, 1) - signed_in("admin").send(Server.calendar.today()))
+}
+
+// Both sides have to see these days of March, and this amount, if Bo is the only one to ride.
+pub fn check_bo_owes(days: Str, total: Int) {
+  expect bill(signed_in("bo")) == "Ann: {days} = {total}.00; pays {total}.00, receives 0.00"
+  expect bill(signed_in("ann")) == "Bo: {days} = {total}.00; pays 0.00, receives {total}.00"
+}
+
+test "a ride is charged once its date is over, at the arrangement's price, to its two sides alone" {
+  play_from_3_march(it => {
+    expect bill(it.bo, 2) == nothing
+    check_bo_owes("2", 25)
+    expect bill(it.bo, 4) fails e and e.message == "That month hasn't begun."
+    edit_juniper(it.ann, it.horse, listing => { listing.price = 40 })
+    kill()
+    start([])
+    wait_days(2)
+    check_bo_owes("2", 25)
+    wait_for_april()
+    check_bo_owes("2, 5, 9, 12, 16, 19, 23, 26, 30", 225)
+    for name in ["cy", "admin"] { expect bill(signed_in(name)) == nothing }
+  })
+}
+
+test "a ride that's called off isn't charged, whichever side did it" {
+  play_from_3_march(it => {
+    call_off_on(it.bo, it.horse, march(5))
+    wait_days(6)
+    call_off_on(it.ann, it.horse, march(9))
+    wait_for_april()
+    check_bo_owes("2, 12, 16, 19, 23, 26, 30", 175)
+  })
+}
+
+test "an extra ride is charged, and a request that lapsed isn't" {
+  play_from_3_march(it => {
+    call_off_on(it.ann, it.horse, march(8))
+    ann_accepts(it, bo_requests(it, march(7), :hard))
+    _ = bo_requests(it, march(6), :light)
+    wait_for_april()
+    check_bo_owes("2, 5, 7, 9, 12, 16, 19, 23, 26, 30", 250)
+  })
+}
+
+test "a new arrangement is charged from next Monday" {
+  play_from_3_march(it => {
+    it.ann.send(Server.proposals.accept(seen_by(it.ann, it.waiting)))
+    wait_for_april()
+    expect bill(signed_in("cy")) == "Ann: 10, 17, 24, 31 = 100.00; pays 100.00, receives 0.00"
+  })
+}
+
+test "nobody is charged during a rest, even under a later arrangement" {
+  play_from_3_march(it => {
+    rest_between(it.ann, it.horse, march(8), march(21))
+    it.ann.send(Server.proposals.accept(seen_by(it.ann, it.waiting)))
+    wait_for_april()
+    expect bill(signed_in("bo")) == "Ann: 2, 5, 23, 26, 30 = 125.00; pays 125.00, receives 0.00"
+    expect bill(signed_in("cy")) == "Ann: 24, 31 = 50.00; pays 50.00, receives 0.00"
+    expect bill(signed_in("ann"))
+      == "Bo: 2, 5, 23, 26, 30 = 125.00; Cy: 24, 31 = 50.00; pays 0.00, receives 175.00"
+  })
+}
+
+test "a past rider keeps his statement, and learns nothing more of a horse that's off the board" {
+  play_from_3_march(it => {
+    ann_accepts(it, bo_requests(it, march(13), :light))
+    waiting = bo_requests(it, march(20), :light)
+    wait_days(6)
+    it.bo.send(Server.proposals.end(seen_by(it.bo, it.agreed)))
+    expect riding(it.ann, it.horse, 0) == "8 You, 9 Bo, 11 You"
+    expect ann_accepts(it, waiting) fails e and e.message.contains("already ended")
+    it.ann.send(Server.horses.set_listed(it.horse, false))
+    rest_between(it.ann, it.horse, march(15), march(21))
+    expect points_of(it.bo, it.horse) fails e and e.kind is :not_found
+    expect later_events(it.bo, it.agreed).last() == :ended
+    wait_for_april()
+    check_bo_owes("2, 5, 9", 75)
+  })
+}
+
+test "a date isn't charged if either side was disabled when it began" {
+  name = each("ann", "bo")
+  play_from_3_march(it => {
+    wait(51h)
+    disable(name)
+    expect points_of(it.cy, it.horse) == List.filled(13, 7)
+    wait_days(11)
+    enable(name)
+    wait_for_april()
+    check_bo_owes("2, 5, 19, 23, 26, 30", 150)
+  })
+}
+
+test "a date that's over can't be reopened by another time zone, or by setting the clock back" {
+  play_from_3_march(it => {
+    wait(66h)
+    check_bo_owes("2, 5", 50)
+    if each(true, false) { move_clock(0s - 8h) } else { start(["TIME_ZONE=America/Los_Angeles"]) }
+    expect call_off_on(it.ann, it.horse, march(5)) fails e and e.message == "That date is over."
+    check_bo_owes("2, 5", 50)
+  })
+}
+
+test "a change just after midnight doesn't wait for the date to be turned" {
+  play_from_3_march(it => {
+    move_clock(72h)
+    expect call_off_on(it.ann, it.horse, march(5)) fails e and e.message == "That date is over."
+  })
+}
