@@ -1,4 +1,5 @@
 // Each of the ticket's cases ends with what's owed for March.
+import test_tabs { css }
 import server/scenarios { TestClient, kill, move_clock, start, wait }
 import ../share/dates { march }
 import ./account { signed_in }
@@ -6,9 +7,9 @@ import ./days_off { call_off_on, later_events, rest_between }
 import ./diaries { edit_juniper, play_from_3_march, points_of, riding, wait_days }
 import ./extras { ann_accepts, bo_requests }
 import ./people { disable, enable }
-import ./proposals { seen_by }
+import ./proposals { arrange, seen_by }
 import ./calendar
-import ./horses
+import ./horses { Listing, biscuit }
 
 with scenarios
 
@@ -134,5 +135,43 @@ test "a change just after midnight doesn't wait for the date to be turned" {
   play_from_3_march(it => {
     move_clock(72h)
     expect call_off_on(it.ann, it.horse, march(5)) fails e and e.message == "That date is over."
+  })
+}
+
+test "the statement's screen has each arrangement's dates and total, month by month"
+    with test_tabs {
+  play_from_3_march(it => {
+    _ = arrange(it.cy, it.ann, it.cy.send(Server.horses.add(Listing { ..biscuit(), limit: 9 })), [
+      (:wednesday, :light),
+    ])
+    wait_days(13)
+    it.bo.send(Server.proposals.end(seen_by(it.bo, it.agreed)))
+    wait_for_april()
+    tab = signed_in("ann").open_tab("/")
+    tab.click("Statement")
+    expect tab.texts(css("h1, main header a, .stats dd, .empty")) == [
+      "Statement for April 2027",
+      "March 2027",
+      "$0",
+      "$0",
+      "You have no charges for this month.",
+    ]
+    tab.click("March 2027")
+    expect tab.texts(css("main header a, .stats dd"))
+      == ["February 2027", "April 2027", "$70", "$125"]
+    expect tab.texts(css("main h2, tbody tr > *")) == [
+      "Your rides",
+      "Biscuit",
+      "Cy",
+      "Wed 10 Mar, Wed 17 Mar, Wed 24 Mar, Wed 31 Mar",
+      "4 × $17.50",
+      "$70",
+      "Rides on your horses",
+      "Juniper",
+      "Bo",
+      "Tue 2 Mar, Fri 5 Mar, Tue 9 Mar, Fri 12 Mar, Tue 16 Mar",
+      "5 × $25",
+      "$125",
+    ]
   })
 }

@@ -13,6 +13,7 @@ import ./people_screen
 import ./proposal_screen
 import ./proposals_screen
 import ./reset_screens
+import ./statement_screen
 import ./welcome { Welcome }
 
 // The page's settings, which an ordinary app leaves as they are.

@@ -48,6 +48,9 @@ pub view Shell(children: view()) in Layout {
             if @unread > 0 { <span class="news">"{@unread} new"</span> }
           </span>
         </a>
+        <a href="/statement" aria-current={if @area == "statement" { "page" }}>
+          <Icon name={icons.receipt}/>"Statement"
+        </a>
       </nav>
       <div class="row">
         <a href="/account" aria-label="Your account"><Avatar name={@name}/></a>
