@@ -14,8 +14,7 @@ pub fn Clash.sentence(self) -> Text {
     :taken(date) => "{dates.long(date)} already has a ride."
     :hard_dates(first) =>
       "{dates.long(first)} and {dates.long(first + 1)} would be hard days in a row."
-    :over_limit(monday, over) =>
-      "The week of {dates.day_and_month(monday)} would be {over.with_noun("point", "points")} over the limit."
+    :over_limit(monday, over) => "The week of {dates.day_and_month(monday)} would be {over.with_noun("point", "points")} over the limit."
   }
 }
 

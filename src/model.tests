@@ -56,7 +56,11 @@ pub fn Stable.apply(edit self, step: Step, new_id: Str) -> Bool {
   match step.action {
     :list(details) => {
       if not is_safe([details.own], details.limit) { return false }
-      @horses[new_id] = Horse { owner: who, details, diary: Diary(details.limit, details.own, @today) }
+      @horses[new_id] = Horse {
+        owner: who,
+        details,
+        diary: Diary(details.limit, details.own, @today),
+      }
     }
     :change(id, seen, details) => {
       if @horses[id].owner != who or @horses[id].details != seen { return false }
@@ -126,7 +130,10 @@ fn Stable.decide(edit self, who: Person, id: Str, decision: Decision) -> Bool {
 
   var diary = copy @horses[horse].diary
   if decision is :accept { diary.repeat(id, terms.plan, monday_of(@today) + 7) }
-  if decision is :end { diary.rides.retain(ride => ride.holder != id or ride.date <= @today) }
+  if decision is :end {
+    diary.rides.retain(ride => ride.holder != id or ride.date <= @today)
+  }
+
   if not is_allowed or not diary.is_safe() { return false }
   @horses[horse].diary = diary
   (changed, word) = match decision {
@@ -157,7 +164,10 @@ fn Stable.call_off(edit self, who: Person, id: Str, seen: Ride) -> Bool {
 }
 
 fn Stable.rest(edit self, who: Person, id: Str, first: Int, last: Int, seen: [Ride]) -> Bool {
-  if @horses[id].owner != who or not (@is_ahead(first) and @is_ahead(last) and first <= last) { return false }
+  if @horses[id].owner != who or not (@is_ahead(first) and @is_ahead(last) and first <= last) {
+    return false
+  }
+
   var diary = copy @horses[id].diary
   lost = diary.between(first, last)
   diary.rest(first, last)
@@ -244,7 +254,7 @@ pub data ProposalView {
 
 pub data View {
   board: Map<Text, HorseView>,
-  opened: Map<Text, HorseView>,  // the horses that they can open, on the board or off it
+  opened: Map<Text, HorseView>,    // the horses that they can open, on the board or off it
   diaries: Map<Text, List<Text>>,  // a line for each week, and for each ride
   proposals: Map<Text, ProposalView>,
   news: Int,
@@ -315,7 +325,9 @@ fn Stable.diary_view(self, who: Person, horse: Horse) -> List<Text> {
   var lines = List<Text>()
   for date in monday_of(@today)..monday_of(@today) + 91 {
     if date % 7 == 0 {
-      lines.push("week of {date}: {horse.diary.points_in(date / 7)} of {horse.diary.limits[date / 7]}")
+      lines.push(
+        "week of {date}: {horse.diary.points_in(date / 7)} of {horse.diary.limits[date / 7]}"
+      )
     }
 
     if horse.diary.resting.has(date) { lines.push("{date}: resting") }

@@ -50,7 +50,8 @@ fn Members.send(self, stable: Stable, step: Step) -> Text {
       Server.proposals.propose(id, Seen.of(Dollars.units(price)), rides_of(plan))
     )
     :decide(id, seen, decision) => decide(client, Seen.of(terms_of(id, seen)), decision)
-    :call_off(id, ride) => client.send(Server.days_off.call_off(id, Seen.of(quoted(step.who, stable, ride))))
+    :call_off(id, ride) =>
+      client.send(Server.days_off.call_off(id, Seen.of(quoted(step.who, stable, ride))))
     :rest(id, first, last, rides) => {
       seen = Seen.of(rides.map(ride => quoted(step.who, stable, ride)))
       client.send(Server.days_off.rest(id, march(1) + first, march(1) + last, seen))
@@ -101,7 +102,10 @@ pub fn Members.shown_to(self, who: Person, horse_ids: [Text]) -> View {
 
   View {
     board: Map.of(client.send(Server.horses.board()), horse => (horse.id, horse_view(horse))),
-    diaries: Map.of(opened.keys(), id => (copy id, diary_view(client.send(Server.diaries.weeks(id))))),
+    diaries: Map.of(
+      opened.keys(),
+      id => (copy id, diary_view(client.send(Server.diaries.weeks(id)))),
+    ),
     opened,
     proposals: Map.of(
       client.send(Server.proposals.mine()),
@@ -151,24 +155,26 @@ fn proposal_view(client: TestClient, proposal: proposals.Proposal) -> ProposalVi
       suggestion: terms.suggestion.map(rides => plan_of(rides)),
     },
     conversation: entries.map(entry => "{entry.author} {word_for(entry.event)}"),
-    fits: terms.status is :waiting and proposal.details?.load.fits(terms.rides) == true and proposal.clashes.is_empty(),
+    fits: terms.status is :waiting
+      and proposal.details?.load.fits(terms.rides) == true
+      and proposal.clashes.is_empty(),
     has_news: proposal.has_news,
     other_has_left: proposal.other_has_left,
   }
 }
 
 table word_for(event: Event) -> Str {
-  :proposed(_)  => "proposed"
-  :revised(_)   => "revised"
-  :suggested(_) => "suggested"
-  :accepted     => "accepted"
-  :declined     => "declined"
-  :withdrew     => "withdrew"
-  :ended        => "ended"
-  :said(_)      => "said"
-  :called_off(_) => "called off"
-  :rested(_) => "rested"
-  :requested(_) => "requested"
+  :proposed(_)         => "proposed"
+  :revised(_)          => "revised"
+  :suggested(_)        => "suggested"
+  :accepted            => "accepted"
+  :declined            => "declined"
+  :withdrew            => "withdrew"
+  :ended               => "ended"
+  :said(_)             => "said"
+  :called_off(_)       => "called off"
+  :rested(_)           => "rested"
+  :requested(_)        => "requested"
   :accepted_request(_) => "accepted request"
   :declined_request(_) => "declined request"
   :withdrew_request(_) => "withdrew request"

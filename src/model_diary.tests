@@ -9,7 +9,12 @@ pub const longest_run = 80
 // `holder` is an arrangement's id, or "" for the owner.
 pub data Ride { date: Int, holder: Text, points: Int, is_extra: Bool = false }
 
-pub data Diary { rides: List<Ride> = [], limits: [Int; weeks], off: List<(Int, Text)> = [], resting: Set<Int> = Set() }
+pub data Diary {
+  rides: List<Ride> = [],
+  limits: [Int; weeks],
+  off: List<(Int, Text)> = [],
+  resting: Set<Int> = Set(),
+}
 
 pub fn monday_of(date: Int) -> Int { date - date % 7 }
 
@@ -21,7 +26,9 @@ pub fn Diary.new(limit: Int, own: Plan, today: Int) -> Diary {
 
 pub fn Diary.repeat(edit self, holder: Str, plan: Plan, first: Int) {
   for date in first..7 * weeks {
-    if plan[date % 7] > 0 and not @off.has((date, Text(holder))) and not @resting.has(date) { @rides.push(Ride { date, holder, points: plan[date % 7] }) }
+    if plan[date % 7] > 0 and not @off.has((date, Text(holder))) and not @resting.has(date) {
+      @rides.push(Ride { date, holder, points: plan[date % 7] })
+    }
   }
 }
 

@@ -9,7 +9,9 @@ import ./state { Event, State }
 
 // `entry_id` is the entry in the conversation that has just been added.
 pub fn tell_other_side(edit db: State, edit tx: Tx, proposal_id: Str, entry_id: Str, event: Event) {
-  claim before news_mail.queue(_, member_id, about, _, _, _, _, _) { is_side(old db, member_id, about) }
+  claim before news_mail.queue(_, member_id, about, _, _, _, _, _) {
+    is_side(old db, member_id, about)
+  }
 
   proposal = db.proposals.get(proposal_id) else panic("a proposal is saved before its entries")
   horse = db.horse_of(proposal)
@@ -62,17 +64,17 @@ pub fn tell_of_absence(db: State, edit tx: Tx, absentee_id: Str, has_left: Bool)
 
 // A mail never has a message's text.
 table deed(event: Event) -> Str {
-  :proposed(_)  => "would like to ride"
-  :revised(_)   => "proposed other days for"
-  :suggested(_) => "suggested other days for"
-  :accepted     => "accepted your proposal for"
-  :declined     => "declined your proposal for"
-  :withdrew     => "withdrew their proposal for"
-  :ended        => "ended your arrangement for"
-  :said(_)      => "wrote to you about"
-  :called_off(_) => "called off a ride on"
-  :rested(_) => "is resting"
-  :requested(_) => "asked for an extra ride on"
+  :proposed(_)         => "would like to ride"
+  :revised(_)          => "proposed other days for"
+  :suggested(_)        => "suggested other days for"
+  :accepted            => "accepted your proposal for"
+  :declined            => "declined your proposal for"
+  :withdrew            => "withdrew their proposal for"
+  :ended               => "ended your arrangement for"
+  :said(_)             => "wrote to you about"
+  :called_off(_)       => "called off a ride on"
+  :rested(_)           => "is resting"
+  :requested(_)        => "asked for an extra ride on"
   :accepted_request(_) => "accepted your extra ride on"
   :declined_request(_) => "declined your extra ride on"
   :withdrew_request(_) => "withdrew their request to ride"
@@ -80,7 +82,11 @@ table deed(event: Event) -> Str {
 
 fn for_date(event: Event) -> Text {
   match event {
-    :called_off(ride) | :requested(ride) | :accepted_request(ride) | :declined_request(ride) | :withdrew_request(ride) => " for {dates.long(ride.date)}"
+    :called_off(ride)
+      | :requested(ride)
+      | :accepted_request(ride)
+      | :declined_request(ride)
+      | :withdrew_request(ride) => " for {dates.long(ride.date)}"
     else => ""
   }
 }

@@ -17,7 +17,7 @@ data Notice {
   headline: Text,
   status: Status? = none,
   other_has_left: Bool = false,
-  detail: Text = "",  // a sentence to follow the headline
+  detail: Text = "",     // a sentence to follow the headline
   granted: Int? = none,  // the date of the extra ride that this says is on
 }
 
@@ -80,8 +80,8 @@ fn send(mailer: Mailer, site_url: Href, job: jobs.Job<Notice>) {
   jobs.require_sent(mail.try_send_smtp(mailer.relay, job.idempotency_key, message))
 }
 
-// Mails that fail are tried again in any order, so one may arrive after the proposal has closed, its
-// extra ride has been called off, or its other side has left or come back.
+// Mails that fail are tried again in any order, so one may arrive after the proposal has closed,
+// its extra ride has been called off, or its other side has left or come back.
 fn headline_now(db: State, notice: Notice) -> Text {
   proposal = db.proposals.get(notice.proposal_id) else panic("a proposal is never removed")
   var headline = copy notice.headline

@@ -73,7 +73,8 @@ test "any two steps at once end as they would have in one order or the other" {
     var stable = Stable {}
     steps = set_up(members, edit stable)
     pair = [steps[first], steps[second]]
-    results = simulate(only: [], () => tasks.map_index(2, i => (pair[i], members.attempt(stable, pair[i]))))
+    results =
+      simulate(only: [], () => tasks.map_index(2, i => (pair[i], members.attempt(stable, pair[i]))))
     expect explains(members, stable, results) or explains(members, stable, results.reversed())
   })
 }

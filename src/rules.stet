@@ -103,7 +103,10 @@ pub fn waits_alone(db: State, id: Str, was: Proposal?, now: Proposal?) -> Bool {
 
 pub fn may_change_request(db: State, user_id: Str, id: Str, was: Effort?, now: Effort?) -> Bool {
   if now is none { return is_side(db, user_id, id) }
-  was is none and db.proposals.get(id) is some(proposal) and proposal.rider_id == user_id and proposal.status is :accepted
+  was is none
+    and db.proposals.get(id) is some(proposal)
+    and proposal.rider_id == user_id
+    and proposal.status is :accepted
 }
 
 pub fn is_side(db: State, user_id: Str, proposal_id: Str) -> Bool {
@@ -127,9 +130,11 @@ pub fn took_place(event: Event, before: State, after: State, user_id: Str, id: S
     :ended => new_status == :ended
     :said(_) => true
     :called_off(ride) => has_ride(before, id, ride) and not has_ride(after, id, ride)
-    :rested(lost) => not lost.is_empty() and lost.all(ride => has_ride(before, id, ride) and not has_ride(after, id, ride))
+    :rested(lost) => not lost.is_empty()
+      and lost.all(ride => has_ride(before, id, ride) and not has_ride(after, id, ride))
     :requested(ride) => not has_request(before, id, ride) and has_request(after, id, ride)
-    :accepted_request(ride) => is_owner and is_closed(before, after, id, ride) and has_ride(after, id, ride)
+    :accepted_request(ride) =>
+      is_owner and is_closed(before, after, id, ride) and has_ride(after, id, ride)
     :declined_request(ride) => is_owner and is_closed(before, after, id, ride)
     :withdrew_request(ride) => not is_owner and is_closed(before, after, id, ride)
   }

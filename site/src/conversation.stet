@@ -50,7 +50,8 @@ fn describe(event: Event) -> Text {
     :ended => "ended the arrangement"
     :said(_) => "wrote"
     :called_off(ride) => "called off {ride.summary()}"
-    :rested(lost) => "rested the horse, which called off {dates.listed(lost.map(ride => ride.date))}"
+    :rested(lost) =>
+      "rested the horse, which called off {dates.listed(lost.map(ride => ride.date))}"
     :requested(ride) => "asked for an extra ride on {ride.summary()}"
     :accepted_request(ride) => "accepted the extra ride on {ride.summary()}"
     :declined_request(ride) => "declined the extra ride on {ride.summary()}"

@@ -42,4 +42,4 @@ pub view DatedTile(name: Str, effort: Effort, is_extra: Bool) {
   </div>
 }
 
-pub view NoRide(words: Str) {<span class="no-ride">{words}</span>}
+pub view NoRide(words: Str) { <span class="no-ride">{words}</span> }

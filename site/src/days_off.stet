@@ -30,6 +30,7 @@ pub view RestForm(horse: Horse, today: Date) {
   fn rest(first_day: time.Date, last_day: time.Date) -> Bool {
     (first, last) = (chosen_date(first_day), chosen_date(last_day))
     rides = await Server.days_off.quote_rest(horse.id, first, last)
+
     // allow(unchecked-edit): the question quotes this very value.
     seen = Seen.of(rides)
     loss: Text = if rides.is_empty() {

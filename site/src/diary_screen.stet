@@ -36,7 +36,13 @@ view DiaryScreen(id: Text) at "/horses/{id}/diary" in Shell {
         if day.ride is some(ride) {
           <DatedTile name={ride.rider} effort={ride.effort} is_extra={ride.is_extra}/>
           if day.may_call_off {
-            <button class="small ghost" aria-label="Call off {dates.long(date)}" on.click={await call_off(id, ride)}>"Call off"</button>
+            <button
+              class="small ghost"
+              aria-label="Call off {dates.long(date)}"
+              on.click={await call_off(id, ride)}
+            >
+              "Call off"
+            </button>
           }
         } else {
           <NoRide words={if day.is_resting { "Resting" } else { "Free" }}/>

@@ -22,7 +22,9 @@ pub view ExtraRides(arrangement: Proposal, today: Date) {
       if arrangement.horse.is_mine { "{arrangement.rider}'s requests" } else { "Your requests" }
     </h2>
     <ul class="requests">
-      for request in requests { <RequestRow arrangement={arrangement} request={request}/> }
+      for request in requests {
+        <RequestRow arrangement={arrangement} request={request}/>
+      }
     </ul>
   }
   if arrangement.allowed.has(:request_extra) {
@@ -46,7 +48,9 @@ view RequestRow(arrangement: Proposal, request: Request) {
       <b>{request.ride.summary()}</b>
       " "
       <span class="muted">{dollars(arrangement.terms.price)}</span>
-      if not request.clashes.is_empty() { <p class="clashes">{clashes.reasons(request.clashes)}</p> }
+      if not request.clashes.is_empty() {
+        <p class="clashes">{clashes.reasons(request.clashes)}</p>
+      }
     </div>
     if request.has_lapsed {
       <span class="badge">"Lapsed"</span>
@@ -62,10 +66,20 @@ view RequestRow(arrangement: Proposal, request: Request) {
         >
           "Accept"
         </button>
-        <button aria-label="Decline {@date}" on.click={await Server.extras.decline(@id, @decision.seen)}>"Decline"</button>
+        <button
+          aria-label="Decline {@date}"
+          on.click={await Server.extras.decline(@id, @decision.seen)}
+        >
+          "Decline"
+        </button>
       </div>
     } else {
-      <button aria-label="Withdraw {@date}" on.click={await Server.extras.withdraw(@id, @decision.seen)}>"Withdraw"</button>
+      <button
+        aria-label="Withdraw {@date}"
+        on.click={await Server.extras.withdraw(@id, @decision.seen)}
+      >
+        "Withdraw"
+      </button>
     }
   </li>
 }

@@ -58,7 +58,12 @@ view EditHorseScreen(id: Text) at "/horses/{id}/edit" in Shell {
     }
   >
     <ProfileFields draft={edit @draft.profile}/>
-    <WeekFields draft={edit @draft} shared_rides={@horse.shared_rides} riders={@horse.riders} clashes={@clashes}/>
+    <WeekFields
+      draft={edit @draft}
+      shared_rides={@horse.shared_rides}
+      riders={@horse.riders}
+      clashes={@clashes}
+    />
     <p class="start">
       "A change to your rides, or a lower limit, starts on {dates.long(dates.next_monday(@today))}. A higher limit applies at once."
     </p>
@@ -103,7 +108,12 @@ view ProfileFields(edit draft: Draft<Profile>) {
   </BesidePortrait>
 }
 
-view WeekFields(edit draft: Draft<Listing>, shared_rides: Rides, riders: [Text], clashes: List<Clash>?) {
+view WeekFields(
+  edit draft: Draft<Listing>,
+  shared_rides: Rides,
+  riders: [Text],
+  clashes: List<Clash>?,
+) {
   <h2>"Price and limit"</h2>
   <div class="fields">
     <div>

@@ -109,7 +109,12 @@ view Decisions(proposal: Proposal) {
         class="primary"
         disabled={not would_fit(proposal)}
         on.click={
-          seen = await ask_to_agree("Accept", proposal.terms, proposal.terms.rides, start_note(proposal)) else return
+          seen = await ask_to_agree(
+            "Accept",
+            proposal.terms,
+            proposal.terms.rides,
+            start_note(proposal),
+          ) else return
           await Server.proposals.accept(seen)
         }
       >
@@ -144,7 +149,10 @@ view Decisions(proposal: Proposal) {
     if proposal.allowed.has(:end) {
       <button
         on.click={
-          if await is_sure("end", "Its rides after today go, with any requests, and its days are open to others.") {
+          if await is_sure(
+            "end",
+            "Its rides after today go, with any requests, and its days are open to others.",
+          ) {
             await Server.proposals.end(@decision.seen)
           }
         }

@@ -23,7 +23,9 @@ pub fn Standing.of(proposal: Proposal) -> Standing {
 }
 
 pub fn would_fit(proposal: Proposal) -> Bool {
-  proposal.details is some(horse) and horse.load.fits(proposal.terms.rides) and proposal.clashes.is_empty()
+  proposal.details is some(horse)
+    and horse.load.fits(proposal.terms.rides)
+    and proposal.clashes.is_empty()
 }
 
 // `other` is the other side's name.

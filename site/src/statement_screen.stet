@@ -32,7 +32,11 @@ view StatementScreen(month: time.YearMonth? = none) at "/statement" in Shell {
   </dl>
   if @shown.lines.is_empty() { <p class="empty">"You have no charges for this month."</p> }
   <Charges heading="Your rides" other="Owner" lines={@shown.lines.filter(it => it.is_paying)}/>
-  <Charges heading="Rides on your horses" other="Rider" lines={@shown.lines.filter(it => not it.is_paying)}/>
+  <Charges
+    heading="Rides on your horses"
+    other="Rider"
+    lines={@shown.lines.filter(it => not it.is_paying)}
+  />
 }
 
 fn name_of(month: time.YearMonth) -> Text { "{time.month_names[month.month - 1]} {month.year}" }

@@ -46,7 +46,13 @@ pub view WaitingWeek(proposal: Proposal, horse: Horse) {
         </footer>
       </form>
     } else {
-      <WeekOverlay load={horse.load} riders={horse.riders} wanted={@terms.rides} rider={@rider} clashes={proposal.clashes}/>
+      <WeekOverlay
+        load={horse.load}
+        riders={horse.riders}
+        wanted={@terms.rides}
+        rider={@rider}
+        clashes={proposal.clashes}
+      />
       if @terms.suggestion is some(plan) {
         <Suggestion proposal={proposal} horse={horse} plan={plan}/>
       }
