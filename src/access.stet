@@ -33,8 +33,8 @@ pub fn horse(db: State, user: User, id: Str) -> Horse {
   find_horse(db, user, id) else fail calls.not_found("That horse isn't on the board.")
 }
 
-pub fn own_horses(db: State, user: User) -> List<Horse> {
-  db.horses.all_with_key(it => it.owner, user.id).values()
+pub fn own_horses(db: State, user: User) -> Map<Text, Horse> {
+  db.horses.all_with_key(it => it.owner, user.id).to_map()
 }
 
 pub fn own_horse(db: State, user: User, id: Str) -> Horse {
@@ -128,6 +128,11 @@ pub fn proposal_to(db: State, user: User, id: Str, action: Action) -> Proposal {
 // The proposals that the user has made, and those for their horses, by id.
 pub fn proposals(db: State, user: User) -> Map<Text, Proposal> { proposals_of(db, user.id) }
 
+// Just those that the user has made.
+pub fn own_proposals(db: State, user: User) -> Map<Text, Proposal> {
+  db.proposals.all_with_key(it => it.rider, user.id).to_map()
+}
+
 // These are for mailing each one's other side, and not for showing to whoever is calling.
 pub fn arrangements_of(db: State, member_id: Str) -> Map<Text, Proposal> {
   proposals_of(db, member_id).filter((_, saved) => saved.status is :accepted)
@@ -160,18 +165,12 @@ fn has_one_waiting(db: State, user: User, horse_id: Str) -> Bool {
 
 // ## Real dates
 
-pub fn rides_under(db: State, user: User, horse: Horse, holder: Holder) -> Bool {
-  match holder {
-    :owner => owns(user, horse)
-    :arrangement(id) => db.proposals.get(id)?.rider_id == user.id
-  }
-}
-
 // Says why the user can't call off this holder's ride, on a date from today on, or none if they
 // can.
 pub fn call_off_refusal(db: State, user: User, horse: Horse, holder: Holder, date: Date) -> Str? {
   if owns(user, horse) { return none }
-  if not rides_under(db, user, horse, holder) { return "You can only call off your own rides." }
+  is_rider = holder is :arrangement(id) and db.proposals.get(id)?.rider_id == user.id
+  if not is_rider { return "You can only call off your own rides." }
   if date > db.today { none } else { "Only the owner can call off a ride on its own day." }
 }
 

@@ -19,7 +19,14 @@ pub data Ride { key date: Date, effort: Effort, rider: Text, arrangement: Text?,
 pub data DiaryDay { key date: Date, ride: Ride?, is_resting: Bool, may_call_off: Bool }
 pub data DiaryWeek { key monday: Date, points: Int, limit: Int, days: List<DiaryDay> }
 
-pub fn shown(db: State, user: User, horse: state.Horse, diary: Diary, date: Date, booking: Booking) -> Ride {
+pub fn shown(
+  db: State,
+  user: User,
+  horse: state.Horse,
+  diary: Diary,
+  date: Date,
+  booking: Booking,
+) -> Ride {
   is_side = booking.holder is :arrangement(id) and access.find_proposal(db, user, id) is not none
   Ride {
     date,
@@ -36,7 +43,9 @@ fn day_of(db: State, user: User, horse: state.Horse, diary: Diary, date: Date) -
     date,
     ride: booking.map(it => shown(db, user, horse, diary, date, it)),
     is_resting: diary.is_resting(date),
-    may_call_off: date >= db.today and booking is some(it) and access.call_off_refusal(db, user, horse, it.holder, date) is none,
+    may_call_off: date >= db.today
+      and booking is some(it)
+      and access.call_off_refusal(db, user, horse, it.holder, date) is none,
   }
 }
 
@@ -53,9 +62,52 @@ export query weeks(user: User, db: State, horse_id: Text) -> List<DiaryWeek> {
   })
 }
 
-// Why the diary couldn't take these regular rides. If they don't even fit the regular week, the page
-// says that instead.
-pub fn clashes_with(db: State, horse_id: Str, regular: Week, holder: Holder, rides: Rides) -> List<Clash> {
+// One of a member's own rides. It has nothing of the horse but its name, so a past rider may see
+// it.
+pub data OwnRide { date: Date, effort: Effort, horse_id: Text, horse: Text, is_extra: Bool }
+
+// The user's own rides from this Monday on, to the end of next week or of the whole diary.
+export query mine(user: User, db: State, is_whole: Bool) -> List<OwnRide> {
+  last = if is_whole { dates.last_in_diary(db.today) } else { dates.next_monday(db.today) + 6 }
+  var rides = List<OwnRide>()
+  for id, horse in access.own_horses(db, user) { rides += rides_of(db, id, horse, :owner, last) }
+  for id, saved in access.own_proposals(db, user) {
+    if saved.status is not (:accepted | :ended) { continue }
+    horse = db.horse_of(saved)
+    if saved.status is :accepted and db.absent.has(horse.owner_id) { continue }
+    rides += rides_of(db, saved.horse_id, horse, :arrangement(id), last)
+  }
+
+  rides
+}
+
+fn rides_of(
+  db: State,
+  horse_id: Str,
+  horse: state.Horse,
+  holder: Holder,
+  last: Date,
+) -> List<OwnRide> {
+  db.read_diary(horse_id, diary => {
+    diary.dates_of(holder, dates.monday_of(db.today), last).map(date => OwnRide {
+      date,
+      effort: diary.on(date)?.effort else panic("that date has a ride"),
+      horse_id,
+      horse: horse.profile.name,
+      is_extra: diary.extra_on(date) is not none,
+    })
+  })
+}
+
+// Why the diary couldn't take these regular rides. If they don't even fit the regular week, the
+// page says that instead.
+pub fn clashes_with(
+  db: State,
+  horse_id: Str,
+  regular: Week,
+  holder: Holder,
+  rides: Rides,
+) -> List<Clash> {
   if not regular.workload().fits(rides) { return [] }
   next = regular.with_rides(holder, rides)
   db.read_diary(horse_id, diary => diary.clashes_with_week(next, db.today))
@@ -68,7 +120,13 @@ export query check_proposal(user: User, db: State, horse_id: Text, rides: Rides)
   clashes_with(db, horse_id, access.horse(db, user, horse_id).week, :arrangement("new"), rides)
 }
 
-export query check_edit(user: User, db: State, horse_id: Text, limit: Limit, own_rides: Rides) -> List<Clash> {
+export query check_edit(
+  user: User,
+  db: State,
+  horse_id: Text,
+  limit: Limit,
+  own_rides: Rides,
+) -> List<Clash> {
   var shared = Week { ..access.own_horse(db, user, horse_id).week, limit }
   shared.release(:owner)
   clashes_with(db, horse_id, shared, :owner, own_rides)

@@ -3,8 +3,11 @@ import test_tabs { BrowserTab, css }
 import server/scenarios { checkpoint, last_as_reply, wait }
 import ../share/dates { march }
 import ../share/rides { Rides }
+import ./days_off { call_off_on }
 import ./diaries { edit_juniper, play_from_3_march, wait_days }
-import ./extras { bo_requests }
+import ./extras { ann_accepts, bo_requests }
+import ./horses { biscuit }
+import ./people { disable }
 import ./proposals { seen_by }
 
 with scenarios, test_tabs
@@ -197,5 +200,41 @@ test "an owner adds an extra ride of her own" {
     tab.type("Date", "2027-03-06")
     tab.click("Add ride")
     expect shown_on(tab, 6) == "You Light, extra" and tab.count(css(".clashes")) == 0
+  })
+}
+
+test "My week leads with a member's own dated rides, and leaves out those of an owner who has left" {
+  play_from_3_march(it => {
+    _ = it.bo.send(Server.horses.add(biscuit()))
+    call_off_on(it.bo, it.horse, march(5))
+    ann_accepts(it, bo_requests(it, march(14), :light))
+    _ = bo_requests(it, march(13), :light)
+    tab = it.bo.open_tab("/my-week")
+    expect tab.texts(css("main :is(h2, h3)"))[..3]
+      == ["This week", "Next week", "Your regular week"]
+    expect tab.texts(css(".summary")) == ["2 rides", "4 rides"]
+    expect [2, 4, 5, 13, 14].map(day => shown_on(tab, day)) == [
+      "Juniper Moderate",
+      "No ride",
+      "No ride",
+      "No ride",
+      "Biscuit Moderate and Juniper Light, extra",
+    ]
+    tab.click("Show later weeks")
+    expect tab.texts(css(".summary"))[2..] == List.filled(11, "3 rides")
+    expect it.ann.open_tab("/my-week").texts(css(".summary")) == ["2 rides", "2 rides"]
+    disable("ann")
+    wait(15s)
+    expect tab.texts(css(".summary")) == List.filled(13, "1 ride")
+  })
+}
+
+test "a rider's last ride stays in My week, though he can no longer open the horse" {
+  play_from_3_march(it => {
+    wait_days(6)
+    it.ann.send(Server.horses.set_listed(it.horse, false))
+    it.ann.send(Server.proposals.end(seen_by(it.ann, it.agreed)))
+    tab = it.bo.open_tab("/my-week")
+    expect shown_on(tab, 9) == "Juniper Moderate" and tab.count(css(".dated-ride")) == 1
   })
 }

@@ -117,7 +117,7 @@ export query one(user: User, db: State, id: Text) -> Horse {
 }
 
 export query my_listings(user: User, db: State) -> List<Listing> {
-  access.own_horses(db, user).map(saved => listing_of(saved))
+  access.own_horses(db, user).map((_, saved) => listing_of(saved))
 }
 
 export query to_edit(user: User, db: State, id: Text) -> OwnHorse {

@@ -5,6 +5,7 @@ import ../share/dates { march }
 import ../share/profile { Profile }
 import ../share/rides { Rides }
 import ./access
+import ./diaries
 import ./diary { Diary }
 import ./horses
 import ./proposals
@@ -59,6 +60,7 @@ test "each list, and a start's check of waiting proposals, takes about one read 
   expect tasks.isolated(limits: limits, () => horses.board(user, db).size) == on_board
   expect tasks.isolated(limits: limits, () => proposals.mine(user, db).size) == row_count
   expect tasks.isolated(limits: limits, () => statement.for_month(user, db, none).lines.is_empty())
+  expect tasks.isolated(limits: limits, () => diaries.mine(user, db, false).is_empty())
   expect tasks.isolated(limits: limits, () => access.arrangements_of(db, user.id).is_empty())
   expect tasks.isolated(limits: limits, () => {
     db.proposals.all().to_map().all((id, proposal) => rules.waits_alone(db, id, none, proposal))

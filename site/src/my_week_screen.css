@@ -1,0 +1,1 @@
+.to-diary { grid-column: 1; color: inherit; text-decoration: none }
