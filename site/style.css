@@ -26,6 +26,7 @@ h1, h2, h3 { font-family: var(--font-heading) }
 .brand { font-family: var(--font-heading); font-size: 1.15rem }
 .full-width { max-width: none }
 .flow > section { border-top: 1px solid var(--border); padding-top: 1.25rem }
+.fields { display: grid; grid-template-columns: repeat(auto-fit, minmax(12rem, 1fr)); align-items: start; gap: 1rem }
 .wraps { white-space: normal }
 .written { white-space: pre-line }
 

@@ -1,8 +1,12 @@
 // How the screens are laid out. These tests run in Chromium.
+import calls { Seen }
 import test_tabs { BrowserTab, css }
 import server/scenarios { TestClient, wait }
+import ../share/dates { DatedRide, march }
 import ../share/rides { Rides }
 import ./account { joined, joined_as, signed_in }
+import ./diaries { wait_days }
+import ./extras
 import ./history
 import ./horses { juniper, list_juniper }
 import ./main { play }
@@ -28,7 +32,7 @@ fn on_phone(member: TestClient, path: Str) -> BrowserTab {
 
 // A box that scrolls or cuts off what's in it doesn't widen the page, so those are measured too.
 fn check_fits(tab: BrowserTab) {
-  boxes = css("html, dialog, .horse-card, div:has(> table), td, button, .badge")
+  boxes = css("html, dialog, .horse-card, div:has(> table), td, button, .badge, .dated-week li")
   expect not tab.overflows_horizontally(boxes)
 }
 
@@ -47,6 +51,16 @@ test "no screen scrolls sideways on a phone, with the longest names that there c
     waiting = ask(rider, horse, [(:tuesday, :hard), (:friday, :light)])
     owner.send(Server.proposals.suggest(seen_by(owner, waiting), Rides.of([(:sunday, :light)])))
     rider.send(Server.history.say(waiting, "Hello"))
+    for day in [2, 7, 12] {
+      rider.send(Server.extras.request(agreed, DatedRide { date: march(day), effort: :moderate }))
+    }
+
+    owner.send(Server.extras.accept(agreed, Seen.of(DatedRide {
+      date: march(2),
+      effort: :moderate,
+    })))
+
+    wait_days(2)
 
     for member in [copy owner, copy rider, copy admin] {
       tab = on_phone(member, "/")
@@ -61,6 +75,7 @@ test "no screen scrolls sideways on a phone, with the longest names that there c
         "/proposals/{agreed}",
         "/proposals/{waiting}",
         "/my-week",
+        "/statement",
         "/account",
         "/people",
       ] {
@@ -76,6 +91,10 @@ test "no screen scrolls sideways on a phone, with the longest names that there c
       (rider, "/proposals/{waiting}", "Withdraw"),
       (rider, "/proposals/{waiting}", "Propose other days"),
       (admin, "/horses/{horse}", "Tuesday hard"),
+      (owner, "/horses/{horse}/diary", "Call off Friday 19 March"),
+      (owner, "/horses/{horse}/diary", "Accept Sunday 7 March"),
+      (owner, "/horses/{horse}/diary", "Rest {listing.profile.name}"),
+      (rider, "/horses/{horse}/diary", "Request an extra ride at $25"),
     ] {
       tab = on_phone(member, path)
       tab.click(button)

@@ -22,6 +22,7 @@ li[aria-current] { border-color: var(--primary); box-shadow: 0 0 0 1px var(--pri
 .date { font-size: 0.85rem; white-space: nowrap }
 .contents { display: grid; align-content: start; gap: 0.25rem }
 .no-ride { padding-block: 0.3rem; font-size: 0.85rem; color: var(--muted-foreground) }
+.resting { padding-inline: 0.5rem; border-radius: 7px; background: var(--muted); color: var(--foreground); font-weight: 600 }
 
 .dated-ride { padding: 0.3rem 0.5rem; border-radius: 7px; background: var(--wash); box-shadow: inset 0 -3px var(--effort); font-size: 0.85rem; line-height: 1.3 }
 

@@ -42,4 +42,6 @@ pub view DatedTile(name: Str, effort: Effort, is_extra: Bool) {
   </div>
 }
 
-pub view NoRide(words: Str) { <span class="no-ride">{words}</span> }
+pub view NoRide(words: Str, is_resting: Bool = false) {
+  <span class="no-ride" class.resting={is_resting}>{words}</span>
+}

@@ -53,6 +53,7 @@ pub view RestForm(horse: Horse, today: Date) {
 
   <details>
     <summary>"Rest {horse.profile.name}"</summary>
+    // allow(unchecked-edit): the fields start empty, and replace nothing.
     <form on.submit={if await rest(form) { form.reset() }}>
       <div class="fields">
         <DateField label="First day of rest" name="first_day" today={today}/>

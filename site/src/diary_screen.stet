@@ -45,7 +45,10 @@ view DiaryScreen(id: Text) at "/horses/{id}/diary" in Shell {
             </button>
           }
         } else {
-          <NoRide words={if day.is_resting { "Resting" } else { "Free" }}/>
+          <NoRide
+            words={if day.is_resting { "Resting" } else { "Free" }}
+            is_resting={day.is_resting}
+          />
         }
       }
     </DatedWeek>

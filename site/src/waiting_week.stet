@@ -51,7 +51,7 @@ pub view WaitingWeek(proposal: Proposal, horse: Horse) {
         riders={horse.riders}
         wanted={@terms.rides}
         rider={@rider}
-        clashes={proposal.clashes}
+        clashes={copy proposal.clashes}
       />
       if @terms.suggestion is some(plan) {
         <Suggestion proposal={proposal} horse={horse} plan={plan}/>
