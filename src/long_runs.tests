@@ -13,15 +13,15 @@ test "the server takes and refuses the same steps as a plain model, and shows th
   seed: u32,
 ) {
   set_time_limit(5m)
-  play(() => _ = compare_run(seed, 80))
+  play(() => _ = compare_run(seed, 140))
 }
 
 // The test above would pass if the drawn steps were all refused.
 test "a drawn run has each kind of step in it" {
   set_time_limit(5m)
   play(() => {
-    entries = compare_run(1, 300).proposals.values().flat_map(proposal => proposal.conversation)
-    expect Set.of(entries.map(entry => entry.1)).size == 10
+    entries = compare_run(1, 400).proposals.values().flat_map(proposal => proposal.conversation)
+    expect Set.of(entries.map(entry => entry.1)).size == 14
   })
 }
 
@@ -34,7 +34,7 @@ fn compare_run(seed: u32, step_count: Int) -> Stable {
       start([])
     }
 
-    if rng.chance(0.15) and stable.today + 5 <= longest_run {
+    if rng.chance(0.1) and stable.today + 5 <= longest_run {
       pass_days(edit members, edit stable, 1 + rng.below(5))
     }
 
@@ -81,7 +81,7 @@ fn draw_step(edit rng: Rng, screen: Stable) -> Step {
     Step { who: :admin, action: :set_disabled(person, false) }
   } else if rng.chance(0.02) {
     Step { who: :admin, action: :set_disabled(pick(edit rng, Person.all), true) }
-  } else if rng.chance(0.3) {
+  } else if rng.chance(0.4) {
     draw_dated_step(edit rng, screen)
   } else if screen.proposals.size == 0 or rng.chance(0.4) {
     draw_horse_step(edit rng, screen)
@@ -131,7 +131,16 @@ fn draw_dated_step(edit rng: Rng, screen: Stable) -> Step {
   id = pick(edit rng, screen.horses.keys())
   horse = screen.horses[id]
   date = screen.today - 1 + if rng.chance(0.1) { 84 + rng.below(10) } else { rng.below(14) }
-  if rng.chance(0.25) {
+  arrangements = screen.proposals.filter((_, it) => it.terms.status is :accepted).keys()
+  if not arrangements.is_empty() and rng.chance(0.6) {
+    return draw_extra_step(edit rng, screen, pick(edit rng, arrangements), date)
+  }
+
+  if rng.chance(0.3) {
+    return Step { who: horse.owner, action: :add_extra(id, date, 1 + rng.below(3)) }
+  }
+
+  if rng.chance(0.35) {
     last = date - 1 + rng.below(8)
     return Step { who: horse.owner, action: :rest(id, date, last, horse.diary.between(date, last)) }
   }
@@ -140,6 +149,18 @@ fn draw_dated_step(edit rng: Rng, screen: Stable) -> Step {
     else return draw_horse_step(edit rng, screen)
   rider = screen.proposals.get(ride.holder)?.rider else horse.owner
   Step { who: pick(edit rng, [horse.owner, rider]), action: :call_off(id, ride) }
+}
+
+fn draw_extra_step(edit rng: Rng, screen: Stable, id: Text, new_date: Int) -> Step {
+  proposal = screen.proposals[id]
+  if proposal.requests.size == 0 or rng.chance(0.2) {
+    return Step { who: proposal.rider, action: :extra(id, new_date, 1 + rng.below(3), :request) }
+  }
+
+  date = pick(edit rng, proposal.requests.keys())
+  step = pick(edit rng, [model.ExtraStep.accept, :accept, :accept, :decline, :withdraw, :request])
+  who = if step is :accept | :decline { proposal.owner } else { proposal.rider }
+  Step { who, action: :extra(id, date, proposal.requests[date], step) }
 }
 
 fn draw_details(edit rng: Rng) -> Details {

@@ -21,9 +21,13 @@ pub data Proposal {
   terms: Terms,
   conversation: List<(Person, Text)> = [],
   unread_by: List<Person> = [],
+  requests: Map<Int, Int> = Map(),  // points, by date
+  charged: List<Int> = [],
 }
 
 pub type Decision = accept | decline | withdraw | end | revise(Plan) | suggest(Plan)
+
+pub type ExtraStep = request | withdraw | accept | decline
 
 // `seen` is what the person's screen showed, which may be out of date.
 pub type Action =
@@ -34,6 +38,8 @@ pub type Action =
   | decide(proposal: Text, seen: Terms, decision: Decision)
   | call_off(horse: Text, seen: Ride)
   | rest(horse: Text, first: Int, last: Int, seen: List<Ride>)
+  | add_extra(horse: Text, date: Int, points: Int)
+  | extra(proposal: Text, date: Int, points: Int, step: ExtraStep)
   | say(proposal: Text)
   | open(proposal: Text)
   | set_disabled(person: Person, is_disabled: Bool)
@@ -45,9 +51,22 @@ pub data Stable {
   proposals: Map<Text, Proposal> = Map(),
   disabled: List<Person> = [],
   today: Int = 0,
+  away_at_dawn: List<Person> = [],
 }
 
-pub fn Stable.pass_midnight(edit self) { @today += 1 }
+pub fn Stable.pass_midnight(edit self) {
+  for id, edit proposal in @proposals {
+    is_ridden = @horses[proposal.horse].diary.on(@today)?.holder == id
+    if is_ridden and not @away_at_dawn.any(person => proposal.has_side(person)) {
+      proposal.charged.push(@today)
+    }
+
+    _ = proposal.requests.swap_remove(@today)
+  }
+
+  @today += 1
+  @away_at_dawn = @disabled
+}
 
 // Takes a step, or returns false if it has to be refused. Anything that it adds gets `new_id`.
 pub fn Stable.apply(edit self, step: Step, new_id: Str) -> Bool {
@@ -94,6 +113,15 @@ pub fn Stable.apply(edit self, step: Step, new_id: Str) -> Bool {
       return @proposals[id].terms == seen and @decide(who, id, decision)
     :call_off(id, seen) => return @call_off(who, id, seen)
     :rest(id, first, last, seen) => return @rest(who, id, first, last, seen)
+    :add_extra(id, date, points) => {
+      ride = Ride { date, holder: "", points, is_extra: true }
+      if @horses[id].owner != who or not @is_ahead(date) { return false }
+      if @horses[id].diary.rides.has(ride) { return true }
+      if not @horses[id].diary.has_room_for(ride) { return false }
+      @horses[id].diary.rides.push(ride)
+    }
+    :extra(id, date, points, extra_step) =>
+      return @take_extra_step(who, Ride { date, holder: id, points, is_extra: true }, extra_step)
     :say(id) => {
       if not @proposals[id].has_side(who) { return false }
       @proposals[id].record(who, "said")
@@ -146,6 +174,7 @@ fn Stable.decide(edit self, who: Person, id: Str, decision: Decision) -> Bool {
     else => return true
   }
 
+  if decision is :end { @proposals[id].requests = Map() }
   @proposals[id].terms = changed
   @proposals[id].record(who, word)
   true
@@ -178,6 +207,29 @@ fn Stable.rest(edit self, who: Person, id: Str, first: Int, last: Int, seen: [Ri
     if holder != "" { @proposals[holder].record(who, "rested") }
   }
 
+  true
+}
+
+fn Stable.take_extra_step(edit self, who: Person, ride: Ride, step: ExtraStep) -> Bool {
+  Proposal { horse, owner, rider, terms, requests, .. } = copy @proposals[ride.holder]
+  side = if step is :request | :withdraw { rider } else { owner }
+  if who != side or terms.status is not :accepted or not @is_ahead(ride.date) { return false }
+  is_waiting = requests.get(ride.date) == ride.points
+  if step is :request {
+    if is_waiting or @horses[horse].diary.rides.has(ride) { return true }
+    if requests.has(ride.date) { return false }
+    @proposals[ride.holder].requests[ride.date] = ride.points
+  } else {
+    if not is_waiting { return false }
+    if step is :accept {
+      if @disabled.has(rider) or not @horses[horse].diary.has_room_for(ride) { return false }
+      @horses[horse].diary.rides.push(ride)
+    }
+
+    _ = @proposals[ride.holder].requests.swap_remove(ride.date)
+  }
+
+  @proposals[ride.holder].record(who, "extra {step.name}")
   true
 }
 
@@ -247,7 +299,8 @@ pub data ProposalView {
   rider: Text,
   terms: Terms,
   conversation: List<Text>,
-  fits: Bool,  // whether it's waiting, and there's room for it
+  fits: Bool,                        // whether it's waiting, and there's room for it
+  requests: List<(Int, Int, Bool)>,  // the date, the points and whether it fits
   has_news: Bool,
   other_has_left: Bool,
 }
@@ -258,12 +311,20 @@ pub data View {
   diaries: Map<Text, List<Text>>,  // a line for each week, and for each ride
   proposals: Map<Text, ProposalView>,
   news: Int,
+  own_rides: List<(Int, Text, Int)> = [],  // the date, the horse and the points, in order
+  charges: List<(Text, Int)> = [],         // the arrangement and the date, in order
+  to_pay: Int = 0,
+  to_receive: Int = 0,
 }
 
 pub fn Stable.shown_to(self, who: Person) -> View {
   var shown = View { board: Map(), opened: Map(), diaries: Map(), proposals: Map(), news: 0 }
   for id, horse in @horses {
     if horse.is_listed or horse.owner == who { shown.board[id] = @horse_view(who, id) }
+    for ride in horse.diary.between(monday_of(@today), monday_of(@today) + 90) {
+      if @is_in_my_week(who, horse, ride) { shown.own_rides.push((ride.date, id, ride.points)) }
+    }
+
     if @may_open(who, id) {
       shown.opened[id] = @horse_view(who, id)
       shown.diaries[id] = @diary_view(who, horse)
@@ -274,6 +335,15 @@ pub fn Stable.shown_to(self, who: Person) -> View {
     if not proposal.has_side(who) { continue }
     has_news = proposal.unread_by.has(who)
     if has_news { shown.news += 1 }
+    for date in proposal.charged {
+      shown.charges.push((id, date))
+      if who == proposal.rider {
+        shown.to_pay += proposal.terms.price
+      } else {
+        shown.to_receive += proposal.terms.price
+      }
+    }
+
     shown.proposals[id] = ProposalView {
       owner: proposal.owner.label(),
       horse: shown.opened.get(proposal.horse),
@@ -281,13 +351,29 @@ pub fn Stable.shown_to(self, who: Person) -> View {
       terms: proposal.terms,
       conversation: proposal.conversation.map(((author, word)) => "{author.label()} {word}"),
       fits: proposal.terms.status is :waiting and @has_room_for(id),
+      requests: proposal.requests
+        .map((date, points) => {
+          (
+            date,
+            points,
+            @horses[proposal.horse].diary.has_room_for(Ride { date, holder: id, points }),
+          )
+        })
+        .sorted(),
       has_news,
       other_has_left: proposal.terms.status is :waiting | :accepted
         and [proposal.owner, proposal.rider].any(side => side != who and @disabled.has(side)),
     }
   }
 
+  shown.own_rides.sort()
+  shown.charges.sort()
   shown
+}
+
+fn Stable.is_in_my_week(self, who: Person, horse: Horse, ride: Ride) -> Bool {
+  proposal = @proposals.get(ride.holder) else return horse.owner == who
+  proposal.rider == who and (proposal.terms.status is :ended or not @disabled.has(horse.owner))
 }
 
 fn Stable.horse_view(self, who: Person, id: Str) -> HorseView {

@@ -1,7 +1,8 @@
 // Takes the model's steps on the real server, and reads back what each person is shown.
 import calls { Edit, Seen }
+import time
 import server/scenarios { TestClient }
-import ../share/dates { march }
+import ../share/dates { DatedRide, march }
 import ../share/money { Dollars }
 import ../share/profile { Profile }
 import ../share/rides { Effort, Rides }
@@ -16,6 +17,9 @@ import ./news
 import ./people { invited }
 import ./proposals
 import ./state { Event }
+import ./extras
+import ./calendar
+import ./statement
 
 // Each list is in the order of `Person.all`.
 pub type Members { clients: List<TestClient>, ids: List<Text> }
@@ -56,6 +60,9 @@ fn Members.send(self, stable: Stable, step: Step) -> Text {
       seen = Seen.of(rides.map(ride => quoted(step.who, stable, ride)))
       client.send(Server.days_off.rest(id, march(1) + first, march(1) + last, seen))
     }
+    :add_extra(id, date, points) => client.send(Server.extras.add_own(id, dated(date, points)))
+    :extra(id, date, points, extra_step) =>
+      take_extra_step(client, id, dated(date, points), extra_step)
     :say(id) => client.send(Server.history.say(id, "Hello"))
     :open(id) => {
       entries = client.send(Server.history.entries(id))
@@ -76,6 +83,19 @@ fn quoted(who: Person, stable: Stable, ride: model_diary.Ride) -> diaries.Ride {
     rider: stable.proposals.get(ride.holder)?.rider_label(who) else "You",
     arrangement: if ride.holder == "" { none } else { ride.holder },
     is_extra: ride.is_extra,
+  }
+}
+
+fn dated(date: Int, points: Int) -> DatedRide {
+  DatedRide { date: march(1) + date, effort: effort_of(points) }
+}
+
+fn take_extra_step(client: TestClient, id: Text, ride: DatedRide, step: model.ExtraStep) {
+  match step {
+    :request => client.send(Server.extras.request(id, ride))
+    :withdraw => client.send(Server.extras.withdraw(id, Seen.of(ride)))
+    :accept => client.send(Server.extras.accept(id, Seen.of(ride)))
+    :decline => client.send(Server.extras.decline(id, Seen.of(ride)))
   }
 }
 
@@ -100,6 +120,10 @@ pub fn Members.shown_to(self, who: Person, horse_ids: [Text]) -> View {
     })
   }
 
+  months = time.YearMonth { year: 2027, month: 3 }.through(
+    dates.on_calendar(client.send(Server.calendar.today())).year_month()
+  )
+  statements = months.map(month => client.send(Server.statement.for_month(month)))
   View {
     board: Map.of(client.send(Server.horses.board()), horse => (horse.id, horse_view(horse))),
     diaries: Map.of(
@@ -112,6 +136,15 @@ pub fn Members.shown_to(self, who: Person, horse_ids: [Text]) -> View {
       it => (it.terms.id, proposal_view(client, it)),
     ),
     news: client.send(Server.news.count()),
+    own_rides: client.send(Server.diaries.mine(true))
+      .map(ride => (ride.date - march(1), copy ride.horse_id, ride.effort.points))
+      .sorted(),
+    charges: statements
+      .flat_map(it => it.lines)
+      .flat_map(line => line.charged.map(date => (copy line.id, date - march(1))))
+      .sorted(),
+    to_pay: statements.sum(it => it.to_pay.units),
+    to_receive: statements.sum(it => it.to_receive.units),
   }
 }
 
@@ -158,6 +191,9 @@ fn proposal_view(client: TestClient, proposal: proposals.Proposal) -> ProposalVi
     fits: terms.status is :waiting
       and proposal.details?.load.fits(terms.rides) == true
       and proposal.clashes.is_empty(),
+    requests: client.send(Server.extras.requests(terms.id))
+      .filter(it => not it.has_lapsed)
+      .map(it => (it.date - march(1), it.ride.effort.points, it.clashes.is_empty())),
     has_news: proposal.has_news,
     other_has_left: proposal.other_has_left,
   }
@@ -174,10 +210,10 @@ table word_for(event: Event) -> Str {
   :said(_)             => "said"
   :called_off(_)       => "called off"
   :rested(_)           => "rested"
-  :requested(_)        => "requested"
-  :accepted_request(_) => "accepted request"
-  :declined_request(_) => "declined request"
-  :withdrew_request(_) => "withdrew request"
+  :requested(_)        => "extra request"
+  :accepted_request(_) => "extra accept"
+  :declined_request(_) => "extra decline"
+  :withdrew_request(_) => "extra withdraw"
 }
 
 fn listing_of(details: Details) -> Listing {

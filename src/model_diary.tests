@@ -61,6 +61,10 @@ pub fn Diary.points_in(self, week: Int) -> Int {
   @rides.filter(ride => ride.date / 7 == week).sum(ride => ride.points)
 }
 
+pub fn Diary.has_room_for(self, ride: Ride) -> Bool {
+  Diary { ..self, rides: @rides + [ride] }.is_safe()
+}
+
 pub fn Diary.is_safe(self) -> Bool {
   var points = [0; 7 * weeks]
   for ride in @rides {

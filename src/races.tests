@@ -4,6 +4,7 @@ import server/scenarios
 import ./main { play }
 import ./model { Details, Person, Plan, Stable, Step }
 import ./model_calls { Members }
+import ./model_diary { Ride }
 
 with scenarios
 
@@ -45,6 +46,36 @@ fn set_up(members: Members, edit stable: Stable) -> [Step; step_count] {
   ]
 }
 
+const dated_step_count = 8
+
+// Bo has Mondays from next week on, and has requested a hard Thursday and a hard Friday in it. Cy
+// wants hard Saturdays.
+fn set_up_dates(members: Members, edit stable: Stable) -> [Step; dated_step_count] {
+  horse = take_step(members, edit stable, Step { who: :ann, action: :list(details) })
+  agreed =
+    take_step(members, edit stable, Step { who: :bo, action: :propose(horse, 2_500, monday) })
+  from_cy =
+    take_step(members, edit stable, Step { who: :cy, action: :propose(horse, 2_500, saturday) })
+  for step in [
+    Step { who: :ann, action: :decide(agreed, stable.proposals[agreed].terms, :accept) },
+    Step { who: :bo, action: :extra(agreed, 10, 3, :request) },
+    Step { who: :bo, action: :extra(agreed, 11, 3, :request) },
+  ] {
+    _ = take_step(members, edit stable, step)
+  }
+
+  [
+    Step { who: :ann, action: :extra(agreed, 10, 3, :accept) },
+    Step { who: :ann, action: :extra(agreed, 11, 3, :accept) },
+    Step { who: :bo, action: :extra(agreed, 11, 3, :withdraw) },
+    Step { who: :ann, action: :add_extra(horse, 11, 1) },
+    Step { who: :ann, action: :decide(from_cy, stable.proposals[from_cy].terms, :accept) },
+    Step { who: :bo, action: :call_off(horse, Ride { date: 7, holder: agreed, points: 1 }) },
+    Step { who: :ann, action: :rest(horse, 7, 10, stable.horses[horse].diary.between(7, 10)) },
+    Step { who: :bo, action: :decide(agreed, stable.proposals[agreed].terms, :end) },
+  ]
+}
+
 fn take_step(members: Members, edit stable: Stable, step: Step) -> Text {
   id = members.attempt(stable, step) else panic("this step should succeed")
   expect stable.apply(step, id)
@@ -72,9 +103,24 @@ test "any two steps at once end as they would have in one order or the other" {
     members = Members()
     var stable = Stable {}
     steps = set_up(members, edit stable)
-    pair = [steps[first], steps[second]]
-    results =
-      simulate(only: [], () => tasks.map_index(2, i => (pair[i], members.attempt(stable, pair[i]))))
-    expect explains(members, stable, results) or explains(members, stable, results.reversed())
+    race(members, stable, [steps[first], steps[second]])
   })
+}
+
+test "so do any two steps about the same dates" {
+  set_time_limit(5m)
+  first = each(0..dated_step_count)
+  second = each(0..dated_step_count)
+  play(() => {
+    members = Members()
+    var stable = Stable {}
+    steps = set_up_dates(members, edit stable)
+    race(members, stable, [steps[first], steps[second]])
+  })
+}
+
+fn race(members: Members, stable: Stable, pair: [Step; 2]) {
+  results =
+    simulate(only: [], () => tasks.map_index(2, i => (pair[i], members.attempt(stable, pair[i]))))
+  expect explains(members, stable, results) or explains(members, stable, results.reversed())
 }
