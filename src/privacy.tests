@@ -13,7 +13,7 @@ import ./main { play }
 import ./people
 import ./proposals { arrange, ask, seen_by }
 import ./reset
-import ./diaries
+import ./diaries { wait_days }
 import ./days_off
 import ./extras
 
@@ -97,6 +97,65 @@ test "disabling and enabling a rider doesn't tell staff whether he has an arrang
     admin.send(Server.people.invite("Eve", "eve@example.com", :member))
     admin.send(Server.people.withdraw(people.id_of(admin, "eve")))
     pry([admin], horse)
+  })
+}
+
+test "a rival rider, staff and visitors can't tell that an extra was requested, or declined" {
+  set_time_limit(5m)
+  is_declined = each(false, true)
+  two_worlds.run(play, worlds => {
+    (ann, bo) = (joined("ann"), joined("bo"))
+    horse = list_juniper(ann)
+    (id, outsiders) = (arrange(ann, bo, horse, [(:tuesday, :light)]), outsiders_to(horse))
+    ride = DatedRide { date: march(13), effort: :hard }
+    if is_declined { bo.send(Server.extras.request(id, ride)) }
+    _ = worlds.secretly(owner: bo, outsiders: outsiders, () => if is_declined {
+      ann.post_call(Server.extras.decline(id, Seen.of(ride)))
+    } else {
+      bo.post_call(Server.extras.request(id, ride))
+    })
+
+    pry(outsiders, horse)
+  })
+}
+
+test "a rival rider, staff and visitors can't tell who had an extra ride, and is charged for it" {
+  set_time_limit(5m)
+  two_worlds.run(play, worlds => {
+    (ann, bo, di) = (joined("ann"), joined("bo"), joined("di"))
+    horse = list_juniper(ann)
+    (his, hers) =
+      (arrange(ann, bo, horse, [(:tuesday, :light)]), arrange(ann, di, horse, [(:sunday, :light)]))
+    (ride, outsiders) = (DatedRide { date: march(2), effort: :light }, outsiders_to(horse))
+    for (rider, id) in [(copy bo, copy his), (di, copy hers)] {
+      rider.send(Server.extras.request(id, ride))
+    }
+
+    _ = worlds.secretly_either(
+      owner: ann,
+      outsiders: outsiders,
+      () => ann.post_call(Server.extras.accept(his, Seen.of(ride))),
+      () => ann.post_call(Server.extras.accept(hers, Seen.of(ride))),
+    )
+
+    wait_days(2)
+    pry(outsiders, horse)
+  })
+}
+
+test "a past rider can't tell that a horse that's off the board is rested" {
+  set_time_limit(5m)
+  two_worlds.run(play, worlds => {
+    (ann, bo) = (joined("ann"), joined("bo"))
+    horse = list_juniper(ann)
+    ended = arrange(ann, bo, horse, [(:tuesday, :light)])
+    wait_days(9)
+    bo.send(Server.proposals.end(seen_by(bo, ended)))
+    ann.send(Server.horses.set_listed(horse, false))
+    quoted = ann.send(Server.days_off.quote_rest(horse, march(10), march(21)))
+    resting = Server.days_off.rest(horse, march(10), march(21), Seen.of(quoted))
+    _ = worlds.secretly(owner: ann, outsiders: [copy bo], () => ann.post_call(resting))
+    pry([bo], horse)
   })
 }
 
