@@ -5,6 +5,8 @@ import ./rides { Day, Effort }
 // Days since Monday 29 December 1969, so `date / 7` is its week and `date % 7` is its `Day`.
 pub type Date = Int where 0 <= it <= 2_932_899, "Choose a date from 1970 on."
 
+pub type WeekNumber = Int where 0 <= it <= 418_985
+
 pub data DatedRide { key date: Date, effort: Effort }
 
 // A diary has this week and the next twelve.

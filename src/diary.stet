@@ -2,9 +2,11 @@
 // and nothing has to happen as the days pass.
 import server/store
 import ../share/clashes { Clash }
-import ../share/dates { Date, next_monday }
+import ../share/dates { Date, WeekNumber, next_monday }
 import ../share/rides { Effort }
 import ./week { Booking, Holder, Week }
+
+const weekdays = [0, 1, 2, 3, 4, 5, 6]
 
 pub type Diary {
   pub readonly opened: Date,  // The diary starts with this date's week.
@@ -15,7 +17,7 @@ pub type Diary {
 
   // This has the holder, so that a later arrangement for the same weekday still gets its ride.
   called_off: Set<(Int, Holder)> = Set(),
-  extras: Map<Int, Booking> = Map(),
+  extras: Map<Date, Booking> = Map(),
   resting: Set<Int> = Set(),
 }
 
@@ -25,7 +27,19 @@ pub data WouldBreak { clashes: List<Clash> }
 
 pub fn WouldBreak.reasons(self) -> Text { clashes.reasons(@clashes) }
 
-pub fn Diary.new(regular: Week, today: Date) -> Diary { Diary { opened: today, regular } }
+pub fn Diary.new(regular: Week, today: Date) -> Diary {
+  claim if regular.is_safe() { result.is_safe() }
+  claim result.opened == today and result.regular == regular
+
+  diary = Diary { opened: today, regular }
+  prove every week: WeekNumber {
+    if regular.is_safe() { diary.is_within_limit(week) }
+  } by {
+    plain_week(diary, week)
+  }
+
+  diary
+}
 
 // ## Reading it
 
@@ -34,12 +48,24 @@ pub fn Diary.on(self, date: Int) -> Booking? {
 }
 
 pub fn Diary.extra_on(self, date: Int) -> Booking? {
-  if @is_resting(date) { none } else { @extras.get(date) }
+  if @is_resting(date) { none } else { @extras.get(try Date.of(date)) }
 }
 
 pub fn Diary.dates_of(self, holder: Holder, first: Date, last: Int) -> List<Date> {
+  claim every date: Date {
+    result.has(date) == (first <= date <= last and @on(date)?.holder == holder)
+  }
+
+  claim every i in 1..result.size { result[i - 1] < result[i] }
+
   var found = List<Date>()
   for date in first..=last {
+    invariant every other: Date {
+      found.has(other) == (first <= other < date and @on(other)?.holder == holder)
+    }
+
+    invariant every i in 1..found.size { found[i - 1] < found[i] }
+
     if @on(date)?.holder == holder { found.push(date) }
   }
 
@@ -56,12 +82,12 @@ pub fn Diary.is_resting_throughout(self, first: Date, last: Date) -> Bool {
   true
 }
 
-pub fn Diary.limit_in(self, week: Int) -> Int { @plan_in(week).limit }
+pub fn Diary.limit_in(self, week: WeekNumber) -> Int { @plan_in(week).limit }
 
-pub fn Diary.points_in(self, week: Int) -> Int {
-  var points = 0
-  for day in 0..7 { points += @on(7 * week + day)?.effort.points else 0 }
-  points
+pub fn Diary.points_in(self, week: WeekNumber) -> Int {
+  claim result == @week_score(week)
+
+  weekdays.sum(day => @on(7 * week + day)?.effort.points else 0)
 }
 
 // Whether this week's plan has a regular ride for this holder.
@@ -70,8 +96,8 @@ pub fn Diary.has_begun(self, holder: Holder, today: Date) -> Bool {
 }
 
 fn Diary.plan_in(self, week: Int) -> read Week {
-  index = week - @opened / 7
-  if 0 <= index < @earlier.size { @earlier[index] } else { @regular }
+  first = @opened / 7
+  if first <= week < first + @earlier.size { @earlier[week - first] } else { @regular }
 }
 
 fn Diary.regular_on(self, date: Int) -> Booking? { @given_by(@plan_in(date / 7), date) }
@@ -90,74 +116,141 @@ fn Diary.is_hard(self, date: Int) -> Bool { @on(date)?.effort == :hard }
 // Every reason that a safe regular week couldn't take over from next Monday. It can only clash with
 // the Sunday before, or in a week that has an extra ride.
 pub fn Diary.clashes_with_week(self, next: Week, today: Date) -> List<Clash> {
+  claim if @is_safe() and next.is_safe() { result.is_empty() == @would_be_safe(next, today) }
+
   monday = next_monday(today)
   var found = List<Clash>()
-  if @is_hard(monday - 1) and @given_by(next, monday)?.effort == :hard {
-    found.push(:hard_dates(monday - 1))
+  starts_badly = @is_hard(monday - 1) and @on_under(next, monday, monday)?.effort == :hard
+  if starts_badly { found.push(:hard_dates(monday - 1)) }
+  ahead = @extras.keys().filter(date => date >= monday).sorted()
+  for done, date in ahead {
+    invariant found.is_empty()
+      == (not starts_badly
+        and every earlier in ahead[..done] { @is_clear_around(next, monday, earlier) })
+
+    add_new(edit found, @clashes_around(next, monday, date))
   }
 
-  for date in @extras.keys().filter(it => it >= monday).sorted() {
-    for clash in @clashes_around(date, next, monday) {
-      if not found.has(clash) { found.push(clash) }
-    }
-  }
-
+  prove found.is_empty()
+    == (not starts_badly
+      and every date: Date { date < monday or @is_clear_around(next, monday, date) })
+  proof if @is_safe() and next.is_safe() { only_extras_clash(self, next, today, monday) }
   found
 }
 
-fn Diary.clashes_around(self, date: Date, next: Week, start: Date) -> List<Clash> {
+fn add_new(edit found: List<Clash>, more: [Clash]) {
+  claim found.is_empty() == (old found.is_empty() and more.is_empty())
+
+  for clash in more {
+    if not found.has(clash) { found.push(clash) }
+  }
+}
+
+fn Diary.clashes_around(self, next: Week, start: Date, date: Date) -> List<Clash> {
+  claim result.is_empty() == @is_clear_around(next, start, date)
+
   var found = List<Clash>()
   if @extra_on(date) is none { return found }
   if @given_by(next, date) is not none { found.push(:taken(date)) }
-  for first in [date - 1, date] {
-    if @effort_under(next, start, first) == :hard
-        and @effort_under(next, start, first + 1) == :hard {
-      found.push(:hard_dates(first))
-    }
+  if @on_under(next, start, date)?.effort == :hard {
+    if @on_under(next, start, date - 1)?.effort == :hard { found.push(:hard_dates(date - 1)) }
+    if @on_under(next, start, date + 1)?.effort == :hard { found.push(:hard_dates(date)) }
   }
 
-  monday = date / 7 * 7
-  var points = 0
-  for day in 0..7 {
-    points += @effort_under(next, start, monday + day)?.points else 0
-  }
-
-  if points > next.limit { found.push(:over_limit(monday, points - next.limit)) }
+  week = date / 7
+  over =
+    weekdays.sum(day => @on_under(next, start, 7 * week + day)?.effort.points else 0) - next.limit
+  if over > 0 { found.push(:over_limit(7 * week, over)) }
   found
 }
 
-// How hard a date's ride would be if `next` were the regular week from `start` on.
-fn Diary.effort_under(self, next: Week, start: Date, date: Int) -> Effort? {
-  if date < start or @extra_on(date) is not none {
-    @on(date)?.effort
-  } else {
-    @given_by(next, date)?.effort
-  }
+// The ride that a date would have if `next` were the regular week from `start` on.
+fn Diary.on_under(self, next: Week, start: Int, date: Int) -> Booking? {
+  if date < start or @extra_on(date) is not none { @on(date) } else { @given_by(next, date) }
 }
 
 // The new week's rides and a lower limit start next Monday, and a higher limit applies at once.
 pub fn Diary.replan(edit self, next: Week, today: Date) {
+  spec was = old self
+  spec monday = today / 7 * 7 + 7
+  claim if was.is_safe() and next.is_safe() {
+    @is_safe() and succeeds == was.would_be_safe(next, today)
+  }
+
+  claim @opened == was.opened and if succeeds { @regular == next }
+  claim every date: Int { @is_resting(date) == was.is_resting(date) }
+  claim every date: Int {
+    @on(date) == if succeeds { was.on_under(next, monday, date) } else { was.on(date) }
+  }
+
+  claim if succeeds {
+    every week: WeekNumber {
+      week < @opened / 7
+        or @limit_in(week)
+          == if week < today / 7 {
+            was.limit_in(week)
+          } else if week == today / 7 {
+            max(was.limit_in(week), next.limit)
+          } else {
+            next.limit
+          }
+    }
+  }
+
   found = @clashes_with_week(next, today)
   if not found.is_empty() { fail WouldBreak { clashes: found } }
   this_week = @keep_weeks_so_far(today)
   @earlier[this_week].limit = max(@earlier[this_week].limit, next.limit)
   @regular = next
+  prove every date: Int {
+    @regular_on(date) == if date < monday { was.regular_on(date) } else { was.given_by(next, date) }
+  }
+
+  prove every date: Int { @on(date) == was.on_under(next, monday, date) }
+  proof if was.is_safe() and next.is_safe() { new_week_is_safe(was, self, today) }
 }
 
 // Drops a holder's rides after today.
 pub fn Diary.release(edit self, holder: Holder, today: Date) {
-  this_week = @keep_weeks_so_far(today)
-  for day in today % 7 + 1..7 {
-    if @earlier[this_week].days[day]?.holder == holder { @earlier[this_week].days[day] = none }
+  spec was = old self
+  claim if was.is_safe() { @is_safe() }
+  claim @opened == was.opened
+  claim every date: Int { @is_resting(date) == was.is_resting(date) }
+  claim every date: Int { date > today or @on(date) == was.on(date) }
+  claim if was.is_safe() {
+    every date: Date {
+      @on(date) == if date > today and was.on(date)?.holder == holder { none } else { was.on(date) }
+    }
   }
 
+  this_week = @keep_weeks_so_far(today)
+  @earlier[this_week].release(holder, today % 7 + 1)
   @regular.release(holder)
   @extras.retain((date, extra) => date <= today or extra.holder != holder)
   @called_off.retain(((date, other)) => date <= today or other != holder)
+  prove every date: Int {
+    @extra_on(date) == without(was.extra_on(date), holder, date > today)
+  }
+
+  prove every date: Int {
+    date < @opened / 7 * 7
+      or @plan_in(date / 7).days[date % 7]
+        == without(was.plan_in(date / 7).days[date % 7], holder, date > today)
+  }
+
+  prove every date: Int {
+    @regular_on(date) == without(was.regular_on(date), holder, date > today)
+  }
+
+  proof if was.is_safe() { less_work_is_safe(was, self) }
 }
 
 // Saves the weeks up to this one as they are, and returns this one's position among them.
 fn Diary.keep_weeks_so_far(edit self, today: Date) -> Int {
+  claim result == today / 7 - @opened / 7 and result >= 0 and @earlier.size == result + 1
+  claim identical(self, Diary { ..old self, earlier: @earlier })
+  claim every week: Int { identical(@plan_in(week), (old self).plan_in(week)) }
+
   this_week = today / 7 - @opened / 7
   if today < @opened or @earlier.size > this_week + 1 { panic("the date never goes back") }
   @earlier.grow_by(this_week + 1 - @earlier.size, @regular)
@@ -167,16 +260,43 @@ fn Diary.keep_weeks_so_far(edit self, today: Date) -> Int {
 // ## Changing single dates
 
 pub fn Diary.call_off(edit self, date: Date) {
+  claim if (old self).is_safe() { @is_safe() }
+  claim @opened == old @opened and @regular == old @regular
+  claim every other: Int {
+    @on(other) == if other == date { none } else { (old self).on(other) }
+  }
+
   if @regular_on(date) is some(booking) { @called_off.add((date, booking.holder)) }
   _ = @extras.swap_remove(date)
+  proof if (old self).is_safe() { less_work_is_safe(old self, self) }
 }
 
 pub fn Diary.rest(edit self, first: Date, last: Date) {
-  for date in first..=last { @resting.add(date) }
+  claim if (old self).is_safe() { @is_safe() }
+  claim @opened == old @opened and @regular == old @regular
+  claim every date: Int {
+    @is_resting(date) == (first <= date <= last or (old self).is_resting(date))
+  }
+
+  claim every date: Int {
+    @on(date) == if first <= date <= last { none } else { (old self).on(date) }
+  }
+
+  for date in first..=last {
+    invariant every other: Int {
+      @resting.has(other) == (first <= other < date or (old @resting).has(other))
+    }
+
+    @resting.add(date)
+  }
+
+  proof if (old self).is_safe() { less_work_is_safe(old self, self) }
 }
 
 // Every reason that one more ride wouldn't fit.
 pub fn Diary.clashes_with_extra(self, date: Date, effort: Effort) -> List<Clash> {
+  claim result.is_empty() == @has_room(date, effort)
+
   if @is_resting(date) { return [:resting(date)] }
   var found = List<Clash>()
   if @on(date) is not none { found.push(:taken(date)) }
@@ -188,7 +308,234 @@ pub fn Diary.clashes_with_extra(self, date: Date, effort: Effort) -> List<Clash>
 }
 
 pub fn Diary.add_extra(edit self, date: Date, extra: Booking) {
+  require date >= @opened
+  claim if (old self).is_safe() { @is_safe() }
+  claim @opened == old @opened and @regular == old @regular
+  claim succeeds == (old self).has_room(date, extra.effort)
+  claim every other: Int {
+    @on(other) == if succeeds and other == date { some(extra) } else { (old self).on(other) }
+  }
+
   found = @clashes_with_extra(date, extra.effort)
   if not found.is_empty() { fail WouldBreak { clashes: found } }
   @extras[date] = extra
+  prove every other: Int {
+    @on(other) == if other == date { some(extra) } else { (old self).on(other) }
+  }
+
+  proof if (old self).is_safe() { ride_with_room_is_safe(old self, self, date, extra.effort) }
+}
+
+// ## What must never happen to a horse
+// This is written out a second time, so that a slip in the checks above can't change what's proved.
+
+pub spec fn Diary.is_safe(self) -> Bool {
+  opaque
+
+  @regular.is_safe()
+    and (every date: Date { @is_safe_on(date) })
+    and every week: WeekNumber { @is_within_limit(week) }
+}
+
+spec fn Diary.is_safe_on(self, date: Date) -> Bool {
+  (@extra_on(date) is none or @regular_on(date) is none)
+    and (@on(date) is none or (date >= @opened / 7 * 7 and not @is_resting(date)))
+    and (score(@on(date)) < 3 or score(@on(date + 1)) < 3)
+}
+
+spec fn Diary.is_within_limit(self, week: WeekNumber) -> Bool {
+  @week_score(week) <= @limit_in(week)
+}
+
+pub spec fn Diary.has_room(self, date: Date, effort: Effort) -> Bool {
+  @on(date) is none
+    and not @is_resting(date)
+    and (effort is not :hard or (score(@on(date - 1)) < 3 and score(@on(date + 1)) < 3))
+    and @week_score(date / 7) + score(Booking { holder: :owner, effort }) <= @limit_in(date / 7)
+}
+
+spec fn Diary.week_score(self, week: WeekNumber) -> Int {
+  score(@on(7 * week))
+    + score(@on(7 * week + 1))
+    + score(@on(7 * week + 2))
+    + score(@on(7 * week + 3))
+    + score(@on(7 * week + 4))
+    + score(@on(7 * week + 5))
+    + score(@on(7 * week + 6))
+}
+
+// Whether the diary would be safe from next Monday on, and the night before, with this regular
+// week.
+pub spec fn Diary.would_be_safe(self, next: Week, today: Date) -> Bool {
+  opaque
+
+  monday = today / 7 * 7 + 7
+  (every date: Date {
+    date < monday or @extra_on(date) is none or @given_by(next, date) is none
+  })
+    and (every date: Date {
+      date < monday - 1 or not @is_hard_pair_under(next, monday, date)
+    })
+    and every week: WeekNumber {
+      week <= today / 7 or @week_score_under(next, monday, week) <= next.limit
+    }
+}
+
+spec fn Diary.is_clear_around(self, next: Week, start: Int, date: Date) -> Bool {
+  @extra_on(date) is none
+    or (@given_by(next, date) is none
+      and not @is_hard_pair_under(next, start, date - 1)
+      and not @is_hard_pair_under(next, start, date)
+      and @week_score_under(next, start, date / 7) <= next.limit)
+}
+
+spec fn Diary.is_hard_pair_under(self, next: Week, start: Int, first: Int) -> Bool {
+  score(@on_under(next, start, first)) == 3 and score(@on_under(next, start, first + 1)) == 3
+}
+
+spec fn Diary.week_score_under(self, next: Week, start: Int, week: WeekNumber) -> Int {
+  weekdays.sum(day => score(@on_under(next, start, 7 * week + day)))
+}
+
+spec fn without(ride: Booking?, holder: Holder, is_dropped: Bool) -> Booking? {
+  if is_dropped and ride?.holder == holder { none } else { ride }
+}
+
+spec fn score(ride: Booking?) -> Int {
+  match ride?.effort {
+    none => 0
+    some(:light) => 1
+    some(:moderate) => 2
+    some(:hard) => 3
+  }
+}
+
+// A week with no extra ride has no more work than its plan.
+proof fn plain_week(diary: Diary, week: WeekNumber) {
+  claim if diary.plan_in(week).is_safe()
+      and (every date in 7 * week..7 * week + 7 { diary.extra_on(date) is none }) {
+    diary.is_within_limit(week)
+  }
+
+  plan = diary.plan_in(week)
+  prove every day in 0..7 {
+    diary.extra_on(7 * week + day) is not none
+      or score(diary.on(7 * week + day)) <= score(plan.days[day])
+  }
+
+  safe_week_is_within_limit(plan)
+}
+
+proof fn less_work_is_safe(was: Diary, now: Diary) {
+  require was.is_safe() and now.opened == was.opened and now.regular.is_safe()
+  require every week: WeekNumber { now.limit_in(week) == was.limit_in(week) }
+  require every date: Int {
+    now.extra_on(date) is none or now.extra_on(date) == was.extra_on(date)
+  }
+
+  require every date: Int {
+    now.regular_on(date) is none or now.regular_on(date) == was.regular_on(date)
+  }
+
+  claim now.is_safe()
+
+  prove every date: Int { now.on(date) is none or now.on(date) == was.on(date) } by {
+    prove if 0 <= date <= 2_932_899 { was.is_safe_on(date) }
+  }
+
+  prove every date: Date { now.is_safe_on(date) } by { prove was.is_safe_on(date) }
+  prove every week: WeekNumber { now.is_within_limit(week) } by { prove was.is_within_limit(week) }
+}
+
+proof fn ride_with_room_is_safe(was: Diary, now: Diary, added: Date, effort: Effort) {
+  require was.is_safe() and was.has_room(added, effort) and now.regular == was.regular
+  require every week: WeekNumber { now.limit_in(week) == was.limit_in(week) }
+  require every date: Int { now.regular_on(date) == was.regular_on(date) }
+  require every date: Int {
+    date == added or (now.on(date) == was.on(date) and now.extra_on(date) == was.extra_on(date))
+  }
+
+  require now.on(added)?.effort == effort and now.opened == was.opened and added >= was.opened
+  claim now.is_safe()
+
+  prove every date: Date { now.is_safe_on(date) } by { prove was.is_safe_on(date) }
+  prove every week: WeekNumber { now.is_within_limit(week) } by { prove was.is_within_limit(week) }
+}
+
+proof fn only_extras_clash(diary: Diary, next: Week, today: Date, monday: Date) {
+  spec is_clear = not diary.is_hard_pair_under(next, monday, monday - 1)
+    and every date: Date { date < monday or diary.is_clear_around(next, monday, date) }
+
+  require next.is_safe() and monday == today / 7 * 7 + 7
+
+  claim diary.would_be_safe(next, today) == is_clear
+
+  if is_clear {
+    prove every date: Date {
+      date < monday - 1 or not diary.is_hard_pair_under(next, monday, date)
+    } by {
+      prove date < monday or diary.is_clear_around(next, monday, date)
+      prove date < monday or date == 2_932_899 or diary.is_clear_around(next, monday, date + 1)
+    }
+
+    prove every week: WeekNumber {
+      week <= today / 7 or diary.week_score_under(next, monday, week) <= next.limit
+    } by {
+      clear_week(diary, next, monday, week)
+    }
+  }
+}
+
+proof fn clear_week(diary: Diary, next: Week, monday: Date, week: WeekNumber) {
+  claim if next.is_safe()
+      and 7 * week >= monday
+      and (every date: Date {
+        date / 7 != week or diary.is_clear_around(next, monday, date)
+      }) {
+    diary.week_score_under(next, monday, week) <= next.limit
+  }
+
+  if 7 * week >= monday and every date in 7 * week..7 * week + 7 { diary.extra_on(date) is none } {
+    prove every day in 0..7 {
+      score(diary.on_under(next, monday, 7 * week + day)) <= score(next.days[day])
+    }
+
+    safe_week_is_within_limit(next)
+  }
+}
+
+proof fn safe_week_is_within_limit(plan: Week) {
+  claim if plan.is_safe() { weekdays.sum(day => score(plan.days[day])) <= plan.limit }
+}
+
+proof fn new_week_is_safe(was: Diary, now: Diary, today: Date) {
+  spec monday = today / 7 * 7 + 7
+
+  require was.is_safe()
+    and now.opened == was.opened
+    and now.regular.is_safe()
+    and was.would_be_safe(now.regular, today)
+  require every date: Int { now.extra_on(date) == was.extra_on(date) }
+  require every date: Int {
+    now.regular_on(date)
+      == if date < monday { was.regular_on(date) } else { was.given_by(now.regular, date) }
+  }
+
+  require every date: Int { now.on(date) == was.on_under(now.regular, monday, date) }
+  require every week: WeekNumber {
+    week < was.opened / 7
+      or now.limit_in(week)
+        >= if week <= today / 7 { was.limit_in(week) } else { now.regular.limit }
+  }
+
+  claim now.is_safe()
+
+  prove every date: Date { now.is_safe_on(date) } by { prove was.is_safe_on(date) }
+  prove every week: WeekNumber { now.is_within_limit(week) } by {
+    prove was.is_within_limit(week)
+    prove week > today / 7 or now.week_score(week) == was.week_score(week)
+    prove week <= today / 7
+      or now.week_score(week) == was.week_score_under(now.regular, monday, week)
+    prove week >= was.opened / 7 or every date in 7 * week..7 * week + 7 { now.on(date) is none }
+  }
 }

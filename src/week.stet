@@ -89,16 +89,21 @@ pub fn Week.with_rides(self, holder: Holder, wanted: Rides) -> Week {
   week
 }
 
-// Frees a holder's days, and nobody else's.
-pub fn Week.release(edit self, holder: Holder) {
+// Frees a holder's days, and nobody else's. It leaves any that are before `first_day`.
+pub fn Week.release(edit self, holder: Holder, first_day: Int = 0) {
   claim if (old self).is_safe() { @is_safe() }
   claim @limit == old @limit
   claim every day in 0..7 {
-    @days[day] == if (old @days)[day]?.holder == holder { none } else { (old @days)[day] }
+    @days[day]
+      == if day >= first_day and (old @days)[day]?.holder == holder {
+        none
+      } else {
+        (old @days)[day]
+      }
   }
 
   for day in 0..7 {
-    if @days[day]?.holder == holder { @days[day] = none }
+    if day >= first_day and @days[day]?.holder == holder { @days[day] = none }
   }
 }
 
