@@ -18,7 +18,11 @@ pub fn zone_from_settings() -> Zone {
 export query today(_user: User, db: State) -> dates.Date { db.today }
 
 // A change that depends on the date begins with this, in case midnight's is late.
-pub fn catch_up(edit db: State, tx: Tx) { db.today = max(db.today, date_at(tx.now)) }
+pub fn catch_up(edit db: State, tx: Tx) {
+  claim db.today >= old db.today and identical(db, State { ..old db, today: db.today })
+
+  db.today = max(db.today, date_at(tx.now))
+}
 
 fn date_at(now: Moment) -> dates.Date {
   dates.of(Given<Zone>.get().to_local(now).date) else panic("the clock is after 1970")

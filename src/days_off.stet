@@ -1,6 +1,7 @@
 // Taking rides out of the diary. That never touches the regular week or an arrangement's terms.
 import calls { Seen }
 import server/backend { Tx, User }
+import server/private_rows { Private }
 import ../share/dates { Date, DatedRide }
 import ./access
 import ./calendar
@@ -8,7 +9,9 @@ import ./diaries
 import ./diary { Diary }
 import ./diaries { Ride }
 import ./history
-import ./state { State }
+import ./sides { ride_on }
+import ./state { Entry, State }
+import ./week { Booking }
 
 // `seen` is the ride that the page quoted.
 export mutation call_off(
@@ -19,6 +22,12 @@ export mutation call_off(
   seen: Seen<Ride>,
 ) {
   claim identical((db.horses, db.proposals), old (db.horses, db.proposals))
+  claim if succeeds {
+    seen.value.date >= db.today and every date: Date {
+      ride_on(db, horse_id, date)
+        == if date == seen.value.date { none } else { ride_on(old db, horse_id, date) }
+    }
+  }
 
   calendar.catch_up(edit db, tx)
   (horse, date) = (access.horse(db, user, horse_id), seen.value.date)
@@ -33,6 +42,7 @@ export mutation call_off(
   diary.call_off(date)
   db.diaries.put(horse_id, diary)
   if booking.holder is :arrangement(id) {
+    check_is_for(db, id, horse_id)
     history.record(edit db, edit tx, id, :called_off(DatedRide { date, effort: booking.effort }))
   }
 }
@@ -49,6 +59,10 @@ export query quote_rest(
 }
 
 fn rides_between(db: State, user: User, horse_id: Str, first: Date, last: Date) -> List<Ride> {
+  claim if succeeds {
+    db.horses.row(horse_id)?.owner_id == user.id and db.today <= first <= last
+  }
+
   (horse, diary) = (access.own_horse(db, user, horse_id), db.diary_of(horse_id))
   calendar.check_ahead(db, first)
   calendar.check_ahead(db, last)
@@ -73,6 +87,14 @@ export mutation rest(
   seen: Seen<List<Ride>>,
 ) {
   claim identical((db.horses, db.proposals), old (db.horses, db.proposals))
+  claim if succeeds {
+    db.diaries.row(horse_id) is some(diary)
+      and every date in first..=last { diary.is_resting(date) }
+  }
+
+  claim every date: Date {
+    first <= date <= last or ride_on(db, horse_id, date) == ride_on(old db, horse_id, date)
+  }
 
   calendar.catch_up(edit db, tx)
   quoted = rides_between(db, user, horse_id, first, last)
@@ -85,17 +107,45 @@ export mutation rest(
   losses = losses_between(diary, first, last)
   diary.rest(first, last)
   db.diaries.put(horse_id, diary)
-  for id, rides in losses { history.record(edit db, edit tx, id, :rested(rides)) }
+  for id, lost in losses {
+    invariant tx.now == (old tx).now and tx.user_id == (old tx).user_id
+    invariant every key: (Text, Text) {
+      db.history.row(key) == (old db).history.row(key)
+        or (db.proposals.row(key.0)?.horse_id == horse_id
+          and losses.get(key.0) is some(rides)
+          and db.history.row(key)
+            == Private(key.0, Entry { author_id: tx.user_id, at: tx.now, event: :rested(rides) }))
+    }
+
+    check_is_for(db, id, horse_id)
+    history.record(edit db, edit tx, id, :rested(lost))
+  }
 }
 
 // Each arrangement's rides on these dates, by its id.
 fn losses_between(diary: Diary, first: Date, last: Date) -> Map<Text, List<DatedRide>> {
+  claim every id, lost in result { is_loss(diary, first, last, id, lost) }
+
   var losses = Map<Text, List<DatedRide>>()
   for date in first..=last {
+    invariant every id, lost in losses { is_loss(diary, first, last, id, lost) }
+
     if diary.on(date) is some(booking) and booking.holder is :arrangement(id) {
       losses.get_or_insert(id, []).push(DatedRide { date, effort: booking.effort })
     }
   }
 
   losses
+}
+
+spec fn is_loss(diary: Diary, first: Date, last: Date, id: Text, lost: [DatedRide]) -> Bool {
+  not lost.is_empty() and every ride in lost {
+    first <= ride.date <= last
+      and diary.on(ride.date) == Booking { holder: :arrangement(id), effort: ride.effort }
+  }
+}
+
+// An entry in another horse's arrangement would be told to strangers.
+fn check_is_for(db: State, id: Str, horse_id: Str) {
+  if db.proposals.get(id)?.horse_id != horse_id { panic("a diary has its own horse's rides") }
 }

@@ -27,6 +27,11 @@ pub fn shown(
   date: Date,
   booking: Booking,
 ) -> Ride {
+  claim result.date == date and result.effort == booking.effort
+  claim if booking.holder is :arrangement(id) and not sides.is_side(db, user.id, id) {
+    result.rider == "Sharer" and result.arrangement is none
+  }
+
   is_side = booking.holder is :arrangement(id) and access.find_proposal(db, user, id) is not none
   Ride {
     date,

@@ -75,6 +75,8 @@ pub fn Diary.dates_of(self, holder: Holder, first: Date, last: Int) -> List<Date
 pub fn Diary.is_resting(self, date: Int) -> Bool { @resting.has(date) }
 
 pub fn Diary.is_resting_throughout(self, first: Date, last: Date) -> Bool {
+  claim result == every date in first..=last { @is_resting(date) }
+
   for date in first..=last {
     if not @is_resting(date) { return false }
   }

@@ -7,7 +7,7 @@ import ./access
 import ./access { Action }
 import ./calendar
 import ./history
-import ./sides { is_side, may_see }
+import ./sides { is_owner, is_rider, is_side, may_see, ride_on }
 import ./state { State }
 import ./week { Booking, Holder }
 
@@ -40,6 +40,8 @@ fn clashes_with(db: State, horse_id: Str, ride: DatedRide) -> List<Clash> {
 
 // The ride needn't fit, since the owner may want to make room for it.
 export mutation request(user: User, edit db: State, edit tx: Tx, id: Text, ride: DatedRide) {
+  claim identical(db.diaries, old db.diaries)
+
   calendar.catch_up(edit db, tx)
   horse_id = access.proposal_to(db, user, id, :request_extra).horse_id
   calendar.check_ahead(db, ride.date)
@@ -54,17 +56,33 @@ export mutation request(user: User, edit db: State, edit tx: Tx, id: Text, ride:
 }
 
 export mutation withdraw(user: User, edit db: State, edit tx: Tx, id: Text, seen: Seen<DatedRide>) {
+  claim succeeds == (is_rider(old db, user.id, id) and is_waiting(old db, id, seen.value, db.today))
+
   _ = close_request(edit db, tx, user, id, seen, :request_extra)
   history.record(edit db, edit tx, id, :withdrew_request(seen.value))
 }
 
 export mutation decline(user: User, edit db: State, edit tx: Tx, id: Text, seen: Seen<DatedRide>) {
+  claim succeeds == (is_owner(old db, user.id, id) and is_waiting(old db, id, seen.value, db.today))
+
   _ = close_request(edit db, tx, user, id, seen, :answer_request)
   history.record(edit db, edit tx, id, :declined_request(seen.value))
 }
 
 // The screen may have shown that the ride fits, but it's the saved diary that decides.
 export mutation accept(user: User, edit db: State, edit tx: Tx, id: Text, seen: Seen<DatedRide>) {
+  spec saved = (old db).proposals.row(id)
+  spec horse_id = saved?.horse_id else ""
+  claim succeeds
+    == (is_owner(old db, user.id, id)
+      and is_waiting(old db, id, seen.value, db.today)
+      and (old db).diaries.row(horse_id)?.has_room(seen.value.date, seen.value.effort) == true
+      and (old tx).members.get(saved?.rider_id else "")?.disabled != true)
+  claim if succeeds {
+    ride_on(db, horse_id, seen.value.date)
+      == Booking { holder: :arrangement(id), effort: seen.value.effort }
+  }
+
   proposal = close_request(edit db, tx, user, id, seen, :answer_request)
   if tx.members.get(proposal.rider_id)?.disabled == true {
     fail calls.invalid("This rider has left the stable, so their request can't be accepted.")
@@ -117,4 +135,11 @@ fn book(edit db: State, horse_id: Str, holder: Holder, ride: DatedRide) {
   }
 
   db.diaries.put(horse_id, diary)
+}
+
+// For claims: whether this very request is waiting, and hasn't lapsed.
+pub spec fn is_waiting(db: State, id: Text, ride: DatedRide, today: Date) -> Bool {
+  db.proposals.row(id)?.status == :accepted
+    and db.requests.row((id, ride.date)) == ride.effort
+    and ride.date >= today
 }

@@ -5,7 +5,7 @@ import ./access
 import ./account
 import ./news_mail
 import ./sides { is_side }
-import ./state { Event, State }
+import ./state { Event, Proposal, State }
 
 // `entry_id` is the entry in the conversation that has just been added.
 pub fn tell_other_side(edit db: State, edit tx: Tx, proposal_id: Str, entry_id: Str, event: Event) {
@@ -14,28 +14,41 @@ pub fn tell_other_side(edit db: State, edit tx: Tx, proposal_id: Str, entry_id: 
   }
 
   proposal = db.proposals.get(proposal_id) else panic("a proposal is saved before its entries")
-  horse = db.horse_of(proposal)
   reader_id = db.other_side(proposal, tx.user_id)
 
-  // One mail is enough until they've looked, unless this settles whether the rides take place.
+  // One mail is enough until they've looked, unless this settles whether some rides take place.
   is_outcome = event is :accepted | :declined | :ended | :called_off(_) | :rested(_)
     or event is :accepted_request(_) | :declined_request(_)
   if is_outcome or not db.unread.has((reader_id, proposal_id)) {
-    author = account.name_of(db, tx.user_id)
-    headline: Text = "{author} {deed(event)} {horse.profile.name}{for_date(event)}"
-    news_mail.queue(
-      edit tx,
-      reader_id,
-      proposal_id,
-      headline,
-      proposal.status,
-      other_has_left: false,
-      detail: detail(event, db.today),
-      granted: if event is :accepted_request(ride) { ride.date } else { none },
-    )
+    mail(db, edit tx, reader_id, proposal_id, proposal, event)
   }
 
   db.unread.put((reader_id, proposal_id), entry_id)
+}
+
+fn mail(
+  db: State,
+  edit tx: Tx,
+  reader_id: Str,
+  proposal_id: Str,
+  proposal: Proposal,
+  event: Event,
+) {
+  // With this, the proofs of the rules needn't read how a mail is worded.
+  claim tx.now == (old tx).now and tx.user_id == (old tx).user_id and tx.role == (old tx).role
+
+  (author, horse) = (account.name_of(db, tx.user_id), db.horse_of(proposal))
+  headline: Text = "{author} {deed(event)} {horse.profile.name}{for_date(event)}"
+  news_mail.queue(
+    edit tx,
+    reader_id,
+    proposal_id,
+    headline,
+    proposal.status,
+    other_has_left: false,
+    detail: detail(event, db.today),
+    granted: if event is :accepted_request(ride) { ride.date } else { none },
+  )
 }
 
 // Staff have just disabled or enabled this member. It's no step of theirs, so it leaves no mark.

@@ -8,6 +8,7 @@ import server/backend { After, Staff, Tx }
 import server/members
 import server/password_reset
 import server/rules
+import ../share/dates { Date }
 import ./account
 import ./account { UserName }
 import ./account_mail
@@ -48,6 +49,12 @@ pub fn mark_earlier_absences() {
 }
 
 fn add_spell(edit db: State, id: Str, spell: Spell) {
+  claim db.spells.differs_only_at(old db.spells, id)
+  claim every date: Date {
+    db.was_away(id, date)
+      == if date >= spell.first { spell.is_away } else { (old db).was_away(id, date) }
+  }
+
   var spells = db.spells.get(id) else []
   spells.push(spell)
   db.spells.put(id, spells)
@@ -117,7 +124,12 @@ export mutation set_disabled(
   is_disabled: Bool,
 ) {
   claim if succeeds { db.absent.has(id) == is_disabled }
+  claim if succeeds and is_disabled != (old db).absent.has(id) {
+    every date: Date { date <= db.today or db.was_away(id, date) == is_disabled }
+  }
+
   claim identical((db.proposals, db.history, db.unread), old (db.proposals, db.history, db.unread))
+  claim identical((db.diaries, db.requests), old (db.diaries, db.requests))
   claim every horse_id: Text {
     db.horses.row(horse_id)?.week == (old db).horses.row(horse_id)?.week
   }

@@ -3,6 +3,7 @@
 import server/backend { User }
 import ../share/profile { Profile }
 import ./access
+import ./diary { Diary }
 import ./history
 import ./horses
 import ./proposals
@@ -62,7 +63,8 @@ fn is_hidden_from(db: State, user: User, horse_id: Str) -> Bool {
 }
 
 // Takes all but a horse's name, drawing and owner from `other`, and keeps it off the board.
-fn change_in_secret(edit db: State, horse_id: Str, other: Horse) {
+fn change_in_secret(edit db: State, horse_id: Str, other: Horse, diary: Diary) {
+  db.diaries.put(horse_id, diary)
   _ = db.horses.update(horse_id, horse => {
     Profile { name, coat, marking, .. } = copy horse.profile
     horse.profile = Profile { ..other.profile, name, coat, marking }
@@ -71,20 +73,21 @@ fn change_in_secret(edit db: State, horse_id: Str, other: Horse) {
   })
 }
 
-// A past rider's proposal is the same whatever a hidden horse's week, limit, price and description
-// are.
+// A past rider's proposal is the same whatever a hidden horse's week, diary, limit, price and
+// description are.
 pub fn proposal_hides_the_horse(
   edit db: State,
   user: User,
   id: Text,
   other: Horse,
+  diary: Diary,
 ) -> ProofOnly<Bool> fails nothing {
   claim result
 
   horse_id = db.proposals.get(id)?.horse_id else return proof_only(true)
   if not is_hidden_from(db, user, horse_id) { return proof_only(true) }
   before = outcome(() => proposals.one(user, db, id))
-  change_in_secret(edit db, horse_id, other)
+  change_in_secret(edit db, horse_id, other, diary)
   prove is_riding_or_waiting(db, user.id, horse_id)
     == is_riding_or_waiting(old db, user.id, horse_id)
   after = outcome(() => proposals.one(user, db, id))

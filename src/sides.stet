@@ -1,6 +1,9 @@
-// Who has a part in which proposals, for claims. These read the rows for themselves, so that a
-// slip in access.stet can't change what's proved.
+// Who has a part in which proposals and rides, for claims. These read the rows for themselves, so
+// that a slip in access.stet or statement.stet can't change what's proved.
+import ../share/dates { Date }
+import ../share/money { Price }
 import ./state { State }
+import ./week { Booking }
 
 // Nobody is both sides, since `State.rules` doesn't let an owner propose days on their own horse.
 pub spec fn is_rider(db: State, user_id: Str, id: Str) -> Bool {
@@ -39,4 +42,17 @@ pub spec fn is_waiting_for(db: State, user_id: Str, horse_id: Str) -> Bool {
       and saved.horse_id == horse_id
       and saved.status is :waiting
   }
+}
+
+pub spec fn ride_on(db: State, horse_id: Str, date: Date) -> Booking? {
+  (try db.diaries.row(horse_id)).on(date)
+}
+
+// What an arrangement's rider owes for a date once it's over, or none if it isn't charged.
+pub spec fn owed(db: State, id: Text, date: Date) -> Price? {
+  saved = try db.proposals.row(id)
+  (horse, diary) = (try db.horses.row(saved.horse_id), try db.diaries.row(saved.horse_id))
+  is_ridden = date >= diary.opened and diary.on(date)?.holder == :arrangement(id)
+  is_away = db.was_away(saved.rider_id, date) or db.was_away(horse.owner_id, date)
+  if is_ridden and not is_away { saved.price } else { none }
 }

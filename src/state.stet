@@ -13,6 +13,7 @@ import ./diary { Diary }
 import ./naming
 import ./rules
 import ./roles { Role }
+import ./sides { owed }
 import ./week { Week }
 
 // A form shows the message that follows each `where`.
@@ -364,6 +365,14 @@ pub State is saved_state.Stored {
     // Only the tests that break a rule on purpose skip this.
     if not tx.skips_proof {
       proved require if before.is_valid() { after.is_valid() }
+
+      // These are about every date, so they're proved and never run.
+      proved require if before.is_valid() and before.has_safe_diaries() { after.has_safe_diaries() }
+      proved require every id: Text, date: Date {
+        if before.proposals.has(id) and date < today {
+          owed(after, id, date) == owed(before, id, date)
+        }
+      }
     }
   }
 
@@ -438,4 +447,8 @@ spec fn State.is_valid_proposal(self, id: Text, proposal: Proposal) -> Bool {
   @horses.row(proposal.horse_id) is some(horse) and horse.week.rides_of(:arrangement(id)) == agreed
 }
 
-pub proof fn new_state_is_valid() { claim State {}.is_valid() }
+pub spec fn State.has_safe_diaries(self) -> Bool {
+  every id: Text { @diaries.row(id)?.is_safe() != false }
+}
+
+pub proof fn new_state_is_valid() { claim State {}.is_valid() and State {}.has_safe_diaries() }

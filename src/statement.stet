@@ -7,6 +7,7 @@ import ../share/dates { Date }
 import ../share/money { Dollars, Price }
 import ./access
 import ./account
+import ./sides { is_rider, is_side, owed }
 import ./state { State }
 
 // One arrangement's charges. It has nothing of the horse but its name, so a past rider may see it.
@@ -30,6 +31,10 @@ pub data Statement {
 
 // This is for the present month, unless another is chosen.
 export query for_month(user: User, db: State, chosen: time.YearMonth?) -> Statement {
+  claim if succeeds {
+    every line in result.lines { is_side(db, user.id, line.id) }
+  }
+
   month = chosen else dates.on_calendar(db.today).year_month()
   (some(first), some(last)) = (dates.of(month.first_day()), dates.of(month.last_day()))
     else fail calls.not_found("There's no statement for that month.")
@@ -46,6 +51,14 @@ export query for_month(user: User, db: State, chosen: time.YearMonth?) -> Statem
 }
 
 fn lines_between(db: State, user: User, first: Date, last: Date) -> List<Line> {
+  claim every line in result {
+    is_side(db, user.id, line.id)
+      and line.is_paying == is_rider(db, user.id, line.id)
+      and db.proposals.row(line.id)?.price == line.price
+      and are_charged(db, line.id, first, last, line.charged)
+      and line.total == line.price * line.charged.size
+  }
+
   var lines = List<Line>()
   for id, saved in access.proposals(db, user) {
     if saved.status is not (:accepted | :ended) { continue }
@@ -66,11 +79,27 @@ fn lines_between(db: State, user: User, first: Date, last: Date) -> List<Line> {
   lines
 }
 
-fn charged_dates(db: State, id: Str, saved: state.Proposal, first: Date, last: Date) -> List<Date> {
+fn charged_dates(
+  db: State,
+  id: Text,
+  saved: state.Proposal,
+  first: Date,
+  last: Date,
+) -> List<Date> {
+  claim if db.proposals.row(id) == saved { are_charged(db, id, first, last, result) }
+
   owner_id = db.horse_of(saved).owner_id
   ridden = db.read_diary(saved.horse_id, diary => {
     diary.dates_of(:arrangement(id), max(first, diary.opened), min(last, db.today - 1))
   })
 
   ridden.filter(date => not db.was_away(saved.rider_id, date) and not db.was_away(owner_id, date))
+}
+
+// Whether these are just the dates in this range that are over and owed for, each listed once.
+spec fn are_charged(db: State, id: Text, first: Date, last: Date, listed: [Date]) -> Bool {
+  (every date: Date {
+    listed.has(date)
+      == (first <= date <= last and date < db.today and owed(db, id, date) is not none)
+  }) and every i in 1..listed.size { listed[i - 1] < listed[i] }
 }
