@@ -264,6 +264,7 @@ fn Diary.keep_weeks_so_far(edit self, today: Date) -> Int {
 pub fn Diary.call_off(edit self, date: Date) {
   claim if (old self).is_safe() { @is_safe() }
   claim @opened == old @opened and @regular == old @regular
+  claim every other: Int { @is_resting(other) == (old self).is_resting(other) }
   claim every other: Int {
     @on(other) == if other == date { none } else { (old self).on(other) }
   }
@@ -314,6 +315,7 @@ pub fn Diary.add_extra(edit self, date: Date, extra: Booking) {
   claim if (old self).is_safe() { @is_safe() }
   claim @opened == old @opened and @regular == old @regular
   claim succeeds == (old self).has_room(date, extra.effort)
+  claim every other: Int { @is_resting(other) == (old self).is_resting(other) }
   claim every other: Int {
     @on(other) == if succeeds and other == date { some(extra) } else { (old self).on(other) }
   }

@@ -1,7 +1,7 @@
 // The tests that state.stet makes of each row that a change touches. `was` is none for a row that's
 // added, and `now` is none for one that's removed. The mutations don't use these, but make their
 // own checks, so that a slip in either is caught by the other.
-import ../share/dates { DatedRide }
+import ../share/dates { Date, DatedRide }
 import ../share/rides { Day, Effort, Rides }
 import ./naming
 import ./state { Event, Horse, Proposal, State, UserName }
@@ -49,6 +49,25 @@ pub fn diary_follows(before: State, after: State, id: Str) -> Bool {
 
 fn has_same_week(db: State, id: Str) -> Bool {
   db.horses.get(id)?.week == db.diaries.read(id, diary => copy diary.regular)
+}
+
+// A date that's over keeps its ride, and a rest is never undone. Anyone but the owner can only drop
+// a ride of their own, from tomorrow on.
+pub spec fn may_change_date(
+  before: State,
+  after: State,
+  user_id: Str,
+  id: Text,
+  date: Date,
+) -> Bool {
+  was = before.diaries.row(id) else return true
+  now = after.diaries.row(id) else return false
+  if was.is_resting(date) and not now.is_resting(date) { return false }
+  if date >= after.today and before.horses.row(id)?.owner_id == user_id { return true }
+  is_own = was.on(date)?.holder is some(:arrangement(proposal_id))
+    and before.proposals.row(proposal_id)?.rider_id == user_id
+  now.is_resting(date) == was.is_resting(date)
+    and (now.on(date) == was.on(date) or (now.on(date) is none and is_own and date > after.today))
 }
 
 pub fn has_few_horses(db: State, was: Horse?, now: Horse?) -> Bool {

@@ -369,6 +369,10 @@ pub State is saved_state.Stored {
       // These are about every date, so they're proved and never run.
       proved require if before.is_valid() and before.has_safe_diaries() { after.has_safe_diaries() }
       proved require every id: Text, date: Date {
+        if before.has_safe_diaries() { rules.may_change_date(before, after, tx.user_id, id, date) }
+      }
+
+      proved require every id: Text, date: Date {
         if before.proposals.has(id) and date < today {
           owed(after, id, date) == owed(before, id, date)
         }
