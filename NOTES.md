@@ -68,7 +68,7 @@ About the diary:
 - The regular week fills it. A change to the owner's regular rides and a lower limit start next Monday, which on a Monday is a week away. A higher limit applies at once.
 - An acceptance, or such a change, is flagged and refused if the diary would break, naming the date or week. Regular rides beyond the diary's end count too.
 - A new horse, or one from before there were diaries, starts with this whole week's regular rides. Nothing before that day is charged.
-- A call-off frees the date and its points, but makes no room in the regular week. It's of one person's ride, so a later arrangement still gets that date, and an owner's own stays off if she changes her regular rides.
+- Only a ride in the diary can be called off. That frees the date and its points, but makes no room in the regular week. It's of one person's ride, so a later arrangement still gets that date, and an owner's own stays off if she changes her regular rides.
 - A rest runs from one date to another, inclusive, from today on and within the diary. It calls off every ride in it, and nobody rides then, even under a later arrangement. Rests may overlap.
 - A call-off or a rest first quotes the rides that would go, and is refused if they've changed.
 - Each step adds an entry and a "New" mark to the arrangement that it touches, and a rest adds one to each that loses rides. That entry has just those rides, and not the rest's own dates. Repeating a step adds nothing.
