@@ -6,8 +6,8 @@ import ../share/dates { Date, DatedRide }
 import ./access
 import ./calendar
 import ./diaries
-import ./diary { Diary }
 import ./diaries { Ride }
+import ./diary { Diary }
 import ./history
 import ./sides { ride_on }
 import ./state { Entry, State }

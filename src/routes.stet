@@ -14,8 +14,8 @@ import ./news_mail
 import ./people
 import ./proposals
 import ./reset
-import ./statement
 import ./state { database }
+import ./statement
 
 // To keep one user from filling the server, add `calls_per_tenant` (`stet doc OVERLOAD`).
 pub fn config() -> http.Config {

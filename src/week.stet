@@ -77,10 +77,20 @@ pub fn Week.book(edit self, holder: Holder, wanted: Rides) {
   problems = @workload().problems(wanted)
   if not problems.is_empty() { fail DoesNotFit { problems } }
   self = @with_rides(holder, wanted)
+  prove @rides().points() == (old self).rides().points() + wanted.points()
 }
 
 // The week as it would be with these rides, whether or not they fit.
 pub fn Week.with_rides(self, holder: Holder, wanted: Rides) -> Week {
+  claim result.limit == @limit and every day in 0..7 {
+    result.days[day]
+      == if wanted.efforts[day] is some(effort) {
+        some(Booking { holder, effort })
+      } else {
+        @days[day]
+      }
+  }
+
   var week = copy self
   for day in 0..7 {
     if wanted.efforts[day] is some(effort) { week.days[day] = Booking { holder, effort } }
