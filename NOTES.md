@@ -3,8 +3,8 @@
 ## Open questions
 Each says what the app does until the owner decides otherwise.
 
-- **Is a rider charged for an extra ride on a date that began while one side was disabled, if it was agreed after they came back that day?** No. The ticket's rule is about when the date began, and makes no exception.
-- **Can the stable's date go back, if its time zone moves west or its clock is set back?** No, since what's owed for a date that's over could then change. It stays where it is until the clock catches up.
+- **What if a ride that a rest took no longer fits when the rest is cut short?** That happens if an extra, an arrangement or a lower limit has used its room meanwhile. The horse's rules outrank the ticket, so the dates open and that ride stays off for good. The owner is first shown which and why, so she can make room instead. Regular rides get the room before extras do, and earlier dates before later ones. Refusing the whole step could leave her stuck, since a ride can't be called off during a rest.
+- **Does the limit of 300 entries a day stop an owner from cutting a rest short?** Yes, if it would add an entry. Otherwise resting and cutting short by turns would add entries and mail without limit.
 
 ## Rules that must always hold
 About the horse:
@@ -17,7 +17,7 @@ About the horse:
 
 About money:
 - Once a date is over, what's owed for it never changes, and both sides see the same amount.
-- Calling off or resting never changes an arrangement's regular days, price or status.
+- Calling off, resting or cutting a rest short never changes an arrangement's regular days, price or status.
 
 About who may do what:
 - Any member may list horses of their own, and propose days on other people's.
@@ -26,7 +26,9 @@ About who may do what:
 - Only the rider makes a proposal, changes its days or withdraws it.
 - Either side can end an arrangement at any time, and nobody else can.
 - Nobody is held to days or a price that they didn't see. A proposal's price never changes, and its days don't once it has been answered.
-- An owner can call off any of the horse's rides from today on, and a rider their own from tomorrow on. Only its owner rests a horse. Neither can be undone.
+- An owner can call off any of the horse's rides from today on, and a rider their own from tomorrow on. A call-off can't be undone.
+- Only its owner rests a horse or cuts its rest short, and she can only cut it short for dates after today.
+- Cutting a rest short never brings back a ride that was called off by itself.
 - Only an arrangement's rider requests an extra ride or withdraws the request, and only the owner answers it.
 - No account can add without limit, but no limit stops anyone from accepting, declining, withdrawing, ending, calling off or resting.
 - A proposal that was declined, withdrawn or ended never comes back.
@@ -47,7 +49,7 @@ About horses and proposals:
 - A light ride is 1 effort point, a moderate one 2, and a hard one 3.
 - A price is from $0 to $1,000 for a riding day, and a limit is from 1 to 21 points.
 - Prices are in dollars. The app adds up what's owed, but takes no payments.
-- One account may list 200 horses, including those that are off the board. It may add 300 messages and steps of proposals in a day, in UTC, and a proposal with a note is two. A request for an extra ride is such a step.
+- One account may list 200 horses, including those that are off the board. It may add 300 messages and steps of proposals in a day, in UTC, and a proposal with a note is two. A request for an extra ride is such a step, and so is each entry for a rest that's cut short.
 - A rider can send a proposal that doesn't fit, since the owner may want to make room for it. It's flagged, and can't be accepted until it fits.
 - An arrangement's rides start on the Monday after it's accepted. Ending it drops its requests and its rides after today, with no notice period.
 - A reload loses rides that were picked and not sent, and the form's text is then only quoted in a notice.
@@ -57,14 +59,15 @@ About horses and proposals:
 - A rider has at most one waiting proposal for each horse. Once it's accepted, they can propose more days.
 - The two sides can still write to each other after a proposal is closed. Nothing in a conversation can be edited or removed.
 - What one side does is marked as new for the other, until their page has shown it. Replying doesn't clear the mark by itself.
-- An acceptance, a refusal, an ending, a call-off, a rest or an answer to a request is always mailed to the other side, with any dates. Anything else is only mailed if they've seen all that came before it. A mail never has a message's text.
-- A mail that can't be sent is tried for three days. If its proposal has closed by the time that it goes, or the extra ride that it grants has been called off, it says so.
+- An acceptance, a refusal, an ending, a call-off, a rest, a rest that's cut short or an answer to a request is always mailed to the other side, with any dates. Anything else is only mailed if they've seen all that came before it. A mail never has a message's text.
+- A mail that can't be sent is tried for three days. If its proposal has closed by the time that it goes, or a ride that it grants or brings back has been called off, or one that it says a rest took has come back, it says so.
 - A horse is never deleted. One that's taken off the board gets no new proposals, and keeps those that it has. Anyone who opens it is told that it isn't on the board, except its owner and riders with a waiting proposal or an arrangement on it.
 - A past rider keeps their closed proposal and its conversation. While the horse is off the board, those have just its name and drawing, its owner's name, and the proposal's own days, dates and price.
 - Up to four alternatives are offered, closest first: the same rides on other days, and then easier or fewer rides. They and an owner's suggestion fit the regular week, and are flagged if the diary has no room for them.
 
 About the diary:
 - It runs from Monday to Sunday, for this week and the next twelve, in the stable's time zone. Whoever can open the horse sees it.
+- The stable's date never goes back. If its time zone moves west or its clock is set back, it stays where it is until the clock catches up.
 - The regular week fills it. A change to the owner's regular rides and a lower limit start next Monday, which on a Monday is a week away. A higher limit applies at once.
 - An acceptance, or such a change, is flagged and refused if the diary would break, naming the date or week. Regular rides beyond the diary's end count too.
 - A new horse, or one from before there were diaries, starts with this whole week's regular rides. Nothing before that day is charged.
@@ -72,6 +75,10 @@ About the diary:
 - A rest runs from one date to another, inclusive, from today on and within the diary. It calls off every ride in it, and nobody rides then, even under a later arrangement. Rests may overlap.
 - A call-off or a rest first quotes the rides that would go, and is refused if they've changed.
 - Each step adds an entry and a "New" mark to the arrangement that it touches, and a rest adds one to each that loses rides. That entry has just those rides, and not the rest's own dates. Repeating a step adds nothing.
+- To cut a rest short, the owner picks a resting date as the first day back. That opens it and the resting dates that follow without a gap, whichever rests they came from.
+- The rides that were taken from those dates come back, and are charged as usual. Those are the regular rides as they now stand, and the extras that had been agreed. An ended arrangement gets nothing back.
+- She's first shown the dates and the rides, and is refused if those have changed. Each arrangement that gets rides back gets one entry, with just its own. A repeat is refused, since that date is no longer a day of rest.
+- A day on which nobody rides says "Free", in the regular week as in the diary.
 - My week leads with the member's own dated rides for this week and the next, and can show the later ones.
 
 About extra rides:
@@ -83,7 +90,7 @@ About extra rides:
 
 About the statement:
 - For any month so far, it has each arrangement with charges, including ended ones and those on a horse that's off the board.
-- A rider's ride is charged at the arrangement's price once its date is over, unless it was called off, or either side was disabled when that date began.
+- A rider's ride is charged at the arrangement's price once its date is over, unless it was called off, or either side was disabled when that date began. That goes for an extra that was agreed after they came back that day too.
 - Whoever was disabled in data from before there were diaries counts as disabled from the start of the day that it's first opened.
 
 About joining and names:
