@@ -38,6 +38,16 @@ test "a rider is warned of hard days in a row, takes other days, and sends them"
   })
 }
 
+test "the regular week says Free where nobody rides" {
+  play(() => {
+    (ann, bo) = (joined("ann"), joined("bo"))
+    horse = list_juniper(ann)
+    _ = arrange(ann, bo, horse, [(:tuesday, :moderate), (:friday, :light)])
+    expect ann.open_tab("/horses/{horse}").texts(css(".days li:has(.free) :is(b, .free)"))
+      == ["Wed", "Free", "Sat", "Free", "Sun", "Free"]
+  })
+}
+
 test "a full week flags too much work, and says that nothing else would fit" {
   play(() => {
     tab = joined("bo").open_tab("/horses/{joined("ann").send(Server.horses.add(biscuit()))}")

@@ -18,7 +18,7 @@ li { margin: 0 }
 .days > .flagged { border-color: var(--problem); background: var(--problem-wash) }
 .day-name { white-space: nowrap }
 .rides { display: flex; flex-direction: column; gap: 0.3rem; min-height: 3.9rem }
-.rest { margin: auto; font-size: 0.85rem; color: var(--muted-foreground) }
+.free { margin: auto; font-size: 0.85rem; color: var(--muted-foreground) }
 .flag { font-size: 0.78rem; font-weight: 600; color: var(--problem) }
 
 .ride {

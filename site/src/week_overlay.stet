@@ -31,7 +31,7 @@ pub view WeekOverlay(
             if wanted.on(day) is some(effort) {
               <RideTile effort={effort} name={rider} is_proposed={true}/>
             } else if not load.rides.has(day) {
-              <span class="rest">"Rest day"</span>
+              <span class="free">"Free"</span>
             }
             if flag is some(words) { <span class="flag">{words}</span> }
           </div>
