@@ -18,6 +18,8 @@ pub type Diary {
   // This has the holder, so that a later arrangement for the same weekday still gets its ride.
   called_off: Set<(Int, Holder)> = Set(),
   extras: Map<Date, Booking> = Map(),
+
+  // A rest only hides its dates' rides, so that they can come back if it's cut short.
   resting: Set<Int> = Set(),
 }
 
@@ -84,6 +86,19 @@ pub fn Diary.is_resting_throughout(self, first: Date, last: Date) -> Bool {
   true
 }
 
+// The last of the resting dates that follow this one without a gap.
+pub fn Diary.end_of_rest(self, first: Date) -> Date {
+  var last = first
+  while @is_resting(last + 1) { last += 1 }
+  last
+}
+
+// The rides that a date would have but for a rest. It can have both a regular ride and an extra,
+// since nothing that's agreed during a rest is checked against the rides that it hides.
+pub fn Diary.booked_on(self, date: Date) -> List<Booking> {
+  [@planned_by(@plan_in(date / 7), date), @extras.get(date)].filter_map(booking => booking)
+}
+
 pub fn Diary.limit_in(self, week: WeekNumber) -> Int { @plan_in(week).limit }
 
 pub fn Diary.points_in(self, week: WeekNumber) -> Int {
@@ -106,7 +121,12 @@ fn Diary.regular_on(self, date: Int) -> Booking? { @given_by(@plan_in(date / 7),
 
 // The ride that this regular week would put on a date.
 fn Diary.given_by(self, plan: Week, date: Int) -> Booking? {
-  if date < @opened / 7 * 7 or @is_resting(date) { return none }
+  if @is_resting(date) { none } else { @planned_by(plan, date) }
+}
+
+// The same, but for a rest.
+fn Diary.planned_by(self, plan: Week, date: Int) -> Booking? {
+  if date < @opened / 7 * 7 { return none }
   booking = try plan.days[date % 7]
   if @called_off.has((date, booking.holder)) { none } else { booking }
 }
@@ -294,6 +314,32 @@ pub fn Diary.rest(edit self, first: Date, last: Date) {
   }
 
   proof if (old self).is_safe() { less_work_is_safe(old self, self) }
+}
+
+// Opens these dates of rest, and brings back their rides. Other work may have taken a ride's room
+// meanwhile, and then it stays off. Regular rides get the room first, and earlier dates.
+pub fn Diary.cut_short(edit self, first: Date, last: Date) {
+  require first >= @opened and @is_resting_throughout(first, last)
+
+  hidden_extras = copy @extras
+  for date in first..=last { @reopen(date) }
+  for date in first..=last {
+    extra = hidden_extras.get(date) else continue
+    if @clashes_with_extra(date, extra.effort).is_empty() { @extras[date] = extra }
+  }
+}
+
+// Opens a date of rest with no extra, and with its regular ride if there's room for that.
+fn Diary.reopen(edit self, date: Date) {
+  @resting.swap_remove(date)
+  _ = @extras.swap_remove(date)
+  booking = @regular_on(date) else return
+
+  // The ride is judged as any other would be, against the diary without it.
+  @called_off.add((date, booking.holder))
+  if @clashes_with_extra(date, booking.effort).is_empty() {
+    @called_off.swap_remove((date, booking.holder))
+  }
 }
 
 // Every reason that one more ride wouldn't fit.

@@ -87,3 +87,65 @@ test "an extra ride has to fit round the rides before it and after it" {
   expect diary.clashes_with_extra(march(7), :hard)
     == [:hard_dates(march(6)), :hard_dates(march(7)), :over_limit(march(1), 2)]
 }
+
+// ## Cutting a rest short
+
+fn Diary.back_on(edit self, day: Int) { @cut_short(march(day), @end_of_rest(march(day))) }
+
+test "cutting a rest short opens the dates up to the first gap, and brings back their rides" {
+  var diary = Diary(week_with(10, [(:monday, :light)], [(:friday, :light)]), march(3))
+  diary.add_extra(march(13), Booking { holder: bo, effort: :light })
+  for (first, last) in [(8, 12), (11, 15), (16, 19), (21, 22)] {
+    diary.rest(march(first), march(last))
+  }
+
+  expect diary.end_of_rest(march(9)) == march(19)
+  diary.back_on(9)
+  expect diary.ridden() == [1, 5, 12, 13, 15, 19, 26, 29]
+  expect [8, 9, 19, 21].map(day => diary.is_resting(march(day))) == [true, false, false, true]
+}
+
+test "a ride that was called off stays off, and an ended arrangement gets nothing back" {
+  var diary = Diary(week_with(10, [(:monday, :light)], [(:friday, :light)]), march(3))
+  for day in [9, 13] {
+    diary.add_extra(march(day), Booking { holder: bo, effort: :light })
+  }
+
+  for day in [8, 9] { diary.call_off(march(day)) }
+  diary.rest(march(8), march(21))
+  diary.release(bo, march(3))
+  diary.back_on(8)
+  expect diary.ridden() == [1, 15, 22, 29]
+}
+
+test "a hard ride stays off if a hard extra has been put before or after its rest" {
+  var diary =
+    Diary(week_with(21, [(:monday, :hard), (:wednesday, :hard), (:friday, :hard)]), march(3))
+  diary.rest(march(8), march(12))
+  for day in [7, 13] {
+    diary.add_extra(march(day), Booking { holder: bo, effort: :hard })
+  }
+
+  diary.back_on(8)
+  expect diary.ridden()[3..7] == [7, 10, 13, 15]
+}
+
+test "if there's not room for all, regular rides come back before extras, and earlier ones first" {
+  (limit, expected) = each((6, "8, 9, 12"), (5, "9, 12"), (4, "8, 9"), (3, "9"))
+  var diary = Diary(week_with(10, [(:tuesday, :light), (:friday, :moderate)]), march(3))
+  diary.add_extra(march(8), Booking { holder: bo, effort: :light })
+  diary.rest(march(8), march(12))
+  diary.add_extra(march(14), Booking { holder: bo, effort: :moderate })
+  diary.replan(week_with(limit, [(:tuesday, :light), (:friday, :moderate)]), march(3))
+  diary.back_on(8)
+  expect diary.ridden().filter(day => 8 <= day <= 12).map(day => "{day}").join(", ") == expected
+}
+
+test "an extra stays off if its date has since been given to a regular ride" {
+  var diary = Diary(week_with(10, []), march(3))
+  diary.add_extra(march(13), Booking { holder: bo, effort: :light })
+  diary.rest(march(13), march(13))
+  diary.replan(week_with(10, [(:saturday, :hard)]), march(3))
+  diary.back_on(13)
+  expect diary.booked_on(march(13)) == [Booking { holder: :owner, effort: :hard }]
+}
