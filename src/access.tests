@@ -4,6 +4,7 @@ import server/access_test { Customer }
 import server/scenarios { TestClient, anonymous }
 import server/two_worlds
 import ./account { joined, signed_in }
+import ./cut_short { back_on }
 import ./days_off { call_off_on, rest_between }
 import ./diaries { wait_days }
 import ./horses { list_juniper }
@@ -125,6 +126,8 @@ fn use_the_diary(owner: TestClient, rider: TestClient, horse: Text, agreed: Text
 
   call_off_on(rider, horse, monday + 18)
   rest_between(owner, horse, monday + 25, monday + 26)
+  rest_between(owner, horse, monday + 31, monday + 33)
+  back_on(owner, horse, monday + 32)
   wait_days(12)
   _ = rider.send(Server.statement.for_month(time.YearMonth { year: 2027, month: 3 }))
 }

@@ -16,7 +16,8 @@ pub fn check_room_for_horse(db: State, owner_id: Str) {
 
 // Counts an entry against its author. A step that settles a proposal is never refused, so nobody is
 // stuck in one, and a proposal has at most two of those. Nor is a call-off or a rest, since each
-// of their entries takes a ride away, or the one step that settles a request.
+// of their entries takes a ride away, or the one step that settles a request. Cutting a rest short
+// gives rides back to be taken again, so it has to be limited.
 pub fn count_entry(edit db: State, tx: Tx, event: Event) {
   entries = db.entries_today(tx.user_id, tx.now) + 1
   if entries > most_entries_a_day and is_limited(event) {
@@ -28,6 +29,7 @@ pub fn count_entry(edit db: State, tx: Tx, event: Event) {
 
 fn is_limited(event: Event) -> Bool {
   event is :proposed(_) | :revised(_) | :suggested(_) | :said(_) | :requested(_)
+    or event is :cut_rest_short(_)
 }
 
 // For claims: whether the caller may add this many more entries today.

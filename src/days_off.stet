@@ -1,7 +1,9 @@
-// Taking rides out of the diary. That never touches the regular week or an arrangement's terms.
+// Taking rides out of the diary, and bringing back those that a rest took. That never touches the
+// regular week or an arrangement's terms.
 import calls { Seen }
 import server/backend { Tx, User }
 import server/private_rows { Private }
+import ../share/clashes { Clash }
 import ../share/dates { Date, DatedRide }
 import ./access
 import ./calendar
@@ -9,8 +11,9 @@ import ./diaries
 import ./diaries { Ride }
 import ./diary { Diary }
 import ./history
+import ./horses
 import ./sides { ride_on }
-import ./state { Entry, State }
+import ./state { Entry, Horse, State }
 import ./week { Booking }
 
 // `seen` is the ride that the page quoted.
@@ -67,6 +70,17 @@ fn rides_between(db: State, user: User, horse_id: Str, first: Date, last: Date) 
   calendar.check_ahead(db, first)
   calendar.check_ahead(db, last)
   if last < first { fail calls.invalid("A rest can't end before it starts.") }
+  shown_between(db, user, horse, diary, first, last)
+}
+
+fn shown_between(
+  db: State,
+  user: User,
+  horse: Horse,
+  diary: Diary,
+  first: Date,
+  last: Date,
+) -> List<Ride> {
   var rides = List<Ride>()
   for date in first..=last {
     if diary.on(date) is some(booking) {
@@ -104,7 +118,7 @@ export mutation rest(
     quoted,
     message: "The rides on those dates have just changed. Check them, and try again.",
   )
-  losses = losses_between(diary, first, last)
+  losses = shares_between(diary, first, last)
   diary.rest(first, last)
   db.diaries.put(horse_id, diary)
   for id, lost in losses {
@@ -122,24 +136,82 @@ export mutation rest(
   }
 }
 
-// Each arrangement's rides on these dates, by its id.
-fn losses_between(diary: Diary, first: Date, last: Date) -> Map<Text, List<DatedRide>> {
-  claim every id, lost in result { is_loss(diary, first, last, id, lost) }
+// What cutting a rest short would do, from the first day back to the rest's last date.
+pub data Reopening { first: Date, last: Date, rides: List<Ride>, left_off: List<LeftOff> }
 
-  var losses = Map<Text, List<DatedRide>>()
+// A ride that can't come back, since its room has been used meanwhile.
+pub data LeftOff { ride: DatedRide, rider: Text, clashes: List<Clash> }
+
+export query quote_cut_short(user: User, db: State, horse_id: Text, first: Date) -> Reopening {
+  reopened(db, user, horse_id, first).0
+}
+
+// The quote, and the diary that it describes.
+fn reopened(db: State, user: User, horse_id: Str, first: Date) -> (Reopening, Diary) {
+  (horse, rested) = (access.own_horse(db, user, horse_id), db.diary_of(horse_id))
+  if first <= db.today {
+    fail calls.invalid("The first day back has to be after today.")
+  }
+
+  if not rested.is_resting(first) { fail calls.invalid("That date isn't a day of rest.") }
+  last = rested.end_of_rest(first)
+  var diary = copy rested
+  diary.cut_short(first, last)
+  var left_off = List<LeftOff>()
   for date in first..=last {
-    invariant every id, lost in losses { is_loss(diary, first, last, id, lost) }
-
-    if diary.on(date) is some(booking) and booking.holder is :arrangement(id) {
-      losses.get_or_insert(id, []).push(DatedRide { date, effort: booking.effort })
+    for booking in rested.booked_on(date) {
+      if diary.on(date) == booking { continue }
+      left_off.push(LeftOff {
+        ride: DatedRide { date, effort: booking.effort },
+        rider: horses.rider_label(db, user, horse, booking.holder),
+        clashes: diary.clashes_with_extra(date, booking.effort),
+      })
     }
   }
 
-  losses
+  rides = shown_between(db, user, horse, diary, first, last)
+  (Reopening { first, last, rides, left_off }, diary)
 }
 
-spec fn is_loss(diary: Diary, first: Date, last: Date, id: Text, lost: [DatedRide]) -> Bool {
-  not lost.is_empty() and every ride in lost {
+export mutation cut_short(
+  user: User,
+  edit db: State,
+  edit tx: Tx,
+  horse_id: Text,
+  seen: Seen<Reopening>,
+) {
+  calendar.catch_up(edit db, tx)
+  (quoted, diary) = reopened(db, user, horse_id, seen.value.first)
+  seen.check_unchanged(
+    quoted,
+    message: "Those dates or their rides have just changed. Check them, and try again.",
+  )
+  gains = shares_between(diary, quoted.first, quoted.last)
+  db.diaries.put(horse_id, diary)
+  for id, back in gains {
+    check_is_for(db, id, horse_id)
+    history.record(edit db, edit tx, id, :cut_rest_short(back))
+  }
+}
+
+// Each arrangement's rides on these dates, by its id.
+fn shares_between(diary: Diary, first: Date, last: Date) -> Map<Text, List<DatedRide>> {
+  claim every id, rides in result { is_share(diary, first, last, id, rides) }
+
+  var shares = Map<Text, List<DatedRide>>()
+  for date in first..=last {
+    invariant every id, rides in shares { is_share(diary, first, last, id, rides) }
+
+    if diary.on(date) is some(booking) and booking.holder is :arrangement(id) {
+      shares.get_or_insert(id, []).push(DatedRide { date, effort: booking.effort })
+    }
+  }
+
+  shares
+}
+
+spec fn is_share(diary: Diary, first: Date, last: Date, id: Text, rides: [DatedRide]) -> Bool {
+  not rides.is_empty() and every ride in rides {
     first <= ride.date <= last
       and diary.on(ride.date) == Booking { holder: :arrangement(id), effort: ride.effort }
   }

@@ -404,6 +404,13 @@ pub spec fn Diary.has_room(self, date: Date, effort: Effort) -> Bool {
     and @week_score(date / 7) + score(Booking { holder: :owner, effort }) <= @limit_in(date / 7)
 }
 
+// Whether this is no ride, the date's agreed extra, or its regular ride if that wasn't called off.
+pub spec fn Diary.may_bring_back(self, date: Date, ride: Booking?) -> Bool {
+  booking = ride else return true
+  @extras.get(date) == booking
+    or (@plan_in(date / 7).days[date % 7] == booking and not @called_off.has((date, booking.holder)))
+}
+
 spec fn Diary.week_score(self, week: WeekNumber) -> Int {
   score(@on(7 * week))
     + score(@on(7 * week + 1))

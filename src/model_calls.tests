@@ -210,6 +210,7 @@ table word_for(event: Event) -> Str {
   :said(_)             => "said"
   :called_off(_)       => "called off"
   :rested(_)           => "rested"
+  :cut_rest_short(_)   => "cut short"
   :requested(_)        => "extra request"
   :accepted_request(_) => "extra accept"
   :declined_request(_) => "extra decline"

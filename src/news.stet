@@ -18,7 +18,7 @@ pub fn tell_other_side(edit db: State, edit tx: Tx, proposal_id: Str, entry_id: 
 
   // One mail is enough until they've looked, unless this settles whether some rides take place.
   is_outcome = event is :accepted | :declined | :ended | :called_off(_) | :rested(_)
-    or event is :accepted_request(_) | :declined_request(_)
+    or event is :cut_rest_short(_) | :accepted_request(_) | :declined_request(_)
   if is_outcome or not db.unread.has((reader_id, proposal_id)) {
     mail(db, edit tx, reader_id, proposal_id, proposal, event)
   }
@@ -87,6 +87,7 @@ table deed(event: Event) -> Str {
   :said(_)             => "wrote to you about"
   :called_off(_)       => "called off a ride on"
   :rested(_)           => "is resting"
+  :cut_rest_short(_)   => "cut short a rest for"
   :requested(_)        => "asked for an extra ride on"
   :accepted_request(_) => "accepted your extra ride on"
   :declined_request(_) => "declined your extra ride on"
@@ -108,6 +109,8 @@ fn detail(event: Event, today: dates.Date) -> Text {
   match event {
     :accepted => "Your rides start in the week of {dates.long(dates.next_monday(today))}."
     :rested(lost) => "That calls off your riding on {dates.listed(lost.map(ride => ride.date))}."
+    :cut_rest_short(back) =>
+      "That brings back your riding on {dates.listed(back.map(ride => ride.date))}."
     else => ""
   }
 }

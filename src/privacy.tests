@@ -28,6 +28,7 @@ pub fn pry(outsiders: [TestClient], horse: Text) {
     _ = outsider.post_call(Server.horses.add(juniper()))
     _ = outsider.post_call(Server.diaries.check_edit(horse, 10, light_ride(:friday)))
     _ = outsider.post_call(Server.days_off.quote_rest(horse, march(8), march(14)))
+    _ = outsider.post_call(Server.days_off.quote_cut_short(horse, march(15)))
     _ = outsider.post_call(Server.extras.check(horse, DatedRide { date: march(13), effort: :hard }))
     since = checkpoint()
     admin.send(Server.people.invite("Guest {i}", "guest-{i}@example.com", :member))

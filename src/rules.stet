@@ -51,8 +51,9 @@ fn has_same_week(db: State, id: Str) -> Bool {
   db.horses.get(id)?.week == db.diaries.read(id, diary => copy diary.regular)
 }
 
-// A date that's over keeps its ride, and a rest is never undone. Anyone but the owner can only drop
-// a ride of their own, from tomorrow on.
+// A date that's over keeps its ride. Only the owner opens a date of rest, from tomorrow on, and it
+// only gets a ride that the rest hid. Anyone else can only drop a ride of their own, from tomorrow
+// on.
 pub spec fn may_change_date(
   before: State,
   after: State,
@@ -62,8 +63,12 @@ pub spec fn may_change_date(
 ) -> Bool {
   was = before.diaries.row(id) else return true
   now = after.diaries.row(id) else return false
-  if was.is_resting(date) and not now.is_resting(date) { return false }
-  if date >= after.today and before.horses.row(id)?.owner_id == user_id { return true }
+  is_owner = before.horses.row(id)?.owner_id == user_id
+  if was.is_resting(date) and not now.is_resting(date) {
+    return is_owner and date > after.today and was.may_bring_back(date, now.on(date))
+  }
+
+  if date >= after.today and is_owner { return true }
   is_own = was.on(date)?.holder is some(:arrangement(proposal_id))
     and before.proposals.row(proposal_id)?.rider_id == user_id
   now.is_resting(date) == was.is_resting(date)
@@ -151,6 +156,9 @@ pub fn took_place(event: Event, before: State, after: State, user_id: Str, id: S
     :called_off(ride) => has_ride(before, id, ride) and not has_ride(after, id, ride)
     :rested(lost) => not lost.is_empty()
       and lost.all(ride => has_ride(before, id, ride) and not has_ride(after, id, ride))
+    :cut_rest_short(back) => is_owner
+      and not back.is_empty()
+      and back.all(ride => not has_ride(before, id, ride) and has_ride(after, id, ride))
     :requested(ride) => not has_request(before, id, ride) and has_request(after, id, ride)
     :accepted_request(ride) =>
       is_owner and is_closed(before, after, id, ride) and has_ride(after, id, ride)

@@ -93,6 +93,7 @@ pub type Event =
   | accepted_request(DatedRide)
   | declined_request(DatedRide)
   | withdrew_request(DatedRide)
+  | cut_rest_short(back: List<DatedRide>)
 
 pub data Entry { author_id: Text, at: Moment, event: Event }
 

@@ -323,6 +323,8 @@ test "a step in a conversation is one that was really taken" {
     :called_off(DatedRide { date: march(5), effort: :light }),
     :rested([]),
     :rested([DatedRide { date: march(5), effort: :light }]),
+    :cut_rest_short([]),
+    :cut_rest_short([DatedRide { date: march(5), effort: :light }]),
     :requested(extra),
     :accepted_request(extra),
     :declined_request(extra),

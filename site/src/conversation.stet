@@ -52,6 +52,8 @@ fn describe(event: Event) -> Text {
     :called_off(ride) => "called off {ride.summary()}"
     :rested(lost) =>
       "rested the horse, which called off {dates.listed(lost.map(ride => ride.date))}"
+    :cut_rest_short(back) =>
+      "cut a rest short, which brought back {dates.listed(back.map(ride => ride.date))}"
     :requested(ride) => "asked for an extra ride on {ride.summary()}"
     :accepted_request(ride) => "accepted the extra ride on {ride.summary()}"
     :declined_request(ride) => "declined the extra ride on {ride.summary()}"

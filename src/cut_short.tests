@@ -1,0 +1,231 @@
+// Cutting a rest short. Most of these end with what's owed for March.
+import calls { Seen }
+import server/scenarios { TestClient, checkpoint, kill, move_clock, start }
+import ../share/dates { Date, DatedRide, march }
+import ./account { signed_in }
+import ./days_off { Reopening, call_off_on, later_events, mailed, read_news, rest_between }
+import ./diaries { play_from_3_march, points_of, riding, wait_days }
+import ./extras { ann_accepts, bo_requests, flags }
+import ./proposals { seen_by }
+import ./statement { bill, check_bo_owes, wait_for_april }
+import ../share/rides
+
+with scenarios
+
+fn quote_for(owner: TestClient, horse: Str, first: Date) -> Seen<Reopening> {
+  Seen.of(owner.send(Server.days_off.quote_cut_short(horse, first)))
+}
+
+pub fn back_on(owner: TestClient, horse: Str, first: Date) {
+  owner.send(Server.days_off.cut_short(horse, quote_for(owner, horse, first)))
+}
+
+// The diary's days of rest, each as its day of the month.
+pub fn resting(member: TestClient, horse: Str) -> List<Int> {
+  days = member.send(Server.diaries.weeks(horse)).flat_map(week => week.days)
+  days.filter(day => day.is_resting).map(day => dates.on_calendar(day.date).day)
+}
+
+// The dates in each of an arrangement's entries about a rest that was cut short.
+fn brought_back(member: TestClient, id: Str) -> List<Text> {
+  later_events(member, id).filter_map(event => {
+    :cut_rest_short(back) = event else return none
+    some(dates.listed(back.map(ride => ride.date)))
+  })
+}
+
+// As in "Thu 18 Mar You".
+fn quoted_rides(seen: Seen<Reopening>) -> List<Text> {
+  seen.value.rides.map(ride => "{dates.short(ride.date)} {ride.rider}")
+}
+
+test "the rest's later dates open and their rides come back, once however often it's sent" {
+  play_from_3_march(it => {
+    rest_between(it.ann, it.horse, march(8), march(21))
+    wait_days(7)
+    read_news(it.bo, it.agreed)
+    (since, terms) = (checkpoint(), seen_by(it.bo, it.agreed).value)
+    seen = quote_for(it.ann, it.horse, march(18))
+    expect (seen.value.first, seen.value.last) == (march(18), march(21))
+    expect quoted_rides(seen) == ["Thu 18 Mar You", "Fri 19 Mar Bo"]
+    it.ann.send(Server.days_off.cut_short(it.horse, seen))
+    expect it.ann.send(Server.days_off.cut_short(it.horse, seen)) fails e
+      and e.message == "That date isn't a day of rest."
+
+    expect points_of(it.cy, it.horse)[..3] == [0, 2, 7]
+    expect resting(it.cy, it.horse) == [8, 9, 10, 11, 12, 13, 14, 15, 16, 17]
+    expect brought_back(it.bo, it.agreed) == ["Fri 19 Mar"]
+    expect it.bo.send(Server.proposals.one(it.agreed)).has_news
+    expect mailed(since, "bo")
+      == ["Ann cut short a rest for Juniper. That brings back your riding on Fri 19 Mar."]
+    expect riding(it.cy, it.horse, 1) == "18 Owner, 19 Sharer"
+    expect seen_by(it.bo, it.agreed).value == terms
+    wait_for_april()
+    check_bo_owes("2, 5, 19, 23, 26, 30", 150)
+  })
+}
+
+// Juniper is resting from 8 to 21 March.
+pub fn check_first_date_removes_it_all(ann: TestClient, horse: Str) {
+  back_on(ann, horse, march(8))
+  kill()
+  start([])
+  expect points_of(ann, horse) == List.filled(13, 7) and resting(ann, horse).is_empty()
+  rest_between(ann, horse, march(8), march(21))
+  expect points_of(ann, horse)[..4] == [7, 0, 0, 7]
+  back_on(ann, horse, march(8))
+  wait_for_april()
+  check_bo_owes("2, 5, 9, 12, 16, 19, 23, 26, 30", 225)
+}
+
+test "picking a rest's first date removes it all, and those dates can be rested again" {
+  play_from_3_march(it => {
+    rest_between(it.ann, it.horse, march(8), march(21))
+    check_first_date_removes_it_all(it.ann, it.horse)
+  })
+}
+
+test "overlapping rests are cut short together, and a later, separate one stays" {
+  play_from_3_march(it => {
+    for (first, last) in [(8, 14), (12, 18), (25, 26)] {
+      rest_between(it.ann, it.horse, march(first), march(last))
+    }
+
+    // It's mailed even though he hasn't seen the rests.
+    _ = mailed(checkpoint(), "bo")
+    since = checkpoint()
+    back_on(it.ann, it.horse, march(11))
+    expect points_of(it.cy, it.horse)[1..4] == [2, 7, 5]
+    expect resting(it.cy, it.horse) == [8, 9, 10, 25, 26]
+    expect brought_back(it.bo, it.agreed) == ["Fri 12 Mar, Tue 16 Mar"]
+    expect mailed(since, "bo").size == 1
+    wait_for_april()
+    check_bo_owes("2, 5, 12, 16, 19, 23, 30", 175)
+  })
+}
+
+test "an agreed extra comes back, and a ride that was called off by itself doesn't" {
+  play_from_3_march(it => {
+    call_off_on(it.bo, it.horse, march(12))
+    ann_accepts(it, bo_requests(it, march(13), :light))
+    rest_between(it.ann, it.horse, march(8), march(14))
+    back_on(it.ann, it.horse, march(8))
+    expect riding(it.ann, it.horse, 1) == "8 You, 9 Bo, 11 You, 13 Bo"
+    expect points_of(it.ann, it.horse)[1] == 7
+    wait_for_april()
+    check_bo_owes("2, 5, 9, 13, 16, 19, 23, 26, 30", 225)
+  })
+}
+
+test "an arrangement that was accepted since gets its rides, and an ended one gets nothing" {
+  play_from_3_march(it => {
+    rest_between(it.ann, it.horse, march(8), march(21))
+    it.ann.send(Server.proposals.accept(seen_by(it.ann, it.waiting)))
+    it.bo.send(Server.proposals.end(seen_by(it.bo, it.agreed)))
+    _ = mailed(checkpoint(), "bo")
+    since = checkpoint()
+    back_on(it.ann, it.horse, march(15))
+    expect points_of(it.ann, it.horse)[2] == 5
+    expect brought_back(it.cy, it.waiting) == ["Wed 17 Mar"]
+    expect mailed(since, "cy")
+      == ["Ann cut short a rest for Juniper. That brings back your riding on Wed 17 Mar."]
+    expect later_events(it.bo, it.agreed).last() == :ended and mailed(since, "bo").is_empty()
+    wait_for_april()
+    expect bill(signed_in("cy")) == "Ann: 17, 24, 31 = 75.00; pays 75.00, receives 0.00"
+    expect bill(signed_in("bo")) == "Ann: 2 = 25.00; pays 25.00, receives 0.00"
+  })
+}
+
+test "only the owner cuts a rest short, and only from a resting date after today" {
+  play_from_3_march(it => {
+    rest_between(it.ann, it.horse, march(8), march(21))
+    wait_days(7)
+    seen = quote_for(it.ann, it.horse, march(11))
+    for (member, day, reason) in [
+      (copy it.ann, 9, "The first day back has to be after today."),
+      (copy it.ann, 10, "The first day back has to be after today."),
+      (copy it.ann, 22, "That date isn't a day of rest."),
+      (copy it.bo, 11, "Only its owner can change a horse."),
+      (copy it.cy, 11, "Only its owner can change a horse."),
+      (signed_in("admin"), 11, "Only its owner can change a horse."),
+    ] {
+      expect quote_for(member, it.horse, march(day)) fails e and e.message == reason
+      forged = Seen.of(Reopening { ..seen.value, first: march(day) })
+      expect member.send(Server.days_off.cut_short(it.horse, forged)) fails e
+        and e.message == reason
+    }
+
+    it.ann.send(Server.days_off.cut_short(it.horse, seen))
+    expect resting(it.ann, it.horse) == [8, 9, 10]
+  })
+}
+
+test "a confirmation is refused once its first day back has begun" {
+  play_from_3_march(it => {
+    rest_between(it.ann, it.horse, march(4), march(5))
+    seen = quote_for(it.ann, it.horse, march(4))
+    move_clock(16h)
+    expect it.ann.send(Server.days_off.cut_short(it.horse, seen)) fails e
+      and e.message == "The first day back has to be after today."
+  })
+}
+
+test "if no rides come back nobody is told, and a request for that date is no longer flagged" {
+  play_from_3_march(it => {
+    rest_between(it.ann, it.horse, march(13), march(14))
+    saturday = bo_requests(it, march(13), :light)
+    expect flags(it) == ["Saturday 13 March is a day of rest."]
+    back_on(it.ann, it.horse, march(13))
+    expect later_events(it.bo, it.agreed) == [:requested(saturday.value)] and flags(it) == [""]
+    ann_accepts(it, saturday)
+    expect points_of(it.ann, it.horse)[1] == 8
+  })
+}
+
+test "a confirmation is refused if other dates would open, though the rides are the same" {
+  play_from_3_march(it => {
+    rest_between(it.ann, it.horse, march(8), march(12))
+    seen = quote_for(it.ann, it.horse, march(11))
+    rest_between(it.ann, it.horse, march(13), march(13))
+    expect it.ann.send(Server.days_off.cut_short(it.horse, seen)) fails e
+      and e.message.contains("have just changed")
+  })
+}
+
+test "a ride whose room has been used is quoted as staying off, and isn't told or charged" {
+  play_from_3_march(it => {
+    rest_between(it.ann, it.horse, march(8), march(12))
+    for (day, effort) in [(13, rides.Effort.hard), (14, :light)] {
+      it.ann.send(Server.extras.add_own(it.horse, DatedRide { date: march(day), effort }))
+    }
+
+    seen = quote_for(it.ann, it.horse, march(8))
+    expect quoted_rides(seen) == ["Mon 8 Mar You", "Tue 9 Mar Bo", "Thu 11 Mar You"]
+    expect seen.value.left_off is [friday]
+      and (friday.ride.date, friday.rider) == (march(12), "Bo")
+      and friday.clashes == [:over_limit(march(8), 1)]
+    it.ann.send(Server.days_off.cut_short(it.horse, seen))
+    expect points_of(it.ann, it.horse)[1] == 10 and brought_back(it.bo, it.agreed) == ["Tue 9 Mar"]
+    wait_for_april()
+    check_bo_owes("2, 5, 9, 16, 19, 23, 26, 30", 200)
+  })
+}
+
+test "resting and cutting short by turns can't add entries without limit" {
+  set_time_limit(5m)
+  play_from_3_march(it => {
+    for _ in 0..150 {
+      rest_between(it.ann, it.horse, march(12), march(13))
+      back_on(it.ann, it.horse, march(12))
+    }
+
+    rest_between(it.ann, it.horse, march(12), march(13))
+    expect back_on(it.ann, it.horse, march(12)) fails e and e.message.contains("as you can today")
+    expect resting(it.ann, it.horse) == [12, 13]
+
+    // This one adds no entry.
+    back_on(it.ann, it.horse, march(13))
+    wait_days(1)
+    back_on(it.ann, it.horse, march(12))
+  })
+}
