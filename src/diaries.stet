@@ -16,7 +16,14 @@ import ./week { Booking, Holder, Week }
 // A ride, as one member may see it. Only its two sides are told which arrangement it's under.
 pub data Ride { key date: Date, effort: Effort, rider: Text, arrangement: Text?, is_extra: Bool }
 
-pub data DiaryDay { key date: Date, ride: Ride?, is_resting: Bool, may_call_off: Bool }
+pub data DiaryDay {
+  key date: Date,
+  ride: Ride?,
+  is_resting: Bool,
+  may_call_off: Bool,
+  may_cut_short: Bool,  // whether the user may pick it as the first day back
+}
+
 pub data DiaryWeek { key monday: Date, points: Int, limit: Int, days: List<DiaryDay> }
 
 pub fn shown(
@@ -51,6 +58,7 @@ fn day_of(db: State, user: User, horse: state.Horse, diary: Diary, date: Date) -
     may_call_off: date >= db.today
       and booking is some(it)
       and access.call_off_refusal(db, user, horse, it.holder, date) is none,
+    may_cut_short: date > db.today and diary.is_resting(date) and access.owns(user, horse),
   }
 }
 

@@ -3,7 +3,8 @@ import test_tabs { BrowserTab, css }
 import server/scenarios { checkpoint, last_as_reply, wait }
 import ../share/dates { march }
 import ../share/rides { Rides }
-import ./days_off { call_off_on }
+import ./days_off { call_off_on, rest_between }
+import ./account { signed_in }
 import ./diaries { edit_juniper, play_from_3_march, wait_days }
 import ./extras { ann_accepts, bo_requests }
 import ./horses { biscuit }
@@ -136,6 +137,7 @@ test "a rest first quotes the rides that would go, and the diary then says Resti
       css("dialog"),
       "This calls off 2 rides: Tuesday 9 March, moderate (Bo); Thursday 11 March, light (You).",
     )
+    expect not tab.has_text(css("dialog"), "undone")
     tab.click("Yes, rest")
 
     rider = it.bo.open_tab("/horses/{it.horse}/diary")
@@ -144,6 +146,80 @@ test "a rest first quotes the rides that would go, and the diary then says Resti
     expect not rider.is_visible("Rest Juniper")
     rider.visit("/proposals/{it.agreed}")
     expect rider.texts(css(".step")).last() == "Ann rested the horse, which called off Tue 9 Mar"
+  })
+}
+
+test "cutting a rest short first quotes its dates and rides, and is only offered to the owner" {
+  play_from_3_march(it => {
+    rest_between(it.ann, it.horse, march(8), march(21))
+    wait_days(7)
+    for other in [copy it.bo, copy it.cy, signed_in("admin")] {
+      expect not other.open_tab("/horses/{it.horse}/diary").screen().contains("Cut short")
+    }
+
+    tab = it.ann.open_tab("/horses/{it.horse}/diary")
+    offered = tab.texts(css(".dated-week li:has(.resting):has(button) .date"))
+    expect offered.size == 11 and [offered[0], offered[10]] == ["Thu 11 Mar", "Sun 21 Mar"]
+    expect tab.count(css(".dated-week button", text: "Cut short")) == 11
+    for button in ["Cut short, back on Thursday 18 March", "Keep resting"] { tab.click(button) }
+    expect shown_on(tab, 18) == "Resting"
+    tab.click("Cut short, back on Thursday 18 March")
+    expect tab.is_visible("Make Thursday 18 March Juniper's first day back?")
+    expect tab.is_visible(
+      "This opens Thursday 18 March to Sunday 21 March, and brings back 2 rides: Thursday 18 March, light (You); Friday 19 March, light (Bo)."
+    )
+    tab.click("Yes, cut it short")
+    expect [17, 18, 19, 21].map(day => shown_on(tab, day))
+      == ["Resting", "You Light", "Bo Light", "Free"]
+    expect tab.texts(css(".summary"))[..2] == ["0 of 10 points", "2 of 10 points"]
+    expect shown_on(it.cy.open_tab("/horses/{it.horse}/diary"), 19) == "Sharer Light"
+    expect it.bo.open_tab("/proposals/{it.agreed}").texts(css(".step")).last()
+      == "Ann cut a rest short, which brought back Fri 19 Mar"
+  })
+}
+
+test "an owner is refused if an arrangement ends while her question is open, and tries again" {
+  play_from_3_march(it => {
+    rest_between(it.ann, it.horse, march(8), march(21))
+    wait_days(7)
+    tab = it.ann.open_tab("/horses/{it.horse}/diary")
+    tab.click("Cut short, back on Thursday 18 March")
+    it.bo.send(Server.proposals.end(seen_by(it.bo, it.agreed)))
+    wait(15s)
+    tab.click("Yes, cut it short")
+    expect tab.screen().contains("Those dates or their rides have just changed.")
+    expect shown_on(tab, 18) == "Resting"
+    tab.click("Cut short, back on Thursday 18 March")
+    expect tab.has_text(css("dialog"), "brings back 1 ride: Thursday 18 March, light (You).")
+    tab.click("Yes, cut it short")
+    expect tab.texts(css(".summary"))[1] == "1 of 10 points"
+  })
+}
+
+test "an owner is told if no rides come back, and which would stay off, so she can make room" {
+  play_from_3_march(it => {
+    rest_between(it.ann, it.horse, march(13), march(13))
+    rest_between(it.ann, it.horse, march(15), march(15))
+    ann_accepts(it, bo_requests(it, march(14), :hard))
+    tab = it.ann.open_tab("/horses/{it.horse}/diary")
+    tab.click("Cut short, back on Saturday 13 March")
+    expect tab.is_visible("This opens Saturday 13 March. No rides come back.")
+    for button in ["Yes, cut it short", "Cut short, back on Monday 15 March"] { tab.click(button) }
+    expect tab.has_text(
+      css("dialog"),
+      "Monday 15 March, hard (You) no longer fits, and would stay off for good. {hard_pair}",
+    )
+    for button in [
+      "Keep resting",
+      "Call off Sunday 14 March",
+      "Yes, call it off",
+      "Cut short, back on Monday 15 March",
+      "Yes, cut it short",
+    ] {
+      tab.click(button)
+    }
+
+    expect [13, 14, 15].map(day => shown_on(tab, day)) == ["Free", "Free", "You Hard"]
   })
 }
 

@@ -5,6 +5,7 @@ import server/scenarios { TestClient, wait }
 import ../share/dates { DatedRide, march }
 import ../share/rides { Rides }
 import ./account { joined, joined_as, signed_in }
+import ./days_off { rest_between }
 import ./diaries { wait_days }
 import ./extras
 import ./history
@@ -60,6 +61,7 @@ test "no screen scrolls sideways on a phone, with the longest names that there c
       effort: :moderate,
     })))
 
+    rest_between(owner, horse, march(22), march(28))
     wait_days(2)
 
     for member in [copy owner, copy rider, copy admin] {
@@ -94,6 +96,7 @@ test "no screen scrolls sideways on a phone, with the longest names that there c
       (owner, "/horses/{horse}/diary", "Call off Friday 19 March"),
       (owner, "/horses/{horse}/diary", "Accept Sunday 7 March"),
       (owner, "/horses/{horse}/diary", "Rest {listing.profile.name}"),
+      (owner, "/horses/{horse}/diary", "Cut short, back on Monday 22 March"),
       (rider, "/horses/{horse}/diary", "Request an extra ride at $25"),
     ] {
       tab = on_phone(member, path)
@@ -115,6 +118,18 @@ test "no screen scrolls sideways on a phone, with the longest names that there c
 
       enable(leaver)
     }
+  })
+}
+
+test "a resting date's button fits its box in the narrowest week of seven columns" {
+  play(() => {
+    ann = joined("ann")
+    horse = list_juniper(ann)
+    rest_between(ann, horse, march(8), march(14))
+    tab = ann.open_tab("/horses/{horse}/diary")
+    tab.resize(790, 800)
+    expect tab.bounding_boxes(css(".dated-week li")).all(box => box.width < 100)
+    expect not tab.overflows_horizontally(css(".dated-week :is(li, button)"))
   })
 }
 

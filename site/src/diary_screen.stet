@@ -5,7 +5,7 @@ import ../../src/diaries
 import ../../src/horses
 import ../../src/proposals
 import ./dated_week { DatedTile, DatedWeek, NoRide }
-import ./days_off { RestForm, call_off }
+import ./days_off { RestForm, call_off, cut_short }
 import ./extra_rides { ExtraRides, OwnExtraForm }
 import ./layout { Shell }
 import ./words { points }
@@ -49,6 +49,15 @@ view DiaryScreen(id: Text) at "/horses/{id}/diary" in Shell {
             words={if day.is_resting { "Resting" } else { "Free" }}
             is_resting={day.is_resting}
           />
+          if day.may_cut_short {
+            <button
+              class="small ghost"
+              aria-label="Cut short, back on {dates.long(date)}"
+              on.click={await cut_short(@horse, date)}
+            >
+              "Cut short"
+            </button>
+          }
         }
       }
     </DatedWeek>
