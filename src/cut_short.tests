@@ -1,6 +1,6 @@
 // Cutting a rest short. Most of these end with what's owed for March.
 import calls { Seen }
-import server/scenarios { TestClient, checkpoint, kill, move_clock, start }
+import server/scenarios { TestClient, checkpoint, kill, move_clock, set_peer, start, wait }
 import ../share/dates { Date, DatedRide, march }
 import ./account { signed_in }
 import ./days_off { Reopening, call_off_on, later_events, mailed, read_news, rest_between }
@@ -227,5 +227,24 @@ test "resting and cutting short by turns can't add entries without limit" {
     back_on(it.ann, it.horse, march(13))
     wait_days(1)
     back_on(it.ann, it.horse, march(12))
+  })
+}
+
+test "late mails, in whatever order they come, don't mislead a rider about which rides are on" {
+  play_from_3_march(it => {
+    set_peer("smtp", :down)
+    rest_between(it.ann, it.horse, march(15), march(23))
+    wait(10m)
+    back_on(it.ann, it.horse, march(18))
+    wait(10m)
+    rest_between(it.ann, it.horse, march(23), march(23))
+    since = checkpoint()
+    set_peer("smtp", :ok)
+    wait(1h)
+    expect mailed(since, "bo").sorted() == [
+      "Ann cut short a rest for Juniper (your riding on Tue 23 Mar has since been called off). That brings back your riding on Fri 19 Mar, Tue 23 Mar.",
+      "Ann is resting Juniper (your riding on Fri 19 Mar has since come back). That calls off your riding on Tue 16 Mar, Fri 19 Mar, Tue 23 Mar.",
+      "Ann is resting Juniper. That calls off your riding on Tue 23 Mar.",
+    ]
   })
 }

@@ -408,7 +408,8 @@ pub spec fn Diary.has_room(self, date: Date, effort: Effort) -> Bool {
 pub spec fn Diary.may_bring_back(self, date: Date, ride: Booking?) -> Bool {
   booking = ride else return true
   @extras.get(date) == booking
-    or (@plan_in(date / 7).days[date % 7] == booking and not @called_off.has((date, booking.holder)))
+    or (@plan_in(date / 7).days[date % 7] == booking
+      and not @called_off.has((date, booking.holder)))
 }
 
 spec fn Diary.week_score(self, week: WeekNumber) -> Int {

@@ -9,7 +9,7 @@ import ./state { Event, Proposal, State }
 
 // `entry_id` is the entry in the conversation that has just been added.
 pub fn tell_other_side(edit db: State, edit tx: Tx, proposal_id: Str, entry_id: Str, event: Event) {
-  claim before news_mail.queue(_, member_id, about, _, _, _, _, _) {
+  claim before news_mail.queue(_, member_id, about, _, _, _, _, _, _, _) {
     is_side(old db, member_id, about)
   }
 
@@ -48,12 +48,14 @@ fn mail(
     other_has_left: false,
     detail: detail(event, db.today),
     granted: if event is :accepted_request(ride) { ride.date } else { none },
+    taken: if event is :rested(lost) { lost.map(ride => Int(ride.date)) } else { [] },
+    back: if event is :cut_rest_short(back) { back.map(ride => Int(ride.date)) } else { [] },
   )
 }
 
 // Staff have just disabled or enabled this member. It's no step of theirs, so it leaves no mark.
 pub fn tell_of_absence(db: State, edit tx: Tx, absentee_id: Str, has_left: Bool) {
-  claim before news_mail.queue(_, member_id, about, _, _, _, _, _) {
+  claim before news_mail.queue(_, member_id, about, _, _, _, _, _, _, _) {
     is_side(db, member_id, about)
       and is_side(db, absentee_id, about)
       and db.proposals.row(about)?.status == :accepted

@@ -5,6 +5,7 @@ import smtp
 import server/backend { Tx }
 import server/jobs
 import server/mail
+import ../share/dates
 import ./account
 import ./account_mail
 import ./mail_settings { Mailer }
@@ -17,8 +18,10 @@ data Notice {
   headline: Text,
   status: Status? = none,
   other_has_left: Bool = false,
-  detail: Text = "",     // a sentence to follow the headline
-  granted: Int? = none,  // the date of the extra ride that this says is on
+  detail: Text = "",      // a sentence to follow the headline
+  granted: Int? = none,   // the date of the extra ride that this says is on
+  taken: List<Int> = [],  // the dates of the rides that this says a rest took
+  back: List<Int> = [],   // the dates of those that it says have come back
 }
 
 Notice is Json { is_saved = true }
@@ -40,6 +43,8 @@ pub fn queue(
   other_has_left: Bool,
   detail: Str = "",
   granted: Int? = none,
+  taken: [Int] = [],
+  back: [Int] = [],
 ) {
   Notices {}.add(edit tx, member_id, Notice {
     member_id,
@@ -49,6 +54,8 @@ pub fn queue(
     other_has_left,
     detail,
     granted,
+    taken,
+    back,
   })
 }
 
@@ -81,7 +88,7 @@ fn send(mailer: Mailer, site_url: Href, job: jobs.Job<Notice>) {
 }
 
 // Mails that fail are tried again in any order, so one may arrive after the proposal has closed,
-// its extra ride has been called off, or its other side has left or come back.
+// its rides have been called off or brought back, or its other side has left or come back.
 fn headline_now(db: State, notice: Notice) -> Text {
   proposal = db.proposals.get(notice.proposal_id) else panic("a proposal is never removed")
   var headline = copy notice.headline
@@ -96,9 +103,22 @@ fn headline_now(db: State, notice: Notice) -> Text {
   } else if notice.granted is some(date) {
     rider = db.read_diary(proposal.horse_id, diary => diary.extra_on(date)?.holder.proposal_id())
     if rider != notice.proposal_id { headline.add(" (it has since been called off)") }
+  } else {
+    on_again = notice.taken.filter(date => is_riding(db, proposal.horse_id, notice, date))
+    off_again = notice.back.filter(date => not is_riding(db, proposal.horse_id, notice, date))
+    headline.add(change_to(on_again, "come back") + change_to(off_again, "been called off"))
   }
 
   headline
+}
+
+fn is_riding(db: State, horse_id: Str, notice: Notice, date: Int) -> Bool {
+  db.read_diary(horse_id, diary => diary.on(date)?.holder.proposal_id()) == notice.proposal_id
+}
+
+fn change_to(changed: [Int], change: Str) -> Text {
+  if changed.is_empty() { return "" }
+  " (your riding on {dates.listed(changed.map(date => dates.Date(date)))} has since {change})"
 }
 
 table postscript(status: Status) -> Str {
