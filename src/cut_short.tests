@@ -21,7 +21,7 @@ pub fn back_on(owner: TestClient, horse: Str, first: Date) {
 }
 
 // The diary's days of rest, each as its day of the month.
-pub fn resting(member: TestClient, horse: Str) -> List<Int> {
+fn resting(member: TestClient, horse: Str) -> List<Int> {
   days = member.send(Server.diaries.weeks(horse)).flat_map(week => week.days)
   days.filter(day => day.is_resting).map(day => dates.on_calendar(day.date).day)
 }

@@ -4,6 +4,7 @@
 import test_tabs { css }
 import server/scenarios { checkpoint, kill, start, wait }
 import ./account { signed_in }
+import ./cut_short { check_first_date_removes_it_all }
 import ./diaries { points_of, riding, wait_days }
 import ./main { play_on }
 import ./people { disable, enable }
@@ -18,6 +19,10 @@ const saved_files = embed "old_data/"
 // The release before diaries saved these in a scene, on 24 February. They have the stable that
 // `play_from_3_march` sets up.
 const files_before_diaries = embed "data_before_diaries/"
+
+// The release in which a rest couldn't be undone saved these on 5 March. They have that stable too,
+// with Juniper resting from 8 to 21 March.
+const files_with_a_rest = embed "data_with_a_rest/"
 
 fn play_on_old_data(scene: fn()) { play_on_saved(saved_files, 0, scene) }
 
@@ -86,5 +91,14 @@ test "someone who was disabled already isn't charged until the date after he's b
     enable("cy")
     wait_for_april()
     expect bill(signed_in("ann")) == "Cy: 19, 26 = 50.00; pays 0.00, receives 50.00"
+  })
+}
+
+test "a rest that was saved when it couldn't be undone can be cut short" {
+  play_on_saved(files_with_a_rest, 5, () => {
+    ann = signed_in("ann")
+    horse = ann.send(Server.horses.board())[0].id
+    expect points_of(ann, horse)[..4] == [7, 0, 0, 7]
+    check_first_date_removes_it_all(ann, horse)
   })
 }
