@@ -1,5 +1,7 @@
+import random
 import ../share/dates { march }
 import ../share/rides { Day, Rides }
+import ./model_diary { Ride }
 
 const bo = Holder.arrangement("bo")
 
@@ -148,4 +150,49 @@ test "an extra stays off if its date has since been given to a regular ride" {
   diary.replan(week_with(10, [(:saturday, :hard)]), march(3))
   diary.back_on(13)
   expect diary.booked_on(march(13)) == [Booking { holder: :owner, effort: :hard }]
+}
+
+// In long_runs.tests, a rest's rides seldom lose their room. Here they often do.
+test "in a crowded fortnight, the same rides come back as in the model" (seed: u32) {
+  var rng = random.new(seed), diary = Diary(Week { limit: 8 }, march(1))
+  var plain = model_diary.Diary(8, [0; 7], 0)
+  for _ in 0..60 {
+    (day, effort) = (7 + rng.below(14), Effort.all[rng.below(3)])
+    date = march(1) + day
+    match rng.below(6) {
+      0 => {
+        length = rng.below(5)
+        diary.rest(date, date + length)
+        plain.rest(day, day + length)
+      }
+      1 if diary.is_resting(date) => {
+        diary.cut_short(date, diary.end_of_rest(date))
+        _ = plain.cut_short(day)
+      }
+      2 => {
+        plain.call_off(plain.on(day) else continue)
+        diary.call_off(date)
+      }
+      3 => {
+        (limit, other) = (6 + rng.below(4), (day + 2 + rng.below(4)) % 7)
+        next = week_with(limit, [(Day.all[day % 7], effort), (Day.all[other], :hard)])
+        diary.replan(next, march(1)) catch _ { continue }
+        var plan = [0; 7]
+        (plan[day % 7], plan[other]) = (effort.points, 3)
+        plain.change(limit, plan, 0)
+      }
+      else => {
+        diary.add_extra(date, Booking { holder: bo, effort }) catch _ { continue }
+        plain.rides.push(Ride { date: day, holder: "bo", points: effort.points, is_extra: true })
+      }
+    }
+
+    for checked in 7..28 {
+      booking = diary.on(march(1) + checked)
+      expect booking.map(it => (it.effort.points, it.holder == bo))
+        == plain.on(checked).map(it => (it.points, it.is_extra))
+    }
+  }
+
+  expect plain.is_safe()
 }

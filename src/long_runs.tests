@@ -21,7 +21,7 @@ test "a drawn run has each kind of step in it" {
   set_time_limit(5m)
   play(() => {
     entries = compare_run(1, 400).proposals.values().flat_map(proposal => proposal.conversation)
-    expect Set.of(entries.map(entry => entry.1)).size == 14
+    expect Set.of(entries.map(entry => entry.1)).size == 15
   })
 }
 
@@ -131,6 +131,13 @@ fn draw_dated_step(edit rng: Rng, screen: Stable) -> Step {
   id = pick(edit rng, screen.horses.keys())
   horse = screen.horses[id]
   date = screen.today - 1 + if rng.chance(0.1) { 84 + rng.below(10) } else { rng.below(14) }
+  resting = horse.diary.resting.keys().filter(it => it >= screen.today)
+  if not resting.is_empty() and rng.chance(0.2) {
+    var diary = copy horse.diary
+    first = if rng.chance(0.1) { date } else { pick(edit rng, resting) }
+    return Step { who: horse.owner, action: :cut_short(id, diary.cut_short(first)) }
+  }
+
   arrangements = screen.proposals.filter((_, it) => it.terms.status is :accepted).keys()
   if not arrangements.is_empty() and rng.chance(0.6) {
     return draw_extra_step(edit rng, screen, pick(edit rng, arrangements), date)

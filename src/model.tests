@@ -1,6 +1,6 @@
 // A plain stable to compare the server with. It's written from SPEC.md and NOTES.md, and calls none
 // of the app's code, so that a slip there can't be in both.
-import ./model_diary { Diary, Ride, monday_of }
+import ./model_diary { Diary, Reopening, Ride, monday_of }
 
 pub type Person = ann | bo | cy | admin
 
@@ -38,6 +38,7 @@ pub type Action =
   | decide(proposal: Text, seen: Terms, decision: Decision)
   | call_off(horse: Text, seen: Ride)
   | rest(horse: Text, first: Int, last: Int, seen: List<Ride>)
+  | cut_short(horse: Text, seen: Reopening)
   | add_extra(horse: Text, date: Int, points: Int)
   | extra(proposal: Text, date: Int, points: Int, step: ExtraStep)
   | say(proposal: Text)
@@ -113,6 +114,7 @@ pub fn Stable.apply(edit self, step: Step, new_id: Str) -> Bool {
       return @proposals[id].terms == seen and @decide(who, id, decision)
     :call_off(id, seen) => return @call_off(who, id, seen)
     :rest(id, first, last, seen) => return @rest(who, id, first, last, seen)
+    :cut_short(id, seen) => return @cut_short(who, id, seen)
     :add_extra(id, date, points) => {
       ride = Ride { date, holder: "", points, is_extra: true }
       if @horses[id].owner != who or not @is_ahead(date) { return false }
@@ -159,7 +161,7 @@ fn Stable.decide(edit self, who: Person, id: Str, decision: Decision) -> Bool {
   var diary = copy @horses[horse].diary
   if decision is :accept { diary.repeat(id, terms.plan, monday_of(@today) + 7) }
   if decision is :end {
-    diary.rides.retain(ride => ride.holder != id or ride.date <= @today)
+    diary.retain(ride => ride.holder != id or ride.date <= @today)
   }
 
   if not is_allowed or not diary.is_safe() { return false }
@@ -205,6 +207,21 @@ fn Stable.rest(edit self, who: Person, id: Str, first: Int, last: Int, seen: [Ri
   @horses[id].diary = diary
   for holder in Set.of(lost.map(ride => copy ride.holder)) {
     if holder != "" { @proposals[holder].record(who, "rested") }
+  }
+
+  true
+}
+
+fn Stable.cut_short(edit self, who: Person, id: Str, seen: Reopening) -> Bool {
+  var diary = copy @horses[id].diary
+  if @horses[id].owner != who or seen.first <= @today or not diary.resting.has(seen.first) {
+    return false
+  }
+
+  if diary.cut_short(seen.first) != seen { return false }
+  @horses[id].diary = diary
+  for holder in Set.of(seen.rides.map(ride => copy ride.holder)) {
+    if holder != "" { @proposals[holder].record(who, "cut short") }
   }
 
   true

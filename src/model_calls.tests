@@ -7,7 +7,7 @@ import ../share/money { Dollars }
 import ../share/profile { Profile }
 import ../share/rides { Effort, Rides }
 import ./account { signed_in }
-import ./days_off
+import ./days_off { LeftOff, Reopening }
 import ./diaries { DiaryWeek }
 import ./history
 import ./horses { Listing }
@@ -60,6 +60,7 @@ fn Members.send(self, stable: Stable, step: Step) -> Text {
       seen = Seen.of(rides.map(ride => quoted(step.who, stable, ride)))
       client.send(Server.days_off.rest(id, march(1) + first, march(1) + last, seen))
     }
+    :cut_short(id, seen) => cut_short(client, step.who, stable, id, seen)
     :add_extra(id, date, points) => client.send(Server.extras.add_own(id, dated(date, points)))
     :extra(id, date, points, extra_step) =>
       take_extra_step(client, id, dated(date, points), extra_step)
@@ -84,6 +85,31 @@ fn quoted(who: Person, stable: Stable, ride: model_diary.Ride) -> diaries.Ride {
     arrangement: if ride.holder == "" { none } else { ride.holder },
     is_extra: ride.is_extra,
   }
+}
+
+fn cut_short(
+  client: TestClient,
+  who: Person,
+  stable: Stable,
+  id: Text,
+  seen: model_diary.Reopening,
+) {
+  first = march(1) + seen.first
+  var left_off = List<LeftOff>()
+  for i, ride in seen.left_off {
+    // The model says which rides stay off, but not why.
+    clashes =
+      client.send(Server.days_off.quote_cut_short(id, first)).left_off.get(i)?.clashes else []
+    left_off.push(LeftOff {
+      ride: dated(ride.date, ride.points),
+      rider: quoted(who, stable, ride).rider,
+      clashes,
+    })
+  }
+
+  rides = seen.rides.map(ride => quoted(who, stable, ride))
+  reopening = Reopening { first, last: march(1) + seen.last, rides, left_off }
+  client.send(Server.days_off.cut_short(id, Seen.of(reopening)))
 }
 
 fn dated(date: Int, points: Int) -> DatedRide {

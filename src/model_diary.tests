@@ -9,11 +9,14 @@ pub const longest_run = 80
 // `holder` is an arrangement's id, or "" for the owner.
 pub data Ride { date: Int, holder: Text, points: Int, is_extra: Bool = false }
 
+pub data Reopening { first: Int, last: Int, rides: List<Ride>, left_off: List<Ride> }
+
 pub data Diary {
   rides: List<Ride> = [],
   limits: [Int; weeks],
   off: List<(Int, Text)> = [],
   resting: Set<Int> = Set(),
+  taken: List<Ride> = [],  // by rests
 }
 
 pub fn monday_of(date: Int) -> Int { date - date % 7 }
@@ -26,19 +29,24 @@ pub fn Diary.new(limit: Int, own: Plan, today: Int) -> Diary {
 
 pub fn Diary.repeat(edit self, holder: Str, plan: Plan, first: Int) {
   for date in first..7 * weeks {
-    if plan[date % 7] > 0 and not @off.has((date, Text(holder))) and not @resting.has(date) {
-      @rides.push(Ride { date, holder, points: plan[date % 7] })
-    }
+    if plan[date % 7] == 0 or @off.has((date, Text(holder))) { continue }
+    ride = Ride { date, holder, points: plan[date % 7] }
+    if @resting.has(date) { @taken.push(ride) } else { @rides.push(ride) }
   }
 }
 
 pub fn Diary.change(edit self, limit: Int, own: Plan, today: Int) {
   start = monday_of(today) + 7
-  @rides.retain(ride => ride.holder != "" or ride.is_extra or ride.date < start)
+  @retain(ride => ride.holder != "" or ride.is_extra or ride.date < start)
   @repeat("", own, start)
   for week in today / 7..weeks {
     if 7 * week >= start or limit > @limits[week] { @limits[week] = limit }
   }
+}
+
+pub fn Diary.retain(edit self, is_kept: fn(Ride) -> Bool) {
+  @rides.retain(is_kept)
+  @taken.retain(is_kept)
 }
 
 pub fn Diary.call_off(edit self, ride: Ride) {
@@ -47,8 +55,34 @@ pub fn Diary.call_off(edit self, ride: Ride) {
 }
 
 pub fn Diary.rest(edit self, first: Int, last: Int) {
+  @taken += @between(first, last)
   @rides.retain(ride => ride.date < first or ride.date > last)
   for date in first..=last { @resting.add(date) }
+}
+
+pub fn Diary.cut_short(edit self, first: Int) -> Reopening {
+  var last = first - 1
+  while @resting.swap_remove(last + 1) { last += 1 }
+  due = @taken.filter(ride => first <= ride.date <= last)
+  @taken.retain(ride => not due.has(ride))
+  var left_off = List<Ride>()
+  for ride in due.sorted_by(it => (it.is_extra, it.date)) {
+    if @has_room_for(ride) {
+      @rides.push(ride)
+    } else {
+      @call_off(ride)
+
+      // An extra isn't missed if the same person now has the same ride then anyway.
+      if not @rides.has(Ride { ..ride, is_extra: false }) { left_off.push(ride) }
+    }
+  }
+
+  Reopening {
+    first,
+    last,
+    rides: @between(first, last),
+    left_off: left_off.sorted_by(it => it.date),
+  }
 }
 
 pub fn Diary.between(self, first: Int, last: Int) -> List<Ride> {

@@ -76,6 +76,42 @@ fn set_up_dates(members: Members, edit stable: Stable) -> [Step; dated_step_coun
   ]
 }
 
+const rest_step_count = 7
+
+// Bo has Mondays from next week on, which is all rested but for its Sunday. He has requested its
+// Friday, and the hard Sunday after Ann's hard Saturday. Cy wants Fridays.
+fn set_up_rest(members: Members, edit stable: Stable) -> [Step; rest_step_count] {
+  horse = take_step(members, edit stable, Step { who: :ann, action: :list(details) })
+  agreed =
+    take_step(members, edit stable, Step { who: :bo, action: :propose(horse, 2_500, monday) })
+  from_cy = take_step(members, edit stable, Step {
+    who: :cy,
+    action: :propose(horse, 2_500, [0, 0, 0, 0, 1, 0, 0]),
+  })
+
+  for step in [
+    Step { who: :ann, action: :decide(agreed, stable.proposals[agreed].terms, :accept) },
+    Step { who: :ann, action: :add_extra(horse, 12, 3) },
+    Step { who: :bo, action: :extra(agreed, 11, 1, :request) },
+    Step { who: :bo, action: :extra(agreed, 13, 3, :request) },
+  ] {
+    _ = take_step(members, edit stable, step)
+  }
+
+  lost = stable.horses[horse].diary.between(7, 12)
+  _ = take_step(members, edit stable, Step { who: :ann, action: :rest(horse, 7, 12, lost) })
+  var whole = copy stable.horses[horse].diary, part = copy whole
+  [
+    Step { who: :ann, action: :cut_short(horse, whole.cut_short(7)) },
+    Step { who: :ann, action: :cut_short(horse, part.cut_short(11)) },
+    Step { who: :ann, action: :rest(horse, 12, 13, []) },
+    Step { who: :ann, action: :extra(agreed, 11, 1, :accept) },
+    Step { who: :ann, action: :extra(agreed, 13, 3, :accept) },
+    Step { who: :ann, action: :decide(from_cy, stable.proposals[from_cy].terms, :accept) },
+    Step { who: :bo, action: :decide(agreed, stable.proposals[agreed].terms, :end) },
+  ]
+}
+
 fn take_step(members: Members, edit stable: Stable, step: Step) -> Text {
   id = members.attempt(stable, step) else panic("this step should succeed")
   expect stable.apply(step, id)
@@ -115,6 +151,18 @@ test "so do any two steps about the same dates" {
     members = Members()
     var stable = Stable {}
     steps = set_up_dates(members, edit stable)
+    race(members, stable, [steps[first], steps[second]])
+  })
+}
+
+test "so does cutting a rest short, with any step that bears on it" {
+  set_time_limit(5m)
+  first = each(0, 1)
+  second = each(0..rest_step_count)
+  play(() => {
+    members = Members()
+    var stable = Stable {}
+    steps = set_up_rest(members, edit stable)
     race(members, stable, [steps[first], steps[second]])
   })
 }
