@@ -2,7 +2,7 @@
 // regular week or an arrangement's terms.
 import calls { Seen }
 import server/backend { Tx, User }
-import server/private_rows { Private }
+import server/private_rows
 import ../share/clashes { Clash }
 import ../share/dates { Date, DatedRide }
 import ./access
@@ -13,7 +13,7 @@ import ./diary { Diary }
 import ./history
 import ./horses
 import ./sides { ride_on }
-import ./state { Entry, Horse, State }
+import ./state { Entry, Event, Horse, State }
 import ./week { Booking }
 
 // `seen` is the ride that the page quoted.
@@ -45,8 +45,10 @@ export mutation call_off(
   diary.call_off(date)
   db.diaries.put(horse_id, diary)
   if booking.holder is :arrangement(id) {
-    check_is_for(db, id, horse_id)
-    history.record(edit db, edit tx, id, :called_off(DatedRide { date, effort: booking.effort }))
+    record_for(edit db, edit tx, horse_id, id, :called_off(DatedRide {
+      date,
+      effort: booking.effort,
+    }))
   }
 }
 
@@ -124,15 +126,17 @@ export mutation rest(
   for id, lost in losses {
     invariant tx.now == (old tx).now and tx.user_id == (old tx).user_id
     invariant every key: (Text, Text) {
-      db.history.row(key) == (old db).history.row(key)
+      identical(db.history.row(key), (old db).history.row(key))
         or (db.proposals.row(key.0)?.horse_id == horse_id
-          and losses.get(key.0) is some(rides)
-          and db.history.row(key)
-            == Private(key.0, Entry { author_id: tx.user_id, at: tx.now, event: :rested(rides) }))
+          and entry_at(db, key) is some(entry)
+          and entry.author_id == tx.user_id
+          and entry.at == tx.now
+          and entry.event is :rested(rides)
+          and losses.get(key.0) is some(share)
+          and identical(rides, share))
     }
 
-    check_is_for(db, id, horse_id)
-    history.record(edit db, edit tx, id, :rested(lost))
+    record_for(edit db, edit tx, horse_id, id, :rested(lost))
   }
 }
 
@@ -180,6 +184,26 @@ export mutation cut_short(
   horse_id: Text,
   seen: Seen<Reopening>,
 ) {
+  spec was = old db.diaries.row(horse_id)
+  claim identical((db.horses, db.proposals), old (db.horses, db.proposals))
+  claim if succeeds {
+    db.horses.row(horse_id)?.owner_id == user.id and seen.value.first > db.today
+  }
+
+  // Just the quoted dates open, and they reach to the end of the rest.
+  claim if succeeds {
+    was is some(rested)
+      and db.diaries.row(horse_id) is some(diary)
+      and not diary.is_resting(seen.value.last + 1)
+      and every date: Date {
+        if seen.value.first <= date <= seen.value.last {
+          rested.is_resting(date) and not diary.is_resting(date)
+        } else {
+          diary.is_resting(date) == rested.is_resting(date) and diary.on(date) == rested.on(date)
+        }
+      }
+  }
+
   calendar.catch_up(edit db, tx)
   (quoted, diary) = reopened(db, user, horse_id, seen.value.first)
   seen.check_unchanged(
@@ -187,10 +211,25 @@ export mutation cut_short(
     message: "Those dates or their rides have just changed. Check them, and try again.",
   )
   gains = shares_between(diary, quoted.first, quoted.last)
+  prove every _, back in gains {
+    every ride in back { ride_on(db, horse_id, ride.date) is none }
+  }
+
   db.diaries.put(horse_id, diary)
   for id, back in gains {
-    check_is_for(db, id, horse_id)
-    history.record(edit db, edit tx, id, :cut_rest_short(back))
+    invariant tx.now == (old tx).now and tx.user_id == (old tx).user_id
+    invariant every key: (Text, Text) {
+      identical(db.history.row(key), (old db).history.row(key))
+        or (db.proposals.row(key.0)?.horse_id == horse_id
+          and entry_at(db, key) is some(entry)
+          and entry.author_id == tx.user_id
+          and entry.at == tx.now
+          and entry.event is :cut_rest_short(rides)
+          and gains.get(key.0) is some(share)
+          and identical(rides, share))
+    }
+
+    record_for(edit db, edit tx, horse_id, id, :cut_rest_short(back))
   }
 }
 
@@ -217,7 +256,19 @@ spec fn is_share(diary: Diary, first: Date, last: Date, id: Text, rides: [DatedR
   }
 }
 
-// An entry in another horse's arrangement would be told to strangers.
-fn check_is_for(db: State, id: Str, horse_id: Str) {
+spec fn entry_at(db: State, key: (Text, Text)) -> Entry? {
+  stored = try db.history.row(key)
+  stored.read(private_rows.read_as(key.0))
+}
+
+fn record_for(edit db: State, edit tx: Tx, horse_id: Str, id: Str, event: Event) {
+  spec entry = Entry { author_id: old tx.user_id, at: old tx.now, event }
+  claim every key: (Text, Text) {
+    identical(db.history.row(key), (old db).history.row(key))
+      or (key.0 == id and identical(entry_at(db, key), some(entry)))
+  }
+
+  // An entry in another horse's arrangement would be told to strangers.
   if db.proposals.get(id)?.horse_id != horse_id { panic("a diary has its own horse's rides") }
+  history.record(edit db, edit tx, id, event)
 }

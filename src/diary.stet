@@ -88,8 +88,16 @@ pub fn Diary.is_resting_throughout(self, first: Date, last: Date) -> Bool {
 
 // The last of the resting dates that follow this one without a gap.
 pub fn Diary.end_of_rest(self, first: Date) -> Date {
+  claim result >= first and not @is_resting(result + 1)
+  claim every date in first + 1..=result { @is_resting(date) }
+
   var last = first
-  while @is_resting(last + 1) { last += 1 }
+  while @is_resting(last + 1) {
+    invariant last >= first and every date in first + 1..=last { @is_resting(date) }
+
+    last += 1
+  }
+
   last
 }
 
@@ -289,6 +297,11 @@ pub fn Diary.call_off(edit self, date: Date) {
     @on(other) == if other == date { none } else { (old self).on(other) }
   }
 
+  // It leaves nothing on that date for the end of a later rest to bring back.
+  claim if date >= @opened and not @is_resting(date) {
+    every booking: Booking { not @may_bring_back(date, booking) }
+  }
+
   if @regular_on(date) is some(booking) { @called_off.add((date, booking.holder)) }
   _ = @extras.swap_remove(date)
   proof if (old self).is_safe() { less_work_is_safe(old self, self) }
@@ -305,6 +318,10 @@ pub fn Diary.rest(edit self, first: Date, last: Date) {
     @on(date) == if first <= date <= last { none } else { (old self).on(date) }
   }
 
+  claim every date: Date, booking: Booking {
+    @may_bring_back(date, booking) == (old self).may_bring_back(date, booking)
+  }
+
   for date in first..=last {
     invariant every other: Int {
       @resting.has(other) == (first <= other < date or (old @resting).has(other))
@@ -319,26 +336,114 @@ pub fn Diary.rest(edit self, first: Date, last: Date) {
 // Opens these dates of rest, and brings back their rides. Other work may have taken a ride's room
 // meanwhile, and then it stays off. Regular rides get the room first, and earlier dates.
 pub fn Diary.cut_short(edit self, first: Date, last: Date) {
+  spec was = old self
   require first >= @opened and @is_resting_throughout(first, last)
+  claim if was.is_safe() { @is_safe() }
+  claim @opened == was.opened and @regular == was.regular
+  claim every date: Int {
+    @is_resting(date) == (was.is_resting(date) and not (first <= date <= last))
+  }
+
+  claim every date: Int { first <= date <= last or @on(date) == was.on(date) }
+  claim every date: Date {
+    not (first <= date <= last) or was.may_bring_back(date, @on(date))
+  }
+
+  // No ride stays off that there's room for.
+  claim every date: Date, booking: Booking {
+    if first <= date <= last and was.may_bring_back(date, booking) {
+      not @has_room(date, booking.effort)
+    }
+  }
 
   hidden_extras = copy @extras
-  for date in first..=last { @reopen(date) }
   for date in first..=last {
+    invariant if was.is_safe() { @is_safe() }
+    invariant @opened == was.opened and @regular == was.regular and identical(@earlier, was.earlier)
+    invariant every other: Int {
+      @is_resting(other) == (was.is_resting(other) and not (first <= other < date))
+    }
+
+    invariant every other: Int { first <= other < date or @on(other) == was.on(other) }
+    invariant every other: Date {
+      other < date or @hidden_regular(other) == was.hidden_regular(other)
+    }
+
+    invariant every other: Date {
+      not (first <= other < date) or @on(other) is none or @on(other) == was.hidden_regular(other)
+    }
+
+    invariant every other: Date {
+      if first <= other < date and was.hidden_regular(other) is some(booking) {
+        not @has_room(other, booking.effort)
+      }
+    }
+
+    spec before = self
+    @reopen(date)
+    proof more_work_leaves_less_room(before, self, date)
+  }
+
+  for date in first..=last {
+    invariant if was.is_safe() { @is_safe() }
+    invariant @opened == was.opened and @regular == was.regular and identical(@earlier, was.earlier)
+    invariant every other: Int {
+      @is_resting(other) == (was.is_resting(other) and not (first <= other <= last))
+    }
+
+    invariant every other: Int { first <= other <= last or @on(other) == was.on(other) }
+    invariant every other: Date {
+      not (first <= other <= last) or was.may_bring_back(other, @on(other))
+    }
+
+    invariant every other: Date {
+      if first <= other <= last and was.hidden_regular(other) is some(booking) {
+        not @has_room(other, booking.effort)
+      }
+    }
+
+    invariant every other: Date {
+      if first <= other < date and hidden_extras.get(other) is some(extra) {
+        not @has_room(other, extra.effort)
+      }
+    }
+
     extra = hidden_extras.get(date) else continue
-    if @clashes_with_extra(date, extra.effort).is_empty() { @extras[date] = extra }
+    spec before = self
+    @add_extra(date, extra) catch _ { continue }
+    proof more_work_leaves_less_room(before, self, date)
   }
 }
 
 // Opens a date of rest with no extra, and with its regular ride if there's room for that.
 fn Diary.reopen(edit self, date: Date) {
+  spec was = old self
+  require date >= @opened and @is_resting(date)
+  claim if was.is_safe() { @is_safe() }
+  claim @opened == was.opened and @regular == was.regular and identical(@earlier, was.earlier)
+  claim every other: Int {
+    @is_resting(other) == (other != date and was.is_resting(other))
+  }
+
+  claim every other: Int { other == date or @on(other) == was.on(other) }
+  claim every other: Date {
+    other == date or @hidden_regular(other) == was.hidden_regular(other)
+  }
+
+  claim @on(date) is none or @on(date) == was.hidden_regular(date)
+  claim if was.hidden_regular(date) is some(booking) { not @has_room(date, booking.effort) }
+
   @resting.swap_remove(date)
   _ = @extras.swap_remove(date)
-  booking = @regular_on(date) else return
+  hidden = @regular_on(date)
 
   // The ride is judged as any other would be, against the diary without it.
-  @called_off.add((date, booking.holder))
-  if @clashes_with_extra(date, booking.effort).is_empty() {
+  if hidden is some(booking) { @called_off.add((date, booking.holder)) }
+  proof if was.is_safe() { less_work_is_safe(was, self) }
+  spec emptied = self
+  if hidden is some(booking) and @clashes_with_extra(date, booking.effort).is_empty() {
     @called_off.swap_remove((date, booking.holder))
+    proof if was.is_safe() { ride_with_room_is_safe(emptied, self, date, booking.effort) }
   }
 }
 
@@ -360,6 +465,7 @@ pub fn Diary.add_extra(edit self, date: Date, extra: Booking) {
   require date >= @opened
   claim if (old self).is_safe() { @is_safe() }
   claim @opened == old @opened and @regular == old @regular
+  claim identical(@earlier, old @earlier)
   claim succeeds == (old self).has_room(date, extra.effort)
   claim every other: Int { @is_resting(other) == (old self).is_resting(other) }
   claim every other: Int {
@@ -407,9 +513,12 @@ pub spec fn Diary.has_room(self, date: Date, effort: Effort) -> Bool {
 // Whether this is no ride, the date's agreed extra, or its regular ride if that wasn't called off.
 pub spec fn Diary.may_bring_back(self, date: Date, ride: Booking?) -> Bool {
   booking = ride else return true
-  @extras.get(date) == booking
-    or (@plan_in(date / 7).days[date % 7] == booking
-      and not @called_off.has((date, booking.holder)))
+  @extras.get(date) == booking or @hidden_regular(date) == booking
+}
+
+spec fn Diary.hidden_regular(self, date: Date) -> Booking? {
+  booking = try @plan_in(date / 7).days[date % 7]
+  if @called_off.has((date, booking.holder)) { none } else { booking }
 }
 
 spec fn Diary.week_score(self, week: WeekNumber) -> Int {
@@ -508,16 +617,37 @@ proof fn less_work_is_safe(was: Diary, now: Diary) {
 proof fn ride_with_room_is_safe(was: Diary, now: Diary, added: Date, effort: Effort) {
   require was.is_safe() and was.has_room(added, effort) and now.regular == was.regular
   require every week: WeekNumber { now.limit_in(week) == was.limit_in(week) }
-  require every date: Int { now.regular_on(date) == was.regular_on(date) }
+  require now.extra_on(added) is none or now.regular_on(added) is none
+  require every date: Int {
+    date == added or now.regular_on(date) == was.regular_on(date)
+  }
+
   require every date: Int {
     date == added or (now.on(date) == was.on(date) and now.extra_on(date) == was.extra_on(date))
   }
 
+  require every date: Int { now.is_resting(date) == was.is_resting(date) }
   require now.on(added)?.effort == effort and now.opened == was.opened and added >= was.opened
   claim now.is_safe()
 
   prove every date: Date { now.is_safe_on(date) } by { prove was.is_safe_on(date) }
   prove every week: WeekNumber { now.is_within_limit(week) } by { prove was.is_within_limit(week) }
+}
+
+proof fn more_work_leaves_less_room(was: Diary, now: Diary, added: Date) {
+  require every week: WeekNumber { now.limit_in(week) == was.limit_in(week) }
+  require every date: Int { was.on(date) is none or now.on(date) == was.on(date) }
+  require every date: Int {
+    date == added or now.is_resting(date) == was.is_resting(date)
+  }
+
+  claim every date: Date, effort: Effort {
+    if now.has_room(date, effort) and (date != added or not was.is_resting(date)) {
+      was.has_room(date, effort)
+    }
+  }
+
+  prove every week: WeekNumber { was.week_score(week) <= now.week_score(week) }
 }
 
 proof fn only_extras_clash(diary: Diary, next: Week, today: Date, monday: Date) {
