@@ -6,7 +6,7 @@ import ./account { signed_in }
 import ./days_off { Reopening, call_off_on, later_events, mailed, read_news, rest_between }
 import ./diaries { play_from_3_march, points_of, riding, wait_days }
 import ./extras { ann_accepts, bo_requests, flags }
-import ./proposals { seen_by }
+import ./proposals { arrange, seen_by }
 import ./statement { bill, check_bo_owes, wait_for_april }
 import ../share/rides
 
@@ -246,5 +246,20 @@ test "late mails, in whatever order they come, don't mislead a rider about which
       "Ann is resting Juniper (your riding on Fri 19 Mar has since come back). That calls off your riding on Tue 16 Mar, Fri 19 Mar, Tue 23 Mar.",
       "Ann is resting Juniper. That calls off your riding on Tue 23 Mar.",
     ]
+  })
+}
+
+test "a rest of the whole diary is cut short from tomorrow, with a ride on every date" {
+  play_from_3_march(it => {
+    for day in [rides.Day.wednesday, :saturday, :sunday] {
+      _ = arrange(it.ann, it.bo, it.horse, [(day, :light)])
+    }
+
+    rest_between(it.ann, it.horse, march(3), dates.on(5, 30))
+    seen = quote_for(it.ann, it.horse, march(4))
+    expect seen.value.last == dates.on(5, 30) and seen.value.rides.size == 86
+    it.ann.send(Server.days_off.cut_short(it.horse, seen))
+    expect points_of(it.cy, it.horse) == [7] + List.filled(12, 10)
+    expect resting(it.cy, it.horse) == [3] and brought_back(it.bo, it.agreed).size == 1
   })
 }
