@@ -1,7 +1,12 @@
-import server/scenarios { kill, move_clock, start, wait }
+import server/scenarios {
+  Checkpoint, checkpoint, kill, move_clock, program_is_running, start, wait,
+}
 import ../share/dates { march }
 import ./account { signed_in }
+import ./days_off { call_off_on }
+import ./diaries { play_from_3_march, riding }
 import ./main { play }
+import ./statement { check_bo_owes }
 
 with scenarios
 
@@ -42,5 +47,70 @@ test "the server doesn't start in a zone that it doesn't know" {
     start(["TIME_ZONE=Narnia"])
     wait(1s)
     expect since.exit_codes() == [2] and since.was_logged("TIME_ZONE")
+  })
+}
+
+// ## A wrong clock
+
+// Stops the server, and starts it once the clock has moved this many days. Returns whether it runs.
+fn runs_after(days: Int, settings: [Text] = []) -> Bool {
+  kill()
+  move_clock(24h * days)
+  start(settings)
+  wait(1s)
+  program_is_running()
+}
+
+fn check_logged(since: Checkpoint, saved: Str, on_clock: Str) {
+  expect since.log_lines()
+    .any(line => line.contains(saved) and line.contains("CONFIRM_DATE={on_clock}"))
+}
+
+test "a start with the clock a year ahead is refused, and nobody is charged for that year" {
+  play_from_3_march(_ => {
+    since = checkpoint()
+    expect not runs_after(365)
+    check_logged(since, "2027-03-03", "2028-03-02")
+    expect runs_after(-365) and date_shown() == march(3)
+    check_bo_owes("2", 25)
+  })
+}
+
+test "a running server keeps its date while its clock is a year ahead, and turns it at midnight" {
+  play_from_3_march(it => {
+    since = checkpoint()
+    move_clock(24h * 365)
+    wait(1m)
+    check_logged(since, "2027-03-03", "2028-03-02")
+    call_off_on(signed_in("ann"), it.horse, march(4))
+    wait(59m)
+    move_clock(24h * -365)
+    expect date_shown() == march(3) and riding(signed_in("ann"), it.horse, 0) == "1 You, 2 Bo, 5 Bo"
+    check_bo_owes("2", 25)
+    wait(13h + 59m)
+    expect date_shown() == march(3)
+    wait(1m)
+    expect date_shown() == march(4)
+  })
+}
+
+test "a start seven days later needs no confirming" {
+  play_from_3_march(_ => {
+    expect runs_after(7)
+    check_bo_owes("2, 5, 9", 75)
+  })
+}
+
+test "a start eight days later needs that very date confirmed, which confirms no other" {
+  play_from_3_march(_ => {
+    expect not runs_after(8)
+    for wrong in ["2027-03-10", "2027-03-12", "yes"] {
+      expect not runs_after(0, ["CONFIRM_DATE={wrong}"])
+    }
+
+    expect runs_after(0, ["CONFIRM_DATE=2027-03-11"]) and date_shown() == march(11)
+    check_bo_owes("2, 5, 9", 75)
+    expect runs_after(1) and date_shown() == march(12)
+    expect not runs_after(365)
   })
 }
