@@ -2,17 +2,25 @@
 import calls
 import settings
 import settings { Given }
+import time
 import tzdata
 import zone { Zone }
 import server/backend { Tx, User }
 import server/jobs
 import server/rules
 import ../share/dates
-import ./state { State, database }
+import ./state { Confirmation, State, database }
 
 pub fn zone_from_settings() -> Zone {
   expected: Literal = "a time zone's name, such as America/Los_Angeles"
   settings.parsed("TIME_ZONE", name => tzdata.load(name), expected) else Zone.new_utc()
+}
+
+pub fn confirmation_from_settings() -> Confirmation {
+  expected: Literal = "a date, such as 2027-03-11"
+  Confirmation {
+    date: settings.parsed("CONFIRM_DATE", text => dates.of(try time.Date.parse(text)), expected),
+  }
 }
 
 export query today(_user: User, db: State) -> dates.Date { db.today }

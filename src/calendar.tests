@@ -54,10 +54,12 @@ test "the server doesn't start in a zone that it doesn't know" {
 
 // Stops the server, and starts it once the clock has moved this many days. Returns whether it runs.
 fn runs_after(days: Int, settings: [Text] = []) -> Bool {
-  kill()
+  if program_is_running() { kill() }
   move_clock(24h * days)
+  since = checkpoint()
   start(settings)
   wait(1s)
+  expect since.exit_codes() == if program_is_running() { [] } else { [2] }
   program_is_running()
 }
 
@@ -112,5 +114,43 @@ test "a start eight days later needs that very date confirmed, which confirms no
     check_bo_owes("2, 5, 9", 75)
     expect runs_after(1) and date_shown() == march(12)
     expect not runs_after(365)
+  })
+}
+
+// How many days the clock moves, and what whoever runs the server does then.
+table Jump    | days: Int {
+  back_a_year | -365
+  back_a_week | -7
+  a_day       | 1
+  seven_days  | 7
+  eight_days  | 8
+  a_year      | 365
+}
+
+type Operator = leaves_it_running | restarts | confirms | confirms_the_day_before
+
+test "however the clock moves, the date only follows it forward, by seven days or when confirmed" (
+  moves: [(Jump, Operator); 6],
+) {
+  set_time_limit(5m)
+  play(() => {
+    var on_clock = march(1), expected = march(1), confirmed: dates.Date? = none
+    for (jump, operator) in moves {
+      on_clock += jump.days
+      if operator is :confirms { confirmed = on_clock }
+      if operator is :confirms_the_day_before { confirmed = on_clock - 1 }
+      is_believed = on_clock - expected <= 7 or confirmed == on_clock
+      if is_believed { expected = max(expected, on_clock) }
+
+      if operator is :leaves_it_running and program_is_running() {
+        move_clock(24h * jump.days)
+        wait(2m)
+      } else {
+        setting: Text = "CONFIRM_DATE={dates.on_calendar(confirmed else march(1))}"
+        expect runs_after(jump.days, [setting]) == is_believed
+      }
+
+      if program_is_running() { expect date_shown() == expected }
+    }
   })
 }

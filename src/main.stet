@@ -37,6 +37,7 @@ fn main() {
   routes.config().validate(host)  // so that a bad setting stops it before it upgrades the data
   var page = built_page.load()
   with Given = settings.give(calendar.zone_from_settings()),
+      Given = settings.give(calendar.confirmation_from_settings()),
       saved_state.Store = database.open(state.store_options) {
     // After a deploy, a returning visitor then downloads only what has changed in the scripts.
     earlier_pages.remember(edit page, database.upload_folder().path)

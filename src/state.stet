@@ -1,5 +1,6 @@
 // What the server saves, and the rules that it follows. Rows are held in memory, and each change is
 // synced to a log on disk before the reply is sent.
+import settings { Given }
 import time
 import server/members
 import server/private_rows { Private }
@@ -103,6 +104,9 @@ pub data Tally { day: time.Date, entries: Int }
 // Whether a member was disabled as each date began, from `first` until their next spell.
 pub data Spell { first: Date, is_away: Bool }
 
+// The date that whoever runs the server has confirmed. It's a setting, and isn't saved.
+pub data Confirmation { date: Date? }
+
 pub type State {
   // By user id. Show these to others, and not email addresses.
   pub names: store.Table<Text, UserName, store.InMemory, NameIndexes> = store.Table(),
@@ -200,6 +204,13 @@ pub State is saved_state.Stored {
 
     kept_date = tx.keeps_rule("the date never goes back", today >= before.today)
     proved require kept_date
+
+    is_first_start = before.today == 0
+    kept_pace = tx.keeps_rule(
+      "the date never jumps more than seven days, unless that very date is confirmed",
+      today - before.today <= 7 or is_first_start or Given<Confirmation>.get().date == today,
+    )
+    proved require kept_pace
 
     only_own_name = names.all_changes(before.names, (member_id, _, _) => member_id == tx.user_id)
     tx.guard_rule("only staff can set someone else's name", only_own_name or is_staff)

@@ -395,6 +395,15 @@ test "the date never goes back" {
   expect who_may(current => { current.today = march(2) }).is_empty()
 }
 
+test "the date never jumps more than seven days, unless that very date is confirmed" {
+  expect is_allowed("", current => { current.today = march(10) })
+  with Given = settings.give(Confirmation { date: march(12) }) {
+    expect who_may(current => { current.today = march(11) }).is_empty()
+    expect [11, 12, 13].filter(day => is_allowed("", current => { current.today = march(day) }))
+      == [12]
+  }
+}
+
 test "a horse's regular week is the one that fills its diary" {
   rule = "a horse's regular week is the one that fills its diary"
   expect rule_broken("ann", current => current.horses.put("new", horse_of("ann"))) == rule
