@@ -15,6 +15,9 @@ About the horse:
 - Each acceptance is checked against the week and the diary as they are at that moment, whatever the screen showed.
 - On real dates, a horse never has two rides in a day, a ride while resting, hard rides on consecutive dates, or a Monday-to-Sunday week over that week's limit. Rides already past count.
 
+About the date:
+- The stable's date never goes back, and never jumps more than seven days unless whoever runs the server has confirmed that very date. A first start needs no confirming.
+
 About money:
 - Once a date is over, what's owed for it never changes, and both sides see the same amount.
 - Calling off, resting or cutting a rest short never changes an arrangement's regular days, price or status.
@@ -67,7 +70,7 @@ About horses and proposals:
 
 About the diary:
 - It runs from Monday to Sunday, for this week and the next twelve, in the stable's time zone. Whoever can open the horse sees it.
-- The stable's date never goes back. If its time zone moves west or its clock is set back, it stays where it is until the clock catches up.
+- If the stable's time zone moves west or its clock is set back, its date stays where it is until the clock catches up. If the clock is over seven days ahead, members carry on under the old date, which follows the clock again as soon as that's put right.
 - The regular week fills it. A change to the owner's regular rides and a lower limit start next Monday, which on a Monday is a week away. A higher limit applies at once.
 - An acceptance, or such a change, is flagged and refused if the diary would break, naming the date or week. Regular rides beyond the diary's end count too.
 - A new horse, or one from before there were diaries, starts with this whole week's regular rides. Nothing before that day is charged.

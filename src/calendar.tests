@@ -3,10 +3,11 @@ import server/scenarios {
 }
 import ../share/dates { march }
 import ./account { signed_in }
-import ./days_off { call_off_on }
+import ./days_off { call_off_on, later_events }
 import ./diaries { play_from_3_march, riding }
 import ./main { play }
 import ./statement { check_bo_owes }
+import ./history
 
 with scenarios
 
@@ -37,6 +38,17 @@ test "the date doesn't go back with the clock, or when the zone moves west" {
     wait(16h)
     if each(true, false) { move_clock(0s - 5h) } else { start(["TIME_ZONE=America/Los_Angeles"]) }
     start([])
+    expect date_shown() == march(2)
+  })
+}
+
+test "if the disk is full at midnight, the date turns once it has room" {
+  play(() => {
+    wait(15h - 1m)
+    scenarios.set_disk_fault(:full)
+    wait(5m)
+    scenarios.set_disk_fault(:ok)
+    wait(2m)
     expect date_shown() == march(2)
   })
 }
@@ -96,6 +108,17 @@ test "a running server keeps its date while its clock is a year ahead, and turns
   })
 }
 
+test "what's written while the clock is a year ahead keeps its place in the conversation" {
+  play_from_3_march(it => {
+    move_clock(24h * 365)
+    signed_in("ann").send(Server.history.say(it.agreed, "First"))
+    expect runs_after(-365)
+    ann = signed_in("ann")
+    ann.send(Server.history.say(it.agreed, "Second"))
+    expect later_events(ann, it.agreed) == [:said("First"), :said("Second")]
+  })
+}
+
 test "a start seven days later needs no confirming" {
   play_from_3_march(_ => {
     expect runs_after(7)
@@ -152,5 +175,18 @@ test "however the clock moves, the date only follows it forward, by seven days o
 
       if program_is_running() { expect date_shown() == expected }
     }
+  })
+}
+
+test "a date that turned while the clock was wrong is caught up with once the clock is right" {
+  is_restarted = each(false, true)
+  play(() => {
+    move_clock(24h * 365)
+    wait(16h)
+    if is_restarted { expect runs_after(-365) } else { move_clock(24h * -365) }
+    wait(2m)
+    expect date_shown() == march(2)
+    wait(23h)
+    expect date_shown() == march(3)
   })
 }

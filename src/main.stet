@@ -1,5 +1,6 @@
 // Starts the server, which embeds the built page. Its settings are HOST, PORT, HOSTS, DATA,
-// STET_BEHIND_PROXY, TIME_ZONE, ADMIN_EMAIL, ADMIN_PASSWORD and those in mail_settings.stet.
+// STET_BEHIND_PROXY, TIME_ZONE, CONFIRM_DATE, ADMIN_EMAIL, ADMIN_PASSWORD and those in
+// mail_settings.stet.
 
 import cores
 import settings
@@ -39,9 +40,10 @@ fn main() {
   with Given = settings.give(calendar.zone_from_settings()),
       Given = settings.give(calendar.confirmation_from_settings()),
       saved_state.Store = database.open(state.store_options) {
+    calendar.catch_up_at_start()  // first, since it may refuse the start
+
     // After a deploy, a returning visitor then downloads only what has changed in the scripts.
     earlier_pages.remember(edit page, database.upload_folder().path)
-    calendar.catch_up_at_start()
     people.add_first_admin()
     people.mark_earlier_absences()
     diaries.open_missing()

@@ -41,7 +41,7 @@ pub fn add(edit router: backend.Router) {
   backend.add_sign_out(edit router, database)
   router.background(() => account_mail.send_codes(database))
   router.background(() => account_mail.send_links(database))
-  router.background(() => calendar.catch_up_each_midnight())
+  router.background(() => calendar.follow_clock())
   router.background(() => news_mail.send_queued())
 }
 
