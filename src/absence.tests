@@ -1,14 +1,20 @@
-// What the other side sees and is mailed while someone's account is disabled.
+// What each side sees and is mailed when someone's account is disabled, or enabled again.
 import tasks
 import test_tabs { BrowserTab, css }
 import server/scenarios { Checkpoint, TestClient, checkpoint, kill, set_peer, start, wait }
+import ../share/dates { march }
 import ./account { signed_in }
+import ./cut_short { back_on }
+import ./days_off { call_off_on, later_events, mailed, rest_between }
+import ./diaries { play_from_3_march, wait_days }
+import ./extras { ann_accepts, bo_requests }
 import ./history
 import ./main { play }
 import ./news
 import ./people { disable, enable, id_of }
 import ./proposals { Sharing, arrange, ask, seen_by, share_juniper }
 import ./horses { list_juniper }
+import ./statement { check_bo_owes, wait_for_april }
 
 with scenarios, test_tabs
 
@@ -135,6 +141,74 @@ test "there's a mail for each arrangement, whether its owner or its rider has le
     for id in [agreed, second] {
       expect mails.count(mail => mail.contains("/proposals/{id}")) == 1
     }
+  })
+}
+
+const bo_is_on_again =
+  "Your account is enabled, so your arrangement with Ann for Juniper is on again"
+
+test "a rider who is enabled is mailed once, with when he's charged from and which rides are off" {
+  play_from_3_march(it => {
+    disable("bo")
+    wait_days(5)
+    rest_between(it.ann, it.horse, march(12), march(12))
+    (entries, since) = (later_events(it.ann, it.agreed), quiet_checkpoint())
+    for _ in 0..2 { enable("bo") }
+    expect mailed(since, "bo") == [
+      "{bo_is_on_again}. Rides are charged again from Tuesday 9 March. These regular rides are off: Fri 12 Mar.",
+    ]
+    expect mailed(since, "ann") == ["Bo is back, so your arrangement for Juniper is on again."]
+    expect later_events(it.ann, it.agreed) == entries
+    wait_for_april()
+    check_bo_owes("2, 9, 16, 19, 23, 26, 30", 175)
+  })
+}
+
+test "someone who is enabled while the other side is disabled is told that it's still on hold" {
+  play_from_3_march(_ => {
+    disable("bo")
+    wait_days(5)
+    disable("ann")
+    since = quiet_checkpoint()
+    enable("bo")
+    expect mailed(since, "bo")
+      == ["Your account is enabled, but your arrangement with Ann for Juniper is still on hold."]
+    enable("ann")
+    expect mailed(since, "ann") == [
+      "Your account is enabled, so your arrangement with Bo for Juniper is on again. Rides are charged again from Tuesday 9 March.",
+    ]
+  })
+}
+
+test "someone who is enabled on the day that he was disabled is told that it's charged too" {
+  play_from_3_march(it => {
+    for day in [5, 9] { call_off_on(it.bo, it.horse, march(day)) }
+    ann_accepts(it, bo_requests(it, march(9), :light))
+    since = quiet_checkpoint()
+    disable("bo")
+    enable("bo")
+
+    // He rides on the 9th after all.
+    expect mailed(since, "bo") == [
+      "{bo_is_on_again}. Rides are charged again from Wednesday 3 March. These regular rides are off: Fri 5 Mar.",
+    ]
+  })
+}
+
+test "a late mail to someone who was enabled says if a ride that was off has come back" {
+  play_from_3_march(it => {
+    disable("bo")
+    wait_days(5)
+    rest_between(it.ann, it.horse, march(12), march(12))
+    _ = quiet_checkpoint()
+    set_peer("smtp", :down)
+    enable("bo")
+    back_on(it.ann, it.horse, march(12))
+    wait(10m)
+    since = checkpoint()
+    set_peer("smtp", :ok)
+    expect headlines(since, "bo")
+      .has("{bo_is_on_again} (your riding on Fri 12 Mar has since come back)")
   })
 }
 
