@@ -1,15 +1,15 @@
 // Long runs of drawn steps by four people, on the server and on the model.
 import random { Rng }
-import server/scenarios { kill, start }
+import server/scenarios { checkpoint, kill, start }
 import ./diaries { wait_days }
 import ./main { play }
-import ./model { Action, Decision, Details, Person, Plan, Stable, Step }
-import ./model_calls { Members }
+import ./model { Action, Decision, Details, Mail, Person, Plan, Stable, Step }
+import ./model_calls { Members, mails_since }
 import ./model_diary { longest_run }
 
 with scenarios
 
-test "the server takes and refuses the same steps as a plain model, and shows the same" (
+test "the server takes and refuses the same steps as a plain model, and shows and mails the same" (
   seed: u32,
 ) {
   set_time_limit(5m)
@@ -43,8 +43,10 @@ fn compare_run(seed: u32, step_count: Int) -> Stable {
     age = if rng.chance(0.2) { rng.below(min(screens.size, 8)) } else { 0 }
     step = draw_step(edit rng, screens[number - age])
 
+    since = checkpoint()
     new_id = members.attempt(stable, step)
     expect stable.apply(step, new_id else "") == (new_id is not none)
+    expect in_order(mails_since(since)) == in_order(stable.sent)
     if new_id is not none and step.action is :set_disabled(person, false) {
       members.sign_in_again(person)
     }
@@ -62,6 +64,8 @@ fn compare_run(seed: u32, step_count: Int) -> Stable {
 
   stable
 }
+
+fn in_order(mails: [Mail]) -> List<Mail> { mails.sorted_by(mail => (Int(mail.to), mail.about[..])) }
 
 fn pass_days(edit members: Members, edit stable: Stable, days: Int) {
   wait_days(days)

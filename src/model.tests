@@ -23,7 +23,11 @@ pub data Proposal {
   unread_by: List<Person> = [],
   requests: Map<Int, Int> = Map(),  // points, by date
   charged: List<Int> = [],
+  starts: Int = 0,  // the Monday after it was accepted
 }
+
+// `dates` are all those that the mail names, in order.
+pub data Mail { to: Person, about: Text, dates: List<Int> = [], says_on_hold: Bool = false }
 
 pub type Decision = accept | decline | withdraw | end | revise(Plan) | suggest(Plan)
 
@@ -53,6 +57,7 @@ pub data Stable {
   disabled: List<Person> = [],
   today: Int = 0,
   away_at_dawn: List<Person> = [],
+  sent: List<Mail> = [],  // by the last step
 }
 
 pub fn Stable.pass_midnight(edit self) {
@@ -72,6 +77,7 @@ pub fn Stable.pass_midnight(edit self) {
 // Takes a step, or returns false if it has to be refused. Anything that it adds gets `new_id`.
 pub fn Stable.apply(edit self, step: Step, new_id: Str) -> Bool {
   who = step.who
+  @sent = []
   if @disabled.has(who) { return false }
   match step.action {
     :list(details) => {
@@ -108,7 +114,7 @@ pub fn Stable.apply(edit self, step: Step, new_id: Str) -> Bool {
         terms: Terms { plan, price },
       }
 
-      @proposals[new_id].record(who, "proposed")
+      @record(new_id, who, "proposed")
     }
     :decide(id, seen, decision) =>
       return @proposals[id].terms == seen and @decide(who, id, decision)
@@ -126,7 +132,7 @@ pub fn Stable.apply(edit self, step: Step, new_id: Str) -> Bool {
       return @take_extra_step(who, Ride { date, holder: id, points, is_extra: true }, extra_step)
     :say(id) => {
       if not @proposals[id].has_side(who) { return false }
-      @proposals[id].record(who, "said")
+      @record(id, who, "said")
     }
     :open(id) => {
       if not @proposals[id].has_side(who) { return false }
@@ -134,12 +140,14 @@ pub fn Stable.apply(edit self, step: Step, new_id: Str) -> Bool {
     }
     :set_disabled(person, is_disabled) => {
       if who is not :admin or person is :admin { return false }
+      if @disabled.has(person) == is_disabled { return true }
       @disabled.retain(other => other != person)
-      if not is_disabled { return true }
-      @disabled.push(person)
+      if is_disabled { @disabled.push(person) }
       for _, edit horse in @horses {
-        if horse.owner == person { horse.is_listed = false }
+        if is_disabled and horse.owner == person { horse.is_listed = false }
       }
+
+      @tell_of_absence(person)
     }
   }
 
@@ -177,8 +185,9 @@ fn Stable.decide(edit self, who: Person, id: Str, decision: Decision) -> Bool {
   }
 
   if decision is :end { @proposals[id].requests = Map() }
+  if decision is :accept { @proposals[id].starts = monday_of(@today) + 7 }
   @proposals[id].terms = changed
-  @proposals[id].record(who, word)
+  @record(id, who, word, if decision is :accept { [@proposals[id].starts] } else { [] })
   true
 }
 
@@ -190,7 +199,7 @@ fn Stable.call_off(edit self, who: Person, id: Str, seen: Ride) -> Bool {
   is_own = ride.holder != "" and @proposals[ride.holder].rider == who and ride.date > @today
   if ride != seen or not (is_own or @horses[id].owner == who) { return false }
   @horses[id].diary.call_off(ride)
-  if ride.holder != "" { @proposals[ride.holder].record(who, "called off") }
+  if ride.holder != "" { @record(ride.holder, who, "called off", [ride.date]) }
   true
 }
 
@@ -206,7 +215,7 @@ fn Stable.rest(edit self, who: Person, id: Str, first: Int, last: Int, seen: [Ri
   if lost != seen { return false }
   @horses[id].diary = diary
   for holder in Set.of(lost.map(ride => copy ride.holder)) {
-    if holder != "" { @proposals[holder].record(who, "rested") }
+    if holder != "" { @record(holder, who, "rested", dates_of(lost, holder)) }
   }
 
   true
@@ -221,7 +230,7 @@ fn Stable.cut_short(edit self, who: Person, id: Str, seen: Reopening) -> Bool {
   if diary.cut_short(seen.first) != seen { return false }
   @horses[id].diary = diary
   for holder in Set.of(seen.rides.map(ride => copy ride.holder)) {
-    if holder != "" { @proposals[holder].record(who, "cut short") }
+    if holder != "" { @record(holder, who, "cut short", dates_of(seen.rides, holder)) }
   }
 
   true
@@ -246,7 +255,7 @@ fn Stable.take_extra_step(edit self, who: Person, ride: Ride, step: ExtraStep) -
     _ = @proposals[ride.holder].requests.swap_remove(ride.date)
   }
 
-  @proposals[ride.holder].record(who, "extra {step.name}")
+  @record(ride.holder, who, "extra {step.name}", [ride.date])
   true
 }
 
@@ -255,9 +264,60 @@ fn Stable.may_open(self, who: Person, id: Str) -> Bool {
   @horses[id].is_listed or @horses[id].owner == who or ongoing.any(it => it.rider == who)
 }
 
-fn Proposal.record(edit self, who: Person, word: Str) {
-  @conversation.push((who, word))
-  @unread_by.push(if who == @owner { @rider } else { @owner })
+fn dates_of(rides: [Ride], holder: Str) -> List<Int> {
+  rides.filter(ride => ride.holder == holder).map(ride => ride.date)
+}
+
+const always_mailed: List<Text> = [
+  "accepted", "declined", "ended", "called off", "rested", "cut short", "extra accept", "extra decline",
+]
+
+fn Stable.record(edit self, id: Str, who: Person, word: Str, dates: [Int] = []) {
+  reader = @proposals[id].other_than(who)
+  if always_mailed.has(word) or not @proposals[id].unread_by.has(reader) {
+    @send(Mail { to: reader, about: id, dates })
+  }
+
+  @proposals[id].conversation.push((who, word))
+  @proposals[id].unread_by.push(reader)
+}
+
+fn Stable.send(edit self, mail: Mail) {
+  if not @disabled.has(mail.to) { @sent.push(mail) }
+}
+
+// This person has just been disabled or enabled.
+fn Stable.tell_of_absence(edit self, person: Person) {
+  for id, proposal in copy @proposals {
+    if not proposal.has_side(person) or proposal.terms.status is not :accepted { continue }
+    other = proposal.other_than(person)
+    if @disabled.has(person) {
+      @send(Mail { to: other, about: id, says_on_hold: true })
+    } else if @disabled.has(other) {
+      @send(Mail { to: person, about: id, says_on_hold: true })
+    } else {
+      is_free_today = @away_at_dawn.any(side => proposal.has_side(side))
+      first = if is_free_today { @today + 1 } else { @today }
+      @send(Mail { to: person, about: id, dates: [first] + @regular_dates(id, first, are_on: false) })
+      @send(Mail { to: other, about: id })
+    }
+  }
+}
+
+// The dates from `first` on that are an arrangement's by its regular days, and are on or off.
+fn Stable.regular_dates(self, id: Str, first: Int, are_on: Bool) -> List<Int> {
+  proposal = @proposals[id]
+  var found = List<Int>()
+  for date in max(first, proposal.starts)..monday_of(@today) + 98 {
+    is_on = @horses[proposal.horse].diary.on(date)?.holder == id
+    if proposal.terms.plan[date % 7] > 0 and is_on == are_on { found.push(date) }
+  }
+
+  found
+}
+
+fn Proposal.other_than(self, who: Person) -> Person {
+  if who == @owner { @rider } else { @owner }
 }
 
 fn Proposal.has_side(self, who: Person) -> Bool { who == @owner or who == @rider }

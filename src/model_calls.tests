@@ -1,7 +1,7 @@
 // Takes the model's steps on the real server, and reads back what each person is shown.
 import calls { Edit, Seen }
 import time
-import server/scenarios { TestClient }
+import server/scenarios { Checkpoint, TestClient, wait }
 import ../share/dates { DatedRide, march }
 import ../share/money { Dollars }
 import ../share/profile { Profile }
@@ -11,7 +11,7 @@ import ./days_off { LeftOff, Reopening }
 import ./diaries { DiaryWeek }
 import ./history
 import ./horses { Listing }
-import ./model { Decision, Details, HorseView, Person, Plan, ProposalView, Stable, Step, View }
+import ./model { Decision, Details, HorseView, Mail, Person, Plan, ProposalView, Stable, Step, View }
 import ./model_diary
 import ./news
 import ./people { invited }
@@ -134,6 +134,31 @@ fn decide(client: TestClient, seen: Seen<proposals.Terms>, decision: Decision) {
     :revise(plan) => client.send(Server.proposals.revise(seen, rides_of(plan)))
     :suggest(plan) => client.send(Server.proposals.suggest(seen, rides_of(plan)))
   }
+}
+
+pub fn mails_since(since: Checkpoint) -> List<Mail> {
+  wait(1s)
+  Person.all.flat_map(to => {
+    since.outgoing_calls("MAIL {to.name}@example.com").map(mail => Mail {
+      to,
+      about: (mail.body.cut_text("/proposals/").1 else panic("it has a link")).trim(),
+      dates: dates_named(mail.body),
+      says_on_hold: mail.body.contains("on hold"),
+    })
+  })
+}
+
+// Finds each "5 March" or "5 Mar".
+fn dates_named(text: Str) -> List<Int> {
+  words = text.words().list()
+  var found = List<Int>()
+  for i in 1..words.size {
+    day = words[i - 1].to_int() else continue
+    month = time.month_names.find_where(name => words[i].starts_with(name.first_bytes(3)))
+    found.push(dates.on(1 + (month else panic("a month follows")), day) - march(1))
+  }
+
+  found
 }
 
 pub fn Members.shown_to(self, who: Person, horse_ids: [Text]) -> View {
