@@ -122,7 +122,7 @@ test "an owner's leaving and return are each mailed once, and not for a waiting 
     expect headlines(since, "bo") == [ann_left]
     for _ in 0..2 { enable("ann") }
     expect headlines(since, "bo") == [ann_left, ann_is_back]
-    expect since.outgoing_calls("MAIL").size == 2
+    expect headlines(since, "ann").size == 1 and since.outgoing_calls("MAIL").size == 3
   })
 }
 

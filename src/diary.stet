@@ -74,6 +74,17 @@ pub fn Diary.dates_of(self, holder: Holder, first: Date, last: Int) -> List<Date
   found
 }
 
+// The dates that the regular week gives this holder, but on which they have no ride.
+pub fn Diary.dates_off(self, holder: Holder, first: Date, last: Date) -> List<Date> {
+  var found = List<Date>()
+  for date in first..=last {
+    is_theirs = @plan_in(date / 7).days[date % 7]?.holder == holder
+    if is_theirs and @on(date)?.holder != holder { found.push(date) }
+  }
+
+  found
+}
+
 pub fn Diary.is_resting(self, date: Int) -> Bool { @resting.has(date) }
 
 pub fn Diary.is_resting_throughout(self, first: Date, last: Date) -> Bool {

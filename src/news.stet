@@ -1,6 +1,7 @@
-// Tells each side of a proposal when the other has done something, or has left.
+// Tells each side of a proposal when the other has done something, or has left or come back.
 import server/backend { Tx, User }
 import ../share/dates
+import ../share/dates { Date }
 import ./access
 import ./account
 import ./news_mail
@@ -74,7 +75,42 @@ pub fn tell_of_absence(db: State, edit tx: Tx, absentee_id: Str, has_left: Bool)
       :accepted,
       has_left,
     )
+    if not has_left { welcome_back(db, edit tx, absentee_id, id, proposal) }
   }
+}
+
+// They were sent nothing while they were disabled, and their rides may be about to be charged.
+fn welcome_back(db: State, edit tx: Tx, member_id: Str, id: Str, proposal: Proposal) {
+  other_id = db.other_side(proposal, member_id)
+  (other, horse) = (account.name_of(db, other_id), db.horse_of(proposal))
+  arrangement: Text = "your arrangement with {other} for {horse.profile.name}"
+  if db.absent.has(other_id) {
+    headline: Text = "Your account is enabled, but {arrangement} is still on hold"
+    return news_mail.queue(edit tx, member_id, id, headline, :accepted, other_has_left: true)
+  }
+
+  first = if db.is_on_hold(proposal, db.today) { db.today + 1 } else { db.today }
+  off = dates_off(db, id, proposal, first)
+  news_mail.queue(
+    edit tx,
+    member_id,
+    id,
+    "Your account is enabled, so {arrangement} is on again",
+    :accepted,
+    other_has_left: false,
+    detail: "Rides are charged again from {dates.long(first)}.{off_note(off)}",
+    taken: off.map(date => Int(date)),
+  )
+}
+
+// Nothing beyond the diary's end can be off.
+fn dates_off(db: State, id: Str, proposal: Proposal, first: Date) -> List<Date> {
+  last = dates.last_in_diary(db.today)
+  db.read_diary(proposal.horse_id, diary => diary.dates_off(:arrangement(id), first, last))
+}
+
+fn off_note(off: [Date]) -> Text {
+  if off.is_empty() { "" } else { " These regular rides are off: {dates.listed(off)}." }
 }
 
 // A mail never has a message's text.
@@ -107,7 +143,7 @@ fn for_date(event: Event) -> Text {
   }
 }
 
-fn detail(event: Event, today: dates.Date) -> Text {
+fn detail(event: Event, today: Date) -> Text {
   match event {
     :accepted => "Your rides start in the week of {dates.long(dates.next_monday(today))}."
     :rested(lost) => "That calls off your riding on {dates.listed(lost.map(ride => ride.date))}."

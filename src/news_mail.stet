@@ -20,7 +20,7 @@ data Notice {
   other_has_left: Bool = false,
   detail: Text = "",      // a sentence to follow the headline
   granted: Int? = none,   // the date of the extra ride that this says is on
-  taken: List<Int> = [],  // the dates of the rides that this says a rest took
+  taken: List<Int> = [],  // the dates of the rides that this says are off
   back: List<Int> = [],   // the dates of those that it says have come back
 }
 
@@ -106,7 +106,10 @@ fn headline_now(db: State, notice: Notice) -> Text {
   } else {
     on_again = notice.taken.filter(date => is_riding(db, proposal.horse_id, notice, date))
     off_again = notice.back.filter(date => not is_riding(db, proposal.horse_id, notice, date))
-    headline.add(change_to(on_again, "come back") + change_to(off_again, "been called off"))
+    is_rider = notice.member_id == proposal.rider_id
+    whose: Text = if is_rider { "your" } else { "{account.name_of(db, other_id)}'s" }
+    headline.add(change_to(whose, on_again, "come back"))
+    headline.add(change_to(whose, off_again, "been called off"))
   }
 
   headline
@@ -116,9 +119,9 @@ fn is_riding(db: State, horse_id: Str, notice: Notice, date: Int) -> Bool {
   db.read_diary(horse_id, diary => diary.on(date)?.holder.proposal_id()) == notice.proposal_id
 }
 
-fn change_to(changed: [Int], change: Str) -> Text {
+fn change_to(whose: Str, changed: [Int], change: Str) -> Text {
   if changed.is_empty() { return "" }
-  " (your riding on {dates.listed(changed.map(date => dates.Date(date)))} has since {change})"
+  " ({whose} riding on {dates.listed(changed.map(date => dates.Date(date)))} has since {change})"
 }
 
 table postscript(status: Status) -> Str {

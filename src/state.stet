@@ -157,6 +157,11 @@ pub fn State.was_away(self, user_id: Str, date: Date) -> Bool {
   all.last_where(spell => spell.first <= date)?.is_away == true
 }
 
+// Whether either side was disabled as this date began, or will be as things stand.
+pub fn State.is_on_hold(self, proposal: Proposal, date: Date) -> Bool {
+  @was_away(proposal.rider_id, date) or @was_away(@horse_of(proposal).owner_id, date)
+}
+
 pub fn State.entries_today(self, user_id: Str, now: Moment) -> Int {
   if @tallies.get(user_id) is some(tally) and tally.day == time.date(now) {
     tally.entries
