@@ -7,6 +7,7 @@ import ./account { signed_in }
 import ./cut_short { back_on }
 import ./days_off { call_off_on, later_events, mailed, rest_between }
 import ./diaries { play_from_3_march, wait_days }
+import ./diary_pages { shown_on }
 import ./extras { ann_accepts, bo_requests }
 import ./history
 import ./main { play }
@@ -14,7 +15,7 @@ import ./news
 import ./people { disable, enable, id_of }
 import ./proposals { Sharing, arrange, ask, seen_by, share_juniper }
 import ./horses { list_juniper }
-import ./statement { check_bo_owes, wait_for_april }
+import ./statement { bill, check_bo_owes, wait_for_april }
 
 with scenarios, test_tabs
 
@@ -277,5 +278,85 @@ test "in whatever order the mails come, each one tells the truth about who has l
       expect says_left != is_back
       expect mail.body.contains("has since ended") == (is_ended and not mail.contains(late))
     }
+  })
+}
+
+// ## A ride that's charged all the same
+
+const friday_stands = "Your ride on Friday 5 March stands, and is charged."
+
+// The days of March on which the rider's My week has a ride.
+fn days_in_my_week(rider: TestClient) -> List<Int> {
+  tab = rider.open_tab("/my-week")
+  List.filled_by(14, i => i + 1).filter(day => shown_on(tab, day) != "No ride")
+}
+
+test "a rider whose owner is disabled on the day of a ride is told that it stands, and still sees it" {
+  play_from_3_march(it => {
+    wait_days(2)
+    since = checkpoint()
+    disable("ann")
+    expect mailed(since, "bo") == ["{ann_left}. {friday_stands}"]
+    expect days_in_my_week(it.bo) == [2, 5]
+    wait_days(1)
+    expect bill(it.bo) == "Ann: 2, 5 = 50.00; pays 50.00, receives 0.00"
+  })
+}
+
+test "if she's disabled on a day with no ride of his, his mail names none" {
+  play_from_3_march(it => {
+    wait_days(1)
+    since = checkpoint()
+    disable("ann")
+    expect mailed(since, "bo") == ["{ann_left}."] and days_in_my_week(it.bo) == [2]
+    wait_days(2)
+    expect bill(it.bo) == "Ann: 2 = 25.00; pays 25.00, receives 0.00"
+    expect days_in_my_week(it.bo) == [2]
+  })
+}
+
+test "an ending on the day of a ride says that it stands, whichever side is told" {
+  is_by_owner = each(true, false)
+  play_from_3_march(it => {
+    wait_days(2)
+    (since, ender) = (checkpoint(), if is_by_owner { copy it.ann } else { copy it.bo })
+    ender.send(Server.proposals.end(seen_by(ender, it.agreed)))
+    expect mailed(since, "bo") + mailed(since, "ann")
+      == if is_by_owner {
+        ["Ann ended your arrangement for Juniper. {friday_stands}"]
+      } else {
+        [
+          "Bo ended your arrangement for Juniper. Bo's ride on Friday 5 March stands, and is charged.",
+        ]
+      }
+
+    wait_days(1)
+    check_bo_owes("2, 5", 50)
+  })
+}
+
+test "a ride on a date that began on hold isn't charged, so no mail says that it stands" {
+  play_from_3_march(it => {
+    disable("ann")
+    wait_days(2)
+    enable("ann")
+    (since, ann) = (quiet_checkpoint(), signed_in("ann"))
+    ann.send(Server.proposals.end(seen_by(ann, it.agreed)))
+    expect mailed(since, "bo") == ["Ann ended your arrangement for Juniper."]
+  })
+}
+
+test "a late mail doesn't say that a ride stands, if it has been called off" {
+  play_from_3_march(it => {
+    wait_days(2)
+    set_peer("smtp", :down)
+    it.ann.send(Server.proposals.end(seen_by(it.ann, it.agreed)))
+    call_off_on(it.ann, it.horse, march(5))
+    wait(10m)
+    since = checkpoint()
+    set_peer("smtp", :ok)
+    expect headlines(since, "bo").has(
+      "Ann ended your arrangement for Juniper (your riding on Fri 5 Mar has since been called off)"
+    )
   })
 }
