@@ -9,7 +9,7 @@ import ../share/workload { Limit }
 import ./access
 import ./diary { Diary }
 import ./horses
-import ./sides { may_see }
+import ./sides { may_see, owed }
 import ./state { State, database }
 import ./week { Booking, Holder, Week }
 
@@ -81,6 +81,18 @@ pub data OwnRide { date: Date, effort: Effort, horse_id: Text, horse: Text, is_e
 
 // The user's own rides from this Monday on, to the end of next week or of the whole diary.
 export query mine(user: User, db: State, is_whole: Bool) -> List<OwnRide> {
+  // A rider is shown each ride in those weeks that he has been charged for, or is going to be.
+  spec monday = db.today / 7 * 7
+  claim succeeds and every id: Text, date: Date {
+    if db.proposals.row(id) is some(saved)
+        and saved.rider_id == user.id
+        and saved.status is :accepted | :ended
+        and monday <= date < monday + if is_whole { 91 } else { 14 }
+        and owed(db, id, date) is not none {
+      any ride in result { ride.date == date and ride.horse_id == saved.horse_id }
+    }
+  }
+
   last = if is_whole { dates.last_in_diary(db.today) } else { dates.next_monday(db.today) + 6 }
   var rides = List<OwnRide>()
   for id, horse in access.own_horses(db, user) { rides += rides_of(db, id, horse, :owner, last) }

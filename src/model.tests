@@ -61,17 +61,20 @@ pub data Stable {
 }
 
 pub fn Stable.pass_midnight(edit self) {
-  for id, edit proposal in @proposals {
-    is_ridden = @horses[proposal.horse].diary.on(@today)?.holder == id
-    if is_ridden and not @away_at_dawn.any(person => proposal.has_side(person)) {
-      proposal.charged.push(@today)
-    }
-
-    _ = proposal.requests.swap_remove(@today)
+  for id in @proposals.keys() {
+    @proposals[id].charged += @charged_tonight(id)
+    _ = @proposals[id].requests.swap_remove(@today)
   }
 
   @today += 1
   @away_at_dawn = @disabled
+}
+
+// Today's date, if it's going to be charged under this arrangement.
+fn Stable.charged_tonight(self, id: Str) -> List<Int> {
+  proposal = @proposals[id]
+  is_ridden = @horses[proposal.horse].diary.on(@today)?.holder == id
+  if is_ridden and not @away_at_dawn.any(side => proposal.has_side(side)) { [@today] } else { [] }
 }
 
 // Takes a step, or returns false if it has to be refused. Anything that it adds gets `new_id`.
@@ -187,7 +190,13 @@ fn Stable.decide(edit self, who: Person, id: Str, decision: Decision) -> Bool {
   if decision is :end { @proposals[id].requests = Map() }
   if decision is :accept { @proposals[id].starts = monday_of(@today) + 7 }
   @proposals[id].terms = changed
-  @record(id, who, word, if decision is :accept { [@proposals[id].starts] } else { [] })
+  named: List<Int> = match decision {
+    :accept => [@proposals[id].starts]
+    :end => @charged_tonight(id)
+    else => []
+  }
+
+  @record(id, who, word, named)
   true
 }
 
@@ -292,9 +301,9 @@ fn Stable.tell_of_absence(edit self, person: Person) {
     if not proposal.has_side(person) or proposal.terms.status is not :accepted { continue }
     other = proposal.other_than(person)
     if @disabled.has(person) {
-      @send(Mail { to: other, about: id, says_on_hold: true })
+      @send(Mail { to: other, about: id, dates: @charged_tonight(id), says_on_hold: true })
     } else if @disabled.has(other) {
-      @send(Mail { to: person, about: id, says_on_hold: true })
+      @send(Mail { to: person, about: id, dates: @charged_tonight(id), says_on_hold: true })
     } else {
       is_free_today = @away_at_dawn.any(side => proposal.has_side(side))
       first = if is_free_today { @today + 1 } else { @today }
@@ -450,7 +459,9 @@ pub fn Stable.shown_to(self, who: Person) -> View {
 
 fn Stable.is_in_my_week(self, who: Person, horse: Horse, ride: Ride) -> Bool {
   proposal = @proposals.get(ride.holder) else return horse.owner == who
-  proposal.rider == who and (proposal.terms.status is :ended or not @disabled.has(horse.owner))
+  is_charged = (proposal.charged + @charged_tonight(ride.holder)).has(ride.date)
+  proposal.rider == who
+    and (is_charged or proposal.terms.status is :ended or not @disabled.has(horse.owner))
 }
 
 fn Stable.horse_view(self, who: Person, id: Str) -> HorseView {
