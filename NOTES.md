@@ -20,6 +20,7 @@ About the date:
 
 About money:
 - Once a date is over, what's owed for it never changes, and both sides see the same amount.
+- A rider's My week shows every ride in its weeks that they're charged for.
 - Calling off, resting or cutting a rest short never changes an arrangement's regular days, price or status.
 
 About who may do what:
@@ -63,7 +64,8 @@ About horses and proposals:
 - The two sides can still write to each other after a proposal is closed. Nothing in a conversation can be edited or removed.
 - What one side does is marked as new for the other, until their page has shown it. Replying doesn't clear the mark by itself.
 - An acceptance, a refusal, an ending, a call-off, a rest, a rest that's cut short or an answer to a request is always mailed to the other side, with any dates. Anything else is only mailed if they've seen all that came before it. A mail never has a message's text.
-- A mail that can't be sent is tried for three days. If its proposal has closed by the time that it goes, or a ride that it grants or brings back has been called off, or one that it says is off has come back, it says so.
+- A mail that says an arrangement is on hold or has ended also names that day's ride, if it's going to be charged, whichever side it's for.
+- A mail that can't be sent is tried for three days. If its proposal has closed by the time that it goes, or a ride that it says is on has been called off, or one that it says is off has come back, it says so.
 - A horse is never deleted. One that's taken off the board gets no new proposals, and keeps those that it has. Anyone who opens it is told that it isn't on the board, except its owner and riders with a waiting proposal or an arrangement on it.
 - A past rider keeps their closed proposal and its conversation. While the horse is off the board, those have just its name and drawing, its owner's name, and the proposal's own days, dates and price.
 - Up to four alternatives are offered, closest first: the same rides on other days, and then easier or fewer rides. They and an owner's suggestion fit the regular week, and are flagged if the diary has no room for them.
@@ -107,7 +109,7 @@ About joining and names:
 About a member who has left, which means that staff have disabled their account:
 - Their horses come off the board, and stay off until they put them back. Their proposals can't be accepted.
 - Their waiting proposals and arrangements say "Ann has left" to the other side, in place of the usual standing. Closed ones look as before.
-- The other side's My week lists the arrangement, but leaves its rides out of the days, the count and the sums.
+- The other side's My week lists the arrangement, but leaves its rides out of the regular week's days, count and sums. A rider's dated rides keep just those that are charged.
 - Nothing ends by itself. An arrangement keeps its days and points in the horse's week and diary until it's ended.
 - Disabling or enabling them mails the other side once for each arrangement, and not for a waiting proposal. Repeating either sends nothing.
 - Whoever is enabled is mailed too, once for each arrangement. It says from which date rides are charged again, and lists the regular dates from then on that have no ride. That date is tomorrow, or today if today was never on hold. If the other side is still disabled, it says instead that the arrangement is still on hold.

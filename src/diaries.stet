@@ -97,13 +97,18 @@ export query mine(user: User, db: State, is_whole: Bool) -> List<OwnRide> {
   var rides = List<OwnRide>()
   for id, horse in access.own_horses(db, user) { rides += rides_of(db, id, horse, :owner, last) }
   for id, saved in access.own_proposals(db, user) {
-    if saved.status is not (:accepted | :ended) { continue }
-    horse = db.horse_of(saved)
-    if saved.status is :accepted and db.absent.has(horse.owner_id) { continue }
-    rides += rides_of(db, saved.horse_id, horse, :arrangement(id), last)
+    if saved.status is :accepted | :ended { rides += rides_under(db, id, saved, last) }
   }
 
   rides
+}
+
+// While the owner is away, an arrangement only shows the rides that are charged all the same.
+fn rides_under(db: State, id: Text, saved: state.Proposal, last: Date) -> List<OwnRide> {
+  horse = db.horse_of(saved)
+  rides = rides_of(db, saved.horse_id, horse, :arrangement(id), last)
+  is_on_hold = saved.status is :accepted and db.absent.has(horse.owner_id)
+  rides.filter(ride => not is_on_hold or db.is_charged(id, saved, ride.date))
 }
 
 fn rides_of(

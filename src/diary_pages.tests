@@ -279,7 +279,7 @@ test "an owner adds an extra ride of her own" {
   })
 }
 
-test "My week leads with a member's own dated rides, and leaves out those of an owner who has left" {
+test "My week leads with a member's own dated rides, and only the charged ones of an owner who has left" {
   play_from_3_march(it => {
     _ = it.bo.send(Server.horses.add(biscuit()))
     call_off_on(it.bo, it.horse, march(5))
@@ -301,7 +301,9 @@ test "My week leads with a member's own dated rides, and leaves out those of an 
     expect it.ann.open_tab("/my-week").texts(css(".summary")) == ["2 rides", "2 rides"]
     disable("ann")
     wait(15s)
-    expect tab.texts(css(".summary")) == List.filled(13, "1 ride")
+    expect tab.texts(css(".summary"))[0] == "2 rides"
+    expect tab.texts(css(".summary"))[1..] == List.filled(12, "1 ride")
+    expect shown_on(tab, 2) == "Juniper Moderate"
   })
 }
 

@@ -5,14 +5,13 @@ import ../share/dates { Date }
 import ./access
 import ./account
 import ./news_mail
+import ./news_mail { Notice }
 import ./sides { is_side }
 import ./state { Event, Proposal, State }
 
 // `entry_id` is the entry in the conversation that has just been added.
 pub fn tell_other_side(edit db: State, edit tx: Tx, proposal_id: Str, entry_id: Str, event: Event) {
-  claim before news_mail.queue(_, member_id, about, _, _, _, _, _, _, _) {
-    is_side(old db, member_id, about)
-  }
+  claim before news_mail.queue(_, notice) { is_side(old db, notice.member_id, notice.proposal_id) }
 
   proposal = db.proposals.get(proposal_id) else panic("a proposal is saved before its entries")
   reader_id = db.other_side(proposal, tx.user_id)
@@ -21,86 +20,106 @@ pub fn tell_other_side(edit db: State, edit tx: Tx, proposal_id: Str, entry_id: 
   is_outcome = event is :accepted | :declined | :ended | :called_off(_) | :rested(_)
     or event is :cut_rest_short(_) | :accepted_request(_) | :declined_request(_)
   if is_outcome or not db.unread.has((reader_id, proposal_id)) {
-    mail(db, edit tx, reader_id, proposal_id, proposal, event)
+    news_mail.queue(edit tx, about_step(db, tx.user_id, proposal_id, proposal, event))
   }
 
   db.unread.put((reader_id, proposal_id), entry_id)
 }
 
-fn mail(
-  db: State,
-  edit tx: Tx,
-  reader_id: Str,
-  proposal_id: Str,
-  proposal: Proposal,
-  event: Event,
-) {
-  // With this, the proofs of the rules needn't read how a mail is worded.
-  claim tx.now == (old tx).now and tx.user_id == (old tx).user_id and tx.role == (old tx).role
+fn about_step(db: State, author_id: Str, id: Text, proposal: Proposal, event: Event) -> Notice {
+  (author, horse) = (account.name_of(db, author_id), db.horse_of(proposal))
+  notice = Notice {
+    member_id: db.other_side(proposal, author_id),
+    proposal_id: id,
+    headline: "{author} {deed(event)} {horse.profile.name}{for_date(event)}",
+    status: proposal.status,
+  }
 
-  (author, horse) = (account.name_of(db, tx.user_id), db.horse_of(proposal))
-  headline: Text = "{author} {deed(event)} {horse.profile.name}{for_date(event)}"
-  news_mail.queue(
-    edit tx,
-    reader_id,
-    proposal_id,
-    headline,
-    proposal.status,
-    other_has_left: false,
-    detail: detail(event, db.today),
-    granted: if event is :accepted_request(ride) { ride.date } else { none },
-    taken: if event is :rested(lost) { lost.map(ride => Int(ride.date)) } else { [] },
-    back: if event is :cut_rest_short(back) { back.map(ride => Int(ride.date)) } else { [] },
-  )
+  match event {
+    :accepted => Notice {
+      ..notice,
+      detail: "Your rides start in the week of {dates.long(dates.next_monday(db.today))}.",
+    }
+    :ended => with_todays_ride(db, proposal, notice)
+    :accepted_request(ride) => Notice { ..notice, granted: ride.date }
+    :rested(lost) => Notice {
+      ..notice,
+      detail: "That calls off your riding on {dates.listed(lost.map(ride => ride.date))}.",
+      taken: lost.map(ride => Int(ride.date)),
+    }
+    :cut_rest_short(back) => Notice {
+      ..notice,
+      detail: "That brings back your riding on {dates.listed(back.map(ride => ride.date))}.",
+      back: back.map(ride => Int(ride.date)),
+    }
+    else => notice
+  }
+}
+
+// A hold or an ending only takes the rides after today.
+fn with_todays_ride(db: State, proposal: Proposal, notice: Notice) -> Notice {
+  if not db.is_charged(notice.proposal_id, proposal, db.today) { return notice }
+  whose = news_mail.whose_ride(db, proposal, notice.member_id, "Your")
+  Notice {
+    ..notice,
+    detail: "{whose} ride on {dates.long(db.today)} stands, and is charged.",
+    stands: db.today,
+  }
 }
 
 // Staff have just disabled or enabled this member. It's no step of theirs, so it leaves no mark.
 pub fn tell_of_absence(db: State, edit tx: Tx, absentee_id: Str, has_left: Bool) {
-  claim before news_mail.queue(_, member_id, about, _, _, _, _, _, _, _) {
-    is_side(db, member_id, about)
-      and is_side(db, absentee_id, about)
-      and db.proposals.row(about)?.status == :accepted
+  claim before news_mail.queue(_, notice) {
+    is_side(db, notice.member_id, notice.proposal_id)
+      and is_side(db, absentee_id, notice.proposal_id)
+      and db.proposals.row(notice.proposal_id)?.status == :accepted
   }
 
-  name = account.name_of(db, absentee_id)
-  (change, effect) = if has_left { ("has left", "on hold") } else { ("is back", "on again") }
   for id, proposal in access.arrangements_of(db, absentee_id) {
-    horse = db.horse_of(proposal)
-    headline: Text = "{name} {change}, so your arrangement for {horse.profile.name} is {effect}"
-    news_mail.queue(
-      edit tx,
-      db.other_side(proposal, absentee_id),
-      id,
-      headline,
-      :accepted,
-      has_left,
-    )
-    if not has_left { welcome_back(db, edit tx, absentee_id, id, proposal) }
+    news_mail.queue(edit tx, about_absence(db, absentee_id, id, proposal, has_left))
+    if not has_left { news_mail.queue(edit tx, welcome_back(db, absentee_id, id, proposal)) }
   }
 }
 
+fn about_absence(db: State, absentee_id: Str, id: Text, proposal: Proposal, has_left: Bool) -> Notice {
+  (name, horse) = (account.name_of(db, absentee_id), db.horse_of(proposal))
+  (change, effect) = if has_left { ("has left", "on hold") } else { ("is back", "on again") }
+  notice = Notice {
+    member_id: db.other_side(proposal, absentee_id),
+    proposal_id: id,
+    headline: "{name} {change}, so your arrangement for {horse.profile.name} is {effect}",
+    status: :accepted,
+    other_has_left: has_left,
+  }
+
+  if has_left { with_todays_ride(db, proposal, notice) } else { notice }
+}
+
 // They were sent nothing while they were disabled, and their rides may be about to be charged.
-fn welcome_back(db: State, edit tx: Tx, member_id: Str, id: Str, proposal: Proposal) {
+fn welcome_back(db: State, member_id: Str, id: Text, proposal: Proposal) -> Notice {
   other_id = db.other_side(proposal, member_id)
   (other, horse) = (account.name_of(db, other_id), db.horse_of(proposal))
   arrangement: Text = "your arrangement with {other} for {horse.profile.name}"
   if db.absent.has(other_id) {
-    headline: Text = "Your account is enabled, but {arrangement} is still on hold"
-    return news_mail.queue(edit tx, member_id, id, headline, :accepted, other_has_left: true)
+    return with_todays_ride(db, proposal, Notice {
+      member_id,
+      proposal_id: id,
+      headline: "Your account is enabled, but {arrangement} is still on hold",
+      status: :accepted,
+      other_has_left: true,
+    })
   }
 
   first = if db.is_on_hold(proposal, db.today) { db.today + 1 } else { db.today }
   off = dates_off(db, id, proposal, first)
-  news_mail.queue(
-    edit tx,
+  Notice {
     member_id,
-    id,
-    "Your account is enabled, so {arrangement} is on again",
-    :accepted,
-    other_has_left: false,
+    proposal_id: id,
+    headline: "Your account is enabled, so {arrangement} is on again",
+    status: :accepted,
     detail: "Rides are charged again from {dates.long(first)}.{off_note(off)}",
     taken: off.map(date => Int(date)),
-  )
+  }
 }
 
 // Nothing beyond the diary's end can be off.
@@ -139,16 +158,6 @@ fn for_date(event: Event) -> Text {
       | :accepted_request(ride)
       | :declined_request(ride)
       | :withdrew_request(ride) => " for {dates.long(ride.date)}"
-    else => ""
-  }
-}
-
-fn detail(event: Event, today: Date) -> Text {
-  match event {
-    :accepted => "Your rides start in the week of {dates.long(dates.next_monday(today))}."
-    :rested(lost) => "That calls off your riding on {dates.listed(lost.map(ride => ride.date))}."
-    :cut_rest_short(back) =>
-      "That brings back your riding on {dates.listed(back.map(ride => ride.date))}."
     else => ""
   }
 }

@@ -9,19 +9,20 @@ import ../share/dates
 import ./account
 import ./account_mail
 import ./mail_settings { Mailer }
-import ./state { State, Status, database }
+import ./state { Proposal, State, Status, database }
 
 // `status` and `other_has_left` are as they were when this was queued.
-data Notice {
+pub data Notice {
   member_id: Text,
   proposal_id: Text,
   headline: Text,
   status: Status? = none,
   other_has_left: Bool = false,
-  detail: Text = "",      // a sentence to follow the headline
+  detail: Text = "",      // what follows the headline
   granted: Int? = none,   // the date of the extra ride that this says is on
   taken: List<Int> = [],  // the dates of the rides that this says are off
   back: List<Int> = [],   // the dates of those that it says have come back
+  stands: Int? = none,    // the date of the one that it says is charged despite a hold or an ending
 }
 
 Notice is Json { is_saved = true }
@@ -34,30 +35,7 @@ Notices is jobs.Queue {
 }
 
 // The mail is only sent if the change is saved.
-pub fn queue(
-  edit tx: Tx,
-  member_id: Str,
-  proposal_id: Str,
-  headline: Str,
-  status: Status,
-  other_has_left: Bool,
-  detail: Str = "",
-  granted: Int? = none,
-  taken: [Int] = [],
-  back: [Int] = [],
-) {
-  Notices {}.add(edit tx, member_id, Notice {
-    member_id,
-    proposal_id,
-    headline,
-    status,
-    other_has_left,
-    detail,
-    granted,
-    taken,
-    back,
-  })
-}
+pub fn queue(edit tx: Tx, notice: Notice) { Notices {}.add(edit tx, notice.member_id, notice) }
 
 // Sends the mail until the server stops. account_mail logs what's wrong with the settings.
 pub fn send_queued() {
@@ -98,6 +76,11 @@ fn headline_now(db: State, notice: Notice) -> Text {
     headline.add(" ({account.name_of(db, other_id)} has since {change})")
   }
 
+  whose = whose_ride(db, proposal, notice.member_id, "your")
+  if notice.stands is some(date) and not is_riding(db, proposal.horse_id, notice, date) {
+    headline.add(change_to(whose, [date], "been called off"))
+  }
+
   if proposal.status != notice.status {
     headline.add(postscript(proposal.status))
   } else if notice.granted is some(date) {
@@ -106,13 +89,16 @@ fn headline_now(db: State, notice: Notice) -> Text {
   } else {
     on_again = notice.taken.filter(date => is_riding(db, proposal.horse_id, notice, date))
     off_again = notice.back.filter(date => not is_riding(db, proposal.horse_id, notice, date))
-    is_rider = notice.member_id == proposal.rider_id
-    whose: Text = if is_rider { "your" } else { "{account.name_of(db, other_id)}'s" }
     headline.add(change_to(whose, on_again, "come back"))
     headline.add(change_to(whose, off_again, "been called off"))
   }
 
   headline
+}
+
+// As in "Bo's", unless it's for the rider himself to read.
+pub fn whose_ride(db: State, proposal: Proposal, reader_id: Str, own: Str) -> Text {
+  if reader_id == proposal.rider_id { own } else { "{account.name_of(db, proposal.rider_id)}'s" }
 }
 
 fn is_riding(db: State, horse_id: Str, notice: Notice, date: Int) -> Bool {

@@ -162,6 +162,17 @@ pub fn State.is_on_hold(self, proposal: Proposal, date: Date) -> Bool {
   @was_away(proposal.rider_id, date) or @was_away(@horse_of(proposal).owner_id, date)
 }
 
+// Whether this arrangement has a ride on a date, which has been charged or is going to be.
+pub fn State.is_charged(self, id: Text, proposal: Proposal, date: Date) -> Bool {
+  claim if @proposals.row(id) == proposal { result == (owed(self, id, date) is not none) }
+
+  is_ridden = @read_diary(proposal.horse_id, diary => {
+    date >= diary.opened and diary.on(date)?.holder == :arrangement(id)
+  })
+
+  is_ridden and not @is_on_hold(proposal, date)
+}
+
 pub fn State.entries_today(self, user_id: Str, now: Moment) -> Int {
   if @tallies.get(user_id) is some(tally) and tally.day == time.date(now) {
     tally.entries
