@@ -77,11 +77,19 @@ pub fn tell_of_absence(db: State, edit tx: Tx, absentee_id: Str, has_left: Bool)
 
   for id, proposal in access.arrangements_of(db, absentee_id) {
     news_mail.queue(edit tx, about_absence(db, absentee_id, id, proposal, has_left))
-    if not has_left { news_mail.queue(edit tx, welcome_back(db, absentee_id, id, proposal)) }
+    if not has_left {
+      news_mail.queue(edit tx, welcome_back(db, absentee_id, id, proposal))
+    }
   }
 }
 
-fn about_absence(db: State, absentee_id: Str, id: Text, proposal: Proposal, has_left: Bool) -> Notice {
+fn about_absence(
+  db: State,
+  absentee_id: Str,
+  id: Text,
+  proposal: Proposal,
+  has_left: Bool,
+) -> Notice {
   (name, horse) = (account.name_of(db, absentee_id), db.horse_of(proposal))
   (change, effect) = if has_left { ("has left", "on hold") } else { ("is back", "on again") }
   notice = Notice {

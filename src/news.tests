@@ -1,11 +1,18 @@
 import test_tabs { css }
-import server/scenarios { checkpoint, kill, last_as_reply, set_peer, start, wait }
+import server/scenarios {
+  TestClient, checkpoint, kill, last_as_reply, move_clock, set_peer, start, wait,
+}
+import ../share/dates { march }
 import ../share/rides { Rides }
 import ./access { Action }
-import ./account { joined }
+import ./account { joined, signed_in }
+import ./days_off { mailed, read_news }
+import ./diaries { play_from_3_march, wait_days }
+import ./extras { ann_accepts, bo_requests }
 import ./history
 import ./horses { juniper, list_juniper }
 import ./main { play }
+import ./people { disable, enable }
 import ./proposals { ask, seen_by }
 
 with scenarios
@@ -98,6 +105,70 @@ test "with a message still unread, only an acceptance, a refusal or an ending is
     wait(1m)
     expect since.outgoing_calls("MAIL bo@example.com").size == Int(action is :accept | :decline)
     expect since.outgoing_calls("MAIL ann@example.com").size == Int(action is :end)
+  })
+}
+
+test "a request is always mailed, and a mark only holds back other mail for a day" {
+  play_from_3_march(it => {
+    read_news(it.ann, it.agreed)
+    since = checkpoint()
+    ann_accepts(it, bo_requests(it, march(6), :light))
+    wait_days(7)
+    _ = bo_requests(it, march(13), :light)
+    wait(1m)
+    it.bo.send(Server.history.say(it.agreed, "Juniper looks lame"))
+    expect mailed(since, "ann") == [
+      "Bo asked for an extra ride on Juniper for Saturday 6 March.",
+      "Bo asked for an extra ride on Juniper for Saturday 13 March.",
+    ]
+
+    wait(25h - 2m)
+    next_day = checkpoint()
+    for _ in 0..2 {
+      it.bo.send(Server.history.say(it.agreed, "She's still lame"))
+    }
+
+    expect mailed(next_day, "ann") == ["Bo wrote to you about Juniper."]
+    expect not since.outgoing_calls("MAIL").any(mail => mail.contains("lame"))
+    expect it.ann.send(Server.proposals.one(it.agreed)).has_news
+    read_news(it.ann, it.agreed)
+    expect not it.ann.send(Server.proposals.one(it.agreed)).has_news
+  })
+}
+
+// Whether Ann is mailed when this rider writes.
+fn is_message_mailed(rider: TestClient, id: Str) -> Bool {
+  wait(1s)
+  since = checkpoint()
+  rider.send(Server.history.say(id, "Hello"))
+  not mailed(since, "ann").is_empty()
+}
+
+test "the 24 hours run from the last mail, and not from the last message or a restart" {
+  play_from_3_march(it => {
+    expect is_message_mailed(it.bo, it.agreed)
+    wait(24h - 90s)
+    start([])
+    expect not is_message_mailed(it.bo, it.agreed)
+    expect is_message_mailed(it.bo, it.agreed)
+  })
+}
+
+test "a mail from while the clock was a year ahead doesn't hold back the next for a year" {
+  play_from_3_march(it => {
+    move_clock(24h * 365)
+    expect is_message_mailed(signed_in("bo"), it.agreed)
+    move_clock(24h * -365)
+    expect is_message_mailed(signed_in("bo"), it.agreed)
+  })
+}
+
+test "a mail that wasn't sent, since its reader was disabled, holds back no other" {
+  play_from_3_march(it => {
+    disable("ann")
+    expect not is_message_mailed(it.cy, it.waiting)
+    enable("ann")
+    expect is_message_mailed(it.cy, it.waiting)
   })
 }
 
