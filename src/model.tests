@@ -58,6 +58,9 @@ pub data Stable {
   today: Int = 0,
   away_at_dawn: List<Person> = [],
   sent: List<Mail> = [],  // by the last step
+
+  // A run's days are 24 hours apart, and each one's steps take a few minutes.
+  mailed_today: List<(Person, Text)> = [],
 }
 
 pub fn Stable.pass_midnight(edit self) {
@@ -67,6 +70,7 @@ pub fn Stable.pass_midnight(edit self) {
   }
 
   @today += 1
+  @mailed_today = []
   @away_at_dawn = @disabled
 }
 
@@ -278,12 +282,13 @@ fn dates_of(rides: [Ride], holder: Str) -> List<Int> {
 }
 
 const always_mailed: List<Text> = [
-  "accepted", "declined", "ended", "called off", "rested", "cut short", "extra accept", "extra decline",
+  "accepted", "declined", "ended", "called off", "rested", "cut short", "extra request", "extra accept", "extra decline",
 ]
 
 fn Stable.record(edit self, id: Str, who: Person, word: Str, dates: [Int] = []) {
   reader = @proposals[id].other_than(who)
-  if always_mailed.has(word) or not @proposals[id].unread_by.has(reader) {
+  is_held_back = @proposals[id].unread_by.has(reader) and @mailed_today.has((reader, Text(id)))
+  if always_mailed.has(word) or not is_held_back {
     @send(Mail { to: reader, about: id, dates })
   }
 
@@ -292,7 +297,9 @@ fn Stable.record(edit self, id: Str, who: Person, word: Str, dates: [Int] = []) 
 }
 
 fn Stable.send(edit self, mail: Mail) {
-  if not @disabled.has(mail.to) { @sent.push(mail) }
+  if @disabled.has(mail.to) { return }
+  @sent.push(mail)
+  @mailed_today.push((mail.to, mail.about))
 }
 
 // This person has just been disabled or enabled.
