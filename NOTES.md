@@ -63,7 +63,7 @@ About horses and proposals:
 - A rider has at most one waiting proposal for each horse. Once it's accepted, they can propose more days.
 - The two sides can still write to each other after a proposal is closed. Nothing in a conversation can be edited or removed.
 - What one side does is marked as new for the other, until their page has shown it. Replying doesn't clear the mark by itself.
-- An acceptance, a refusal, an ending, a call-off, a rest, a rest that's cut short or an answer to a request is always mailed to the other side, with any dates. Anything else is only mailed if they've seen all that came before it. A mail never has a message's text.
+- An acceptance, a refusal, an ending, a call-off, a rest, a rest that's cut short, a request or an answer to one is always mailed to the other side, with any dates. Anything else is mailed unless they have a "New" mark on that proposal and were mailed about it in the last 24 hours, counted from when that mail was queued. What's held back isn't mailed later. A mail never has a message's text.
 - A mail that says an arrangement is on hold or has ended also names that day's ride, if it's going to be charged, whichever side it's for.
 - A mail that can't be sent is tried for three days. If its proposal has closed by the time that it goes, or a ride that it says is on has been called off, or one that it says is off has come back, it says so.
 - A horse is never deleted. One that's taken off the board gets no new proposals, and keeps those that it has. Anyone who opens it is told that it isn't on the board, except its owner and riders with a waiting proposal or an arrangement on it.

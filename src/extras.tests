@@ -163,13 +163,14 @@ test "a request can't be accepted once its rider has left, and an ending drops i
   })
 }
 
-test "each step adds one entry, each answer is mailed, and the limit of 300 only stops a request" {
+test "each step adds one entry, each request and answer is mailed, and the limit of 300 only stops a request" {
   set_time_limit(5m)
   play_from_3_march(it => {
     read_news(it.ann, it.agreed)
     since = checkpoint()
     requests = [6, 6, 13, 20].map(day => bo_requests(it, march(day), :light))
-    expect mailed(since, "ann") == ["Bo asked for an extra ride on Juniper for Saturday 6 March."]
+    expect mailed(since, "ann")
+      == [6, 13, 20].map(day => "Bo asked for an extra ride on Juniper for Saturday {day} March.")
     for member in [copy it.ann, copy it.bo] { use_up_entries(member, it.agreed) }
     expect bo_requests(it, march(27), :light) fails e and e.message.contains("as you can today")
     for _ in 0..2 {
@@ -188,6 +189,7 @@ test "each step adds one entry, each answer is mailed, and the limit of 300 only
       :withdrew_request(requests[3].value),
     ]
     expect mailed(since, "bo") == [
+      "Ann wrote to you about Juniper.",
       "Ann accepted your extra ride on Juniper for Saturday 6 March.",
       "Ann declined your extra ride on Juniper for Saturday 13 March.",
     ]

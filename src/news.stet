@@ -11,16 +11,21 @@ import ./state { Event, Proposal, State }
 
 // `entry_id` is the entry in the conversation that has just been added.
 pub fn tell_other_side(edit db: State, edit tx: Tx, proposal_id: Str, entry_id: Str, event: Event) {
-  claim before news_mail.queue(_, notice) { is_side(old db, notice.member_id, notice.proposal_id) }
+  claim before news_mail.queue(_, _, notice) {
+    is_side(old db, notice.member_id, notice.proposal_id)
+  }
 
   proposal = db.proposals.get(proposal_id) else panic("a proposal is saved before its entries")
   reader_id = db.other_side(proposal, tx.user_id)
 
-  // One mail is enough until they've looked, unless this settles whether some rides take place.
-  is_outcome = event is :accepted | :declined | :ended | :called_off(_) | :rested(_)
-    or event is :cut_rest_short(_) | :accepted_request(_) | :declined_request(_)
-  if is_outcome or not db.unread.has((reader_id, proposal_id)) {
-    news_mail.queue(edit tx, about_step(db, tx.user_id, proposal_id, proposal, event))
+  // Until they've looked, one mail a day is enough, unless this settles whether some rides take
+  // place, or asks for one.
+  is_urgent = event is :accepted | :declined | :ended | :called_off(_) | :rested(_)
+    or event is :cut_rest_short(_) | :requested(_) | :accepted_request(_) | :declined_request(_)
+  is_held_back = db.unread.has((reader_id, proposal_id))
+    and news_mail.was_sent_lately(db, reader_id, proposal_id, tx.now)
+  if is_urgent or not is_held_back {
+    news_mail.queue(edit db, edit tx, about_step(db, tx.user_id, proposal_id, proposal, event))
   }
 
   db.unread.put((reader_id, proposal_id), entry_id)
@@ -68,17 +73,17 @@ fn with_todays_ride(db: State, proposal: Proposal, notice: Notice) -> Notice {
 }
 
 // Staff have just disabled or enabled this member. It's no step of theirs, so it leaves no mark.
-pub fn tell_of_absence(db: State, edit tx: Tx, absentee_id: Str, has_left: Bool) {
-  claim before news_mail.queue(_, notice) {
-    is_side(db, notice.member_id, notice.proposal_id)
-      and is_side(db, absentee_id, notice.proposal_id)
-      and db.proposals.row(notice.proposal_id)?.status == :accepted
+pub fn tell_of_absence(edit db: State, edit tx: Tx, absentee_id: Str, has_left: Bool) {
+  claim before news_mail.queue(_, _, notice) {
+    is_side(old db, notice.member_id, notice.proposal_id)
+      and is_side(old db, absentee_id, notice.proposal_id)
+      and (old db).proposals.row(notice.proposal_id)?.status == :accepted
   }
 
   for id, proposal in access.arrangements_of(db, absentee_id) {
-    news_mail.queue(edit tx, about_absence(db, absentee_id, id, proposal, has_left))
+    news_mail.queue(edit db, edit tx, about_absence(db, absentee_id, id, proposal, has_left))
     if not has_left {
-      news_mail.queue(edit tx, welcome_back(db, absentee_id, id, proposal))
+      news_mail.queue(edit db, edit tx, welcome_back(db, absentee_id, id, proposal))
     }
   }
 }

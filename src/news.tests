@@ -62,7 +62,7 @@ test "a message that crosses a reply stops being new once it's shown, so the nex
   })
 }
 
-test "each outcome is mailed, but messages are only mailed once until they're read" {
+test "each outcome is mailed, but messages are only mailed once a day until they're read" {
   play(() => {
     (ann, bo) = (joined("ann"), joined("bo"))
     since = checkpoint()

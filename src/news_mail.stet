@@ -35,7 +35,19 @@ Notices is jobs.Queue {
 }
 
 // The mail is only sent if the change is saved.
-pub fn queue(edit tx: Tx, notice: Notice) { Notices {}.add(edit tx, notice.member_id, notice) }
+pub fn queue(edit db: State, edit tx: Tx, notice: Notice) {
+  Notices {}.add(edit tx, notice.member_id, notice)
+
+  // `send` drops a mail to someone who is disabled.
+  if not db.absent.has(notice.member_id) {
+    db.mailed.put((notice.member_id, notice.proposal_id), tx.now)
+  }
+}
+
+// A time that's still to come was saved by a wrong clock, and doesn't count.
+pub fn was_sent_lately(db: State, member_id: Str, proposal_id: Str, now: Moment) -> Bool {
+  db.mailed.get((member_id, proposal_id)) is some(last) and last <= now < last + 24h
+}
 
 // Sends the mail until the server stops. account_mail logs what's wrong with the settings.
 pub fn send_queued() {

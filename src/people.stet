@@ -149,6 +149,6 @@ export mutation set_disabled(
 
   if is_disabled != was_disabled {
     add_spell(edit db, id, Spell { first: db.today + 1, is_away: is_disabled })
-    news.tell_of_absence(db, edit tx, id, is_disabled)
+    news.tell_of_absence(edit db, edit tx, id, is_disabled)
   }
 }

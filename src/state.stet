@@ -119,6 +119,9 @@ pub type State {
   // The id of the latest entry that a member hasn't seen, by their id and the proposal's.
   pub unread: store.Table<(Text, Text), Text> = store.Table(),
 
+  // When a member was last mailed about a proposal, by their id and the proposal's.
+  pub mailed: store.Table<(Text, Text), Moment> = store.Table(),
+
   pub tallies: store.Table<Text, Tally> = store.Table(),  // by user id
 
   // The ids of the members whom staff have disabled, since a query can't read their accounts.
@@ -208,6 +211,7 @@ pub State is saved_state.Stored {
       proposals,
       history,
       unread,
+      mailed: _,
       tallies,
       absent,
       spells,
