@@ -195,7 +195,7 @@ fn Stable.decide(edit self, who: Person, id: Str, decision: Decision) -> Bool {
   if decision is :accept { @proposals[id].starts = monday_of(@today) + 7 }
   @proposals[id].terms = changed
   named: List<Int> = match decision {
-    :accept => [@proposals[id].starts]
+    :accept => [@first_ride(id) else panic("it has rides")] + @dates_off(id, @today)
     :end => @charged_tonight(id)
     else => []
   }
@@ -314,22 +314,36 @@ fn Stable.tell_of_absence(edit self, person: Person) {
     } else {
       is_free_today = @away_at_dawn.any(side => proposal.has_side(side))
       first = if is_free_today { @today + 1 } else { @today }
-      @send(Mail { to: person, about: id, dates: [first] + @regular_dates(id, first, are_on: false) })
+      @send(Mail { to: person, about: id, dates: [first] + @dates_off(id, first) })
       @send(Mail { to: other, about: id })
     }
   }
 }
 
-// The dates from `first` on that are an arrangement's by its regular days, and are on or off.
-fn Stable.regular_dates(self, id: Str, first: Int, are_on: Bool) -> List<Int> {
+// The dates from `first` on that are an arrangement's by its regular days, but have no ride of its.
+fn Stable.dates_off(self, id: Str, first: Int) -> List<Int> {
   proposal = @proposals[id]
   var found = List<Int>()
-  for date in max(first, proposal.starts)..monday_of(@today) + 98 {
+  for date in max(first, proposal.starts)..monday_of(@today) + 91 {
     is_on = @horses[proposal.horse].diary.on(date)?.holder == id
-    if proposal.terms.plan[date % 7] > 0 and is_on == are_on { found.push(date) }
+    if proposal.terms.plan[date % 7] > 0 and not is_on { found.push(date) }
   }
 
   found
+}
+
+// The first regular ride that it would be charged for, as things stand, unless that's over.
+fn Stable.first_ride(self, id: Str) -> Int? {
+  proposal = @proposals[id]
+  var diary = copy @horses[proposal.horse].diary
+  is_waiting = proposal.terms.status is :waiting and @has_room_for(id)
+  if is_waiting { diary.repeat(id, proposal.terms.plan, monday_of(@today) + 7) }
+  if not is_waiting and proposal.terms.status is not :accepted { return none }
+  goes_on = is_waiting or not @disabled.any(side => proposal.has_side(side))
+  charged = proposal.charged + @charged_tonight(id)
+  regular = dates_of(diary.rides.filter(ride => not ride.is_extra), id)
+  first = try regular.filter(date => charged.has(date) or (date > @today and goes_on)).min()
+  if first < @today { none } else { first }
 }
 
 fn Proposal.other_than(self, who: Person) -> Person {
@@ -393,6 +407,7 @@ pub data ProposalView {
   terms: Terms,
   conversation: List<Text>,
   fits: Bool,                        // whether it's waiting, and there's room for it
+  first_ride: Int?,
   requests: List<(Int, Int, Bool)>,  // the date, the points and whether it fits
   has_news: Bool,
   other_has_left: Bool,
@@ -444,6 +459,7 @@ pub fn Stable.shown_to(self, who: Person) -> View {
       terms: proposal.terms,
       conversation: proposal.conversation.map(((author, word)) => "{author.label()} {word}"),
       fits: proposal.terms.status is :waiting and @has_room_for(id),
+      first_ride: @first_ride(id),
       requests: proposal.requests
         .map((date, points) => {
           (
