@@ -56,6 +56,7 @@ About horses and proposals:
 - One account may list 200 horses, including those that are off the board. It may add 300 messages and steps of proposals in a day, in UTC, and a proposal with a note is two. A request for an extra ride is such a step, and so is each entry for a rest that's cut short.
 - A rider can send a proposal that doesn't fit, since the owner may want to make room for it. It's flagged, and can't be accepted until it fits.
 - An arrangement's rides start on the Monday after it's accepted. Ending it drops its requests and its rides after today, with no notice period.
+- An arrangement names its first regular ride that isn't rested, called off or on hold, until that date is over. So does a waiting proposal that fits, and one that doesn't just gives next Monday's week. The mail about an acceptance names that ride, and lists all those that rests take.
 - A reload loses rides that were picked and not sent, and the form's text is then only quoted in a notice.
 - An owner can't lower the limit or move their own rides in a way that breaks the week. They have to end an arrangement first.
 - Accepting a proposal, or taking suggested days, first quotes the days and their cost. The answer is to just those, and is refused if they've changed.

@@ -2,8 +2,8 @@
 // and nothing has to happen as the days pass.
 import server/store
 import ../share/clashes { Clash }
-import ../share/dates { Date, WeekNumber, next_monday }
-import ../share/rides { Effort }
+import ../share/dates { Date, WeekNumber, next_monday, weekday, weeks_in_diary }
+import ../share/rides { Effort, Rides }
 import ./week { Booking, Holder, Week }
 
 const weekdays = [0, 1, 2, 3, 4, 5, 6]
@@ -126,9 +126,29 @@ pub fn Diary.points_in(self, week: WeekNumber) -> Int {
   weekdays.sum(day => @on(7 * week + day)?.effort.points else 0)
 }
 
-// Whether this week's plan has a regular ride for this holder.
-pub fn Diary.has_begun(self, holder: Holder, today: Date) -> Bool {
-  not @plan_in(today / 7).rides_of(holder).is_empty()
+// The date of an arrangement's first regular ride that counts, unless that's over.
+pub fn Diary.first_ride(self, holder: Holder, today: Date, counts: fn(Date) -> Bool) -> Date? {
+  // One that's in the first week is older than the diary.
+  if @is_in_plan(holder, @opened) { return none }
+  for date in reverse @opened..today {
+    if not @is_in_plan(holder, date) { break }
+    if @regular_on(date)?.holder == holder and counts(date) { return none }
+  }
+
+  ahead(today).first_where(date => @regular_on(date)?.holder == holder and counts(date))
+}
+
+// The date of the first of these regular rides, if they were to start next Monday.
+pub fn Diary.first_ride_of(self, rides: Rides, today: Date) -> Date? {
+  ahead(next_monday(today)).first_where(date => rides.has(weekday(date)) and not @is_resting(date))
+}
+
+// Enough dates to reach a whole week beyond the diary's end, where no ride can be off.
+fn ahead(first: Date) -> List<Date> { List.filled_by(7 * (weeks_in_diary + 1), days => first + days) }
+
+// Whether the regular week gave this holder any ride in this date's week.
+fn Diary.is_in_plan(self, holder: Holder, date: Date) -> Bool {
+  @plan_in(date / 7).days.any(booking => booking?.holder == holder)
 }
 
 fn Diary.plan_in(self, week: Int) -> read Week {

@@ -45,17 +45,17 @@ test "an open diary turns by itself at midnight" {
   })
 }
 
-test "an acceptance says that its rides start next Monday, until they have" {
+test "an acceptance names its first ride, until that is over" {
   play_from_3_march(it => {
     (tab, since) = (it.ann.open_tab("/proposals/{it.waiting}"), checkpoint())
     tab.click("Accept")
-    expect tab.has_text(css("dialog"), "These rides would start in the week of Monday 8 March.")
+    expect tab.has_text(css("dialog"), "The first of these rides would be on Wednesday 10 March.")
     tab.click("Yes, accept")
-    expect tab.texts(css(".start")) == ["These rides start in the week of Monday 8 March."]
+    expect tab.texts(css(".start")) == ["The first of these rides is on Wednesday 10 March."]
     tab.close()
-    wait_days(4)
+    wait_days(7)
     expect last_as_reply(since.outgoing_calls("MAIL cy@example.com"))
-      .contains("Your rides start in the week of Monday 8 March.")
+      .contains("Your first ride is on Wednesday 10 March.")
     expect it.cy.send(Server.proposals.one(it.waiting)).starts is not none
     wait_days(1)
     expect it.cy.open_tab("/proposals/{it.waiting}").count(css(".start")) == 0

@@ -228,9 +228,6 @@ fn diary_view(weeks: [DiaryWeek]) -> List<Text> {
 fn proposal_view(client: TestClient, proposal: proposals.Proposal) -> ProposalView {
   terms = proposal.terms
   entries = client.send(Server.history.entries(terms.id))
-  fits = terms.status is :waiting
-    and proposal.details?.load.fits(terms.rides) == true
-    and proposal.clashes.is_empty()
   ProposalView {
     owner: proposal.horse.owner,
     horse: proposal.details.map(horse => horse_view(horse)),
@@ -242,8 +239,10 @@ fn proposal_view(client: TestClient, proposal: proposals.Proposal) -> ProposalVi
       suggestion: terms.suggestion.map(rides => plan_of(rides)),
     },
     conversation: entries.map(entry => "{entry.author} {word_for(entry.event)}"),
-    fits,
-    first_ride: if fits or terms.status is :accepted { proposal.starts.map(date => date - march(1)) } else { none },
+    fits: terms.status is :waiting
+      and proposal.details?.load.fits(terms.rides) == true
+      and proposal.clashes.is_empty(),
+    first_ride: if proposal.starts is some(:first_ride(date)) { date - march(1) } else { none },
     requests: client.send(Server.extras.requests(terms.id))
       .filter(it => not it.has_lapsed)
       .map(it => (it.date - march(1), it.ride.effort.points, it.clashes.is_empty())),

@@ -41,10 +41,7 @@ fn about_step(db: State, author_id: Str, id: Text, proposal: Proposal, event: Ev
   }
 
   match event {
-    :accepted => Notice {
-      ..notice,
-      detail: "Your rides start in the week of {dates.long(dates.next_monday(db.today))}.",
-    }
+    :accepted => with_first_ride(db, proposal, notice)
     :ended => with_todays_ride(db, proposal, notice)
     :accepted_request(ride) => Notice { ..notice, granted: ride.date }
     :rested(lost) => Notice {
@@ -58,6 +55,17 @@ fn about_step(db: State, author_id: Str, id: Text, proposal: Proposal, event: Ev
       back: back.map(ride => Int(ride.date)),
     }
     else => notice
+  }
+}
+
+fn with_first_ride(db: State, proposal: Proposal, notice: Notice) -> Notice {
+  first = db.first_ride(notice.proposal_id, proposal) else panic("no rest goes beyond the diary")
+  off = dates_off(db, notice.proposal_id, proposal, db.today)
+  Notice {
+    ..notice,
+    detail: "Your first ride is on {dates.long(first)}.{off_note(off)}",
+    taken: off.map(date => Int(date)),
+    back: [first],
   }
 }
 

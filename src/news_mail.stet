@@ -21,7 +21,7 @@ pub data Notice {
   detail: Text = "",      // what follows the headline
   granted: Int? = none,   // the date of the extra ride that this says is on
   taken: List<Int> = [],  // the dates of the rides that this says are off
-  back: List<Int> = [],   // the dates of those that it says have come back
+  back: List<Int> = [],   // the dates of those that it says are on
   stands: Int? = none,    // the date of the one that it says is charged despite a hold or an ending
 }
 

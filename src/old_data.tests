@@ -85,6 +85,12 @@ test "a horse from before there were diaries starts with this whole week's rides
   })
 }
 
+test "an arrangement from before there were diaries isn't said to have its first ride to come" {
+  play_on_saved(files_before_diaries, 0, () => {
+    expect signed_in("bo").send(Server.proposals.mine()) is [agreed] and agreed.starts is none
+  })
+}
+
 test "someone who was disabled already isn't charged until the date after he's back" {
   play_on_saved(saved_files, 4, () => {
     wait_days(7)

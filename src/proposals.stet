@@ -22,13 +22,16 @@ import ./state { Event, Message, State, Status }
 // refused if they've changed since.
 pub data Terms { id: Text, rides: Rides, price: Price, status: Status, suggestion: Rides? }
 
+// When regular rides start. A proposal that doesn't fit has no first ride, and just gives its week.
+pub type Start = first_ride(Date) | week_of(monday: Date)
+
 // A proposal, as one of its two sides sees it.
 pub data Proposal {
   terms: Terms,
   horse: Nameplate,
   details: Horse?,  // none if the user can no longer open the horse
   clashes: List<Clash>,  // why the diary has no room for it, if it's waiting
-  starts: Date?,  // the Monday from which its rides would start, unless they have or it's closed
+  starts: Start?,  // none if its rides have started, or it's on hold or closed
   rider: Text,
   changed_at: Moment,
   has_news: Bool,
@@ -50,13 +53,13 @@ fn shown(db: State, user: User, id: Str, saved: state.Proposal) -> Proposal {
   claim result.terms == terms_of(id, saved)
   claim (result.details is not none) == may_see(db, user.id, saved.horse_id)
 
-  horse_id = saved.horse_id
+  (horse_id, clashes) = (saved.horse_id, clashes_of(db, id, saved))
   Proposal {
     terms: terms_of(id, saved),
     horse: horses.nameplate(db, user, horse_id, db.horse_of(saved)),
     details: access.find_horse(db, user, horse_id).map(it => horses.shown(db, user, horse_id, it)),
-    clashes: clashes_of(db, id, saved),
-    starts: start_of(db, id, saved),
+    starts: start_of(db, id, saved, clashes),
+    clashes,
     rider: account.name_of(db, saved.rider_id),
     changed_at: saved.changed_at,
     has_news: access.last_unread(db, user, id) is not none,
@@ -70,11 +73,12 @@ fn clashes_of(db: State, id: Str, saved: state.Proposal) -> List<Clash> {
   diaries.clashes_with(db, saved.horse_id, db.horse_of(saved).week, :arrangement(id), saved.rides)
 }
 
-fn start_of(db: State, id: Str, saved: state.Proposal) -> Date? {
+fn start_of(db: State, id: Str, saved: state.Proposal, clashes: [Clash]) -> Start? {
   if not saved.status.is_open() { return none }
-  has_begun = saved.status is :accepted
-    and db.read_diary(saved.horse_id, diary => diary.has_begun(:arrangement(id), db.today))
-  if has_begun { none } else { next_monday(db.today) }
+  if saved.status is :accepted { return :first_ride(try db.first_ride(id, saved)) }
+  fits = clashes.is_empty() and db.horse_of(saved).week.workload().fits(saved.rides)
+  if not fits { return :week_of(next_monday(db.today)) }
+  :first_ride(try db.read_diary(saved.horse_id, diary => diary.first_ride_of(saved.rides, db.today)))
 }
 
 // The proposals that the user has made or been sent, with the latest to change first.

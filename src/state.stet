@@ -176,6 +176,13 @@ pub fn State.is_charged(self, id: Text, proposal: Proposal, date: Date) -> Bool 
   is_ridden and not @is_on_hold(proposal, date)
 }
 
+// The date of an arrangement's first regular ride that's really on, unless that's over.
+pub fn State.first_ride(self, id: Text, proposal: Proposal) -> Date? {
+  @read_diary(proposal.horse_id, diary => {
+    diary.first_ride(:arrangement(id), @today, date => not @is_on_hold(proposal, date))
+  })
+}
+
 pub fn State.entries_today(self, user_id: Str, now: Moment) -> Int {
   if @tallies.get(user_id) is some(tally) and tally.day == time.date(now) {
     tally.entries

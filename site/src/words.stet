@@ -23,9 +23,12 @@ pub fn other_side(proposal: Proposal) -> Text {
   if proposal.horse.is_mine { proposal.rider } else { proposal.horse.owner }
 }
 
-// This is empty once the rides have started, or if they never will.
+// This is empty once the rides have started, or if none is coming.
 pub fn start_note(proposal: Proposal) -> Text {
-  monday = proposal.starts else return ""
-  verb = if proposal.terms.status is :waiting { "would start" } else { "start" }
-  "These rides {verb} in the week of {dates.long(monday)}."
+  verb = if proposal.terms.status is :waiting { "would be" } else { "is" }
+  match proposal.starts {
+    none => ""
+    some(:first_ride(date)) => "The first of these rides {verb} on {dates.long(date)}."
+    some(:week_of(monday)) => "These rides would start in the week of {dates.long(monday)}."
+  }
 }
