@@ -1,8 +1,8 @@
 // The diary, through the page.
 import test_tabs { BrowserTab, css }
 import server/scenarios { checkpoint, last_as_reply, wait }
-import ../share/dates { march }
-import ../share/rides { Rides }
+import ../share/dates { DatedRide, march }
+import ../share/rides { Effort, Rides }
 import ./days_off { call_off_on, rest_between }
 import ./account { signed_in }
 import ./diaries { edit_juniper, play_from_3_march, wait_days }
@@ -220,6 +220,38 @@ test "an owner is told if no rides come back, and which would stay off, so she c
     }
 
     expect [13, 14, 15].map(day => shown_on(tab, day)) == ["Free", "Free", "You Hard"]
+  })
+}
+
+test "an owner is told how much room a week needs for all the rides that would stay off" {
+  play_from_3_march(it => {
+    rest_between(it.ann, it.horse, march(11), march(12))
+    for (day, effort) in [(10, Effort.moderate), (13, :hard)] {
+      it.ann.send(Server.extras.add_own(it.horse, DatedRide { date: march(day), effort }))
+    }
+
+    tab = it.ann.open_tab("/horses/{it.horse}/diary")
+    tab.click("Cut short, back on Thursday 11 March")
+    expect tab.has_text(css("dialog"), "The week of 8 March needs 2 more points of room for both.")
+    expect not tab.has_text(css("dialog"), "1 point")
+    expect tab.texts(css("dialog .alert :is(b, li)")) == [
+      "2 rides no longer fit, and would stay off for good.",
+      "Thursday 11 March, light (You).",
+      "Friday 12 March, light (Bo).",
+    ]
+    for button in [
+      "Keep resting",
+      "Call off Wednesday 10 March",
+      "Yes, call it off",
+      "Cut short, back on Thursday 11 March",
+    ] {
+      tab.click(button)
+    }
+
+    expect tab.count(css("dialog .alert")) == 0
+    tab.click("Yes, cut it short")
+    expect [11, 12].map(day => shown_on(tab, day)) == ["You Light", "Bo Light"]
+    expect tab.texts(css(".summary"))[1] == "10 of 10 points"
   })
 }
 

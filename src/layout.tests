@@ -6,7 +6,7 @@ import ../share/dates { DatedRide, march }
 import ../share/rides { Rides }
 import ./account { joined, joined_as, signed_in }
 import ./days_off { rest_between }
-import ./diaries { wait_days }
+import ./diaries { play_from_3_march, wait_days }
 import ./extras
 import ./history
 import ./horses { juniper, list_juniper }
@@ -130,6 +130,28 @@ test "a resting date's button fits its box in the narrowest week of seven column
     tab.resize(790, 800)
     expect tab.bounding_boxes(css(".dated-week li")).all(box => box.width < 100)
     expect not tab.overflows_horizontally(css(".dated-week :is(li, button)"))
+  })
+}
+
+test "on a phone, the warning that a ride would stay off comes first, and stands out" {
+  set_time_limit(5m)
+
+  // The lower window is too short for the whole question.
+  height = each(800, 400)
+  play_from_3_march(it => {
+    rest_between(it.ann, it.horse, dates.on(4, 5), dates.on(5, 16))
+    it.ann.send(Server.extras.add_own(it.horse, DatedRide { date: dates.on(4, 4), effort: :hard }))
+    tab = it.ann.open_tab("/horses/{it.horse}/diary")
+    tab.resize(390, height)
+    tab.click("Cut short, back on Monday 5 April")
+    warning = css("dialog .alert.danger")
+    rides = css("dialog p.muted", showing: "brings back 23 rides")
+    expect tab.has_text(warning, "would stay off for good")
+      and tab.has_text(warning, "Monday 5 April, hard (You)")
+    (frame, box) = (tab.bounding_box(css("dialog")), tab.bounding_box(warning))
+    bottom = box.y + box.height
+    expect 0 <= frame.y <= box.y and bottom <= frame.y + frame.height <= F64(height)
+    expect bottom <= tab.bounding_box(rides).y
   })
 }
 
