@@ -255,6 +255,52 @@ test "an owner is told how much room a week needs for all the rides that would s
   })
 }
 
+// Whether the question about cutting a rest short leaves a ride off, and the most points it names.
+fn room_asked_for(tab: BrowserTab, first: Int) -> (Bool, Int) {
+  tab.click("Cut short, back on {dates.long(march(first))}")
+  question = tab.texts(css("dialog")).join("")
+  tab.click("Keep resting")
+  named = question.split_text(" point").list().reversed()[1..].map(before => {
+    before.replace(" more", "").cut_last(' ').1?.to_int() else panic("a number comes first")
+  })
+
+  (question.contains("stay off"), named.max() else 0)
+}
+
+type Weekday = Int where 0 <= it <= 6
+type TightLimit = Int where 7 <= it <= 10
+
+test "the room that an owner is told to make is just enough to bring every ride back" (
+  ends: [Weekday; 2],
+  limit: TightLimit,
+) {
+  set_time_limit(5m)
+  play_from_3_march(it => {
+    (first, last) = (8 + min(ends[0], ends[1]), 8 + max(ends[0], ends[1]))
+    edit_juniper(it.ann, it.horse, listing => { listing.limit = limit })
+    rest_between(it.ann, it.horse, march(first), march(last))
+
+    // She adds whichever of these fit. None of them makes hard days in a row.
+    for (day, effort) in [
+      (13, Effort.hard),
+      (10, :hard),
+      (14, :moderate),
+      (13, :light),
+      (14, :light),
+    ] {
+      _ = it.ann.post_call(Server.extras.add_own(it.horse, DatedRide { date: march(day), effort }))
+    }
+
+    tab = it.ann.open_tab("/horses/{it.horse}/diary")
+    (is_any_off, needed) = room_asked_for(tab, first)
+    expect is_any_off == (needed > 0)
+    for more in 1..=needed {
+      edit_juniper(it.ann, it.horse, listing => { listing.limit = limit + more })
+      expect room_asked_for(tab, first) == (more < needed, needed - more)
+    }
+  })
+}
+
 test "a rider is warned that an extra doesn't fit, sends it, and the owner makes room and accepts" {
   play_from_3_march(it => {
     rider = it.bo.open_tab("/horses/{it.horse}/diary")
