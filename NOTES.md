@@ -83,7 +83,7 @@ About the diary:
 - Each step adds an entry and a "New" mark to the arrangement that it touches, and a rest adds one to each that loses rides. That entry has just those rides, and not the rest's own dates. Repeating a step adds nothing.
 - To cut a rest short, the owner picks a resting date as the first day back. That opens it and the resting dates that follow without a gap, whichever rests they came from.
 - The rides that were taken from those dates come back, and are charged as usual. Those are the regular rides as they now stand, and the extras that had been agreed. An ended arrangement gets nothing back.
-- She's first shown the dates and the rides, and is refused if those have changed. Each arrangement that gets rides back gets one entry, with just its own. A repeat is refused, since that date is no longer a day of rest.
+- She's first shown the dates and the rides, and is refused if those have changed. Any rides that would stay off come first, as a warning, with the points of room that each week needs for all of its own. Each arrangement that gets rides back gets one entry, with just its own. A repeat is refused, since that date is no longer a day of rest.
 - A day on which nobody rides says "Free", in the regular week as in the diary.
 - My week leads with the member's own dated rides for this week and the next, and can show the later ones.
 

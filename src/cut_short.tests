@@ -201,13 +201,27 @@ test "a ride whose room has been used is quoted as staying off, and isn't told o
 
     seen = quote_for(it.ann, it.horse, march(8))
     expect quoted_rides(seen) == ["Mon 8 Mar You", "Tue 9 Mar Bo", "Thu 11 Mar You"]
-    expect seen.value.left_off is [friday]
-      and (friday.ride.date, friday.rider) == (march(12), "Bo")
-      and friday.clashes == [:over_limit(march(8), 1)]
+    expect seen.value.left_off is [week]
+      and (week.monday, week.points_short) == (march(8), 1)
+      and week.rides is [friday]
+      and (friday.ride.date, friday.rider, friday.clashes.size) == (march(12), "Bo", 0)
     it.ann.send(Server.days_off.cut_short(it.horse, seen))
     expect points_of(it.ann, it.horse)[1] == 10 and brought_back(it.bo, it.agreed) == ["Tue 9 Mar"]
     wait_for_april()
     check_bo_owes("2, 5, 9, 16, 19, 23, 26, 30", 200)
+  })
+}
+
+test "each week is told the room that it needs, which is none if only a hard day is in the way" {
+  play_from_3_march(it => {
+    rest_between(it.ann, it.horse, march(8), march(18))
+    for (day, effort) in [(7, rides.Effort.hard), (20, :hard), (21, :moderate)] {
+      it.ann.send(Server.extras.add_own(it.horse, DatedRide { date: march(day), effort }))
+    }
+
+    expect quote_for(it.ann, it.horse, march(8)).value.left_off
+        .map(week => (week.rides.map(off => off.ride.date), week.points_short))
+      == [([march(8)], 0), ([march(16)], 2)]
   })
 }
 

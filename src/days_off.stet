@@ -4,7 +4,7 @@ import calls { Seen }
 import server/backend { Tx, User }
 import server/private_rows
 import ../share/clashes { Clash }
-import ../share/dates { Date, DatedRide }
+import ../share/dates { Date, DatedRide, monday_of }
 import ./access
 import ./calendar
 import ./diaries
@@ -141,9 +141,13 @@ export mutation rest(
 }
 
 // What cutting a rest short would do, from the first day back to the rest's last date.
-pub data Reopening { first: Date, last: Date, rides: List<Ride>, left_off: List<LeftOff> }
+pub data Reopening { first: Date, last: Date, rides: List<Ride>, left_off: List<CrowdedWeek> }
 
-// A ride that can't come back, since its room has been used meanwhile.
+// A week's rides that can't come back, since their room has been used meanwhile. `points_short` is
+// how much more room it needs for all of them, and is 0 if its limit isn't in the way.
+pub data CrowdedWeek { key monday: Date, rides: List<LeftOff>, points_short: Int }
+
+// `clashes` has what's in this ride's way, apart from its week's limit.
 pub data LeftOff { ride: DatedRide, rider: Text, clashes: List<Clash> }
 
 export query quote_cut_short(user: User, db: State, horse_id: Text, first: Date) -> Reopening {
@@ -168,13 +172,23 @@ fn reopened(db: State, user: User, horse_id: Str, first: Date) -> (Reopening, Di
       left_off.push(LeftOff {
         ride: DatedRide { date, effort: booking.effort },
         rider: horses.rider_label(db, user, horse, booking.holder),
-        clashes: diary.clashes_with_extra(date, booking.effort),
+        clashes: diary.clashes_with_extra(date, booking.effort)
+          .filter(it => it is not :over_limit(_, _)),
       })
     }
   }
 
   rides = shown_between(db, user, horse, diary, first, last)
-  (Reopening { first, last, rides, left_off }, diary)
+  (Reopening { first, last, rides, left_off: by_week(diary, left_off) }, diary)
+}
+
+fn by_week(diary: Diary, left_off: [LeftOff]) -> List<CrowdedWeek> {
+  var weeks = Map<Date, List<LeftOff>>()
+  for it in left_off { weeks.get_or_insert(monday_of(it.ride.date), []).push(it) }
+  weeks.map((monday, rides) => {
+    wanted = diary.points_in(monday / 7) + rides.sum(it => it.ride.effort.points)
+    CrowdedWeek { monday, rides, points_short: max(0, wanted - diary.limit_in(monday / 7)) }
+  })
 }
 
 export mutation cut_short(

@@ -144,7 +144,9 @@ pub fn Diary.first_ride_of(self, rides: Rides, today: Date) -> Date? {
 }
 
 // Enough dates to reach a whole week beyond the diary's end, where no ride can be off.
-fn ahead(first: Date) -> List<Date> { List.filled_by(7 * (weeks_in_diary + 1), days => first + days) }
+fn ahead(first: Date) -> List<Date> {
+  List.filled_by(7 * (weeks_in_diary + 1), days => first + days)
+}
 
 // Whether the regular week gave this holder any ride in this date's week.
 fn Diary.is_in_plan(self, holder: Holder, date: Date) -> Bool {

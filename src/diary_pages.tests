@@ -205,10 +205,10 @@ test "an owner is told if no rides come back, and which would stay off, so she c
     tab.click("Cut short, back on Saturday 13 March")
     expect tab.is_visible("This opens Saturday 13 March. No rides come back.")
     for button in ["Yes, cut it short", "Cut short, back on Monday 15 March"] { tab.click(button) }
-    expect tab.has_text(
-      css("dialog"),
-      "Monday 15 March, hard (You) no longer fits, and would stay off for good. {hard_pair}",
-    )
+    expect tab.texts(css("dialog .alert :is(b, li, p)")) == [
+      "1 ride no longer fits, and would stay off for good.",
+      "Monday 15 March, hard (You). {hard_pair}",
+    ]
     for button in [
       "Keep resting",
       "Call off Sunday 14 March",

@@ -243,7 +243,9 @@ fn Stable.cut_short(edit self, who: Person, id: Str, seen: Reopening) -> Bool {
   if diary.cut_short(seen.first) != seen { return false }
   @horses[id].diary = diary
   for holder in Set.of(seen.rides.map(ride => copy ride.holder)) {
-    if holder != "" { @record(holder, who, "cut short", dates_of(seen.rides, holder)) }
+    if holder != "" {
+      @record(holder, who, "cut short", dates_of(seen.rides, holder))
+    }
   }
 
   true
@@ -282,15 +284,14 @@ fn dates_of(rides: [Ride], holder: Str) -> List<Int> {
 }
 
 const always_mailed: List<Text> = [
-  "accepted", "declined", "ended", "called off", "rested", "cut short", "extra request", "extra accept", "extra decline",
+  "accepted", "declined", "ended", "called off", "rested", "cut short", "extra request",
+  "extra accept", "extra decline",
 ]
 
 fn Stable.record(edit self, id: Str, who: Person, word: Str, dates: [Int] = []) {
   reader = @proposals[id].other_than(who)
   is_held_back = @proposals[id].unread_by.has(reader) and @mailed_today.has((reader, Text(id)))
-  if always_mailed.has(word) or not is_held_back {
-    @send(Mail { to: reader, about: id, dates })
-  }
+  if always_mailed.has(word) or not is_held_back { @send(Mail { to: reader, about: id, dates }) }
 
   @proposals[id].conversation.push((who, word))
   @proposals[id].unread_by.push(reader)
@@ -406,7 +407,7 @@ pub data ProposalView {
   rider: Text,
   terms: Terms,
   conversation: List<Text>,
-  fits: Bool,                        // whether it's waiting, and there's room for it
+  fits: Bool,  // whether it's waiting, and there's room for it
   first_ride: Int?,
   requests: List<(Int, Int, Bool)>,  // the date, the points and whether it fits
   has_news: Bool,

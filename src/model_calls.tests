@@ -7,11 +7,13 @@ import ../share/money { Dollars }
 import ../share/profile { Profile }
 import ../share/rides { Effort, Rides }
 import ./account { signed_in }
-import ./days_off { LeftOff, Reopening }
+import ./days_off { CrowdedWeek, LeftOff, Reopening }
 import ./diaries { DiaryWeek }
 import ./history
 import ./horses { Listing }
-import ./model { Decision, Details, HorseView, Mail, Person, Plan, ProposalView, Stable, Step, View }
+import ./model {
+  Decision, Details, HorseView, Mail, Person, Plan, ProposalView, Stable, Step, View,
+}
 import ./model_diary
 import ./news
 import ./people { invited }
@@ -95,17 +97,22 @@ fn cut_short(
   seen: model_diary.Reopening,
 ) {
   first = march(1) + seen.first
-  var left_off = List<LeftOff>()
+  var weeks = Map<Int, List<LeftOff>>()
   for i, ride in seen.left_off {
-    // The model says which rides stay off, but not why.
-    clashes =
-      client.send(Server.days_off.quote_cut_short(id, first)).left_off.get(i)?.clashes else []
-    left_off.push(LeftOff {
+    // The model says which rides stay off, and the room that they need, but not what else is wrong.
+    quote = client.send(Server.days_off.quote_cut_short(id, first))
+    weeks.get_or_insert(ride.date / 7, []).push(LeftOff {
       ride: dated(ride.date, ride.points),
       rider: quoted(who, stable, ride).rider,
-      clashes,
+      clashes: quote.left_off.flat_map(week => week.rides).get(i)?.clashes else [],
     })
   }
+
+  left_off = weeks.map((week, rides) => CrowdedWeek {
+    monday: march(1) + 7 * week,
+    rides,
+    points_short: seen.points_short[week],
+  })
 
   rides = seen.rides.map(ride => quoted(who, stable, ride))
   reopening = Reopening { first, last: march(1) + seen.last, rides, left_off }

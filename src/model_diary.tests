@@ -9,7 +9,13 @@ pub const longest_run = 80
 // `holder` is an arrangement's id, or "" for the owner.
 pub data Ride { date: Int, holder: Text, points: Int, is_extra: Bool = false }
 
-pub data Reopening { first: Int, last: Int, rides: List<Ride>, left_off: List<Ride> }
+pub data Reopening {
+  first: Int,
+  last: Int,
+  rides: List<Ride>,
+  left_off: List<Ride>,
+  points_short: List<Int>,  // for each week, how far over its limit it would be with those too
+}
 
 pub data Diary {
   rides: List<Ride> = [],
@@ -77,9 +83,11 @@ pub fn Diary.cut_short(edit self, first: Int) -> Reopening {
     }
   }
 
+  with_all = Diary { ..self, rides: @rides + left_off }
   Reopening {
     first,
     last,
+    points_short: List.filled_by(weeks, week => max(0, with_all.points_in(week) - @limits[week])),
     rides: @between(first, last),
     left_off: left_off.sorted_by(it => it.date),
   }

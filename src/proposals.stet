@@ -29,9 +29,9 @@ pub type Start = first_ride(Date) | week_of(monday: Date)
 pub data Proposal {
   terms: Terms,
   horse: Nameplate,
-  details: Horse?,  // none if the user can no longer open the horse
+  details: Horse?,       // none if the user can no longer open the horse
   clashes: List<Clash>,  // why the diary has no room for it, if it's waiting
-  starts: Start?,  // none if its rides have started, or it's on hold or closed
+  starts: Start?,        // none if its rides have started, or it's on hold or closed
   rider: Text,
   changed_at: Moment,
   has_news: Bool,
@@ -78,7 +78,9 @@ fn start_of(db: State, id: Str, saved: state.Proposal, clashes: [Clash]) -> Star
   if saved.status is :accepted { return :first_ride(try db.first_ride(id, saved)) }
   fits = clashes.is_empty() and db.horse_of(saved).week.workload().fits(saved.rides)
   if not fits { return :week_of(next_monday(db.today)) }
-  :first_ride(try db.read_diary(saved.horse_id, diary => diary.first_ride_of(saved.rides, db.today)))
+  :first_ride(
+    try db.read_diary(saved.horse_id, diary => diary.first_ride_of(saved.rides, db.today))
+  )
 }
 
 // The proposals that the user has made or been sent, with the latest to change first.

@@ -5,7 +5,7 @@ import widgets/dialog
 import ../../share/clashes
 import ../../share/dates
 import ../../share/dates { Date }
-import ../../src/days_off { Reopening }
+import ../../src/days_off { CrowdedWeek, Reopening }
 import ../../src/diaries { Ride }
 import ../../src/horses { Horse }
 import ./date_field { DateField, chosen_date }
@@ -26,23 +26,53 @@ pub fn call_off(horse_id: Text, ride: Ride) {
 
 fn quote(ride: Ride) -> Text { "{dates.long(ride.date)}, {ride.effort.name} ({ride.rider})" }
 
-pub fn cut_short(horse: Horse, first: Date) {
-  quoted = await Server.days_off.quote_cut_short(horse.id, first)
+// This isn't a `dialog.confirm`, whose text is all alike, since the warning has to stand out.
+pub view CutShortQuestion(horse: Horse, quoted: Reopening, on.answer: Bool) {
+  title: Text = "Make {dates.long(quoted.first)} {horse.profile.name}'s first day back?"
 
-  // allow(unchecked-edit): the question quotes this very value.
-  seen = Seen.of(quoted)
-  is_sure = await dialog.confirm(
-    "Make {dates.long(first)} {horse.profile.name}'s first day back?",
-    detail: describe(quoted),
-    accept: "Yes, cut it short",
-    decline: "Keep resting",
-  )
+  <dialog.AlertDialog aria-label={title} on.close={on.answer(false)}>
+    // With the focus on a button, a long question would open at its end.
+    <h2 tabindex="-1" autofocus>{title}</h2>
+    if not quoted.left_off.is_empty() { <LeftOffWarning weeks={quoted.left_off}/> }
+    <p class="muted">{describe(quoted)}</p>
+    <footer>
+      <button type="button" on.click={on.answer(false)}>"Keep resting"</button>
+      <button type="button" class="primary" on.click={on.answer(true)}>"Yes, cut it short"</button>
+    </footer>
+  </dialog.AlertDialog>
+}
 
-  if is_sure { await Server.days_off.cut_short(horse.id, seen) }
+view LeftOffWarning(weeks: List<CrowdedWeek>) {
+  count = weeks.sum(week => week.rides.size)
+
+  <div class="alert danger left-off">
+    <b>
+      "{count.with_noun("ride no longer fits", "rides no longer fit")}, and would stay off for good."
+    </b>
+    for week in weeks {
+      <ul>
+        for i, it in week.rides key i {
+          <li>{"{it.ride.summary()} ({it.rider}). {clashes.reasons(it.clashes)}".trim()}</li>
+        }
+      </ul>
+      if week.points_short > 0 { <p>{room_needed(week)}</p> }
+    }
+  </div>
+}
+
+fn room_needed(week: CrowdedWeek) -> Text {
+  points = week.points_short.with_noun("more point", "more points")
+  rides: Text = match week.rides.size {
+    1 => "it"
+    2 => "both"
+    else => "all {week.rides.size}"
+  }
+
+  "The week of {dates.day_and_month(week.monday)} needs {points} of room for {rides}."
 }
 
 fn describe(quoted: Reopening) -> Text {
-  Reopening { first, last, rides, left_off } = quoted
+  Reopening { first, last, rides, .. } = quoted
   var words: Text = "This opens {dates.long(first)}"
   if last > first { words.add(" to {dates.long(last)}") }
   if rides.is_empty() {
@@ -50,11 +80,6 @@ fn describe(quoted: Reopening) -> Text {
   } else {
     words.add(", and brings back {rides.size.with_noun("ride", "rides")}: ")
     words.add("{rides.map(quote).join("; ")}.")
-  }
-
-  for it in left_off {
-    words.add(" {it.ride.summary()} ({it.rider}) no longer fits, and would stay off for good. ")
-    words.add(clashes.reasons(it.clashes))
   }
 
   words

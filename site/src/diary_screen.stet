@@ -1,11 +1,14 @@
 // A horse's rides on real dates.
+import calls { Seen }
 import ../../share/dates
+import ../../share/dates { Date }
 import ../../src/calendar
+import ../../src/days_off { Reopening }
 import ../../src/diaries
 import ../../src/horses
 import ../../src/proposals
 import ./dated_week { DatedTile, DatedWeek, NoRide }
-import ./days_off { RestForm, call_off, cut_short }
+import ./days_off as days_off_views { CutShortQuestion, RestForm, call_off }
 import ./extra_rides { ExtraRides, OwnExtraForm }
 import ./layout { Shell }
 import ./words { points }
@@ -16,6 +19,21 @@ view DiaryScreen(id: Text) at "/horses/{id}/diary" in Shell {
   live today = await Server.calendar.today()
   live mine = await Server.proposals.mine()
   live arrangements = @mine.filter(it => it.horse.id == id and it.terms.status is :accepted)
+  var reopening: Reopening? = none  // while the owner is being asked about it
+
+  // A second quote mustn't replace the one that she's reading.
+  action ask_to_cut_short(first: Date) {
+    skip if running
+
+    @reopening = await Server.days_off.quote_cut_short(id, first)
+  }
+
+  fn answer(quoted: Reopening, is_sure: Bool) {
+    @reopening = none
+
+    // allow(unchecked-edit): the question quotes this very value.
+    if is_sure { await Server.days_off.cut_short(id, Seen.of(quoted)) }
+  }
 
   <title>"{@horse.profile.name}'s diary"</title>
   <hgroup>
@@ -53,7 +71,7 @@ view DiaryScreen(id: Text) at "/horses/{id}/diary" in Shell {
             <button
               class="small ghost"
               aria-label="Cut short, back on {dates.long(date)}"
-              on.click={await cut_short(@horse, date)}
+              on.click={ask_to_cut_short(date)}
             >
               "Cut short"
             </button>
@@ -61,5 +79,8 @@ view DiaryScreen(id: Text) at "/horses/{id}/diary" in Shell {
         }
       }
     </DatedWeek>
+  }
+  if @reopening is some(quoted) {
+    <CutShortQuestion horse={@horse} quoted={quoted} on.answer={await answer(quoted, value)}/>
   }
 }

@@ -69,7 +69,9 @@ view MyWeekScreen(edit all_weeks: Bool = false) at "/my-week" in Shell {
   }
   <ProposalTable heading="Arrangements" shown={@arrangements}/>
   if @counted.size < @arrangements.size {
-    <p class="muted">"An arrangement isn't counted in your regular week while the other side is away."</p>
+    <p class="muted">
+      "An arrangement isn't counted in your regular week while the other side is away."
+    </p>
   }
   if @arrangements.is_empty() {
     <p class="muted">
