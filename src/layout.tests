@@ -211,3 +211,40 @@ test "all of a week's rides are equally tall, whichever days are flagged and how
     }
   })
 }
+
+// ## The header
+
+// Ann's My week, with this many proposals that she hasn't seen.
+fn tab_with_news(count: Int) -> BrowserTab {
+  (ann, bo) = (joined("ann"), joined("bo"))
+  for _ in 0..count { _ = ask(bo, list_juniper(ann), [(:friday, :light)]) }
+  tab = ann.open_tab("/my-week")
+  expect tab.texts(css(".shell > header .news")) == if count == 0 { [] } else { ["{count} new"] }
+  tab
+}
+
+fn check_header(tab: BrowserTab, width: Int) {
+  tab.resize(width, 800)
+  parts = tab.bounding_boxes(css(".shell > header :is(a, button)"))
+  expect parts.size == 7
+  for i, part in parts {
+    expect part.x >= 0 and part.x + part.width <= F64(width) and part.y >= 0
+    expect not parts[..i].any(other => other.overlaps(part))
+  }
+
+  expect not tab.overflows_horizontally(css(".shell > header, .shell > header :is(nav, a, button)"))
+
+  // The title is on one line, and the screen starts below all that's at the top.
+  expect parts[0].height < 36
+  top_of_main = tab.bounding_box(css("main")).y
+  expect parts.all(part => part.y > 700 or part.y + part.height <= top_of_main)
+}
+
+test "the header's title, links, avatar and button are whole and apart" {
+  set_time_limit(5m)
+  count = each(1, 12)
+  play(() => {
+    tab = tab_with_news(count)
+    for width in [320, 390, 700, 780, 860, 1_280] { check_header(tab, width) }
+  })
+}
