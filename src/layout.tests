@@ -248,3 +248,16 @@ test "the header's title, links, avatar and button are whole and apart" {
     for width in [320, 390, 700, 780, 860, 1_280] { check_header(tab, width) }
   })
 }
+
+test "the header is whole at every width from 320 pixels up, however much is new" {
+  set_time_limit(5m)
+  count = each(0, 120)
+  play(() => {
+    tab = tab_with_news(count)
+
+    // The links leave the bottom of the screen at about 768 pixels.
+    for width in 320..760 by 40 { check_header(tab, width) }
+    for width in 760..=772 { check_header(tab, width) }
+    for width in 780..=1_100 by 10 { check_header(tab, width) }
+  })
+}
