@@ -23,7 +23,7 @@ h1 { font-size: 2rem }
 h2 { font-size: 1.3rem }
 h3 { font-size: 1.1rem }
 h1, h2, h3 { font-family: var(--font-heading) }
-.brand { font-family: var(--font-heading); font-size: 1.15rem }
+.brand { font-family: var(--font-heading); font-size: 1.15rem; white-space: nowrap }
 .full-width { max-width: none }
 .flow > section { border-top: 1px solid var(--border); padding-top: 1.25rem }
 .fields { display: grid; grid-template-columns: repeat(auto-fit, minmax(12rem, 1fr)); align-items: start; gap: 1rem }
@@ -39,6 +39,16 @@ h1, h2, h3 { font-family: var(--font-heading) }
   font-size: 0.72rem;
   font-weight: 600;
   white-space: nowrap;
+}
+
+/* Above 48rem the links are in the header. They drop their icons where it's tight, and if a wide
+   font or a long mark still leaves no room, the header takes a second row. */
+@media (width > 48rem) {
+  .shell > header { flex-wrap: wrap; row-gap: 0; height: auto; min-height: 3.25rem; padding-block: 0.25rem }
+}
+
+@media (48rem < width < 58rem) {
+  .shell > header nav svg { display: none }
 }
 
 .sign-in { width: 100%; max-width: 24rem; margin-inline: auto }
