@@ -82,21 +82,26 @@ pub data OwnRide { date: Date, effort: Effort, horse_id: Text, horse: Text, is_e
 // The user's own rides from this Monday on, to the end of next week or of the whole diary.
 export query mine(user: User, db: State, is_whole: Bool) -> List<OwnRide> {
   // A rider is shown each ride in those weeks that he has been charged for, or is going to be.
-  spec monday = db.today / 7 * 7
-  claim succeeds and every id: Text, date: Date {
+  spec end = db.today / 7 * 7 + if is_whole { 91 } else { 14 }
+  claim succeeds and every id: Text {
     if db.proposals.row(id) is some(saved)
         and saved.rider_id == user.id
-        and saved.status is :accepted | :ended
-        and monday <= date < monday + if is_whole { 91 } else { 14 }
-        and owed(db, id, date) is not none {
-      any ride in result { ride.date == date and ride.horse_id == saved.horse_id }
+        and saved.status is :accepted | :ended {
+      has_charged_rides(db, id, saved.horse_id, end - 1, result)
     }
   }
 
   last = if is_whole { dates.last_in_diary(db.today) } else { dates.next_monday(db.today) + 6 }
   var rides = List<OwnRide>()
   for id, horse in access.own_horses(db, user) { rides += rides_of(db, id, horse, :owner, last) }
-  for id, saved in access.own_proposals(db, user) {
+  proposals = access.own_proposals(db, user)
+  for id, saved in proposals {
+    invariant every done_id, done in proposals {
+      if not _rest.has(done_id) and done.status is :accepted | :ended {
+        has_charged_rides(db, done_id, done.horse_id, last, rides)
+      }
+    }
+
     if saved.status is :accepted | :ended { rides += rides_under(db, id, saved, last) }
   }
 
@@ -105,6 +110,8 @@ export query mine(user: User, db: State, is_whole: Bool) -> List<OwnRide> {
 
 // While the owner is away, an arrangement only shows the rides that are charged all the same.
 fn rides_under(db: State, id: Text, saved: state.Proposal, last: Date) -> List<OwnRide> {
+  claim if db.proposals.row(id) == saved { has_charged_rides(db, id, saved.horse_id, last, result) }
+
   horse = db.horse_of(saved)
   rides = rides_of(db, saved.horse_id, horse, :arrangement(id), last)
   is_on_hold = saved.status is :accepted and db.absent.has(horse.owner_id)
@@ -127,6 +134,21 @@ fn rides_of(
       is_extra: diary.extra_on(date) is not none,
     })
   })
+}
+
+// Whether these have all of an arrangement's rides that are owed for, from this Monday to `last`.
+spec fn has_charged_rides(
+  db: State,
+  id: Text,
+  horse_id: Text,
+  last: Int,
+  rides: [OwnRide],
+) -> Bool {
+  every date: Date {
+    if db.today / 7 * 7 <= date <= last and owed(db, id, date) is not none {
+      any ride in rides { ride.date == date and ride.horse_id == horse_id }
+    }
+  }
 }
 
 // Why the diary couldn't take these regular rides. If they don't even fit the regular week, the

@@ -32,6 +32,9 @@ pub fn tell_other_side(edit db: State, edit tx: Tx, proposal_id: Str, entry_id: 
 }
 
 fn about_step(db: State, author_id: Str, id: Text, proposal: Proposal, event: Event) -> Notice {
+  // With this, the proofs of the rules needn't read how a mail is worded.
+  claim result.member_id == db.other_side(proposal, author_id) and result.proposal_id == id
+
   (author, horse) = (account.name_of(db, author_id), db.horse_of(proposal))
   notice = Notice {
     member_id: db.other_side(proposal, author_id),
