@@ -3,8 +3,7 @@
 ## Open questions
 Each says what the app does until the owner decides otherwise.
 
-- **What if a ride that a rest took no longer fits when the rest is cut short?** That happens if an extra, an arrangement or a lower limit has used its room meanwhile. The horse's rules outrank the ticket, so the dates open and that ride stays off for good. The owner is first shown which and why, so she can make room instead. Regular rides get the room before extras do, and earlier dates before later ones. Refusing the whole step could leave her stuck, since a ride can't be called off during a rest.
-- **Does the limit of 300 entries a day stop an owner from cutting a rest short?** Yes, if it would add an entry. Otherwise resting and cutting short by turns would add entries and mail without limit.
+- **What about a stable whose date has already jumped ahead?** It stays there, with its charges, since the date never goes back and what's owed for a date that's over never changes. The only way back is a backup from before the jump.
 
 ## Rules that must always hold
 About the horse:
@@ -53,7 +52,7 @@ About horses and proposals:
 - A light ride is 1 effort point, a moderate one 2, and a hard one 3.
 - A price is from $0 to $1,000 for a riding day, and a limit is from 1 to 21 points.
 - Prices are in dollars. The app adds up what's owed, but takes no payments.
-- One account may list 200 horses, including those that are off the board. It may add 300 messages and steps of proposals in a day, in UTC, and a proposal with a note is two. A request for an extra ride is such a step, and so is each entry for a rest that's cut short.
+- One account may list 200 horses, including those that are off the board. It may add 300 messages and steps of proposals in a day, in UTC, and a proposal with a note is two. A request for an extra ride is such a step, and so is each entry for a rest that's cut short, so the limit can stop that too.
 - A rider can send a proposal that doesn't fit, since the owner may want to make room for it. It's flagged, and can't be accepted until it fits.
 - An arrangement's rides start on the Monday after it's accepted. Ending it drops its requests and its rides after today, with no notice period.
 - An arrangement names its first regular ride that isn't rested, called off or on hold, until that date is over. So does a waiting proposal that fits, and one that doesn't just gives next Monday's week. The mail about an acceptance names that ride, and lists all those that rests take.
@@ -66,7 +65,7 @@ About horses and proposals:
 - What one side does is marked as new for the other, until their page has shown it. Replying doesn't clear the mark by itself.
 - An acceptance, a refusal, an ending, a call-off, a rest, a rest that's cut short, a request or an answer to one is always mailed to the other side, with any dates. Anything else is mailed unless they have a "New" mark on that proposal and were mailed about it in the last 24 hours, counted from when that mail was queued. What's held back isn't mailed later. A mail never has a message's text.
 - A mail that says an arrangement is on hold or has ended also names that day's ride, if it's going to be charged, whichever side it's for.
-- A mail that can't be sent is tried for three days. If its proposal has closed by the time that it goes, or a ride that it says is on has been called off, or one that it says is off has come back, it says so.
+- A mail that can't be sent is tried for three days, by the machine's clock. If its proposal has closed by the time that it goes, or a ride that it says is on has been called off, or one that it says is off has come back, it says so.
 - A horse is never deleted. One that's taken off the board gets no new proposals, and keeps those that it has. Anyone who opens it is told that it isn't on the board, except its owner and riders with a waiting proposal or an arrangement on it.
 - A past rider keeps their closed proposal and its conversation. While the horse is off the board, those have just its name and drawing, its owner's name, and the proposal's own days, dates and price.
 - Up to four alternatives are offered, closest first: the same rides on other days, and then easier or fewer rides. They and an owner's suggestion fit the regular week, and are flagged if the diary has no room for them.
@@ -83,6 +82,7 @@ About the diary:
 - Each step adds an entry and a "New" mark to the arrangement that it touches, and a rest adds one to each that loses rides. That entry has just those rides, and not the rest's own dates. Repeating a step adds nothing.
 - To cut a rest short, the owner picks a resting date as the first day back. That opens it and the resting dates that follow without a gap, whichever rests they came from.
 - The rides that were taken from those dates come back, and are charged as usual. Those are the regular rides as they now stand, and the extras that had been agreed. An ended arrangement gets nothing back.
+- A ride that no longer fits stays off for good, and its date still opens. That happens if an extra, an arrangement or a lower limit has used its room meanwhile. Regular rides get the room before extras do, and earlier dates before later ones.
 - She's first shown the dates and the rides, and is refused if those have changed. Any rides that would stay off come first, as a warning, with the points of room that each week needs for all of its own. Each arrangement that gets rides back gets one entry, with just its own. A repeat is refused, since that date is no longer a day of rest.
 - A day on which nobody rides says "Free", in the regular week as in the diary.
 - My week leads with the member's own dated rides for this week and the next, and can show the later ones.
