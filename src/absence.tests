@@ -5,8 +5,8 @@ import server/scenarios { Checkpoint, TestClient, checkpoint, kill, set_peer, st
 import ../share/dates { march }
 import ./account { signed_in }
 import ./cut_short { back_on }
-import ./days_off { call_off_on, later_events, mailed, rest_between }
-import ./diaries { play_from_3_march, wait_days }
+import ./days_off { call_off_on, later_events, mailed, read_news, rest_between }
+import ./diaries { edit_juniper, play_from_3_march, wait_days }
 import ./diary_pages { shown_on }
 import ./extras { ann_accepts, bo_requests }
 import ./history
@@ -196,6 +196,27 @@ test "someone who is enabled on the day that he was disabled is told that it's c
   })
 }
 
+test "an owner who is enabled isn't mailed about a request from meanwhile, but it's marked as new" {
+  play_from_3_march(it => {
+    read_news(it.ann, it.agreed)
+    since = quiet_checkpoint()
+    disable("ann")
+    saturday = bo_requests(it, march(13), :light)
+    wait_days(5)
+    enable("ann")
+    expect mailed(since, "ann") == [
+      "Your account is enabled, so your arrangement with Bo for Juniper is on again. Rides are charged again from Tuesday 9 March.",
+    ]
+
+    ann = signed_in("ann")
+    expect ann.send(Server.proposals.one(it.agreed)).has_news
+    expect it.bo.send(Server.horses.board()).is_empty()
+    ann.send(Server.extras.accept(it.agreed, saturday))
+    wait_days(6)
+    check_bo_owes("2, 9, 12, 13", 100)
+  })
+}
+
 test "a late mail to someone who was enabled says if a ride that was off has come back" {
   play_from_3_march(it => {
     disable("bo")
@@ -288,7 +309,9 @@ const friday_stands = "Your ride on Friday 5 March stands, and is charged."
 // The days of March on which the rider's My week has a ride.
 fn days_in_my_week(rider: TestClient) -> List<Int> {
   tab = rider.open_tab("/my-week")
-  List.filled_by(14, i => i + 1).filter(day => shown_on(tab, day) != "No ride")
+  days = List.filled_by(31, i => i + 1).filter(day => shown_on(tab, day) is not ("" | "No ride"))
+  tab.close()
+  days
 }
 
 test "a rider whose owner is disabled on the day of a ride is told that it stands, and still sees it" {
@@ -312,6 +335,22 @@ test "if she's disabled on a day with no ride of his, his mail names none" {
     wait_days(2)
     expect bill(it.bo) == "Ann: 2 = 25.00; pays 25.00, receives 0.00"
     expect days_in_my_week(it.bo) == [2]
+  })
+}
+
+test "of a rider's two arrangements, just the one with that day's ride says that it stands" {
+  play_from_3_march(it => {
+    edit_juniper(it.ann, it.horse, listing => { listing.price = 30 })
+    _ = arrange(it.ann, it.bo, it.horse, [(:saturday, :light)])
+    wait_days(10)
+    since = checkpoint()
+    disable("ann")
+    expect mailed(since, "bo").sorted()
+      == ["{ann_left}.", "{ann_left}. Your ride on Saturday 13 March stands, and is charged."]
+    expect days_in_my_week(it.bo) == [9, 12, 13]
+    wait_for_april()
+    expect bill(signed_in("bo"))
+      == "Ann: 2, 5, 9, 12 = 100.00; Ann: 13 = 30.00; pays 130.00, receives 0.00"
   })
 }
 

@@ -4,7 +4,7 @@ import server/scenarios {
 import ../share/dates { march }
 import ./account { signed_in }
 import ./days_off { call_off_on, later_events }
-import ./diaries { play_from_3_march, riding }
+import ./diaries { play_from_3_march, riding, wait_days }
 import ./main { play }
 import ./statement { check_bo_owes }
 import ./history
@@ -21,6 +21,19 @@ test "the date turns at midnight in the stable's zone, which is UTC unless it's 
     expect date_shown() == march(1)
     wait(1m)
     expect date_shown() == march(2)
+  })
+}
+
+test "the date turns at local midnight before and after the clocks go forward" {
+  play_from_3_march(_ => {
+    start(["TIME_ZONE=America/Los_Angeles"])
+    wait_days(10)
+
+    // These are 07:58 and 08:01 UTC on the 14th, and 06:58 and 07:01 on the 15th.
+    for (later, day) in [(23h - 2m, 13), (3m, 14), (23h - 3m, 14), (3m, 15)] {
+      wait(later)
+      expect date_shown() == march(day)
+    }
   })
 }
 

@@ -344,6 +344,28 @@ test "an arrangement's screen has its requests, to decline, to withdraw or lapse
   })
 }
 
+test "both sides see a request as waiting on its own date, and then as lapsed for a week" {
+  play_from_3_march(it => {
+    _ = bo_requests(it, march(6), :light)
+
+    // These are the 6th, the 7th, the 13th and the 14th.
+    for (days_later, listed, is_waiting) in [
+      (3, "Saturday 6 March, light", true),
+      (1, "Saturday 6 March, light: Lapsed", false),
+      (6, "Saturday 6 March, light: Lapsed", false),
+      (1, "", false),
+    ] {
+      wait_days(days_later)
+      for side in [copy it.ann, copy it.bo] {
+        tab = side.open_tab("/proposals/{it.agreed}")
+        expect tab.texts(css(".requests :is(b, .badge)")).join(": ") == listed
+        expect (tab.count(css(".requests button")) > 0) == is_waiting
+        tab.close()
+      }
+    }
+  })
+}
+
 test "an owner adds an extra ride of her own" {
   play_from_3_march(it => {
     tab = it.ann.open_tab("/horses/{it.horse}/diary")

@@ -6,7 +6,8 @@ import ../share/dates { march }
 import ../share/rides { Rides }
 import ./access { Action }
 import ./account { joined, signed_in }
-import ./days_off { mailed, read_news }
+import ./cut_short { back_on }
+import ./days_off { call_off_on, mailed, read_news, rest_between }
 import ./diaries { play_from_3_march, wait_days }
 import ./extras { ann_accepts, bo_requests }
 import ./history
@@ -289,5 +290,28 @@ test "a mark that couldn't be cleared in an outage is cleared after it, with no 
     wait(2m)
     expect ann.send(Server.news.count()) == 0
     expect not tab.screen().contains("saved")
+  })
+}
+
+test "mail that waits through a restart says what has happened to its rides since" {
+  play_from_3_march(it => {
+    since = checkpoint()
+    saturday = bo_requests(it, march(6), :light)
+    expect mailed(since, "ann") == ["Bo asked for an extra ride on Juniper for Saturday 6 March."]
+    set_peer("smtp", :down)
+    ann_accepts(it, saturday)
+    rest_between(it.ann, it.horse, march(9), march(12))
+    kill()
+    start([])
+    call_off_on(it.bo, it.horse, march(6))
+    back_on(it.ann, it.horse, march(12))
+    mail_is_back = checkpoint()
+    set_peer("smtp", :ok)
+    wait(1h)
+    expect mailed(mail_is_back, "bo").sorted() == [
+      "Ann accepted your extra ride on Juniper for Saturday 6 March (it has since been called off).",
+      "Ann cut short a rest for Juniper. That brings back your riding on Fri 12 Mar.",
+      "Ann is resting Juniper (your riding on Fri 12 Mar has since come back). That calls off your riding on Tue 9 Mar, Fri 12 Mar.",
+    ]
   })
 }

@@ -1,4 +1,4 @@
-// Each of the ticket's cases ends with what's owed for March.
+// Most of these end with what's owed for March.
 import test_tabs { css }
 import server/scenarios { TestClient, kill, move_clock, start, wait }
 import ../share/dates { march }
@@ -76,6 +76,18 @@ test "a new arrangement is charged from next Monday" {
     it.ann.send(Server.proposals.accept(seen_by(it.ann, it.waiting)))
     wait_for_april()
     expect bill(signed_in("cy")) == "Ann: 10, 17, 24, 31 = 100.00; pays 100.00, receives 0.00"
+  })
+}
+
+test "rides at $0 have a line on both statements" {
+  play_from_3_march(it => {
+    edit_juniper(it.ann, it.horse, listing => { listing.price = 0 })
+    it.cy.send(Server.proposals.withdraw(seen_by(it.cy, it.waiting)))
+    _ = arrange(it.ann, it.cy, it.horse, [(:saturday, :light)])
+    wait_for_april()
+    expect bill(signed_in("cy")) == "Ann: 13, 20, 27 = 0.00; {nothing}"
+    expect bill(signed_in("ann"))
+      == "Bo: 2, 5, 9, 12, 16, 19, 23, 26, 30 = 225.00; Cy: 13, 20, 27 = 0.00; pays 0.00, receives 225.00"
   })
 }
 
@@ -173,5 +185,23 @@ test "the statement's screen has each arrangement's dates and total, month by mo
       "5 × $25",
       "$125",
     ]
+  })
+}
+
+test "a statement reaches the end of a year, and a leap day" with test_tabs {
+  play_from_3_march(_ => {
+    kill()
+    move_clock(24h * 365)
+    start(["CONFIRM_DATE=2028-03-02"])
+    for (month, last_ride, links) in [
+      ("2027-12", "Fri 31 Dec", "November 2027, January 2028"),
+      ("2028-02", "Tue 29 Feb", "January 2028, March 2028"),
+    ] {
+      tab = signed_in("bo").open_tab("/statement?month={month}")
+      expect tab.texts(css("tbody tr > *")) is [_, _, charged, "9 × $25", "$225"]
+        and charged.ends_with(last_ride)
+      expect tab.texts(css(".stats dd")) == ["$225", "$0"]
+      expect tab.texts(css("main header a")).join(", ") == links
+    }
   })
 }
