@@ -1,10 +1,10 @@
-// old_data/ is what the program saved in a scene, before names had to be unique and before it kept
-// a table of who's absent. Besides Ann, two members are named Bo and one You, and a guest has been
-// invited as "ann". Cy has Fridays on Ann's Juniper, and has been disabled.
+// Each folder in old_data/ is what an earlier release saved in a scene, and still has to open.
 import test_tabs { css }
-import server/scenarios { checkpoint, kill, start, wait }
+import server/scenarios { checkpoint, kill, set_peer, start, wait }
+import ../share/dates { march }
 import ./account { signed_in }
-import ./cut_short { check_first_date_removes_it_all }
+import ./days_off { call_off_on, mailed }
+import ./cut_short { back_on, check_first_date_removes_it_all }
 import ./diaries { points_of, riding, wait_days }
 import ./main { play_on }
 import ./people { disable, enable }
@@ -14,17 +14,21 @@ import ./horses
 
 with scenarios
 
-const saved_files = embed "old_data/"
+// This is from before names had to be unique, and before there was a table of who is disabled.
+// Besides Ann, two members are named Bo and one You, and a guest has been invited as "ann". Cy has
+// Fridays on Ann's Juniper, and has been disabled.
+const before_unique_names = embed "old_data/before_unique_names/"
 
-// The release before diaries saved these in a scene, on 24 February. They have the stable that
-// `play_from_3_march` sets up.
-const files_before_diaries = embed "data_before_diaries/"
+// This is the stable that `play_from_3_march` sets up, as it was on 24 February.
+const before_diaries = embed "old_data/before_diaries/"
 
-// The release in which a rest couldn't be undone saved these on 5 March. They have that stable too,
-// with Juniper resting from 8 to 21 March.
-const files_with_a_rest = embed "data_with_a_rest/"
+// This is that stable on 5 March, from when a rest couldn't be cut short. Juniper is resting from 8
+// to 21 March.
+const with_a_rest = embed "old_data/with_a_rest/"
 
-fn play_on_old_data(scene: fn()) { play_on_saved(saved_files, 0, scene) }
+// This is that stable on 3 March, with mail down. Bo has yet to hear that Ann accepted his extra
+// for the 6th, and is resting Juniper from the 9th to the 12th.
+const with_waiting_mail = embed "old_data/with_waiting_mail/"
 
 fn play_on_saved(saved: [(Str, [u8])], days_later: Int, scene: fn()) {
   paths: List<Text> = saved.map(((name, _)) => "data/{name}")
@@ -34,7 +38,7 @@ fn play_on_saved(saved: [(Str, [u8])], days_later: Int, scene: fn()) {
 }
 
 test "members whose saved names clash keep them, and can sign in and propose days" {
-  play_on_old_data(() => {
+  play_on_saved(before_unique_names, 0, () => {
     ann = signed_in("ann")
     horse = ann.send(Server.horses.board())[0].id
     for (mailbox, name) in [("bo", "Bo"), ("other-bo", "Bo"), ("you", "You")] {
@@ -45,7 +49,7 @@ test "members whose saved names clash keep them, and can sign in and propose day
 }
 
 test "a saved invitation whose name clashes can be sent again, but nobody else gets a saved name" {
-  play_on_old_data(() => {
+  play_on_saved(before_unique_names, 0, () => {
     admin = signed_in("admin")
     admin.send(Server.people.invite("ann", "guest@example.com", :member))
     for name in ["Ann", "Bo", "Cy"] {
@@ -57,7 +61,7 @@ test "a saved invitation whose name clashes can be sent again, but nobody else g
 
 test "someone who was disabled already is shown to have left, and only his return is mailed"
     with test_tabs {
-  play_on_old_data(() => {
+  play_on_saved(before_unique_names, 0, () => {
     since = checkpoint()
     tab = signed_in("ann").open_tab("/my-week")
     expect tab.texts(css(".stats dd, .badge")) == ["2", "$0", "$0", "Cy has left"]
@@ -75,7 +79,7 @@ test "someone who was disabled already is shown to have left, and only his retur
 }
 
 test "a horse from before there were diaries starts with this whole week's rides, but not its charges" {
-  play_on_saved(files_before_diaries, 2, () => {
+  play_on_saved(before_diaries, 2, () => {
     bo = signed_in("bo")
     horse = bo.send(Server.horses.board())[0].id
     expect points_of(bo, horse) == List.filled(13, 7)
@@ -86,13 +90,13 @@ test "a horse from before there were diaries starts with this whole week's rides
 }
 
 test "an arrangement from before there were diaries isn't said to have its first ride to come" {
-  play_on_saved(files_before_diaries, 0, () => {
+  play_on_saved(before_diaries, 0, () => {
     expect signed_in("bo").send(Server.proposals.mine()) is [agreed] and agreed.starts is none
   })
 }
 
 test "someone who was disabled already isn't charged until the date after he's back" {
-  play_on_saved(saved_files, 4, () => {
+  play_on_saved(before_unique_names, 4, () => {
     wait_days(7)
     enable("cy")
     wait_for_april()
@@ -101,10 +105,28 @@ test "someone who was disabled already isn't charged until the date after he's b
 }
 
 test "a rest that was saved when it couldn't be undone can be cut short" {
-  play_on_saved(files_with_a_rest, 5, () => {
+  play_on_saved(with_a_rest, 5, () => {
     ann = signed_in("ann")
     horse = ann.send(Server.horses.board())[0].id
     expect points_of(ann, horse)[..4] == [7, 0, 0, 7]
     check_first_date_removes_it_all(ann, horse)
+  })
+}
+
+test "mail that an earlier release left waiting says what has happened to its rides since" {
+  play_on_saved(with_waiting_mail, 2, () => {
+    set_peer("smtp", :down)
+    (ann, bo) = (signed_in("ann"), signed_in("bo"))
+    horse = ann.send(Server.horses.board())[0].id
+    call_off_on(bo, horse, march(6))
+    back_on(ann, horse, march(12))
+    since = checkpoint()
+    set_peer("smtp", :ok)
+    wait(1h)
+    expect mailed(since, "bo").sorted() == [
+      "Ann accepted your extra ride on Juniper for Saturday 6 March (it has since been called off).",
+      "Ann cut short a rest for Juniper. That brings back your riding on Fri 12 Mar.",
+      "Ann is resting Juniper (your riding on Fri 12 Mar has since come back). That calls off your riding on Tue 9 Mar, Fri 12 Mar.",
+    ]
   })
 }

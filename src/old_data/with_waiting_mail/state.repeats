@@ -1,0 +1,1 @@
+vÒüAmpáM<=!BHÌ^£e s²ç@q_2ygR$ËL
