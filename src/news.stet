@@ -5,7 +5,7 @@ import ../share/dates { Date }
 import ./access
 import ./account
 import ./news_mail
-import ./news_mail { Notice }
+import ./notice { Notice, Says }
 import ./sides { is_side }
 import ./state { Event, Proposal, State }
 
@@ -46,16 +46,16 @@ fn about_step(db: State, author_id: Str, id: Text, proposal: Proposal, event: Ev
   match event {
     :accepted => with_first_ride(db, proposal, notice)
     :ended => with_todays_ride(db, proposal, notice)
-    :accepted_request(ride) => Notice { ..notice, granted: ride.date }
+    :accepted_request(ride) => Notice { ..notice, mentions: Says.is_agreed.of([ride.date]) }
     :rested(lost) => Notice {
       ..notice,
       detail: "That calls off your riding on {dates.listed(lost.map(ride => ride.date))}.",
-      taken: lost.map(ride => Int(ride.date)),
+      mentions: Says.is_off.of(lost.map(ride => ride.date)),
     }
     :cut_rest_short(back) => Notice {
       ..notice,
       detail: "That brings back your riding on {dates.listed(back.map(ride => ride.date))}.",
-      back: back.map(ride => Int(ride.date)),
+      mentions: Says.is_on.of(back.map(ride => ride.date)),
     }
     else => notice
   }
@@ -67,8 +67,7 @@ fn with_first_ride(db: State, proposal: Proposal, notice: Notice) -> Notice {
   Notice {
     ..notice,
     detail: "Your first ride is on {dates.long(first)}.{off_note(off)}",
-    taken: off.map(date => Int(date)),
-    back: [first],
+    mentions: Says.is_on.of([first]) + Says.is_off.of(off),
   }
 }
 
@@ -79,7 +78,7 @@ fn with_todays_ride(db: State, proposal: Proposal, notice: Notice) -> Notice {
   Notice {
     ..notice,
     detail: "{whose} ride on {dates.long(db.today)} stands, and is charged.",
-    stands: db.today,
+    mentions: Says.stands.of([db.today]),
   }
 }
 
@@ -142,7 +141,7 @@ fn welcome_back(db: State, member_id: Str, id: Text, proposal: Proposal) -> Noti
     headline: "Your account is enabled, so {arrangement} is on again",
     status: :accepted,
     detail: "Rides are charged again from {dates.long(first)}.{off_note(off)}",
-    taken: off.map(date => Int(date)),
+    mentions: Says.is_off.of(off),
   }
 }
 

@@ -1,31 +1,16 @@
 // Mail about a proposal, so that nobody comes to the stable for a ride that has been called off.
 import error
-import json { Json }
 import smtp
 import server/backend { Tx }
 import server/jobs
 import server/mail
 import ../share/dates
+import ../share/dates { Date }
 import ./account
 import ./account_mail
 import ./mail_settings { Mailer }
+import ./notice { Notice, Says }
 import ./state { Proposal, State, Status, database }
-
-// `status` and `other_has_left` are as they were when this was queued.
-pub data Notice {
-  member_id: Text,
-  proposal_id: Text,
-  headline: Text,
-  status: Status? = none,
-  other_has_left: Bool = false,
-  detail: Text = "",      // what follows the headline
-  granted: Int? = none,   // the date of the extra ride that this says is on
-  taken: List<Int> = [],  // the dates of the rides that this says are off
-  back: List<Int> = [],   // the dates of those that it says are on
-  stands: Int? = none,    // the date of the one that it says is charged despite a hold or an ending
-}
-
-Notice is Json { is_saved = true }
 
 data Notices {}
 
@@ -88,23 +73,20 @@ fn headline_now(db: State, notice: Notice) -> Text {
     headline.add(" ({account.name_of(db, other_id)} has since {change})")
   }
 
+  // A mail that says that its arrangement has since ended needn't list the rides that went with it.
+  has_closed = proposal.status != notice.status
+  outdated = notice.mentions.filter(it => {
+    (it.says is :stands or not has_closed)
+      and is_riding(db, proposal.horse_id, notice, it.date) == (it.says is :is_off)
+  })
+
   whose = whose_ride(db, proposal, notice.member_id, "your")
-  if notice.stands is some(date) and not is_riding(db, proposal.horse_id, notice, date) {
-    headline.add(change_to(whose, [date], "been called off"))
+  for says in Says.all {
+    changed = outdated.filter(it => it.says == says).map(it => it.date)
+    if not changed.is_empty() { headline.add(" ({correction(says, whose, changed)})") }
   }
 
-  if proposal.status != notice.status {
-    headline.add(postscript(proposal.status))
-  } else if notice.granted is some(date) {
-    rider = db.read_diary(proposal.horse_id, diary => diary.extra_on(date)?.holder.proposal_id())
-    if rider != notice.proposal_id { headline.add(" (it has since been called off)") }
-  } else {
-    on_again = notice.taken.filter(date => is_riding(db, proposal.horse_id, notice, date))
-    off_again = notice.back.filter(date => not is_riding(db, proposal.horse_id, notice, date))
-    headline.add(change_to(whose, on_again, "come back"))
-    headline.add(change_to(whose, off_again, "been called off"))
-  }
-
+  if has_closed { headline.add(postscript(proposal.status)) }
   headline
 }
 
@@ -113,13 +95,16 @@ pub fn whose_ride(db: State, proposal: Proposal, reader_id: Str, own: Str) -> Te
   if reader_id == proposal.rider_id { own } else { "{account.name_of(db, proposal.rider_id)}'s" }
 }
 
-fn is_riding(db: State, horse_id: Str, notice: Notice, date: Int) -> Bool {
+fn is_riding(db: State, horse_id: Str, notice: Notice, date: Date) -> Bool {
   db.read_diary(horse_id, diary => diary.on(date)?.holder.proposal_id()) == notice.proposal_id
 }
 
-fn change_to(whose: Str, changed: [Int], change: Str) -> Text {
-  if changed.is_empty() { return "" }
-  " ({whose} riding on {dates.listed(changed.map(date => dates.Date(date)))} has since {change})"
+fn correction(says: Says, whose: Str, changed: [Date]) -> Text {
+  match says {
+    :is_off => "{whose} riding on {dates.listed(changed)} has since come back"
+    :is_on | :stands => "{whose} riding on {dates.listed(changed)} has since been called off"
+    :is_agreed => "it has since been called off"
+  }
 }
 
 table postscript(status: Status) -> Str {
