@@ -385,6 +385,23 @@ test "a ride on a date that began on hold isn't charged, so no mail says that it
   })
 }
 
+test "a late mail to an owner names the rider whose ride has gone, and then says that it has ended" {
+  play_from_3_march(it => {
+    wait_days(2)
+    set_peer("smtp", :down)
+    disable("bo")
+    call_off_on(it.ann, it.horse, march(5))
+    it.ann.send(Server.proposals.end(seen_by(it.ann, it.agreed)))
+    wait(10m)
+    since = checkpoint()
+    set_peer("smtp", :ok)
+    wait(1h)
+    expect mailed(since, "ann") == [
+      "Bo has left, so your arrangement for Juniper is on hold (Bo's riding on Fri 5 Mar has since been called off) (the arrangement has since ended). Bo's ride on Friday 5 March stands, and is charged.",
+    ]
+  })
+}
+
 test "a late mail doesn't say that a ride stands, if it has been called off" {
   play_from_3_march(it => {
     wait_days(2)

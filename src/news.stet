@@ -1,13 +1,11 @@
-// Tells each side of a proposal when the other has done something, or has left or come back.
+// Decides who is marked and mailed when one side of a proposal does something, or is disabled or
+// enabled. news_words.stet words the mail, and news_mail.stet sends it.
 import server/backend { Tx, User }
-import ../share/dates
-import ../share/dates { Date }
 import ./access
-import ./account
 import ./news_mail
-import ./notice { Notice, Says }
+import ./news_words { about_absence, about_step, welcome_back }
 import ./sides { is_side }
-import ./state { Event, Proposal, State }
+import ./state { Event, State }
 
 // `entry_id` is the entry in the conversation that has just been added.
 pub fn tell_other_side(edit db: State, edit tx: Tx, proposal_id: Str, entry_id: Str, event: Event) {
@@ -31,57 +29,6 @@ pub fn tell_other_side(edit db: State, edit tx: Tx, proposal_id: Str, entry_id: 
   db.unread.put((reader_id, proposal_id), entry_id)
 }
 
-fn about_step(db: State, author_id: Str, id: Text, proposal: Proposal, event: Event) -> Notice {
-  // With this, the proofs of the rules needn't read how a mail is worded.
-  claim result.member_id == db.other_side(proposal, author_id) and result.proposal_id == id
-
-  (author, horse) = (account.name_of(db, author_id), db.horse_of(proposal))
-  notice = Notice {
-    member_id: db.other_side(proposal, author_id),
-    proposal_id: id,
-    headline: "{author} {deed(event)} {horse.profile.name}{for_date(event)}",
-    status: proposal.status,
-  }
-
-  match event {
-    :accepted => with_first_ride(db, proposal, notice)
-    :ended => with_todays_ride(db, proposal, notice)
-    :accepted_request(ride) => Notice { ..notice, mentions: Says.is_agreed.of([ride.date]) }
-    :rested(lost) => Notice {
-      ..notice,
-      detail: "That calls off your riding on {dates.listed(lost.map(ride => ride.date))}.",
-      mentions: Says.is_off.of(lost.map(ride => ride.date)),
-    }
-    :cut_rest_short(back) => Notice {
-      ..notice,
-      detail: "That brings back your riding on {dates.listed(back.map(ride => ride.date))}.",
-      mentions: Says.is_on.of(back.map(ride => ride.date)),
-    }
-    else => notice
-  }
-}
-
-fn with_first_ride(db: State, proposal: Proposal, notice: Notice) -> Notice {
-  first = db.first_ride(notice.proposal_id, proposal) else panic("no rest goes beyond the diary")
-  off = dates_off(db, notice.proposal_id, proposal, db.today)
-  Notice {
-    ..notice,
-    detail: "Your first ride is on {dates.long(first)}.{off_note(off)}",
-    mentions: Says.is_on.of([first]) + Says.is_off.of(off),
-  }
-}
-
-// A hold or an ending only takes the rides after today.
-fn with_todays_ride(db: State, proposal: Proposal, notice: Notice) -> Notice {
-  if not db.is_charged(notice.proposal_id, proposal, db.today) { return notice }
-  whose = news_mail.whose_ride(db, proposal, notice.member_id, "Your")
-  Notice {
-    ..notice,
-    detail: "{whose} ride on {dates.long(db.today)} stands, and is charged.",
-    mentions: Says.stands.of([db.today]),
-  }
-}
-
 // Staff have just disabled or enabled this member. It's no step of theirs, so it leaves no mark.
 pub fn tell_of_absence(edit db: State, edit tx: Tx, absentee_id: Str, has_left: Bool) {
   claim before news_mail.queue(_, _, notice) {
@@ -95,93 +42,6 @@ pub fn tell_of_absence(edit db: State, edit tx: Tx, absentee_id: Str, has_left: 
     if not has_left {
       news_mail.queue(edit db, edit tx, welcome_back(db, absentee_id, id, proposal))
     }
-  }
-}
-
-fn about_absence(
-  db: State,
-  absentee_id: Str,
-  id: Text,
-  proposal: Proposal,
-  has_left: Bool,
-) -> Notice {
-  (name, horse) = (account.name_of(db, absentee_id), db.horse_of(proposal))
-  (change, effect) = if has_left { ("has left", "on hold") } else { ("is back", "on again") }
-  notice = Notice {
-    member_id: db.other_side(proposal, absentee_id),
-    proposal_id: id,
-    headline: "{name} {change}, so your arrangement for {horse.profile.name} is {effect}",
-    status: :accepted,
-    other_has_left: has_left,
-  }
-
-  if has_left { with_todays_ride(db, proposal, notice) } else { notice }
-}
-
-// They were sent nothing while they were disabled, and their rides may be about to be charged.
-fn welcome_back(db: State, member_id: Str, id: Text, proposal: Proposal) -> Notice {
-  other_id = db.other_side(proposal, member_id)
-  (other, horse) = (account.name_of(db, other_id), db.horse_of(proposal))
-  arrangement: Text = "your arrangement with {other} for {horse.profile.name}"
-  if db.absent.has(other_id) {
-    return with_todays_ride(db, proposal, Notice {
-      member_id,
-      proposal_id: id,
-      headline: "Your account is enabled, but {arrangement} is still on hold",
-      status: :accepted,
-      other_has_left: true,
-    })
-  }
-
-  first = if db.is_on_hold(proposal, db.today) { db.today + 1 } else { db.today }
-  off = dates_off(db, id, proposal, first)
-  Notice {
-    member_id,
-    proposal_id: id,
-    headline: "Your account is enabled, so {arrangement} is on again",
-    status: :accepted,
-    detail: "Rides are charged again from {dates.long(first)}.{off_note(off)}",
-    mentions: Says.is_off.of(off),
-  }
-}
-
-// Nothing beyond the diary's end can be off.
-fn dates_off(db: State, id: Str, proposal: Proposal, first: Date) -> List<Date> {
-  last = dates.last_in_diary(db.today)
-  db.read_diary(proposal.horse_id, diary => diary.dates_off(:arrangement(id), first, last))
-}
-
-fn off_note(off: [Date]) -> Text {
-  if off.is_empty() { "" } else { " These regular rides are off: {dates.listed(off)}." }
-}
-
-// A mail never has a message's text.
-table deed(event: Event) -> Str {
-  :proposed(_)         => "would like to ride"
-  :revised(_)          => "proposed other days for"
-  :suggested(_)        => "suggested other days for"
-  :accepted            => "accepted your proposal for"
-  :declined            => "declined your proposal for"
-  :withdrew            => "withdrew their proposal for"
-  :ended               => "ended your arrangement for"
-  :said(_)             => "wrote to you about"
-  :called_off(_)       => "called off a ride on"
-  :rested(_)           => "is resting"
-  :cut_rest_short(_)   => "cut short a rest for"
-  :requested(_)        => "asked for an extra ride on"
-  :accepted_request(_) => "accepted your extra ride on"
-  :declined_request(_) => "declined your extra ride on"
-  :withdrew_request(_) => "withdrew their request to ride"
-}
-
-fn for_date(event: Event) -> Text {
-  match event {
-    :called_off(ride)
-      | :requested(ride)
-      | :accepted_request(ride)
-      | :declined_request(ride)
-      | :withdrew_request(ride) => " for {dates.long(ride.date)}"
-    else => ""
   }
 }
 
