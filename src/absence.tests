@@ -4,18 +4,22 @@ import test_tabs { BrowserTab, css }
 import server/scenarios { Checkpoint, TestClient, checkpoint, kill, set_peer, start, wait }
 import ../share/dates { march }
 import ./account { signed_in }
-import ./cut_short { back_on }
-import ./days_off { call_off_on, later_events, mailed, read_news, rest_between }
-import ./diaries { edit_juniper, play_from_3_march, wait_days }
-import ./diary_pages { shown_on }
-import ./extras { ann_accepts, bo_requests }
+import ./extras
 import ./history
+import ./horses
 import ./main { play }
 import ./news
-import ./people { disable, enable, id_of }
-import ./proposals { Sharing, arrange, ask, seen_by, share_juniper }
-import ./horses { list_juniper }
-import ./statement { bill, check_bo_owes, wait_for_april }
+import ./people { id_of }
+import ./proposals
+import ./helpers/mail { mailed, quiet_checkpoint }
+import ./helpers/shown { bill, check_bo_owes, later_events, shown_on }
+import ./helpers/stable {
+  Sharing, list_juniper, play_from_3_march, share_juniper, wait_days, wait_for_april,
+}
+import ./helpers/steps {
+  ann_accepts, arrange, ask, back_on, bo_requests, call_off_on, disable, edit_juniper, enable,
+  read_news, rest_between, seen_by,
+}
 
 with scenarios, test_tabs
 
@@ -102,12 +106,6 @@ test "leaving and coming back add no entry to a conversation, and no mark" {
 
 const ann_left = "Ann has left, so your arrangement for Juniper is on hold"
 const ann_is_back = "Ann is back, so your arrangement for Juniper is on again"
-
-// Lets the mail so far go, so that it isn't counted.
-fn quiet_checkpoint() -> Checkpoint {
-  wait(1m)
-  checkpoint()
-}
 
 fn headlines(since: Checkpoint, name: Str) -> List<Text> {
   wait(1h)

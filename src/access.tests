@@ -3,22 +3,20 @@ import time
 import server/access_test { Customer }
 import server/scenarios { TestClient, anonymous }
 import server/two_worlds
-import ./account { joined, signed_in }
-import ./cut_short { back_on }
-import ./days_off { call_off_on, rest_between }
-import ./diaries { wait_days }
-import ./horses { list_juniper }
-import ./main { play }
-import ./people { invited }
-import ./privacy { pry }
-import ./proposals { arrange, ask, seen_by }
-import ./state { Message }
 import ../share/dates { DatedRide }
 import ../share/rides { Effort, Rides }
-import ./history
-import ./news
+import ./account { joined, signed_in }
 import ./extras
+import ./history
+import ./main { play }
+import ./news
+import ./people { invited }
+import ./proposals
+import ./state { Message }
 import ./statement
+import ./helpers/outsiders { pry }
+import ./helpers/stable { list_juniper, wait_days }
+import ./helpers/steps { arrange, ask, back_on, call_off_on, rest_between, seen_by }
 
 // This fails if a user can see or change what's another's, or use what's only for staff. It finds
 // each export by itself, so keep it when you replace the example. If the app is meant to share

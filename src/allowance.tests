@@ -4,9 +4,11 @@ import server/scenarios { kill, start, wait }
 import ../share/rides { Day, Rides }
 import ./account { joined }
 import ./history
-import ./horses { juniper, list_juniper }
+import ./horses
 import ./main { play }
-import ./proposals { arrange, ask, seen_by }
+import ./proposals
+import ./helpers/stable { juniper, list_juniper }
+import ./helpers/steps { arrange, ask, seen_by }
 
 with scenarios
 

@@ -3,11 +3,11 @@ import server/scenarios {
 }
 import ../share/dates { march }
 import ./account { signed_in }
-import ./days_off { call_off_on, later_events }
-import ./diaries { play_from_3_march, riding, wait_days }
-import ./main { play }
-import ./statement { check_bo_owes }
 import ./history
+import ./main { play }
+import ./helpers/shown { check_bo_owes, later_events, riding }
+import ./helpers/stable { play_from_3_march, wait_days }
+import ./helpers/steps { call_off_on }
 
 with scenarios
 

@@ -1,30 +1,21 @@
 // Cutting a rest short. Most of these end with what's owed for March.
 import calls { Seen }
 import server/scenarios { TestClient, checkpoint, kill, move_clock, set_peer, start, wait }
-import ../share/dates { Date, DatedRide, march }
-import ./account { signed_in }
-import ./days_off { Reopening, call_off_on, later_events, mailed, read_news, rest_between }
-import ./diaries { play_from_3_march, points_of, riding, wait_days }
-import ./extras { ann_accepts, bo_requests, flags }
-import ./proposals { arrange, seen_by }
-import ./statement { bill, check_bo_owes, wait_for_april }
+import ../share/dates { DatedRide, march }
 import ../share/rides
+import ./account { signed_in }
+import ./days_off { Reopening }
+import ./extras
+import ./proposals
+import ./helpers/mail { mailed }
+import ./helpers/shown { bill, check_bo_owes, flags, later_events, points_of, rest_days, riding }
+import ./helpers/stable { play_from_3_march, wait_days, wait_for_april }
+import ./helpers/steps {
+  ann_accepts, arrange, back_on, bo_requests, call_off_on, quote_for, read_news, rest_between,
+  seen_by,
+}
 
 with scenarios
-
-fn quote_for(owner: TestClient, horse: Str, first: Date) -> Seen<Reopening> {
-  Seen.of(owner.send(Server.days_off.quote_cut_short(horse, first)))
-}
-
-pub fn back_on(owner: TestClient, horse: Str, first: Date) {
-  owner.send(Server.days_off.cut_short(horse, quote_for(owner, horse, first)))
-}
-
-// The diary's days of rest, each as its day of the month.
-fn resting(member: TestClient, horse: Str) -> List<Int> {
-  days = member.send(Server.diaries.weeks(horse)).flat_map(week => week.days)
-  days.filter(day => day.is_resting).map(day => dates.on_calendar(day.date).day)
-}
 
 // The dates in each of an arrangement's entries about a rest that was cut short.
 fn brought_back(member: TestClient, id: Str) -> List<Text> {
@@ -53,7 +44,7 @@ test "the rest's later dates open and their rides come back, once however often 
       and e.message == "That date isn't a day of rest."
 
     expect points_of(it.cy, it.horse)[..3] == [0, 2, 7]
-    expect resting(it.cy, it.horse) == [8, 9, 10, 11, 12, 13, 14, 15, 16, 17]
+    expect rest_days(it.cy, it.horse) == [8, 9, 10, 11, 12, 13, 14, 15, 16, 17]
     expect brought_back(it.bo, it.agreed) == ["Fri 19 Mar"]
     expect it.bo.send(Server.proposals.one(it.agreed)).has_news
     expect mailed(since, "bo")
@@ -70,7 +61,7 @@ pub fn check_first_date_removes_it_all(ann: TestClient, horse: Str) {
   back_on(ann, horse, march(8))
   kill()
   start([])
-  expect points_of(ann, horse) == List.filled(13, 7) and resting(ann, horse).is_empty()
+  expect points_of(ann, horse) == List.filled(13, 7) and rest_days(ann, horse).is_empty()
   rest_between(ann, horse, march(8), march(21))
   expect points_of(ann, horse)[..4] == [7, 0, 0, 7]
   back_on(ann, horse, march(8))
@@ -96,7 +87,7 @@ test "overlapping rests are cut short together, and a later, separate one stays"
     since = checkpoint()
     back_on(it.ann, it.horse, march(11))
     expect points_of(it.cy, it.horse)[1..4] == [2, 7, 5]
-    expect resting(it.cy, it.horse) == [8, 9, 10, 25, 26]
+    expect rest_days(it.cy, it.horse) == [8, 9, 10, 25, 26]
     expect brought_back(it.bo, it.agreed) == ["Fri 12 Mar, Tue 16 Mar"]
     expect mailed(since, "bo").size == 1
     wait_for_april()
@@ -156,7 +147,7 @@ test "only the owner cuts a rest short, and only from a resting date after today
     }
 
     it.ann.send(Server.days_off.cut_short(it.horse, seen))
-    expect resting(it.ann, it.horse) == [8, 9, 10]
+    expect rest_days(it.ann, it.horse) == [8, 9, 10]
   })
 }
 
@@ -235,7 +226,7 @@ test "resting and cutting short by turns can't add entries without limit" {
 
     rest_between(it.ann, it.horse, march(12), march(13))
     expect back_on(it.ann, it.horse, march(12)) fails e and e.message.contains("as you can today")
-    expect resting(it.ann, it.horse) == [12, 13]
+    expect rest_days(it.ann, it.horse) == [12, 13]
 
     // This one adds no entry.
     back_on(it.ann, it.horse, march(13))
@@ -274,6 +265,6 @@ test "a rest of the whole diary is cut short from tomorrow, with a ride on every
     expect seen.value.last == dates.on(5, 30) and seen.value.rides.size == 86
     it.ann.send(Server.days_off.cut_short(it.horse, seen))
     expect points_of(it.cy, it.horse) == [7] + List.filled(12, 10)
-    expect resting(it.cy, it.horse) == [3] and brought_back(it.bo, it.agreed).size == 1
+    expect rest_days(it.cy, it.horse) == [3] and brought_back(it.bo, it.agreed).size == 1
   })
 }

@@ -1,40 +1,18 @@
-import calls { Edit }
-import server/scenarios { Checkpoint, TestClient, checkpoint, start, wait }
-import ../share/dates { Date, march }
+import server/scenarios { checkpoint, start, wait }
+import ../share/dates { march }
 import ../share/rides { Rides }
 import ./account { signed_in }
-import ./diaries { edit_juniper, play_from_3_march, points_of, riding, wait_days }
-import ./horses { juniper }
-import ./news
-import ./proposals { arrange, ask, seen_by }
-import ./state { Event }
+import ./horses
+import ./proposals
+import ./helpers/mail { mailed }
+import ./helpers/shown { later_events, points_of, riding }
+import ./helpers/stable { juniper, play_from_3_march, wait_days }
+import ./helpers/steps {
+  arrange, ask, call_off_on, edit_juniper, read_news, rest_between, ride_seen_by, seen_by,
+  use_up_entries,
+}
 
 with scenarios
-
-pub fn ride_seen_by(member: TestClient, horse: Str, date: Date) -> Seen<Ride> {
-  days = member.send(Server.diaries.weeks(horse)).flat_map(week => week.days)
-  Seen.of(days.first_where(day => day.date == date)?.ride else panic("there's a ride then"))
-}
-
-pub fn call_off_on(member: TestClient, horse: Str, date: Date) {
-  member.send(Server.days_off.call_off(horse, ride_seen_by(member, horse, date)))
-}
-
-// The entries after the proposal and its acceptance.
-pub fn later_events(member: TestClient, id: Str) -> List<Event> {
-  member.send(Server.history.entries(id))[2..].map(entry => copy entry.event)
-}
-
-// Each mail's first line.
-pub fn mailed(since: Checkpoint, name: Str) -> List<Text> {
-  wait(1m)
-  since.outgoing_calls("MAIL {name}@example.com").map(mail => Text(mail.body.lines()[0]))
-}
-
-pub fn read_news(member: TestClient, id: Str) {
-  entries = member.send(Server.history.entries(id))
-  member.send(Server.news.mark_read(id, entries[entries.size - 1].id))
-}
 
 test "a call-off frees one date, and is told once however often it's sent" {
   play_from_3_march(it => {
@@ -125,17 +103,6 @@ test "an owner moves a hard ride back to Monday, once she has called off the Sun
 }
 
 // ## Rest
-
-pub fn rest_between(owner: TestClient, horse: Str, first: Date, last: Date) {
-  quoted = owner.send(Server.days_off.quote_rest(horse, first, last))
-  owner.send(Server.days_off.rest(horse, first, last, Seen.of(quoted)))
-}
-
-pub fn use_up_entries(member: TestClient, id: Str) {
-  loop {
-    member.send(Server.history.say(id, "Hello")) catch _ { return }
-  }
-}
 
 test "a rest calls off its rides, even after 300 entries, and those of a later arrangement" {
   set_time_limit(5m)

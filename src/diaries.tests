@@ -1,46 +1,13 @@
-import calls { Edit }
-import server/scenarios { TestClient, wait }
+import server/scenarios
 import ../share/rides { Rides }
-import ./account { joined, joined_as, signed_in }
-import ./horses { Listing, juniper, list_juniper }
-import ./main { play_on }
-import ./proposals { Sharing, arrange, ask, seen_by }
+import ./account { joined, signed_in }
+import ./horses { Listing }
+import ./proposals
+import ./helpers/shown { points_of, riding }
+import ./helpers/stable { juniper, list_juniper, play_from_3_march, wait_days }
+import ./helpers/steps { arrange, ask, edit_juniper, seen_by }
 
 with scenarios
-
-// Ann rides Juniper hard on Mondays and lightly on Thursdays. On 24 February she accepted Bo for
-// moderate Tuesdays and light Fridays, which makes 7 of 10 points. Cy is waiting for light
-// Wednesdays. The scene starts at 09:00 UTC on Wednesday 3 March.
-pub fn play_from_3_march(scene: fn(Sharing)) {
-  play_on([], -5, () => {
-    (ann, bo, cy) = (joined_as("ann", "Ann"), joined_as("bo", "Bo"), joined_as("cy", "Cy"))
-    horse = list_juniper(ann)
-    agreed = arrange(ann, bo, horse, [(:tuesday, :moderate), (:friday, :light)])
-    waiting = ask(cy, horse, [(:wednesday, :light)])
-    wait_days(7)
-    scene(Sharing { ann, bo, cy, horse, agreed, waiting })
-  })
-}
-
-pub fn wait_days(days: Int) { wait(24h * days, jumps: 10 + days) }
-
-// Each week's, from this one on.
-pub fn points_of(member: TestClient, horse: Str) -> List<Int> {
-  member.send(Server.diaries.weeks(horse)).map(week => week.points)
-}
-
-// As in "1 Owner, 2 You", with each ride's day of the month. This week is 0.
-pub fn riding(member: TestClient, horse: Str, week: Int) -> Text {
-  rides = member.send(Server.diaries.weeks(horse))[week].days.filter_map(day => day.ride)
-  rides.map(ride => "{dates.on_calendar(ride.date).day} {ride.rider}").join(", ")
-}
-
-pub fn edit_juniper(ann: TestClient, horse: Str, change: fn(edit Listing)) {
-  seen = ann.send(Server.horses.to_edit(horse)).listing
-  var listing = copy seen
-  change(edit listing)
-  _ = ann.send(Server.horses.update(horse, Edit.of(seen, listing)))
-}
 
 test "the diary has thirteen weeks from this Monday, and only names a rider to the two sides" {
   play_from_3_march(it => {

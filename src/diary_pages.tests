@@ -3,21 +3,17 @@ import test_tabs { BrowserTab, css }
 import server/scenarios { checkpoint, last_as_reply, wait }
 import ../share/dates { DatedRide, march }
 import ../share/rides { Effort, Rides }
-import ./days_off { call_off_on, rest_between }
 import ./account { signed_in }
-import ./diaries { edit_juniper, play_from_3_march, wait_days }
-import ./extras { ann_accepts, bo_requests }
-import ./horses { biscuit }
-import ./people { disable }
-import ./proposals { seen_by }
+import ./extras
+import ./horses
+import ./proposals
+import ./helpers/shown { shown_on }
+import ./helpers/stable { biscuit, play_from_3_march, wait_days }
+import ./helpers/steps {
+  ann_accepts, bo_requests, call_off_on, disable, edit_juniper, rest_between, seen_by,
+}
 
 with scenarios, test_tabs
-
-// What a date's box says, apart from its buttons. `day` is in March.
-pub fn shown_on(tab: BrowserTab, day: Int) -> Text {
-  box: Text = "[data-date=\"2027-03-{day.zero_pad(2)}\"]"
-  tab.texts(css("{box} .dated-ride, {box} .no-ride")).join(" and ")
-}
 
 test "a horse's screen leads to its diary" {
   play_from_3_march(it => {

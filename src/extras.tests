@@ -1,30 +1,18 @@
 import tasks
-import server/scenarios { TestClient, checkpoint, set_peer, wait }
+import server/scenarios { checkpoint, set_peer, wait }
 import ../share/dates { march }
-import ../share/rides { Effort }
 import ./account { signed_in }
-import ./days_off { call_off_on, later_events, mailed, read_news, rest_between, use_up_entries }
-import ./diaries { edit_juniper, play_from_3_march, points_of, riding, wait_days }
-import ./people { disable }
-import ./proposals { Sharing, seen_by }
+import ./diaries
+import ./proposals
+import ./helpers/mail { mailed }
+import ./helpers/shown { flags, later_events, points_of, riding }
+import ./helpers/stable { play_from_3_march, wait_days }
+import ./helpers/steps {
+  ann_accepts, bo_requests, call_off_on, disable, edit_juniper, read_news, rest_between, seen_by,
+  use_up_entries,
+}
 
 with scenarios
-
-// Bo requests a ride under his arrangement.
-pub fn bo_requests(it: Sharing, date: Date, effort: Effort) -> Seen<DatedRide> {
-  it.bo.send(Server.extras.request(it.agreed, DatedRide { date, effort }))
-  Seen.of(DatedRide { date, effort })
-}
-
-pub fn ann_accepts(it: Sharing, seen: Seen<DatedRide>) {
-  it.ann.send(Server.extras.accept(it.agreed, seen))
-}
-
-// What's wrong with each of Bo's requests.
-pub fn flags(it: Sharing) -> List<Text> {
-  it.bo.send(Server.extras.requests(it.agreed))
-    .map(request => if request.has_lapsed { "Lapsed" } else { clashes.reasons(request.clashes) })
-}
 
 test "a request that doesn't fit is flagged and refused until the owner makes room, or it lapses" {
   play_from_3_march(it => {

@@ -3,11 +3,10 @@ import test_tabs { css }
 import server/scenarios { checkpoint, set_peer, wait }
 import ../share/dates { march }
 import ./account { signed_in }
-import ./cut_short { back_on }
-import ./days_off { call_off_on, mailed, rest_between }
-import ./diaries { play_from_3_march, wait_days }
-import ./people { disable, enable }
-import ./proposals { Sharing, ask, seen_by }
+import ./proposals
+import ./helpers/mail { mailed }
+import ./helpers/stable { Sharing, play_from_3_march, wait_days }
+import ./helpers/steps { ask, back_on, call_off_on, disable, enable, rest_between, seen_by }
 
 with scenarios, test_tabs
 

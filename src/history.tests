@@ -1,9 +1,9 @@
 import test_tabs { css }
 import server/scenarios { wait }
 import ./account { joined, signed_in }
-import ./horses { list_juniper }
 import ./main { play }
-import ./proposals { ask }
+import ./helpers/stable { list_juniper }
+import ./helpers/steps { ask }
 
 with scenarios
 

@@ -1,26 +1,12 @@
 import test_tabs { css }
-import server/scenarios { TestClient, anonymous, wait }
+import server/scenarios { anonymous, wait }
 import ./account { joined, signed_in }
-import ./main { play }
 import ./diaries
+import ./main { play }
+import ./helpers/shown { week_of }
+import ./helpers/stable { biscuit, juniper, list_juniper }
 
 with scenarios
-
-// Her owner rides hard on Monday and lightly on Thursday, which leaves 6 of her 10 points.
-pub fn juniper() -> Listing {
-  Listing {
-    profile: Profile { name: "Juniper", breed: "Connemara" },
-    price: 25,
-    limit: 10,
-    own_rides: Rides.of([(:monday, :hard), (:thursday, :light)]),
-  }
-}
-
-pub fn list_juniper(owner: TestClient) -> Text { owner.send(Server.horses.add(juniper())) }
-
-pub fn week_of(member: TestClient, id: Str) -> Text {
-  member.send(Server.horses.one(id)).load.rides.summary()
-}
 
 test "an owner's own rides have to fit, when they list a horse and when they edit it" {
   play(() => {
@@ -80,12 +66,6 @@ test "an edit from a form that's out of date doesn't undo a newer one" {
 }
 
 // ## Through the page
-
-// His one ride uses up his limit.
-pub fn biscuit() -> Listing {
-  profile = Profile { name: "Biscuit", coat: :palomino, marking: :blaze, level: :beginner }
-  Listing { profile, price: 17.50, limit: 2, own_rides: Rides.of([(:sunday, :moderate)]) }
-}
 
 test "the board has each horse's price, week and points, in order of name" with test_tabs {
   play(() => {

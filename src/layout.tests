@@ -5,14 +5,14 @@ import server/scenarios { TestClient, wait }
 import ../share/dates { DatedRide, march }
 import ../share/rides { Rides }
 import ./account { joined, joined_as, signed_in }
-import ./days_off { rest_between }
-import ./diaries { play_from_3_march, wait_days }
 import ./extras
 import ./history
-import ./horses { juniper, list_juniper }
+import ./horses
 import ./main { play }
-import ./people { disable, enable }
-import ./proposals { arrange, ask, seen_by }
+import ./people
+import ./proposals
+import ./helpers/stable { juniper, list_juniper, play_from_3_march, wait_days }
+import ./helpers/steps { arrange, ask, disable, enable, rest_between, seen_by }
 
 with scenarios, test_tabs
 

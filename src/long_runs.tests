@@ -1,11 +1,11 @@
 // Long runs of drawn steps by four people, on the server and on the model.
 import random { Rng }
 import server/scenarios { checkpoint, kill, start }
-import ./diaries { wait_days }
 import ./main { play }
 import ./model { Action, Decision, Details, Mail, Person, Plan, Stable, Step }
 import ./model_calls { Members, mails_since }
 import ./model_diary { longest_run }
+import ./helpers/stable { wait_days }
 
 with scenarios
 

@@ -3,7 +3,8 @@ import test_tabs { open_tab }
 import server/scenarios { Reply, checkpoint, start, wait }
 import ./account { joined, joined_as, mailed_code, post_join, signed_in }
 import ./main { play }
-import ./people { disable }
+import ./people
+import ./helpers/steps { disable }
 
 with scenarios
 

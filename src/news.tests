@@ -6,15 +6,16 @@ import ../share/dates { march }
 import ../share/rides { Rides }
 import ./access { Action }
 import ./account { joined, signed_in }
-import ./cut_short { back_on }
-import ./days_off { call_off_on, mailed, read_news, rest_between }
-import ./diaries { play_from_3_march, wait_days }
-import ./extras { ann_accepts, bo_requests }
 import ./history
-import ./horses { juniper, list_juniper }
+import ./horses
 import ./main { play }
-import ./people { disable, enable }
-import ./proposals { ask, seen_by }
+import ./proposals
+import ./helpers/mail { mailed }
+import ./helpers/stable { juniper, list_juniper, play_from_3_march, wait_days }
+import ./helpers/steps {
+  ann_accepts, ask, back_on, bo_requests, call_off_on, disable, enable, read_news, rest_between,
+  seen_by,
+}
 
 with scenarios
 

@@ -5,9 +5,12 @@ import server/scenarios { TestClient, wait }
 import ../share/profile { Profile }
 import ../share/rides { Rides }
 import ./history
-import ./horses { Listing, juniper, week_of }
+import ./horses { Listing }
 import ./main { play }
-import ./proposals { Sharing, ask, seen_by, share_juniper }
+import ./proposals
+import ./helpers/shown { week_of }
+import ./helpers/stable { Sharing, juniper, share_juniper }
+import ./helpers/steps { ask, seen_by }
 
 with scenarios, test_tabs
 

@@ -3,14 +3,15 @@ import test_tabs { css }
 import server/scenarios { checkpoint, kill, set_peer, start, wait }
 import ../share/dates { march }
 import ./account { signed_in }
-import ./days_off { call_off_on, mailed }
-import ./cut_short { back_on, check_first_date_removes_it_all }
-import ./diaries { points_of, riding, wait_days }
-import ./main { play_on }
-import ./people { disable, enable }
-import ./proposals { ask }
-import ./statement { bill, check_bo_owes, wait_for_april }
+import ./cut_short { check_first_date_removes_it_all }
 import ./horses
+import ./main { play_on }
+import ./people
+import ./proposals
+import ./helpers/mail { mailed }
+import ./helpers/shown { bill, check_bo_owes, points_of, riding }
+import ./helpers/stable { wait_days, wait_for_april }
+import ./helpers/steps { ask, back_on, call_off_on, disable, enable }
 
 with scenarios
 

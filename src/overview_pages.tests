@@ -2,9 +2,11 @@
 import test_tabs { css, open_tab }
 import server/scenarios { TestClient }
 import ./account { joined, sign_in_by_form }
-import ./horses { biscuit, list_juniper }
+import ./horses
 import ./main { play }
-import ./proposals { arrange, ask, seen_by }
+import ./proposals
+import ./helpers/stable { biscuit, list_juniper }
+import ./helpers/steps { arrange, ask, seen_by }
 
 with scenarios, test_tabs
 

@@ -19,14 +19,6 @@ pub fn id_of(staff: TestClient, name: Str) -> Text {
   copy (everyone.first_where(it => it.email == "{name}@example.com") else panic("not listed")).id
 }
 
-pub fn disable(name: Str) { set_disabled_as_admin(name, true) }
-pub fn enable(name: Str) { set_disabled_as_admin(name, false) }
-
-fn set_disabled_as_admin(name: Str, is_disabled: Bool) {
-  admin = signed_in("admin")
-  admin.send(Server.people.set_disabled(id_of(admin, name), is_disabled))
-}
-
 test "an admin invites someone as staff, demotes them, and disables them"
     with scenarios, test_tabs {
   play(() => {

@@ -7,34 +7,18 @@ import server/two_worlds
 import ../share/dates { DatedRide, march }
 import ../share/profile { Profile }
 import ../share/rides { Day, Rides }
-import ./account { joined, mailed_code, signed_in }
-import ./horses { Listing, juniper, list_juniper }
-import ./main { play }
-import ./people
-import ./proposals { arrange, ask, seen_by }
-import ./reset
-import ./diaries { wait_days }
+import ./account { joined, signed_in }
 import ./days_off
 import ./extras
+import ./horses { Listing }
+import ./main { play }
+import ./people
+import ./proposals
+import ./helpers/outsiders { pry }
+import ./helpers/stable { juniper, list_juniper, wait_days }
+import ./helpers/steps { arrange, ask, seen_by }
 
 with scenarios
-
-// two_worlds can't make up a reset code, so the outsiders try that route here. Each also lists a
-// horse, since a new id mustn't show how many were made before it, and makes the calls about
-// `horse` that have too many arguments for two_worlds to combine.
-pub fn pry(outsiders: [TestClient], horse: Text) {
-  admin = signed_in("admin")
-  for i, outsider in outsiders {
-    _ = outsider.post_call(Server.horses.add(juniper()))
-    _ = outsider.post_call(Server.diaries.check_edit(horse, 10, light_ride(:friday)))
-    _ = outsider.post_call(Server.days_off.quote_rest(horse, march(8), march(14)))
-    _ = outsider.post_call(Server.days_off.quote_cut_short(horse, march(15)))
-    _ = outsider.post_call(Server.extras.check(horse, DatedRide { date: march(13), effort: :hard }))
-    since = checkpoint()
-    admin.send(Server.people.invite("Guest {i}", "guest-{i}@example.com", :member))
-    outsider.send(Server.reset.set_password(mailed_code("guest-{i}", since), "a-password"))
-  }
-}
 
 // Cy wants a day on the same horse, and the admin can do all that staff can.
 fn outsiders_to(horse_id: Str) -> List<TestClient> {

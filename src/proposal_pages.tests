@@ -5,9 +5,12 @@ import server/scenarios { wait }
 import ../share/rides { Day, Rides }
 import ./account { joined }
 import ./history
-import ./horses { Listing, biscuit, juniper, list_juniper, week_of }
+import ./horses { Listing }
 import ./main { play }
-import ./proposals { arrange, ask, seen_by }
+import ./proposals
+import ./helpers/shown { week_of }
+import ./helpers/stable { biscuit, juniper, list_juniper }
+import ./helpers/steps { arrange, ask, seen_by }
 
 with scenarios, test_tabs
 

@@ -1,55 +1,17 @@
 // These call the server directly, as anyone could.
 import calls { Edit }
 import tasks
-import server/scenarios { TestClient, kill, start, wait }
+import server/scenarios { kill, start, wait }
 import ../share/rides { Day, Effort }
-import ./account { joined, joined_as, signed_in }
-import ./horses { Listing, juniper, list_juniper, week_of }
+import ./account { joined, signed_in }
+import ./horses { Listing }
 import ./main { play }
 import ./people { invited }
+import ./helpers/shown { week_of }
+import ./helpers/stable { juniper, list_juniper }
+import ./helpers/steps { arrange, ask, seen_by }
 
 with scenarios
-
-// Proposes rides at the horse's present price, and returns the proposal's id.
-pub fn ask(rider: TestClient, horse_id: Str, rides: [(Day, Effort)]) -> Text {
-  price = rider.send(Server.horses.one(horse_id)).price
-  rider.send(Server.proposals.propose(horse_id, Seen.of(price), Rides.of(rides)))
-}
-
-// The proposal's terms, as they are now.
-pub fn seen_by(member: TestClient, id: Str) -> Seen<Terms> {
-  Seen.of(member.send(Server.proposals.one(id)).terms)
-}
-
-pub fn arrange(
-  owner: TestClient,
-  rider: TestClient,
-  horse_id: Str,
-  rides: [(Day, Effort)],
-) -> Text {
-  id = ask(rider, horse_id, rides)
-  owner.send(Server.proposals.accept(seen_by(owner, id)))
-  id
-}
-
-pub data Sharing {
-  ann: TestClient,
-  bo: TestClient,
-  cy: TestClient,
-  horse: Text,
-  agreed: Text,
-  waiting: Text,
-}
-
-// Bo has an arrangement on Ann's Juniper, which brings her week to 7 points. Cy is waiting for one
-// of Bo's days.
-pub fn share_juniper() -> Sharing {
-  (ann, bo, cy) = (joined_as("ann", "Ann"), joined_as("bo", "Bo"), joined_as("cy", "Cy"))
-  horse = list_juniper(ann)
-  agreed = arrange(ann, bo, horse, [(:tuesday, :moderate), (:friday, :light)])
-  waiting = ask(cy, horse, [(:tuesday, :light)])
-  Sharing { ann, bo, cy, horse, agreed, waiting }
-}
 
 test "rides are in the week from when the owner accepts until either side ends them" {
   play(() => {

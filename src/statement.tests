@@ -1,39 +1,20 @@
 // Most of these end with what's owed for March.
 import test_tabs { css }
-import server/scenarios { TestClient, kill, move_clock, start, wait }
+import server/scenarios { kill, move_clock, start, wait }
 import ../share/dates { march }
 import ./account { signed_in }
-import ./days_off { call_off_on, later_events, rest_between }
-import ./diaries { edit_juniper, play_from_3_march, points_of, riding, wait_days }
-import ./extras { ann_accepts, bo_requests }
-import ./people { disable, enable }
-import ./proposals { arrange, seen_by }
-import ./calendar
-import ./horses { Listing, biscuit }
+import ./horses { Listing }
+import ./proposals
+import ./helpers/shown { bill, check_bo_owes, later_events, points_of, riding }
+import ./helpers/stable { biscuit, play_from_3_march, wait_days, wait_for_april }
+import ./helpers/steps {
+  ann_accepts, arrange, bo_requests, call_off_on, disable, edit_juniper, enable, rest_between,
+  seen_by,
+}
 
 with scenarios
 
-// As in "Bo: 2, 5 = 50.00", for each arrangement, and then what's paid and received in all.
-pub fn bill(member: TestClient, month: Int = 3) -> Text {
-  shown = member.send(Server.statement.for_month(time.YearMonth { year: 2027, month }))
-  lines = shown.lines.map(line => {
-    "{line.other}: {line.charged.map(date => "{dates.on_calendar(date).day}").join(", ")} = {line.total}; "
-  })
-
-  "{lines.join("")}pays {shown.to_pay}, receives {shown.to_receive}"
-}
-
 const nothing = "pays 0.00, receives 0.00"
-
-pub fn wait_for_april() {
-  wait_days(dates.on(4, 1) - signed_in("admin").send(Server.calendar.today()))
-}
-
-// Both sides have to see these days of March, and this amount, if Bo is the only one to ride.
-pub fn check_bo_owes(days: Str, total: Int) {
-  expect bill(signed_in("bo")) == "Ann: {days} = {total}.00; pays {total}.00, receives 0.00"
-  expect bill(signed_in("ann")) == "Bo: {days} = {total}.00; pays 0.00, receives {total}.00"
-}
 
 test "a ride is charged once its date is over, at the arrangement's price, to its two sides alone" {
   play_from_3_march(it => {
