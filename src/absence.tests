@@ -17,8 +17,8 @@ import ./helpers/stable {
   Sharing, list_juniper, play_from_3_march, share_juniper, wait_days, wait_for_april,
 }
 import ./helpers/steps {
-  ann_accepts, arrange, ask, back_on, bo_requests, call_off_on, disable, edit_juniper, enable,
-  read_news, rest_between, seen_by,
+  accept_proposal, ann_accepts, arrange, ask, back_on, bo_requests, call_off_on, decline_proposal,
+  disable, edit_juniper, enable, end_arrangement, read_news, rest_between, withdraw_proposal,
 }
 
 with scenarios, test_tabs
@@ -68,7 +68,7 @@ test "a rider who has left keeps his days in the horse's week until the owner en
     tab = ann.open_tab("/horses/{horse}")
     expect tab.texts(css(".badge")) == ["Waiting, doesn't fit", "Bo has left"]
     expect tab.is_visible("7 of 10 points")
-    expect ann.send(Server.proposals.accept(seen_by(ann, waiting))) fails e
+    expect accept_proposal(ann, waiting) fails e
       and e.message.contains("Tuesday already has a ride.")
 
     tab.visit("/proposals/{agreed}")
@@ -83,10 +83,10 @@ test "a rider who has left keeps his days in the horse's week until the owner en
 test "a rider can end an arrangement with an owner who has left, and what's closed looks as before" {
   play(() => {
     Sharing { ann, bo, horse, agreed, .. } = share_juniper()
-    ann.send(Server.proposals.decline(seen_by(ann, ask(bo, horse, [(:sunday, :light)]))))
-    bo.send(Server.proposals.withdraw(seen_by(bo, ask(bo, horse, [(:sunday, :light)]))))
+    decline_proposal(ann, ask(bo, horse, [(:sunday, :light)]))
+    withdraw_proposal(bo, ask(bo, horse, [(:sunday, :light)]))
     disable("ann")
-    bo.send(Server.proposals.end(seen_by(bo, agreed)))
+    end_arrangement(bo, agreed)
     expect standings(bo, "/proposals") == ["Ended", "Withdrawn", "Declined"]
   })
 }
@@ -128,7 +128,7 @@ test "an owner's leaving and return are each mailed once, and not for a waiting 
 test "there's a mail for each arrangement, whether its owner or its rider has left" {
   play(() => {
     Sharing { ann, bo, cy, horse, agreed, .. } = share_juniper()
-    ann.send(Server.proposals.end(seen_by(ann, arrange(ann, bo, horse, [(:sunday, :light)]))))
+    end_arrangement(ann, arrange(ann, bo, horse, [(:sunday, :light)]))
     second = arrange(ann, bo, horse, [(:sunday, :light)])
     _ = arrange(bo, cy, list_juniper(bo), [(:sunday, :light)])
     since = quiet_checkpoint()
@@ -284,7 +284,7 @@ test "in whatever order the mails come, each one tells the truth about who has l
       wait(1m * pauses[i])
     }
 
-    if is_ended { bo.send(Server.proposals.end(seen_by(bo, agreed))) }
+    if is_ended { end_arrangement(bo, agreed) }
     since = checkpoint()
     set_peer("smtp", :ok)
     wait(1h)
@@ -357,7 +357,7 @@ test "an ending on the day of a ride says that it stands, whichever side is told
   play_from_3_march(it => {
     wait_days(2)
     (since, ender) = (checkpoint(), if is_by_owner { copy it.ann } else { copy it.bo })
-    ender.send(Server.proposals.end(seen_by(ender, it.agreed)))
+    end_arrangement(ender, it.agreed)
     expect mailed(since, "bo") + mailed(since, "ann")
       == if is_by_owner {
         ["Ann ended your arrangement for Juniper. {friday_stands}"]
@@ -378,7 +378,7 @@ test "a ride on a date that began on hold isn't charged, so no mail says that it
     wait_days(2)
     enable("ann")
     (since, ann) = (quiet_checkpoint(), signed_in("ann"))
-    ann.send(Server.proposals.end(seen_by(ann, it.agreed)))
+    end_arrangement(ann, it.agreed)
     expect mailed(since, "bo") == ["Ann ended your arrangement for Juniper."]
   })
 }
@@ -389,7 +389,7 @@ test "a late mail to an owner names the rider whose ride has gone, and then says
     set_peer("smtp", :down)
     disable("bo")
     call_off_on(it.ann, it.horse, march(5))
-    it.ann.send(Server.proposals.end(seen_by(it.ann, it.agreed)))
+    end_arrangement(it.ann, it.agreed)
     wait(10m)
     since = checkpoint()
     set_peer("smtp", :ok)
@@ -404,7 +404,7 @@ test "a late mail doesn't say that a ride stands, if it has been called off" {
   play_from_3_march(it => {
     wait_days(2)
     set_peer("smtp", :down)
-    it.ann.send(Server.proposals.end(seen_by(it.ann, it.agreed)))
+    end_arrangement(it.ann, it.agreed)
     call_off_on(it.ann, it.horse, march(5))
     wait(10m)
     since = checkpoint()

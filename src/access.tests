@@ -16,7 +16,10 @@ import ./state { Message }
 import ./statement
 import ./helpers/outsiders { pry }
 import ./helpers/stable { list_juniper, wait_days }
-import ./helpers/steps { arrange, ask, back_on, call_off_on, rest_between, seen_by }
+import ./helpers/steps {
+  arrange, ask, back_on, call_off_on, decline_proposal, end_arrangement, rest_between, seen_by,
+  withdraw_proposal,
+}
 
 // This fails if a user can see or change what's another's, or use what's only for staff. It finds
 // each export by itself, so keep it when you replace the example. If the app is meant to share
@@ -94,11 +97,9 @@ fn set_up_users(name: Str) -> Customer {
 // Leaves a proposal with each status.
 fn share_a_horse(owner: TestClient, rider: TestClient, message: Message) {
   horse = list_juniper(owner)
-  owner.send(Server.proposals.decline(seen_by(owner, ask(rider, horse, [(:friday, :light)]))))
-  rider.send(Server.proposals.withdraw(seen_by(rider, ask(rider, horse, [(:friday, :light)]))))
-  owner.send(Server.proposals.end(seen_by(owner, arrange(owner, rider, horse, [
-    (:friday, :light),
-  ]))))
+  decline_proposal(owner, ask(rider, horse, [(:friday, :light)]))
+  withdraw_proposal(rider, ask(rider, horse, [(:friday, :light)]))
+  end_arrangement(owner, arrange(owner, rider, horse, [(:friday, :light)]))
   use_the_diary(owner, rider, horse, arrange(owner, rider, horse, [(:friday, :light)]))
   waiting = seen_by(rider, ask(rider, horse, [(:saturday, :light)]))
   owner.send(Server.history.say(waiting.value.id, message))

@@ -8,7 +8,9 @@ import ./horses
 import ./main { play }
 import ./proposals
 import ./helpers/stable { juniper, list_juniper }
-import ./helpers/steps { arrange, ask, seen_by }
+import ./helpers/steps {
+  accept_proposal, arrange, ask, decline_proposal, end_arrangement, withdraw_proposal,
+}
 
 with scenarios
 
@@ -30,7 +32,7 @@ test "a sharer can't bury an arrangement in messages" {
     for _ in 0..310 { _ = bo.post_call(Server.history.say(id, "Hello")) }
     expect ann.send(Server.history.entries(id)).count(entry => not entry.is_mine) == 300
     ann.send(Server.history.say(id, "That's enough."))
-    ann.send(Server.proposals.end(seen_by(ann, id)))
+    end_arrangement(ann, id)
   })
 }
 
@@ -42,7 +44,7 @@ test "a stranger can't fill an owner's list with proposals" {
     proposing = Server.proposals.propose(list_juniper(ann), Seen.of(25), friday)
     for _ in 0..160 {
       id = bo.send(proposing) catch _ { continue }
-      bo.send(Server.proposals.withdraw(seen_by(bo, id)))
+      withdraw_proposal(bo, id)
     }
 
     expect ann.send(Server.proposals.mine()).size == 150
@@ -62,10 +64,10 @@ test "someone who has used up a day's entries can still settle proposals, and wr
     expect ann.send(Server.history.say(from_cy, "Hello")) fails e
       and e.message == "You've sent as many proposals and messages as you can today."
 
-    ann.send(Server.proposals.accept(seen_by(ann, from_bo)))
-    ann.send(Server.proposals.end(seen_by(ann, from_bo)))
-    ann.send(Server.proposals.decline(seen_by(ann, from_cy)))
-    ann.send(Server.proposals.withdraw(seen_by(ann, to_bo)))
+    accept_proposal(ann, from_bo)
+    end_arrangement(ann, from_bo)
+    decline_proposal(ann, from_cy)
+    withdraw_proposal(ann, to_bo)
     wait(16h)
     ann.send(Server.history.say(from_cy, "Hello"))
   })

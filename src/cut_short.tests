@@ -11,8 +11,8 @@ import ./helpers/mail { mailed }
 import ./helpers/shown { bill, check_bo_owes, flags, later_events, points_of, rest_days, riding }
 import ./helpers/stable { play_from_3_march, wait_days, wait_for_april }
 import ./helpers/steps {
-  ann_accepts, arrange, back_on, bo_requests, call_off_on, quote_for, read_news, rest_between,
-  seen_by,
+  accept_proposal, ann_accepts, arrange, back_on, bo_requests, call_off_on, end_arrangement,
+  quote_for, read_news, rest_between, seen_by,
 }
 
 with scenarios
@@ -111,8 +111,8 @@ test "an agreed extra comes back, and a ride that was called off by itself doesn
 test "an arrangement that was accepted since gets its rides, and an ended one gets nothing" {
   play_from_3_march(it => {
     rest_between(it.ann, it.horse, march(8), march(21))
-    it.ann.send(Server.proposals.accept(seen_by(it.ann, it.waiting)))
-    it.bo.send(Server.proposals.end(seen_by(it.bo, it.agreed)))
+    accept_proposal(it.ann, it.waiting)
+    end_arrangement(it.bo, it.agreed)
     _ = mailed(checkpoint(), "bo")
     since = checkpoint()
     back_on(it.ann, it.horse, march(15))

@@ -8,8 +8,8 @@ import ./helpers/mail { mailed }
 import ./helpers/shown { later_events, points_of, riding }
 import ./helpers/stable { juniper, play_from_3_march, wait_days }
 import ./helpers/steps {
-  arrange, ask, call_off_on, edit_juniper, read_news, rest_between, ride_seen_by, seen_by,
-  use_up_entries,
+  accept_proposal, arrange, ask, call_off_on, edit_juniper, end_arrangement, read_news,
+  rest_between, ride_seen_by, seen_by, use_up_entries,
 }
 
 with scenarios
@@ -120,7 +120,7 @@ test "a rest calls off its rides, even after 300 entries, and those of a later a
       "Ann is resting Juniper. That calls off your riding on Tue 9 Mar, Fri 12 Mar, Tue 16 Mar, Fri 19 Mar.",
     ]
     expect seen_by(it.bo, it.agreed).value == terms and terms.status is :accepted
-    it.ann.send(Server.proposals.accept(seen_by(it.ann, it.waiting)))
+    accept_proposal(it.ann, it.waiting)
     expect points_of(it.cy, it.horse)[..4] == [7, 0, 0, 8]
     expect riding(it.cy, it.horse, 3).contains("24 You")
     call_off_on(it.ann, it.horse, march(5))
@@ -129,7 +129,7 @@ test "a rest calls off its rides, even after 300 entries, and those of a later a
 
 test "rests may overlap, and each tells just the arrangements that lose rides" {
   play_from_3_march(it => {
-    it.ann.send(Server.proposals.accept(seen_by(it.ann, it.waiting)))
+    accept_proposal(it.ann, it.waiting)
     for (first, last) in [(9, 10), (10, 12), (3, 3), (11, 11)] {
       rest_between(it.ann, it.horse, march(first), march(last))
     }
@@ -176,7 +176,7 @@ test "a rest is refused if it would call off a ride that wasn't quoted" {
 test "a past rider who loses today's ride to a rest is told of that date alone" {
   play_from_3_march(it => {
     wait_days(6)
-    it.bo.send(Server.proposals.end(seen_by(it.bo, it.agreed)))
+    end_arrangement(it.bo, it.agreed)
     it.ann.send(Server.horses.set_listed(it.horse, false))
     since = checkpoint()
     rest_between(it.ann, it.horse, march(9), march(21))

@@ -5,7 +5,7 @@ import ./horses { Listing }
 import ./proposals
 import ./helpers/shown { points_of, riding }
 import ./helpers/stable { juniper, list_juniper, play_from_3_march, wait_days }
-import ./helpers/steps { arrange, ask, edit_juniper, seen_by }
+import ./helpers/steps { arrange, ask, edit_juniper, end_arrangement, seen_by }
 
 with scenarios
 
@@ -39,7 +39,7 @@ test "a new horse has this whole week's rides, and a new arrangement starts next
 test "an ending keeps today's ride, and drops the later ones" {
   play_from_3_march(it => {
     wait_days(6)
-    it.bo.send(Server.proposals.end(seen_by(it.bo, it.agreed)))
+    end_arrangement(it.bo, it.agreed)
     expect riding(it.ann, it.horse, 0) == "8 You, 9 Bo, 11 You"
     expect points_of(it.ann, it.horse)[..2] == [6, 4]
   })
@@ -73,7 +73,7 @@ test "a hard Monday can't be accepted after the hard Sunday of an arrangement th
     horse = it.ann.send(Server.horses.add(Listing { ..juniper(), own_rides: Rides {} }))
     sundays = arrange(it.ann, it.bo, horse, [(:sunday, :hard)])
     wait_days(11)
-    it.ann.send(Server.proposals.end(seen_by(it.ann, sundays)))
+    end_arrangement(it.ann, sundays)
     mondays = seen_by(it.ann, ask(it.cy, horse, [(:monday, :hard)]))
     expect it.ann.send(Server.proposals.accept(mondays)) fails e
       and e.message

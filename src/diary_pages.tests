@@ -10,7 +10,8 @@ import ./proposals
 import ./helpers/shown { shown_on }
 import ./helpers/stable { biscuit, play_from_3_march, wait_days }
 import ./helpers/steps {
-  ann_accepts, bo_requests, call_off_on, disable, edit_juniper, rest_between, seen_by,
+  ann_accepts, bo_requests, call_off_on, disable, edit_juniper, end_arrangement, rest_between,
+  seen_by,
 }
 
 with scenarios, test_tabs
@@ -180,7 +181,7 @@ test "an owner is refused if an arrangement ends while her question is open, and
     wait_days(7)
     tab = it.ann.open_tab("/horses/{it.horse}/diary")
     tab.click("Cut short, back on Thursday 18 March")
-    it.bo.send(Server.proposals.end(seen_by(it.bo, it.agreed)))
+    end_arrangement(it.bo, it.agreed)
     wait(15s)
     tab.click("Yes, cut it short")
     expect tab.screen().contains("Those dates or their rides have just changed.")
@@ -407,7 +408,7 @@ test "a rider's last ride stays in My week, though he can no longer open the hor
   play_from_3_march(it => {
     wait_days(6)
     it.ann.send(Server.horses.set_listed(it.horse, false))
-    it.ann.send(Server.proposals.end(seen_by(it.ann, it.agreed)))
+    end_arrangement(it.ann, it.agreed)
     tab = it.bo.open_tab("/my-week")
     expect shown_on(tab, 9) == "Juniper Moderate" and tab.count(css(".dated-ride")) == 1
   })

@@ -8,8 +8,8 @@ import ./helpers/mail { mailed }
 import ./helpers/shown { flags, later_events, points_of, riding }
 import ./helpers/stable { play_from_3_march, wait_days }
 import ./helpers/steps {
-  ann_accepts, bo_requests, call_off_on, disable, edit_juniper, read_news, rest_between, seen_by,
-  use_up_entries,
+  ann_accepts, bo_requests, call_off_on, disable, edit_juniper, end_arrangement, read_news,
+  rest_between, seen_by, use_up_entries,
 }
 
 with scenarios
@@ -144,7 +144,7 @@ test "a request can't be accepted once its rider has left, and an ending drops i
     waiting = bo_requests(it, march(20), :light)
     disable("bo")
     expect ann_accepts(it, waiting) fails e and e.message.contains("has left")
-    it.ann.send(Server.proposals.end(seen_by(it.ann, it.agreed)))
+    end_arrangement(it.ann, it.agreed)
     expect ann_accepts(it, waiting) fails e and e.message.contains("already ended")
     expect it.ann.send(Server.extras.requests(it.agreed)).is_empty()
     expect riding(it.ann, it.horse, 1) == "8 You, 11 You"

@@ -3,18 +3,15 @@ import test_tabs { css }
 import server/scenarios { checkpoint, set_peer, wait }
 import ../share/dates { march }
 import ./account { signed_in }
-import ./proposals
 import ./helpers/mail { mailed }
-import ./helpers/stable { Sharing, play_from_3_march, wait_days }
-import ./helpers/steps { ask, back_on, call_off_on, disable, enable, rest_between, seen_by }
+import ./helpers/stable { play_from_3_march, wait_days }
+import ./helpers/steps {
+  accept_proposal, ask, back_on, call_off_on, disable, enable, rest_between, withdraw_proposal,
+}
 
 with scenarios, test_tabs
 
 const accepted = "Ann accepted your proposal for Juniper"
-
-fn accept_cy(it: Sharing) {
-  it.ann.send(Server.proposals.accept(seen_by(it.ann, it.waiting)))
-}
 
 // What Cy's screen says about when a proposal's rides start, or "".
 fn start_note(id: Str) -> Text {
@@ -29,7 +26,7 @@ test "a rider who is accepted during a rest is told of his first ride, and of th
     rest_between(it.ann, it.horse, march(8), march(21))
     expect start_note(it.waiting) == "The first of these rides would be on Wednesday 24 March."
     since = checkpoint()
-    accept_cy(it)
+    accept_proposal(it.ann, it.waiting)
     expect mailed(since, "cy") == [
       "{accepted}. Your first ride is on Wednesday 24 March. These regular rides are off: Wed 10 Mar, Wed 17 Mar.",
     ]
@@ -43,7 +40,7 @@ test "his mail also lists the rides that a rest takes after his first" {
   play_from_3_march(it => {
     rest_between(it.ann, it.horse, march(15), march(21))
     since = checkpoint()
-    accept_cy(it)
+    accept_proposal(it.ann, it.waiting)
     expect mailed(since, "cy") == [
       "{accepted}. Your first ride is on Wednesday 10 March. These regular rides are off: Wed 17 Mar.",
     ]
@@ -52,7 +49,7 @@ test "his mail also lists the rides that a rest takes after his first" {
 
 test "the first ride is past any call-off or hold, and is named until it's over" {
   play_from_3_march(it => {
-    accept_cy(it)
+    accept_proposal(it.ann, it.waiting)
     call_off_on(it.cy, it.horse, march(10))
     expect start_note(it.waiting).contains("Wednesday 17 March")
     disable("ann")
@@ -72,7 +69,7 @@ test "after a rest of the whole diary, the first ride is beyond its end" {
     rest_between(it.ann, it.horse, march(3), dates.on(5, 30))
     expect start_note(it.waiting).contains("Wednesday 2 June")
     since = checkpoint()
-    accept_cy(it)
+    accept_proposal(it.ann, it.waiting)
     expect mailed(since, "cy") is [mail]
       and mail.contains("first ride is on Wednesday 2 June.")
       and mail.ends_with("Wed 19 May, Wed 26 May.")
@@ -81,7 +78,7 @@ test "after a rest of the whole diary, the first ride is beyond its end" {
 
 test "a proposal that doesn't fit names no ride" {
   play_from_3_march(it => {
-    it.cy.send(Server.proposals.withdraw(seen_by(it.cy, it.waiting)))
+    withdraw_proposal(it.cy, it.waiting)
     expect start_note(ask(it.cy, it.horse, [(:friday, :light)]))
       == "These rides would start in the week of Monday 8 March."
   })
@@ -91,7 +88,7 @@ test "a late mail about an acceptance says if its first ride has gone, or an ear
   play_from_3_march(it => {
     rest_between(it.ann, it.horse, march(10), march(10))
     set_peer("smtp", :down)
-    accept_cy(it)
+    accept_proposal(it.ann, it.waiting)
     back_on(it.ann, it.horse, march(10))
     call_off_on(it.ann, it.horse, march(17))
     wait(10m)

@@ -12,7 +12,9 @@ import ./main { play }
 import ./people
 import ./proposals
 import ./helpers/stable { juniper, list_juniper, play_from_3_march, wait_days }
-import ./helpers/steps { arrange, ask, disable, enable, rest_between, seen_by }
+import ./helpers/steps {
+  arrange, ask, decline_proposal, disable, enable, end_arrangement, rest_between, seen_by,
+}
 
 with scenarios, test_tabs
 
@@ -47,7 +49,7 @@ test "no screen scrolls sideways on a phone, with the longest names that there c
     (listing.profile.name, listing.profile.breed) = ("H".repeat(40), "B".repeat(60))
     horse = owner.send(Server.horses.add(listing))
     declined = ask(rider, horse, [(:friday, :light)])
-    owner.send(Server.proposals.decline(seen_by(owner, declined)))
+    decline_proposal(owner, declined)
     agreed = arrange(owner, rider, horse, [(:friday, :light)])
     waiting = ask(rider, horse, [(:tuesday, :hard), (:friday, :light)])
     owner.send(Server.proposals.suggest(seen_by(owner, waiting), Rides.of([(:sunday, :light)])))
@@ -174,7 +176,7 @@ test "on a phone, each table can be sorted just when it has more than one row" {
     check_sorting(tabs, rows: 1)
     _ = arrange(ann, bo, horse, [(:sunday, :light)])
     check_sorting(tabs, rows: 2)
-    bo.send(Server.proposals.end(seen_by(bo, first)))
+    end_arrangement(bo, first)
     check_sorting(tabs[..1], rows: 1)
   })
 }

@@ -13,8 +13,8 @@ import ./proposals
 import ./helpers/mail { mailed }
 import ./helpers/stable { juniper, list_juniper, play_from_3_march, wait_days }
 import ./helpers/steps {
-  ann_accepts, ask, back_on, bo_requests, call_off_on, disable, enable, read_news, rest_between,
-  seen_by,
+  accept_proposal, ann_accepts, ask, back_on, bo_requests, call_off_on, decline_proposal, disable,
+  enable, end_arrangement, read_news, rest_between, seen_by, withdraw_proposal,
 }
 
 with scenarios
@@ -70,9 +70,9 @@ test "each outcome is mailed, but messages are only mailed once a day until they
     since = checkpoint()
     id = ask(bo, list_juniper(ann), [(:friday, :light)])
     bo.send(Server.history.say(id, "Hello"))
-    ann.send(Server.proposals.accept(seen_by(ann, id)))
+    accept_proposal(ann, id)
     wait(1m)
-    ann.send(Server.proposals.end(seen_by(ann, id)))
+    end_arrangement(ann, id)
     wait(1m)
     (to_ann, to_bo) =
       (since.outgoing_calls("MAIL ann@example.com"), since.outgoing_calls("MAIL bo@example.com"))
@@ -89,7 +89,7 @@ test "with a message still unread, only an acceptance, a refusal or an ending is
     (horse, sunday) = (list_juniper(ann), Rides.of([(:sunday, :light)]))
     id = ask(bo, horse, [(:friday, :light)])
     action = each(Action.accept, :decline, :end, :suggest, :revise, :withdraw)
-    if action is :end { ann.send(Server.proposals.accept(seen_by(ann, id))) }
+    if action is :end { accept_proposal(ann, id) }
     ann.send(Server.history.say(id, "Hello"))
     wait(1m)
 
@@ -192,9 +192,9 @@ test "after a mail outage, a rider's last mail doesn't say that rides which have
     (ann, bo) = (joined("ann"), joined("bo"))
     id = ask(bo, list_juniper(ann), [(:friday, :light)])
     set_peer("smtp", :down)
-    ann.send(Server.proposals.accept(seen_by(ann, id)))
+    accept_proposal(ann, id)
     wait(20m)
-    ann.send(Server.proposals.end(seen_by(ann, id)))
+    end_arrangement(ann, id)
     wait(5s)
     since = checkpoint()
     set_peer("smtp", :ok)
@@ -225,13 +225,13 @@ test "however the relay fails, a mail that follows a proposal's close says that 
     set_peer("smtp", trouble, optional: true)
     id = ask(bo, horse, [(:friday, :light)])
     ann.send(Server.history.say(id, "Hello"))
-    if closing is :ending { ann.send(Server.proposals.accept(seen_by(ann, id))) }
+    if closing is :ending { accept_proposal(ann, id) }
     wait(1m * Int(minutes[0] % 30))
     since = checkpoint()
     match closing {
-      :ending => ann.send(Server.proposals.end(seen_by(ann, id)))
-      :withdrawal => bo.send(Server.proposals.withdraw(seen_by(bo, id)))
-      :refusal => ann.send(Server.proposals.decline(seen_by(ann, id)))
+      :ending => end_arrangement(ann, id)
+      :withdrawal => withdraw_proposal(bo, id)
+      :refusal => decline_proposal(ann, id)
     }
 
     wait(1m * Int(minutes[1] % 30))
@@ -256,10 +256,10 @@ test "an ending isn't mailed until the relay has taken the acceptance that it un
     wait(1m)
     since = checkpoint()
     set_peer("smtp", :slow(20s))
-    ann.send(Server.proposals.accept(seen_by(ann, id)))
+    accept_proposal(ann, id)
     wait(1s)
     set_peer("smtp", :ok)
-    ann.send(Server.proposals.end(seen_by(ann, id)))
+    end_arrangement(ann, id)
     wait(10s)
     expect since.outgoing_calls("MAIL bo@example.com").size == 1
     wait(1m)

@@ -10,7 +10,7 @@ import ./main { play }
 import ./proposals
 import ./helpers/shown { week_of }
 import ./helpers/stable { Sharing, juniper, share_juniper }
-import ./helpers/steps { ask, seen_by }
+import ./helpers/steps { ask, decline_proposal, end_arrangement, withdraw_proposal }
 
 with scenarios, test_tabs
 
@@ -34,7 +34,7 @@ test "a declined rider keeps his proposal, and learns no more of the horse until
     expect bo.open_tab("/horses/{horse}").is_visible("7 of 10 points")
     tab = cy.open_tab("/horses/{horse}")
     expect tab.is_visible("7 of 10 points")
-    ann.send(Server.proposals.decline(seen_by(ann, waiting)))
+    decline_proposal(ann, waiting)
     wait(15s)
     expect tab.is_visible(hidden) and not tab.screen().contains("points")
 
@@ -82,9 +82,9 @@ test "a rider sees the horse until the last of his proposals closes" {
     Sharing { ann, bo, horse, agreed, .. } = share_juniper()
     more = ask(bo, horse, [(:sunday, :light)])
     ann.send(Server.horses.set_listed(horse, false))
-    bo.send(Server.proposals.end(seen_by(bo, agreed)))
+    end_arrangement(bo, agreed)
     expect week_of(bo, horse) == "Mon hard, Thu light"
-    bo.send(Server.proposals.withdraw(seen_by(bo, more)))
+    withdraw_proposal(bo, more)
     expect week_of(bo, horse) fails e and e.message == hidden
   })
 }

@@ -4,9 +4,8 @@ import server/scenarios { TestClient }
 import ./account { joined, sign_in_by_form }
 import ./horses
 import ./main { play }
-import ./proposals
 import ./helpers/stable { biscuit, list_juniper }
-import ./helpers/steps { arrange, ask, seen_by }
+import ./helpers/steps { arrange, ask, end_arrangement }
 
 with scenarios, test_tabs
 
@@ -15,7 +14,7 @@ with scenarios, test_tabs
 fn ann_at_a_busy_stable() -> TestClient {
   (ann, bo, cy) = (joined("ann"), joined("bo"), joined("cy"))
   (hers, his) = (list_juniper(ann), bo.send(Server.horses.add(biscuit())))
-  cy.send(Server.proposals.end(seen_by(cy, arrange(ann, cy, hers, [(:sunday, :light)]))))
+  end_arrangement(cy, arrange(ann, cy, hers, [(:sunday, :light)]))
   _ = arrange(ann, bo, hers, [(:tuesday, :light), (:saturday, :hard)])
   _ = arrange(ann, cy, hers, [(:wednesday, :light)])
   _ = arrange(bo, ann, bo.send(Server.horses.add(horses.Listing { ..biscuit(), limit: 9 })), [

@@ -16,7 +16,9 @@ import ./people
 import ./proposals
 import ./helpers/outsiders { pry }
 import ./helpers/stable { juniper, list_juniper, wait_days }
-import ./helpers/steps { arrange, ask, seen_by }
+import ./helpers/steps {
+  arrange, ask, decline_proposal, end_arrangement, seen_by, withdraw_proposal,
+}
 
 with scenarios
 
@@ -135,7 +137,7 @@ test "a past rider can't tell that a horse that's off the board is rested" {
     horse = list_juniper(ann)
     ended = arrange(ann, bo, horse, [(:tuesday, :light)])
     wait_days(9)
-    bo.send(Server.proposals.end(seen_by(bo, ended)))
+    end_arrangement(bo, ended)
     ann.send(Server.horses.set_listed(horse, false))
     quoted = ann.send(Server.days_off.quote_rest(horse, march(10), march(21)))
     resting = Server.days_off.rest(horse, march(10), march(21), Seen.of(quoted))
@@ -170,9 +172,9 @@ test "past riders can't tell how an owner changes a horse that's off the board" 
     (declined, withdrawn) =
       (ask(cy, horse, [(:sunday, :light)]), ask(di, horse, [(:sunday, :light)]))
     ann.send(Server.horses.set_listed(horse, false))
-    ann.send(Server.proposals.end(seen_by(ann, ended)))
-    ann.send(Server.proposals.decline(seen_by(ann, declined)))
-    di.send(Server.proposals.withdraw(seen_by(di, withdrawn)))
+    end_arrangement(ann, ended)
+    decline_proposal(ann, declined)
+    withdraw_proposal(di, withdrawn)
     profile = Profile { name: "Juniper", breed: "Morgan", level: :beginner, about: "She's lame." }
     changed = Listing { profile, price: 40, limit: 5, own_rides: light_ride(:sunday) }
     outsiders = [bo, cy, di]

@@ -9,7 +9,7 @@ import ./main { play }
 import ./people { invited }
 import ./helpers/shown { week_of }
 import ./helpers/stable { juniper, list_juniper }
-import ./helpers/steps { arrange, ask, seen_by }
+import ./helpers/steps { accept_proposal, arrange, ask, end_arrangement, seen_by }
 
 with scenarios
 
@@ -21,9 +21,9 @@ test "rides are in the week from when the owner accepts until either side ends t
     for side in [copy ann, copy bo] {
       id = ask(bo, horse, [(:saturday, :hard)])
       expect week_of(ann, horse) == "Mon hard, Tue light, Thu light"
-      ann.send(Server.proposals.accept(seen_by(ann, id)))
+      accept_proposal(ann, id)
       expect week_of(ann, horse) == "Mon hard, Tue light, Thu light, Sat hard"
-      side.send(Server.proposals.end(seen_by(side, id)))
+      end_arrangement(side, id)
       expect week_of(ann, horse) == "Mon hard, Tue light, Thu light"
     }
   })

@@ -4,12 +4,11 @@ import server/scenarios { kill, move_clock, start, wait }
 import ../share/dates { march }
 import ./account { signed_in }
 import ./horses { Listing }
-import ./proposals
 import ./helpers/shown { bill, check_bo_owes, later_events, points_of, riding }
 import ./helpers/stable { biscuit, play_from_3_march, wait_days, wait_for_april }
 import ./helpers/steps {
-  ann_accepts, arrange, bo_requests, call_off_on, disable, edit_juniper, enable, rest_between,
-  seen_by,
+  accept_proposal, ann_accepts, arrange, bo_requests, call_off_on, disable, edit_juniper, enable,
+  end_arrangement, rest_between, withdraw_proposal,
 }
 
 with scenarios
@@ -54,7 +53,7 @@ test "an extra ride is charged, and a request that lapsed isn't" {
 
 test "a new arrangement is charged from next Monday" {
   play_from_3_march(it => {
-    it.ann.send(Server.proposals.accept(seen_by(it.ann, it.waiting)))
+    accept_proposal(it.ann, it.waiting)
     wait_for_april()
     expect bill(signed_in("cy")) == "Ann: 10, 17, 24, 31 = 100.00; pays 100.00, receives 0.00"
   })
@@ -63,7 +62,7 @@ test "a new arrangement is charged from next Monday" {
 test "rides at $0 have a line on both statements" {
   play_from_3_march(it => {
     edit_juniper(it.ann, it.horse, listing => { listing.price = 0 })
-    it.cy.send(Server.proposals.withdraw(seen_by(it.cy, it.waiting)))
+    withdraw_proposal(it.cy, it.waiting)
     _ = arrange(it.ann, it.cy, it.horse, [(:saturday, :light)])
     wait_for_april()
     expect bill(signed_in("cy")) == "Ann: 13, 20, 27 = 0.00; {nothing}"
@@ -75,7 +74,7 @@ test "rides at $0 have a line on both statements" {
 test "nobody is charged during a rest, even under a later arrangement" {
   play_from_3_march(it => {
     rest_between(it.ann, it.horse, march(8), march(21))
-    it.ann.send(Server.proposals.accept(seen_by(it.ann, it.waiting)))
+    accept_proposal(it.ann, it.waiting)
     wait_for_april()
     expect bill(signed_in("bo")) == "Ann: 2, 5, 23, 26, 30 = 125.00; pays 125.00, receives 0.00"
     expect bill(signed_in("cy")) == "Ann: 24, 31 = 50.00; pays 50.00, receives 0.00"
@@ -89,7 +88,7 @@ test "a past rider keeps his statement, and learns nothing more of a horse that'
     ann_accepts(it, bo_requests(it, march(13), :light))
     waiting = bo_requests(it, march(20), :light)
     wait_days(6)
-    it.bo.send(Server.proposals.end(seen_by(it.bo, it.agreed)))
+    end_arrangement(it.bo, it.agreed)
     expect riding(it.ann, it.horse, 0) == "8 You, 9 Bo, 11 You"
     expect ann_accepts(it, waiting) fails e and e.message.contains("already ended")
     it.ann.send(Server.horses.set_listed(it.horse, false))
@@ -138,7 +137,7 @@ test "the statement's screen has each arrangement's dates and total, month by mo
       (:wednesday, :light),
     ])
     wait_days(13)
-    it.bo.send(Server.proposals.end(seen_by(it.bo, it.agreed)))
+    end_arrangement(it.bo, it.agreed)
     wait_for_april()
     tab = signed_in("ann").open_tab("/")
     tab.click("Statement")

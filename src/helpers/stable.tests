@@ -2,7 +2,7 @@
 import server/scenarios { TestClient, wait }
 import ../../share/dates
 import ../../share/profile { Profile }
-import ../../share/rides { Rides }
+import ../../share/rides { Day, Rides }
 import ../account { joined_as, signed_in }
 import ../calendar
 import ../horses { Listing }
@@ -36,27 +36,23 @@ pub data Sharing {
   waiting: Text,
 }
 
-// Bo has an arrangement on Ann's Juniper, which brings her week to 7 points. Cy is waiting for one
-// of Bo's days.
-pub fn share_juniper() -> Sharing {
+// Ann accepts Bo for moderate Tuesdays and light Fridays on Juniper, which brings her week to 7 of
+// 10 points. Cy is waiting for a light ride, which is on one of Bo's days unless you say otherwise.
+pub fn share_juniper(cy_wants: Day = :tuesday) -> Sharing {
   (ann, bo, cy) = (joined_as("ann", "Ann"), joined_as("bo", "Bo"), joined_as("cy", "Cy"))
   horse = list_juniper(ann)
   agreed = arrange(ann, bo, horse, [(:tuesday, :moderate), (:friday, :light)])
-  waiting = ask(cy, horse, [(:tuesday, :light)])
+  waiting = ask(cy, horse, [(cy_wants, :light)])
   Sharing { ann, bo, cy, horse, agreed, waiting }
 }
 
-// Ann rides Juniper hard on Mondays and lightly on Thursdays. On 24 February she accepted Bo for
-// moderate Tuesdays and light Fridays, which makes 7 of 10 points. Cy is waiting for light
-// Wednesdays. The scene starts at 09:00 UTC on Wednesday 3 March.
+// Juniper was shared on 24 February, and Cy is waiting for Wednesdays, which are free. The scene
+// starts at 09:00 UTC on Wednesday 3 March.
 pub fn play_from_3_march(scene: fn(Sharing)) {
   play_on([], -5, () => {
-    (ann, bo, cy) = (joined_as("ann", "Ann"), joined_as("bo", "Bo"), joined_as("cy", "Cy"))
-    horse = list_juniper(ann)
-    agreed = arrange(ann, bo, horse, [(:tuesday, :moderate), (:friday, :light)])
-    waiting = ask(cy, horse, [(:wednesday, :light)])
+    sharing = share_juniper(cy_wants: :wednesday)
     wait_days(7)
-    scene(Sharing { ann, bo, cy, horse, agreed, waiting })
+    scene(sharing)
   })
 }
 

@@ -34,6 +34,22 @@ pub fn seen_by(member: TestClient, id: Str) -> Seen<Terms> {
   Seen.of(member.send(Server.proposals.one(id)).terms)
 }
 
+pub fn accept_proposal(owner: TestClient, id: Str) {
+  owner.send(Server.proposals.accept(seen_by(owner, id)))
+}
+
+pub fn decline_proposal(owner: TestClient, id: Str) {
+  owner.send(Server.proposals.decline(seen_by(owner, id)))
+}
+
+pub fn withdraw_proposal(rider: TestClient, id: Str) {
+  rider.send(Server.proposals.withdraw(seen_by(rider, id)))
+}
+
+pub fn end_arrangement(side: TestClient, id: Str) {
+  side.send(Server.proposals.end(seen_by(side, id)))
+}
+
 pub fn arrange(
   owner: TestClient,
   rider: TestClient,
@@ -41,7 +57,7 @@ pub fn arrange(
   rides: [(Day, Effort)],
 ) -> Text {
   id = ask(rider, horse_id, rides)
-  owner.send(Server.proposals.accept(seen_by(owner, id)))
+  accept_proposal(owner, id)
   id
 }
 
