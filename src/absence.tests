@@ -1,7 +1,6 @@
 // What each side sees and is mailed when someone's account is disabled, or enabled again.
-import tasks
 import test_tabs { BrowserTab, css }
-import server/scenarios { Checkpoint, TestClient, checkpoint, kill, set_peer, start, wait }
+import server/scenarios { TestClient, checkpoint, kill, set_peer, start, wait }
 import ../share/dates { march }
 import ./account { signed_in }
 import ./extras
@@ -11,7 +10,8 @@ import ./main { play }
 import ./news
 import ./people { id_of }
 import ./proposals
-import ./helpers/mail { mailed, quiet_checkpoint }
+import ./helpers/mail { mailed, quiet_checkpoint, restore_mail }
+import ./helpers/racing { Lag, race }
 import ./helpers/shown { bill, check_bo_owes, later_events, shown_on }
 import ./helpers/stable {
   Sharing, list_juniper, play_from_3_march, share_juniper, wait_days, wait_for_april,
@@ -104,13 +104,8 @@ test "leaving and coming back add no entry to a conversation, and no mark" {
 
 // ## Mail
 
-const ann_left = "Ann has left, so your arrangement for Juniper is on hold"
-const ann_is_back = "Ann is back, so your arrangement for Juniper is on again"
-
-fn headlines(since: Checkpoint, name: Str) -> List<Text> {
-  wait(1h)
-  since.outgoing_calls("MAIL {name}@example.com").map(mail => Text(mail.body.cut('.').0))
-}
+const ann_left = "Ann has left, so your arrangement for Juniper is on hold."
+const ann_is_back = "Ann is back, so your arrangement for Juniper is on again."
 
 test "an owner's leaving and return are each mailed once, and not for a waiting proposal" {
   play(() => {
@@ -118,10 +113,10 @@ test "an owner's leaving and return are each mailed once, and not for a waiting 
     since = quiet_checkpoint()
     enable("ann")
     for _ in 0..2 { disable("ann") }
-    expect headlines(since, "bo") == [ann_left]
+    expect mailed(since, "bo", within: 1h) == [ann_left]
     for _ in 0..2 { enable("ann") }
-    expect headlines(since, "bo") == [ann_left, ann_is_back]
-    expect headlines(since, "ann").size == 1 and since.outgoing_calls("MAIL").size == 3
+    expect mailed(since, "bo", within: 1h) == [ann_left, ann_is_back]
+    expect mailed(since, "ann", within: 1h).size == 1 and since.outgoing_calls("MAIL").size == 3
   })
 }
 
@@ -133,8 +128,9 @@ test "there's a mail for each arrangement, whether its owner or its rider has le
     _ = arrange(bo, cy, list_juniper(bo), [(:sunday, :light)])
     since = quiet_checkpoint()
     disable("bo")
-    bo_left: Text = "Bo has left, so your arrangement for Juniper is on hold"
-    expect headlines(since, "ann") == [bo_left, bo_left] and headlines(since, "cy") == [bo_left]
+    bo_left: Text = "Bo has left, so your arrangement for Juniper is on hold."
+    expect mailed(since, "ann", within: 1h) == [bo_left, bo_left]
+      and mailed(since, "cy", within: 1h) == [bo_left]
     mails = since.outgoing_calls("MAIL")
     expect mails.size == 3
     for id in [agreed, second] {
@@ -225,27 +221,19 @@ test "a late mail to someone who was enabled says if a ride that was off has com
     enable("bo")
     back_on(it.ann, it.horse, march(12))
     wait(10m)
-    since = checkpoint()
-    set_peer("smtp", :ok)
-    expect headlines(since, "bo")
-      .has("{bo_is_on_again} (your riding on Fri 12 Mar has since come back)")
+    expect mailed(restore_mail(), "bo").has(
+      "{bo_is_on_again} (your riding on Fri 12 Mar has since come back). Rides are charged again from Tuesday 9 March. These regular rides are off: Fri 12 Mar."
+    )
   })
 }
-
-// How many milliseconds late a call in a race is sent.
-type Lag = Int where 0 <= it <= 10
 
 test "two requests at once to disable someone send one mail" (lags: [Lag; 2]) {
   set_time_limit(5m)
   play(() => {
     (_, admin) = (share_juniper(), signed_in("admin"))
     (disabling, since) = (Server.people.set_disabled(id_of(admin, "ann"), true), quiet_checkpoint())
-    _ = simulate(only: [], () => tasks.map_index(2, i => {
-      wait(1ms * lags[i])
-      admin.send(disabling)
-    }))
-
-    expect headlines(since, "bo") == [ann_left]
+    expect race(lags, _ => admin.post_call(disabling)).all(reply => reply.status() == 200)
+    expect mailed(since, "bo", within: 1h) == [ann_left]
   })
 }
 
@@ -258,9 +246,10 @@ test "after a mail outage and a restart, the mail that an owner has left says th
     enable("ann")
     kill()
     start([])
-    since = checkpoint()
-    set_peer("smtp", :ok)
-    expect headlines(since, "bo").sorted() == ["{ann_left} (Ann has since come back)", ann_is_back]
+    expect mailed(restore_mail(), "bo").sorted() == [
+      "Ann has left, so your arrangement for Juniper is on hold (Ann has since come back).",
+      ann_is_back,
+    ]
   })
 }
 
@@ -285,9 +274,7 @@ test "in whatever order the mails come, each one tells the truth about who has l
     }
 
     if is_ended { end_arrangement(bo, agreed) }
-    since = checkpoint()
-    set_peer("smtp", :ok)
-    wait(1h)
+    since = restore_mail()
     mails = since.outgoing_calls("MAIL bo@example.com")
 
     // There's one for each change and each arrangement, and the late acceptance.
@@ -317,7 +304,7 @@ test "a rider whose owner is disabled on the day of a ride is told that it stand
     wait_days(2)
     since = checkpoint()
     disable("ann")
-    expect mailed(since, "bo") == ["{ann_left}. {friday_stands}"]
+    expect mailed(since, "bo") == ["{ann_left} {friday_stands}"]
     expect days_in_my_week(it.bo) == [2, 5]
     wait_days(1)
     expect bill(it.bo) == "Ann: 2, 5 = 50.00; pays 50.00, receives 0.00"
@@ -329,7 +316,7 @@ test "if she's disabled on a day with no ride of his, his mail names none" {
     wait_days(1)
     since = checkpoint()
     disable("ann")
-    expect mailed(since, "bo") == ["{ann_left}."] and days_in_my_week(it.bo) == [2]
+    expect mailed(since, "bo") == [ann_left] and days_in_my_week(it.bo) == [2]
     wait_days(2)
     expect bill(it.bo) == "Ann: 2 = 25.00; pays 25.00, receives 0.00"
     expect days_in_my_week(it.bo) == [2]
@@ -344,7 +331,7 @@ test "of a rider's two arrangements, just the one with that day's ride says that
     since = checkpoint()
     disable("ann")
     expect mailed(since, "bo").sorted()
-      == ["{ann_left}.", "{ann_left}. Your ride on Saturday 13 March stands, and is charged."]
+      == [ann_left, "{ann_left} Your ride on Saturday 13 March stands, and is charged."]
     expect days_in_my_week(it.bo) == [9, 12, 13]
     wait_for_april()
     expect bill(signed_in("bo"))
@@ -391,10 +378,7 @@ test "a late mail to an owner names the rider whose ride has gone, and then says
     call_off_on(it.ann, it.horse, march(5))
     end_arrangement(it.ann, it.agreed)
     wait(10m)
-    since = checkpoint()
-    set_peer("smtp", :ok)
-    wait(1h)
-    expect mailed(since, "ann") == [
+    expect mailed(restore_mail(), "ann") == [
       "Bo has left, so your arrangement for Juniper is on hold (Bo's riding on Fri 5 Mar has since been called off) (the arrangement has since ended). Bo's ride on Friday 5 March stands, and is charged.",
     ]
   })
@@ -407,10 +391,8 @@ test "a late mail doesn't say that a ride stands, if it has been called off" {
     end_arrangement(it.ann, it.agreed)
     call_off_on(it.ann, it.horse, march(5))
     wait(10m)
-    since = checkpoint()
-    set_peer("smtp", :ok)
-    expect headlines(since, "bo").has(
-      "Ann ended your arrangement for Juniper (your riding on Fri 5 Mar has since been called off)"
+    expect mailed(restore_mail(), "bo").has(
+      "Ann ended your arrangement for Juniper (your riding on Fri 5 Mar has since been called off). {friday_stands}"
     )
   })
 }

@@ -7,7 +7,7 @@ import ./account { signed_in }
 import ./days_off { Reopening }
 import ./extras
 import ./proposals
-import ./helpers/mail { mailed }
+import ./helpers/mail { mailed, restore_mail }
 import ./helpers/shown { bill, check_bo_owes, flags, later_events, points_of, rest_days, riding }
 import ./helpers/stable { play_from_3_march, wait_days, wait_for_april }
 import ./helpers/steps {
@@ -56,23 +56,19 @@ test "the rest's later dates open and their rides come back, once however often 
   })
 }
 
-// Juniper is resting from 8 to 21 March.
-pub fn check_first_date_removes_it_all(ann: TestClient, horse: Str) {
-  back_on(ann, horse, march(8))
-  kill()
-  start([])
-  expect points_of(ann, horse) == List.filled(13, 7) and rest_days(ann, horse).is_empty()
-  rest_between(ann, horse, march(8), march(21))
-  expect points_of(ann, horse)[..4] == [7, 0, 0, 7]
-  back_on(ann, horse, march(8))
-  wait_for_april()
-  check_bo_owes("2, 5, 9, 12, 16, 19, 23, 26, 30", 225)
-}
-
 test "picking a rest's first date removes it all, and those dates can be rested again" {
   play_from_3_march(it => {
     rest_between(it.ann, it.horse, march(8), march(21))
-    check_first_date_removes_it_all(it.ann, it.horse)
+    back_on(it.ann, it.horse, march(8))
+    kill()
+    start([])
+    expect points_of(it.ann, it.horse) == List.filled(13, 7)
+      and rest_days(it.ann, it.horse).is_empty()
+    rest_between(it.ann, it.horse, march(8), march(21))
+    expect points_of(it.ann, it.horse)[..4] == [7, 0, 0, 7]
+    back_on(it.ann, it.horse, march(8))
+    wait_for_april()
+    check_bo_owes("2, 5, 9, 12, 16, 19, 23, 26, 30", 225)
   })
 }
 
@@ -243,10 +239,7 @@ test "late mails, in whatever order they come, don't mislead a rider about which
     back_on(it.ann, it.horse, march(18))
     wait(10m)
     rest_between(it.ann, it.horse, march(23), march(23))
-    since = checkpoint()
-    set_peer("smtp", :ok)
-    wait(1h)
-    expect mailed(since, "bo").sorted() == [
+    expect mailed(restore_mail(), "bo").sorted() == [
       "Ann cut short a rest for Juniper (your riding on Tue 23 Mar has since been called off). That brings back your riding on Fri 19 Mar, Tue 23 Mar.",
       "Ann is resting Juniper (your riding on Fri 19 Mar has since come back). That calls off your riding on Tue 16 Mar, Fri 19 Mar, Tue 23 Mar.",
       "Ann is resting Juniper. That calls off your riding on Tue 23 Mar.",

@@ -1,10 +1,10 @@
-import tasks
 import server/scenarios { checkpoint, set_peer, wait }
 import ../share/dates { march }
 import ./account { signed_in }
 import ./diaries
 import ./proposals
-import ./helpers/mail { mailed }
+import ./helpers/mail { mailed, restore_mail }
+import ./helpers/racing { Lag, race }
 import ./helpers/shown { flags, later_events, points_of, riding }
 import ./helpers/stable { play_from_3_march, wait_days }
 import ./helpers/steps {
@@ -65,22 +65,12 @@ test "an extra ride stops a proposal and a lower limit, until it's called off" {
   })
 }
 
-// How many milliseconds late a call in a race is sent.
-type Lag = Int where 0 <= it <= 10
-
 test "of two acceptances at once, just the one that there's room for succeeds" (lags: [Lag; 2]) {
   set_time_limit(5m)
   play_from_3_march(it => {
     requests = [6, 7].map(day => bo_requests(it, march(day), :moderate))
-    simulate(only: [], () => {
-      replies = tasks.map_index(2, i => {
-        wait(1ms * lags[i])
-        it.ann.post_call(Server.extras.accept(it.agreed, requests[i]))
-      })
-
-      expect replies.count(reply => reply.status() == 200) == 1
-    })
-
+    replies = race(lags, i => it.ann.post_call(Server.extras.accept(it.agreed, requests[i])))
+    expect replies.count(reply => reply.status() == 200) == 1
     this_week = copy it.ann.send(Server.diaries.weeks(it.horse))[0]
     expect (this_week.points, this_week.limit) == (9, 10)
   })
@@ -190,10 +180,7 @@ test "a late mail doesn't say that an extra ride is on, if it has been called of
     ann_accepts(it, bo_requests(it, march(6), :light))
     wait(20m)
     call_off_on(it.ann, it.horse, march(6))
-    since = checkpoint()
-    set_peer("smtp", :ok)
-    wait(1h)
-    expect mailed(since, "bo").sorted() == [
+    expect mailed(restore_mail(), "bo").sorted() == [
       "Ann accepted your extra ride on Juniper for Saturday 6 March (it has since been called off).",
       "Ann called off a ride on Juniper for Saturday 6 March.",
     ]

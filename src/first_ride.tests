@@ -3,7 +3,7 @@ import test_tabs { css }
 import server/scenarios { checkpoint, set_peer, wait }
 import ../share/dates { march }
 import ./account { signed_in }
-import ./helpers/mail { mailed }
+import ./helpers/mail { mailed, restore_mail }
 import ./helpers/stable { play_from_3_march, wait_days }
 import ./helpers/steps {
   accept_proposal, ask, back_on, call_off_on, disable, enable, rest_between, withdraw_proposal,
@@ -92,10 +92,7 @@ test "a late mail about an acceptance says if its first ride has gone, or an ear
     back_on(it.ann, it.horse, march(10))
     call_off_on(it.ann, it.horse, march(17))
     wait(10m)
-    since = checkpoint()
-    set_peer("smtp", :ok)
-    wait(1h)
-    expect mailed(since, "cy").any(
+    expect mailed(restore_mail(), "cy").any(
       mail => mail.starts_with(
         "{accepted} (your riding on Wed 10 Mar has since come back) (your riding on Wed 17 Mar has since been called off)."
       )

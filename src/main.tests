@@ -1,12 +1,12 @@
-// Scenes run the real main on a simulated network, disk and clock. horses.tests has examples.
+// Scenes run the real main on a simulated network, disk and clock. helpers/ has what they share.
 import server/scenarios
 import ./account { joined }  // so that stet eval has it
 
 // Starts the server and runs a scene.
 pub fn play(scene: fn()) { play_on([], scene) }
 
-// The same, on a disk that has these files already. Put any settings that the server needs here, as
-// in "LIMIT=5". A scene starts at 09:00 UTC on Monday 1 March 2027, or `days_later`.
+// The same, on a disk that has these files already. A scene starts at 09:00 UTC on Monday 1 March
+// 2027, or `days_later`.
 pub fn play_on(files: [(Str, [u8])], days_later: Int = 0, scene: fn()) {
   settings: [Str] = [
     "ADMIN_EMAIL=admin@example.com",

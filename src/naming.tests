@@ -1,9 +1,9 @@
-import tasks
 import test_tabs { open_tab }
 import server/scenarios { Reply, checkpoint, start, wait }
 import ./account { joined, joined_as, mailed_code, post_join, signed_in }
 import ./main { play }
 import ./people
+import ./helpers/racing { Lag, race }
 import ./helpers/steps { disable }
 
 with scenarios
@@ -103,9 +103,6 @@ test "inviting an address again can change its name, but not to one that's taken
   })
 }
 
-// How many milliseconds late a call in a race is sent.
-type Lag = Int where 0 <= it <= 10
-
 test "of two people who are given a name at once, exactly one gets it" (
   lags: [Lag; 2],
   is_invited: [Bool; 2],
@@ -115,14 +112,11 @@ test "of two people who are given a name at once, exactly one gets it" (
     (admin, since, names) = (signed_in("admin"), checkpoint(), ["Di", "di"])
     for i, name in names { _ = post_join("visitor-{i}", name, none) }
     codes = [mailed_code("visitor-0", since), mailed_code("visitor-1", since)]
-    replies = simulate(only: [], () => tasks.map_index(2, i => {
-      wait(1ms * lags[i])
-      if is_invited[i] {
-        admin.post_call(Server.people.invite(names[i], "guest-{i}@example.com", :member))
-      } else {
-        post_join("visitor-{i}", names[i], codes[i])
-      }
-    }))
+    replies = race(lags, i => if is_invited[i] {
+      admin.post_call(Server.people.invite(names[i], "guest-{i}@example.com", :member))
+    } else {
+      post_join("visitor-{i}", names[i], codes[i])
+    })
 
     expect replies.count(reply => reply.contains(taken)) == 1 and all_names().size == 2
   })

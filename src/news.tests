@@ -10,7 +10,7 @@ import ./history
 import ./horses
 import ./main { play }
 import ./proposals
-import ./helpers/mail { mailed }
+import ./helpers/mail { mailed, restore_mail }
 import ./helpers/stable { juniper, list_juniper, play_from_3_march, wait_days }
 import ./helpers/steps {
   accept_proposal, ann_accepts, ask, back_on, bo_requests, call_off_on, decline_proposal, disable,
@@ -196,9 +196,7 @@ test "after a mail outage, a rider's last mail doesn't say that rides which have
     wait(20m)
     end_arrangement(ann, id)
     wait(5s)
-    since = checkpoint()
-    set_peer("smtp", :ok)
-    wait(1h)
+    since = restore_mail()
     mails = since.outgoing_calls("MAIL bo@example.com")
     expect mails.size == 2 and last_as_reply(mails).contains("ended")
   })
@@ -306,10 +304,7 @@ test "mail that waits through a restart says what has happened to its rides sinc
     start([])
     call_off_on(it.bo, it.horse, march(6))
     back_on(it.ann, it.horse, march(12))
-    mail_is_back = checkpoint()
-    set_peer("smtp", :ok)
-    wait(1h)
-    expect mailed(mail_is_back, "bo").sorted() == [
+    expect mailed(restore_mail(), "bo").sorted() == [
       "Ann accepted your extra ride on Juniper for Saturday 6 March (it has since been called off).",
       "Ann cut short a rest for Juniper. That brings back your riding on Fri 12 Mar.",
       "Ann is resting Juniper (your riding on Fri 12 Mar has since come back). That calls off your riding on Tue 9 Mar, Fri 12 Mar.",

@@ -3,15 +3,14 @@ import test_tabs { css }
 import server/scenarios { checkpoint, kill, set_peer, start, wait }
 import ../share/dates { march }
 import ./account { signed_in }
-import ./cut_short { check_first_date_removes_it_all }
 import ./horses
 import ./main { play_on }
 import ./people
 import ./proposals
-import ./helpers/mail { mailed }
-import ./helpers/shown { bill, check_bo_owes, points_of, riding }
+import ./helpers/mail { mailed, restore_mail }
+import ./helpers/shown { bill, check_bo_owes, points_of, rest_days, riding }
 import ./helpers/stable { wait_days, wait_for_april }
-import ./helpers/steps { ask, back_on, call_off_on, disable, enable }
+import ./helpers/steps { ask, back_on, call_off_on, disable, enable, rest_between }
 
 with scenarios
 
@@ -110,7 +109,15 @@ test "a rest that was saved when it couldn't be undone can be cut short" {
     ann = signed_in("ann")
     horse = ann.send(Server.horses.board())[0].id
     expect points_of(ann, horse)[..4] == [7, 0, 0, 7]
-    check_first_date_removes_it_all(ann, horse)
+    back_on(ann, horse, march(8))
+    kill()
+    start([])
+    expect points_of(ann, horse) == List.filled(13, 7) and rest_days(ann, horse).is_empty()
+    rest_between(ann, horse, march(8), march(21))
+    expect points_of(ann, horse)[..4] == [7, 0, 0, 7]
+    back_on(ann, horse, march(8))
+    wait_for_april()
+    check_bo_owes("2, 5, 9, 12, 16, 19, 23, 26, 30", 225)
   })
 }
 
@@ -121,10 +128,7 @@ test "mail that an earlier release left waiting says what has happened to its ri
     horse = ann.send(Server.horses.board())[0].id
     call_off_on(bo, horse, march(6))
     back_on(ann, horse, march(12))
-    since = checkpoint()
-    set_peer("smtp", :ok)
-    wait(1h)
-    expect mailed(since, "bo").sorted() == [
+    expect mailed(restore_mail(), "bo").sorted() == [
       "Ann accepted your extra ride on Juniper for Saturday 6 March (it has since been called off).",
       "Ann cut short a rest for Juniper. That brings back your riding on Fri 12 Mar.",
       "Ann is resting Juniper (your riding on Fri 12 Mar has since come back). That calls off your riding on Tue 9 Mar, Fri 12 Mar.",

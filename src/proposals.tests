@@ -1,12 +1,12 @@
 // These call the server directly, as anyone could.
 import calls { Edit }
-import tasks
-import server/scenarios { kill, start, wait }
+import server/scenarios { kill, start }
 import ../share/rides { Day, Effort }
 import ./account { joined, signed_in }
 import ./horses { Listing }
 import ./main { play }
 import ./people { invited }
+import ./helpers/racing { Lag, race }
 import ./helpers/shown { week_of }
 import ./helpers/stable { juniper, list_juniper }
 import ./helpers/steps { accept_proposal, arrange, ask, end_arrangement, seen_by }
@@ -46,9 +46,6 @@ test "an acceptance is checked against what has been accepted since the proposal
   })
 }
 
-// How many milliseconds late a call in a race is sent. Each draw also gets its own order of tasks.
-type Lag = Int where 0 <= it <= 10
-
 test "of five acceptances at once, just the three that there's room for succeed" (lags: [Lag; 5]) {
   set_time_limit(5m)
   play(() => {
@@ -56,15 +53,8 @@ test "of five acceptances at once, just the three that there's room for succeed"
     horse = list_juniper(ann)
     days: List<Day> = [:tuesday, :wednesday, :friday, :saturday, :sunday]
     waiting = days.map(day => seen_by(ann, ask(joined(day.name), horse, [(day, :moderate)])))
-    simulate(only: [], () => {
-      replies = tasks.map_index(waiting.size, i => {
-        wait(1ms * lags[i])
-        ann.post_call(Server.proposals.accept(waiting[i]))
-      })
-
-      expect replies.count(reply => reply.status() == 200) == 3
-    })
-
+    replies = race(lags, i => ann.post_call(Server.proposals.accept(waiting[i])))
+    expect replies.count(reply => reply.status() == 200) == 3
     expect ann.send(Server.horses.one(horse)).load.rides.points() == 10
   })
 }
@@ -75,20 +65,14 @@ test "if an acceptance races a withdrawal, one wins and the week agrees" (lags: 
     (ann, bo) = (joined("ann"), joined("bo"))
     horse = list_juniper(ann)
     seen = seen_by(ann, ask(bo, horse, [(:friday, :light)]))
-    simulate(only: [], () => {
-      worked = tasks.map_index(2, i => {
-        wait(1ms * lags[i])
-        reply = if i == 0 {
-          ann.post_call(Server.proposals.accept(seen))
-        } else {
-          bo.post_call(Server.proposals.withdraw(seen))
-        }
-
-        reply.status() == 200
-      })
-
-      expect worked[0] != worked[1] and week_of(ann, horse).contains("Fri") == worked[0]
+    replies = race(lags, i => if i == 0 {
+      ann.post_call(Server.proposals.accept(seen))
+    } else {
+      bo.post_call(Server.proposals.withdraw(seen))
     })
+
+    worked = replies.map(reply => reply.status() == 200)
+    expect worked[0] != worked[1] and week_of(ann, horse).contains("Fri") == worked[0]
   })
 }
 

@@ -139,7 +139,7 @@ test "any two steps at once end as they would have in one order or the other" {
     members = Members()
     var stable = Stable {}
     steps = set_up(members, edit stable)
-    race(members, stable, [steps[first], steps[second]])
+    check_pair(members, stable, [steps[first], steps[second]])
   })
 }
 
@@ -151,7 +151,7 @@ test "so do any two steps about the same dates" {
     members = Members()
     var stable = Stable {}
     steps = set_up_dates(members, edit stable)
-    race(members, stable, [steps[first], steps[second]])
+    check_pair(members, stable, [steps[first], steps[second]])
   })
 }
 
@@ -163,11 +163,11 @@ test "so does cutting a rest short, with any step that bears on it" {
     members = Members()
     var stable = Stable {}
     steps = set_up_rest(members, edit stable)
-    race(members, stable, [steps[first], steps[second]])
+    check_pair(members, stable, [steps[first], steps[second]])
   })
 }
 
-fn race(members: Members, stable: Stable, pair: [Step; 2]) {
+fn check_pair(members: Members, stable: Stable, pair: [Step; 2]) {
   results =
     simulate(only: [], () => tasks.map_index(2, i => (pair[i], members.attempt(stable, pair[i]))))
   expect explains(members, stable, results) or explains(members, stable, results.reversed())
