@@ -108,14 +108,14 @@ export query mine(user: User, db: State, is_whole: Bool) -> List<OwnRide> {
   rides
 }
 
-// While the owner is away, an arrangement only shows the rides that are charged all the same.
+// While the owner is disabled, an arrangement only shows the rides that are charged all the same.
 fn rides_under(db: State, id: Text, saved: state.Proposal, last: Date) -> List<OwnRide> {
   claim if db.proposals.row(id) == saved { has_charged_rides(db, id, saved.horse_id, last, result) }
 
   horse = db.horse_of(saved)
   rides = rides_of(db, saved.horse_id, horse, :arrangement(id), last)
-  is_on_hold = saved.status is :accepted and db.absent.has(horse.owner_id)
-  rides.filter(ride => not is_on_hold or db.is_charged(id, saved, ride.date))
+  is_owner_disabled = saved.status is :accepted and db.disabled.has(horse.owner_id)
+  rides.filter(ride => not is_owner_disabled or db.is_charged(id, saved, ride.date))
 }
 
 fn rides_of(

@@ -27,7 +27,7 @@ import ./state { database }
 // The rules look at each new entry too, but only to allow or refuse the change that adds it.
 claim never uses private_rows.read_as except [access.history_reader, state.State.rules]
 
-// Only this mutation disables or enables an account, so `State.absent` misses none.
+// Only this mutation disables or enables an account, so `State.disabled` misses none.
 claim never uses members.disable except [people.set_disabled]
 claim never uses members.enable except [people.set_disabled]
 
@@ -45,7 +45,7 @@ fn main() {
     // After a deploy, a returning visitor then downloads only what has changed in the scripts.
     earlier_pages.remember(edit page, database.upload_folder().path)
     people.add_first_admin()
-    people.mark_earlier_absences()
+    people.mark_those_already_disabled()
     diaries.open_missing()
 
     // Up to four cores serve requests. They share what's provided above, and each has its own

@@ -56,7 +56,7 @@ pub data Stable {
   proposals: Map<Text, Proposal> = Map(),
   disabled: List<Person> = [],
   today: Int = 0,
-  away_at_dawn: List<Person> = [],
+  disabled_at_dawn: List<Person> = [],
   sent: List<Mail> = [],  // by the last step
 
   // A run's days are 24 hours apart, and each one's steps take a few minutes.
@@ -71,14 +71,18 @@ pub fn Stable.pass_midnight(edit self) {
 
   @today += 1
   @mailed_today = []
-  @away_at_dawn = @disabled
+  @disabled_at_dawn = @disabled
 }
 
 // Today's date, if it's going to be charged under this arrangement.
 fn Stable.charged_tonight(self, id: Str) -> List<Int> {
   proposal = @proposals[id]
   is_ridden = @horses[proposal.horse].diary.on(@today)?.holder == id
-  if is_ridden and not @away_at_dawn.any(side => proposal.has_side(side)) { [@today] } else { [] }
+  if is_ridden and not @disabled_at_dawn.any(side => proposal.has_side(side)) {
+    [@today]
+  } else {
+    []
+  }
 }
 
 // Takes a step, or returns false if it has to be refused. Anything that it adds gets `new_id`.
@@ -154,7 +158,7 @@ pub fn Stable.apply(edit self, step: Step, new_id: Str) -> Bool {
         if is_disabled and horse.owner == person { horse.is_listed = false }
       }
 
-      @tell_of_absence(person)
+      @tell_of_disabling(person)
     }
   }
 
@@ -304,7 +308,7 @@ fn Stable.send(edit self, mail: Mail) {
 }
 
 // This person has just been disabled or enabled.
-fn Stable.tell_of_absence(edit self, person: Person) {
+fn Stable.tell_of_disabling(edit self, person: Person) {
   for id, proposal in copy @proposals {
     if not proposal.has_side(person) or proposal.terms.status is not :accepted { continue }
     other = proposal.other_than(person)
@@ -313,7 +317,7 @@ fn Stable.tell_of_absence(edit self, person: Person) {
     } else if @disabled.has(other) {
       @send(Mail { to: person, about: id, dates: @charged_tonight(id), says_on_hold: true })
     } else {
-      is_free_today = @away_at_dawn.any(side => proposal.has_side(side))
+      is_free_today = @disabled_at_dawn.any(side => proposal.has_side(side))
       first = if is_free_today { @today + 1 } else { @today }
       @send(Mail { to: person, about: id, dates: [first] + @dates_off(id, first) })
       @send(Mail { to: other, about: id })

@@ -3,7 +3,7 @@
 import server/backend { Tx, User }
 import ./access
 import ./news_mail
-import ./news_words { about_absence, about_step, welcome_back }
+import ./news_words { about_disabling, about_step, welcome_back }
 import ./sides { is_side }
 import ./state { Event, State }
 
@@ -30,17 +30,17 @@ pub fn tell_other_side(edit db: State, edit tx: Tx, proposal_id: Str, entry_id: 
 }
 
 // Staff have just disabled or enabled this member. It's no step of theirs, so it leaves no mark.
-pub fn tell_of_absence(edit db: State, edit tx: Tx, absentee_id: Str, has_left: Bool) {
+pub fn tell_of_disabling(edit db: State, edit tx: Tx, member_id: Str, is_disabled: Bool) {
   claim before news_mail.queue(_, _, notice) {
     is_side(old db, notice.member_id, notice.proposal_id)
-      and is_side(old db, absentee_id, notice.proposal_id)
+      and is_side(old db, member_id, notice.proposal_id)
       and (old db).proposals.row(notice.proposal_id)?.status == :accepted
   }
 
-  for id, proposal in access.arrangements_of(db, absentee_id) {
-    news_mail.queue(edit db, edit tx, about_absence(db, absentee_id, id, proposal, has_left))
-    if not has_left {
-      news_mail.queue(edit db, edit tx, welcome_back(db, absentee_id, id, proposal))
+  for id, proposal in access.arrangements_of(db, member_id) {
+    news_mail.queue(edit db, edit tx, about_disabling(db, member_id, id, proposal, is_disabled))
+    if not is_disabled {
+      news_mail.queue(edit db, edit tx, welcome_back(db, member_id, id, proposal))
     }
   }
 }

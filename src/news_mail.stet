@@ -22,7 +22,7 @@ pub fn queue(edit db: State, edit tx: Tx, notice: Notice) {
   Notices {}.add(edit tx, notice.member_id, notice)
 
   // `send` drops a mail to someone who is disabled.
-  if not db.absent.has(notice.member_id) {
+  if not db.disabled.has(notice.member_id) {
     db.mailed.put((notice.member_id, notice.proposal_id), tx.now)
   }
 }

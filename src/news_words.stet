@@ -93,25 +93,25 @@ fn with_todays_ride(db: State, proposal: Proposal, notice: Notice) -> Notice {
 
 // ## When staff disable or enable one side
 
-// This is for the other side.
-pub fn about_absence(
+// Tells the other side that this member has been disabled, or enabled.
+pub fn about_disabling(
   db: State,
-  absentee_id: Str,
+  member_id: Str,
   id: Text,
   proposal: Proposal,
-  has_left: Bool,
+  is_disabled: Bool,
 ) -> Notice {
-  (name, horse) = (account.name_of(db, absentee_id), db.horse_of(proposal))
-  (change, effect) = if has_left { ("has left", "on hold") } else { ("is back", "on again") }
+  (name, horse) = (account.name_of(db, member_id), db.horse_of(proposal))
+  (change, effect) = if is_disabled { ("has left", "on hold") } else { ("is back", "on again") }
   notice = Notice {
-    member_id: db.other_side(proposal, absentee_id),
+    member_id: db.other_side(proposal, member_id),
     proposal_id: id,
     headline: "{name} {change}, so your arrangement for {horse.profile.name} is {effect}",
     status: :accepted,
-    other_has_left: has_left,
+    other_has_left: is_disabled,
   }
 
-  if has_left { with_todays_ride(db, proposal, notice) } else { notice }
+  if is_disabled { with_todays_ride(db, proposal, notice) } else { notice }
 }
 
 // They were sent nothing while they were disabled, and their rides may be about to be charged.
@@ -119,7 +119,7 @@ pub fn welcome_back(db: State, member_id: Str, id: Text, proposal: Proposal) -> 
   other_id = db.other_side(proposal, member_id)
   (other, horse) = (account.name_of(db, other_id), db.horse_of(proposal))
   arrangement: Text = "your arrangement with {other} for {horse.profile.name}"
-  if db.absent.has(other_id) {
+  if db.disabled.has(other_id) {
     return with_todays_ride(db, proposal, Notice {
       member_id,
       proposal_id: id,
@@ -156,7 +156,7 @@ fn changes_since(db: State, notice: Notice) -> List<Text> {
   proposal = db.proposals.get(notice.proposal_id) else panic("a proposal is never removed")
   var changes = List<Text>()
   other_id = db.other_side(proposal, notice.member_id)
-  if notice.status?.is_open() == true and db.absent.has(other_id) != notice.other_has_left {
+  if notice.status?.is_open() == true and db.disabled.has(other_id) != notice.other_has_left {
     change = if notice.other_has_left { "come back" } else { "left" }
     changes.push("{account.name_of(db, other_id)} has since {change}")
   }

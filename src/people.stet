@@ -35,14 +35,14 @@ pub fn add_first_admin() {
   )
 }
 
-// An older release disabled members without saving when, or even marking them as absent. They count
-// as away from the start of today, and nobody is mailed about them.
-pub fn mark_earlier_absences() {
+// An older release disabled members without saving when, or even listing them in the State. They
+// count as disabled from the start of today, and nobody is mailed about them.
+pub fn mark_those_already_disabled() {
   for member in database.members().list().items {
     if member.disabled and not database.state().spells.has(member.id) {
       database.change(rules.no_caller(), (db, _) => {
-        db.absent.put(member.id, ())
-        add_spell(edit db, member.id, Spell { first: db.today, is_away: true })
+        db.disabled.put(member.id, ())
+        add_spell(edit db, member.id, Spell { first: db.today, is_disabled: true })
       })
     }
   }
@@ -51,8 +51,12 @@ pub fn mark_earlier_absences() {
 fn add_spell(edit db: State, id: Str, spell: Spell) {
   claim db.spells.differs_only_at(old db.spells, id)
   claim every date: Date {
-    db.was_away(id, date)
-      == if date >= spell.first { spell.is_away } else { (old db).was_away(id, date) }
+    db.is_disabled_at_start_of(id, date)
+      == if date >= spell.first {
+        spell.is_disabled
+      } else {
+        (old db).is_disabled_at_start_of(id, date)
+      }
   }
 
   var spells = db.spells.get(id) else []
@@ -106,7 +110,7 @@ Invitation is backend.Change {
 export mutation withdraw(staff: Staff, edit db: State, edit tx: Tx, id: Text) {
   members.withdraw_invitation(edit tx, id, members.as_staff(staff), database)
   db.names.remove(id)
-  db.absent.remove(id)
+  db.disabled.remove(id)
 }
 
 export mutation set_role(staff: Staff, edit _db: State, edit tx: Tx, id: Text, role: Role) {
@@ -123,9 +127,11 @@ export mutation set_disabled(
   id: Text,
   is_disabled: Bool,
 ) {
-  claim if succeeds { db.absent.has(id) == is_disabled }
-  claim if succeeds and is_disabled != (old db).absent.has(id) {
-    every date: Date { date <= db.today or db.was_away(id, date) == is_disabled }
+  claim if succeeds { db.disabled.has(id) == is_disabled }
+  claim if succeeds and is_disabled != (old db).disabled.has(id) {
+    every date: Date {
+      date <= db.today or db.is_disabled_at_start_of(id, date) == is_disabled
+    }
   }
 
   claim identical((db.proposals, db.history, db.unread), old (db.proposals, db.history, db.unread))
@@ -135,20 +141,20 @@ export mutation set_disabled(
   }
 
   calendar.catch_up(edit db, tx)
-  was_disabled = db.absent.has(id)
+  was_disabled = db.disabled.has(id)
   if is_disabled {
     members.disable(edit tx, id, members.as_staff(staff), database)
-    db.absent.put(id, ())
+    db.disabled.put(id, ())
     for horse_id in db.horses.all_with_key(it => it.owner, id).keys() {
       _ = db.horses.update(horse_id, horse => { horse.is_listed = false })
     }
   } else {
     members.enable(edit tx, id, members.as_staff(staff), database)
-    db.absent.remove(id)
+    db.disabled.remove(id)
   }
 
   if is_disabled != was_disabled {
-    add_spell(edit db, id, Spell { first: db.today + 1, is_away: is_disabled })
-    news.tell_of_absence(edit db, edit tx, id, is_disabled)
+    add_spell(edit db, id, Spell { first: db.today + 1, is_disabled })
+    news.tell_of_disabling(edit db, edit tx, id, is_disabled)
   }
 }

@@ -35,7 +35,7 @@ pub data Proposal {
   rider: Text,
   changed_at: Moment,
   has_news: Bool,
-  other_has_left: Bool,  // never true of a closed proposal
+  other_has_left: Bool,  // whether they're disabled now, unless it's closed
   allowed: List<Action>,
 }
 
@@ -63,7 +63,7 @@ fn shown(db: State, user: User, id: Str, saved: state.Proposal) -> Proposal {
     rider: account.name_of(db, saved.rider_id),
     changed_at: saved.changed_at,
     has_news: access.last_unread(db, user, id) is not none,
-    other_has_left: saved.status.is_open() and db.absent.has(db.other_side(saved, user.id)),
+    other_has_left: saved.status.is_open() and db.disabled.has(db.other_side(saved, user.id)),
     allowed: access.allowed(db, user, saved),
   }
 }
@@ -309,12 +309,12 @@ pub spec fn has_due_details(db: State, user_id: Str, sent: Proposal) -> Bool {
     and (sent.details is not none) == may_see(db, user_id, saved.horse_id)
 }
 
-// Whether it says that the other side has left just if they have, and it isn't closed.
+// Whether it says that the other side has left just if they're disabled, and it isn't closed.
 pub spec fn says_who_left(db: State, user_id: Str, sent: Proposal) -> Bool {
   saved = db.proposals.row(sent.terms.id) else return false
   horse = db.horses.row(saved.horse_id) else return false
   other_id = if horse.owner_id == user_id { saved.rider_id } else { horse.owner_id }
-  sent.other_has_left == (saved.status is :waiting | :accepted and db.absent.has(other_id))
+  sent.other_has_left == (saved.status is :waiting | :accepted and db.disabled.has(other_id))
 }
 
 pub spec fn is_at(db: State, terms: Terms, status: Status) -> Bool {

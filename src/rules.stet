@@ -15,7 +15,8 @@ pub fn takes_free_name(db: State, was: UserName?, now: UserName?) -> Bool {
 
 // Someone whose invitation is deleted has no name, and never had a ride.
 pub fn spells_follow(db: State, member_id: Str) -> Bool {
-  db.was_away(member_id, db.today + 1) == db.absent.has(member_id) or not db.names.has(member_id)
+  db.is_disabled_at_start_of(member_id, db.today + 1) == db.disabled.has(member_id)
+    or not db.names.has(member_id)
 }
 
 pub fn stays_safe(was: Horse?, now: Horse?) -> Bool {

@@ -53,6 +53,7 @@ pub spec fn owed(db: State, id: Text, date: Date) -> Price? {
   saved = try db.proposals.row(id)
   (horse, diary) = (try db.horses.row(saved.horse_id), try db.diaries.row(saved.horse_id))
   is_ridden = date >= diary.opened and diary.on(date)?.holder == :arrangement(id)
-  is_away = db.was_away(saved.rider_id, date) or db.was_away(horse.owner_id, date)
-  if is_ridden and not is_away { saved.price } else { none }
+  is_on_hold = db.is_disabled_at_start_of(saved.rider_id, date)
+    or db.is_disabled_at_start_of(horse.owner_id, date)
+  if is_ridden and not is_on_hold { saved.price } else { none }
 }

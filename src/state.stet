@@ -102,7 +102,9 @@ pub data Entry { author_id: Text, at: Moment, event: Event }
 pub data Tally { day: time.Date, entries: Int }
 
 // Whether a member was disabled as each date began, from `first` until their next spell.
-pub data Spell { first: Date, is_away: Bool }
+pub data Spell { first: Date, is_disabled: Bool }
+
+pub Spell is store.Row { is_disabled as "is_away" }
 
 // The date that whoever runs the server has confirmed. It's a setting, and isn't saved.
 pub data Confirmation { date: Date? }
@@ -124,11 +126,14 @@ pub type State {
 
   pub tallies: store.Table<Text, Tally> = store.Table(),  // by user id
 
-  // The ids of the members whom staff have disabled, since a query can't read their accounts.
-  pub absent: store.Table<Text, ()> = store.Table(),
+  // The ids of the members who are disabled now, since a query can't read their accounts. The
+  // screens and the mail say that such a member "has left".
+  pub disabled: store.Table<Text, ()> = store.Table(),
 
-  pub spells: store.Table<Text, List<Spell>> = store.Table(),  // by user id, with the latest last
-  pub diaries: store.Table<Text, Diary> = store.Table(),       // by horse id
+  // When each member has been disabled, which decides what's charged. The latest spell is last.
+  pub spells: store.Table<Text, List<Spell>> = store.Table(),
+
+  pub diaries: store.Table<Text, Diary> = store.Table(),  // by horse id
 
   // Requests for extra rides that haven't been answered, by the arrangement's id and the date.
   pub requests: store.Table<(Text, Int), Effort> = store.Table(),
@@ -136,7 +141,7 @@ pub type State {
   pub today: Date = 0,  // in the stable's time zone, as calendar.stet keeps it
 }
 
-pub State is store.Tables
+pub State is store.Tables { disabled as "absent" }
 
 pub fn State.horse_of(self, proposal: Proposal) -> Horse {
   @horses.get(proposal.horse_id) else panic("a horse is never removed")
@@ -155,14 +160,15 @@ pub fn State.other_side(self, proposal: Proposal, user_id: Str) -> Text {
   if proposal.rider_id == user_id { @horse_of(proposal).owner_id } else { proposal.rider_id }
 }
 
-pub fn State.was_away(self, user_id: Str, date: Date) -> Bool {
+pub fn State.is_disabled_at_start_of(self, user_id: Str, date: Date) -> Bool {
   all = @spells.get(user_id) else return false
-  all.last_where(spell => spell.first <= date)?.is_away == true
+  all.last_where(spell => spell.first <= date)?.is_disabled == true
 }
 
 // Whether either side was disabled as this date began, or will be as things stand.
 pub fn State.is_on_hold(self, proposal: Proposal, date: Date) -> Bool {
-  @was_away(proposal.rider_id, date) or @was_away(@horse_of(proposal).owner_id, date)
+  @is_disabled_at_start_of(proposal.rider_id, date)
+    or @is_disabled_at_start_of(@horse_of(proposal).owner_id, date)
 }
 
 // Whether this arrangement has a ride on a date, which has been charged or is going to be.
@@ -220,7 +226,7 @@ pub State is saved_state.Stored {
       unread,
       mailed: _,
       tallies,
-      absent,
+      disabled,
       spells,
       diaries,
       requests,
@@ -252,21 +258,21 @@ pub State is saved_state.Stored {
     )
     proved require kept_names
 
-    follows_accounts = absent.all_changes(before.absent, (member_id, _, now) => {
+    follows_accounts = disabled.all_changes(before.disabled, (member_id, _, now) => {
       (now is not none) == (tx.members.get(member_id)?.disabled == true)
     })
 
-    tx.guard_rule("a member is marked as absent just while they're disabled", follows_accounts)
+    tx.guard_rule("a member is listed as disabled just while their account is", follows_accounts)
 
-    follows_absences = absent.all_changes(
-      before.absent,
+    spells_follow = disabled.all_changes(
+      before.disabled,
       (member_id, _, _) => rules.spells_follow(after, member_id),
     )
       and spells.all_changes(
         before.spells,
         (member_id, _, _) => rules.spells_follow(after, member_id),
       )
-    tx.guard_rule("a member is away tomorrow just if they're marked as absent", follows_absences)
+    tx.guard_rule("a member starts tomorrow disabled just if they're disabled now", spells_follow)
 
     kept_listings = tx.keeps_rule(
       "only its owner lists or changes a horse",

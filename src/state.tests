@@ -91,13 +91,14 @@ test "nobody is given a name that's taken, except an admin whom the settings add
   })
 }
 
-test "nobody is marked as absent while their account isn't disabled" {
-  expect who_may(current => current.absent.put("bo", ())).is_empty()
+test "nobody is listed as disabled while their account isn't" {
+  expect who_may(current => current.disabled.put("bo", ())).is_empty()
 }
 
-test "a member is away tomorrow just if they're marked as absent" {
-  expect who_may(current => current.spells.put("bo", [Spell { first: march(4), is_away: true }]))
-    .is_empty()
+test "a member starts tomorrow disabled just if they're disabled now" {
+  expect who_may(current => current.spells.put("bo", [
+    Spell { first: march(4), is_disabled: true },
+  ])).is_empty()
 }
 
 fn horse_of(owner_id: Str) -> Horse {

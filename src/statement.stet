@@ -93,7 +93,10 @@ fn charged_dates(
     diary.dates_of(:arrangement(id), max(first, diary.opened), min(last, db.today - 1))
   })
 
-  ridden.filter(date => not db.was_away(saved.rider_id, date) and not db.was_away(owner_id, date))
+  ridden.filter(
+    date => not db.is_disabled_at_start_of(saved.rider_id, date)
+      and not db.is_disabled_at_start_of(owner_id, date)
+  )
 }
 
 // Whether these are just the dates in this range that are over and owed for, each listed once.
