@@ -7,6 +7,7 @@ import ../share/dates { Date }
 import ../share/rides { Effort, Rides }
 import ../share/workload { Limit }
 import ./access
+import ./charges
 import ./diary { Diary }
 import ./horses
 import ./sides { may_see, owed }
@@ -115,7 +116,7 @@ fn rides_under(db: State, id: Text, saved: state.Proposal, last: Date) -> List<O
   horse = db.horse_of(saved)
   rides = rides_of(db, saved.horse_id, horse, :arrangement(id), last)
   is_owner_disabled = saved.status is :accepted and db.disabled.has(horse.owner_id)
-  rides.filter(ride => not is_owner_disabled or db.is_charged(id, saved, ride.date))
+  rides.filter(ride => not is_owner_disabled or charges.is_charged(db, id, saved, ride.date))
 }
 
 fn rides_of(

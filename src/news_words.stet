@@ -3,6 +3,8 @@
 import ../share/dates
 import ../share/dates { Date, DatedRide }
 import ./account
+import ./charges
+import ./first_ride
 import ./notice { Mention, Notice, Says }
 import ./state { Event, Proposal, State, Status }
 
@@ -61,7 +63,8 @@ fn for_date(event: Event) -> Text {
 }
 
 fn with_first_ride(db: State, proposal: Proposal, notice: Notice) -> Notice {
-  first = db.first_ride(notice.proposal_id, proposal) else panic("no rest goes beyond the diary")
+  first = first_ride.of_arrangement(db, notice.proposal_id, proposal)
+    else panic("no rest goes beyond the diary")
   off = dates_off(db, notice.proposal_id, proposal, db.today)
   Notice {
     ..notice,
@@ -82,7 +85,7 @@ fn with_riding(notice: Notice, says: Says, rides: [DatedRide]) -> Notice {
 
 // A hold or an ending only takes the rides after today.
 fn with_todays_ride(db: State, proposal: Proposal, notice: Notice) -> Notice {
-  if not db.is_charged(notice.proposal_id, proposal, db.today) { return notice }
+  if not charges.is_charged(db, notice.proposal_id, proposal, db.today) { return notice }
   whose = whose_rides(db, proposal, notice.member_id)
   Notice {
     ..notice,
@@ -129,7 +132,7 @@ pub fn welcome_back(db: State, member_id: Str, id: Text, proposal: Proposal) -> 
     })
   }
 
-  first = if db.is_on_hold(proposal, db.today) { db.today + 1 } else { db.today }
+  first = if charges.is_on_hold(db, proposal, db.today) { db.today + 1 } else { db.today }
   off = dates_off(db, id, proposal, first)
   Notice {
     member_id,

@@ -2,7 +2,7 @@
 import calls { Seen }
 import server/backend { Tx, User }
 import ../share/clashes { Clash }
-import ../share/dates { Date, next_monday }
+import ../share/dates { Date }
 import ../share/money { Price }
 import ../share/rides { Rides }
 import ../share/workload { is_safe_to_add }
@@ -12,6 +12,7 @@ import ./account
 import ./allowance { has_allowance }
 import ./calendar
 import ./diaries
+import ./first_ride { Start, start_of }
 import ./history
 import ./horses
 import ./horses { Horse, Nameplate }
@@ -21,9 +22,6 @@ import ./state { Event, Message, State, Status }
 // All that a decision depends on. The page sends back the terms that it showed, and the decision is
 // refused if they've changed since.
 pub data Terms { id: Text, rides: Rides, price: Price, status: Status, suggestion: Rides? }
-
-// When regular rides start. A proposal that doesn't fit has no first ride, and just gives its week.
-pub type Start = first_ride(Date) | week_of(monday: Date)
 
 // A proposal, as one of its two sides sees it.
 pub data Proposal {
@@ -71,16 +69,6 @@ fn shown(db: State, user: User, id: Str, saved: state.Proposal) -> Proposal {
 fn clashes_of(db: State, id: Str, saved: state.Proposal) -> List<Clash> {
   if saved.status is not :waiting { return [] }
   diaries.clashes_with(db, saved.horse_id, db.horse_of(saved).week, :arrangement(id), saved.rides)
-}
-
-fn start_of(db: State, id: Str, saved: state.Proposal, clashes: [Clash]) -> Start? {
-  if not saved.status.is_open() { return none }
-  if saved.status is :accepted { return :first_ride(try db.first_ride(id, saved)) }
-  fits = clashes.is_empty() and db.horse_of(saved).week.workload().fits(saved.rides)
-  if not fits { return :week_of(next_monday(db.today)) }
-  :first_ride(
-    try db.read_diary(saved.horse_id, diary => diary.first_ride_of(saved.rides, db.today))
-  )
 }
 
 // The proposals that the user has made or been sent, with the latest to change first.

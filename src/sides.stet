@@ -1,5 +1,5 @@
 // Who has a part in which proposals and rides, for claims. These read the rows for themselves, so
-// that a slip in access.stet or statement.stet can't change what's proved.
+// that a slip in access.stet or charges.stet can't change what's proved.
 import ../share/dates { Date }
 import ../share/money { Price }
 import ./state { State }

@@ -160,33 +160,10 @@ pub fn State.other_side(self, proposal: Proposal, user_id: Str) -> Text {
   if proposal.rider_id == user_id { @horse_of(proposal).owner_id } else { proposal.rider_id }
 }
 
+// For a date that's still to come, this says whether they will be as things stand.
 pub fn State.is_disabled_at_start_of(self, user_id: Str, date: Date) -> Bool {
   all = @spells.get(user_id) else return false
   all.last_where(spell => spell.first <= date)?.is_disabled == true
-}
-
-// Whether either side was disabled as this date began, or will be as things stand.
-pub fn State.is_on_hold(self, proposal: Proposal, date: Date) -> Bool {
-  @is_disabled_at_start_of(proposal.rider_id, date)
-    or @is_disabled_at_start_of(@horse_of(proposal).owner_id, date)
-}
-
-// Whether this arrangement has a ride on a date, which has been charged or is going to be.
-pub fn State.is_charged(self, id: Text, proposal: Proposal, date: Date) -> Bool {
-  claim if @proposals.row(id) == proposal { result == (owed(self, id, date) is not none) }
-
-  is_ridden = @read_diary(proposal.horse_id, diary => {
-    date >= diary.opened and diary.on(date)?.holder == :arrangement(id)
-  })
-
-  is_ridden and not @is_on_hold(proposal, date)
-}
-
-// The date of an arrangement's first regular ride that's really on, unless that's over.
-pub fn State.first_ride(self, id: Text, proposal: Proposal) -> Date? {
-  @read_diary(proposal.horse_id, diary => {
-    diary.first_ride(:arrangement(id), @today, date => not @is_on_hold(proposal, date))
-  })
 }
 
 pub fn State.entries_today(self, user_id: Str, now: Moment) -> Int {

@@ -7,6 +7,7 @@ import ../share/dates { Date }
 import ../share/money { Dollars, Price }
 import ./access
 import ./account
+import ./charges
 import ./sides { is_rider, is_side, owed }
 import ./state { State }
 
@@ -62,7 +63,7 @@ fn lines_between(db: State, user: User, first: Date, last: Date) -> List<Line> {
   var lines = List<Line>()
   for id, saved in access.proposals(db, user) {
     if saved.status is not (:accepted | :ended) { continue }
-    charged = charged_dates(db, id, saved, first, last)
+    charged = charges.charged_dates(db, id, saved, first, min(last, db.today - 1))
     if charged.is_empty() { continue }
     horse = db.horse_of(saved)
     lines.push(Line {
@@ -77,26 +78,6 @@ fn lines_between(db: State, user: User, first: Date, last: Date) -> List<Line> {
   }
 
   lines
-}
-
-fn charged_dates(
-  db: State,
-  id: Text,
-  saved: state.Proposal,
-  first: Date,
-  last: Date,
-) -> List<Date> {
-  claim if db.proposals.row(id) == saved { are_charged(db, id, first, last, result) }
-
-  owner_id = db.horse_of(saved).owner_id
-  ridden = db.read_diary(saved.horse_id, diary => {
-    diary.dates_of(:arrangement(id), max(first, diary.opened), min(last, db.today - 1))
-  })
-
-  ridden.filter(
-    date => not db.is_disabled_at_start_of(saved.rider_id, date)
-      and not db.is_disabled_at_start_of(owner_id, date)
-  )
 }
 
 // Whether these are just the dates in this range that are over and owed for, each listed once.
