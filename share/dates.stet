@@ -2,10 +2,13 @@
 import time
 import ./rides { Day, Effort }
 
-// Days since Monday 29 December 1969, so `date / 7` is its week and `date % 7` is its `Day`.
-pub type Date = Int where 0 <= it <= 2_932_899, "Choose a date from 1970 on."
+// 31 December 9999, where `time.Date` ends.
+pub const last_date = 2_932_899
 
-pub type WeekNumber = Int where 0 <= it <= 418_985
+// Days since Monday 29 December 1969, so `date / 7` is its week and `date % 7` is its `Day`.
+pub type Date = Int where 0 <= it <= last_date, "Choose a date from 1970 on."
+
+pub type WeekNumber = Int where 0 <= it <= last_date / 7
 
 pub data DatedRide { key date: Date, effort: Effort }
 

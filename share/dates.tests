@@ -19,3 +19,5 @@ test "a date is the same on the calendar and back" (date: Date) {
   expect of(on_calendar(date)) == date
   expect Int(weekday(date)) == time.days_between(on_calendar(date).monday(), on_calendar(date))
 }
+
+expect "{on_calendar(last_date)}" == "9999-12-31"

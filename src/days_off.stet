@@ -167,7 +167,7 @@ fn reopened(db: State, user: User, horse_id: Str, first: Date) -> (Reopening, Di
   diary.cut_short(first, last)
   var left_off = List<LeftOff>()
   for date in first..=last {
-    for booking in rested.booked_on(date) {
+    for booking in rested.rides_but_for_rest(date) {
       if diary.on(date) == booking { continue }
       left_off.push(LeftOff {
         ride: DatedRide { date, effort: booking.effort },

@@ -149,7 +149,7 @@ test "an extra stays off if its date has since been given to a regular ride" {
   diary.rest(march(13), march(13))
   diary.replan(week_with(10, [(:saturday, :hard)]), march(3))
   diary.back_on(13)
-  expect diary.booked_on(march(13)) == [Booking { holder: :owner, effort: :hard }]
+  expect diary.rides_but_for_rest(march(13)) == [Booking { holder: :owner, effort: :hard }]
 }
 
 // In long_runs.tests, a rest's rides seldom lose their room. Here they often do.

@@ -14,13 +14,17 @@ pub fn start_of(db: State, id: Str, saved: Proposal, clashes: [Clash]) -> Start?
   fits = clashes.is_empty() and db.horse_of(saved).week.workload().fits(saved.rides)
   if not fits { return :week_of(next_monday(db.today)) }
   :first_ride(
-    try db.read_diary(saved.horse_id, diary => diary.first_ride_of(saved.rides, db.today))
+    try db.read_diary(saved.horse_id, diary => diary.first_ride_if_accepted(saved.rides, db.today))
   )
 }
 
 // The date of its first regular ride that's really on, unless that's over.
 pub fn of_arrangement(db: State, id: Text, saved: Proposal) -> Date? {
   db.read_diary(saved.horse_id, diary => {
-    diary.first_ride(:arrangement(id), db.today, date => not charges.is_on_hold(db, saved, date))
+    diary.first_agreed_ride(
+      :arrangement(id),
+      db.today,
+      date => not charges.is_on_hold(db, saved, date),
+    )
   })
 }

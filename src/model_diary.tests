@@ -22,7 +22,7 @@ pub data Diary {
   limits: [Int; weeks],
   off: List<(Int, Text)> = [],
   resting: Set<Int> = Set(),
-  taken: List<Ride> = [],  // by rests
+  hidden: List<Ride> = [],  // by rests
 }
 
 pub fn monday_of(date: Int) -> Int { date - date % 7 }
@@ -37,7 +37,7 @@ pub fn Diary.repeat(edit self, holder: Str, plan: Plan, first: Int) {
   for date in first..7 * weeks {
     if plan[date % 7] == 0 or @off.has((date, Text(holder))) { continue }
     ride = Ride { date, holder, points: plan[date % 7] }
-    if @resting.has(date) { @taken.push(ride) } else { @rides.push(ride) }
+    if @resting.has(date) { @hidden.push(ride) } else { @rides.push(ride) }
   }
 }
 
@@ -52,7 +52,7 @@ pub fn Diary.change(edit self, limit: Int, own: Plan, today: Int) {
 
 pub fn Diary.retain(edit self, is_kept: fn(Ride) -> Bool) {
   @rides.retain(is_kept)
-  @taken.retain(is_kept)
+  @hidden.retain(is_kept)
 }
 
 pub fn Diary.call_off(edit self, ride: Ride) {
@@ -61,7 +61,7 @@ pub fn Diary.call_off(edit self, ride: Ride) {
 }
 
 pub fn Diary.rest(edit self, first: Int, last: Int) {
-  @taken += @between(first, last)
+  @hidden += @between(first, last)
   @rides.retain(ride => ride.date < first or ride.date > last)
   for date in first..=last { @resting.add(date) }
 }
@@ -69,8 +69,8 @@ pub fn Diary.rest(edit self, first: Int, last: Int) {
 pub fn Diary.cut_short(edit self, first: Int) -> Reopening {
   var last = first - 1
   while @resting.swap_remove(last + 1) { last += 1 }
-  due = @taken.filter(ride => first <= ride.date <= last)
-  @taken.retain(ride => not due.has(ride))
+  due = @hidden.filter(ride => first <= ride.date <= last)
+  @hidden.retain(ride => not due.has(ride))
   var left_off = List<Ride>()
   for ride in due.sorted_by(it => (it.is_extra, it.date)) {
     if @has_room_for(ride) {
