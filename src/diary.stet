@@ -1,7 +1,7 @@
 // A horse's rides on real dates. The regular week fills the diary, so only what differs is saved,
 // and nothing has to happen as the days pass. This file reads a diary, and those in diary/ change
 // it and prove that it stays safe.
-part diary/regular_week, diary/single_dates, diary/safety, diary/lemmas
+part diary/regular_week, diary/single_dates, diary/cutting_short, diary/safety, diary/lemmas
 
 import server/store
 import ../share/clashes { Clash }
