@@ -123,21 +123,7 @@ export mutation rest(
   losses = shares_between(diary, first, last)
   diary.rest(first, last)
   db.diaries.put(horse_id, diary)
-  for id, lost in losses {
-    invariant tx.now == (old tx).now and tx.user_id == (old tx).user_id
-    invariant every key: (Text, Text) {
-      identical(db.history.row(key), (old db).history.row(key))
-        or (db.proposals.row(key.0)?.horse_id == horse_id
-          and entry_at(db, key) is some(entry)
-          and entry.author_id == tx.user_id
-          and entry.at == tx.now
-          and entry.event is :rested(rides)
-          and losses.get(key.0) is some(share)
-          and identical(rides, share))
-    }
-
-    record_for(edit db, edit tx, horse_id, id, :rested(lost))
-  }
+  record_shares(edit db, edit tx, horse_id, losses, lost => :rested(lost))
 }
 
 // What cutting a rest short would do, from the first day back to the rest's last date.
@@ -230,21 +216,7 @@ export mutation cut_short(
   }
 
   db.diaries.put(horse_id, diary)
-  for id, back in gains {
-    invariant tx.now == (old tx).now and tx.user_id == (old tx).user_id
-    invariant every key: (Text, Text) {
-      identical(db.history.row(key), (old db).history.row(key))
-        or (db.proposals.row(key.0)?.horse_id == horse_id
-          and entry_at(db, key) is some(entry)
-          and entry.author_id == tx.user_id
-          and entry.at == tx.now
-          and entry.event is :cut_rest_short(rides)
-          and gains.get(key.0) is some(share)
-          and identical(rides, share))
-    }
-
-    record_for(edit db, edit tx, horse_id, id, :cut_rest_short(back))
-  }
+  record_shares(edit db, edit tx, horse_id, gains, back => :cut_rest_short(back))
 }
 
 // Each arrangement's rides on these dates, by its id.
@@ -267,6 +239,30 @@ spec fn is_share(diary: Diary, first: Date, last: Date, id: Text, rides: [DatedR
   not rides.is_empty() and every ride in rides {
     first <= ride.date <= last
       and diary.on(ride.date) == Booking { holder: :arrangement(id), effort: ride.effort }
+  }
+}
+
+// Adds an entry to each of these arrangements, with just its own rides.
+fn record_shares(
+  edit db: State,
+  edit tx: Tx,
+  horse_id: Str,
+  shares: Map<Text, List<DatedRide>>,
+  event_for: fn(List<DatedRide>) -> Event,
+) {
+  for id, rides in shares {
+    invariant tx.now == (old tx).now and tx.user_id == (old tx).user_id
+    invariant every key: (Text, Text) {
+      identical(db.history.row(key), (old db).history.row(key))
+        or (db.proposals.row(key.0)?.horse_id == horse_id
+          and entry_at(db, key) is some(entry)
+          and entry.author_id == tx.user_id
+          and entry.at == tx.now
+          and shares.get(key.0) is some(share)
+          and identical(entry.event, event_for(share)))
+    }
+
+    record_for(edit db, edit tx, horse_id, id, event_for(rides))
   }
 }
 
