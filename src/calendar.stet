@@ -10,9 +10,12 @@ import zone { Zone }
 import server/backend { Tx, User }
 import server/rules
 import ../share/dates
-import ./state { Confirmation, State, database }
+import ./state { State, database }
 
 const longest_jump = 7  // days
+
+// The date that whoever runs the server has confirmed. It's a setting, and isn't saved.
+pub data Confirmation { date: dates.Date? }
 
 pub fn zone_from_settings() -> Zone {
   expected: Literal = "a time zone's name, such as America/Los_Angeles"

@@ -1,6 +1,6 @@
-// The tests that state.stet makes of each row that a change touches. `was` is none for a row that's
-// added, and `now` is none for one that's removed. The mutations don't use these, but make their
-// own checks, so that a slip in either is caught by the other.
+// The tests that state_rules.stet makes of each row that a change touches. `was` is none for a row
+// that's added, and `now` is none for one that's removed. The mutations don't use these, but make
+// their own checks, so that a slip in either is caught by the other.
 import ../share/dates { Date, DatedRide }
 import ../share/rides { Day, Effort, Rides }
 import ./naming
