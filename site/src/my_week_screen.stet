@@ -9,7 +9,7 @@ import ../../src/proposals { Proposal }
 import ./dated_week { DatedTile, DatedWeek, NoRide }
 import ./layout { Shell }
 import ./proposal_table { ProposalTable }
-import ./week_overlay { Diary }
+import ./week_overlay { RegularWeek }
 import ./words { dollars }
 
 view MyWeekScreen(edit all_weeks: Bool = false) at "/my-week" in Shell {
@@ -59,12 +59,12 @@ view MyWeekScreen(edit all_weeks: Bool = false) at "/my-week" in Shell {
   </dl>
   <section id="riding">
     <h2>"You ride"</h2>
-    <Diary rides={@my_rides}/>
+    <RegularWeek rides={@my_rides}/>
   </section>
   if not @lent.is_empty() {
     <section id="lending">
       <h2>"Others ride your horses"</h2>
-      <Diary rides={@lent.map(it => ("{it.rider} on {it.horse.name}", it.terms.rides))}/>
+      <RegularWeek rides={@lent.map(it => ("{it.rider} on {it.horse.name}", it.terms.rides))}/>
     </section>
   }
   <ProposalTable heading="Arrangements" shown={@arrangements}/>

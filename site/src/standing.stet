@@ -22,11 +22,8 @@ pub fn Standing.of(proposal: Proposal) -> Standing {
   }
 }
 
-pub fn would_fit(proposal: Proposal) -> Bool {
-  proposal.details is some(horse)
-    and horse.load.fits(proposal.terms.rides)
-    and proposal.clashes.is_empty()
-}
+// The server only gives a waiting proposal a first ride if it fits the regular week and the diary.
+pub fn would_fit(waiting: Proposal) -> Bool { waiting.starts is some(:first_ride(_)) }
 
 // `other` is the other side's name.
 pub view StandingBadge(standing: Standing, other: Str) {

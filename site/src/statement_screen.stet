@@ -6,6 +6,7 @@ import ../../share/dates
 import ../../share/money { Dollars }
 import ../../src/statement { Line }
 import ./layout { Shell }
+import ./table_section { TableSection }
 import ./words { dollars }
 
 view StatementScreen(month: time.YearMonth? = none) at "/statement" in Shell {
@@ -56,30 +57,26 @@ fn Row.new(line: Line) -> Row {
   }
 }
 
-// This draws nothing if there are no lines.
 view Charges(heading: Str, other: Str, lines: [Line]) {
-  live sortable = lines.size > 1
+  live rows = lines.map(line => Row(line))
   live columns = [
-    data_table.column("horse", "Horse", sortable: @sortable, width: 180, cell_class: "wraps"),
-    data_table.column("other", other, sortable: @sortable, width: 160, cell_class: "wraps"),
+    data_table.column("horse", "Horse", width: 180, cell_class: "wraps"),
+    data_table.column("other", other, width: 160, cell_class: "wraps"),
     data_table.column("charged", "Dates", sortable: false, cell_class: "wraps"),
     data_table.column("rides", "Rides", sortable: false, width: 140, numeric: true),
-    data_table.column("total", "Total", sortable: @sortable, width: 120, numeric: true),
+    data_table.column("total", "Total", width: 120, numeric: true),
   ]
-  live table = data_table.table(lines.map(line => Row(line)), row => row.id, @columns)
 
-  if lines.is_empty() { return }
-  <section>
-    <h2>{heading}</h2>
-    <data_table.Table table={@table} label={heading}>
-      view cell(row, field) {
-        match field {
-          "horse" => <a class="row-link" href="/proposals/{row.id}">{row.horse}</a>
-          "total" => "{dollars(row.total)}"
-          else => "{@table.cell_text(row, field)}"
-        }
+  <TableSection heading={heading} rows={@rows} id_of={row => row.id} columns={@columns}>
+    view cell(row, field) {
+      match field {
+        "horse" => <a class="row-link" href="/proposals/{row.id}">{row.horse}</a>
+        "other" => "{row.other}"
+        "charged" => "{row.charged}"
+        "rides" => "{row.rides}"
+        "total" => "{dollars(row.total)}"
+        else => {}
       }
-    </data_table.Table>
-    if @table.page_count > 1 { <data_table.Footer table={@table}/> }
-  </section>
+    }
+  </TableSection>
 }

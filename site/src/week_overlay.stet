@@ -109,8 +109,8 @@ pub view WeekPicker(
   </WeekOverlay>
 }
 
-// A week that may have several rides on a day, each with its own name.
-pub view Diary(rides: [(Text, Rides)]) {
+// One member's regular week, which may have several rides on a day, each with its own name.
+pub view RegularWeek(rides: [(Text, Rides)]) {
   <div class="week-overlay">
     <ol class="days">
       for day in Day.all {
