@@ -20,7 +20,16 @@ pub view TableSection<T: fields.Fields + Owned + Copy>(
   if rows.is_empty() { return }
   <section>
     <h2>{heading}</h2>
-    <data_table.Table table={@table} label={heading} cell={cell}/>
+    <data_table.Table table={@table} label={heading}>
+      // Passing `cell` straight to the Table passes check, but `stet build` refuses it.
+      view body() {
+        <data_table.Rows table={@table}>
+          view row(index, row) {
+            <data_table.TableRow table={@table} index={index} row={row} cell={cell}/>
+          }
+        </data_table.Rows>
+      }
+    </data_table.Table>
     if @table.page_count > 1 { <data_table.Footer table={@table}/> }
   </section>
 }
