@@ -4,11 +4,17 @@ import ../share/dates { Date }
 import ./sides { owed }
 import ./state { Proposal, State }
 
+// Whose accounts can put an arrangement on hold.
+pub data Sides { rider_id: Str, owner_id: Text }
+
+pub fn sides_of(db: State, proposal: Proposal) -> Sides {
+  owner_id = db.horses.read(proposal.horse_id, horse => copy horse.owner_id)
+  Sides { rider_id: proposal.rider_id, owner_id: owner_id else panic("a horse is never removed") }
+}
+
 // A date is on hold if either side was disabled as it began, whether or not they are now.
-pub fn is_on_hold(db: State, proposal: Proposal, date: Date) -> Bool {
-  if db.is_disabled_at_start_of(proposal.rider_id, date) { return true }
-  db.horses.read(proposal.horse_id, horse => db.is_disabled_at_start_of(horse.owner_id, date))
-    else panic("a horse is never removed")
+pub fn is_on_hold(db: State, both: Sides, date: Date) -> Bool {
+  db.is_disabled_at_start_of(both.rider_id, date) or db.is_disabled_at_start_of(both.owner_id, date)
 }
 
 pub fn charged_dates(
@@ -30,7 +36,8 @@ pub fn charged_dates(
     diary.dates_of(:arrangement(id), max(first, diary.opened), last)
   })
 
-  ridden.filter(date => not is_on_hold(db, proposal, date))
+  both = sides_of(db, proposal)
+  ridden.filter(date => not is_on_hold(db, both, date))
 }
 
 pub fn is_charged(db: State, id: Text, proposal: Proposal, date: Date) -> Bool {

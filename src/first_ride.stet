@@ -1,7 +1,7 @@
 // When a proposal's regular rides start, as its screen and the mail about its acceptance say.
 import ../share/clashes { Clash }
 import ../share/dates { Date, next_monday }
-import ./charges
+import ./charges { is_on_hold, sides_of }
 import ./state { Proposal, State }
 
 // A waiting proposal that doesn't fit has no first ride, and just gives its week.
@@ -20,11 +20,8 @@ pub fn start_of(db: State, id: Str, saved: Proposal, clashes: [Clash]) -> Start?
 
 // The date of its first regular ride that's really on, unless that's over.
 pub fn of_arrangement(db: State, id: Text, saved: Proposal) -> Date? {
+  both = sides_of(db, saved)
   db.read_diary(saved.horse_id, diary => {
-    diary.first_agreed_ride(
-      :arrangement(id),
-      db.today,
-      date => not charges.is_on_hold(db, saved, date),
-    )
+    diary.first_agreed_ride(:arrangement(id), db.today, date => not is_on_hold(db, both, date))
   })
 }

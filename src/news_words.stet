@@ -132,7 +132,8 @@ pub fn welcome_back(db: State, member_id: Str, id: Text, proposal: Proposal) -> 
     })
   }
 
-  first = if charges.is_on_hold(db, proposal, db.today) { db.today + 1 } else { db.today }
+  is_today_on_hold = charges.is_on_hold(db, charges.sides_of(db, proposal), db.today)
+  first = if is_today_on_hold { db.today + 1 } else { db.today }
   off = dates_off(db, id, proposal, first)
   Notice {
     member_id,
