@@ -2,7 +2,6 @@
 // the reply is sent. state_rules.stet has the rules that every change has to pass.
 part state_rules
 
-import settings { Given }
 import time
 import server/members
 import server/private_rows { Private }
@@ -12,12 +11,9 @@ import ../share/dates { Date, DatedRide }
 import ../share/money { Price }
 import ../share/profile { Profile }
 import ../share/rides { Effort, Rides }
-import ./calendar { Confirmation }
 import ./diary { Diary }
 import ./naming
-import ./rules
 import ./roles { Role }
-import ./sides { owed }
 import ./week { Week }
 
 // A form shows the message that follows each `where`.

@@ -2,6 +2,11 @@
 // tests of a single row are in rules.stet.
 part of state
 
+import settings { Given }
+import ./calendar { Confirmation }
+import ./rules
+import ./sides { owed }
+
 pub State is saved_state.Stored {
   keeps_members = true
   keeps_jobs = true
