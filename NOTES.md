@@ -84,7 +84,7 @@ About mail:
 - A mail that can't be sent is tried for three days, by the machine's clock. A late one says if its proposal has since closed, a ride that it says is on has been called off, or one that it says is off has come back. If its proposal was open, it also says if the other side has since left or come back.
 
 About a member whom staff have disabled, which the screens and mail call having left or being away:
-- Their horses come off the board, and stay off until they put them back. Their proposals and requests can't be accepted.
+- Their horses come off the board, and stay off until they put them back. Their proposals and requests can't be accepted. Their arrangements keep their days in the week and the diary until they're ended.
 - Their waiting proposals and arrangements say "Ann has left" to the other side, in place of the usual standing. Disabling or enabling them adds no entry and no "New" mark.
 - The other side's My week lists the arrangement, but leaves its rides out of the regular week's days, count and sums. A rider's dated rides keep just those that are charged.
 - Whoever was disabled in data from before there were diaries counts as disabled from the start of the day that it's first opened.
